@@ -1,0 +1,175 @@
+// The tags in snippets and shortened articles, and how they're expanded.
+//
+//     {{> sign-in product="Acme"}}   in an article, uses a snippet and fills in its blanks
+//     {{product}}                    in a snippet, is a blank
+//     {{"{{"}}                       in either, stands for two opening braces
+
+pub type Part = text(Text) | blank(Text) | use(Use)
+pub data Use { snippet: Text, values: Map<Text, Text> }
+
+pub type Mistake =
+  | bad_tag(line: Int)
+  | unknown_snippet(Text)
+  | missing_value(snippet: Text, blank: Text)
+  | unknown_blank(snippet: Text, blank: Text)
+  | blank_in_article(Text)
+  | nested_snippet(Text)
+
+pub fn Mistake.message(self) -> Text {
+  match self {
+    :bad_tag(line) => "the tag on line {line} can't be read"
+    :unknown_snippet(name) => "there's no snippet named {name}"
+    :missing_value(snippet, blank) => "{snippet} needs a value for {blank}"
+    :unknown_blank(snippet, blank) => "{snippet} has no blank named {blank}"
+    :blank_in_article(name) => "the blank {name} is outside any snippet"
+    :nested_snippet(name) => "the snippet {name} uses another snippet"
+  }
+}
+
+const opening = `{{`
+const closing = `}}`
+const escaped_opening = `{{"{{"}}`
+const name_bytes = ascii_set_where(c => c is 'a'..='z' | 'A'..='Z' | '0'..='9' | '-' | '_')
+
+// Two texts mustn't be next to each other, since a brace from each would make an opening.
+pub fn write(parts: [Part]) -> Text {
+  var out = ""
+  for part in parts {
+    match part {
+      :text(text) => out.add(text.replace(opening, escaped_opening))
+      :blank(name) => out.add("{opening}{name}{closing}")
+      :use(use) => {
+        out.add("{opening}> {use.snippet}")
+        for name, value in use.values { out.add(" {name}={quoted(value)}") }
+        out.add(closing)
+      }
+    }
+  }
+
+  out
+}
+
+fn quoted(value: Str) -> Text {
+  escaped = value.replace(`\`, `\\`).replace(`"`, `\"`)
+  "\"{escaped}\""
+}
+
+pub fn parse(source: Str) -> List<Part> {
+  var parts = List<Part>(), text = "", rest = source
+  while rest.bytes.find_bytes(opening) is some(found) {
+    // A lone brace may come just before a tag.
+    at = if rest.get(found + 2) == '{' { found + 1 } else { found }
+    text.add(rest[..at])
+    rest = rest[at..]
+    if skip(edit rest, escaped_opening) {
+      text.add(opening)
+      continue
+    }
+
+    before = source[..source.size - rest.size]
+    tag = read_tag(edit rest) else fail Mistake.bad_tag(before.count("\n") + 1)
+    if not text.is_empty() { parts.push(:text(replace(edit text, ""))) }
+    parts.push(tag)
+  }
+
+  text.add(rest)
+  if not text.is_empty() { parts.push(:text(text)) }
+  parts
+}
+
+fn skip(edit rest: Str, prefix: Str) -> Bool {
+  rest = rest.strip_prefix(prefix) else return false
+  true
+}
+
+fn read_tag(edit rest: Str) -> Part? {
+  rest = try rest.strip_prefix(opening)
+  is_use = skip(edit rest, ">")
+  name = try read_name(edit rest)
+  if not is_use {
+    return if skip(edit rest, closing) { :blank(name) } else { none }
+  }
+
+  var values = Map<Text, Text>()
+  while not skip(edit rest, closing) {
+    blank = try read_name(edit rest)
+    if values.has(blank) { return none }
+    values[blank] = try read_value(edit rest)
+    rest = rest.trim_start()
+  }
+
+  :use(Use { snippet: name, values })
+}
+
+fn read_name(edit rest: Str) -> Text? {
+  rest = rest.trim_start()
+  size = rest.bytes.skip(0, name_bytes)
+  if size == 0 { return none }
+  name: Text = rest[..size]
+  rest = rest[size..].trim_start()
+  name
+}
+
+fn read_value(edit rest: Str) -> Text? {
+  rest = try rest.strip_prefix(`="`)
+  var value = ""
+  loop {
+    if skip(edit rest, `\\`) {
+      value.add(`\`)
+    } else if skip(edit rest, `\"`) {
+      value.add(`"`)
+    } else if skip(edit rest, `"`) {
+      return value
+    } else {
+      value.push_char(try rest.next_char())
+    }
+  }
+}
+
+// A snippet's file ends with a line break, as editors expect, which isn't part of the snippet.
+pub fn write_snippet(parts: [Part]) -> Text { write(parts) + "\n" }
+
+pub fn parse_snippet(source: Str) -> List<Part> {
+  parse(source.strip_suffix("\r\n") else source.trim_suffix("\n"))
+}
+
+pub data Expansion {
+  text: Text = "",
+  seams: List<Int> = [],  // each offset in the text at which a snippet or a value begins or ends
+}
+
+pub fn expand(article: [Part], snippets: Map<Text, List<Part>>) -> Expansion {
+  var expansion = Expansion {}
+  for part in article {
+    match part {
+      :text(text) => expansion.text.add(text)
+      :blank(name) => fail Mistake.blank_in_article(name)
+      :use(use) => {
+        body = snippets.get(use.snippet) else fail Mistake.unknown_snippet(use.snippet)
+        expansion.add_snippet(body, use)
+      }
+    }
+  }
+
+  expansion
+}
+
+fn Expansion.add_snippet(edit self, body: [Part], use: Use) {
+  for name, _ in use.values {
+    if not body.has(:blank(name)) { fail Mistake.unknown_blank(use.snippet, name) }
+  }
+
+  @seams.push(@text.size)
+  for part in body {
+    match part {
+      :text(text) => @text.add(text)
+      :blank(name) => {
+        value = use.values.get(name) else fail Mistake.missing_value(use.snippet, name)
+        @text.add(value)
+      }
+      :use(_) => fail Mistake.nested_snippet(use.snippet)
+    }
+
+    @seams.push(@text.size)
+  }
+}
