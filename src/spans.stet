@@ -1,0 +1,170 @@
+// Finds what mustn't be cut within a block of Markdown: links, images, code and HTML tags.
+//
+// Where Markdown's dialects disagree, it protects more. Any pair of brackets may be a link.
+
+pub type Kind = link | code | markup
+pub data Span { start: Int, end: Int, kind: Kind }
+
+pub data Found {
+  spans: List<Span> = [],     // in order, with no overlaps
+  unclosed: List<Text> = [],  // protected HTML elements that go on past the text
+  unopened: List<Text> = [],  // and those that began before it
+}
+
+// The HTML elements whose contents are protected, as well as their tags.
+table element_kind(name: Str) -> Kind? {
+  "a"                                     => :link
+  "code" or "samp" or "tt"                => :code
+  "table" or "pre" or "script" or "style" => :markup
+  else                                    => none
+}
+
+const tag_name_bytes = ascii_set_where(c => c.is_letter() or c.is_digit() or c == '-')
+const scheme_or_user_bytes = ascii_set_where(c => c.is_letter() or c.is_digit() or ".+-_".has(c))
+const address_ends = ascii_set(" \t\r\n<`")
+const closing_punctuation = ".,:;!?*_~'\")”’"
+
+type Scanner {
+  text: Str,
+  found: Found = Found {},
+  brackets: List<Int> = [],          // where each open bracket is
+  elements: List<(Text, Int)> = [],  // the name and start of each open element
+}
+
+pub fn find(text: Str) -> Found {
+  var scanner = Scanner { text }, at = 0
+  while at < text.size { at = scanner.read(at) else at + 1 }
+  Found { ..scanner.found, unclosed: scanner.elements.map(((name, _)) => name) }
+}
+
+// Returns the end of the markup that begins here, if there is any.
+fn Scanner.read(edit self, at: Int) -> Int? {
+  rest = @text.bytes[at..]
+  match rest[0] {
+    '\\' => at + 2
+    '`' => @read_code(at)
+    '<' => @read_tag(at)
+    '[' => {
+      @brackets.push(at)
+      at + 1
+    }
+    ']' => @close_bracket(at)
+    ':' if rest.starts_with("://") => @read_address(at)
+    'w' if rest.starts_with("www.") => @read_address(at)
+    '@' => @read_address(at)
+    else => none
+  }
+}
+
+// Adds a span, which swallows any that it overlaps, and returns its end.
+fn Scanner.protect(edit self, start: Int, end: Int, kind: Kind) -> Int {
+  var first = start
+  while @found.spans.last() is some(last) and last.end > start {
+    first = min(first, last.start)
+    _ = @found.spans.pop()
+  }
+
+  @found.spans.push(Span { start: first, end, kind })
+  end
+}
+
+fn Scanner.read_code(edit self, start: Int) -> Int {
+  inside = @text.bytes.skip(start, "`")
+  var at = inside
+  while @text.bytes[at..].find('`') is some(distance) {
+    ticks = at + distance
+    at = @text.bytes.skip(ticks, "`")
+    if at - ticks == inside - start { return @protect(start, at, :code) }
+  }
+
+  inside
+}
+
+fn Scanner.read_tag(edit self, start: Int) -> Int? {
+  rest = @text[start..]
+  if rest.starts_with("<!--") {
+    return @protect(start, start + (try rest.bytes.find_bytes("-->")) + 3, :markup)
+  }
+
+  is_closing = rest.starts_with("</")
+  name_start = if is_closing { 2 } else { 1 }
+  if not (try rest.get(name_start)).is_letter() { return none }
+  name_end = rest.bytes.skip(name_start, tag_name_bytes)
+  end = start + try tag_size(rest)
+  if rest[name_end] is ':' | '@' | '.' { return @protect(start, end, :link) }
+
+  name = rest[name_start..name_end].lower_ascii()
+  if element_kind(name) is some(kind) {
+    if not is_closing {
+      if not @text[..end].ends_with("\"/>") { @elements.push((name, start)) }
+    } else if @elements.find_last_where(((open, _)) => open == name) is some(depth) {
+      (_, opened) = @elements[depth]
+      @elements.truncate(depth)
+      return @protect(opened, end, kind)
+    } else {
+      @found.unopened.push(name)
+    }
+  }
+
+  @protect(start, end, :markup)
+}
+
+fn tag_size(text: [u8]) -> Int? {
+  var at = 1
+  while text.get(at) is some(byte) and byte != '<' {
+    if byte == '>' { return at + 1 }
+    if byte is '"' | '\'' and text[at - 1] == '=' { at += 1 + try text[at + 1..].find(byte) }
+    at += 1
+  }
+
+  none
+}
+
+fn Scanner.close_bracket(edit self, at: Int) -> Int? {
+  opened = try @brackets.pop()
+
+  // This takes in the mark of an image, or joins [text] to its [reference].
+  start = if @text.get(opened - 1) is some('!' | ']') { opened - 1 } else { opened }
+  @protect(start, at + 1 + (destination_size(@text[at + 1..]) else 0), :link)
+}
+
+// Measures a link's `(address "title")`, either part of which may have parentheses in it.
+fn destination_size(text: [u8]) -> Int? {
+  if not text.starts_with("(") { return none }
+  var depth = 1, at = 1
+  while depth > 0 {
+    byte = try text.get(at)
+    match byte {
+      '\\' => at += 1
+      '(' => depth += 1
+      ')' => depth -= 1
+      '<' if at == 1 => at += try text[at..].find('>')
+      '"' | '\'' if text[at - 1].is_space() => {
+        at += 1
+        while (try text.get(at)) != byte {
+          at += if text[at] == '\\' { 2 } else { 1 }
+        }
+      }
+      else => {}
+    }
+
+    at += 1
+  }
+
+  at
+}
+
+// Reads a bare web or mail address, given the position of its "://", "www." or "@".
+fn Scanner.read_address(edit self, mark: Int) -> Int {
+  var start = mark, address = @text[mark..].cut_in(address_ends).0
+  while start > 0 and scheme_or_user_bytes.has(@text[start - 1]) { start -= 1 }
+  if not @brackets.is_empty() { address = address.cut(']').0 }
+
+  var shorter = address
+  while shorter.next_back() is some(last) and closing_punctuation.contains("{last}") {
+    if last == ')' and address.count("(") >= address.count(")") { break }
+    address = shorter
+  }
+
+  @protect(start, mark + address.size, :link)
+}
