@@ -1,0 +1,187 @@
+// Splits an article into blocks. A snippet is a run of whole blocks, so it can't cut through one.
+import ./lines { Line }
+import ./spans { Span }
+
+pub type Kind =
+  | prose     // a paragraph, a step or a quotation
+  | heading   // which can't end a snippet
+  | verbatim  // a code sample or a table, which can't have blanks
+  | own       // front matter, a title or link definitions, which stay in their article
+
+// A block begins at the start of a line, and ends before a line break.
+pub data Block { start: Int, end: Int, kind: Kind }
+
+const code_indent = 4
+
+type Parser {
+  lines: List<Line>,
+  next: Int = 0,
+  margins: List<Int> = [],  // the column of the text in each list item that's still open
+}
+
+pub fn split(article: Str) -> List<Block> {
+  var parser = Parser { lines: lines.split(article) }, blocks = List<Block>()
+  while parser.next < parser.lines.size {
+    first = parser.lines[parser.next]
+    parser.next += 1
+    if first.is_blank() { continue }
+
+    kind = parser.read_block()
+    text = article[first.start..parser.lines[parser.next - 1].end]
+    size = if kind is :verbatim { text.size } else { text.trim_end().size }
+    blocks.push(Block { start: first.start, end: first.start + size, kind })
+  }
+
+  join_html_elements(article, blocks)
+}
+
+// Reads the rest of the block whose first line has just been passed.
+fn Parser.read_block(edit self) -> Kind {
+  first = @lines[@next - 1]
+  if @next == 1 and first.content is "---" | "+++" {
+    if @lines[1..].find_where(later => later.content.trim_end() == first.content) is some(at) {
+      @next = at + 2
+      return :own
+    }
+  }
+
+  line = @enter_list_items(first)
+  margin = @margin()
+  if line.column >= margin + code_indent {
+    @skip_while(later => later.is_blank() or later.column >= margin + code_indent)
+    while @lines[@next - 1].is_blank() { @next -= 1 }
+    :verbatim
+  } else if line.fence() is some(fence) {
+    @skip_through(later => later.column < margin + code_indent and later.closes(fence))
+    :verbatim
+  } else if line.raw_html_closer() is some(closer) {
+    @next -= 1
+    @skip_through(later => later.content.lower_ascii().contains(closer))
+    :verbatim
+  } else if line.heading_level() is some(level) {
+    if level == 1 { :own } else { :heading }
+  } else if line.is_rule() {
+    :verbatim
+  } else if line.content.starts_with(">") {
+    @read_quotation(line)
+  } else {
+    @read_paragraph(line)
+  }
+}
+
+fn Parser.margin(self) -> Int { @margins.last() else 0 }
+
+// Closes the list items that this line is outside, opens those that it begins, and returns the
+// rest.
+fn Parser.enter_list_items(edit self, take first: Line) -> Line {
+  var line = first
+  while line.column < @margin() { _ = @margins.pop() }
+  while not line.is_rule() and lines.marker_size(line.content) is some(size) {
+    nearest = line.column + size + 1
+    line = line.after(size)
+    has_text = not line.is_blank() and line.column < nearest + code_indent
+    @margins.push(if has_text { line.column } else { nearest })
+  }
+
+  line
+}
+
+fn Parser.skip_while(edit self, is_inside: fn(Line) -> Bool) {
+  while @next < @lines.size and is_inside(@lines[@next]) { @next += 1 }
+}
+
+// What's never closed runs to the end of the article.
+fn Parser.skip_through(edit self, is_last: fn(Line) -> Bool) {
+  @skip_while(line => not is_last(line))
+  if @next < @lines.size { @next += 1 }
+}
+
+fn Parser.read_paragraph(edit self, first: Line) -> Kind {
+  var is_table = first.shows_table()
+  while @next < @lines.size {
+    line = @lines[@next]
+    if line.is_blank() or opens_code(line) { break }
+    is_row = line.shows_table() or (is_table and line.content.has('|'))
+    if not is_row and interrupts_paragraph(line, @margin()) { break }
+
+    @next += 1
+    is_table = is_table or is_row
+    if line.is_rule() and not is_table and not first.defines_link() {
+      return if line.content.starts_with("=") { :own } else { :heading }
+    }
+  }
+
+  if first.defines_link() { :own } else if is_table { :verbatim } else { :prose }
+}
+
+fn opens_code(line: Line) -> Bool {
+  line.fence() is not none or line.raw_html_closer() is not none
+}
+
+fn interrupts_paragraph(line: Line, margin: Int) -> Bool {
+  if line.column >= margin + code_indent { return false }
+  if lines.marker_size(line.content) is some(size) {
+    // A wrapped line may happen to begin with "2024.", so a new list has to count from 1.
+    return line.column < margin or line.content[..size - 1] is "" | "1"
+  }
+
+  line.heading_level() is not none or line.content.starts_with(">")
+}
+
+fn Parser.read_quotation(edit self, first: Line) -> Kind {
+  from = @next
+  margin = @margin()
+  @skip_while(line => {
+    line.content.starts_with(">")
+      or not (line.is_blank() or opens_code(line) or interrupts_paragraph(line, margin))
+  })
+
+  if quotes_prose(first) and @lines[from..@next].all(quotes_prose) { :prose } else { :verbatim }
+}
+
+fn quotes_prose(quoted: Line) -> Bool {
+  var line = quoted
+  loop {
+    marker = if line.content.starts_with(">") { some(1) } else { lines.marker_size(line.content) }
+    size = marker else return not (opens_code(line) or line.shows_table() or line.defines_link())
+    margin = line.column + size + 1
+    line = line.after(size)
+    if line.column >= margin + code_indent { return false }
+  }
+}
+
+// An HTML table or link may have blank lines in it. This makes one block of all that it touches.
+fn join_html_elements(article: Str, blocks: [Block]) -> List<Block> {
+  var joined = List<Block>(), open = List<(Text, Int)>()
+  for block in blocks {
+    joined.push(block)
+    found = spans.find(article[block.start..block.end])
+    for name in found.unopened {
+      depth = open.find_last_where(((opened, _)) => opened == name) else continue
+      (_, first) = open[depth]
+      open.truncate(depth)
+      joined.truncate(first + 1)
+      joined[first] = Block { start: joined[first].start, end: block.end, kind: :verbatim }
+    }
+
+    if block.kind is :verbatim { continue }
+    for name in found.unclosed { open.push((name, joined.size - 1)) }
+  }
+
+  joined
+}
+
+// Returns every part of an article that mustn't be cut.
+pub fn uncuttable(article: Str) -> List<Span> {
+  var all = List<Span>()
+  for block in split(article) {
+    match block.kind {
+      :verbatim | :own => all.push(Span { start: block.start, end: block.end, kind: :markup })
+      :prose | :heading => for span in spans.find(article[block.start..block.end]).spans {
+        all.push(Span { ..span, start: block.start + span.start, end: block.start + span.end })
+      }
+    }
+  }
+
+  all
+}

@@ -1,0 +1,79 @@
+fn outline(article: Str) -> List<Text> {
+  split(article).map(block => "{block.kind.name}: {article[block.start..block.end]}")
+}
+
+test "each paragraph and step is a block" {
+  expect outline(
+    "\u{feff}---\na: b\n\n---\n# Title\nOne\r\n2024. two \r\n\r\n## Go\n1. A\nb\n2. C\n    - D"
+  )
+    == [
+      "own: ---\na: b\n\n---",
+      "own: # Title",
+      "prose: One\r\n2024. two",
+      "heading: ## Go",
+      "prose: 1. A\nb",
+      "prose: 2. C",
+      "prose:     - D",
+    ]
+  expect outline("Title\n===\nGo\n---\n> A\n>\n> - B\n\n[a]: /b\n  \"c\"")
+    == ["own: Title\n===", "heading: Go\n---", "prose: > A\n>\n> - B", "own: [a]: /b\n  \"c\""]
+  expect outline("").is_empty() and outline(" \n\n").is_empty()
+}
+
+test "each kind of code sample and table is one block" {
+  whole = each(
+    "```sh\na\n\n1. b\n# c\n```",
+    "````\n```\n\na\n```\n````",
+    "~~~\n```\n\n    ~~~\n~~~ a\n~~~",
+    "1. ```\n   a\n\n   b\n   ```",
+    "    a\n\n\tb",
+    "-     a\n\n      b",
+    "> Run:\n> ```\n> a\n> ```",
+    "> Run:\n>\n>     a",
+    "> a | b\n> --|--",
+    "| a | b |\n|---|---|\n| c | d |",
+    "a | b\r- | -\r- | d",
+    "<table>\n<tr><td>\n\n<table>\n\n</table>\n\n- a\n\n    </td></tr></table>",
+    "<a href=\"b\">\n\nThe guide\n\n</a>",
+    "<PRE>\n```\n\na</pre>",
+    "<!-- a\n\nb -->",
+  )
+
+  expect outline("Before\n\n{whole}\n\nAfter\n")
+    == ["prose: Before", "verbatim: {whole}", "prose: After"]
+}
+
+test "indentation is counted from the step that holds it" {
+  expect outline("1. Run:\n   ```\n\n   ```\n\n    More\n\n       a\n\n       b\n2. Stop") == [
+    "prose: 1. Run:",
+    "verbatim:    ```\n\n   ```",
+    "prose:     More",
+    "verbatim:        a\n\n       b",
+    "prose: 2. Stop",
+  ]
+}
+
+test "a code sample that's never closed runs to the end" {
+  expect outline("A\n```\nb\n\nc\n") == ["prose: A", "verbatim: ```\nb\n\nc"]
+}
+
+test "links and whole code samples can't be cut" {
+  article = "A\n\nSee [b](c).\n\n    d e\n"
+  expect uncuttable(article).map(span => article[span.start..span.end]) == ["[b](c)", "    d e"]
+}
+
+const marks: List<Text> = [
+  "\n", "\n\n", "\r", "    ", "\t", "- ", "1. ", "> ", "## ", "```", "---", "|", "<pre>", "</pre>",
+  "<table>", "</table>", "<a>", "</a>", "[a]:", "é",
+]
+
+test "blocks are in order, with only white space between them" (choices: List<u8>) {
+  article = choices.map(choice => marks[Int(choice) % marks.size]).join("")
+  var done = 0
+  for block in split(article) {
+    expect done <= block.start < block.end and article[done..block.start].is_blank()
+    done = block.end
+  }
+
+  expect article[done..].is_blank()
+}

@@ -1,0 +1,91 @@
+// What can be told about a line of Markdown by looking at it alone.
+
+pub data Line {
+  start: Int,
+  end: Int,      // before the line break
+  column: Int,   // where the content begins, with a tab stop every four columns
+  content: Str,  // without the indentation
+}
+
+const line_breaks = ascii_set("\r\n")
+const digits = ascii_set("0123456789")
+const delimiter_row_bytes = ascii_set("|-: \t")
+
+// Splits at LF, CR LF or CR. A byte-order mark isn't part of the first line.
+pub fn split(text: Str) -> List<Line> {
+  var lines = List<Line>(), start = text.size - text.trim_prefix("\u{feff}").size
+  while start < text.size {
+    end = start + text.bytes[start..].find_in_or_end(line_breaks)
+    lines.push(Line { start, end, column: 0, content: text[start..end] }.after(0))
+    start = end + if text[end..].starts_with("\r\n") { 2 } else { 1 }
+  }
+
+  lines
+}
+
+// Skips a marker of this size, and the indentation after it.
+pub fn Line.after(take self, size: Int) -> Line {
+  var column = @column + size, at = size
+  while @content.get(at) is some(' ' | '\t') {
+    column += if @content[at] == '\t' { 4 - column % 4 } else { 1 }
+    at += 1
+  }
+
+  Line { ..self, column, content: @content[at..] }
+}
+
+pub fn Line.is_blank(self) -> Bool { @content.is_empty() }
+
+// Measures the "-" or "12." that begins a list item.
+pub fn marker_size(content: Str) -> Int? {
+  count = content.bytes.skip(0, digits)
+  mark = try content.get(count)
+  is_marker = if count == 0 { mark is '-' | '*' | '+' } else { count <= 9 and mark is '.' | ')' }
+  if is_marker and ends_word(content, count + 1) { count + 1 } else { none }
+}
+
+fn ends_word(content: Str, at: Int) -> Bool { content.get(at) is none | some(' ' | '\t') }
+
+pub fn Line.heading_level(self) -> Int? {
+  level = @content.bytes.skip(0, "#")
+  if 1 <= level <= 6 and ends_word(@content, level) { level } else { none }
+}
+
+// Returns the run of backticks or tildes with which this line opens a code sample.
+pub fn Line.fence(self) -> Str? {
+  ticks = @content.bytes.skip(0, "`")
+  if ticks >= 3 and not @content[ticks..].has('`') { return @content[..ticks] }
+  tildes = @content.bytes.skip(0, "~")
+  if tildes >= 3 { @content[..tildes] } else { none }
+}
+
+pub fn Line.closes(self, fence: Str) -> Bool {
+  @content.starts_with(fence) and @content.trim_end().bytes.all(byte => byte == fence[0])
+}
+
+// If this line opens HTML whose contents aren't Markdown, returns what closes it.
+pub fn Line.raw_html_closer(self) -> Text? {
+  if @content.starts_with("<!--") { return "-->" }
+  for name in ["pre", "script", "style"] {
+    size = name.size + 1
+    if not @content.bytes.starts_with_no_case_ascii("<{name}") { continue }
+    if ends_word(@content, size) or @content[size] == '>' { return "</{name}>" }
+  }
+
+  none
+}
+
+// A horizontal rule, or the underline of a heading.
+pub fn Line.is_rule(self) -> Bool {
+  mark = @content.get(0) else return false
+  mark is '-' | '=' | '*' | '_' and @content.bytes.all(byte => byte == mark or byte.is_space())
+}
+
+// A row that begins with a pipe, or the row of dashes below a table's header.
+pub fn Line.shows_table(self) -> Bool {
+  @content.starts_with("|")
+    or (@content.trim_chars(delimiter_row_bytes).is_empty() and @content.has('|'))
+}
+
+// As in "[guide]: https://example.com".
+pub fn Line.defines_link(self) -> Bool { @content.starts_with("[") and @content.contains("]:") }
