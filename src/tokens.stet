@@ -1,0 +1,102 @@
+// Splits prose into the pieces that a blank may replace, and those that it may not.
+import unicode
+import ./meaning
+import ./spans
+
+// A longer difference is a rewording, which a writer should look at.
+pub const max_value_words = 4
+
+pub type Kind =
+  | word
+  | whole   // a link, inline code, or a short label in bold, italics or quotes
+  | joiner  // a mark within a name, as in "Plans & billing"
+  | fixed   // any other mark, a line break, a tag, or anything that has a number or a negation
+
+pub data Token { start: Int, end: Int, kind: Kind }
+
+// Spaces and tabs lie between the tokens.
+pub fn split(text: Str) -> List<Token> {
+  var tokens = List<Token>(), done = 0
+  for span in spans.find(text).spans {
+    add_plain(edit tokens, text[..span.start], done)
+    is_whole = span.kind is not :markup and is_neutral(text[span.start..span.end])
+    tokens.push(Token {
+      start: span.start,
+      end: span.end,
+      kind: if is_whole { :whole } else { :fixed },
+    })
+
+    done = span.end
+  }
+
+  add_plain(edit tokens, text, done)
+  join_labels(text, tokens)
+}
+
+fn is_neutral(text: Str) -> Bool {
+  not text.has_controls() and meaning.words(text).all(word => meaning.is_neutral(word))
+}
+
+fn add_plain(edit tokens: List<Token>, text: Str, from: Int) {
+  var start = from
+  while text.bytes.decode_char(start) is some((c, size)) {
+    if meaning.is_word_char(c) {
+      end = start + word_size(text[start..])
+      is_entity = text[..start].ends_with("&") and text[end..].starts_with(";")
+      kind: Kind = if is_neutral(text[start..end]) and not is_entity { :word } else { :fixed }
+      tokens.push(Token { start, end, kind })
+      start = end
+    } else {
+      kind: Kind = if c is '&' | '>' | '/' | '+' | '…' | '→' | '™' | '®' { :joiner } else { :fixed }
+      if c is not ' ' | '\t' { tokens.push(Token { start, end: start + size, kind }) }
+      start += size
+    }
+  }
+}
+
+// "Wi-Fi", "can't" and "acme.com/help" are each one word, but "Acme's" ends at its apostrophe.
+fn word_size(text: Str) -> Int {
+  var size = 0
+  for (at, c) in unicode.char_indices(text) {
+    is_possessive = text[at..].starts_with("'s") or text[at..].starts_with("’s")
+    if meaning.is_word_char(c) {
+      size = at + c.utf8_size()
+    } else if at > size or is_possessive or c is not '\'' | '’' | '-' | '.' | '_' | '/' {
+      break
+    }
+  }
+
+  size
+}
+
+// Whether the text between these two is set off as a label.
+pub fn is_label_between(before: Str, after: Str) -> Bool {
+  marks = [("*", "*"), ("_", "_"), ("\"", "\""), ("“", "”"), ("‘", "’"), (">", "</")]
+  marks.any(((opening, closing)) => before.ends_with(opening) and after.starts_with(closing))
+}
+
+// Without this, **Plans and billing** and **Users and groups** would need two blanks.
+fn join_labels(text: Str, tokens: [Token]) -> List<Token> {
+  var joined = List<Token>()
+  for run in tokens.chunks_by(token => token.kind is :word | :joiner) {
+    start = run[0].start
+    end = run[run.size - 1].end
+    if is_value(run) and is_label_between(text[..start], text[end..]) {
+      joined.push(Token { start, end, kind: :whole })
+    } else {
+      joined.extend(run)
+    }
+  }
+
+  joined
+}
+
+// Whether these tokens may fill a blank.
+pub fn is_value(tokens: [Token]) -> Bool {
+  tokens.first()?.kind is some(:word | :whole)
+    and tokens.all(token => token.kind is not :fixed)
+    and tokens.count(token => token.kind is not :joiner) <= max_value_words
+}
+
+// This is true of "iPhone" as well as "Acme".
+pub fn has_capital(text: Str) -> Bool { text.chars.any(unicode.is_upper) }
