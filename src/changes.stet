@@ -9,6 +9,21 @@ pub fn Prose.new(text: Str) -> Prose { Prose { text, tokens: tokens.split(text) 
 // A text in which nothing may be replaced.
 pub fn Prose.verbatim(text: Str) -> Prose { Prose { text, tokens: [] } }
 
+// The text with its names and labels masked, which matches steps too short to share many words.
+pub fn Prose.shape(self) -> Text {
+  if @tokens.is_empty() { return @text }
+  var shape = ""
+  for at, token in @tokens {
+    if token.kind is not :whole | :joiner and not @is_capitalized(at) {
+      shape.add("{@token_text(at)} ")
+    } else if not shape.ends_with("?") {
+      shape.add("?")
+    }
+  }
+
+  shape
+}
+
 // Replaces a range of bytes in the original.
 pub data Change { start: Int, end: Int, text: Text }
 

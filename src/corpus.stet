@@ -1,0 +1,84 @@
+// All the articles, as one sequence of the blocks that may be shared.
+import ./blocks
+import ./changes { Prose }
+import ./library { Files }
+import ./likeness { Bag }
+import ./meaning
+
+pub data Article { path: Text, text: Text }
+
+// One block of one article.
+pub data Place {
+  article: Int,
+  line: Int,
+  start: Int,
+  end: Int,
+  wording: Int,
+  gap: Text?,  // the white space since the previous place, or none if no run can cross from there
+}
+
+// The text of a block, and all the places that have exactly that text.
+pub data Wording { kind: blocks.Kind, prose: Prose, word_count: Int, places: List<Int> = [] }
+
+pub type Corpus {
+  pub readonly articles: List<Article> = [],
+  pub readonly places: List<Place> = [],
+  pub readonly wordings: List<Wording> = [],
+  pub readonly bags: List<Bag> = [],       // for each wording
+  pub readonly families: List<Size> = [],  // for each wording
+}
+
+pub fn Corpus.new(files: Files) -> Corpus {
+  var corpus = Corpus {}, known = Map<(blocks.Kind, Text), Int>()
+  for path, text in files { corpus.add(Article { path, text }, edit known) }
+  corpus.bags = likeness.bags(corpus.wordings.map(wording => wording.prose.text[..]))
+  corpus.families =
+    likeness.families(corpus.bags, corpus.wordings.map(wording => wording.prose.shape()))
+  corpus
+}
+
+fn Corpus.add(edit self, take article: Article, edit known: Map<(blocks.Kind, Text), Int>) {
+  var previous_end: Int? = none, line = 1, counted = 0
+  for block in blocks.split(article.text) {
+    if block.kind is :own {
+      previous_end = none
+      continue
+    }
+
+    text = article.text[block.start..block.end]
+    wording = known.get_or_insert((block.kind, text), @wordings.size)
+    if wording == @wordings.size {
+      prose = if block.kind is :verbatim { Prose.verbatim(text) } else { Prose(text) }
+      @wordings.push(Wording { kind: block.kind, prose, word_count: meaning.words(text).size })
+    }
+
+    line += article.text[counted..block.start].count("\n")
+    counted = block.start
+    gap: Text? = if previous_end is some(end) { article.text[end..block.start] } else { none }
+    @wordings[wording].places.push(@places.size)
+    @places.push(Place {
+      article: @articles.size,
+      line,
+      start: block.start,
+      end: block.end,
+      wording,
+      gap,
+    })
+
+    previous_end = block.end
+  }
+
+  @articles.push(article)
+}
+
+pub fn Corpus.wording_at(self, place: Int) -> read Wording { @wordings[@places[place].wording] }
+
+pub fn Corpus.family_at(self, place: Int) -> Int { @families[@places[place].wording] }
+
+// Whether a run may go on from the previous place into this one.
+pub fn Corpus.continues(self, place: Int) -> Bool { @places.get(place)?.gap is not none }
+
+// As in "billing/export.md:12".
+pub fn Corpus.location(self, place: Int) -> Text {
+  "{@articles[@places[place].article].path}:{@places[place].line}"
+}

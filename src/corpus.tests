@@ -1,0 +1,15 @@
+import ./helpers { numbered }
+
+test "places point to their wordings, and runs stop at titles and at an article's end" {
+  corpus = Corpus(numbered(["# A\n\nHello\n\nBye\n# B\nHello", "Bye"]))
+  expect corpus.wordings.map(wording => wording.places) == [[0, 2], [1, 3]]
+  expect [0, 1, 2, 3, 4].filter(place => corpus.continues(place)) == [1]
+  expect corpus.location(1) == "0.md:5"
+}
+
+test "short steps that differ by a name or a label are in one family" {
+  corpus =
+    Corpus(numbered(["2. Choose **Billing**.", "2. Choose **Plans and payments**.", "2. Go home."]))
+  expect corpus.family_at(0) == corpus.family_at(1)
+  expect corpus.family_at(0) != corpus.family_at(2)
+}

@@ -1,0 +1,77 @@
+// Finds the texts that are alike, without comparing every pair.
+import graph
+import ./meaning
+
+// A text's distinct words, apart from numbers and negations, so that texts which differ only by
+// those are as alike as can be. Each word is given by its rank, and the rarest come first.
+pub type Bag { ranks: List<Int> }
+
+pub fn bags(texts: [Str]) -> List<Bag> {
+  var frequencies = Map<Text, Int>(), word_sets = List<Set<Text>>()
+  for text in texts {
+    var words = Set.of(meaning.words(text).filter(word => meaning.is_neutral(word)))
+    if words.is_empty() { words.add("") }  // So "30" is like "60".
+    for word in words { frequencies.increment(word) }
+    word_sets.push(words)
+  }
+
+  var ranks = Map<Text, Int>()
+  for rank, entry in frequencies.entry_list().sorted_by(entry => entry.value) {
+    ranks[entry.key] = rank
+  }
+
+  word_sets.map(words => {
+    Bag { ranks: words.map(word => ranks.get(word) else panic("every word has a rank")).sorted() }
+  })
+}
+
+pub fn Bag.shared_with(self, other: Bag) -> Int {
+  var count = 0, ours = 0, theirs = 0
+  while ours < @ranks.size and theirs < other.ranks.size {
+    (our_rank, their_rank) = (@ranks[ours], other.ranks[theirs])
+    if our_rank == their_rank { count += 1 }
+    if our_rank <= their_rank { ours += 1 }
+    if our_rank >= their_rank { theirs += 1 }
+  }
+
+  count
+}
+
+fn Bag.words_needed(self) -> Int { max(@ranks.size * 2 / 3, 1) }
+
+// Two texts are alike if they share two thirds of the longer one's words.
+pub fn Bag.is_like(self, other: Bag) -> Bool {
+  needed = max(@words_needed(), other.words_needed())
+  min(@ranks.size, other.ranks.size) >= needed and @shared_with(other) >= needed
+}
+
+// Bags that are alike must have one of these in common.
+fn Bag.rarest(self) -> [Int] { @ranks.first_items(@ranks.size - @words_needed() + 1) }
+
+// Numbers the family of each text. Texts that are alike, or have the same shape, are in one family.
+pub fn families(all: [Bag], shapes: [Text]) -> List<Size> {
+  require shapes.size == all.size
+
+  var joined = graph.UnionFind.new(), first_with_shape = Map<Text, Int>()
+  for at, shape in shapes {
+    _ = joined.union(at, first_with_shape.get_or_insert(shape, at))
+  }
+
+  var holders = Map<Int, List<Int>>(), last_compared = List.filled(all.size, -1)
+  for at, bag in all {
+    for rank in bag.rarest() {
+      edit earlier = holders.get_or_insert(rank, [])
+      for other in earlier {
+        if last_compared[other] == at { continue }
+        last_compared[other] = at
+        if joined.find(other) != joined.find(at) and bag.is_like(all[other]) {
+          _ = joined.union(at, other)
+        }
+      }
+
+      earlier.push(at)
+    }
+  }
+
+  joined.labels(all.size)
+}
