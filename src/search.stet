@@ -1,0 +1,72 @@
+// Finds repeated runs of blocks, and chooses among those that overlap by the words that they save.
+import ./corpus { Corpus }
+import ./draft { Draft, Starts }
+import ./plan { Plan }
+
+pub data Limits { min_words: Size = 10, max_blanks: Size = 3 }
+
+// A seed is a set of places at which copies of a run might begin. This is the best draft from one.
+data Candidate { seed: Int, draft: Draft }
+
+fn Candidate.rank(self) -> (Int, Int) { (-@draft.words_saved(), @seed) }
+
+fn is_better(first: Candidate, second: Candidate) -> Bool { first.rank() < second.rank() }
+
+// Takes the draft that saves most, again and again. A draft that has lost blocks to a better one is
+// dropped when its turn comes, and its seed competes again with what's left.
+pub fn choose(corpus: Corpus, limits: Limits) -> Plan {
+  seeds = find_seeds(corpus)
+  var plan = Plan(corpus.places.size), queue = Heap<Candidate>()
+  for seed, starts in seeds {
+    draft = best_draft(corpus, plan.is_taken, starts, limits) else continue
+    queue.push(Candidate { seed, draft }, is_better)
+  }
+
+  while queue.pop(is_better) is some(candidate) {
+    plan.offer(candidate.draft)
+    draft = best_draft(corpus, plan.is_taken, seeds[candidate.seed], limits) else continue
+    queue.push(Candidate { seed: candidate.seed, draft }, is_better)
+  }
+
+  plan
+}
+
+// Each wording is a seed as well as its family, so that looser relatives can't hide exact copies.
+fn find_seeds(corpus: Corpus) -> List<Starts> {
+  places = List.filled_by(corpus.places.size, place => place)
+  var seeds = Set.of(places.group_by(place => corpus.family_at(place)).values())
+  for wording in corpus.wordings { seeds.add(wording.places) }
+  seeds.keys()
+}
+
+fn best_draft(corpus: Corpus, is_taken: [Bool], seed: Starts, limits: Limits) -> Draft? {
+  widest = try explore(corpus, is_taken, seed, limits)
+
+  // Every copy pays for a blank, so it may be better to leave out the few that need it.
+  var best = copy widest
+  for values in widest.blanks {
+    narrower = explore(corpus, is_taken, widest.majority(values), limits) else continue
+    if narrower.words_saved() > best.words_saved() { best = narrower }
+  }
+
+  best
+}
+
+// Grows the copies together until they divide, and then each group in turn.
+fn explore(corpus: Corpus, is_taken: [Bool], seed: Starts, limits: Limits) -> Draft? {
+  var best: Draft? = none, pending: List<Starts> = [seed]
+  while pending.pop() is some(starts) {
+    var draft = Draft.of(starts, limits.max_blanks) else continue
+    loop {
+      if draft.grow(corpus, is_taken) is :divided(groups) {
+        pending.extend(groups)
+        break
+      }
+
+      saves_most = draft.words_saved() > (best?.words_saved() else 0)
+      if saves_most and draft.is_worthwhile(corpus, limits.min_words) { best = draft }
+    }
+  }
+
+  best
+}
