@@ -135,6 +135,7 @@ pub fn parse_snippet(source: Str) -> List<Part> {
 
 pub data Expansion {
   text: Text = "",
+  uses: List<Use> = [],
   seams: List<Int> = [],  // each offset in the text at which a snippet or a value begins or ends
 }
 
@@ -159,6 +160,7 @@ fn Expansion.add_snippet(edit self, body: [Part], use: Use) {
     if not body.has(:blank(name)) { fail Mistake.unknown_blank(use.snippet, name) }
   }
 
+  @uses.push(use)
   @seams.push(@text.size)
   for part in body {
     match part {

@@ -6,8 +6,9 @@ fn expanded(article: Str) -> Expansion {
 }
 
 test "a use is replaced by its snippet, with the blanks filled in" {
-  expect expanded(`> {{> hello who="Ann"}} Bye`)
-    == Expansion { text: "> Hi Ann! Bye", seams: [2, 5, 8, 9] }
+  expansion = expanded(`> {{> hello who="Ann"}} Bye`)
+  expect expansion.text == "> Hi Ann! Bye" and expansion.seams == [2, 5, 8, 9]
+  expect expansion.uses == [Use { snippet: "hello", values: Map.of_pairs([("who", "Ann")]) }]
   expect expanded(`{{>hello   who="\"{{a}}\" \\ C:\x" }}`).text == `Hi "{{a}}" \ C:\x!`
   expect expanded(`{{"{{"}}who}} {{{> hello who=""}}}`).text == `{{who}} {Hi !}`
 }

@@ -1,0 +1,38 @@
+import ./helpers { numbered }
+
+// Checks a library of one snippet, which has the blank x, with an article for each value.
+fn verdict(body: Str, values: [Text], originals: [Text]) -> Violation? {
+  library = Library {
+    snippets: Map.of_pairs([("s.md", body.replace("X", `{{x}}`))]),
+    articles: numbered(values.map(value => "\{\{> s x=\"{value}\"}}")),
+  }
+
+  _ = check(numbered(originals), library) catch violation { return violation }
+  none
+}
+
+test "a sound library passes" {
+  expect verdict("See X.", ["Acme", "[a](b)"], ["See Acme.", "See [a](b)."]) is none
+}
+
+test "an article that's changed, lost or added is caught" {
+  expect verdict("See X.", ["a", "b"], ["See a.", "See b.\n"]) == :changed_article
+  expect verdict("See X.", ["a", "b"], ["See a.", "See b.", "c"]) == :changed_article
+  expect verdict("See X.", ["a", "b"], ["See a."]) == :changed_article
+  expect verdict("See.", ["a", "b"], ["See.", "See."]) == :changed_article
+}
+
+test "a snippet that's used once or never is caught" {
+  expect verdict("See X.", ["a"], ["See a."]) == :lone_snippet
+  expect verdict("See X.", [], []) == :lone_snippet
+}
+
+test "a cut through a link, a table or a code sample is caught" {
+  body = each("[the X guide](c)", "| X |\n|-|", "```\nX\n```", "`run X`")
+  expect verdict(body, ["a", "b"], [body.replace("X", "a"), body.replace("X", "b")]) == :cut
+}
+
+test "a number or a negation in a blank is caught" {
+  (first, second) = each(("3", "4"), ("can", "can't"), ("lock", "unlock"))
+  expect verdict("You X", [first, second], ["You {first}", "You {second}"]) == :merged_facts
+}
