@@ -3,14 +3,38 @@ import cli
 import error
 import io
 import system
+import ./audit { Checked, Violation }
+import ./corpus { Corpus }
 import ./folders
 import ./library { BadFile, Files, Library }
+import ./rewrite
+import ./search { Limits }
 
 // Turns passages that were copied between help articles into shared snippets.
 type Command =
-  | expand(library: cli.File, out: cli.File)  // write a library's articles out in full
+  | extract(articles: cli.File, out: cli.File, Limits)  // write snippets and shortened articles
+  | expand(library: cli.File, out: cli.File)            // write a library's articles out in full
 
 Command is cli.Cli
+
+fn extract(from: Path, out: Path, limits: Limits) {
+  folders.check_apart(from, out)
+  contents = folders.read_markdown(from)
+  if contents.markdown.is_empty() { fail error.other("found no .md or .markdown articles") }
+
+  corpus = Corpus(contents.markdown)
+  snippets = rewrite.name_snippets(search.choose(corpus, limits))
+  checked = audit.check(contents.markdown, rewrite.library_of(corpus, snippets))
+  save_library(out, checked)
+  Console.print("Wrote {snippets.size.with_noun("snippet", "snippets")}.")
+}
+
+fn save_library(out: Path, checked: Checked) {
+  var files: Files = Map()
+  for path, text in checked.library.snippets { files["snippets/{path}"] = text }
+  for path, text in checked.library.articles { files["articles/{path}"] = text }
+  folders.save_new(out, files, subfolders: ["snippets"])
+}
 
 fn expand(from: Path, out: Path) {
   folders.check_apart(from, out)
@@ -27,6 +51,7 @@ fn expand(from: Path, out: Path) {
 
 fn run(command: Command) {
   match command {
+    :extract(from, out, limits) => extract(from.path(), out.path(), limits)
     :expand(from, out) => expand(from.path(), out.path())
   }
 }
@@ -37,6 +62,8 @@ fn main() -> u8 {
     message = match failure {
       io.Error(e) => e.unquoted()
       error.Error(e) => e.operator_message()
+      Violation(broken) =>
+        "nothing was written, as a bug in this program broke a rule: {broken.rule}"
       BadFile(bad) => "{bad.path}: {bad.mistake.message()}"
     }
 

@@ -1,8 +1,19 @@
 // These tests run the real main on a simulated machine.
-import server/scenarios { CommandResult, read_file, run_command, write_file }
+import server/scenarios {
+  CommandResult, check_all_or_nothing, check_concurrent, read_file, run_command, write_file,
+}
+
+fn sign_in(product: Str) -> Text {
+  "1. Sign in to {product} with your work account.\n2. Open the main menu.\n"
+}
 
 fn with_tool(scene: fn()) {
+  (acme, zen) = ("# Acme\n\n" + sign_in("Acme"), sign_in("Zen"))
   files: List<(Str, [u8])> = [
+    ("help/a.md", acme),
+    ("help/sub/z.MD", zen),
+    ("help/.drafts/z.md", zen),
+    ("help/logo.png", [0xff]),
     ("stored/snippets/hello.md", "Hello, \{\{who}}!\n"),
     ("stored/articles/sub/a.md", "\u{feff}# A\r\n\r\n\{\{> hello who=\"Ann\"}}"),
   ]
@@ -47,4 +58,46 @@ test "a wrong command line exits with 2" with scenarios {
     expect run_command("expand stored").exit_code == 2
     expect run_command("--help").stdout.contains("usage")
   })
+}
+
+test "extract writes snippets and shortened articles, which expand to the originals"
+    with scenarios {
+  with_tool(() => {
+    expect run_command("extract help out") == CommandResult { stdout: "Wrote 1 snippet.\n" }
+    expect read_file("out/snippets/sign-work-account.md") == sign_in(`{{product}}`)
+    expect read_file("out/articles/sub/z.MD") == `{{> sign-work-account product="Zen"}}` + "\n"
+    expect run_command("expand out back").exit_code == 0
+    for folder in ["help", "back"] {
+      expect read_file("{folder}/a.md") == "# Acme\n\n" + sign_in("Acme")
+      expect read_file("{folder}/sub/z.MD") == sign_in("Zen")
+    }
+  })
+}
+
+test "the options can rule a snippet out, and a library with none still expands" with scenarios {
+  option = each("--max-blanks 0", "--min-words 15")
+  with_tool(() => {
+    expect run_command("extract help out {option}").exit_code == 0
+    expect read_file("out/articles/sub/z.MD") == sign_in("Zen")
+    expect run_command("expand out back").exit_code == 0
+  })
+}
+
+test "extract needs some articles" with scenarios {
+  with_tool(() => {
+    write_file("pages/a.html", "<p>")
+    expect run_command("extract pages out") == failure("found no .md or .markdown articles")
+    expect run_command("extract nowhere out") == failure("nowhere: no such file or folder")
+  })
+}
+
+test "whatever fails, the output is whole or isn't there" with scenarios {
+  command = each("extract help out", "expand stored out")
+  with_tool(() => check_all_or_nothing(command))
+}
+
+test "two runs with one output act as if one came after the other" with scenarios {
+  with_tool(() => check_concurrent("extract help out", "extract help out --max-blanks 0", busy: [
+    "busy",
+  ]))
 }

@@ -1,9 +1,15 @@
 // Finds repeated runs of blocks, and chooses among those that overlap by the words that they save.
+import cli
 import ./corpus { Corpus }
 import ./draft { Draft, Starts }
 import ./plan { Plan }
 
-pub data Limits { min_words: Size = 10, max_blanks: Size = 3 }
+pub data Limits {
+  min_words: Size = 10,  // the shortest passage to share
+  max_blanks: Size = 3,  // the most blanks in one snippet
+}
+
+pub Limits is cli.Cli
 
 // A seed is a set of places at which copies of a run might begin. This is the best draft from one.
 data Candidate { seed: Int, draft: Draft }
