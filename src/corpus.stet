@@ -73,6 +73,8 @@ fn Corpus.add(edit self, take article: Article, edit known: Map<(blocks.Kind, Te
 
 pub fn Corpus.wording_at(self, place: Int) -> read Wording { @wordings[@places[place].wording] }
 
+pub fn Corpus.bag_at(self, place: Int) -> read Bag { @bags[@places[place].wording] }
+
 pub fn Corpus.family_at(self, place: Int) -> Int { @families[@places[place].wording] }
 
 // Whether a run may go on from the previous place into this one.
