@@ -7,6 +7,8 @@ import ./audit { Checked, Violation }
 import ./corpus { Corpus }
 import ./folders
 import ./library { BadFile, Files, Library }
+import ./near_copies
+import ./report { Report }
 import ./rewrite
 import ./search { Limits }
 
@@ -23,14 +25,18 @@ fn extract(from: Path, out: Path, limits: Limits) {
   if contents.markdown.is_empty() { fail error.other("found no .md or .markdown articles") }
 
   corpus = Corpus(contents.markdown)
-  snippets = rewrite.name_snippets(search.choose(corpus, limits))
+  plan = search.choose(corpus, limits)
+  snippets = rewrite.name_snippets(plan)
   checked = audit.check(contents.markdown, rewrite.library_of(corpus, snippets))
-  save_library(out, checked)
-  Console.print("Wrote {snippets.size.with_noun("snippet", "snippets")}.")
+  near = near_copies.find(corpus, plan, limits.min_words)
+  report = Report { snippets, near_copies: near, left_out: contents.left_out }
+  save_library(out, checked, report.markdown(corpus))
+  Console.print("{report.summary(corpus)}\nThe details are in {out}/report.md.")
 }
 
-fn save_library(out: Path, checked: Checked) {
+fn save_library(out: Path, checked: Checked, report: Str) {
   var files: Files = Map()
+  files["report.md"] = report
   for path, text in checked.library.snippets { files["snippets/{path}"] = text }
   for path, text in checked.library.articles { files["articles/{path}"] = text }
   folders.save_new(out, files, subfolders: ["snippets"])

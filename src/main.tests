@@ -63,7 +63,14 @@ test "a wrong command line exits with 2" with scenarios {
 test "extract writes snippets and shortened articles, which expand to the originals"
     with scenarios {
   with_tool(() => {
-    expect run_command("extract help out") == CommandResult { stdout: "Wrote 1 snippet.\n" }
+    summary = """
+      Read 2 articles. Replaced 2 copies with 1 snippet, which saves 11 words.
+      Found 0 near copies, 0 with a different number or negation.
+      The details are in out/report.md.
+
+      """
+    expect run_command("extract help out") == CommandResult { stdout: summary }
+    expect read_file("out/report.md")?.ends_with("- .drafts\n- logo.png\n") == true
     expect read_file("out/snippets/sign-work-account.md") == sign_in(`{{product}}`)
     expect read_file("out/articles/sub/z.MD") == `{{> sign-work-account product="Zen"}}` + "\n"
     expect run_command("expand out back").exit_code == 0

@@ -1,0 +1,102 @@
+// The report for the writers: what to look at, and what was shared.
+import diff
+import ./corpus { Corpus }
+import ./near_copies { Difference, NearCopy }
+import ./rewrite { Snippet }
+
+pub data Report { snippets: List<Snippet>, near_copies: List<NearCopy>, left_out: List<Text> }
+
+table heading(difference: Difference) -> Str {
+  :negation => "Near copies that differ by a negation"
+  :number   => "Near copies that differ by a number"
+  :wording  => "Near copies that are worded differently"
+  :layout   => "Near copies with other step numbers or spacing"
+}
+
+pub fn Report.summary(self, corpus: Corpus) -> Text {
+  articles = corpus.articles.size.with_noun("article", "articles")
+  snippets = @snippets.size.with_noun("snippet", "snippets")
+  copies = @snippets.sum(snippet => snippet.draft.starts.size).with_noun("copy", "copies")
+  saved = @snippets.sum(snippet => snippet.draft.words_saved()).with_noun("word", "words")
+  near = @near_copies.size.with_noun("near copy", "near copies")
+  flagged = @near_copies.count(each => each.difference is :negation | :number)
+  "Read {articles}. Replaced {copies} with {snippets}, which saves {saved}.\n"
+    + "Found {near}, {flagged} with a different number or negation."
+}
+
+pub fn Report.markdown(self, corpus: Corpus) -> Text {
+  var out =
+    "# Snippet report\n\n{@summary(corpus)}\n\nLine numbers refer to the original articles.\n"
+  if not @near_copies.is_empty() { out.add("Changes are marked ⟦usual text → near copy⟧.\n") }
+
+  for difference in Difference.all {
+    listed = @near_copies.filter(near => near.difference == difference)
+    if not listed.is_empty() { out.add("\n## {heading(difference)}\n") }
+    for near in listed { out.add(describe_near_copy(corpus, near)) }
+  }
+
+  if not @snippets.is_empty() { out.add("\n## Snippets\n") }
+  for snippet in @snippets { out.add(describe_snippet(corpus, snippet)) }
+
+  if not @left_out.is_empty() { out.add("\n## Files that weren't read or copied\n\n") }
+  for path in @left_out { out.add("- {path}\n") }
+  out
+}
+
+fn describe_near_copy(corpus: Corpus, near: NearCopy) -> Text {
+  usual = corpus.wordings[near.usual_wording]
+  var out = "\n### {corpus.location(near.places[0])}\n\nCompare {corpus.location(usual.places[0])}"
+  if near.usual_places.size > 1 { out.add(" and {near.usual_places.size - 1} more like it") }
+  out.add(".\n\n{fenced(mark_changes(usual.prose.text, corpus.wordings[near.wording].prose.text))}")
+  if near.places.size > 1 {
+    out.add("\nAlso at {near.places[1..].map(place => corpus.location(place)).join(", ")}.\n")
+  }
+
+  out
+}
+
+fn mark_changes(before: Str, after: Str) -> Text {
+  var out = ""
+  for run in diff.words(before, after).chunks_by(segment => segment.kind is :same) {
+    removed =
+      run.filter(segment => segment.kind is not :added).map(segment => segment.text).join("")
+    added =
+      run.filter(segment => segment.kind is not :removed).map(segment => segment.text).join("")
+    out.add(if removed == added { added } else { "⟦{removed} → {added}⟧" })
+  }
+
+  out
+}
+
+fn fenced(text: Str) -> Text {
+  var fence = "```"
+  while text.contains(fence) { fence.push('`') }
+  "{fence}\n{text}\n{fence}\n"
+}
+
+fn describe_snippet(corpus: Corpus, snippet: Snippet) -> Text {
+  draft = snippet.draft
+  saved = draft.words_saved().with_noun("word", "words")
+  odd_copies = draft.blanks.map(values => odd_one_out(values))
+  var out = "\n### {snippet.name}\n\nIt's used {draft.starts.size} times, and saves {saved}.\n\n"
+  for at, start in draft.starts {
+    out.add("- {corpus.location(start)}")
+    for blank, name in snippet.blank_names {
+      out.add(", {name}: {draft.blanks[blank][at]}")
+      if odd_copies[blank] == at {
+        out.add(" **(all the others agree, so this may be out of date)**")
+      }
+    }
+
+    out.add("\n")
+  }
+
+  out
+}
+
+// A blank can hide a copy that missed an update.
+fn odd_one_out(values: [Text]) -> Int? {
+  [first, second] = values.group_by(value => value).values() else return none
+  if first.size == second.size or min(first.size, second.size) > 1 { return none }
+  values.find(if first.size == 1 { first[0] } else { second[0] })
+}
