@@ -1,0 +1,90 @@
+#!/usr/bin/env python3
+"""Runs $PROGRAM on a made-up help center, and checks the output with an expander of its own."""
+import collections
+import os
+import pathlib
+import random
+import re
+import subprocess
+import sys
+
+ARTICLES = int(sys.argv[1]) if len(sys.argv) > 1 else 1000
+PRODUCTS = ["Acme", "Acme Pro", "Zen Mail", "Orbit", "Café Noir"]
+LABELS = ["Settings", "Plans and billing", "Users & groups", "Privacy"]
+
+rng = random.Random(1)
+vocabulary = ["q" + "".join(rng.choices("abcdefghij", k=5)) for _ in range(3000)]
+weights = [1 / (rank + 1) for rank in range(len(vocabulary))]
+
+
+def sentence(length):
+    return " ".join(rng.choices(vocabulary, weights, k=length)).capitalize() + "."
+
+
+def passage():
+    return (
+        f"{sentence(20)} See [the PRODUCT guide](/help/{rng.choice(vocabulary)}).\n\n"
+        f"1. Sign in to PRODUCT.\n2. Choose **LABEL**.\n3. {sentence(8)}\n\n"
+        f"   ```\n   {sentence(4)}\n\n   {{{{ user }}}}\n   ```\n\n"
+        f"| Plan | Notes |\n|---|---|\n| Team | {sentence(5)} |\n\n"
+        f"{sentence(12)} You RULE."
+    )
+
+
+def write_articles():
+    """Returns each article's text, and the places of the stale copies, by what's stale."""
+    passages = [passage() for _ in range(40)]
+    articles, stale = {}, {"number": set(), "negation": set()}
+    for number in range(ARTICLES):
+        name, product, text = f"{number}.md", rng.choice(PRODUCTS), f"# Article {number}\n\n"
+        for copied in rng.sample(passages, 3):
+            text += f"## {sentence(3)}\n\n{sentence(40)}\n\n{sentence(25)}\n\n"
+            text += copied.replace("PRODUCT", product).replace("LABEL", rng.choice(LABELS))
+            kind = rng.choices(["usual", "number", "negation"], [96, 2, 2])[0]
+            if kind != "usual":
+                stale[kind].add(f"{name}:{len(text.splitlines())}")
+            rule = {"usual": "can wait 30", "number": "can wait 60", "negation": "can't wait 30"}
+            text = text.replace("RULE", rule[kind] + " days") + "\n\n"
+        articles[name] = text
+
+    os.mkdir("help")
+    for name, text in articles.items():
+        pathlib.Path("help", name).write_bytes(text.encode())
+    return articles, stale
+
+
+def read(*path):
+    return pathlib.Path("out", *path).read_bytes().decode()
+
+
+articles, stale = write_articles()
+subprocess.run([os.environ["PROGRAM"], "extract", "help", "out"], check=True)
+snippets = {name[:-3]: read("snippets", name)[:-1] for name in os.listdir("out/snippets")}
+shortened = {name: read("articles", name) for name in articles}
+uses = collections.Counter()
+
+
+def expand(tag):
+    uses[tag[1]] += 1
+    values = dict(re.findall(r'(\w+)="([^"]*)"', tag[2]))
+    assert len(values) <= 3, tag[0]
+    assert not any(re.search(r"\d|n't", value) for value in values.values()), tag[0]
+    return re.sub(r"{{(\w+)}}", lambda blank: values[blank[1]], snippets[tag[1]])
+
+
+for name, text in shortened.items():
+    full = re.sub(r"{{> ([\w-]+)(.*)}}", expand, text).replace('{{"{{"}}', "{{")
+    assert full == articles[name], name
+
+assert all(uses[name] >= 2 for name in snippets)
+for text in [*snippets.values(), *shortened.values()]:
+    assert text.count("```") % 2 == 0 and text.count("| Plan |") == text.count("| Team |"), text
+    assert text.count("[") == len(re.findall(r"\[[^{]*?\]\([^{]*?\)", text)), text
+
+# The copies make up about half of the text, and most of that should be gone.
+assert sum(map(len, shortened.values())) < 0.7 * sum(map(len, articles.values()))
+
+for kind, places in stale.items():
+    section = read("report.md").split(f"differ by a {kind}\n")[1].split("\n## ")[0]
+    flagged = set(re.findall(r"\d+\.md:\d+", re.sub(r"Compare .*", "", section)))
+    assert places <= flagged, (kind, places - flagged)
