@@ -24,6 +24,13 @@ pub fn Prose.shape(self) -> Text {
   shape
 }
 
+// What no blank can replace. Two texts can share a snippet only if they agree in this.
+pub fn Prose.skeleton(self) -> Text {
+  if @tokens.is_empty() { return @text }
+  fixed = @tokens.filter(token => token.kind is :fixed)
+  fixed.map(token => @text[token.start..token.end]).join(" ")
+}
+
 // Replaces a range of bytes in the original.
 pub data Change { start: Int, end: Int, text: Text }
 

@@ -26,6 +26,7 @@ pub type Corpus {
   pub readonly wordings: List<Wording> = [],
   pub readonly bags: List<Bag> = [],       // for each wording
   pub readonly families: List<Size> = [],  // for each wording
+  branches: List<Int> = [],                // for each wording
 }
 
 pub fn Corpus.new(files: Files) -> Corpus {
@@ -34,6 +35,12 @@ pub fn Corpus.new(files: Files) -> Corpus {
   corpus.bags = likeness.bags(corpus.wordings.map(wording => wording.prose.text[..]))
   corpus.families =
     likeness.families(corpus.bags, corpus.wordings.map(wording => wording.prose.shape()))
+  var branches = Map<(Int, blocks.Kind, Text), Int>()
+  for at, wording in corpus.wordings {
+    key = (corpus.families[at], wording.kind, wording.prose.skeleton())
+    corpus.branches.push(branches.get_or_insert(key, at))
+  }
+
   corpus
 }
 
@@ -75,7 +82,9 @@ pub fn Corpus.wording_at(self, place: Int) -> read Wording { @wordings[@places[p
 
 pub fn Corpus.bag_at(self, place: Int) -> read Bag { @bags[@places[place].wording] }
 
-pub fn Corpus.family_at(self, place: Int) -> Int { @families[@places[place].wording] }
+// A branch is the wordings of a family that have the same kind and skeleton. A family can be huge,
+// as the entries of release notes are, so the search only lines up wordings within a branch.
+pub fn Corpus.branch_at(self, place: Int) -> Int { @branches[@places[place].wording] }
 
 // Whether a run may go on from the previous place into this one.
 pub fn Corpus.continues(self, place: Int) -> Bool { @places.get(place)?.gap is not none }

@@ -7,9 +7,9 @@ test "places point to their wordings, and runs stop at titles and at an article'
   expect corpus.location(1) == "0.md:5"
 }
 
-test "short steps that differ by a name or a label are in one family" {
+test "short steps that differ by a name or a label are in one branch" {
   corpus =
     Corpus(numbered(["2. Choose **Billing**.", "2. Choose **Plans and payments**.", "2. Go home."]))
-  expect corpus.family_at(0) == corpus.family_at(1)
-  expect corpus.family_at(0) != corpus.family_at(2)
+  expect corpus.branch_at(0) == corpus.branch_at(1)
+  expect corpus.branch_at(0) != corpus.branch_at(2)
 }

@@ -1,6 +1,6 @@
 // A draft is a candidate snippet. It grows a block at a time, for as long as its copies agree.
 import ./changes { Change, Slot }
-import ./corpus { Corpus }
+import ./corpus { Corpus, Wording }
 import ./meaning
 
 // The place at which each copy begins, in order.
@@ -54,22 +54,24 @@ pub fn Draft.grow(edit self, corpus: Corpus, is_taken: [Bool]) -> Growth {
 
   original = corpus.wordings[circle.original]
   slots = changes.slots(original.prose.text, wordings.map(wording => circle.changes_to(wording)))
-  var blanks = copy @blanks
+  var added = List<Values>()
   for slot in slots {
+    if @blanks.has(slot.values) or added.has(slot.values) { continue }
     if @separate_opposites(slot.values) is some(sides) { return :divided(sides) }
-    _ = blanks.push_unique(slot.values)
+    added.push(slot.values)
   }
 
-  if blanks.size > @max_blanks {
+  if @blanks.size + added.size > @max_blanks {
+    blanks = @blanks + added
     least_needed = blanks.max_by(values => @majority(values).size) else panic("there are blanks")
     return :divided(@group_by_value(least_needed))
   }
 
-  @blanks = blanks
+  @value_words += added.sum(values => values.sum(value => meaning.words(value).size))
+  @blanks.append(added)
   if @length > 0 and corpus.places[@starts[0] + @length].gap is some(gap) { @add_text(gap) }
-  @add_block(original.prose.text, slots)
+  @add_block(original, slots)
   @copied_words += wordings.sum(wording => corpus.wordings[wording].word_count)
-  @value_words = @blanks.sum(values => values.sum(value => meaning.words(value).size))
   @length += 1
   :grown
 }
@@ -82,7 +84,7 @@ fn Draft.group_by_next_block(self, corpus: Corpus, is_taken: [Bool]) -> List<Sta
     if (@length > 0 and not corpus.continues(next)) or is_taken[next] { continue }
 
     gap = if @length > 0 { corpus.places[next].gap } else { none }
-    edit group = groups.get_or_insert((corpus.family_at(next), gap), [])
+    edit group = groups.get_or_insert((corpus.branch_at(next), gap), [])
     if group.last() is some(previous) and previous + @length >= start { continue }
     group.push(start)
   }
@@ -100,7 +102,6 @@ fn Circle.changes_to(self, wording: Int) -> List<Change> {
 fn Circle.admit(edit self, corpus: Corpus, wording: Int) -> Bool {
   original = corpus.wordings[@original]
   other = corpus.wordings[wording]
-  if other.kind != original.kind { return false }
   @changes[wording] = original.prose.changes_to(other.prose) else return false
   true
 }
@@ -164,9 +165,12 @@ fn Draft.group_by_value(self, values: Values) -> List<Starts> {
   groups
 }
 
-fn Draft.add_block(edit self, text: Str, slots: [Slot]) {
+fn Draft.add_block(edit self, original: Wording, slots: [Slot]) {
+  text = original.prose.text
+  @fixed_words += original.word_count
   var done = 0
   for slot in slots {
+    @fixed_words -= meaning.words(text[slot.start..slot.end]).size
     @add_text(text[done..slot.start])
     @pieces.push(:blank(@blanks.find(slot.values) else panic("every slot has a blank")))
     done = slot.end
@@ -176,6 +180,5 @@ fn Draft.add_block(edit self, text: Str, slots: [Slot]) {
 }
 
 fn Draft.add_text(edit self, text: Str) {
-  @fixed_words += meaning.words(text).size
   if edit @pieces.last() is some(:text(last)) { last.add(text) } else { @pieces.push(:text(text)) }
 }

@@ -40,7 +40,7 @@ pub fn choose(corpus: Corpus, limits: Limits) -> Plan {
 // Each wording is a seed as well as its family, so that looser relatives can't hide exact copies.
 fn find_seeds(corpus: Corpus) -> List<Starts> {
   places = List.filled_by(corpus.places.size, place => place)
-  var seeds = Set.of(places.group_by(place => corpus.family_at(place)).values())
+  var seeds = Set.of(places.group_by(place => corpus.branch_at(place)).values())
   for wording in corpus.wordings { seeds.add(wording.places) }
   seeds.keys()
 }
@@ -60,7 +60,7 @@ fn best_draft(corpus: Corpus, is_taken: [Bool], seed: Starts, limits: Limits) ->
 
 // Grows the copies together until they divide, and then each group in turn.
 fn explore(corpus: Corpus, is_taken: [Bool], seed: Starts, limits: Limits) -> Draft? {
-  var best: Draft? = none, pending: List<Starts> = [seed]
+  var pending: List<Starts> = [seed], best: (Starts, Int)? = none, most_saved = 0
   while pending.pop() is some(starts) {
     var draft = Draft.of(starts, limits.max_blanks) else continue
     loop {
@@ -69,10 +69,19 @@ fn explore(corpus: Corpus, is_taken: [Bool], seed: Starts, limits: Limits) -> Dr
         break
       }
 
-      saves_most = draft.words_saved() > (best?.words_saved() else 0)
-      if saves_most and draft.is_worthwhile(corpus, limits.min_words) { best = draft }
+      if draft.words_saved() > most_saved and draft.is_worthwhile(corpus, limits.min_words) {
+        best = (starts, draft.length)
+        most_saved = draft.words_saved()
+      }
     }
   }
 
-  best
+  // Growing the winner again is cheaper than copying its text each time that it takes the lead.
+  (starts, length) = try best
+  var winner = Draft.of(starts, limits.max_blanks) else panic("it was a draft before")
+  for _ in 0..length {
+    if winner.grow(corpus, is_taken) is not :grown { panic("it grew this far before") }
+  }
+
+  winner
 }
