@@ -48,6 +48,28 @@ pub fn Bag.is_like(self, other: Bag) -> Bool {
 // Bags that are alike must have one of these in common.
 fn Bag.rarest(self) -> [Int] { @ranks.first_items(@ranks.size - @words_needed() + 1) }
 
+// It numbers the bags from 0, in the order that they're added.
+pub type Index { holders: Map<Int, List<Int>> = Map(), last_offered_to: List<Int> = [] }
+
+pub fn Index.new() -> Index { Index {} }
+
+// Returns the earlier bags that may be like this one. No others are.
+pub fn Index.add(edit self, bag: Bag) -> List<Int> {
+  number = @last_offered_to.size
+  var candidates = List<Int>()
+  for rank in bag.rarest() {
+    edit earlier = @holders.get_or_insert(rank, [])
+    for other in earlier {
+      if replace(edit @last_offered_to[other], number) != number { candidates.push(other) }
+    }
+
+    earlier.push(number)
+  }
+
+  @last_offered_to.push(number)
+  candidates
+}
+
 // Numbers the family of each text. Texts that are alike, or have the same shape, are in one family.
 pub fn families(all: [Bag], shapes: [Text]) -> List<Size> {
   require shapes.size == all.size
@@ -57,19 +79,12 @@ pub fn families(all: [Bag], shapes: [Text]) -> List<Size> {
     _ = joined.union(at, first_with_shape.get_or_insert(shape, at))
   }
 
-  var holders = Map<Int, List<Int>>(), last_compared = List.filled(all.size, -1)
+  var index = Index()
   for at, bag in all {
-    for rank in bag.rarest() {
-      edit earlier = holders.get_or_insert(rank, [])
-      for other in earlier {
-        if last_compared[other] == at { continue }
-        last_compared[other] = at
-        if joined.find(other) != joined.find(at) and bag.is_like(all[other]) {
-          _ = joined.union(at, other)
-        }
+    for other in index.add(bag) {
+      if joined.find(other) != joined.find(at) and bag.is_like(all[other]) {
+        _ = joined.union(at, other)
       }
-
-      earlier.push(at)
     }
   }
 

@@ -1,6 +1,7 @@
 // Finds blocks that are almost copies of others, and that no snippet has brought together.
 import ./changes { Prose }
 import ./corpus { Corpus }
+import ./likeness
 import ./lines
 import ./meaning
 import ./plan { Plan }
@@ -64,22 +65,22 @@ pub fn find(corpus: Corpus, plan: Plan, min_words: Int) -> List<NearCopy> {
     (-versions.places_of(wording).size, versions.of_wording[wording])
   })
 
-  var found = Map<(Int, Int, Difference), NearCopy>()
-  for _, family in commonest_first.group_by(wording => corpus.families[wording]) {
-    for rank, wording in family {
-      (usual, difference) =
-        find_usual(corpus, versions, wording, family[..rank], min_words) else continue
-      key = (versions.of_wording[wording], versions.of_wording[usual], difference)
-      edit near_copy = found.get_or_insert_by(key, () => NearCopy {
-        difference,
-        wording,
-        places: [],
-        usual_wording: usual,
-        usual_places: versions.places_of(usual),
-      })
+  var found = Map<(Int, Int, Difference), NearCopy>(), index = likeness.Index()
+  for wording in commonest_first {
+    bag = corpus.bags[wording]
+    ranks = index.add(bag).filter(rank => bag.is_like(corpus.bags[commonest_first[rank]]))
+    commoner = ranks.sorted().map(rank => commonest_first[rank])
+    (usual, difference) = find_usual(corpus, versions, wording, commoner, min_words) else continue
+    key = (versions.of_wording[wording], versions.of_wording[usual], difference)
+    edit near_copy = found.get_or_insert_by(key, () => NearCopy {
+      difference,
+      wording,
+      places: [],
+      usual_wording: usual,
+      usual_places: versions.places_of(usual),
+    })
 
-      near_copy.places.extend(corpus.wordings[wording].places)
-    }
+    near_copy.places.extend(corpus.wordings[wording].places)
   }
 
   found.values()
@@ -102,7 +103,7 @@ fn find_usual(
       break
     }
 
-    if not bag.is_like(corpus.bags[other]) or versions.share_a_snippet(wording, other) { continue }
+    if versions.share_a_snippet(wording, other) { continue }
 
     shared = bag.shared_with(corpus.bags[other])
     if shared < best_shared { continue }
