@@ -55,14 +55,27 @@ fn describe_near_copy(corpus: Corpus, near: NearCopy) -> Text {
   out
 }
 
+// Compares whole words and keeps the near copy's spacing, so that rewrapped lines aren't changes.
 fn mark_changes(before: Str, after: Str) -> Text {
-  var out = ""
-  for run in diff.words(before, after).chunks_by(segment => segment.kind is :same) {
-    removed =
-      run.filter(segment => segment.kind is not :added).map(segment => segment.text).join("")
-    added =
-      run.filter(segment => segment.kind is not :removed).map(segment => segment.text).join("")
-    out.add(if removed == added { added } else { "⟦{removed} → {added}⟧" })
+  old_words = before.words().list()
+  new_words = after.words().list()
+  var out = "", done = 0
+  for run in diff.items(old_words, new_words).chunks_by(step => step is :same(_, _)) {
+    from = done
+    var removed = List<Str>()
+    for step in run {
+      match step {
+        :removed(at) => removed.push(old_words[at])
+        :same(_, at) | :added(at) =>
+          done = after.size - after[done..].trim_start().size + new_words[at].size
+      }
+    }
+
+    spaced = after[from..done]
+    added = spaced.trim_start()
+    space = spaced.trim_suffix(added)
+    out.add(if space.is_empty() and not out.is_empty() { " " } else { space })
+    out.add(if run[0] is :same(_, _) { added } else { "⟦{removed.join(" ")} → {added}⟧" })
   }
 
   out

@@ -53,3 +53,9 @@ test "the report lists near copies, then snippets, then what was left out" {
 
 expect fenced("```\na\n```") == "````\n```\na\n```\n````\n"
 expect odd_one_out(["a", "b"]) is none and odd_one_out(["a", "a", "b", "c"]) is none
+
+test "changes are marked by whole words, whatever the wrapping" {
+  expect mark_changes("Get v1.2 of\nthe old app", "Get v1.3\nof our new app")
+    == "Get ⟦v1.2 → v1.3⟧\nof ⟦the old → our new⟧ app"
+  expect mark_changes("Now do go on", "do not go") == "⟦Now → ⟧ do ⟦ → not⟧ go ⟦on → ⟧"
+}
