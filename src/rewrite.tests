@@ -1,3 +1,4 @@
+import ./audit
 import ./helpers { numbered }
 import ./search
 
@@ -41,4 +42,54 @@ test "a blank is named for what it holds" {
 test "snippets that begin alike get different names" {
   made = rewritten(["3", "3", "4", "4"].map(sentence))
   expect made.snippets.keys() == ["always-look-before.md", "always-look-before-2.md"]
+}
+
+const fragments: List<Text> = [
+  "Acme ",
+  "Zen Pro ",
+  "open the menu ",
+  "and then ",
+  "lock ",
+  "unlock ",
+  "not ",
+  "30 ",
+  "é's ",
+  "**",
+  ". ",
+  "\n",
+  "\n\n",
+  "\r\n\r\n",
+  "\n1. ",
+  "\n- ",
+  "\n## ",
+  "\n> ",
+  "\n\n    ",
+  "\n```\n",
+  "\n|a|\n|-|\n",
+  "[",
+  "](a) ",
+  "[b](c)",
+  "`",
+  "<a>",
+  "</a>",
+  "www.a.b",
+  "\{",
+  "}",
+  "\"",
+  "\\",
+]
+
+fn fragment(choice: u8) -> Str { fragments[Int(choice) % fragments.size] }
+
+// Each article is the same text, with one fragment swapped for another.
+test "whatever is pasted and edited, the library passes the audit" (
+  head: List<u8>,
+  middles: [u8; 4],
+  tail: List<u8>,
+) {
+  (before, after) = (head.map(fragment).join(""), tail.map(fragment).join(""))
+  files = numbered(middles.map(middle => "Please go there {before}{fragment(middle)}{after}"))
+  corpus = Corpus(files)
+  plan = search.choose(corpus, search.Limits { min_words: 0 })
+  _ = audit.check(files, library_of(corpus, name_snippets(plan)))
 }
