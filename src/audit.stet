@@ -16,6 +16,8 @@ pub table Violation | rule: Str {
 pub type Checked { pub readonly library: Library }
 
 pub fn check(originals: Files, take library: Library) -> Checked {
+  claim if succeeds { reproduces(originals, result.library.expand()) }
+
   expansions = library.expand() catch _ { fail Violation.changed_article }
   if not reproduces(originals, expansions) { fail Violation.changed_article }
   if expansions.any((_, expansion) => cuts_through(expansion)) { fail Violation.cut }

@@ -23,6 +23,12 @@ pub type Draft {
 }
   claim @starts.size >= 2
   claim @blanks.size <= @max_blanks
+  claim @length == 0 or are_apart(@starts, @length)
+
+// Copies of this length that begin at these places don't overlap.
+spec fn are_apart(starts: [Int], length: Int) -> Bool {
+  every i in 1..starts.size { starts[i - 1] + length <= starts[i] }
+}
 
 pub fn Draft.of(starts: Starts, max_blanks: Size) -> Draft? {
   if starts.size < 2 { none } else { Draft { starts, max_blanks } }
@@ -78,8 +84,12 @@ pub fn Draft.grow(edit self, corpus: Corpus, is_taken: [Bool]) -> Growth {
 
 // Leaves out the copies whose next block is missing, is in a snippet or belongs to another copy.
 fn Draft.group_by_next_block(self, corpus: Corpus, is_taken: [Bool]) -> List<Starts> {
+  claim every group in result { are_apart(group, @length + 1) }
+
   var groups = Map<(Int, Text?), Starts>()
   for start in @starts {
+    invariant every _, group in groups { are_apart(group, @length + 1) }
+
     next = start + @length
     if (@length > 0 and not corpus.continues(next)) or is_taken[next] { continue }
 

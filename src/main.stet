@@ -19,7 +19,15 @@ type Command =
 
 Command is cli.Cli
 
+// The only way that the program changes the disk is by making a new folder.
+claim never uses files except [files.read, folders.save_new]
+
 fn extract(from: Path, out: Path, limits: Limits) {
+  // What's saved has passed the audit against the articles that were read.
+  claim before save_library(_, saved, _) {
+    last folders.read_markdown returned input and audit.check(input.markdown, _) returned saved
+  }
+
   folders.check_apart(from, out)
   contents = folders.read_markdown(from)
   if contents.markdown.is_empty() { fail error.other("found no .md or .markdown articles") }

@@ -5,15 +5,54 @@ pub type Plan {
   pub readonly snippets: List<Draft> = [],
   pub readonly is_taken: List<Bool>,  // for each place
 }
+  // No block belongs to two snippets.
+  claim every i in 0..@snippets.size {
+    every j in 0..i {
+      every place: Int {
+        not (covers(@snippets[i], place) and covers(@snippets[j], place))
+      }
+    }
+  }
+  claim every snippet in @snippets {
+    every place: Int {
+      if covers(snippet, place) { 0 <= place < @is_taken.size and @is_taken[place] }
+    }
+  }
+
+spec fn covers(draft: Draft, place: Int) -> Bool {
+  any start in draft.starts { start <= place < start + draft.length }
+}
 
 pub fn Plan.new(place_count: Size) -> Plan { Plan { is_taken: List.filled(place_count, false) } }
 
 // Adds the draft, unless one of its blocks has been taken since it was grown.
 pub fn Plan.offer(edit self, take draft: Draft) {
+  claim @snippets == old @snippets or @snippets == old @snippets + [old draft]
+
   if draft.starts.any(start => @is_taken[start..start + draft.length].has(true)) { return }
-  for start in draft.starts {
-    for place in start..start + draft.length { @is_taken[place] = true }
+  for at, start in draft.starts {
+    invariant @is_taken.size == (old @is_taken).size
+    invariant every place in 0..@is_taken.size {
+      if (old @is_taken)[place] { @is_taken[place] }
+    }
+
+    invariant every done in 0..at {
+      every place in draft.starts[done]..draft.starts[done] + draft.length {
+        0 <= place < @is_taken.size and @is_taken[place]
+      }
+    }
+
+    mark(edit @is_taken, start, start + draft.length)
   }
 
   @snippets.push(draft)
+}
+
+fn mark(edit is_taken: [Bool], start: Int, end: Int) {
+  require 0 <= start <= end <= is_taken.size
+  claim every place in 0..is_taken.size {
+    is_taken[place] == ((old is_taken)[place] or start <= place < end)
+  }
+
+  for place in start..end { is_taken[place] = true }
 }

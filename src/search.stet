@@ -21,14 +21,23 @@ fn is_better(first: Candidate, second: Candidate) -> Bool { first.rank() < secon
 // Takes the draft that saves most, again and again. A draft that has lost blocks to a better one is
 // dropped when its turn comes, and its seed competes again with what's left.
 pub fn choose(corpus: Corpus, limits: Limits) -> Plan {
+  claim every snippet in result.snippets {
+    snippet.starts.size >= 2 and snippet.blanks.size <= limits.max_blanks
+  }
+
   seeds = find_seeds(corpus)
   var plan = Plan(corpus.places.size), queue = Heap<Candidate>()
   for seed, starts in seeds {
+    invariant every waiting in queue.items() { waiting.draft.max_blanks == limits.max_blanks }
+
     draft = best_draft(corpus, plan.is_taken, starts, limits) else continue
     queue.push(Candidate { seed, draft }, is_better)
   }
 
   while queue.pop(is_better) is some(candidate) {
+    invariant every waiting in queue.items() { waiting.draft.max_blanks == limits.max_blanks }
+    invariant every snippet in plan.snippets { snippet.max_blanks == limits.max_blanks }
+
     plan.offer(candidate.draft)
     draft = best_draft(corpus, plan.is_taken, seeds[candidate.seed], limits) else continue
     queue.push(Candidate { seed: candidate.seed, draft }, is_better)
@@ -46,6 +55,8 @@ fn find_seeds(corpus: Corpus) -> List<Starts> {
 }
 
 fn best_draft(corpus: Corpus, is_taken: [Bool], seed: Starts, limits: Limits) -> Draft? {
+  claim if result is some(found) { found.max_blanks == limits.max_blanks }
+
   widest = try explore(corpus, is_taken, seed, limits)
 
   // Every copy pays for a blank, so it may be better to leave out the few that need it.
@@ -60,6 +71,8 @@ fn best_draft(corpus: Corpus, is_taken: [Bool], seed: Starts, limits: Limits) ->
 
 // Grows the copies together until they divide, and then each group in turn.
 fn explore(corpus: Corpus, is_taken: [Bool], seed: Starts, limits: Limits) -> Draft? {
+  claim if result is some(found) { found.max_blanks == limits.max_blanks }
+
   var pending: List<Starts> = [seed], best: (Starts, Int)? = none, most_saved = 0
   while pending.pop() is some(starts) {
     var draft = Draft.of(starts, limits.max_blanks) else continue
