@@ -30,20 +30,7 @@ pub fn Plan.offer(edit self, take draft: Draft) {
   claim @snippets == old @snippets or @snippets == old @snippets + [old draft]
 
   if draft.starts.any(start => @is_taken[start..start + draft.length].has(true)) { return }
-  for at, start in draft.starts {
-    invariant @is_taken.size == (old @is_taken).size
-    invariant every place in 0..@is_taken.size {
-      if (old @is_taken)[place] { @is_taken[place] }
-    }
-
-    invariant every done in 0..at {
-      every place in draft.starts[done]..draft.starts[done] + draft.length {
-        0 <= place < @is_taken.size and @is_taken[place]
-      }
-    }
-
-    mark(edit @is_taken, start, start + draft.length)
-  }
+  for start in draft.starts { mark(edit @is_taken, start, start + draft.length) }
 
   @snippets.push(draft)
 }

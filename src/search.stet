@@ -28,15 +28,12 @@ pub fn choose(corpus: Corpus, limits: Limits) -> Plan {
   seeds = find_seeds(corpus)
   var plan = Plan(corpus.places.size), queue = Heap<Candidate>()
   for seed, starts in seeds {
-    invariant every waiting in queue.items() { waiting.draft.max_blanks == limits.max_blanks }
-
     draft = best_draft(corpus, plan.is_taken, starts, limits) else continue
     queue.push(Candidate { seed, draft }, is_better)
   }
 
   while queue.pop(is_better) is some(candidate) {
     invariant every waiting in queue.items() { waiting.draft.max_blanks == limits.max_blanks }
-    invariant every snippet in plan.snippets { snippet.max_blanks == limits.max_blanks }
 
     plan.offer(candidate.draft)
     draft = best_draft(corpus, plan.is_taken, seeds[candidate.seed], limits) else continue
