@@ -66,6 +66,7 @@ test "extract writes snippets and shortened articles, which expand to the origin
     summary = """
       Read 2 articles. Replaced 2 copies with 1 snippet, which saves 11 words.
       Found 0 near copies, 0 with a different number or negation.
+      Left out 2 other files or folders.
       The details are in out/report.md.
 
       """

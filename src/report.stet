@@ -20,8 +20,10 @@ pub fn Report.summary(self, corpus: Corpus) -> Text {
   saved = @snippets.sum(snippet => snippet.draft.words_saved()).with_noun("word", "words")
   near = @near_copies.size.with_noun("near copy", "near copies")
   flagged = @near_copies.count(each => each.difference is :negation | :number)
+  others = @left_out.size.with_noun("other file or folder", "other files or folders")
   "Read {articles}. Replaced {copies} with {snippets}, which saves {saved}.\n"
     + "Found {near}, {flagged} with a different number or negation."
+    + if @left_out.is_empty() { "" } else { "\nLeft out {others}." }
 }
 
 pub fn Report.markdown(self, corpus: Corpus) -> Text {

@@ -20,6 +20,7 @@ test "the report lists near copies, then snippets, then what was left out" {
 
     Read 4 articles. Replaced 3 copies with 1 snippet, which saves 23 words.
     Found 1 near copy, 1 with a different number or negation.
+    Left out 1 other file or folder.
 
     Line numbers refer to the original articles.
     Changes are marked ⟦usual text → near copy⟧.
