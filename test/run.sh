@@ -7,3 +7,16 @@ echo 'Hello, {{who}}!' > stored/snippets/hello.md
 echo '{{> hello who="Ann"}}' > stored/articles/a.md
 "$PROGRAM" expand stored full
 echo 'Hello, Ann!' | diff - full/a.md
+
+# The README's example, with a link that mustn't be followed.
+cp -R "$(dirname "$0")/../example" help
+ln -s ../full/a.md help/linked.md
+"$PROGRAM" extract help library
+grep -qxF '{{> sign-work-account product="Acme Mail" menu="Folders"}}' library/articles/mail.md
+grep -qF '⟦30 → 60⟧' library/report.md
+grep -qF "⟦can → can't⟧" library/report.md
+grep -qxF -- '- linked.md' library/report.md
+
+rm help/linked.md
+"$PROGRAM" expand library restored
+diff -r help restored
