@@ -109,3 +109,58 @@ test "two runs with one output act as if one came after the other" with scenario
     "busy",
   ]))
 }
+
+// An article whose introduction and steps were pasted from another. Its third step is on line 7.
+fn export_article(product: Str, third_step: Str) -> Text {
+  """
+    # Export from {product}
+
+    To export your data, you need to be an owner of the workspace.
+
+    1. Sign in to {product} with your work account.
+    2. Open **Settings**, and choose **Export**.
+    3. {third_step}
+    4. Click **Start export**, and wait for the email with your download link.
+
+    """
+}
+
+// Runs extract on two articles, and checks its summary before the rest of the scene.
+fn with_extracted(acme: Str, zen: Str, replaced: Str, found: Str, scene: fn()) {
+  files: List<(Str, [u8])> = [("help/acme.md", acme), ("help/zen.md", zen)]
+  scenarios.run(main, autostart: false, files: files, () => {
+    expect run_command("extract help out") == CommandResult {
+      stdout: "Read 2 articles. Replaced {replaced}.\n"
+        + "Found {found} with a different number or negation.\n"
+        + "The details are in out/report.md.\n",
+    }
+
+    scene()
+  })
+}
+
+fn expect_third_step_flagged(acme: Str, zen: Str, fact: Str) {
+  replaced = "4 copies with 2 snippets, which saves 38 words"
+  articles = (export_article("Acme Mail", acme), export_article("Zen Notes", zen))
+  with_extracted(articles.0, articles.1, replaced, "1 near copy, 1", () => {
+    expect read_file("out/articles/acme.md")?.contains("\n3. {acme}\n") == true
+    expect read_file("out/articles/zen.md")?.contains("\n3. {zen}\n") == true
+    listing = "differ by a {fact}\n\n### zen.md:7\n\nCompare acme.md:7.\n"
+    expect read_file("out/report.md")?.contains(listing) == true
+  })
+}
+
+test "steps that differ by a form of an opposite stay separate, and are flagged" with scenarios {
+  (acme, zen) = each(
+    ("allows", "blocks"),
+    ("shows", "hides"),
+    ("has shown", "has hidden"),
+    ("accepted", "rejected"),
+  )
+
+  expect_third_step_flagged(
+    "Make sure that your browser {acme} downloads.",
+    "Make sure that your browser {zen} downloads.",
+    "negation",
+  )
+}
