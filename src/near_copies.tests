@@ -51,3 +51,38 @@ test "a step's own number isn't reported as a changed fact" {
   expect flagged(["1. " + policy("Acme", "here"), "2. " + policy("Zen", "here")])
     == ["layout: 1.md:1 against 1"]
 }
+
+// Every form of each word and of its opposite, written out without the program's lists or rules.
+const opposite_forms: List<(Text, Text)> = [
+  ("do does did done doing", "undo undoes undid undone undoing"),
+  ("allow allows allowed allowing", "block blocks blocked blocking"),
+  ("allow allows allowed allowing", "disallow disallows disallowed disallowing"),
+  ("allow allows allowed allowing", "deny denies denied denying"),
+  ("permit permits permitted", "forbid forbids forbade forbidden forbidding"),
+  ("permit permits permitted", "prohibit prohibits prohibited prohibiting"),
+  ("use uses using", "avoid avoids avoided avoiding"),
+  ("accept accepts accepted accepting acceptance", "reject rejects rejected rejecting rejection"),
+  ("show shows showed shown showing", "hide hides hid hidden hiding"),
+  ("hide hides hid hidden hiding", "unhide unhides unhid unhidden unhiding"),
+  ("require requires required requiring", "optional optionally"),
+  ("share shares shared sharing", "unshare unshares unshared unsharing"),
+  ("pin pins pinned pinning", "unpin unpins unpinned unpinning"),
+  ("verify verifies verified verifying", "unverified"),
+  ("compress compresses compressed", "decompress decompresses decompressing"),
+]
+
+test "any form of a word differs by a negation from any form of its opposite" {
+  (positives, negatives) = each(opposite_forms)
+  (positive, negative) = (each(positives.words().list()), each(negatives.words().list()))
+  expect flagged([policy("Acme", positive), policy("Zen", negative)])
+    == ["negation: 1.md:1 against 1"]
+}
+
+test "two forms of one word aren't opposites" {
+  (positives, negatives) = each(opposite_forms)
+  forms = each(positives, negatives).words().list()
+  (first, last) = (forms[0], forms[forms.size - 1])
+  if [first, last].all(word => meaning.is_neutral(word)) {
+    expect flagged([policy("Acme", first), policy("Zen", last)]).is_empty()
+  }
+}
