@@ -53,6 +53,6 @@ fn merges_facts(uses: [Use]) -> Bool {
   }
 
   words_by_blank.any((_, words) => {
-    words.any(word => not meaning.is_neutral(word) or meaning.negates_any(word, words))
+    words.any(word => not meaning.is_neutral(word)) or not meaning.negatives(words).is_empty()
   })
 }

@@ -33,6 +33,6 @@ test "a cut through a link, a table or a code sample is caught" {
 }
 
 test "a number or a negation in a blank is caught" {
-  (first, second) = each(("3", "4"), ("can", "can't"), ("lock", "unlock"))
+  (first, second) = each(("3", "4"), ("can", "can't"), ("lock", "unlock"), ("shown", "hides"))
   expect verdict("You X", [first, second], ["You {first}", "You {second}"]) == :merged_facts
 }

@@ -146,8 +146,8 @@ fn Draft.copies_where(self, is_wanted: fn(Int) -> Bool) -> Starts {
 // "Lock" and "Unlock" are each a fair value, but never in the same blank.
 fn Draft.separate_opposites(self, values: Values) -> List<Starts>? {
   word_lists = values.map(value => meaning.words(value))
-  all_words = Set.of(word_lists.flat_map(words => words))
-  is_negative = word_lists.map(words => words.any(word => meaning.negates_any(word, all_words)))
+  negatives = meaning.negatives(Set.of(word_lists.flat_map(words => words)))
+  is_negative = word_lists.map(words => words.any(word => negatives.has(word)))
   if not is_negative.has(true) { return none }
   if not is_negative.has(false) { return @group_by_value(values) }
   [@copies_where(at => is_negative[at]), @copies_where(at => not is_negative[at])]

@@ -17,24 +17,44 @@ const number_words: Set<Text> = word_set("""
 
 const negation_words: Set<Text> = word_set("""
   no not never none nobody nothing nowhere neither nor non cannot cant dont wont
-  without unless except hardly rarely seldom avoid off false
-  disable disables disabled disabling deny denies denied exclude excludes excluded excluding
-  forbidden prohibited unable unavailable unsupported impossible incompatible invalid
+  without unless except hardly rarely seldom off false
+  disable disables disabled disabling exclude excludes excluded excluding
+  deny denies denied denying avoid avoids avoided avoiding
+  forbid forbids forbade forbidden forbidding prohibit prohibits prohibited prohibiting
+  unable unavailable unsupported impossible incompatible invalid
   """)
 
 const negating_prefixes: List<Text> = [
   "un", "in", "im", "il", "ir", "dis", "de", "non", "no", "anti",
 ]
 
-const opposites: List<(Text, Text)> = [
-  ("in", "out"),
-  ("do", "undo"),
-  ("allow", "block"),
-  ("allowed", "blocked"),
-  ("accept", "reject"),
-  ("show", "hide"),
-  ("required", "optional"),
-]
+// The stem of each negative word, with that of its opposite.
+const opposites: Map<Text, Text> = Map.of(
+  [
+    ("in", "out"),
+    ("do", "undo"),
+    ("allow", "block"),
+    ("accept", "reject"),
+    ("show", "hide"),
+    ("required", "optional"),
+  ],
+  ((positive, negative)) => (stem(negative), stem(positive)),
+)
+
+// The forms of those words that dropping an ending doesn't bring together.
+const irregular_forms: Map<Text, Text> = Map.of_pairs([
+  ("does", "do"),
+  ("did", "do"),
+  ("done", "do"),
+  ("doing", "do"),
+  ("acceptance", "accept"),
+  ("rejection", "reject"),
+  ("shown", "show"),
+  ("hidden", "hide"),
+  ("optionally", "optional"),
+])
+
+const endings: List<Text> = ["ing", "ed", "s", "e", "y", "i"]
 
 // This keeps "into" from being the opposite of "to".
 const min_stem_bytes = 3
@@ -74,12 +94,38 @@ fn is_negation(word: Str) -> Bool { negation_words.has(word) or word.ends_with("
 // Only these words may be in a blank.
 pub fn is_neutral(word: Str) -> Bool { not is_number(word) and not is_negation(word) }
 
-// Whether a word is the negative of one of the others, as "unlock" is of "lock".
-pub fn negates_any(word: Str, others: Set<Text>) -> Bool {
-  opposites.any(((positive, negative)) => word == negative and others.has(positive))
-    or negating_prefixes.any(prefix => {
-      word.strip_prefix(prefix) is some(stem) and stem.size >= min_stem_bytes and others.has(stem)
-    })
+// What all the forms of a word have in common, as "verif" is to "verify" and "verifies".
+fn stem(word: Str) -> Text {
+  var rest: Str = irregular_forms.get(word) else word
+  while ending_size(rest) is some(size) and rest.size - size >= min_stem_bytes {
+    rest = rest[..rest.size - size]
+  }
+
+  rest
+}
+
+// A doubled letter counts as an ending, for the sake of "pinned".
+fn ending_size(word: Str) -> Int? {
+  if endings.first_where(ending => word.ends_with(ending)) is some(ending) { return ending.size }
+  [before, last] = word.bytes.last_items(2) else return none
+  if last == before and last.is_letter() { 1 } else { none }
+}
+
+// The stems of the words that this would be the negative of, as "unlocks" is of "locked".
+fn negated_stems(word: Str) -> List<Text> {
+  var stems = negating_prefixes.filter_map(prefix => {
+    rest = try word.strip_prefix(prefix)
+    if rest.size >= min_stem_bytes { stem(rest) } else { none }
+  })
+
+  if opposites.get(stem(word)) is some(positive) { stems.push(positive) }
+  stems
+}
+
+// Returns the words whose opposite is also among these, in any of its forms.
+pub fn negatives(all: Set<Text>) -> Set<Text> {
+  stems = Set.of(all.map(word => stem(word)))
+  all.filter(word => negated_stems(word).any(negated => stems.has(negated)))
 }
 
 pub type Conflict = negation | number
@@ -97,7 +143,10 @@ pub fn conflict(first: Str, second: Str) -> Conflict? {
     }
   }
 
-  if changed.any(word => is_negation(word) or negates_any(word, changed)) { return :negation }
+  if changed.any(word => is_negation(word)) or not negatives(changed).is_empty() {
+    return :negation
+  }
+
   if changed.any(word => is_number(word)) or figures(first) != figures(second) { return :number }
   none
 }
