@@ -164,3 +164,26 @@ test "steps that differ by a form of an opposite stay separate, and are flagged"
     "negation",
   )
 }
+
+test "steps that differ by a unit or a month stay separate, and are flagged" with scenarios {
+  (step, acme, zen) = each(
+    ("Exports run each night at X.", "9 PM", "9 AM"),
+    ("Download your old exports before X.", "January 5", "March 5"),
+    ("The export should be ready in X.", "5 mins", "5 hrs"),
+    ("The export should be ready in X.", "5 business days", "5 calendar days"),
+    ("Each file in the export can hold X.", "5 MiB", "5 GiB"),
+    ("You have to pay X for each export.", "5 USD", "5 EUR"),
+    ("You can export from X at a time.", "5 Acme accounts", "5 Orbit accounts"),
+  )
+
+  expect_third_step_flagged(step.replace("X", acme), step.replace("X", zen), "number")
+}
+
+test "a step's own number has no unit" with scenarios {
+  acme = export_article("Acme Mail", "Acme Mail keeps exports for 30 days.")
+  zen = export_article("Zen Notes", "Zen Notes keeps exports for 30 days.")
+  replaced = "2 copies with 1 snippet, which saves 48 words"
+  with_extracted(acme, zen, replaced, "0 near copies, 0", () => {
+    expect read_file("out/snippets/export-data-need.md")?.contains(`3. {{product}} keeps`) == true
+  })
+}
