@@ -28,6 +28,7 @@ pub fn check(originals: Files, take library: Library) -> Checked {
   }
 
   if uses.any((_, group) => merges_facts(group)) { fail Violation.merged_facts }
+  if expansions.any((_, expansion) => has_unit_in_blank(expansion)) { fail Violation.merged_facts }
   Checked { library }
 }
 
@@ -54,5 +55,15 @@ fn merges_facts(uses: [Use]) -> Bool {
 
   words_by_blank.any((_, words) => {
     words.any(word => not meaning.is_neutral(word)) or not meaning.negatives(words).is_empty()
+  })
+}
+
+// A value can't show this by itself, since its figure is outside the blank.
+fn has_unit_in_blank(expansion: Expansion) -> Bool {
+  blocks.split(expansion.text).any(block => {
+    meaning.overlaps(expansion.values, block.start, block.end)
+      and meaning.units(expansion.text[block.start..block.end]).any(unit => {
+        meaning.overlaps(expansion.values, block.start + unit.start, block.start + unit.end)
+      })
   })
 }

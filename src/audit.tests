@@ -36,3 +36,15 @@ test "a number or a negation in a blank is caught" {
   (first, second) = each(("3", "4"), ("can", "can't"), ("lock", "unlock"), ("shown", "hides"))
   expect verdict("You X", [first, second], ["You {first}", "You {second}"]) == :merged_facts
 }
+
+test "a unit or a month in a blank is caught, unless its figure is in another block" {
+  (body, expected) = each(
+    ("Wait 5 X.", some(Violation.merged_facts)),
+    ("Wait until X 5.", some(Violation.merged_facts)),
+    ("## Step 5\n\nX is next.", none),
+    ("5. X is next.", none),
+  )
+
+  values: List<Text> = ["Jan", "Dec"]
+  expect verdict(body, values, values.map(value => body.replace("X", value))) == expected
+}

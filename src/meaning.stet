@@ -15,6 +15,11 @@ const number_words: Set<Text> = word_set("""
   byte kilobyte megabyte gigabyte terabyte kb mb gb tb percent
   """)
 
+const months: List<Text> = [
+  "january", "february", "march", "april", "may", "june",
+  "july", "august", "september", "october", "november", "december",
+]
+
 const negation_words: Set<Text> = word_set("""
   no not never none nobody nothing nowhere neither nor non cannot cant dont wont
   without unless except hardly rarely seldom off false
@@ -73,6 +78,21 @@ pub fn is_word_char(c: Char) -> Bool {
   unicode.is_letter(c) or is_numeral(c) or unicode.category(c) is :nonspacing_mark | :spacing_mark
 }
 
+// "Wi-Fi", "can't" and "acme.com/help" are each one word, but "Acme's" ends at its apostrophe.
+pub fn word_size(text: Str) -> Int {
+  var size = 0
+  for (at, c) in unicode.char_indices(text) {
+    is_possessive = text[at..].starts_with("'s") or text[at..].starts_with("’s")
+    if is_word_char(c) {
+      size = at + c.utf8_size()
+    } else if at > size or is_possessive or c is not '\'' | '’' | '-' | '.' | '_' | '/' {
+      break
+    }
+  }
+
+  size
+}
+
 // Returns a text's words in lower case, without the punctuation and markup around them.
 pub fn words(text: Str) -> List<Text> {
   plain = unicode.lower(text).replace("’", "'")
@@ -87,6 +107,62 @@ pub fn words(text: Str) -> List<Text> {
 
 fn is_number(word: Str) -> Bool {
   word.chars.any(is_numeral) or number_words.has(word.trim_suffix("s"))
+}
+
+// A range of bytes in a text.
+pub data Range { start: Int, end: Int }
+
+// Whether any of these ranges, which are in order, has a byte from `start` up to `end`.
+pub fn overlaps(ranges: [Range], start: Int, end: Int) -> Bool {
+  ranges.get(ranges.partition_point(range => range.end <= start)) is some(next) and next.start < end
+}
+
+// Finds the words that are part of a number because of where they stand, in order. They are any
+// word straight after a figure, and a month straight before one.
+pub fn units(block: Str) -> List<Range> {
+  text = block.replace("&nbsp;", "      ")  // This keeps the offsets.
+  var found = List<Range>(), previous = Range { start: 0, end: 0 }, at = 0
+  while text.bytes.decode_char(at) is some((c, size)) {
+    if not is_word_char(c) {
+      at += size
+      continue
+    }
+
+    word = Range { start: at, end: at + word_size(text[at..]) }
+    (before, between) = (text[previous.start..previous.end], text[previous.end..at])
+    if is_figure(before) and is_white_space(between) { found.push(word) }
+    if is_figure(text[at..word.end]) and is_month_before(before, between) { found.push(previous) }
+    previous = word
+    at = word.end
+  }
+
+  found.dedup()
+  found
+}
+
+// "9", "1.5" and "5th" are figures, but "S3" and "2FA" are names.
+fn is_figure(word: Str) -> Bool {
+  digits =
+    ["st", "nd", "rd", "th"].filter_map(ending => word.strip_suffix(ending)).first() else word
+  not digits.is_empty() and not digits.chars.any(unicode.is_letter)
+}
+
+fn is_sign(c: Char) -> Bool { unicode.category(c) is :currency_symbol or c is '+' | '%' }
+
+// A figure's sign doesn't count, as in "20% off", and nor does the ">" on a quotation's next line.
+fn is_white_space(between: Str) -> Bool {
+  [space] =
+    unicode.split_where(between, is_sign).filter(part => not part.is_empty()) else return false
+  (line_end, next_line) = space.cut_in(ascii_set("\r\n"))
+  line_end.chars.all(c => c.is_space())
+    and (next_line else "").chars.all(c => c.is_space() or c == '>')
+}
+
+// A month may be shortened to three letters or more, and then it may have a period.
+fn is_month_before(word: Str, between: Str) -> Bool {
+  name = words(word).last() else return false
+  month = months.first_where(month => name.size >= 3 and month.starts_with(name)) else return false
+  is_white_space(if name == month { between } else { between.trim_prefix(".") })
 }
 
 fn is_negation(word: Str) -> Bool { negation_words.has(word) or word.ends_with("n't") }
@@ -154,9 +230,7 @@ pub fn conflict(first: Str, second: Str) -> Conflict? {
 // Returns the numerals with their signs, which `words` drops, as in "-5", "$1.50" and "20%".
 fn figures(text: Str) -> List<Str> {
   parts = unicode.split_where(text, c => {
-    not (is_numeral(c)
-      or unicode.category(c) is :currency_symbol
-      or c is '.' | ',' | '-' | '−' | '+' | '%')
+    not (is_numeral(c) or is_sign(c) or c is '.' | ',' | '-' | '−')
   })
 
   parts.filter(part => part.chars.any(is_numeral)).map(part => part.trim_end_chars(ascii_set(".,")))

@@ -43,3 +43,19 @@ test "numbers and negations that both texts have are no conflict" {
   expect conflict("Don't keep 30 Acme files.", "Don’t keep 30 Zen files!") is none
   expect conflict("Go to Acme 365.", "Go into Zen 365, now.") is none
 }
+
+fn units_of(text: Str) -> Text {
+  units(text).map(unit => text[unit.start..unit.end]).join(" ")
+}
+
+test units_of {
+  "At 9:30 p.m. or 9\u{202f}AM"                      => "p.m AM"
+  "Pay $5 monthly, or 1.5 Mbit/s"                    => "monthly Mbit/s"
+  "It's 20% faster for 5+ Acme users"                => "faster Acme"
+  "> Keep 5\r\n> MiB or 1,000&nbsp;KiB"              => "MiB KiB"
+  "By Sept. 5, mid-May 2027, 5 June 2027, March 5th" => "Sept mid-May June March"
+  "3. Acme has 5. Zen has 5, too"                    => ""
+  "3) Acme, S3 buckets and 2FA codes"                => ""
+  "Tab 5 > Acme, **5** Zen and 5 + more"             => ""
+  "Ask in May. 5, or Mars 5"                         => ""
+}

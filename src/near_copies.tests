@@ -86,3 +86,24 @@ test "two forms of one word aren't opposites" {
     expect flagged([policy("Acme", first), policy("Zen", last)]).is_empty()
   }
 }
+
+// The words are made up, so that no list of units can pass.
+test "whatever word follows a figure is part of its number" (letters: [u8; 2]) {
+  figure = each("9", "1.5", "$5", "20%", "1,000", "5-10", "½", "2nd")
+  space = each(" ", "\n", "\u{a0}")
+  units = letters.map(letter => "q{Char('a' + letter % 26)}")
+  expect flagged([0, 1].map(at => policy("Acme", "for {figure}{space}{units[at]}")))
+    == if units[0] == units[1] { [] } else { ["number: 1.md:1 against 1"] }
+}
+
+test "a month before a figure is part of its number, and is only a name elsewhere" {
+  month = each(
+    "January February March April May June July August September October November".words().list()
+      + "Jan Feb Mar Apr Jun Jul Aug Sep Sept Oct Nov".words().list()
+  )
+
+  (dated, december) = ("until X " + each("5", "5th", "2027"), "December")
+  expect flagged([month, december].map(name => policy("Acme", dated.replace("X", name))))
+    == ["number: 1.md:1 against 1"]
+  expect flagged([month, december].map(name => policy("Acme", "until {name}"))).is_empty()
+}

@@ -53,6 +53,7 @@ const fragments: List<Text> = [
   "unlock ",
   "not ",
   "30 ",
+  "May ",
   "é's ",
   "**",
   ". ",

@@ -3,6 +3,7 @@
 //     {{> sign-in product="Acme"}}   in an article, uses a snippet and fills in its blanks
 //     {{product}}                    in a snippet, is a blank
 //     {{"{{"}}                       in either, stands for two opening braces
+import ./meaning { Range }
 
 pub type Part = text(Text) | blank(Text) | use(Use)
 pub data Use { snippet: Text, values: Map<Text, Text> }
@@ -136,7 +137,8 @@ pub fn parse_snippet(source: Str) -> List<Part> {
 pub data Expansion {
   text: Text = "",
   uses: List<Use> = [],
-  seams: List<Int> = [],  // each offset in the text at which a snippet or a value begins or ends
+  seams: List<Int> = [],     // each offset in the text at which a snippet or a value begins or ends
+  values: List<Range> = [],  // where each value is in the text
 }
 
 pub fn expand(article: [Part], snippets: Map<Text, List<Part>>) -> Expansion {
@@ -167,6 +169,7 @@ fn Expansion.add_snippet(edit self, body: [Part], use: Use) {
       :text(text) => @text.add(text)
       :blank(name) => {
         value = use.values.get(name) else fail Mistake.missing_value(use.snippet, name)
+        @values.push(Range { start: @text.size, end: @text.size + value.size })
         @text.add(value)
       }
       :use(_) => fail Mistake.nested_snippet(use.snippet)

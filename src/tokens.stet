@@ -41,7 +41,7 @@ fn add_plain(edit tokens: List<Token>, text: Str, from: Int) {
   var start = from
   while text.bytes.decode_char(start) is some((c, size)) {
     if meaning.is_word_char(c) {
-      end = start + word_size(text[start..])
+      end = start + meaning.word_size(text[start..])
       is_entity = text[..start].ends_with("&") and text[end..].starts_with(";")
       kind: Kind = if is_neutral(text[start..end]) and not is_entity { :word } else { :fixed }
       tokens.push(Token { start, end, kind })
@@ -52,21 +52,6 @@ fn add_plain(edit tokens: List<Token>, text: Str, from: Int) {
       start += size
     }
   }
-}
-
-// "Wi-Fi", "can't" and "acme.com/help" are each one word, but "Acme's" ends at its apostrophe.
-fn word_size(text: Str) -> Int {
-  var size = 0
-  for (at, c) in unicode.char_indices(text) {
-    is_possessive = text[at..].starts_with("'s") or text[at..].starts_with("’s")
-    if meaning.is_word_char(c) {
-      size = at + c.utf8_size()
-    } else if at > size or is_possessive or c is not '\'' | '’' | '-' | '.' | '_' | '/' {
-      break
-    }
-  }
-
-  size
 }
 
 // Whether the text between these two is set off as a label.
