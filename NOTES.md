@@ -11,7 +11,7 @@
 3. No snippet or blank begins or ends inside a link, a table or a code sample.
 4. Passages that differ by a number or a negation never share a snippet, and I'm told about them.
 5. A snippet has only a few blanks, and no text belongs to two snippets.
-6. No blank holds both a word and its opposite.
+6. No blank holds any part of a number, or both a word and its opposite.
 7. My files are never changed, and the output appears whole or not at all.
 
 ## Other rules
@@ -21,7 +21,9 @@
 - A blank replaces up to four words of the commonest wording with up to four others, or more where the changes of several copies overlap. A whole link, piece of inline code or short label counts as one word. A blank is never empty, and more than half of a snippet's words are fixed.
 - A difference that repeats within a passage is one blank.
 - Text saved is counted in words. Each value costs its own words and one more, and tags cost nothing.
-- A number is anything with a digit in it (even "S3", or a link), a number word, or a unit of time or data. A negation is a word such as "not" or "disable", or a pair such as "lock" and "unlock" in any of their forms ("shows" and "hidden"). The lists are in src/meaning.stet.
+- A number is anything with a digit in it (even "S3", or a link), a number word, or a unit of time or data. The word straight after a figure is part of its number, and so is a month straight before one, whole or shortened ("Sept. 5").
+- A figure has no letters but an ordinal's, and may have a sign: 9, 1.5, $5, 20% and 5th, but not "S3" or "2FA". Only white space may lie between it and its word, which includes a line break and `&nbsp;`. So a step's own "3." has no unit, and nor has `5 **Acme**`.
+- A negation is a word such as "not" or "disable", or a pair such as "lock" and "unlock" in any of their forms ("shows" and "hidden"). The lists are in src/meaning.stet.
 - Two blocks are near copies if they share two thirds of their distinct words, apart from numbers and negations, and no snippet stands for both. The rarer is listed against the commonest.
 - A near copy is listed if, with the like blocks around it, it has `--min-words` words, or five where a number or a negation differs.
 - The report marks a blank's value if all the other uses, at least two, agree on a different one.

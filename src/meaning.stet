@@ -224,8 +224,12 @@ pub fn conflict(first: Str, second: Str) -> Conflict? {
   }
 
   if changed.any(word => is_number(word)) or figures(first) != figures(second) { return :number }
+  if unit_texts(first) != unit_texts(second) { return :number }
   none
 }
+
+// These keep their case, since "5 Mb" isn't "5 MB".
+fn unit_texts(text: Str) -> List<Str> { units(text).map(unit => text[unit.start..unit.end]) }
 
 // Returns the numerals with their signs, which `words` drops, as in "-5", "$1.50" and "20%".
 fn figures(text: Str) -> List<Str> {

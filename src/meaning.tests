@@ -15,6 +15,9 @@ test "a changed number is a conflict, however it's written" {
     ("1 to 2", "2 to 1"),
     ("files", "10 files"),
     ("٣", "٤"),
+    ("30 Acme files", "30 Zen files"),
+    ("5 Mb", "5 MB"),
+    ("Jan. 5", "Mar. 5"),
   )
 
   expect conflict("Keep {first} here.", "Keep {second} here.") == :number
@@ -40,7 +43,7 @@ test "a changed negation is a conflict, however it's written" {
 }
 
 test "numbers and negations that both texts have are no conflict" {
-  expect conflict("Don't keep 30 Acme files.", "Don’t keep 30 Zen files!") is none
+  expect conflict("Don't keep 30 files in Acme.", "Don’t keep 30 files in Zen!") is none
   expect conflict("Go to Acme 365.", "Go into Zen 365, now.") is none
 }
 

@@ -30,6 +30,11 @@ pub fn split(text: Str) -> List<Token> {
   }
 
   add_plain(edit tokens, text, done)
+  units = meaning.units(text)
+  for edit token in tokens {
+    if meaning.overlaps(units, token.start, token.end) { token.kind = :fixed }
+  }
+
   join_labels(text, tokens)
 }
 
