@@ -187,3 +187,61 @@ test "a step's own number has no unit" with scenarios {
     expect read_file("out/snippets/export-data-need.md")?.contains(`3. {{product}} keeps`) == true
   })
 }
+
+test "a stale step is flagged when its names or labels differ too" with scenarios {
+  (acme, zen, fact) = each(
+    ("Acme Mail can export attachments.", "Zen Notes cannot export attachments.", "negation"),
+    ("Turn on **Shared files**.", "Turn off **Team notebooks**.", "negation"),
+    ("Allow Acme Mail 5 minutes.", "Allow Zen Notes 10 minutes.", "number"),
+    ("Restart Acme.", "Do not restart Zen.", "negation"),
+    ("Acme Mail supports ZIP files.", "Zen Notes doesn't support ZIP files.", "negation"),
+    ("Check **Privacy**.", "Uncheck **Security**.", "negation"),
+  )
+
+  expect_third_step_flagged(acme, zen, fact)
+}
+
+test "a stale step is flagged at the end of its passage" with scenarios {
+  acme = export_article("Acme Mail", "Allow Acme Mail 5 minutes.").cut_text("4. ").0
+  zen = export_article("Zen Notes", "Allow Zen Notes 10 minutes.").cut_text("4. ").0
+  with_extracted(
+    acme,
+    zen,
+    "2 copies with 1 snippet, which saves 25 words",
+    "1 near copy, 1",
+    () => {
+      expect read_file("out/articles/zen.md")?.ends_with("3. Allow Zen Notes 10 minutes.\n") == true
+      expect read_file("out/report.md")?.contains("differ by a number\n\n### zen.md:7\n") == true
+    },
+  )
+}
+
+test "steps that look alike aren't flagged in passages that aren't copies" with scenarios {
+  acme = """
+    # Share a folder
+
+    Teammates see only what you choose to give them.
+
+    1. Right-click the folder.
+    2. Turn on **Shared files**.
+    3. Type each person's address.
+
+    """
+  zen = """
+    # Save battery
+
+    Background syncing drains a phone quickly while traveling.
+
+    1. Tap your profile picture.
+    2. Turn off **Team notebooks**.
+    3. Close the app.
+
+    """
+  with_extracted(
+    acme,
+    zen,
+    "0 copies with 0 snippets, which saves 0 words",
+    "0 near copies, 0",
+    () => {},
+  )
+}
