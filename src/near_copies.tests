@@ -107,3 +107,94 @@ test "a month before a figure is part of its number, and is only a name elsewher
     == ["number: 1.md:1 against 1"]
   expect flagged([month, december].map(name => policy("Acme", "until {name}"))).is_empty()
 }
+
+// A block with a fact at X, the usual and the changed fact, and how they differ.
+const fact_changes: List<(Text, Text, Text, Text)> = [
+  ("NAME X export attachments.", "can", "cannot", "negation"),
+  ("NAME X export.", "can", "can **not**", "negation"),
+  ("NAME X ZIP files.", "supports", "doesn't support", "negation"),
+  ("NAME X LINK.", "really needs", "does not really need", "negation"),
+  ("X NAME.", "Restart", "Do not restart", "negation"),
+  ("X **LABEL**.", "Select", "Don’t choose", "negation"),
+  ("X **LABEL**.", "Check", "Uncheck", "negation"),
+  ("X **LABEL** in NAME.", "Enable", "Disable", "negation"),
+  ("X NAME.", "Always use", "Avoid using", "negation"),
+  ("Turn X **LABEL**.", "on", "off", "negation"),
+  ("Choose **LABEL X**.", "on", "off", "negation"),
+  ("NAME X **LABEL**.", "shows", "hides", "negation"),
+  ("Sign X NAME.", "in to", "out of", "negation"),
+  ("Turn **LABEL** X.", "on and NAME off", "off and NAME on", "negation"),
+  ("Allow NAME X.", "5 minutes", "10 minutes", "number"),
+  ("Allow NAME X.", "a minute", "two hours", "number"),
+  ("NAME: X", "5 MiB", "5 GiB", "number"),
+  ("NAME costs X.", "$5", "€5", "number"),
+  ("NAME holds X THINGS.", "unlimited", "1,000", "number"),
+  ("Open the X tab in NAME.", "last", "second", "number"),
+  ("Update NAME by X.", "Jan. 5", "March 5", "number"),
+  ("See [NAME](/X).", "v1", "v2", "number"),
+  ("NAME and **LABEL** X work on phones or tablets in NAME.", "can", "never", "negation"),
+  ("NAME: X, 10 users, 30 days, 4 teams, $5 monthly", "5 GB", "8 GB", "number"),
+  ("```\nX\n```", "enable", "disable", "negation"),
+  ("| X |\n|-|", "Shown", "Hidden", "negation"),
+]
+
+const neighbors: List<Text> = [
+  "Open **LABEL**.",
+  "Sign in to NAME.",
+  "Go to NAME, and read LINK.",
+  "Select the THINGS that you want, and then click **Export**.",
+  "Wait for 5 minutes.",
+  "## Use NAME",
+]
+
+const placeholders: List<(Text, List<Text>)> = [
+  ("NAME", ["Acme", "Zen Notes", "Orbit Drive Pro"]),
+  ("LABEL", ["Privacy", "Shared files", "Team notebooks"]),
+  ("LINK", ["[the guide](/guide)", "[our notes on it](/notes)"]),
+  ("THINGS", ["invoices", "contacts"]),
+]
+
+type Choices = List<u8> where it.size <= 2
+
+// Each copy takes its names and labels from its own choices.
+fn pasted(blocks: [Text], choices: [u8; 4]) -> Text {
+  var text = blocks.join("\n\n")
+  for at, (placeholder, values) in placeholders {
+    text = text.replace(placeholder, values[Int(choices[at]) % values.size])
+  }
+
+  text
+}
+
+// The search itself says what would have been shared, by running on copies that agree on the fact.
+test "a fact is flagged wherever its block would otherwise have been shared" (
+  before: Choices,
+  after: Choices,
+  ours: [u8; 4],
+  theirs: [u8; 4],
+) {
+  set_time_limit(120s)
+  [head, tail] = [before, after].map(
+    choices => choices.map(choice => neighbors[Int(choice) % neighbors.size])
+  ) else panic("there are two sides")
+
+  for (block, usual, changed, difference) in fact_changes {
+    (agreeing, stale) =
+      (head + [block.replace("X", usual)] + tail, head + [block.replace("X", changed)] + tail)
+    corpus = Corpus(numbered([pasted(agreeing, ours), pasted(agreeing, theirs)]))
+    is_taken = search.choose(corpus, search.Limits {}).is_taken
+    if not is_taken[head.size] or not is_taken[agreeing.size + head.size] { continue }
+
+    line = head.size * 2 + 1
+    for articles in [
+      [pasted(agreeing, ours), pasted(stale, theirs)],
+      [pasted(stale, ours), pasted(agreeing, theirs)],
+    ] {
+      facts =
+        flagged(articles).filter(near => near.starts_with("negation") or near.starts_with("number"))
+      expect facts.size == 1
+        and facts[0].starts_with(difference)
+        and facts[0].contains(".md:{line} ")
+    }
+  }
+}
