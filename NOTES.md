@@ -1,9 +1,7 @@
 # Notes
 
 ## Open questions
-- **What format are the articles in?** SPEC.md doesn't say. They're taken to be English Markdown in UTF-8, which may have HTML in it.
-- **What does the new authoring system read?** SPEC.md doesn't name it. The tags look like Handlebars partials, and src/template.stet alone knows their spelling.
-- **Is a step's own number "a number"?** It's taken to be one, since other text may say "repeat step 3". The same steps under other numbers stay separate, and are listed apart from changed facts.
+- **Should a short step be listed if it's only renumbered, and its names differ too?** It's listed only if two thirds of its words agree, like any other near copy, since no fact has changed.
 
 ## Rules that must always hold
 1. Expanding the snippets gives me back every article, byte for byte.
@@ -11,10 +9,14 @@
 3. No snippet or blank begins or ends inside a link, a table or a code sample.
 4. Passages that differ by a number or a negation never share a snippet, and I'm told about them.
 5. A snippet has only a few blanks, and no text belongs to two snippets.
-6. No blank holds any part of a number, or both a word and its opposite.
-7. My files are never changed, and the output appears whole or not at all.
+6. If only a number or a negation keeps a copy out of a snippet, the report tells me where.
+7. No blank holds any part of a number, or both a word and its opposite.
+8. My files are never changed, and the output appears whole or not at all.
 
 ## Other rules
+- Articles are English Markdown in UTF-8, which may have HTML in it.
+- The tags look like Handlebars partials, and src/template.stet alone knows their spelling.
+- The same steps under other numbers stay separate, since other text may say "repeat step 3". They're listed apart from changed facts.
 - A snippet is a run of whole blocks: paragraphs, steps, subheadings, quotations, tables and code samples. It never ends with a heading.
 - Front matter, top-level headings and link definitions stay in their article, and aren't compared.
 - Copies must agree in punctuation, spacing and line endings. Their tables and code samples must be identical.
@@ -26,6 +28,8 @@
 - A negation is a word such as "not" or "disable", or a pair such as "lock" and "unlock" in any of their forms ("shows" and "hidden"). The lists are in src/meaning.stet.
 - Two blocks are near copies if they share two thirds of their distinct words, apart from numbers and negations, and no snippet stands for both. The rarer is listed against the commonest.
 - A near copy is listed if, with the like blocks around it, it has `--min-words` words, or five where a number or a negation differs.
+- A block is also listed, however short and whatever its names and labels, if it's in a passage that would have made a snippet with another but for numbers and negations. A word or two may change along with the fact ("supports" and "doesn't support"), and the steps may be renumbered too. Only the places that are in such a passage are listed, each against its closest copy, and of those the commonest.
+- If such a block has the same facts as its copy, as two different links with "v2" in them do, it's listed as worded differently.
 - The report marks a blank's value if all the other uses, at least two, agree on a different one.
 - Other files, hidden files and symbolic links aren't copied, and the report names them. An article that isn't UTF-8 stops the run, and so does a folder with no articles.
 - The output folder can't be inside the input, and the folder that holds it has to exist.

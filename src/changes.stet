@@ -2,7 +2,7 @@
 import diff
 import ./tokens { Token }
 
-pub type Prose { pub readonly text: Text, tokens: List<Token> }
+pub type Prose { pub readonly text: Text, pub readonly tokens: List<Token> }
 
 pub fn Prose.new(text: Str) -> Prose { Prose { text, tokens: tokens.split(text) } }
 
@@ -27,15 +27,15 @@ pub fn Prose.shape(self) -> Text {
 // What no blank can replace. Two texts can share a snippet only if they agree in this.
 pub fn Prose.skeleton(self) -> Text {
   if @tokens.is_empty() { return @text }
-  fixed = @tokens.filter(token => token.kind is :fixed)
+  fixed = @tokens.filter(token => token.kind is :fixed | :fact)
   fixed.map(token => @text[token.start..token.end]).join(" ")
 }
 
 // Replaces a range of bytes in the original.
 pub data Change { start: Int, end: Int, text: Text }
 
-// The tokens from `start` up to `end`.
-data Stretch { start: Int, end: Int }
+// The items from `start` up to `end`.
+pub data Stretch { start: Int, end: Int }
 
 fn Stretch.is_empty(self) -> Bool { @start == @end }
 
@@ -46,7 +46,7 @@ fn Prose.token_texts(self) -> List<Str> { @tokens.map(token => @text[token.start
 // Returns the changes that turn this into the other, or none if blanks can't express them.
 pub fn Prose.changes_to(self, other: Prose) -> List<Change>? {
   var changes = List<Change>(), our_done = 0, their_done = 0
-  for (removed, added) in differing_stretches(self, other) {
+  for (removed, added) in differing_stretches(@token_texts(), other.token_texts()) {
     (left, right) = if removed.is_empty() {
       try other.widen_to_name(added)
     } else if added.is_empty() {
@@ -68,9 +68,9 @@ pub fn Prose.changes_to(self, other: Prose) -> List<Change>? {
   if @text[our_done..] == other.text[their_done..] { changes } else { none }
 }
 
-fn differing_stretches(ours: Prose, theirs: Prose) -> List<(Stretch, Stretch)> {
-  var steps = diff.items(ours.token_texts(), theirs.token_texts())
-  steps.push(:same(ours.tokens.size, theirs.tokens.size))
+pub fn differing_stretches<T: Key>(ours: [T], theirs: [T]) -> List<(Stretch, Stretch)> {
+  var steps = diff.items(ours, theirs)
+  steps.push(:same(ours.size, theirs.size))
 
   var stretches = List<(Stretch, Stretch)>(), our_next = 0, their_next = 0
   for step in steps {

@@ -39,6 +39,9 @@ pub fn Bag.shared_with(self, other: Bag) -> Int {
 
 fn Bag.words_needed(self) -> Int { max(@ranks.size * 2 / 3, 1) }
 
+// How many of its words another text may lack, and still be like it.
+pub fn Bag.spare_words(self) -> Int { @ranks.size - @words_needed() }
+
 // Two texts are alike if they share two thirds of the longer one's words.
 pub fn Bag.is_like(self, other: Bag) -> Bool {
   needed = max(@words_needed(), other.words_needed())
@@ -46,19 +49,19 @@ pub fn Bag.is_like(self, other: Bag) -> Bool {
 }
 
 // Bags that are alike must have one of these in common.
-fn Bag.rarest(self) -> [Int] { @ranks.first_items(@ranks.size - @words_needed() + 1) }
+pub fn Bag.rarest(self) -> [Int] { @ranks.first_items(@spare_words() + 1) }
 
-// It numbers the bags from 0, in the order that they're added.
+// It numbers the texts from 0, in the order that they're added.
 pub type Index { holders: Map<Int, List<Int>> = Map(), last_offered_to: List<Int> = [] }
 
 pub fn Index.new() -> Index { Index {} }
 
-// Returns the earlier bags that may be like this one. No others are.
-pub fn Index.add(edit self, bag: Bag) -> List<Int> {
+// Returns the earlier texts that have one of these keys.
+pub fn Index.add(edit self, keys: [Int]) -> List<Int> {
   number = @last_offered_to.size
   var candidates = List<Int>()
-  for rank in bag.rarest() {
-    edit earlier = @holders.get_or_insert(rank, [])
+  for key in keys {
+    edit earlier = @holders.get_or_insert(key, [])
     for other in earlier {
       if replace(edit @last_offered_to[other], number) != number { candidates.push(other) }
     }
@@ -81,7 +84,7 @@ pub fn families(all: [Bag], shapes: [Text]) -> List<Size> {
 
   var index = Index()
   for at, bag in all {
-    for other in index.add(bag) {
+    for other in index.add(bag.rarest()) {
       if joined.find(other) != joined.find(at) and bag.is_like(all[other]) {
         _ = joined.union(at, other)
       }

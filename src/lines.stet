@@ -44,6 +44,13 @@ pub fn marker_size(content: Str) -> Int? {
   if is_marker and ends_word(content, count + 1) { count + 1 } else { none }
 }
 
+// Separates the number or bullet of a step, which isn't one of its facts.
+pub fn cut_marker(block: Str) -> (Str, Str) {
+  text = block.trim_start()
+  size = marker_size(text) else 0
+  (text[..size], text[size..].trim_start())
+}
+
 fn ends_word(content: Str, at: Int) -> Bool { content.get(at) is none | some(' ' | '\t') }
 
 pub fn Line.heading_level(self) -> Int? {

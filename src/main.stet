@@ -36,7 +36,7 @@ fn extract(from: Path, out: Path, limits: Limits) {
   plan = search.choose(corpus, limits)
   snippets = rewrite.name_snippets(plan)
   checked = audit.check(contents.markdown, rewrite.library_of(corpus, snippets))
-  near = near_copies.find(corpus, plan, limits.min_words)
+  near = near_copies.find(corpus, plan, limits)
   report = Report { snippets, near_copies: near, left_out: contents.left_out }
   save_library(out, checked, report.markdown(corpus))
   Console.print("{report.summary(corpus)}\nThe details are in {out}/report.md.")

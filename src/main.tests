@@ -195,6 +195,11 @@ test "a stale step is flagged when its names or labels differ too" with scenario
     ("Allow Acme Mail 5 minutes.", "Allow Zen Notes 10 minutes.", "number"),
     ("Restart Acme.", "Do not restart Zen.", "negation"),
     ("Acme Mail supports ZIP files.", "Zen Notes doesn't support ZIP files.", "negation"),
+    ("Sign in to Orbit Drive Pro.", "Sign out of Zen Notes.", "negation"),
+    ("Select **Privacy**.", "Don’t choose **Security**.", "negation"),
+    ("Acme Mail has access.", "Zen Notes doesn't have access.", "negation"),
+    ("Acme Mail can export.", "Zen Notes can no longer export.", "negation"),
+    ("Acme Mail should be open.", "Zen Notes must not be open.", "negation"),
     ("Check **Privacy**.", "Uncheck **Security**.", "negation"),
   )
 

@@ -37,6 +37,7 @@ const negating_prefixes: List<Text> = [
 const opposites: Map<Text, Text> = Map.of(
   [
     ("in", "out"),
+    ("on", "off"),
     ("do", "undo"),
     ("allow", "block"),
     ("accept", "reject"),
@@ -46,7 +47,7 @@ const opposites: Map<Text, Text> = Map.of(
   ((positive, negative)) => (stem(negative), stem(positive)),
 )
 
-// The forms of those words that dropping an ending doesn't bring together.
+// The forms that dropping an ending doesn't bring together.
 const irregular_forms: Map<Text, Text> = Map.of_pairs([
   ("does", "do"),
   ("did", "do"),
@@ -57,6 +58,8 @@ const irregular_forms: Map<Text, Text> = Map.of_pairs([
   ("shown", "show"),
   ("hidden", "hide"),
   ("optionally", "optional"),
+  ("used", "use"),
+  ("using", "use"),
 ])
 
 const endings: List<Text> = ["ing", "ed", "s", "e", "y", "i"]
@@ -165,13 +168,13 @@ fn is_month_before(word: Str, between: Str) -> Bool {
   is_white_space(if name == month { between } else { between.trim_prefix(".") })
 }
 
-fn is_negation(word: Str) -> Bool { negation_words.has(word) or word.ends_with("n't") }
+pub fn is_negation(word: Str) -> Bool { negation_words.has(word) or word.ends_with("n't") }
 
 // Only these words may be in a blank.
 pub fn is_neutral(word: Str) -> Bool { not is_number(word) and not is_negation(word) }
 
 // What all the forms of a word have in common, as "verif" is to "verify" and "verifies".
-fn stem(word: Str) -> Text {
+pub fn stem(word: Str) -> Text {
   var rest: Str = irregular_forms.get(word) else word
   while ending_size(rest) is some(size) and rest.size - size >= min_stem_bytes {
     rest = rest[..rest.size - size]
@@ -188,7 +191,7 @@ fn ending_size(word: Str) -> Int? {
 }
 
 // The stems of the words that this would be the negative of, as "unlocks" is of "locked".
-fn negated_stems(word: Str) -> List<Text> {
+pub fn negated_stems(word: Str) -> List<Text> {
   var stems = negating_prefixes.filter_map(prefix => {
     rest = try word.strip_prefix(prefix)
     if rest.size >= min_stem_bytes { stem(rest) } else { none }

@@ -1,21 +1,24 @@
 // Finds blocks that are almost copies of others, and that no snippet has brought together.
 import ./changes { Prose }
 import ./corpus { Corpus }
+import ./gist { Gist }
 import ./likeness
 import ./lines
 import ./meaning
+import ./passages { Passages }
 import ./plan { Plan }
+import ./search { Limits }
 
 pub type Difference = negation | number | wording | layout
 
-// Both wordings are examples, since others may differ from them by the values of blanks.
-pub data NearCopy {
-  difference: Difference,
-  wording: Int,
-  places: List<Int>,
-  usual_wording: Int,
-  usual_places: List<Int>,
-}
+pub fn Difference.is_fact(self) -> Bool { self is :negation | :number }
+
+// The first place and the usual one are examples, since others may differ from them by the values
+// of blanks.
+pub data NearCopy { difference: Difference, places: List<Int>, usual: Int, usual_count: Int }
+
+// The place that a block is listed against, and why.
+data Listing { usual: Int, difference: Difference }
 
 // A changed fact matters even in a sentence that's too short to share.
 const min_words_for_facts = 5
@@ -52,38 +55,137 @@ fn Versions.places_of(self, wording: Int) -> [Int] {
   @places.get(@of_wording[wording]) else panic("every version has a place")
 }
 
+fn Versions.at(self, corpus: Corpus, place: Int) -> Int {
+  @of_wording[corpus.places[place].wording]
+}
+
 fn Versions.share_a_snippet(self, first: Int, second: Int) -> Bool {
   @of_wording[first] == @of_wording[second]
     or @snippet_blocks[first].has_any(@snippet_blocks[second])
 }
 
-// Compares each wording with the commonest version that it's nearly a copy of.
-pub fn find(corpus: Corpus, plan: Plan, min_words: Int) -> List<NearCopy> {
+pub fn find(corpus: Corpus, plan: Plan, limits: Limits) -> List<NearCopy> {
   versions = Versions(corpus, plan)
+  var listings = list_like_blocks(corpus, versions, limits.min_words)
+  gists = gist.all(corpus)
+  list_changed_facts(edit listings, Passages { corpus, gists, limits }, versions)
+
+  var found = Map<(Int, Int, Difference), NearCopy>()
+  for place, listing in listings {
+    Listing { usual, difference } = listing
+    key = (versions.at(corpus, place), versions.at(corpus, usual), difference)
+    usual_count = versions.places_of(corpus.places[usual].wording).size
+    edit near = found.get_or_insert(key, NearCopy { difference, places: [], usual, usual_count })
+    near.places.push(place)
+  }
+
+  found.values()
+}
+
+// Compares each wording with the commonest version that it's nearly a copy of.
+fn list_like_blocks(corpus: Corpus, versions: Versions, min_words: Int) -> Map<Int, Listing> {
   wordings = List.filled_by(corpus.wordings.size, wording => wording)
   commonest_first = wordings.sorted_by(wording => {
     (-versions.places_of(wording).size, versions.of_wording[wording])
   })
 
-  var found = Map<(Int, Int, Difference), NearCopy>(), index = likeness.Index()
+  var listings = Map<Int, Listing>(), index = likeness.Index()
   for wording in commonest_first {
     bag = corpus.bags[wording]
-    ranks = index.add(bag).filter(rank => bag.is_like(corpus.bags[commonest_first[rank]]))
+    ranks = index.add(bag.rarest()).filter(rank => bag.is_like(corpus.bags[commonest_first[rank]]))
     commoner = ranks.sorted().map(rank => commonest_first[rank])
     (usual, difference) = find_usual(corpus, versions, wording, commoner, min_words) else continue
-    key = (versions.of_wording[wording], versions.of_wording[usual], difference)
-    edit near_copy = found.get_or_insert_by(key, () => NearCopy {
-      difference,
-      wording,
-      places: [],
-      usual_wording: usual,
-      usual_places: versions.places_of(usual),
-    })
-
-    near_copy.places.extend(corpus.wordings[wording].places)
+    for place in corpus.wordings[wording].places {
+      listings[place] = Listing { usual: corpus.wordings[usual].places[0], difference }
+    }
   }
 
-  found.values()
+  listings
+}
+
+// The search shares blocks that have few words in common, if the rest are names and labels. This
+// lists those that it would have shared but for a fact, against the closest such block, and of
+// those the commonest.
+fn list_changed_facts(edit listings: Map<Int, Listing>, passages: Passages, versions: Versions) {
+  (corpus, gists) = (passages.corpus, passages.gists)
+
+  // The places that are flagged against a true copy, and not just a block that looks alike.
+  var settled = Set.of(listings.filter_map((place, listing) => {
+    is_settled = listing.difference.is_fact()
+      and corpus.wording_at(listing.usual).places.any(there => passages.would_share(place, there))
+    if is_settled { place } else { none }
+  }))
+
+  keys = gist.keys(gists)
+  commonest_first = rank_by_agreement(corpus, versions, gists)
+  var index = likeness.Index()
+  for wording in commonest_first {
+    candidates = index.add(keys[wording])
+    places = corpus.wordings[wording].places
+    if places.all(place => settled.has(place)) { continue }
+
+    ours = gists[wording]
+    others = candidates
+      .filter(rank => ours.may_differ_by_facts(gists[commonest_first[rank]]))
+      .map(rank => (ours.distance(gists[commonest_first[rank]]), rank))
+      .sorted()
+      .map(((_, rank)) => commonest_first[rank])
+      .filter(other => not versions.share_a_snippet(wording, other))
+    for place in places {
+      for other in others {
+        if settled.has(place) { break }
+        usual = corpus.wordings[other].places.first_where(there => {
+          not (settled.has(there) and mentions_both(listings, corpus, versions, there, place))
+            and passages.would_share(place, there)
+        }) else continue
+
+        difference: Difference = if ours.opposes(gists[other]) {
+          :negation
+        } else {
+          classify(corpus.wordings[other].prose.text, corpus.wordings[wording].prose.text)
+        }
+
+        if difference.is_fact() {
+          listings[place] = Listing { usual, difference }
+          settled.add(place)
+        } else if not listings.has(place) and not ours.has_same_facts(gists[other]) {
+          // Two links with the same number in them can't fill a blank, though no fact has changed.
+          listings[place] = Listing { usual, difference }
+        }
+      }
+    }
+  }
+}
+
+// Whether the report, which lists the first place, shows the second too.
+fn mentions_both(
+  listings: Map<Int, Listing>,
+  corpus: Corpus,
+  versions: Versions,
+  listed: Int,
+  place: Int,
+) -> Bool {
+  listing = listings.get(listed) else panic("it's listed")
+  versions.at(corpus, listing.usual) == versions.at(corpus, place)
+    or (listings.get(place) is some(own) and not own.difference.is_fact())
+}
+
+// Steps that are too short for a snippet of their own are each a version, so a tie goes to the one
+// that more like steps agree with.
+fn rank_by_agreement(corpus: Corpus, versions: Versions, gists: [Gist]) -> List<Int> {
+  wordings = List.filled_by(corpus.wordings.size, wording => wording)
+  sides = wordings.map(wording => {
+    (corpus.branch_at(corpus.wordings[wording].places[0]), gists[wording].stance)
+  })
+
+  var sizes = Map<(Int, gist.Stance), Int>()
+  for place in corpus.places { sizes.increment(sides[place.wording]) }
+  ranks = wordings.map(wording => {
+    agreeing = sizes.get(sides[wording]) else panic("every wording has a place")
+    (-versions.places_of(wording).size, -agreeing, versions.of_wording[wording])
+  })
+
+  wordings.sorted_by(wording => ranks[wording])
 }
 
 // Of wordings that are equally common, the closest wins, and then the one with the graver
@@ -126,8 +228,7 @@ fn compare(corpus: Corpus, first: Int, second: Int, min_words: Int) -> Differenc
   }
 
   difference = classify(corpus.wordings[first].prose.text, corpus.wordings[second].prose.text)
-  is_listed =
-    difference is :negation | :number or are_in_like_passages(corpus, first, second, min_words)
+  is_listed = difference.is_fact() or are_in_like_passages(corpus, first, second, min_words)
   if is_listed { difference } else { none }
 }
 
@@ -161,16 +262,9 @@ fn like_words(corpus: Corpus, here: Int, there: Int, direction: Int, wanted: Int
   words
 }
 
-// Separates the number or bullet of a step, which isn't one of its facts.
-fn cut_marker(block: Str) -> (Str, Str) {
-  text = block.trim_start()
-  size = lines.marker_size(text) else 0
-  (text[..size], text[size..].trim_start())
-}
-
 fn classify(first: Str, second: Str) -> Difference {
-  (our_marker, ours) = cut_marker(first)
-  (their_marker, theirs) = cut_marker(second)
+  (our_marker, ours) = lines.cut_marker(first)
+  (their_marker, theirs) = lines.cut_marker(second)
   match meaning.conflict(ours, theirs) {
     some(:negation) => :negation
     some(:number) => :number

@@ -3,9 +3,9 @@ import ./search
 
 fn flagged(articles: [Text]) -> List<Text> {
   corpus = Corpus(numbered(articles))
-  find(corpus, search.choose(corpus, search.Limits {}), 10).map(near => {
+  find(corpus, search.choose(corpus, search.Limits {}), search.Limits {}).map(near => {
     locations = near.places.map(place => corpus.location(place)).join(" ")
-    "{near.difference.name}: {locations} against {near.usual_places.size}"
+    "{near.difference.name}: {locations} against {near.usual_count}"
   })
 }
 
@@ -67,6 +67,7 @@ const opposite_forms: List<(Text, Text)> = [
   ("require requires required requiring", "optional optionally"),
   ("share shares shared sharing", "unshare unshares unshared unsharing"),
   ("pin pins pinned pinning", "unpin unpins unpinned unpinning"),
+  ("use uses used using", "unused"),
   ("verify verifies verified verifying", "unverified"),
   ("compress compresses compressed", "decompress decompresses decompressing"),
 ]
@@ -114,15 +115,16 @@ const fact_changes: List<(Text, Text, Text, Text)> = [
   ("NAME X export.", "can", "can **not**", "negation"),
   ("NAME X ZIP files.", "supports", "doesn't support", "negation"),
   ("NAME X LINK.", "really needs", "does not really need", "negation"),
+  ("NAME has X access.", "full", "no", "negation"),
   ("X NAME.", "Restart", "Do not restart", "negation"),
-  ("X **LABEL**.", "Select", "Don’t choose", "negation"),
+  ("X **LABEL**.", "Select", "Don’t select", "negation"),
   ("X **LABEL**.", "Check", "Uncheck", "negation"),
   ("X **LABEL** in NAME.", "Enable", "Disable", "negation"),
   ("X NAME.", "Always use", "Avoid using", "negation"),
   ("Turn X **LABEL**.", "on", "off", "negation"),
   ("Choose **LABEL X**.", "on", "off", "negation"),
   ("NAME X **LABEL**.", "shows", "hides", "negation"),
-  ("Sign X NAME.", "in to", "out of", "negation"),
+  ("Opt X with NAME.", "in", "out", "negation"),
   ("Turn **LABEL** X.", "on and NAME off", "off and NAME on", "negation"),
   ("Allow NAME X.", "5 minutes", "10 minutes", "number"),
   ("Allow NAME X.", "a minute", "two hours", "number"),
@@ -140,6 +142,7 @@ const fact_changes: List<(Text, Text, Text, Text)> = [
 
 const neighbors: List<Text> = [
   "Open **LABEL**.",
+  "Choose **MENU**.",
   "Sign in to NAME.",
   "Go to NAME, and read LINK.",
   "Select the THINGS that you want, and then click **Export**.",
@@ -150,6 +153,7 @@ const neighbors: List<Text> = [
 const placeholders: List<(Text, List<Text>)> = [
   ("NAME", ["Acme", "Zen Notes", "Orbit Drive Pro"]),
   ("LABEL", ["Privacy", "Shared files", "Team notebooks"]),
+  ("MENU", ["Billing", "Account settings"]),
   ("LINK", ["[the guide](/guide)", "[our notes on it](/notes)"]),
   ("THINGS", ["invoices", "contacts"]),
 ]
@@ -157,7 +161,7 @@ const placeholders: List<(Text, List<Text>)> = [
 type Choices = List<u8> where it.size <= 2
 
 // Each copy takes its names and labels from its own choices.
-fn pasted(blocks: [Text], choices: [u8; 4]) -> Text {
+fn pasted(blocks: [Text], choices: [u8; 5]) -> Text {
   var text = blocks.join("\n\n")
   for at, (placeholder, values) in placeholders {
     text = text.replace(placeholder, values[Int(choices[at]) % values.size])
@@ -170,8 +174,8 @@ fn pasted(blocks: [Text], choices: [u8; 4]) -> Text {
 test "a fact is flagged wherever its block would otherwise have been shared" (
   before: Choices,
   after: Choices,
-  ours: [u8; 4],
-  theirs: [u8; 4],
+  ours: [u8; 5],
+  theirs: [u8; 5],
 ) {
   set_time_limit(120s)
   [head, tail] = [before, after].map(
@@ -185,16 +189,77 @@ test "a fact is flagged wherever its block would otherwise have been shared" (
     is_taken = search.choose(corpus, search.Limits {}).is_taken
     if not is_taken[head.size] or not is_taken[agreeing.size + head.size] { continue }
 
-    line = head.size * 2 + 1
-    for articles in [
-      [pasted(agreeing, ours), pasted(stale, theirs)],
-      [pasted(stale, ours), pasted(agreeing, theirs)],
-    ] {
-      facts =
-        flagged(articles).filter(near => near.starts_with("negation") or near.starts_with("number"))
-      expect facts.size == 1
-        and facts[0].starts_with(difference)
-        and facts[0].contains(".md:{line} ")
+    for copies in [[agreeing, stale], [stale, agreeing]] {
+      articles = [pasted(copies[0], ours), pasted(copies[1], theirs)]
+      expect_flagged_once(articles, head.size * 2 + 1, difference)
     }
   }
+}
+
+// A drawn neighbor can be a near copy as well, so this allows other listings, and other partners.
+fn expect_flagged_once(articles: [Text], line: Int, difference: Str) {
+  corpus = Corpus(numbered(articles))
+  all = find(corpus, search.choose(corpus, search.Limits {}), search.Limits {})
+  listed = all.filter(near => near.places.any(place => corpus.places[place].line == line))
+  expect listed.any(near => near.difference.name == difference)
+  expect listed.count(near => corpus.places[near.usual].line == line) <= 1
+}
+
+fn sign_in(product: Str, steps: Str) -> Text {
+  "1. Sign in to {product} with your work account, and open the main menu.\n{steps}"
+}
+
+test "a changed fact is flagged in the first or the only block of a passage" {
+  rest = "\n2. Click **Start export**, and wait for the email with your link."
+  expect flagged(["1. Restart Acme.{rest}", "1. Do not restart Zen.{rest}"])
+    == ["negation: 1.md:1 against 1"]
+  expect flagged([
+    "You can move **Shared files** from Acme Mail to your Acme Mail archive.",
+    "You cannot move **Team notebooks** from Zen Notes to your Zen Notes archive.",
+  ]) == ["negation: 1.md:1 against 1"]
+}
+
+test "each of several changed steps is flagged, even if none is left as it was" {
+  acme = "1. Turn on **Shared files**.\n2. Allow Acme Mail 5 minutes.\n3. Enable **Sync**."
+  zen = "1. Turn off **Team notebooks**.\n2. Allow Zen Notes 9 minutes.\n3. Disable **Backup**."
+  expect flagged([acme, zen])
+    == ["negation: 1.md:1 against 1", "number: 1.md:2 against 1", "negation: 1.md:3 against 1"]
+}
+
+test "the stale one of three short steps is flagged, wherever it comes" {
+  (usual, changed) = each(("Turn on", "Turn off"), ("Check", "Uncheck"), ("Uncheck", "Check"))
+  stale = each(0..3)
+  articles = [0, 1, 2].map(at => {
+    label = ["Shared files", "Team notebooks", "Saved drafts"][at]
+    sign_in("Acme", "2. {if at == stale { changed } else { usual }} **{label}**.")
+  })
+
+  expect flagged(articles).filter(near => near.starts_with("negation"))
+    == ["negation: {stale}.md:2 against 1"]
+}
+
+test "a changed fact is flagged in a renumbered passage" {
+  zen = sign_in("Zen", "3. Allow Zen Notes 10 minutes.").replace("1. ", "2. ")
+  expect flagged([sign_in("Acme", "2. Allow Acme Mail 5 minutes."), zen])
+    == ["layout: 1.md:1 against 1", "number: 1.md:2 against 1"]
+}
+
+test "a step is flagged only where it's in a copied passage" {
+  stale = "2. Allow Zen Notes 10 minutes."
+  usual = sign_in("Acme", "2. Allow Acme Mail 5 minutes.")
+  articles = ["1. Unplug it.\n{stale}", usual, usual, usual, sign_in("Acme", stale)]
+  expect flagged(articles) == ["number: 4.md:2 against 3"]
+}
+
+test "steps that would need too many blanks aren't copies" {
+  expect flagged([
+    "1. Open **Folders**.\n2. Turn on **Shared files**.\n3. Click **Save**.",
+    "1. Tap **Profile**.\n2. Turn off **Team notebooks**.\n3. Click **Done**.",
+  ]).is_empty()
+}
+
+test "a step that a number keeps out of a blank is listed, though the number is the same" {
+  links = ["[Acme Mail](/v2/inbox)", "[Zen Notes](/v2/notebooks)"]
+  expect flagged(links.map(link => sign_in("Acme", "2. Open {link}.")))
+    == ["wording: 1.md:2 against 1"]
 }

@@ -19,7 +19,7 @@ pub fn Report.summary(self, corpus: Corpus) -> Text {
   copies = @snippets.sum(snippet => snippet.draft.starts.size).with_noun("copy", "copies")
   saved = @snippets.sum(snippet => snippet.draft.words_saved()).with_noun("word", "words")
   near = @near_copies.size.with_noun("near copy", "near copies")
-  flagged = @near_copies.count(each => each.difference is :negation | :number)
+  flagged = @near_copies.count(each => each.difference.is_fact())
   others = @left_out.size.with_noun("other file or folder", "other files or folders")
   "Read {articles}. Replaced {copies} with {snippets}, which saves {saved}.\n"
     + "Found {near}, {flagged} with a different number or negation."
@@ -46,10 +46,10 @@ pub fn Report.markdown(self, corpus: Corpus) -> Text {
 }
 
 fn describe_near_copy(corpus: Corpus, near: NearCopy) -> Text {
-  usual = corpus.wordings[near.usual_wording]
-  var out = "\n### {corpus.location(near.places[0])}\n\nCompare {corpus.location(usual.places[0])}"
-  if near.usual_places.size > 1 { out.add(" and {near.usual_places.size - 1} more like it") }
-  out.add(".\n\n{fenced(mark_changes(usual.prose.text, corpus.wordings[near.wording].prose.text))}")
+  (usual, changed) = (corpus.wording_at(near.usual), corpus.wording_at(near.places[0]))
+  var out = "\n### {corpus.location(near.places[0])}\n\nCompare {corpus.location(near.usual)}"
+  if near.usual_count > 1 { out.add(" and {near.usual_count - 1} more like it") }
+  out.add(".\n\n{fenced(mark_changes(usual.prose.text, changed.prose.text))}")
   if near.places.size > 1 {
     out.add("\nAlso at {near.places[1..].map(place => corpus.location(place)).join(", ")}.\n")
   }

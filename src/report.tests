@@ -11,7 +11,7 @@ test "the report lists near copies, then snippets, then what was left out" {
   plan = search.choose(corpus, search.Limits {})
   report = Report {
     snippets: rewrite.name_snippets(plan),
-    near_copies: near_copies.find(corpus, plan, 10),
+    near_copies: near_copies.find(corpus, plan, search.Limits {}),
     left_out: ["logo.png"],
   }
 

@@ -1,7 +1,7 @@
 // Splits prose into the pieces that a blank may replace, and those that it may not.
 import unicode
 import ./meaning
-import ./spans
+import ./spans { Span }
 
 // A longer difference is a rewording, which a writer should look at.
 pub const max_value_words = 4
@@ -10,36 +10,38 @@ pub type Kind =
   | word
   | whole   // a link, inline code, or a short label in bold, italics or quotes
   | joiner  // a mark within a name, as in "Plans & billing"
-  | fixed   // any other mark, a line break, a tag, or anything that has a number or a negation
+  | fact    // anything that has a number or a negation, or is part of a number
+  | fixed   // any other mark, a line break or a tag
 
 pub data Token { start: Int, end: Int, kind: Kind }
 
 // Spaces and tabs lie between the tokens.
-pub fn split(text: Str) -> List<Token> {
-  var tokens = List<Token>(), done = 0
-  for span in spans.find(text).spans {
-    add_plain(edit tokens, text[..span.start], done)
-    is_whole = span.kind is not :markup and is_neutral(text[span.start..span.end])
-    tokens.push(Token {
-      start: span.start,
-      end: span.end,
-      kind: if is_whole { :whole } else { :fixed },
-    })
+pub fn split(text: Str) -> List<Token> { split_around(text, spans.find(text).spans) }
 
+// This looks inside links and code as well.
+pub fn split_plain(text: Str) -> List<Token> { split_around(text, []) }
+
+fn split_around(text: Str, uncuttable: [Span]) -> List<Token> {
+  var tokens = List<Token>(), done = 0
+  for span in uncuttable {
+    add_plain(edit tokens, text[..span.start], done)
+    piece = text[span.start..span.end]
+    kind: Kind = if span.kind is :markup or piece.has_controls() { :fixed } else { :whole }
+    tokens.push(Token { start: span.start, end: span.end, kind: unless_fact(piece, kind) })
     done = span.end
   }
 
   add_plain(edit tokens, text, done)
   units = meaning.units(text)
   for edit token in tokens {
-    if meaning.overlaps(units, token.start, token.end) { token.kind = :fixed }
+    if meaning.overlaps(units, token.start, token.end) { token.kind = :fact }
   }
 
   join_labels(text, tokens)
 }
 
-fn is_neutral(text: Str) -> Bool {
-  not text.has_controls() and meaning.words(text).all(word => meaning.is_neutral(word))
+fn unless_fact(text: Str, kind: Kind) -> Kind {
+  if meaning.words(text).all(word => meaning.is_neutral(word)) { kind } else { :fact }
 }
 
 fn add_plain(edit tokens: List<Token>, text: Str, from: Int) {
@@ -48,7 +50,7 @@ fn add_plain(edit tokens: List<Token>, text: Str, from: Int) {
     if meaning.is_word_char(c) {
       end = start + meaning.word_size(text[start..])
       is_entity = text[..start].ends_with("&") and text[end..].starts_with(";")
-      kind: Kind = if is_neutral(text[start..end]) and not is_entity { :word } else { :fixed }
+      kind = unless_fact(text[start..end], if is_entity { :fixed } else { :word })
       tokens.push(Token { start, end, kind })
       start = end
     } else {
@@ -84,7 +86,7 @@ fn join_labels(text: Str, tokens: [Token]) -> List<Token> {
 // Whether these tokens may fill a blank.
 pub fn is_value(tokens: [Token]) -> Bool {
   tokens.first()?.kind is some(:word | :whole)
-    and tokens.all(token => token.kind is not :fixed)
+    and tokens.all(token => token.kind is not :fixed | :fact)
     and tokens.count(token => token.kind is not :joiner) <= max_value_words
 }
 

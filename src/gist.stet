@@ -1,0 +1,235 @@
+// Compares blocks as the search would if they agreed on their numbers and negations. A changed fact
+// can change the words beside it too, as in "supports" and "doesn't support", so this works on
+// stems, and lets a fact stand for a word.
+import diff
+import ./changes { Stretch }
+import ./corpus { Corpus }
+import ./lines
+import ./terms { Term }
+
+// Each fact, sign and negative word, after the count of the plain words that come before it. Blocks
+// with the same stance agree on their facts.
+pub type Stance = List<(Int, Int)>
+
+pub type Gist {
+  terms: List<Term>,
+  pub readonly marker: Text,  // a step's number or bullet
+  spare_words: Int,           // how many of its words may differ in a text that's still like it
+  pub readonly stance: Stance = [],
+
+  // The rest are worked out once, since a gist is compared with many others.
+  words: List<Term> = [],  // each stem once, without the facts
+  plain_words: List<Term> = [],
+  stems: Set<Int> = Set(),  // of all its terms, and of their opposites
+  numbers: Int = 0,         // "1,000 MB" counts as one
+  negations: Int = 0,
+  negatives: Int = 0,  // words that have an opposite, such as "unlock"
+  marks: Int,
+  signs: Int,
+}
+
+// Returns the gist of each wording.
+pub fn all(corpus: Corpus) -> List<Gist> {
+  var reader = terms.Reader(), said = Set<Int>(), gists = List<Gist>()
+  term_lists = corpus.wordings.map(wording => reader.read(wording))
+  for list in term_lists {
+    for term in list { said.add(term.id) }
+  }
+
+  for at, list in take term_lists {
+    wording = corpus.wordings[at]
+    spare_words = if wording.kind is :verbatim { 0 } else { corpus.bags[at].spare_words() }
+    gists.push(Gist(list, said, lines.cut_marker(wording.prose.text).0, spare_words))
+  }
+
+  gists
+}
+
+fn Gist.new(take all_terms: List<Term>, said: Set<Int>, marker: Str, spare_words: Int) -> Gist {
+  // A word is negative only if some article has its opposite, which rules out "notes" and "tes".
+  for edit term in all_terms { term.negated.retain(stem => said.has(stem)) }
+
+  marks = all_terms.count(term => term.role is :mark)
+  signs = all_terms.count(term => term.role is :sign)
+  var gist = Gist { terms: [], marker, spare_words, marks, signs }, position = 0
+  for term in all_terms {
+    if term.is_word() and gist.stems.add(term.id) { gist.words.push(term) }
+    if term.is_fact() or term.role is :sign { gist.stance.push((position, term.token)) }
+    for stem in term.negated { gist.stance.push((position, stem)) }
+    if term.is_word() and not term.negated.is_empty() { gist.negatives += 1 }
+    if term.role is :plain { position += 1 }
+  }
+
+  for term in all_terms {
+    gist.stems.add(term.id)
+    gist.stems.extend(term.negated)
+  }
+
+  for run in all_terms.chunks_by(term => term.is_word()) {
+    if run.any(term => term.is_number()) { gist.numbers += 1 }
+    if run.any(term => term.role is :negation | :particle) { gist.negations += 1 }
+  }
+
+  Gist { ..gist, terms: all_terms, plain_words: gist.words.filter(word => word.role is :plain) }
+}
+
+// A word's opposite counts as the word.
+fn Gist.has(self, term: Term) -> Bool {
+  @stems.has(term.id) or term.negated.any(stem => @stems.has(stem))
+}
+
+// As in the search, either the two differ only in their names, or they share most of their words.
+pub fn Gist.is_like(self, other: Gist) -> Bool {
+  // These could never line up, and it's the quickest way to tell.
+  if @marks > other.marks + other.signs or other.marks > @marks + @signs { return false }
+
+  // With no word in common, "3. Wait 5 days." is like neither "3. Restart." nor "4. Add 2 users."
+  is_counterpart = (@numbers > 0) == (other.numbers > 0) and @marker == other.marker
+  if not is_counterpart and not @words.any(word => other.has(word)) { return false }
+
+  (@has_only_other_names(other) and other.has_only_other_names(self))
+    or (@has_few_other_words(other) and other.has_few_other_words(self))
+}
+
+// An opposite may bring a word of its own, as in "sign in to" and "sign out of".
+fn Gist.has_only_other_names(self, other: Gist) -> Bool {
+  other.lacks_at_most(@plain_words, other.extra_facts(self) + (@negatives - other.negatives).abs())
+}
+
+fn Gist.has_few_other_words(self, other: Gist) -> Bool {
+  other.lacks_at_most(@words, other.extra_facts(self) + max(@spare_words, other.spare_words))
+}
+
+// Each fact that only this has may stand for one of the other's words.
+fn Gist.extra_facts(self, other: Gist) -> Int {
+  max(@numbers - other.numbers, 0) + max(@negations - other.negations, 0)
+}
+
+fn Gist.lacks_at_most(self, words: [Term], limit: Int) -> Bool {
+  var missing = 0
+  for word in words {
+    if not @has(word) { missing += 1 }
+    if missing > limit { return false }
+  }
+
+  true
+}
+
+// Counts the plain words that only one of the two has.
+pub fn Gist.distance(self, other: Gist) -> Int {
+  @plain_words.count(word => not other.has(word)) + other.plain_words.count(word => not @has(word))
+}
+
+// A quick test, which every pair passes that differs by a fact and would otherwise line up.
+pub fn Gist.may_differ_by_facts(self, other: Gist) -> Bool {
+  @stance != other.stance and @is_like(other)
+}
+
+// The words that one copy would have in a blank.
+pub type Value = List<Term>
+
+// Returns what each of the two would have in its blanks, or none if they also differ in a way that
+// neither a blank nor a fact explains.
+pub fn Gist.line_up(self, other: Gist) -> [List<Value>; 2]? {
+  var values = [List<Value>(), List<Value>()]
+  for (ours, theirs) in changes.differing_stretches(@anchors(), other.anchors()) {
+    if not @can_become(ours, other, theirs) or not other.can_become(theirs, self, ours) {
+      return none
+    }
+
+    values[0].push(@value(ours, other, theirs))
+    values[1].push(other.value(theirs, self, ours))
+  }
+
+  values
+}
+
+// A word lines up with its opposite, but a link or a label only with an identical one.
+fn Gist.anchors(self) -> List<Int> {
+  @terms.map(term => if term.is_alone { term.negated.first() else term.id } else { term.token })
+}
+
+fn Gist.part(self, stretch: Stretch) -> [Term] { @terms[stretch.start..stretch.end] }
+
+// This leaves out a plain word that the other's fact stands for.
+fn Gist.value(self, stretch: Stretch, other: Gist, their_stretch: Stretch) -> Value {
+  var value = @part(stretch).filter(term => term.is_word() and not other.has(term))
+  if has_fact(other.part(their_stretch))
+      and not has_fact(@part(stretch))
+      and value.find_where(term => term.role is :plain) is some(at) {
+    value.remove(at)
+  }
+
+  value
+}
+
+fn has_fact(part: [Term]) -> Bool { part.any(term => term.is_fact()) }
+
+// Whether the other's stretch has something to put in place of each part of ours.
+fn Gist.can_become(self, stretch: Stretch, other: Gist, their_stretch: Stretch) -> Bool {
+  (ours, theirs) = (@part(stretch), other.part(their_stretch))
+  if ours.any(term => term.role is :mark) { return false }
+  if has_fact(theirs) {
+    return has_fact(ours)
+      or theirs.any(term => term.is_word())
+      or @is_part_of_name(stretch, spare: 1 + theirs.count(term => term.role is :unit))
+  }
+
+  // A negation may bring a word with it, as in "no longer".
+  needed = if ours.first()?.role is some(:negation) and ours.size == 2 { ours[..1] } else { ours }
+  blanks = needed.chunks_by(term => term.is_word()).count(run => run[0].is_word())
+  particles = ours.count(term => term.role is :particle)
+  their_words = theirs.count(term => term.is_word())
+  their_words >= blanks + particles
+    or (their_words >= particles and @is_part_of_name(stretch, spare: 0))
+}
+
+// A blank is never empty, so extra words fit only as part of a name, as in "Acme" and "Acme Pro".
+fn Gist.is_part_of_name(self, stretch: Stretch, spare: Int) -> Bool {
+  words = @part(stretch).filter(term => term.is_word())
+  is_beside_name = [stretch.start - 1, stretch.end].any(at => @terms.get(at)?.role is some(:name))
+  words.size <= spare or (is_beside_name and words.any(term => term.role is :name))
+}
+
+// Whether a word lines up with its opposite. This sees "on and off" become "off and on", which has
+// the same words.
+pub fn Gist.opposes(self, other: Gist) -> Bool {
+  diff.items(@anchors(), other.anchors()).any(step => {
+    step is :same(ours, theirs)
+      and @terms[ours].negated.is_empty() != other.terms[theirs].negated.is_empty()
+  })
+}
+
+pub fn Gist.number_words(self) -> Int { @terms.count(term => term.is_number()) }
+
+pub fn Gist.has_same_facts(self, other: Gist) -> Bool { @facts() == other.facts() }
+
+fn Gist.facts(self) -> List<Int> {
+  @terms.filter(term => term.is_fact()).map(term => term.token)
+}
+
+// A gist with so few plain words may have none in common with one that's like it.
+const max_bare_words = 2
+const bare_key = -1
+
+// Returns keys for each gist, so that those which are alike can be found by one that they share.
+pub fn keys(gists: [Gist]) -> List<List<Int>> {
+  var frequencies = Map<Int, Int>()
+  for gist in gists {
+    for word in gist.words { frequencies.increment(word.id) }
+  }
+
+  gists.map(gist => {
+    if gist.plain_words.size <= max_bare_words {
+      // Any of its words may be plain in the other, as in "has no access" and "has full access".
+      words = gist.terms.filter(term => term.is_word() or term.role is :unit)
+      return Set.of(words.map(word => word.id) + [bare_key]).keys()
+    }
+
+    counted = gist.plain_words.map(word => {
+      (frequencies.get(word.id) else panic("every word was counted"), word.id)
+    })
+
+    counted.sorted().first_items(gist.spare_words + max_bare_words).map(((_, id)) => id)
+  })
+}
