@@ -123,6 +123,8 @@ pub fn overlaps(ranges: [Range], start: Int, end: Int) -> Bool {
 // Finds the words that are part of a number because of where they stand, in order. They are any
 // word straight after a figure, and a month straight before one.
 pub fn units(block: Str) -> List<Range> {
+  if not block.chars.any(is_numeral) { return [] }
+
   text = block.replace("&nbsp;", "      ")  // This keeps the offsets.
   var found = List<Range>(), previous = Range { start: 0, end: 0 }, at = 0
   while text.bytes.decode_char(at) is some((c, size)) {
