@@ -1,8 +1,8 @@
 // Checks a library against the original articles. It reads the very text that will be saved, and
 // knows nothing of the search, so a bug there stops the run and spoils nothing.
-import ./blocks
+import ./blocks { Block }
 import ./library { Files, Library, snippet_extension }
-import ./meaning
+import ./meaning { Range }
 import ./template { Expansion, Use }
 
 pub table Violation | rule: Str {
@@ -28,6 +28,12 @@ pub fn check(originals: Files, take library: Library) -> Checked {
     every _, full in result.library.expand() { cuts_nothing(full) }
   }
 
+  claim if succeeds { has_neutral_values(all_uses(result.library.expand())) }
+  claim if succeeds { keeps_opposites_apart(all_uses(result.library.expand())) }
+  claim if succeeds {
+    every _, full in result.library.expand() { keeps_units_fixed(full) }
+  }
+
   expansions = library.expand() catch _ { fail Violation.changed_article }
   if changes_an_article(originals, expansions) { fail Violation.changed_article }
   if expansions.any((_, expansion) => cuts_through(expansion)) { fail Violation.cut }
@@ -35,10 +41,7 @@ pub fn check(originals: Files, take library: Library) -> Checked {
   uses = expansions.values().flat_map(expansion => expansion.uses)
   if has_lone_snippet(library.snippets, uses) { fail Violation.lone_snippet }
 
-  if uses.group_by(use => use.snippet).any((_, group) => merges_facts(group)) {
-    fail Violation.merged_facts
-  }
-
+  if merges_facts(uses) { fail Violation.merged_facts }
   if expansions.any((_, expansion) => has_unit_in_blank(expansion)) { fail Violation.merged_facts }
   Checked { library }
 }
@@ -63,6 +66,45 @@ spec fn uses_each_twice(snippets: Files, expansions: Expansions) -> Bool {
 spec fn cuts_nothing(full: Expansion) -> Bool {
   every span in blocks.uncuttable(full.text) {
     every seam in full.seams { seam <= span.start or span.end <= seam }
+  }
+}
+
+// No word of a value is a number or a negation.
+spec fn has_neutral_values(uses: [Use]) -> Bool {
+  every use in uses {
+    every _, value in use.values {
+      every word in meaning.words(value) { meaning.is_neutral(word) }
+    }
+  }
+}
+
+// No blank of a snippet holds both a word and its opposite, in one use or in two.
+spec fn keeps_opposites_apart(uses: [Use]) -> Bool {
+  every first in uses {
+    every second in uses {
+      every blank, value in first.values {
+        if first.snippet == second.snippet and second.values.get(blank) is some(other) {
+          negates_none(meaning.words(value), meaning.words(other))
+        }
+      }
+    }
+  }
+}
+
+spec fn negates_none(words: [Text], others: [Text]) -> Bool {
+  every word in words {
+    every other in others { not meaning.negated_stems(word).has(meaning.stem(other)) }
+  }
+}
+
+// No byte of a value is in the word after a figure, or the month before one.
+spec fn keeps_units_fixed(full: Expansion) -> Bool {
+  every block in blocks.split(full.text) {
+    every at in block.start..block.end {
+      if full.values.any(value => value.start <= at < value.end) {
+        every unit in units_in(full.text, block) { not (unit.start <= at - block.start < unit.end) }
+      }
+    }
   }
 }
 
@@ -106,24 +148,67 @@ fn cuts_through(expansion: Expansion) -> Bool {
 
 // The uses of one snippet differ only in their values.
 fn merges_facts(uses: [Use]) -> Bool {
-  var words_by_blank = Map<Text, Set<Text>>()
-  for use in uses {
-    for blank, value in use.values {
-      words_by_blank.get_or_insert(blank, Set()).extend(meaning.words(value))
-    }
-  }
+  claim if not result { has_neutral_values(uses) and keeps_opposites_apart(uses) }
 
-  words_by_blank.any((_, words) => {
+  words_by_blank(uses).any((_, words) => {
     words.any(word => not meaning.is_neutral(word)) or not meaning.negatives(words).is_empty()
   })
 }
 
+// Returns the words of all the values, by the names of their snippet and their blank.
+fn words_by_blank(uses: [Use]) -> Map<(Text, Text), Set<Text>> {
+  claim every use in uses {
+    every blank, value in use.values {
+      result.get((use.snippet, blank)) is some(words)
+        and every word in meaning.words(value) { words.has(word) }
+    }
+  }
+
+  var found = Map<(Text, Text), Set<Text>>()
+  for use in uses {
+    for blank, value in use.values {
+      found.get_or_insert((use.snippet, blank), Set()).extend(meaning.words(value))
+    }
+  }
+
+  found
+}
+
 // A value can't show this by itself, since its figure is outside the blank.
 fn has_unit_in_blank(expansion: Expansion) -> Bool {
-  blocks.split(expansion.text).any(block => {
-    meaning.overlaps(expansion.values, block.start, block.end)
-      and meaning.units(expansion.text[block.start..block.end]).any(unit => {
-        meaning.overlaps(expansion.values, block.start + unit.start, block.start + unit.end)
-      })
-  })
+  claim if not result { keeps_units_fixed(expansion) }
+
+  is_value = mark_ranges(expansion.values, expansion.text.size)
+  blocks.split(expansion.text).any(block => has_marked_unit(expansion.text, block, is_value))
+}
+
+// Says for each byte of a text whether it's in one of these ranges.
+fn mark_ranges(ranges: [Range], size: Size) -> List<Bool> {
+  claim result.size == size
+  claim every at: Int {
+    if ranges.any(range => range.start <= at < range.end) { 0 <= at < size and result[at] }
+  }
+
+  var marks = List.filled(size, false)
+  for range in ranges {
+    for at in range.start..range.end { marks[at] = true }
+  }
+
+  marks
+}
+
+fn has_marked_unit(article: Str, block: Block, marks: [Bool]) -> Bool {
+  claim result or every at in block.start..block.end {
+    if marks[at] {
+      every unit in units_in(article, block) { not (unit.start <= at - block.start < unit.end) }
+    }
+  }
+
+  in_block = marks[block.start..block.end]
+  in_block.has(true)
+    and units_in(article, block).any(unit => in_block[unit.start..unit.end].has(true))
+}
+
+fn units_in(article: Str, block: Block) -> List<Range> {
+  meaning.units(article[block.start..block.end])
 }

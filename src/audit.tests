@@ -48,3 +48,27 @@ test "a unit or a month in a blank is caught, unless its figure is in another bl
   values: List<Text> = ["Jan", "Dec"]
   expect verdict(body, values, values.map(value => body.replace("X", value))) == expected
 }
+
+// Checks one article, with the snippets s and t, against what it expands to.
+fn verdict_on_two(article: Str) -> Violation? {
+  body: Text = `{{x}} or {{y}}`
+  library = Library {
+    snippets: Map.of_pairs([("s.md", body), ("t.md", body)]),
+    articles: numbered([article]),
+  }
+
+  _ = check(numbered(library.expand().map((_, full) => full.text)), library) catch failure {
+    Violation(violation) = failure else panic("it expanded before")
+    return violation
+  }
+
+  none
+}
+
+test "uses are counted for each snippet, and opposites for each blank" {
+  (s, t) = (`{{> s x="lock" y="unlock"}} `, `{{> t x="unlock" y="lock"}} `)
+  expect verdict_on_two(s + s + t + t) is none
+  expect verdict_on_two(s + s + s + t) == :lone_snippet
+  expect verdict_on_two(s + s + s + s) == :lone_snippet
+  expect verdict_on_two(s + s + t + s.replace("> s", "> t")) == :merged_facts
+}

@@ -205,6 +205,12 @@ pub fn negated_stems(word: Str) -> List<Text> {
 
 // Returns the words whose opposite is also among these, in any of its forms.
 pub fn negatives(all: Set<Text>) -> Set<Text> {
+  claim every word in all {
+    every other in all {
+      if negated_stems(word).has(stem(other)) { result.has(word) }
+    }
+  }
+
   stems = Set.of(all.map(word => stem(word)))
   all.filter(word => negated_stems(word).any(negated => stems.has(negated)))
 }
