@@ -141,9 +141,70 @@ pub data Expansion {
   values: List<Range> = [],  // where each value is in the text
 }
 
+// A snippet's text, with the values of one use in its blanks.
+spec fn filled_in(body: [Part], use: Use) -> [u8] {
+  body.flat_map(part => match part {
+    :text(text) => text.bytes
+    :blank(name) if use.values.get(name) is some(value) => value.bytes
+    else => []
+  })
+}
+
+spec fn written_out(article: [Part], snippets: Map<Text, List<Part>>) -> [u8] {
+  article.flat_map(part => match part {
+    :text(text) => text.bytes
+    :use(use) if snippets.get(use.snippet) is some(body) => filled_in(body, use)
+    else => []
+  })
+}
+
+// Whether the seams and the values have every edge of a use that begins at this offset.
+spec fn is_recorded(full: Expansion, start: Int, body: [Part], use: Use) -> Bool {
+  full.seams.has(start) and every at in 0..body.size {
+    is_piece_recorded(
+      full,
+      body[at],
+      start + filled_in(body[..at], use).size,
+      start + filled_in(body[..at + 1], use).size,
+    )
+  }
+}
+
+spec fn is_piece_recorded(full: Expansion, part: Part, start: Int, end: Int) -> Bool {
+  full.seams.has(end)
+    and (part is not :blank(_)
+      or full.values.any(value => value.start == start and value.end == end))
+}
+
+spec fn uses_in(article: [Part]) -> [Use] {
+  article.filter_map(part => if part is :use(use) { some(use) } else { none })
+}
+
 pub fn expand(article: [Part], snippets: Map<Text, List<Part>>) -> Expansion {
+  claim if succeeds { result.text.bytes == written_out(article, snippets) }
+
+  // The audit sees only what's recorded here.
+  claim if succeeds { identical(result.uses, uses_in(article)) }
+  claim if succeeds {
+    every at in 0..article.size {
+      if article[at] is :use(use) {
+        snippets.get(use.snippet) is some(body)
+          and is_recorded(result, written_out(article[..at], snippets).size, body, use)
+      }
+    }
+  }
+
   var expansion = Expansion {}
-  for part in article {
+  for done, part in article {
+    invariant expansion.text.bytes == written_out(article[..done], snippets)
+    invariant identical(expansion.uses, uses_in(article[..done]))
+    invariant every at in 0..done {
+      if article[at] is :use(use) {
+        snippets.get(use.snippet) is some(body)
+          and is_recorded(expansion, written_out(article[..at], snippets).size, body, use)
+      }
+    }
+
     match part {
       :text(text) => expansion.text.add(text)
       :blank(name) => fail Mistake.blank_in_article(name)
@@ -158,13 +219,33 @@ pub fn expand(article: [Part], snippets: Map<Text, List<Part>>) -> Expansion {
 }
 
 fn Expansion.add_snippet(edit self, body: [Part], use: Use) {
+  claim if succeeds { @text.bytes == old @text.bytes + filled_in(body, use) }
+  claim if succeeds { identical(@uses, old @uses + [use]) }
+  claim if succeeds { is_recorded(self, old @text.size, body, use) }
+  claim every seam in old @seams { @seams.has(seam) }
+  claim every value in old @values { @values.has(value) }
+
   for name, _ in use.values {
     if not body.has(:blank(name)) { fail Mistake.unknown_blank(use.snippet, name) }
   }
 
   @uses.push(use)
   @seams.push(@text.size)
-  for part in body {
+  for done, part in body {
+    invariant @text.bytes == old @text.bytes + filled_in(body[..done], use)
+    invariant @seams.has(old @text.size)
+    invariant every at in 0..done {
+      is_piece_recorded(
+        self,
+        body[at],
+        old @text.size + filled_in(body[..at], use).size,
+        old @text.size + filled_in(body[..at + 1], use).size,
+      )
+    }
+
+    invariant every seam in old @seams { @seams.has(seam) }
+    invariant every value in old @values { @values.has(value) }
+
     match part {
       :text(text) => @text.add(text)
       :blank(name) => {
