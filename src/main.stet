@@ -28,6 +28,8 @@ fn extract(from: Path, out: Path, limits: Limits) {
     last folders.read_markdown returned input and audit.check(input.markdown, _) returned saved
   }
 
+  claim never uses folders.save_new except [save_library]
+
   folders.check_apart(from, out)
   contents = folders.read_markdown(from)
   if contents.markdown.is_empty() { fail error.other("found no .md or .markdown articles") }
@@ -43,11 +45,39 @@ fn extract(from: Path, out: Path, limits: Limits) {
 }
 
 fn save_library(out: Path, checked: Checked, report: Str) {
+  // The folder gets the report and the audited text of every file.
+  claim before folders.save_new(_, files, _) {
+    files.get("report.md") == report
+      and every path, text in checked.library.snippets { files.get("snippets/{path}") == text }
+      and every path, text in checked.library.articles { files.get("articles/{path}") == text }
+  }
+
+  claim if succeeds { folders.save_new returned _ }
+
   var files: Files = Map()
   files["report.md"] = report
-  for path, text in checked.library.snippets { files["snippets/{path}"] = text }
-  for path, text in checked.library.articles { files["articles/{path}"] = text }
+  add_below(edit files, "snippets/", checked.library.snippets)
+  add_below(edit files, "articles/", checked.library.articles)
   folders.save_new(out, files, subfolders: ["snippets"])
+}
+
+fn add_below(edit files: Files, folder: Str, added: Files) {
+  claim every path, text in added { files.get("{folder}{path}") == text }
+  claim every path, text in old files { path.starts_with(folder) or files.get(path) == text }
+
+  for path, text in added {
+    invariant every done, each in added { _rest.has(done) or files.get("{folder}{done}") == each }
+
+    prove every other, _ in added {
+      if "{folder}{other}" == "{folder}{path}" {
+        "{folder}{other}".bytes[folder.size..] == other.bytes
+          and "{folder}{path}".bytes[folder.size..] == path.bytes
+          and other == path
+      }
+    }
+
+    files["{folder}{path}"] = text
+  }
 }
 
 fn expand(from: Path, out: Path) {

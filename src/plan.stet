@@ -19,8 +19,21 @@ pub type Plan {
     }
   }
 
+  // Only a snippet takes a block.
+  claim every place in 0..@is_taken.size {
+    if @is_taken[place] {
+      any snippet in @snippets { covers(snippet, place) }
+    }
+  }
+
 spec fn covers(draft: Draft, place: Int) -> Bool {
   any start in draft.starts { start <= place < start + draft.length }
+}
+
+spec fn is_free(draft: Draft, is_taken: [Bool]) -> Bool {
+  every start in draft.starts {
+    every place in start..start + draft.length { is_taken.get(place) == false }
+  }
 }
 
 pub fn Plan.new(place_count: Size) -> Plan { Plan { is_taken: List.filled(place_count, false) } }
@@ -28,6 +41,7 @@ pub fn Plan.new(place_count: Size) -> Plan { Plan { is_taken: List.filled(place_
 // Adds the draft, unless one of its blocks has been taken since it was grown.
 pub fn Plan.offer(edit self, take draft: Draft) {
   claim @snippets == old @snippets or @snippets == old @snippets + [old draft]
+  claim (@snippets.size > old @snippets.size) == is_free(old draft, old @is_taken)
 
   if draft.starts.any(start => @is_taken[start..start + draft.length].has(true)) { return }
   for start in draft.starts { mark(edit @is_taken, start, start + draft.length) }
