@@ -1,6 +1,8 @@
 // Finds what mustn't be cut within a block of Markdown: links, images, code and HTML tags.
 //
-// Where Markdown's dialects disagree, it protects more. Any pair of brackets may be a link.
+// Where Markdown's dialects disagree, it protects more. Any pair of brackets may be a link. What
+// only may be markup is protected, and then read as well, since a real link or code may begin or
+// end inside it.
 
 pub type Kind = link | code | markup
 pub data Span { start: Int, end: Int, kind: Kind }
@@ -22,6 +24,8 @@ table element_kind(name: Str) -> Kind? {
 const tag_name_bytes = ascii_set_where(c => c.is_letter() or c.is_digit() or c == '-')
 const scheme_or_user_bytes = ascii_set_where(c => c.is_letter() or c.is_digit() or ".+-_".has(c))
 const address_ends = ascii_set(" \t\r\n<`")
+const white_space = ascii_set(" \t\r\n")
+const link_and_code_marks = ascii_set("[]`\\")
 const closing_punctuation = ".,:;!?*_~'\")”’"
 
 type Scanner {
@@ -37,7 +41,7 @@ pub fn find(text: Str) -> Found {
   Found { ..scanner.found, unclosed: scanner.elements.map(((name, _)) => name) }
 }
 
-// Returns the end of the markup that begins here, if there is any.
+// Returns where to read next, if some markup begins here.
 fn Scanner.read(edit self, at: Int) -> Int? {
   rest = @text.bytes[at..]
   match rest[0] {
@@ -58,13 +62,13 @@ fn Scanner.read(edit self, at: Int) -> Int? {
 
 // Adds a span, which swallows any that it overlaps, and returns its end.
 fn Scanner.protect(edit self, start: Int, end: Int, kind: Kind) -> Int {
-  var first = start
-  while @found.spans.last() is some(last) and last.end > start {
-    first = min(first, last.start)
+  var whole = Span { start, end, kind }
+  while @found.spans.last() is some(last) and last.end > whole.start {
+    whole = Span { start: min(whole.start, last.start), end: max(whole.end, last.end), kind }
     _ = @found.spans.pop()
   }
 
-  @found.spans.push(Span { start: first, end, kind })
+  @found.spans.push(whole)
   end
 }
 
@@ -90,8 +94,12 @@ fn Scanner.read_tag(edit self, start: Int) -> Int? {
   name_start = if is_closing { 2 } else { 1 }
   if not (try rest.get(name_start)).is_letter() { return none }
   name_end = rest.bytes.skip(name_start, tag_name_bytes)
-  end = start + try tag_size(rest)
-  if rest[name_end] is ':' | '@' | '.' { return @protect(start, end, :link) }
+  (size, sure_size) = try tag_size(rest)
+  end = start + size
+  if rest[name_end] is ':' | '@' | '.' {
+    _ = @protect(start, end, :link)
+    return if rest[..size].bytes.find_in(white_space) is none { end } else { start + sure_size }
+  }
 
   name = rest[name_start..name_end].lower_ascii()
   if element_kind(name) is some(kind) {
@@ -106,13 +114,16 @@ fn Scanner.read_tag(edit self, start: Int) -> Int? {
     }
   }
 
-  @protect(start, end, :markup)
+  _ = @protect(start, end, :markup)
+  start + sure_size
 }
 
-fn tag_size(text: [u8]) -> Int? {
-  var at = 1
+// Measures a tag, and the part of it before any mark that suggests it isn't one.
+fn tag_size(text: [u8]) -> (Int, Int)? {
+  var at = 1, doubt: Int? = none
   while text.get(at) is some(byte) and byte != '<' {
-    if byte == '>' { return at + 1 }
+    if byte == '>' { return (at + 1, doubt else at + 1) }
+    if doubt is none and link_and_code_marks.has(byte) { doubt = at }
     if byte is '"' | '\'' and text[at - 1] == '=' { at += 1 + try text[at + 1..].find(byte) }
     at += 1
   }
@@ -125,7 +136,18 @@ fn Scanner.close_bracket(edit self, at: Int) -> Int? {
 
   // This takes in the mark of an image, or joins [text] to its [reference].
   start = if @text.get(opened - 1) is some('!' | ']') { opened - 1 } else { opened }
-  @protect(start, at + 1 + (destination_size(@text[at + 1..]) else 0), :link)
+  size = destination_size(@text[at + 1..]) else return @protect(start, at + 1, :link)
+  end = @protect(start, at + 1 + size, :link)
+  if is_surely_destination(@text[at + 2..end - 1]) { end } else { at + 1 }
+}
+
+// Only a title may follow the address.
+fn is_surely_destination(inside: Str) -> Bool {
+  text = inside.trim()
+  (_, rest) = if text.starts_with("<") { text.cut('>') } else { text.cut_in(white_space) }
+  title = (rest else "").trim().bytes
+  quote = title.first() else return true
+  quote is '"' | '\'' and title[1..].find(quote) == title.size - 2
 }
 
 // Measures a link's `(address "title")`, either part of which may have parentheses in it.
@@ -166,5 +188,6 @@ fn Scanner.read_address(edit self, mark: Int) -> Int {
     address = shorter
   }
 
-  @protect(start, mark + address.size, :link)
+  _ = @protect(start, mark + address.size, :link)
+  mark + address.bytes.find_in_or_end(link_and_code_marks)
 }

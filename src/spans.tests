@@ -48,3 +48,19 @@ test "spans are in order and apart, whatever the text" (choices: List<u8>) {
     done = span.end
   }
 }
+
+// These came from comparing with a CommonMark parser. The start of each link or code was lost.
+test "an address, or what only looks like a tag or a destination, hides no link or code" {
+  (before, whole, after) = each(
+    ("Mail ann@example.com,", "[the Acme desk](/desk)", ""),
+    ("Type @", "![the Acme logo](logo.png)", ""),
+    ("(www.example.com)", "[the Acme guide](/guide)", ""),
+    ("", "[see www.example.com/[id] for Acme](/ids)", ""),
+    ("", "[if Acme <b then](/less)", " or c > d"),
+    ("If a <b, run ", "`acme > log now`", ""),
+    ("See [a](or ", "`b) and c`", ""),
+    ("See [a](or ", "[b) and c](/d)", ""),
+  )
+
+  expect protected(before + whole + after).any(span => span.contains(whole))
+}
