@@ -26,8 +26,9 @@ pub fn split(article: Str) -> List<Block> {
     parser.next += 1
     if first.is_blank() { continue }
 
-    kind = parser.read_block()
+    var kind = parser.read_block()
     text = article[first.start..parser.lines[parser.next - 1].end]
+    if kind is :prose and may_mispair_code(text) { kind = :verbatim }
     size = if kind is :verbatim { text.size } else { text.trim_end().size }
     blocks.push(Block { start: first.start, end: first.start + size, kind })
   }
@@ -48,8 +49,7 @@ fn Parser.read_block(edit self) -> Kind {
   line = @enter_list_items(first)
   margin = @margin()
   if line.column >= margin + code_indent {
-    @skip_while(later => later.is_blank() or later.column >= margin + code_indent)
-    while @lines[@next - 1].is_blank() { @next -= 1 }
+    @skip_indented_code()
     :verbatim
   } else if line.fence() is some(fence) {
     @skip_through(later => later.column < margin + code_indent and later.closes(fence))
@@ -71,12 +71,18 @@ fn Parser.read_block(edit self) -> Kind {
 
 fn Parser.margin(self) -> Int { @margins.last() else 0 }
 
+fn Parser.leave_list_items(edit self, column: Int) {
+  while column < @margin() { _ = @margins.pop() }
+}
+
 // Closes the list items that this line is outside, opens those that it begins, and returns the
 // rest.
 fn Parser.enter_list_items(edit self, take first: Line) -> Line {
   var line = first
-  while line.column < @margin() { _ = @margins.pop() }
-  while not line.is_rule() and lines.marker_size(line.content) is some(size) {
+  @leave_list_items(line.column)
+  while line.column < @margin() + code_indent
+      and not line.is_rule()
+      and lines.marker_size(line.content) is some(size) {
     nearest = line.column + size + 1
     line = line.after(size)
     has_text = not line.is_blank() and line.column < nearest + code_indent
@@ -96,26 +102,65 @@ fn Parser.skip_through(edit self, is_last: fn(Line) -> Bool) {
   if @next < @lines.size { @next += 1 }
 }
 
+fn Parser.skip_indented_code(edit self) {
+  column = @margin() + code_indent
+  @skip_while(line => line.is_blank() or line.column >= column)
+  while @lines[@next - 1].is_blank() { @next -= 1 }
+}
+
+// A table or a quotation keeps the lines that run on from it, though some dialects end it there. In
+// those, such a line can close a list or begin a code sample. Returns whether one may have begun.
+fn Parser.read_run_on_lines(edit self, from: Int) -> Bool {
+  var has_code = false
+  for at in from..@next {
+    @leave_list_items(@lines[at].column)
+    has_code = has_code or @lines[at].column >= @margin() + code_indent
+  }
+
+  if has_code { @skip_indented_code() }
+  has_code
+}
+
 fn Parser.read_paragraph(edit self, first: Line) -> Kind {
+  from = @next
   var is_table = first.shows_table()
   while @next < @lines.size {
     line = @lines[@next]
-    if line.is_blank() or opens_code(line) { break }
-    is_row = line.shows_table() or (is_table and line.content.has('|'))
+    if line.is_blank() or opens_code(line) or (is_table and opens_code_in_item(line)) { break }
+    is_row = line.shows_table() or (is_table and follows_row(@lines[@next - 1], line))
     if not is_row and interrupts_paragraph(line, @margin()) { break }
 
     @next += 1
     is_table = is_table or is_row
-    if line.is_rule() and not is_table and not first.defines_link() {
+    is_underline = line.is_rule() and line.column < @margin() + code_indent
+    if is_underline and not is_table and not first.defines_link() {
+      @leave_list_items(line.column)
       return if line.content.starts_with("=") { :own } else { :heading }
     }
   }
 
+  if is_table { _ = @read_run_on_lines(from) }
   if first.defines_link() { :own } else if is_table { :verbatim } else { :prose }
+}
+
+// A quotation that was taken for a row is kept to its end.
+fn follows_row(row: Line, line: Line) -> Bool {
+  line.content.has('|') or (row.content.has('>') and line.content.starts_with(">"))
 }
 
 fn opens_code(line: Line) -> Bool {
   line.fence() is not none or line.raw_html_closer() is not none
+}
+
+fn opens_code_in_item(item: Line) -> Bool {
+  var line = item
+  while lines.marker_size(line.content) is some(size) {
+    margin = line.column + size + 1
+    line = line.after(size)
+    if not line.is_blank() and line.column >= margin + code_indent { return true }
+  }
+
+  opens_code(line)
 }
 
 fn interrupts_paragraph(line: Line, margin: Int) -> Bool {
@@ -133,10 +178,20 @@ fn Parser.read_quotation(edit self, first: Line) -> Kind {
   margin = @margin()
   @skip_while(line => {
     line.content.starts_with(">")
-      or not (line.is_blank() or opens_code(line) or interrupts_paragraph(line, margin))
+      or not (line.is_blank() or opens_code_in_item(line) or interrupts_paragraph(line, margin))
   })
 
+  if @read_run_on_lines(from) { return :verbatim }
   if quotes_prose(first) and @lines[from..@next].all(quotes_prose) { :prose } else { :verbatim }
+}
+
+// A quotation is one block, so a stray backtick in one of its paragraphs could be paired with one
+// in the next, which would leave the real code there unprotected.
+fn may_mispair_code(block: Str) -> Bool {
+  block.has('`') and block.has('>') and spans.find(block).spans.any(span => {
+    inside = block[span.start..span.end]
+    inside.has('`') and lines.split(inside)[1..].any(line => line.content.starts_with(">"))
+  })
 }
 
 fn quotes_prose(quoted: Line) -> Bool {
@@ -151,6 +206,7 @@ fn quotes_prose(quoted: Line) -> Bool {
 }
 
 // An HTML table or link may have blank lines in it. This makes one block of all that it touches.
+// An inner tag may be only a code sample's, so a closing tag reaches back to the outermost one.
 fn join_html_elements(article: Str, blocks: [Block]) -> List<Block> {
   var joined = List<Block>(), open = List<(Text, Int)>()
   for block in blocks {
@@ -158,13 +214,13 @@ fn join_html_elements(article: Str, blocks: [Block]) -> List<Block> {
     found = spans.find(article[block.start..block.end])
     for name in found.unopened {
       depth = open.find_last_where(((opened, _)) => opened == name) else continue
-      (_, first) = open[depth]
+      (_, first) = open.first_where(((opened, _)) => opened == name) else panic("one is open")
       open.truncate(depth)
+      for edit element in open { element.1 = min(element.1, first) }
       joined.truncate(first + 1)
       joined[first] = Block { start: joined[first].start, end: block.end, kind: :verbatim }
     }
 
-    if block.kind is :verbatim { continue }
     for name in found.unclosed { open.push((name, joined.size - 1)) }
   }
 

@@ -77,3 +77,28 @@ test "blocks are in order, with only white space between them" (choices: List<u8
 
   expect article[done..].is_blank()
 }
+
+// These came from comparing with a CommonMark parser, and each could be cut.
+test "code or a table is whole, even straight after something else" {
+  (before, whole) = each(
+    ("| a |\n|-|\n", "<table>\n<tr><td>\n\nb\n\n</td></tr>\n</table>"),
+    ("> ```\n> a\n> ```\n", "<table>\n\nb\n\n</table>"),
+    ("", "<table>\n\n    <table>\n\na\n\n    </table>\n\nb\n\n</table>"),
+    ("| a |\n|-|\n", "2. ```\n   b\n\n   c\n   ```"),
+    ("| a |\n|-|\n", "-     b | c\n\n      d"),
+    ("| a |\n|-|\n", "    b\n\n    c"),
+    ("Set these:\n\n", "    - a\n    - b"),
+    ("1. Set these:\n\n", "       1. a\n\n       2. b"),
+    ("1. A\n---\n\n", "    b\n\n    c"),
+    ("", "`a\n    ---\nb`"),
+    ("> Type ` first.\n>\n> Run ", "`a b`"),
+    ("| a |\n|-|\n", "> | b |\n> |-|\n> c"),
+    ("| a |\n|-|\n1. ", ">     b | c\n   >     d"),
+    ("> ## A\n", "    b\n\n    c"),
+    ("1. | a |\n   |-|\nB\n\n", "    c\n\n    d"),
+  )
+
+  article = "{before}{whole}\n\nAfter"
+  expect uncuttable(article).any(span => article[span.start..span.end].contains(whole))
+  expect outline(article).last() == "prose: After"
+}
