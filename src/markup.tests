@@ -1,0 +1,128 @@
+// The search and the audit find links, tables and code with the same code. These tests don't use
+// it. They know where each one is because they put it there.
+import ./audit { Violation }
+import ./corpus { Corpus }
+import ./helpers { numbered }
+import ./library { Library }
+import ./rewrite
+import ./search { Limits }
+
+// The copies differ at X, and each piece has a word of its own at ID.
+const inline_pieces: List<Text> = [
+  "[the X ID guide](/guide)",
+  "[the ID guide](/a_(b) 'the X (page')",
+  "[the X\nID guide][guide]",
+  "[![the X logo](logo.png) for ID](/home)",
+  "[ask ann@example.com about X ID](/ask)",
+  "<a href='/a'>the X ID guide</a>",
+  "https://example.com/ID?q=X&r=s",
+  "<https://example.com/ID?q=X>",
+  "`run X for ID now`",
+  "``run ` X for ID``",
+  "<code>run X for ID</code>",
+]
+
+const block_pieces: List<Text> = [
+  "```sh\nrun X for ID\n\n1. and then this\n```",
+  "~~~\n```\n\nrun X for ID\n~~~",
+  "    run X for ID\n\n    and then this",
+  "    - run X for ID\n    - and then this",
+  "<pre>\nrun X for ID\n\nand then this\n</pre>",
+  "| Plan | For ID |\n|-|-|\n| the X plan | a team |",
+  "Plan | For ID\n- | -\nthe X plan | a team",
+  "<table>\n<tr><td>\n\nthe X plan for ID\n\n</td></tr>\n</table>",
+]
+
+// What may come straight before a link or code in a sentence.
+const leads: List<Text> = [
+  "See ",
+  "See **",
+  "See (",
+  "See a ] or ",
+  "If a <b, see ",
+  "Mail ann@example.com,",
+  "See \\[ ",
+]
+
+// The marks on the first line of a block, and on its others.
+const containers: List<(Text, Text)> = [
+  ("", ""),
+  ("1. ", "   "),
+  ("10) ", "    "),
+  ("- ", "  "),
+  ("> ", "> "),
+  ("1. - ", "     "),
+  ("- > ", "  > "),
+]
+
+data Planting { piece: u8, lead: u8, container: u8, differs: Bool }
+type Plantings = List<Planting> where 1 <= it.size <= 4
+data Planted { article: Text = "", pieces: List<Text> = [] }
+
+fn pick<T: Copy>(items: [T], choice: u8) -> T { items[Int(choice) % items.size] }
+
+fn planted(plantings: [Planting], product: Str, line_break: Str) -> Planted {
+  var made = Planted {}
+  for at, planting in plantings {
+    (first, rest) = pick(containers, planting.container)
+    shape = pick(inline_pieces + block_pieces, planting.piece)
+    piece = shape
+      .replace("X", if planting.differs { product } else { "Orbit" })
+      .replace("ID", "q".repeat(at + 1))
+      .replace("\n", "\n{rest}")
+    (before, after) = if block_pieces.has(shape) {
+      ("Here it is for {product}:\n{rest}\n{rest}", "")
+    } else {
+      (pick(leads, planting.lead), " before you open {product} again.")
+    }
+
+    block = "{first}{before}{piece}{after}\n\nThat is all there is to it.\n\n"
+    made.article.add(block.replace("\n", line_break))
+    made.pieces.push(piece.replace("\n", line_break))
+  }
+
+  made
+}
+
+test "each link, table and code sample is whole in some file of the library" (
+  plantings: Plantings,
+  has_returns: Bool,
+) {
+  line_break = if has_returns { "\r\n" } else { "\n" }
+  copies = ["Acme", "Zen"].map(product => planted(plantings, product, line_break))
+  corpus = Corpus(numbered(copies.map(each => each.article)))
+  plan = search.choose(corpus, Limits { min_words: 0, max_blanks: 9 })
+  made = rewrite.library_of(corpus, rewrite.name_snippets(plan))
+  files = made.snippets.values() + made.articles.values()
+  expect not made.snippets.is_empty()
+  for piece in copies.flat_map(each => each.pieces) {
+    expect files.any(file => file.contains(piece))
+  }
+}
+
+// Audits a library whose one snippet is the start of the article.
+fn verdict_on_cut(article: Str, at: Int) -> Violation? {
+  shortened = `{{> s}}` + article[at..]
+  made = Library {
+    snippets: Map.of_pairs([("s.md", "{article[..at]}\n")]),
+    articles: numbered([shortened, shortened]),
+  }
+
+  _ = audit.check(numbered([article, article]), made) catch violation { return violation }
+  none
+}
+
+test "the audit refuses a cut at any byte of one, and allows one beside it" {
+  (piece, container) = (each(0..inline_pieces.size + block_pieces.size), each(0..containers.size))
+  planting = Planting {
+    piece: u8(piece),
+    lead: u8(piece + container),
+    container: u8(container),
+    differs: true,
+  }
+
+  Planted { article, pieces } = planted([planting], "Acme", "\n")
+  start = article.bytes.find_bytes(pieces[0]) else panic("it was planted")
+  for at in start + 1..start + pieces[0].size { expect verdict_on_cut(article, at) == :cut }
+  expect verdict_on_cut(article, article.size - "all there is to it.\n\n".size) is none
+}
