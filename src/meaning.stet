@@ -7,12 +7,17 @@ import unicode
 const number_words: Set<Text> = word_set("""
   zero one two three four five six seven eight nine ten eleven twelve thirteen fourteen fifteen
   sixteen seventeen eighteen nineteen twenty thirty forty fifty sixty seventy eighty ninety
-  hundred thousand million billion trillion dozen half quarter once twice thrice single double triple
+  hundred thousand million billion trillion dozen half halves quarter
+  once twice thrice single double triple quadruple
   first second third fourth fifth sixth seventh eighth ninth tenth eleventh twelfth thirteenth
-  fourteenth fifteenth sixteenth seventeenth eighteenth nineteenth twentieth thirtieth hundredth
-  ii iii iv vi vii viii ix
-  millisecond minute hour day week month year hourly daily weekly monthly quarterly yearly annually
-  byte kilobyte megabyte gigabyte terabyte kb mb gb tb percent
+  fourteenth fifteenth sixteenth seventeenth eighteenth nineteenth twentieth thirtieth fortieth
+  fiftieth sixtieth seventieth eightieth ninetieth hundredth thousandth millionth billionth
+  ii iii iv vi vii viii ix xi xii percent
+  nanosecond microsecond millisecond minute hour day week fortnight month year decade century
+  centuries secs mins hrs yrs
+  hourly daily nightly weekly biweekly fortnightly monthly bimonthly quarterly yearly annual annually
+  byte kilobyte megabyte gigabyte terabyte petabyte kilobit megabit gigabit
+  kb mb gb tb pb kib mib gib tib kbps mbps gbps
   """)
 
 const months: List<Text> = [
@@ -22,12 +27,20 @@ const months: List<Text> = [
 
 const negation_words: Set<Text> = word_set("""
   no not never none nobody nothing nowhere neither nor non cannot cant dont wont
-  without unless except hardly rarely seldom off false
+  doesnt didnt isnt arent wasnt werent hasnt havent hadnt couldnt shouldnt wouldnt mustnt neednt
+  without unless except hardly scarcely barely rarely seldom off false
   disable disables disabled disabling exclude excludes excluded excluding
   deny denies denied denying avoid avoids avoided avoiding
   forbid forbids forbade forbidden forbidding prohibit prohibits prohibited prohibiting
   unable unavailable unsupported impossible incompatible invalid
   """)
+
+// The end of "can't" as it may be mistyped, or written by a converter to Markdown.
+const odd_contractions: List<Text> = [
+  "‘t", "ʼt", "´t", "\\'t", "&rsquo;t", "&apos;t", "&#39;t", "&#8217;t", "&#x27;t",
+]
+
+const odd_apostrophe_starts = ascii_set("\\&")
 
 const negating_prefixes: List<Text> = [
   "un", "in", "im", "il", "ir", "dis", "de", "non", "no", "anti",
@@ -93,12 +106,29 @@ pub fn word_size(text: Str) -> Int {
     }
   }
 
-  size
+  size + odd_contraction_size(text, size)
+}
+
+fn odd_contraction_size(text: Str, at: Int) -> Int {
+  if text.get(at - 1) is not some('n' | 'N') { return 0 }
+  rest = text.bytes[at..]
+  ending = odd_contractions.first_where(each => rest.starts_with_no_case_ascii(each)) else return 0
+  if rest.decode_char(ending.size) is some((next, _)) and is_word_char(next) {
+    0
+  } else {
+    ending.size
+  }
 }
 
 // Returns a text's words in lower case, without the punctuation and markup around them.
 pub fn words(text: Str) -> List<Text> {
-  plain = unicode.lower(text).replace("’", "'")
+  var plain = unicode.lower(text).replace("’", "'")
+  if not plain.bytes.is_ascii() or plain.bytes.find_in(odd_apostrophe_starts) is not none {
+    for ending in odd_contractions {
+      if plain.contains(ending) { plain = plain.replace("n{ending}", "n't") }
+    }
+  }
+
   var found = List<Text>()
   for part in unicode.split_where(plain, c => not is_word_char(c) and c != '\'') {
     word = part.trim_chars("'").trim_suffix("'s")
@@ -109,7 +139,9 @@ pub fn words(text: Str) -> List<Text> {
 }
 
 fn is_number(word: Str) -> Bool {
-  word.chars.any(is_numeral) or number_words.has(word.trim_suffix("s"))
+  word.chars.any(is_numeral)
+    or number_words.has(word)
+    or (word.strip_suffix("s") is some(one) and number_words.has(one))
 }
 
 // A range of bytes in a text.
