@@ -2,6 +2,7 @@
 import cli
 import ./corpus { Corpus }
 import ./draft { Draft, Starts }
+import ./exact_runs
 import ./plan { Plan }
 
 pub data Limits {
@@ -54,6 +55,15 @@ fn find_seeds(corpus: Corpus) -> List<Starts> {
 fn best_draft(corpus: Corpus, is_taken: [Bool], seed: Starts, limits: Limits) -> Draft? {
   claim if result is some(found) { found.max_blanks == limits.max_blanks }
 
+  loose = best_with_blanks(corpus, is_taken, seed, limits)
+  to_beat = loose?.words_saved() else 0
+  run = exact_runs.best(corpus, is_taken, seed, limits.min_words, to_beat) else return loose
+  regrown(corpus, is_taken, run.starts, run.length, limits)
+}
+
+fn best_with_blanks(corpus: Corpus, is_taken: [Bool], seed: Starts, limits: Limits) -> Draft? {
+  claim if result is some(found) { found.max_blanks == limits.max_blanks }
+
   widest = try explore(corpus, is_taken, seed, limits)
 
   // Every copy pays for a blank, so it may be better to leave out the few that need it.
@@ -88,9 +98,15 @@ fn explore(corpus: Corpus, is_taken: [Bool], seed: Starts, limits: Limits) -> Dr
 
   // Growing the winner again is cheaper than copying its text each time that it takes the lead.
   (starts, length) = try best
-  var winner = Draft.of(starts, limits.max_blanks) else panic("it was a draft before")
+  regrown(corpus, is_taken, starts, length, limits)
+}
+
+fn regrown(corpus: Corpus, is_taken: [Bool], starts: Starts, length: Int, limits: Limits) -> Draft {
+  claim result.max_blanks == limits.max_blanks
+
+  var winner = Draft.of(starts, limits.max_blanks) else panic("a run has two copies")
   for _ in 0..length {
-    if winner.grow(corpus, is_taken) is not :grown { panic("it grew this far before") }
+    if winner.grow(corpus, is_taken) is not :grown { panic("the copies agree this far") }
   }
 
   winner
