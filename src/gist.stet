@@ -22,6 +22,7 @@ pub type Gist {
   plain_words: List<Term> = [],
   stems: Set<Int> = Set(),  // of all its terms, and of their opposites
   numbers: Int = 0,         // "1,000 MB" counts as one
+  units: Int = 0,
   negations: Int = 0,
   negatives: Int = 0,  // words that have an opposite, such as "unlock"
   marks: Int,
@@ -57,6 +58,7 @@ fn Gist.new(take all_terms: List<Term>, said: Set<Int>, marker: Str, spare_words
     if term.is_fact() or term.role is :sign { gist.stance.push((position, term.token)) }
     for stem in term.negated { gist.stance.push((position, stem)) }
     if term.is_word() and not term.negated.is_empty() { gist.negatives += 1 }
+    if term.role is :unit { gist.units += 1 }
     if term.role is :plain { position += 1 }
   }
 
@@ -100,9 +102,12 @@ fn Gist.has_few_other_words(self, other: Gist) -> Bool {
   other.lacks_at_most(@words, other.extra_facts(self) + max(@spare_words, other.spare_words))
 }
 
-// Each fact that only this has may stand for one of the other's words.
+// Each fact that only this has may stand for one of the other's words, and so may its unit, as in
+// "1,000 contacts" and "unlimited invoices".
 fn Gist.extra_facts(self, other: Gist) -> Int {
-  max(@numbers - other.numbers, 0) + max(@negations - other.negations, 0)
+  numbers = max(@numbers - other.numbers, 0)
+  units = (@units - other.units).clamp(0, numbers)
+  numbers + units + max(@negations - other.negations, 0)
 }
 
 fn Gist.lacks_at_most(self, words: [Term], limit: Int) -> Bool {

@@ -253,22 +253,31 @@ pub type Conflict = negation | number
 pub fn conflict(first: Str, second: Str) -> Conflict? {
   before = words(first)
   after = words(second)
-  var changed = Set<Text>()
+  var removed = Set<Text>(), added = Set<Text>()
   for change in diff.items(before, after) {
     match change {
-      :removed(at) => changed.add(before[at])
-      :added(at) => changed.add(after[at])
+      :removed(at) => removed.add(before[at])
+      :added(at) => added.add(after[at])
       :same(_, _) => {}
     }
   }
 
+  changed = removed.union(added)
   if changed.any(word => is_negation(word)) or not negatives(changed).is_empty() {
     return :negation
   }
 
+  // If two opposites trade places, the comparison may keep one still, and see only the other move.
+  if has_opposite_in(removed.intersection(added), before) { return :negation }
   if changed.any(word => is_number(word)) or figures(first) != figures(second) { return :number }
   if unit_texts(first) != unit_texts(second) { return :number }
   none
+}
+
+fn has_opposite_in(moved: Set<Text>, text_words: [Text]) -> Bool {
+  not moved.is_empty() and negatives(Set.of(text_words)).any(negative => {
+    moved.any(word => word == negative or negated_stems(negative).has(stem(word)))
+  })
 }
 
 // These keep their case, since "5 Mb" isn't "5 MB".

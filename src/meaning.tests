@@ -35,6 +35,9 @@ test "a changed negation is a conflict, however it's written" {
     ("enable", "disable"),
     ("on", "off"),
     ("opt in", "opt out"),
+    ("turn Sync on and Acme off", "turn Sync off and Zen Notes on"),
+    ("turn Sync off and Zen Notes on", "turn Sync on and Acme off"),
+    ("lock and Acme unlock", "unlock and Zen Notes lock"),
     ("`--cache`", "`--no-cache`"),
     ("admin", "non-admin"),
   )

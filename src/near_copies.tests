@@ -263,3 +263,112 @@ test "a step that a number keeps out of a blank is listed, though the number is 
   expect flagged(links.map(link => sign_in("Acme", "2. Open {link}.")))
     == ["wording: 1.md:2 against 1"]
 }
+
+// One article's copy of a passage, which may lack its first or its last block.
+data Copy { names: [u8; 5], is_stale: Bool, lacks_first: Bool, lacks_last: Bool }
+type Copies = List<Copy> where it.size <= 6
+type FactChange = Size where it < 27
+type MinWords = Size where it <= 30
+type MaxBlanks = Size where it <= 4
+
+expect FactChange.of(fact_changes.size - 1) is not none
+
+// Returns the articles, and the place in each of the block that has the fact.
+fn copied(head: [Text], fact: FactChange, tail: [Text], copies: [Copy]) -> (List<Text>, List<Int>) {
+  (block, usual, changed, _) = fact_changes[fact]
+  var articles = List<Text>(), places = List<Int>(), count = 0
+  for each in copies {
+    before = head.last_items(if each.lacks_first { max(head.size - 1, 0) } else { head.size })
+    after = tail.first_items(if each.lacks_last { max(tail.size - 1, 0) } else { tail.size })
+    blocks = before + [block.replace("X", if each.is_stale { changed } else { usual })] + after
+    articles.push(pasted(blocks, each.names))
+    places.push(count + before.size)
+    count += blocks.size
+  }
+
+  (articles, places)
+}
+
+fn neighbor(choice: u8) -> Text { neighbors[Int(choice) % neighbors.size] }
+
+test "of any copies that only a fact keeps apart, one is flagged, whatever the limits" (
+  before: Choices,
+  fact: FactChange,
+  after: Choices,
+  copies: Copies,
+  min_words: MinWords,
+  max_blanks: MaxBlanks,
+) {
+  limits = search.Limits { min_words, max_blanks }
+  (head, tail) = (before.map(neighbor), after.map(neighbor))
+  (articles, places) = copied(head, fact, tail, copies)
+  corpus = Corpus(numbered(articles))
+  listed = find(corpus, search.choose(corpus, limits), limits)
+    .filter(near => near.difference.name == fact_changes[fact].3)
+    .flat_map(near => near.places)
+
+  is_listed = places.map(place => listed.has(place))
+
+  // The search says which would have been shared, by running on copies that agree on the fact.
+  var trials: List<List<Int>> = [List.filled_by(copies.size, at => at)]
+  for second in 0..copies.size {
+    for first in 0..second { trials.push([first, second]) }
+  }
+
+  for trial in trials {
+    (agreeing, at) =
+      copied(head, fact, tail, trial.map(each => Copy { ..copies[each], is_stale: false }))
+    for draft in search.choose(Corpus(numbered(agreeing)), limits).snippets {
+      for offset in 0..draft.length {
+        sharing = draft.starts.filter_map(start => trial[try at.find(start + offset)])
+        if sharing.any(each => copies[each].is_stale != copies[sharing[0]].is_stale) {
+          expect sharing.any(each => is_listed[each])
+        }
+      }
+    }
+  }
+}
+
+// These have no word in common with each other or with a fact's block, apart from names.
+const unlike_neighbors: List<Text> = [
+  "Look under **MENU** for whatever else matters here today.",
+  "Launch NAME from your home screen.",
+  "Hold on for 5 more seconds while everything loads up.",
+  "Finally press **Done**.",
+]
+
+test "nothing else is flagged, and nothing else is listed unless its names differ" (
+  fact: FactChange,
+  drawn: Copies,
+  has_same_names: Bool,
+  min_words: MinWords,
+  max_blanks: MaxBlanks,
+) {
+  limits = search.Limits { min_words, max_blanks }
+  var copies = drawn
+  for edit each in copies {
+    if has_same_names { each.names = drawn[0].names }
+    each.names[4] = 0  // THINGS may follow a figure, and would then be a second fact.
+  }
+
+  (articles, places) = copied(unlike_neighbors[..2], fact, unlike_neighbors[2..], copies)
+  corpus = Corpus(numbered(articles))
+  for near in find(corpus, search.choose(corpus, limits), limits) {
+    usual = corpus.places[near.usual].article
+    for place in near.places {
+      article = corpus.places[place].article
+      expect place - places[article] == near.usual - places[usual]
+      if place == places[article] and copies[article].is_stale != copies[usual].is_stale {
+        expect near.difference.name == fact_changes[fact].3
+      } else {
+        expect near.difference is :wording
+          and corpus.places[place].wording != corpus.places[near.usual].wording
+      }
+    }
+  }
+}
+
+test "a number and its unit may stand for two words" {
+  steps = ["Acme holds 1,000 contacts.", "Zen Notes holds unlimited invoices."]
+  expect flagged(steps.map(step => sign_in("Acme", "2. {step}"))) == ["number: 1.md:2 against 1"]
+}
