@@ -24,18 +24,20 @@ pub type Corpus {
   pub readonly articles: List<Article> = [],
   pub readonly places: List<Place> = [],
   pub readonly wordings: List<Wording> = [],
-  pub readonly bags: List<Bag> = [],  // for each wording
-  branches: List<Int> = [],           // for each wording
+  pub readonly bags: List<Bag> = [],       // for each wording
+  pub readonly families: List<Size> = [],  // for each wording
+  branches: List<Int> = [],                // for each wording
 }
 
 pub fn Corpus.new(files: Files) -> Corpus {
   var corpus = Corpus {}, known = Map<(blocks.Kind, Text), Int>()
   for path, text in files { corpus.add(Article { path, text }, edit known) }
   corpus.bags = likeness.bags(corpus.wordings.map(wording => wording.prose.text[..]))
-  families = likeness.families(corpus.bags, corpus.wordings.map(wording => wording.prose.shape()))
+  corpus.families =
+    likeness.families(corpus.bags, corpus.wordings.map(wording => wording.prose.shape()))
   var branches = Map<(Int, blocks.Kind, Text), Int>()
   for at, wording in corpus.wordings {
-    key = (families[at], wording.kind, wording.prose.skeleton())
+    key = (corpus.families[at], wording.kind, wording.prose.skeleton())
     corpus.branches.push(branches.get_or_insert(key, at))
   }
 

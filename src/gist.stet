@@ -2,8 +2,10 @@
 // can change the words beside it too, as in "supports" and "doesn't support", so this works on
 // stems, and lets a fact stand for a word.
 import diff
+import graph
 import ./changes { Stretch }
 import ./corpus { Corpus }
+import ./likeness
 import ./lines
 import ./terms { Term }
 
@@ -15,6 +17,7 @@ pub type Gist {
   terms: List<Term>,
   pub readonly marker: Text,  // a step's number or bullet
   spare_words: Int,           // how many of its words may differ in a text that's still like it
+  family: Size?,              // none for a code sample or a table, which can't have blanks
   pub readonly stance: Stance = [],
 
   // The rest are worked out once, since a gist is compared with many others.
@@ -40,19 +43,46 @@ pub fn all(corpus: Corpus) -> List<Gist> {
   for at, list in take term_lists {
     wording = corpus.wordings[at]
     spare_words = if wording.kind is :verbatim { 0 } else { corpus.bags[at].spare_words() }
-    gists.push(Gist(list, said, lines.cut_marker(wording.prose.text).0, spare_words))
+    family: Size? = if wording.kind is :verbatim { none } else { corpus.families[at] }
+    gists.push(Gist(list, said, lines.cut_marker(wording.prose.text).0, spare_words, family))
   }
 
+  join_families(edit gists)
   gists
 }
 
-fn Gist.new(take all_terms: List<Term>, said: Set<Int>, marker: Str, spare_words: Int) -> Gist {
+// Two of the search's families would be one if a block from each agreed on its facts.
+fn join_families(edit gists: [Gist]) {
+  var joined = graph.UnionFind.new(), index = likeness.Index()
+  for at, own_keys in keys(gists) {
+    candidates = index.add(own_keys)
+    ours = gists[at].family else continue
+    for other in candidates {
+      if gists[other].family is some(theirs)
+          and gists[at].stance != gists[other].stance
+          and joined.find(ours) != joined.find(theirs)
+          and gists[at].is_like(gists[other]) {
+        _ = joined.union(ours, theirs)
+      }
+    }
+  }
+
+  for edit gist in gists { gist.family = gist.family.map(family => joined.find(family)) }
+}
+
+fn Gist.new(
+  take all_terms: List<Term>,
+  said: Set<Int>,
+  marker: Str,
+  spare_words: Int,
+  family: Size?,
+) -> Gist {
   // A word is negative only if some article has its opposite, which rules out "notes" and "tes".
   for edit term in all_terms { term.negated.retain(stem => said.has(stem)) }
 
   marks = all_terms.count(term => term.role is :mark)
   signs = all_terms.count(term => term.role is :sign)
-  var gist = Gist { terms: [], marker, spare_words, marks, signs }, position = 0
+  var gist = Gist { terms: [], marker, spare_words, family, marks, signs }, position = 0
   for term in all_terms {
     if term.is_word() and gist.stems.add(term.id) { gist.words.push(term) }
     if term.is_fact() or term.role is :sign { gist.stance.push((position, term.token)) }
@@ -80,7 +110,8 @@ fn Gist.has(self, term: Term) -> Bool {
   @stems.has(term.id) or term.negated.any(stem => @stems.has(stem))
 }
 
-// As in the search, either the two differ only in their names, or they share most of their words.
+// As in the search, the two differ only in their names, or share most of their words, or are in one
+// family by way of other blocks.
 pub fn Gist.is_like(self, other: Gist) -> Bool {
   // These could never line up, and it's the quickest way to tell.
   if @marks > other.marks + other.signs or other.marks > @marks + @signs { return false }
@@ -89,7 +120,8 @@ pub fn Gist.is_like(self, other: Gist) -> Bool {
   is_counterpart = (@numbers > 0) == (other.numbers > 0) and @marker == other.marker
   if not is_counterpart and not @words.any(word => other.has(word)) { return false }
 
-  (@has_only_other_names(other) and other.has_only_other_names(self))
+  (@family is not none and @family == other.family)
+    or (@has_only_other_names(other) and other.has_only_other_names(self))
     or (@has_few_other_words(other) and other.has_few_other_words(self))
 }
 
@@ -127,7 +159,7 @@ pub fn Gist.distance(self, other: Gist) -> Int {
 
 // A quick test, which every pair passes that differs by a fact and would otherwise line up.
 pub fn Gist.may_differ_by_facts(self, other: Gist) -> Bool {
-  @stance != other.stance and @is_like(other)
+  @family == other.family and @stance != other.stance and @is_like(other)
 }
 
 // The words that one copy would have in a blank.

@@ -112,6 +112,7 @@ test "a month before a figure is part of its number, and is only a name elsewher
 // A block with a fact at X, the usual and the changed fact, and how they differ.
 const fact_changes: List<(Text, Text, Text, Text)> = [
   ("NAME X export attachments.", "can", "cannot", "negation"),
+  ("NAME X export THINGS.", "can", "cannot", "negation"),
   ("NAME X export.", "can", "can **not**", "negation"),
   ("NAME X ZIP files.", "supports", "doesn't support", "negation"),
   ("NAME X LINK.", "really needs", "does not really need", "negation"),
@@ -267,7 +268,7 @@ test "a step that a number keeps out of a blank is listed, though the number is 
 // One article's copy of a passage, which may lack its first or its last block.
 data Copy { names: [u8; 5], is_stale: Bool, lacks_first: Bool, lacks_last: Bool }
 type Copies = List<Copy> where it.size <= 6
-type FactChange = Size where it < 27
+type FactChange = Size where it < 28
 type MinWords = Size where it <= 30
 type MaxBlanks = Size where it <= 4
 
@@ -371,4 +372,13 @@ test "nothing else is flagged, and nothing else is listed unless its names diffe
 test "a number and its unit may stand for two words" {
   steps = ["Acme holds 1,000 contacts.", "Zen Notes holds unlimited invoices."]
   expect flagged(steps.map(step => sign_in("Acme", "2. {step}"))) == ["number: 1.md:2 against 1"]
+}
+
+// Neither pair has enough words in common, but the search would join them through the third step.
+test "a stale step is flagged if it would be shared by way of another article" {
+  (usual, stale) = ("Zen Notes can export invoices.", "Acme cannot export contacts.")
+  third = each("Acme can export invoices.", "Zen Notes can export contacts.")
+  articles = [sign_in("Acme", "2. {usual}"), sign_in("Acme", "2. {stale}")]
+  expect flagged(articles).is_empty()
+  expect flagged(articles + ["2. {third}"]).has("negation: 1.md:2 against 1")
 }
