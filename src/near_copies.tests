@@ -382,3 +382,54 @@ test "a stale step is flagged if it would be shared by way of another article" {
   expect flagged(articles).is_empty()
   expect flagged(articles + ["2. {third}"]).has("negation: 1.md:2 against 1")
 }
+
+// The drawn steps have fewer than ten words, and no facts but those in `fact_words`.
+const short_steps: List<Text> = [
+  "Turn on **LABEL**.",
+  "Turn off **LABEL**.",
+  "Turn off **LABEL** for NAME.",
+  "Restart NAME.",
+  "Never restart NAME.",
+  "Never restart the THINGS of NAME.",
+  "Allow NAME 5 minutes.",
+  "Allow NAME 10 minutes.",
+  "Allow the THINGS 10 minutes.",
+  "Export the THINGS of NAME.",
+  "Never export the THINGS.",
+  "Wait 5 minutes.",
+]
+
+const fact_words: List<Text> = ["off", "never", "5", "10", "minutes"]
+
+// Restates the rule on near copies, for blocks that are too short to share or to list as reworded.
+fn is_worth_listing(first: Str, second: Str) -> Bool {
+  [ours, theirs] = [first, second].map(step => {
+    step.lower_ascii().words().map(word => "{word.trim_chars(ascii_set("*."))}")
+  }) else panic("there are two steps")
+
+  facts = [ours, theirs].map(words => words.filter(word => fact_words.has(word)))
+  others = [ours, theirs].map(words => Set.of(words.filter(word => not fact_words.has(word))))
+  needed = max(max(others[0].size, others[1].size) * 2 / 3, 1)
+  facts[0] != facts[1]
+    and max(ours.size, theirs.size) >= 5
+    and others[0].intersection(others[1]).size >= needed
+}
+
+test "a short step among unrelated text is listed only if it's a near copy by itself" (
+  ours: [u8; 5],
+  theirs: [u8; 5],
+) {
+  set_time_limit(120s)
+  for first in short_steps {
+    for second in short_steps {
+      steps = [pasted([first], ours), pasted([second], theirs)]
+      articles = [
+        "Teammates see only what you choose to give them.\n\n{steps[0]}\n\nType each address.",
+        "Background syncing drains a phone quickly while traveling.\n\n{steps[1]}\n\nClose it.",
+      ]
+
+      listed = flagged(articles).map(near => near.cut(' ').1 else "")
+      expect listed == if is_worth_listing(steps[0], steps[1]) { ["1.md:3 against 1"] } else { [] }
+    }
+  }
+}
