@@ -8,6 +8,7 @@ import ./meaning
 import ./passages { Passages }
 import ./plan { Plan }
 import ./search { Limits }
+import ./twins { min_words_for_facts }
 
 pub type Difference = negation | number | wording | layout
 
@@ -19,9 +20,6 @@ pub data NearCopy { difference: Difference, places: List<Int>, usual: Int, usual
 
 // The place that a block is listed against, and why.
 data Listing { usual: Int, difference: Difference }
-
-// A changed fact matters even in a sentence that's too short to share.
-const min_words_for_facts = 5
 
 // A version is a group of wordings that a snippet brings together, or one wording on its own.
 type Versions {
@@ -64,14 +62,46 @@ fn Versions.share_a_snippet(self, first: Int, second: Int) -> Bool {
     or @snippet_blocks[first].has_any(@snippet_blocks[second])
 }
 
+// Whether this place is listed as differing by a number or a negation.
+pub spec fn is_flagged(found: [NearCopy], place: Int) -> Bool {
+  any near in found {
+    near.difference is :negation | :number and near.places.has(place)
+  }
+}
+
 pub fn find(corpus: Corpus, plan: Plan, limits: Limits) -> List<NearCopy> {
+  claim every first in 0..corpus.places.size {
+    every second in 0..corpus.places.size {
+      if twins.are_twins(corpus, first, second) {
+        is_flagged(result, first) or is_flagged(result, second)
+      }
+    }
+  }
+
   versions = Versions(corpus, plan)
   var listings = list_like_blocks(corpus, versions, limits.min_words)
   gists = gist.all(corpus)
   list_changed_facts(edit listings, Passages { corpus, gists, limits }, versions)
+  list_twins(edit listings, corpus, versions)
+  group(listings, corpus, versions)
+}
+
+// Makes one entry of the places that have the same version, and are listed for the same reason.
+fn group(listings: Map<Int, Listing>, corpus: Corpus, versions: Versions) -> List<NearCopy> {
+  claim every place, listing in listings {
+    any near in result {
+      near.difference == listing.difference and near.places.has(place)
+    }
+  }
 
   var found = Map<(Int, Int, Difference), NearCopy>()
   for place, listing in listings {
+    invariant every key, near in found { near.difference == key.2 }
+    invariant every done, each in listings {
+      _rest.has(done)
+        or any _, near in found { near.difference == each.difference and near.places.has(done) }
+    }
+
     Listing { usual, difference } = listing
     key = (versions.at(corpus, place), versions.at(corpus, usual), difference)
     usual_count = versions.places_of(corpus.places[usual].wording).size
@@ -154,6 +184,38 @@ fn list_changed_facts(edit listings: Map<Int, Listing>, passages: Passages, vers
         }
       }
     }
+  }
+}
+
+spec fn has_fact(listings: Map<Int, Listing>, place: Int) -> Bool {
+  listings.get(place)?.difference is some(:negation | :number)
+}
+
+// Lists the twins that the other passes have missed, if any, against the commonest.
+fn list_twins(edit listings: Map<Int, Listing>, corpus: Corpus, versions: Versions) {
+  claim every first in 0..corpus.places.size {
+    every second in 0..corpus.places.size {
+      if twins.are_twins(corpus, first, second) {
+        has_fact(listings, first) or has_fact(listings, second)
+      }
+    }
+  }
+
+  unflagged = List
+    .filled_by(corpus.places.size, place => place)
+    .filter(place => listings.get(place)?.difference.is_fact() != true)
+    .sorted_by(place => -versions.places_of(corpus.places[place].wording).size)
+  prove every place in 0..corpus.places.size { has_fact(listings, place) or unflagged.has(place) }
+  pairs = twins.pair_off(corpus, unflagged)
+  for place, usual in pairs {
+    invariant every each: Int {
+      if has_fact(old listings, each) or (pairs.has(each) and not _rest.has(each)) {
+        has_fact(listings, each)
+      }
+    }
+
+    is_negated = twins.differ_by_negation(corpus, usual, place)
+    listings[place] = Listing { usual, difference: if is_negated { :negation } else { :number } }
   }
 }
 

@@ -433,3 +433,11 @@ test "a short step among unrelated text is listed only if it's a near copy by it
     }
   }
 }
+
+// The other passes take these for the same words in another order.
+test "a negation that has only moved is flagged" {
+  expect flagged(["Acme does not only sync notes.", "Acme does only not sync notes."])
+    == ["negation: 1.md:1 against 1"]
+  expect flagged(["Acme does only not sync notes.", "Acme does not only sync notes."])
+    == ["negation: 1.md:1 against 1"]
+}

@@ -1,0 +1,24 @@
+import ./helpers { numbered }
+
+fn difference(first: Str, second: Str) -> Text {
+  corpus = Corpus(numbered([first, second]))
+  if pair_off(corpus, [0, 1]).is_empty() { return "none" }
+  if differ_by_negation(corpus, 0, 1) { "negation" } else { "number" }
+}
+
+test difference {
+  "Refunds take up to 5 days.", "Refunds take up to two weeks."       => "number"
+  "You can export your files.", "You **can’t** export your files."    => "negation"
+  "3. Share it with your team.", "4. Do not share it with your team." => "negation"
+  "Turn on sync for 5 days.", "Turn off sync for 9 days."             => "negation"
+  "| Plan | Team plan |\n|-|-|\n| Sync | Yes |", "| Plan | Team plan |\n|-|-|\n| Sync | No |" => "negation"
+  "3. Refunds take up to 5 days.", "4. Refunds take up to 5 days!"    => "none"
+  "You can export your files.", "You must export your files."         => "none"
+  "Acme takes up to 5 days.", "Zen takes up to 7 days."               => "none"
+  "Refunds take 5 days.", "Refunds take 7 days."                      => "none"
+}
+
+test "each twin is paired with the first, and its own copies aren't" {
+  corpus = Corpus(numbered([5, 7, 5, 9].map(days => "Refunds take up to {days} days.")))
+  expect pair_off(corpus, [2, 1, 0, 3]) == Map.of_pairs([(1, 2), (3, 2)])
+}
