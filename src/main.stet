@@ -28,6 +28,15 @@ fn extract(from: Path, out: Path, limits: Limits) {
     last folders.read_markdown returned input and audit.check(input.markdown, _) returned saved
   }
 
+  // The report that's saved with it has the near copies that were found in those articles.
+  claim before save_library(_, _, text) {
+    last folders.read_markdown returned input
+      and last Corpus.new(input.markdown) returned searched
+      and last near_copies.find(searched) returned found
+      and last Report.markdown(made, searched) returned text
+      and identical(made.near_copies, found)
+  }
+
   claim never uses folders.save_new except [save_library]
 
   folders.check_apart(from, out)

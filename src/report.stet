@@ -27,16 +27,58 @@ pub fn Report.summary(self, corpus: Corpus) -> Text {
 }
 
 pub fn Report.markdown(self, corpus: Corpus) -> Text {
+  claim every near in @near_copies { result.contains(describe_near_copy(corpus, near)) }
+
   var out =
     "# Snippet report\n\n{@summary(corpus)}\n\nLine numbers refer to the original articles.\n"
   if not @near_copies.is_empty() { out.add("Changes are marked ⟦usual text → near copy⟧.\n") }
 
-  for difference in Difference.all {
+  for done, difference in Difference.all {
+    invariant every near in @near_copies {
+      Int(near.difference) >= done or out.contains(describe_near_copy(corpus, near))
+    }
+
     listed = @near_copies.filter(near => near.difference == difference)
-    if not listed.is_empty() { out.add("\n## {heading(difference)}\n") }
-    for near in listed { out.add(describe_near_copy(corpus, near)) }
+    add_piece(edit out, section(corpus, difference, listed))
   }
 
+  add_piece(edit out, @describe_the_rest(corpus))
+  out
+}
+
+fn section(corpus: Corpus, difference: Difference, listed: [NearCopy]) -> Text {
+  claim listed.is_empty() or result.starts_with("\n## {heading(difference)}\n")
+  claim every near in listed { result.contains(describe_near_copy(corpus, near)) }
+
+  if listed.is_empty() { return "" }
+  var out = "\n## {heading(difference)}\n"
+  for done, near in listed {
+    invariant out.starts_with("\n## {heading(difference)}\n")
+    invariant every earlier in listed[..done] { out.contains(describe_near_copy(corpus, earlier)) }
+
+    add_piece(edit out, describe_near_copy(corpus, near))
+  }
+
+  out
+}
+
+fn add_piece(edit out: Text, piece: Str) {
+  claim out.starts_with(old out) and out.contains(piece)
+  claim every part: Text {
+    if (old out).contains(part) or piece.contains(part) { out.contains(part) }
+  }
+
+  out.add(piece)
+  prove appears_at(out.bytes, piece.bytes, (old out).size)
+  prove every part: Text, at: Int {
+    if appears_at(piece.bytes, part.bytes, at) {
+      appears_at(out.bytes, part.bytes, (old out).size + at)
+    }
+  }
+}
+
+fn Report.describe_the_rest(self, corpus: Corpus) -> Text {
+  var out = ""
   if not @snippets.is_empty() { out.add("\n## Snippets\n") }
   for snippet in @snippets { out.add(describe_snippet(corpus, snippet)) }
 
@@ -46,6 +88,9 @@ pub fn Report.markdown(self, corpus: Corpus) -> Text {
 }
 
 fn describe_near_copy(corpus: Corpus, near: NearCopy) -> Text {
+  claim every place in near.places { result.contains(corpus.location(place)) }
+  claim result.contains(corpus.location(near.usual))
+
   (usual, changed) = (corpus.wording_at(near.usual), corpus.wording_at(near.places[0]))
   var out = "\n### {corpus.location(near.places[0])}\n\nCompare {corpus.location(near.usual)}"
   if near.usual_count > 1 { out.add(" and {near.usual_count - 1} more like it") }
