@@ -441,3 +441,16 @@ test "a negation that has only moved is flagged" {
   expect flagged(["Acme does only not sync notes.", "Acme does not only sync notes."])
     == ["negation: 1.md:1 against 1"]
 }
+
+// Drawn copies seldom need more than three blanks.
+test "steps that need four blanks are copies if four are allowed" {
+  lead = "1. Open **LABEL** in NAME, choose **MENU**, and then read LINK before you go on.\n"
+  corpus = Corpus(numbered([
+    pasted([lead + "2. Restart NAME."], [0; 5]),
+    pasted([lead + "2. Never restart NAME."], [1; 5]),
+  ]))
+
+  limits = search.Limits { min_words: 18, max_blanks: each(3, 4) }
+  found = find(corpus, search.choose(corpus, limits), limits)
+  expect found.any(near => near.difference is :negation) == (limits.max_blanks == 4)
+}
