@@ -74,19 +74,7 @@ fn add_below(edit files: Files, folder: Str, added: Files) {
   claim every path, text in added { files.get("{folder}{path}") == text }
   claim every path, text in old files { path.starts_with(folder) or files.get(path) == text }
 
-  for path, text in added {
-    invariant every done, each in added { _rest.has(done) or files.get("{folder}{done}") == each }
-
-    prove every other, _ in added {
-      if "{folder}{other}" == "{folder}{path}" {
-        "{folder}{other}".bytes[folder.size..] == other.bytes
-          and "{folder}{path}".bytes[folder.size..] == path.bytes
-          and other == path
-      }
-    }
-
-    files["{folder}{path}"] = text
-  }
+  for path, text in added { files["{folder}{path}"] = text }
 }
 
 fn expand(from: Path, out: Path) {

@@ -52,12 +52,7 @@ fn section(corpus: Corpus, difference: Difference, listed: [NearCopy]) -> Text {
 
   if listed.is_empty() { return "" }
   var out = "\n## {heading(difference)}\n"
-  for done, near in listed {
-    invariant out.starts_with("\n## {heading(difference)}\n")
-    invariant every earlier in listed[..done] { out.contains(describe_near_copy(corpus, earlier)) }
-
-    add_piece(edit out, describe_near_copy(corpus, near))
-  }
+  for near in listed { add_piece(edit out, describe_near_copy(corpus, near)) }
 
   out
 }
@@ -69,12 +64,6 @@ fn add_piece(edit out: Text, piece: Str) {
   }
 
   out.add(piece)
-  prove appears_at(out.bytes, piece.bytes, (old out).size)
-  prove every part: Text, at: Int {
-    if appears_at(piece.bytes, part.bytes, at) {
-      appears_at(out.bytes, part.bytes, (old out).size + at)
-    }
-  }
 }
 
 fn Report.describe_the_rest(self, corpus: Corpus) -> Text {

@@ -195,16 +195,7 @@ pub fn expand(article: [Part], snippets: Map<Text, List<Part>>) -> Expansion {
   }
 
   var expansion = Expansion {}
-  for done, part in article {
-    invariant expansion.text.bytes == written_out(article[..done], snippets)
-    invariant identical(expansion.uses, uses_in(article[..done]))
-    invariant every at in 0..done {
-      if article[at] is :use(use) {
-        snippets.get(use.snippet) is some(body)
-          and is_recorded(expansion, written_out(article[..at], snippets).size, body, use)
-      }
-    }
-
+  for part in article {
     match part {
       :text(text) => expansion.text.add(text)
       :blank(name) => fail Mistake.blank_in_article(name)
@@ -233,7 +224,6 @@ fn Expansion.add_snippet(edit self, body: [Part], use: Use) {
   @seams.push(@text.size)
   for done, part in body {
     invariant @text.bytes == old @text.bytes + filled_in(body[..done], use)
-    invariant @seams.has(old @text.size)
     invariant every at in 0..done {
       is_piece_recorded(
         self,
@@ -242,9 +232,6 @@ fn Expansion.add_snippet(edit self, body: [Part], use: Use) {
         old @text.size + filled_in(body[..at + 1], use).size,
       )
     }
-
-    invariant every seam in old @seams { @seams.has(seam) }
-    invariant every value in old @values { @values.has(value) }
 
     match part {
       :text(text) => @text.add(text)
