@@ -454,3 +454,9 @@ test "steps that need four blanks are copies if four are allowed" {
   found = find(corpus, search.choose(corpus, limits), limits)
   expect found.any(near => near.difference is :negation) == (limits.max_blanks == 4)
 }
+
+test "a changed fact is flagged in text that only resembles a link definition, or follows one" {
+  lead = each("- [Trash][bin]: ", "- [ ] Check [Trash]: ", "[^note]: ", "[bin]: /trash\n")
+  articles = ["for 30 days", "for 60 days"].map(rule => lead + policy("Acme", rule))
+  expect flagged(articles) == ["number: 1.md:{lead.count("\n") + 1} against 1"]
+}
