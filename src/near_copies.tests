@@ -460,3 +460,36 @@ test "a changed fact is flagged in text that only resembles a link definition, o
   articles = ["for 30 days", "for 60 days"].map(rule => lead + policy("Acme", rule))
   expect flagged(articles) == ["number: 1.md:{lead.count("\n") + 1} against 1"]
 }
+
+// None of these hides the line below it from a reader.
+const lines_above: List<Text> = [
+  "",
+  "# Title",
+  "Title\n===",
+  "## Part",
+  "Some text.\n",
+  "***",
+  "```\ncode\n```",
+  "<!-- a note -->",
+  "[a]: /b",
+  "[a]: <b c> 'd'",
+  "[a]:\n  /b\n  \"c\"",
+]
+
+const line_openings: List<Text> = [
+  "[a]", "[a](b)", "[^a]", "[ ]", "[", "]", ":", ": ", " ", "**", "\"", "(", "<b>", "!", "|",
+  "Note",
+]
+
+type Openings = List<u8> where it.size <= 4
+
+test "a changed fact is flagged in any sentence that a reader sees" (drawn: Openings) {
+  opening = drawn.map(choice => line_openings[Int(choice) % line_openings.size]).join("")
+  for above in lines_above {
+    for marker in ["", "- ", "1. ", "> "] {
+      lead = "{above}\n{marker}{opening} "
+      articles = ["for 30 days", "for 60 days"].map(rule => lead + policy("Acme", rule))
+      expect flagged(articles).map(near => near.cut(':').0) == ["number"]
+    }
+  }
+}
