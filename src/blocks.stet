@@ -5,8 +5,8 @@ import ./spans { Span }
 pub type Kind =
   | prose     // a paragraph, a step or a quotation
   | heading   // which can't end a snippet
-  | verbatim  // a code sample or a table, which can't have blanks
-  | own       // front matter, a title or link definitions, which stay in their article
+  | verbatim  // a code sample, a table or a footnote, which can't have blanks
+  | own       // front matter, a title or a link definition, which stay in their article
 
 // A block begins at the start of a line, and ends before a line break.
 pub data Block { start: Int, end: Int, kind: Kind }
@@ -64,6 +64,8 @@ fn Parser.read_block(edit self) -> Kind {
     :verbatim
   } else if line.content.starts_with(">") {
     @read_quotation(line)
+  } else if @read_link_definition(line) {
+    :own
   } else {
     @read_paragraph(line)
   }
@@ -121,6 +123,22 @@ fn Parser.read_run_on_lines(edit self, from: Int) -> Bool {
   has_code
 }
 
+// Returns false if this line doesn't begin one. The address and the title may each have a line.
+fn Parser.read_link_definition(edit self, first: Line) -> Bool {
+  target = first.after_label() else return false
+  if not lines.is_link_target(target) {
+    if not target.is_empty() or not @next_line_is(lines.is_link_target) { return false }
+    @next += 1
+  }
+
+  if @next_line_is(lines.is_link_title) { @next += 1 }
+  true
+}
+
+fn Parser.next_line_is(self, is_wanted: fn(Str) -> Bool) -> Bool {
+  @lines.get(@next) is some(line) and not opens_code(line) and is_wanted(line.content)
+}
+
 fn Parser.read_paragraph(edit self, first: Line) -> Kind {
   from = @next
   var is_table = first.shows_table()
@@ -133,14 +151,16 @@ fn Parser.read_paragraph(edit self, first: Line) -> Kind {
     @next += 1
     is_table = is_table or is_row
     is_underline = line.is_rule() and line.column < @margin() + code_indent
-    if is_underline and not is_table and not first.defines_link() {
+    if is_underline and not is_table {
       @leave_list_items(line.column)
       return if line.content.starts_with("=") { :own } else { :heading }
     }
   }
 
   if is_table { _ = @read_run_on_lines(from) }
-  if first.defines_link() { :own } else if is_table { :verbatim } else { :prose }
+
+  // What has a label may be a link definition in some dialect, so it's compared but never cut.
+  if is_table or first.after_label() is not none { :verbatim } else { :prose }
 }
 
 // A quotation that was taken for a row is kept to its end.
@@ -198,7 +218,9 @@ fn quotes_prose(quoted: Line) -> Bool {
   var line = quoted
   loop {
     marker = if line.content.starts_with(">") { some(1) } else { lines.marker_size(line.content) }
-    size = marker else return not (opens_code(line) or line.shows_table() or line.defines_link())
+    size = marker
+      else return not (opens_code(line) or line.shows_table() or line.after_label() is not none)
+
     margin = line.column + size + 1
     line = line.after(size)
     if line.column >= margin + code_indent { return false }

@@ -20,6 +20,16 @@ test "each paragraph and step is a block" {
   expect outline("").is_empty() and outline(" \n\n").is_empty()
 }
 
+test "a link definition ends with its address or its title, and a footnote is kept whole" {
+  expect outline("[a\\]]: /b (c)\n[d]:\n<e f>\n'g'\nText\n\n[^h]: Some text\n\n[i][j]: k l") == [
+    "own: [a\\]]: /b (c)",
+    "own: [d]:\n<e f>\n'g'",
+    "prose: Text",
+    "verbatim: [^h]: Some text",
+    "prose: [i][j]: k l",
+  ]
+}
+
 test "each kind of code sample and table is one block" {
   whole = each(
     "```sh\na\n\n1. b\n# c\n```",

@@ -8,6 +8,7 @@ pub data Line {
 }
 
 const line_breaks = ascii_set("\r\n")
+const spaces = ascii_set(" \t")
 const digits = ascii_set("0123456789")
 const delimiter_row_bytes = ascii_set("|-: \t")
 
@@ -94,5 +95,27 @@ pub fn Line.shows_table(self) -> Bool {
     or (@content.trim_chars(delimiter_row_bytes).is_empty() and @content.has('|'))
 }
 
-// As in "[guide]: https://example.com".
-pub fn Line.defines_link(self) -> Bool { @content.starts_with("[") and @content.contains("]:") }
+// Returns what follows the "[guide]:" that begins a link definition or a footnote.
+pub fn Line.after_label(self) -> Str? {
+  var rest = try @content.strip_prefix("[")
+  while rest.next_char() is some(c) and c != ']' {
+    if c == '[' { return none }
+    if c == '\\' { _ = rest.next_char() }
+  }
+
+  (try rest.strip_prefix(":")).trim()
+}
+
+// Whether this is all that a link definition has after its label: an address, and perhaps a title.
+// With a pipe, it could be a table's header.
+pub fn is_link_target(text: Str) -> Bool {
+  (address, rest) = if text.starts_with("<") { text.cut('>') } else { text.cut_in(spaces) }
+  title = (rest else "").trim()
+  not address.is_empty() and not text.has('|') and (title.is_empty() or is_link_title(title))
+}
+
+pub fn is_link_title(text: Str) -> Bool {
+  [("\"", "\""), ("'", "'"), ("(", ")")].any(((opening, closing)) => {
+    text.starts_with(opening) and text.trim_end().ends_with(closing)
+  })
+}
