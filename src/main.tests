@@ -250,3 +250,12 @@ test "steps that look alike aren't flagged in passages that aren't copies" with 
     () => {},
   )
 }
+
+test "steps that differ by a hyphenated prefix stay separate, and are flagged" with scenarios {
+  (acme, zen) = each(("Check", "Un-check"), ("Select", "De-select"))
+  expect_third_step_flagged(
+    "{acme} the box by your name.",
+    "{zen} the box by your name.",
+    "negation",
+  )
+}
