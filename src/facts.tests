@@ -47,8 +47,8 @@ fn policy(word: Str) -> Text {
 }
 
 // Says what becomes of two copies, of which one has a plain word and the other has this.
-fn fate(word: Str) -> Text {
-  values: List<Text> = ["other", word]
+fn fate(word: Str, against: Str = "other") -> Text {
+  values: List<Text> = [against, word]
   files = numbered(values.map(value => policy(value)))
   corpus = Corpus(files)
   plan = search.choose(corpus, Limits {})
@@ -85,4 +85,15 @@ test "a short step is listed for a contraction, however it's written" {
   corpus = Corpus(numbered(steps.map(step => lead + step)))
   listed = near_copies.find(corpus, search.choose(corpus, Limits {}), Limits {})
   expect listed.map(near => (near.difference, near.places)) == [(:negation, [3])]
+}
+
+// The words are made up, so that no list of verbs can pass.
+test "a word is kept apart from its negative, however the prefix is joined on" (letters: [u8; 3]) {
+  word = "q" + letters.map(letter => "{Char('b' + letter % 3)}o").join("")
+  for prefix in ["un", "Un", "de", "dis", "DIS", "im", "il", "ir", "non", "anti"] {
+    for hyphen in ["", "-", "\u{2010}", "\u{2011}", "\u{ad}"] {
+      expect fate("{prefix}{hyphen}{word}", against: word)
+        == "0 shared, negation listed, merged_facts"
+    }
+  }
 }
