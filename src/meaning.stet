@@ -46,6 +46,9 @@ const negating_prefixes: List<Text> = [
   "un", "in", "im", "il", "ir", "dis", "de", "non", "no", "anti",
 ]
 
+// These aren't words by themselves, so "un-check" is one word. "Non-admin" and "in-app" are two.
+const bound_prefixes: List<Text> = ["un", "im", "il", "ir", "dis", "de", "anti"]
+
 // The stem of each negative word, with that of its opposite.
 const opposites: Map<Text, Text> = Map.of(
   [
@@ -129,6 +132,8 @@ pub fn words(text: Str) -> List<Text> {
     }
   }
 
+  if not plain.bytes.is_ascii() or plain.has('-') { plain = join_prefixes(plain) }
+
   var found = List<Text>()
   for part in unicode.split_where(plain, c => not is_word_char(c) and c != '\'') {
     word = part.trim_chars("'").trim_suffix("'s")
@@ -136,6 +141,18 @@ pub fn words(text: Str) -> List<Text> {
   }
 
   found
+}
+
+fn join_prefixes(text: Str) -> Text {
+  var joined = "", word_start = 0
+  for c in text.chars {
+    is_hyphen = c is '-' | '\u{2010}' | '\u{2011}' | '\u{ad}'
+    if is_hyphen and bound_prefixes.has(joined[word_start..]) { continue }
+    joined.push_char(c)
+    if not is_word_char(c) { word_start = joined.size }
+  }
+
+  joined
 }
 
 fn is_number(word: Str) -> Bool {

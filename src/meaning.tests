@@ -1,6 +1,8 @@
 expect words("**Don’t** close Acme's 'Café' [app](a.b)")
   == ["don't", "close", "acme", "café", "app", "a", "b"]
 
+expect words("Un-check the add-on, run-in") == ["uncheck", "the", "add", "on", "run", "in"]
+
 test "a changed number is a conflict, however it's written" {
   (first, second) = each(
     ("30 days", "60 days"),
