@@ -259,3 +259,14 @@ test "steps that differ by a hyphenated prefix stay separate, and are flagged" w
     "negation",
   )
 }
+
+test "steps that differ by a scale, a currency or a unit after an entity stay separate"
+    with scenarios {
+  (step, acme, zen) = each(
+    ("Keep the drive below 40°X.", "C", "F"),
+    ("You have to pay X$5 for each export.", "US", "CA"),
+    ("Exports run each night at 9&#160;X.", "PM", "AM"),
+  )
+
+  expect_third_step_flagged(step.replace("X", acme), step.replace("X", zen), "number")
+}
