@@ -46,15 +46,16 @@ fn policy(word: Str) -> Text {
   "Ask your admin about the {word} files that you delete, and we will restore them for you."
 }
 
-// Says what becomes of two copies, of which one has a plain word and the other has this.
-fn fate(word: Str, against: Str = "other") -> Text {
+// Says what becomes of two copies, of which one has a plain word and the other has this. The word
+// goes at the U of the setting.
+fn fate(word: Str, against: Str = "other", setting: Str = "U") -> Text {
   values: List<Text> = [against, word]
-  files = numbered(values.map(value => policy(value)))
+  files = numbered(values.map(value => policy(setting.replace("U", value))))
   corpus = Corpus(files)
   plan = search.choose(corpus, Limits {})
   listed = near_copies.find(corpus, plan, Limits {}).map(near => near.difference.name)
   merged = Library {
-    snippets: Map.of_pairs([("s.md", policy(`{{x}}`))]),
+    snippets: Map.of_pairs([("s.md", policy(setting.replace("U", `{{x}}`)))]),
     articles: numbered(values.map(value => "\{\{> s x=\"{value}\"}}")),
   }
 
@@ -96,4 +97,40 @@ test "a word is kept apart from its negative, however the prefix is joined on" (
         == "0 shared, negation listed, merged_facts"
     }
   }
+}
+
+// How a unit may be set beside its figure. U is the unit.
+const unit_settings: List<Text> = [
+  "40°U",
+  "40 °U",
+  "40° U",
+  "40&deg;U",
+  "40&#176;U",
+  "40%U",
+  "40€U",
+  "40&euro; U",
+  "40+U",
+  "40&nbsp;U",
+  "40&#160;U",
+  "40&#xA0;U",
+  "40&thinsp;U",
+  "40&#8239;U",
+  "40\u{2009}U",
+  "U$40",
+  "U$ 40",
+  "U£40",
+  "U&pound;40",
+  "U$1,000.50",
+]
+
+test "a word that only a sign or a space parts from a figure is part of its number" (letter: u8) {
+  unit = "Q{Char('a' + letter % 26)}"
+  for setting in unit_settings {
+    expect fate(unit, against: "Z", setting: setting) == "0 shared, number listed, merged_facts"
+  }
+}
+
+test "a word that's merely near a figure fills a blank" {
+  setting = each("U $40", "U+40", "40 + U", "40&amp;U", "40, U", "U 40°")
+  expect fate("Q", against: "Z", setting: setting) == "1 shared,  listed, passed"
 }
