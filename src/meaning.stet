@@ -1,6 +1,7 @@
 // The words that change what a passage says: numbers and negations. The lists are English, and lean
 // toward caution, since a false alarm only keeps two passages apart.
 import diff
+import html
 import unicode
 
 // A unit is part of its number, so "30 days" and "30 hours" differ by one.
@@ -170,11 +171,11 @@ pub fn overlaps(ranges: [Range], start: Int, end: Int) -> Bool {
 }
 
 // Finds the words that are part of a number because of where they stand, in order. They are any
-// word straight after a figure, and a month straight before one.
+// word straight after a figure, and a month or the "US" of "US$" straight before one.
 pub fn units(block: Str) -> List<Range> {
   if not block.chars.any(is_numeral) { return [] }
 
-  text = block.replace("&nbsp;", "      ")  // This keeps the offsets.
+  text = mask_entities(block)
   var found = List<Range>(), previous = Range { start: 0, end: 0 }, at = 0
   while text.bytes.decode_char(at) is some((c, size)) {
     if not is_word_char(c) {
@@ -184,14 +185,45 @@ pub fn units(block: Str) -> List<Range> {
 
     word = Range { start: at, end: at + word_size(text[at..]) }
     (before, between) = (text[previous.start..previous.end], text[previous.end..at])
+    if is_figure(text[at..word.end])
+        and (is_month_before(before, between) or is_currency_before(before, between)) {
+      found.push(previous)
+    }
+
     if is_figure(before) and is_white_space(between) { found.push(word) }
-    if is_figure(text[at..word.end]) and is_month_before(before, between) { found.push(previous) }
     previous = word
     at = word.end
   }
 
   found.dedup()
   found
+}
+
+// Returns the character that an HTML entity at the start of this text stands for, and its size.
+fn entity(text: Str) -> (Char, Int)? {
+  (meant, size) = try html.parse_reference((try text.strip_prefix("&")).bytes, in_attribute: false)
+  (try meant.chars.first(), size + 1)
+}
+
+// Writes an entity for a space or a sign as a run of spaces or signs, which keeps the offsets.
+fn mask_entities(block: Str) -> Text {
+  var masked = "", rest = block
+  while rest.find('&') is some(at) {
+    (c, size) = entity(rest[at..]) else ('&', 1)
+    masked.add(rest[..at])
+    masked.add(
+      if c.is_space() {
+        " ".repeat(size)
+      } else if is_sign(c) {
+        "$".repeat(size)
+      } else {
+        rest[at..at + size]
+      }
+    )
+    rest = rest[at + size..]
+  }
+
+  masked + rest
 }
 
 // "9", "1.5" and "5th" are figures, but "S3" and "2FA" are names.
@@ -201,12 +233,15 @@ fn is_figure(word: Str) -> Bool {
   not digits.is_empty() and not digits.chars.any(unicode.is_letter)
 }
 
-fn is_sign(c: Char) -> Bool { unicode.category(c) is :currency_symbol or c is '+' | '%' }
+fn is_currency(c: Char) -> Bool { unicode.category(c) is :currency_symbol }
 
-// A figure's sign doesn't count, as in "20% off", and nor does the ">" on a quotation's next line.
+fn is_sign(c: Char) -> Bool { is_currency(c) or c is '+' | '%' | '°' }
+
+// A figure's sign doesn't count, as in "20% off" and "40°C", and nor does the ">" on a quotation's
+// next line.
 fn is_white_space(between: Str) -> Bool {
-  [space] =
-    unicode.split_where(between, is_sign).filter(part => not part.is_empty()) else return false
+  spaces = unicode.split_where(between, is_sign).filter(part => not part.is_empty())
+  [space] = spaces else return spaces.is_empty()
   (line_end, next_line) = space.cut_in(ascii_set("\r\n"))
   line_end.chars.all(c => c.is_space())
     and (next_line else "").chars.all(c => c.is_space() or c == '>')
@@ -217,6 +252,13 @@ fn is_month_before(word: Str, between: Str) -> Bool {
   name = words(word).last() else return false
   month = months.first_where(month => name.size >= 3 and month.starts_with(name)) else return false
   is_white_space(if name == month { between } else { between.trim_prefix(".") })
+}
+
+fn is_currency_before(word: Str, between: Str) -> Bool {
+  not word.is_empty()
+    and between.chars.first() is some(c)
+    and is_currency(c)
+    and is_white_space(between)
 }
 
 pub fn is_negation(word: Str) -> Bool { negation_words.has(word) or word.ends_with("n't") }

@@ -62,6 +62,7 @@ test units_of {
   "It's 20% faster for 5+ Acme users"                => "faster Acme"
   "> Keep 5\r\n> MiB or 1,000&nbsp;KiB"              => "MiB KiB"
   "By Sept. 5, mid-May 2027, 5 June 2027, March 5th" => "Sept mid-May June March"
+  "$5 US$ 6 at 40&deg;C"                             => "US at C"
   "3. Acme has 5. Zen has 5, too"                    => ""
   "3) Acme, S3 buckets and 2FA codes"                => ""
   "Tab 5 > Acme, **5** Zen and 5 + more"             => ""
