@@ -270,3 +270,11 @@ test "steps that differ by a scale, a currency or a unit after an entity stay se
 
   expect_third_step_flagged(step.replace("X", acme), step.replace("X", zen), "number")
 }
+
+test "a negation that runs into an address doesn't stop the run" with scenarios {
+  expect_third_step_flagged(
+    "You can@mention anyone outside your team.",
+    "You canʼt@mention anyone outside your team.",
+    "negation",
+  )
+}
