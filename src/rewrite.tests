@@ -94,3 +94,24 @@ test "whatever is pasted and edited, the library passes the audit" (
   plan = search.choose(corpus, search.Limits { min_words: 0 })
   _ = audit.check(files, library_of(corpus, name_snippets(plan)))
 }
+
+const split_facts: List<Text> = ["canʼt", "can´t", "can`t", "wonʼt", "un-able", "twenty", "never"]
+
+// Each makes a link or code of the text at X.
+const wrappers: List<Text> = ["X@b", "Xwww.b", "X://b", "`X`", "`X b`", "[X]", "<a>X</a>"]
+
+test "wherever a link or code begins or ends in a fact, the library passes the audit" {
+  (fact, wrapper) = (each(split_facts), each(wrappers))
+  for at in 0..fact.size {
+    if not fact.is_boundary(at) { continue }
+    (head, tail) = (fact[..at], fact[at..])
+    for value in [
+      head + wrapper.replace("X", tail),
+      wrapper.replace("X", head) + tail,
+      "{fact} b`",
+    ] {
+      files = numbered([sentence("that"), sentence(value)])
+      _ = audit.check(files, rewritten(files.values()))
+    }
+  }
+}
