@@ -63,7 +63,7 @@ pub fn Draft.grow(edit self, corpus: Corpus, is_taken: [Bool]) -> Growth {
   var added = List<Values>()
   for slot in slots {
     if @blanks.has(slot.values) or added.has(slot.values) { continue }
-    if @separate_opposites(slot.values) is some(sides) { return :divided(sides) }
+    if @separate_facts(slot.values) is some(sides) { return :divided(sides) }
     added.push(slot.values)
   }
 
@@ -143,14 +143,18 @@ fn Draft.copies_where(self, is_wanted: fn(Int) -> Bool) -> Starts {
   wanted
 }
 
-// "Lock" and "Unlock" are each a fair value, but never in the same blank.
-fn Draft.separate_opposites(self, values: Values) -> List<Starts>? {
+// "Lock" and "Unlock" are each a fair value, but never in the same blank. A value's tokens have no
+// facts, but they can make one together, if a link or code begins inside a word.
+fn Draft.separate_facts(self, values: Values) -> List<Starts>? {
   word_lists = values.map(value => meaning.words(value))
   negatives = meaning.negatives(Set.of(word_lists.flat_map(words => words)))
-  is_negative = word_lists.map(words => words.any(word => negatives.has(word)))
-  if not is_negative.has(true) { return none }
-  if not is_negative.has(false) { return @group_by_value(values) }
-  [@copies_where(at => is_negative[at]), @copies_where(at => not is_negative[at])]
+  has_fact = word_lists.map(words => {
+    words.any(word => negatives.has(word) or not meaning.is_neutral(word))
+  })
+
+  if not has_fact.has(true) { return none }
+  if not has_fact.has(false) { return @group_by_value(values) }
+  [@copies_where(at => has_fact[at]), @copies_where(at => not has_fact[at])]
 }
 
 fn Draft.sharing_each_value(self, values: Values) -> List<Starts> {
