@@ -493,3 +493,8 @@ test "a changed fact is flagged in any sentence that a reader sees" (drawn: Open
     }
   }
 }
+
+test "a negation is flagged when a backtick stands for its apostrophe" {
+  expect flagged(["You can export your files.", "You can`t export your files."])
+    == ["negation: 1.md:1 against 1"]
+}
