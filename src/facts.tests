@@ -38,9 +38,17 @@ const contractions: Text = """
   """
 
 // The apostrophe as it's typed, mistyped or left out, or as a converter to Markdown writes it.
-const apostrophes: List<Text> = [
-  "'", "’", "‘", "ʼ", "´", "", "\\'", "&rsquo;", "&apos;", "&#39;", "&#8217;", "&#x27;",
-]
+const apostrophes: List<Text> = spell_apostrophes()
+
+fn spell_apostrophes() -> List<Text> {
+  var all: List<Text> = ["", "\\'", "\\`", "&rsquo;", "&lsquo;", "&apos;", "&acute;", "&prime;"]
+  for mark in "'’‘‛ʼʻ´`′＇".chars {
+    code = Int(mark)
+    all.append(["{mark}", "&#{code};", "&#0{code};", "&#x{code.to_radix(16, 0)};"])
+  }
+
+  all
+}
 
 fn policy(word: Str) -> Text {
   "Ask your admin about the {word} files that you delete, and we will restore them for you."
