@@ -36,12 +36,8 @@ const negation_words: Set<Text> = word_set("""
   unable unavailable unsupported impossible incompatible invalid
   """)
 
-// The end of "can't" as it may be mistyped, or written by a converter to Markdown.
-const odd_contractions: List<Text> = [
-  "‘t", "ʼt", "´t", "\\'t", "&rsquo;t", "&apos;t", "&#39;t", "&#8217;t", "&#x27;t",
-]
-
-const odd_apostrophe_starts = ascii_set("\\&")
+// The ASCII marks that can begin another spelling of an apostrophe.
+const odd_apostrophe_starts = ascii_set("\\&`")
 
 const negating_prefixes: List<Text> = [
   "un", "in", "im", "il", "ir", "dis", "de", "non", "no", "anti",
@@ -113,24 +109,38 @@ pub fn word_size(text: Str) -> Int {
   size + odd_contraction_size(text, size)
 }
 
+// Measures the end of "can't" as it may be mistyped, or written by a converter to Markdown.
 fn odd_contraction_size(text: Str, at: Int) -> Int {
   if text.get(at - 1) is not some('n' | 'N') { return 0 }
-  rest = text.bytes[at..]
-  ending = odd_contractions.first_where(each => rest.starts_with_no_case_ascii(each)) else return 0
-  if rest.decode_char(ending.size) is some((next, _)) and is_word_char(next) {
-    0
-  } else {
-    ending.size
+  start = if text.get(at) == '\\' { at + 1 } else { at }
+  (mark, size) = entity(text[start..]) else text.bytes.decode_char(start) else return 0
+  end = start + size + 1
+  if not is_apostrophe(mark) or text.get(end - 1) is not some('t' | 'T') { return 0 }
+  if text.bytes.decode_char(end) is some((next, _)) and is_word_char(next) { 0 } else { end - at }
+}
+
+fn is_apostrophe(c: Char) -> Bool {
+  c is '\'' | '’' | '‘' | '‛' | 'ʼ' | 'ʻ' | '´' | '`' | '′' | '＇'
+}
+
+fn mend_contractions(text: Str) -> Text {
+  var mended = "", done = 0
+  while text[done..].find('n') is some(distance) {
+    after = done + distance + 1
+    size = odd_contraction_size(text, after)
+    mended.add(text[done..after])
+    if size > 0 { mended.add("'t") }
+    done = after + size
   }
+
+  mended + text[done..]
 }
 
 // Returns a text's words in lower case, without the punctuation and markup around them.
 pub fn words(text: Str) -> List<Text> {
   var plain = unicode.lower(text).replace("’", "'")
   if not plain.bytes.is_ascii() or plain.bytes.find_in(odd_apostrophe_starts) is not none {
-    for ending in odd_contractions {
-      if plain.contains(ending) { plain = plain.replace("n{ending}", "n't") }
-    }
+    plain = mend_contractions(plain)
   }
 
   if not plain.bytes.is_ascii() or plain.has('-') { plain = join_prefixes(plain) }

@@ -111,7 +111,8 @@ test "wherever a link or code begins or ends in a fact, the library passes the a
       "{fact} b`",
     ] {
       files = numbered([sentence("that"), sentence(value)])
-      _ = audit.check(files, rewritten(files.values()))
+      made = rewritten(files.values())
+      expect audit.check(files, made).library == made
     }
   }
 }
