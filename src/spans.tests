@@ -64,3 +64,8 @@ test "an address, or what only looks like a tag or a destination, hides no link 
 
   expect protected(before + whole + after).any(span => span.contains(whole))
 }
+
+test "a bare mail address is one span, from its first letter" {
+  whole = each("mailto:ann@example.com", "o'brien@example.com", "renée@example.com")
+  expect protected("Write to '{whole}' now") == [whole]
+}
