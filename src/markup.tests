@@ -126,3 +126,19 @@ test "the audit refuses a cut at any byte of one, and allows one beside it" {
   for at in start + 1..start + pieces[0].size { expect verdict_on_cut(article, at) == :cut }
   expect verdict_on_cut(article, article.size - "all there is to it.\n\n".size) is none
 }
+
+const name_parts: List<Text> = [
+  "ann", "é", "ø", "o'b", "d’a", "a.b", "a_b", "a-b", "a+b", "a%b", "Ж",
+]
+
+type NameChoices = List<u8> where 1 <= it.size <= 3
+
+test "the audit refuses a cut anywhere in a mail address" (choices: NameChoices, has_scheme: Bool) {
+  name = choices.map(choice => pick(name_parts, choice)).join("")
+  address = "{if has_scheme { "mailto:" } else { "" }}{name}@example.com"
+  (lead, article) = ("Write to '", "Write to '{address}' now.")
+  expect verdict_on_cut(article, lead.size) is none
+  for at in lead.size + 1..lead.size + address.size {
+    if article.is_boundary(at) { expect verdict_on_cut(article, at) == :cut }
+  }
+}
