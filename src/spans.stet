@@ -3,6 +3,7 @@
 // Where Markdown's dialects disagree, it protects more. Any pair of brackets may be a link. What
 // only may be markup is protected, and then read as well, since a real link or code may begin or
 // end inside it.
+import ./meaning
 
 pub type Kind = link | code | markup
 pub data Span { start: Int, end: Int, kind: Kind }
@@ -22,7 +23,6 @@ table element_kind(name: Str) -> Kind? {
 }
 
 const tag_name_bytes = ascii_set_where(c => c.is_letter() or c.is_digit() or c == '-')
-const scheme_or_user_bytes = ascii_set_where(c => c.is_letter() or c.is_digit() or ".+-_".has(c))
 const address_ends = ascii_set(" \t\r\n<`")
 const white_space = ascii_set(" \t\r\n")
 const link_and_code_marks = ascii_set("[]`\\")
@@ -178,8 +178,7 @@ fn destination_size(text: [u8]) -> Int? {
 
 // Reads a bare web or mail address, given the position of its "://", "www." or "@".
 fn Scanner.read_address(edit self, mark: Int) -> Int {
-  var start = mark, address = @text[mark..].cut_in(address_ends).0
-  while start > 0 and scheme_or_user_bytes.has(@text[start - 1]) { start -= 1 }
+  var address = @text[mark..].cut_in(address_ends).0
   if not @brackets.is_empty() { address = address.cut(']').0 }
 
   var shorter = address
@@ -188,6 +187,20 @@ fn Scanner.read_address(edit self, mark: Int) -> Int {
     address = shorter
   }
 
-  _ = @protect(start, mark + address.size, :link)
+  _ = @protect(address_start(@text[..mark]), mark + address.size, :link)
   mark + address.bytes.find_in_or_end(link_and_code_marks)
+}
+
+// Finds the start of the scheme or the user's name with which this text ends.
+fn address_start(text: Str) -> Int {
+  var before = text, start = text.size
+  while before.next_back() is some(c) {
+    if meaning.is_word_char(c) or c is '.' | '+' | '-' | '_' | '%' {
+      start = before.size
+    } else if c is not '\'' | '’' {
+      break
+    }
+  }
+
+  text[..start].trim_suffix("mailto:").size
 }
