@@ -498,3 +498,9 @@ test "a negation is flagged when a backtick stands for its apostrophe" {
   expect flagged(["You can export your files.", "You can`t export your files."])
     == ["negation: 1.md:1 against 1"]
 }
+
+test "a number is flagged when only its sign or the case of its unit has changed" {
+  (first, second) = each(("5Mb", "5MB"), ("<5 GB", ">5 GB"), ("1:2", "1/2"), ("–5", "5"))
+  expect flagged([first, second].map(limit => "Uploads are capped at {limit} each."))
+    == ["number: 1.md:1 against 1"]
+}
