@@ -142,3 +142,31 @@ test "a word that's merely near a figure fills a blank" {
   setting = each("U $40", "U+40", "40 + U", "40&amp;U", "40, U", "U 40°")
   expect fate("Q", against: "Z", setting: setting) == "1 shared,  listed, passed"
 }
+
+// No two of a list mean the same.
+const comparisons: List<Text> = ["", "<", "> ", "&lt;= ", "\\>=", "≤", "≥ ", "≠", "±", "~"]
+const signs: List<Text> = ["", "-", "$", "€"]
+const figures: List<Text> = ["15", "1.5", "1,5", "1:5", "1/5", "1–5", "15%", "15°"]
+const scales: List<Text> = ["", "m", "M", "Mb", "MB", " Gb", " GB", "** Mbps", "** MBps"]
+
+fn amount(choices: [u8; 4]) -> Text {
+  var text = ""
+  for at, parts in [comparisons, signs, figures, scales] {
+    text.add(parts[Int(choices[at]) % parts.size])
+  }
+
+  text
+}
+
+test "a change to any one part of an amount is flagged as a number" (choices: [u8; 4], other: u8) {
+  for part in 0..4 {
+    var changed = choices
+    changed[part] = other
+    amounts = [amount(choices), amount(changed)]
+    if amounts[0] == amounts[1] { continue }
+
+    corpus = Corpus(numbered(amounts.map(each => "Uploads are capped at {each} now.")))
+    listed = near_copies.find(corpus, search.choose(corpus, Limits {}), Limits {})
+    expect listed.map(near => near.difference) == [:number]
+  }
+}
