@@ -340,6 +340,8 @@ pub fn conflict(first: Str, second: Str) -> Conflict? {
   if has_opposite_in(removed.intersection(added), before) { return :negation }
   if changed.any(word => is_number(word)) or figures(first) != figures(second) { return :number }
   if unit_texts(first) != unit_texts(second) { return :number }
+  if cased_numbers(first) != cased_numbers(second) { return :number }
+  if comparisons(first) != comparisons(second) { return :number }
   none
 }
 
@@ -352,11 +354,38 @@ fn has_opposite_in(moved: Set<Text>, text_words: [Text]) -> Bool {
 // These keep their case, since "5 Mb" isn't "5 MB".
 fn unit_texts(text: Str) -> List<Str> { units(text).map(unit => text[unit.start..unit.end]) }
 
+// Nor is "5Mb" "5MB". The first letter is left out, since it may begin a sentence.
+fn cased_numbers(text: Str) -> List<Str> {
+  unicode
+    .split_where(text, c => not is_word_char(c))
+    .filter(word => is_number(unicode.lower(word)))
+    .map(word => if word[0].is_letter() { word[1..] } else { word })
+}
+
+// Returns the marks that compare a number, as in "<5" and "≥ $20". A quotation's ">" isn't one.
+fn comparisons(text: Str) -> List<Text> {
+  unquoted = text.lines().map(line => line.trim_start_chars(ascii_set("> \t"))).join(" ")
+  shown = html.unescape(unquoted)
+  parts = shown.words().map(word => word.trim_start_chars(ascii_set("(*_\\")))
+  var found = List<Text>()
+  for at, part in parts {
+    marks = unicode.split_where(part, c => not is_comparison(c))[0]
+    compared = if marks == part { parts.get(at + 1) else "" } else { part[marks.size..] }
+    lead = compared.chars.first_where(c => not is_figure_mark(c)) else continue
+    if marks is not "" | "=" and is_numeral(lead) { found.push(marks) }
+  }
+
+  found
+}
+
+fn is_comparison(c: Char) -> Bool { c is '<' | '>' | '=' | '≤' | '≥' | '≠' | '~' | '≈' | '±' }
+
+fn is_figure_mark(c: Char) -> Bool { is_sign(c) or c is '.' | ',' | ':' | '/' | '-' | '−' | '–' }
+
 // Returns the numerals with their signs, which `words` drops, as in "-5", "$1.50" and "20%".
 fn figures(text: Str) -> List<Str> {
-  parts = unicode.split_where(text, c => {
-    not (is_numeral(c) or is_sign(c) or c is '.' | ',' | '-' | '−')
-  })
-
-  parts.filter(part => part.chars.any(is_numeral)).map(part => part.trim_end_chars(ascii_set(".,")))
+  unicode
+    .split_where(text, c => not is_numeral(c) and not is_figure_mark(c))
+    .filter(part => part.chars.any(is_numeral))
+    .map(part => part.trim_start_chars(ascii_set(":/")).trim_end_chars(ascii_set(".,:/")))
 }

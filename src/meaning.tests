@@ -49,6 +49,7 @@ test "a changed negation is a conflict, however it's written" {
 
 test "numbers and negations that both texts have are no conflict" {
   expect conflict("Don't keep 30 files in Acme.", "Don’t keep 30 files in Zen!") is none
+  expect conflict("> Two of\n> 5: <b>6</b>, x = 7", "Take two of 5, **6**, x=7") is none
   expect conflict("Go to Acme 365.", "Go into Zen 365, now.") is none
 }
 
