@@ -278,3 +278,12 @@ test "a negation that runs into an address doesn't stop the run" with scenarios 
     "negation",
   )
 }
+
+test "a stale step is flagged when a small word changes as well" with scenarios {
+  (acme, zen, fact) = each(
+    ("Ask Acme today.", "Ask Zen Notes in 5 days.", "number"),
+    ("Lock a notebook in Acme.", "Unlock the notebook from Acme.", "negation"),
+  )
+
+  expect_third_step_flagged(acme, zen, fact)
+}
