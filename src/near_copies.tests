@@ -504,3 +504,45 @@ test "a number is flagged when only its sign or the case of its unit has changed
   expect flagged([first, second].map(limit => "Uploads are capped at {limit} each."))
     == ["number: 1.md:1 against 1"]
 }
+
+// A step with a fact at X, the usual and the changed fact. WHO and WHICH differ between copies.
+const wordy_changes: List<(Text, Text, Text)> = [
+  ("Ask WHO X.", "today", "in 5 days"),
+  ("Ask WHO X.", "now", "after two hours"),
+  ("Ask WHO X.", "soon", "by March 5"),
+  ("Share WHICH notebookX with WHO.", "", " for 5 days"),
+  ("X WHICH notebook for WHO.", "Lock", "Unlock"),
+  ("Open WHICH notebook X WHO.", "with", "without"),
+  ("WHO X open WHICH notebook.", "can", "cannot"),
+]
+
+test "a fact is flagged whichever small words come with it, or differ beside it" {
+  (step, usual, changed) = each(wordy_changes)
+  var versions = List<Text>()
+  for who in ["Acme", "Zen Notes", "an admin", "the app", "[our team](/team)"] {
+    for which in ["a", "the", "Acme"] {
+      versions.push_unique(step.replace("WHO", who).replace("WHICH", which))
+    }
+  }
+
+  var missed = List<List<Text>>()
+  for ours in versions {
+    for theirs in versions {
+      is_shared = [usual, changed].all(fact => {
+        corpus = Corpus(
+          numbered([ours, theirs].map(each => sign_in("Acme", "2. " + each.replace("X", fact))))
+        )
+        search.choose(corpus, search.Limits {}).is_taken[1]
+      })
+
+      if not is_shared { continue }
+      steps = [ours.replace("X", usual), theirs.replace("X", changed)]
+      listed = flagged(steps.map(each => sign_in("Acme", "2. {each}")))
+      if not listed.any(near => near.cut(':').0 is "number" | "negation") {
+        missed.push(copy steps)
+      }
+    }
+  }
+
+  expect missed == []
+}
