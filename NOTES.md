@@ -32,7 +32,7 @@
 - Two blocks are near copies if they share two thirds of their distinct words, apart from numbers and negations, and no snippet stands for both. A word that is a unit only by its place, as in "5 files", counts as a word here. The rarer is listed against the commonest.
 - A near copy is listed if, with the like blocks around it, it has `--min-words` words, or five where a number or a negation differs.
 - Of two blocks of five words or more that are word for word the same apart from numbers and negations, one is always listed as a changed fact. A negation that has only moved counts, and so does one that replaces a word such as "can", "always" or "on" (src/twins.stet has the list).
-- A block is also listed, however short and whatever its names and labels, if it's in a passage that would have made a snippet with another but for numbers and negations. A word or two may change along with the fact ("supports" and "doesn't support"), and the steps may be renumbered too. It counts too if the two blocks are only alike by way of blocks in other articles, as it does for sharing. Only the places that are in such a passage are listed, each against its closest copy, and of those the commonest.
+- A block is also listed, however short and whatever its names and labels, if it's in a passage that would have made a snippet with another but for numbers and negations. A word or two may change along with the fact ("supports" and "doesn't support", or "today" and "in 5 days"), and the steps may be renumbered too. It counts too if the two blocks are only alike by way of blocks in other articles, as it does for sharing. Only the places that are in such a passage are listed, each against its closest copy, and of those the commonest.
 - If such a block has the same facts as its copy, as two different links with "v2" in them do, it's listed as worded differently.
 - The report marks a blank's value if all the other uses, at least two, agree on a different one.
 - Other files, hidden files and symbolic links aren't copied, and the report names them. An article that isn't UTF-8 stops the run, and so does a folder with no articles.

@@ -145,7 +145,7 @@ fn Gist.extra_facts(self, other: Gist) -> Int {
 fn Gist.lacks_at_most(self, words: [Term], limit: Int) -> Bool {
   var missing = 0
   for word in words {
-    if not @has(word) { missing += 1 }
+    if not @has(word) and word.role is not :lead { missing += 1 }
     if missing > limit { return false }
   }
 
@@ -214,11 +214,21 @@ fn Gist.can_become(self, stretch: Stretch, other: Gist, their_stretch: Stretch) 
 
   // A negation may bring a word with it, as in "no longer".
   needed = if ours.first()?.role is some(:negation) and ours.size == 2 { ours[..1] } else { ours }
-  blanks = needed.chunks_by(term => term.is_word()).count(run => run[0].is_word())
+  blanks = needed
+    .filter(term => term.role is not :lead)
+    .chunks_by(term => term.is_word())
+    .count(run => run[0].is_word())
   particles = ours.count(term => term.role is :particle)
-  their_words = theirs.count(term => term.is_word())
+  their_words = other.words_in(their_stretch)
   their_words >= blanks + particles
     or (their_words >= particles and @is_part_of_name(stretch, spare: 0))
+}
+
+// An "a" or an "an" has no term, but it can fill a blank.
+fn Gist.words_in(self, stretch: Stretch) -> Int {
+  articles = @terms[stretch.start..].first_items(stretch.end - stretch.start + 1)
+    .count(term => term.follows_article)
+  articles + @part(stretch).count(term => term.is_word())
 }
 
 // A blank is never empty, so extra words fit only as part of a name, as in "Acme" and "Acme Pro".
@@ -263,10 +273,15 @@ pub fn keys(gists: [Gist]) -> List<List<Int>> {
       return Set.of(words.map(word => word.id) + [bare_key]).keys()
     }
 
-    counted = gist.plain_words.map(word => {
-      (frequencies.get(word.id) else panic("every word was counted"), word.id)
+    // Two that are alike have most of their plain words in common, or else most of all their words.
+    rarest = [gist.plain_words, gist.words].flat_map(words => {
+      counted = words.map(word => {
+        (frequencies.get(word.id) else panic("every word was counted"), word.id)
+      })
+
+      counted.sorted().first_items(gist.spare_words + max_bare_words).map(((_, id)) => id)
     })
 
-    counted.sorted().first_items(gist.spare_words + max_bare_words).map(((_, id)) => id)
+    Set.of(rarest).keys()
   })
 }

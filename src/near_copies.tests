@@ -511,6 +511,7 @@ const wordy_changes: List<(Text, Text, Text)> = [
   ("Ask WHO X.", "now", "after two hours"),
   ("Ask WHO X.", "soon", "by March 5"),
   ("Share WHICH notebookX with WHO.", "", " for 5 days"),
+  ("Pin WHICH notebookX on WHO.", "", " until 5 PM"),
   ("X WHICH notebook for WHO.", "Lock", "Unlock"),
   ("Open WHICH notebook X WHO.", "with", "without"),
   ("WHO X open WHICH notebook.", "can", "cannot"),

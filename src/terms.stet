@@ -7,6 +7,7 @@ import ./tokens
 pub type Role =
   | plain
   | name  // a word that may differ freely, as those of a name, a label or a link may
+  | lead  // a word that comes and goes with a number, as in "today" and "in 5 days"
   | number
   | unit      // a word that would be plain or a name, but for the figure beside it
   | negation  // which may be added to a sentence, or replace one of its words
@@ -16,13 +17,14 @@ pub type Role =
 
 pub data Term {
   role: Role,
-  id: Int,                  // of its stem or its mark
-  token: Int,               // the id of the exact text of the token that it's in
-  is_alone: Bool = true,    // in that token, which a link's words aren't
-  negated: List<Int> = [],  // the ids of the stems that it would be the negative of
+  id: Int,                        // of its stem or its mark
+  token: Int,                     // the id of the exact text of the token that it's in
+  is_alone: Bool = true,          // in that token, which a link's words aren't
+  negated: List<Int> = [],        // the ids of the stems that it would be the negative of
+  follows_article: Bool = false,  // which has been left out
 }
 
-pub fn Term.is_word(self) -> Bool { @role is :plain | :name }
+pub fn Term.is_word(self) -> Bool { @role is :plain | :name | :lead }
 
 pub fn Term.is_fact(self) -> Bool { @role is :negation | :particle or @is_number() }
 
@@ -33,10 +35,22 @@ const particles: List<Text> = ["off", "without"]
 // These come and go with a number, as in "a minute", so they're left out.
 const articles: List<Text> = ["a", "an"]
 
-// It gives each stem and token an id, and remembers the terms of the tokens that it has seen.
-pub type Reader { ids: Map<Text, Int> = Map(), known: Map<Text, List<Term>> = Map() }
+const number_leads: List<Text> = [
+  "about", "after", "at", "before", "by", "every", "for", "in", "on", "over", "until", "within",
+]
 
-pub fn Reader.new() -> Reader { Reader {} }
+// It gives each stem and token an id, and remembers the terms of the tokens that it has seen.
+pub type Reader {
+  ids: Map<Text, Int> = Map(),
+  known: Map<Text, List<Term>> = Map(),
+  leads: List<Int> = [],  // the ids of `number_leads`
+}
+
+pub fn Reader.new() -> Reader {
+  var reader = Reader {}
+  reader.leads = number_leads.map(word => reader.id_of(meaning.stem(word)))
+  reader
+}
 
 // A step's number or bullet isn't among the terms.
 pub fn Reader.read(edit self, wording: Wording) -> List<Term> {
@@ -56,6 +70,8 @@ pub fn Reader.read(edit self, wording: Wording) -> List<Term> {
     }
   }
 
+  drop_articles(edit found, articles.map(word => @id_of(word)))
+  mark_leads(edit found, @leads)
   drop_helpers(edit found, @id_of(meaning.stem("do")))
   free_verbs(edit found)
   mark_signs(edit found)
@@ -92,7 +108,7 @@ fn Reader.add_token(
 
 fn Reader.terms_of_words(edit self, token: Str) -> List<Term> {
   words = meaning.words(token)
-  words.filter(word => not articles.has(word)).map(word => Term {
+  words.map(word => Term {
     role: role_of(word),
     // The # keeps "not" apart from the stem of "notes".
     id: @id_of(if meaning.is_neutral(word) { meaning.stem(word) } else { "#{word}" }),
@@ -112,6 +128,19 @@ fn role_of(word: Str) -> Role {
     :negation
   } else {
     :number
+  }
+}
+
+fn drop_articles(edit found: List<Term>, ids: [Int]) {
+  for at in 1..found.size { found[at].follows_article = ids.has(found[at - 1].id) }
+  found.retain(term => not ids.has(term.id))
+}
+
+fn mark_leads(edit found: [Term], ids: [Int]) {
+  for at in 1..found.size {
+    if found[at].is_number() and found[at - 1].role is :plain and ids.has(found[at - 1].id) {
+      found[at - 1].role = :lead
+    }
   }
 }
 
