@@ -13,3 +13,5 @@ test "short steps that differ by a name or a label are in one branch" {
   expect corpus.branch_at(0) == corpus.branch_at(1)
   expect corpus.branch_at(0) != corpus.branch_at(2)
 }
+
+expect Corpus(numbered(["# A\r\rHello\r"])).location(0) == "0.md:3"
