@@ -15,3 +15,20 @@ test "short steps that differ by a name or a label are in one branch" {
 }
 
 expect Corpus(numbered(["# A\r\rHello\r"])).location(0) == "0.md:3"
+
+type LineBreak = lf | crlf | cr
+
+test "each block is placed on its line, however the lines end" (breaks: List<LineBreak>) {
+  var article = ""
+  for at, each in breaks {
+    article.add("## Line {at + 1}")
+    article.add(match each {
+      :lf => "\n"
+      :crlf => "\r\n"
+      :cr => "\r"
+    })
+  }
+
+  expect Corpus(numbered([article])).places.map(place => place.line)
+    == List.filled_by(breaks.size, at => at + 1)
+}
