@@ -3,6 +3,7 @@ import ./blocks
 import ./changes { Prose }
 import ./library { Files }
 import ./likeness { Bag }
+import ./lines
 import ./meaning
 
 pub data Article { path: Text, text: Text }
@@ -59,7 +60,7 @@ fn Corpus.add(edit self, take article: Article, edit known: Map<(blocks.Kind, Te
       @wordings.push(Wording { kind: block.kind, prose, word_count: meaning.words(text).size })
     }
 
-    line += article.text[counted..block.start].count("\n")
+    line += lines.count_breaks(article.text[counted..block.start])
     counted = block.start
     gap: Text? = if previous_end is some(end) { article.text[end..block.start] } else { none }
     @wordings[wording].places.push(@places.size)

@@ -24,6 +24,8 @@ pub fn split(text: Str) -> List<Line> {
   lines
 }
 
+pub fn count_breaks(text: Str) -> Int { text.count("\n") + text.count("\r") - text.count("\r\n") }
+
 // Skips a marker of this size, and the indentation after it.
 pub fn Line.after(take self, size: Int) -> Line {
   var column = @column + size, at = size

@@ -3,6 +3,7 @@
 //     {{> sign-in product="Acme"}}   in an article, uses a snippet and fills in its blanks
 //     {{product}}                    in a snippet, is a blank
 //     {{"{{"}}                       in either, stands for two opening braces
+import ./lines
 import ./meaning { Range }
 
 pub type Part = text(Text) | blank(Text) | use(Use)
@@ -68,7 +69,7 @@ pub fn parse(source: Str) -> List<Part> {
     }
 
     before = source[..source.size - rest.size]
-    tag = read_tag(edit rest) else fail Mistake.bad_tag(before.count("\n") + 1)
+    tag = read_tag(edit rest) else fail Mistake.bad_tag(lines.count_breaks(before) + 1)
     if not text.is_empty() { parts.push(:text(replace(edit text, ""))) }
     parts.push(tag)
   }

@@ -15,6 +15,7 @@ test "a use is replaced by its snippet, with the blanks filled in" {
 
 test "mistakes in tags are refused" {
   expect expanded("a\n" + `{{> hello who="Ann}}`) fails :bad_tag(2)
+  expect expanded("a\rb\r\n" + `{{`) fails :bad_tag(3)
   expect expanded(`{{> hello who="a" who="b"}}`) fails :bad_tag(1)
   expect expanded(`{{> bye}}`) fails :unknown_snippet("bye")
   expect expanded(`{{> hello}}`) fails :missing_value("hello", "who")
