@@ -20,3 +20,7 @@ grep -qxF -- '- linked.md' library/report.md
 rm help/linked.md
 "$PROGRAM" expand library restored
 diff -r help restored
+
+# An article that's a link isn't expanded, and the user is told.
+ln -s mail.md library/articles/linked.md
+"$PROGRAM" expand library again | grep -qxF 'Left out articles/linked.md.'
