@@ -287,3 +287,14 @@ test "a stale step is flagged when a small word changes as well" with scenarios 
 
   expect_third_step_flagged(acme, zen, fact)
 }
+
+test "each file among the articles is either written or named" with scenarios {
+  name = each("b.md", "b.markdown", "b.mdx", "b.txt", ".b.md", "sub/logo.png", "sub/.b.md")
+  (command, from, to) =
+    each(("extract help", "help", "out/articles"), ("expand stored", "stored/articles", "out"))
+  with_tool(() => {
+    write_file("{from}/{name}", "Hello")
+    told = run_command("{command} out").stdout + (read_file("out/report.md") else "")
+    expect told.contains(name) == (read_file("{to}/{name}") is none)
+  })
+}
