@@ -35,5 +35,5 @@
 - A block is also listed, however short and whatever its names and labels, if it's in a passage that would have made a snippet with another but for numbers and negations. A word or two may change along with the fact ("supports" and "doesn't support", or "today" and "in 5 days"), and the steps may be renumbered too. It counts too if the two blocks are only alike by way of blocks in other articles, as it does for sharing. Only the places that are in such a passage are listed, each against its closest copy, and of those the commonest.
 - If such a block has the same facts as its copy, as two different links with "v2" in them do, it's listed as worded differently.
 - The report marks a blank's value if all the other uses, at least two, agree on a different one.
-- Other files, hidden files and symbolic links aren't copied, and the report names them. An article that isn't UTF-8 stops the run, and so does a folder with no articles.
+- Other files, hidden files and symbolic links aren't copied, and the report names them. `expand` prints the names of those among its articles. An article that isn't UTF-8 stops the run, and so does a folder with no articles.
 - The output folder can't be inside the input, and the folder that holds it has to exist.

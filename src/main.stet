@@ -2,6 +2,7 @@
 import cli
 import error
 import io
+import printf
 import system
 import ./audit { Checked, Violation }
 import ./corpus { Corpus }
@@ -79,15 +80,17 @@ fn add_below(edit files: Files, folder: Str, added: Files) {
 
 fn expand(from: Path, out: Path) {
   folders.check_apart(from, out)
-  stored = Library {
-    snippets: folders.read_markdown("{from}/snippets").markdown,
-    articles: folders.read_markdown("{from}/articles").markdown,
-  }
+  snippets = folders.read_markdown("{from}/snippets").markdown
+  contents = folders.read_markdown("{from}/articles")
+  stored = Library { snippets, articles: contents.markdown }
 
   var articles: Files = Map()
   for path, expansion in stored.expand() { articles[path] = expansion.text }
   folders.save_new(out, articles)
   Console.print("Expanded {articles.size.with_noun("article", "articles")}.")
+  for path in contents.left_out {
+    Console.print("Left out articles/{printf.replace_control_chars(path)}.")
+  }
 }
 
 fn run(command: Command) {
