@@ -3,6 +3,12 @@
 ## Open questions
 - **Should a short step be listed if it's only renumbered, and its names differ too?** It's listed only if two thirds of its words agree, like any other near copy, since no fact has changed.
 - **Should every copy be listed, if it takes three or more together to reach `--min-words`?** Passages are compared two at a time, so the report shows the changed fact, but may leave out the shortest copy's place.
+- **Should more opposites be known?** These share a snippet unflagged: "Deactivate" and "Reactivate", "encrypt" and "decrypt", "online" and "offline", "public" and "private", "before" and "after", "at least" and "at most", and `enableSync` and `disableSync`. Each pair that's added also adds false alarms.
+- **Should a number take in more of the words around it?** These can fill a blank unflagged: the zone of "9 AM EST", the currency of "USD 5" and "$5k USD", the month of "5th of June", the unit of "**9:00** AM" and "five dollars", and the numeral of "Tier V".
+- **Should a copy that lacks a whole step be listed?** Only blocks are compared, so a missing "- Do not unplug the device." isn't mentioned, and nor is a stale sentence inside an unlike paragraph.
+- **Should copies that differ only in the white space between blocks be shared or listed?** Short steps with CR LF in one article and LF in another are neither.
+- **Should other dialects' code and tables be kept whole?** A blank can fall inside Jekyll's `{% highlight %}`, or a Pandoc table that has no pipes.
+- **Are fewer false alarms worth some missed facts?** In a large set, sentences can be alike only by way of many others. On 412 pages of software manuals, about a fifth of the changed facts had few words in common with what they were listed against.
 
 ## Rules that must always hold
 1. Expanding the snippets gives me back every article, byte for byte.
