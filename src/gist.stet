@@ -273,15 +273,13 @@ pub fn keys(gists: [Gist]) -> List<List<Int>> {
       return Set.of(words.map(word => word.id) + [bare_key]).keys()
     }
 
-    // Two that are alike have most of their plain words in common, or else most of all their words.
-    rarest = [gist.plain_words, gist.words].flat_map(words => {
-      counted = words.map(word => {
-        (frequencies.get(word.id) else panic("every word was counted"), word.id)
-      })
+    // The other's fact may stand for one of them, and then all they have in common may be a name.
+    if gist.plain_words.size == max_bare_words + 1 { return gist.words.map(word => word.id) }
 
-      counted.sorted().first_items(gist.spare_words + max_bare_words).map(((_, id)) => id)
+    counted = gist.plain_words.map(word => {
+      (frequencies.get(word.id) else panic("every word was counted"), word.id)
     })
 
-    Set.of(rarest).keys()
+    counted.sorted().first_items(gist.spare_words + max_bare_words).map(((_, id)) => id)
   })
 }

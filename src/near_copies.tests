@@ -547,3 +547,10 @@ test "a fact is flagged whichever small words come with it, or differ beside it"
 
   expect missed == []
 }
+
+test "two steps aren't copies just because they have the same long name" {
+  steps = "Launch NAME from your home screen.\n\nUpdate NAME by Jan. 5."
+  corpus = Corpus(numbered(["Zen Notes", "Acme"].map(name => steps.replace("NAME", name))))
+  limits = search.Limits { min_words: 0, max_blanks: 2 }
+  expect find(corpus, search.choose(corpus, limits), limits).is_empty()
+}
