@@ -1,14 +1,7 @@
 # Notes
 
 ## Open questions
-- **Should a short step be listed if it's only renumbered, and its names differ too?** It's listed only if two thirds of its words agree, like any other near copy, since no fact has changed.
-- **Should every copy be listed, if it takes three or more together to reach `--min-words`?** Passages are compared two at a time, so the report shows the changed fact, but may leave out the shortest copy's place.
-- **Should more opposites be known?** These share a snippet unflagged: "Deactivate" and "Reactivate", "encrypt" and "decrypt", "online" and "offline", "public" and "private", "before" and "after", "at least" and "at most", and `enableSync` and `disableSync`. Each pair that's added also adds false alarms.
-- **Should a number take in more of the words around it?** These can fill a blank unflagged: the zone of "9 AM EST", the currency of "USD 5" and "$5k USD", the month of "5th of June", the unit of "**9:00** AM" and "five dollars", and the numeral of "Tier V".
-- **Should a copy that lacks a whole step be listed?** Only blocks are compared, so a missing "- Do not unplug the device." isn't mentioned, and nor is a stale sentence inside an unlike paragraph.
-- **Should copies that differ only in the white space between blocks be shared or listed?** Short steps with CR LF in one article and LF in another are neither.
-- **Should other dialects' code and tables be kept whole?** A blank can fall inside Jekyll's `{% highlight %}`, or a Pandoc table that has no pipes.
-- **Are fewer false alarms worth some missed facts?** In a large set, sentences can be alike only by way of many others. On 412 pages of software manuals, about a fifth of the changed facts had few words in common with what they were listed against.
+None.
 
 ## Rules that must always hold
 1. Expanding the snippets gives me back every article, byte for byte.
@@ -19,6 +12,8 @@
 6. If only a number or a negation keeps a copy out of a snippet, the report tells me where.
 7. No blank holds any part of a number, or both a word and its opposite.
 8. My files are never changed, and the output appears whole or not at all.
+9. A changed fact is shown beside its closest copy.
+10. If only one added or missing step parts two copies, the report tells me where.
 
 ## Other rules
 - Articles are English Markdown in UTF-8, which may have HTML in it.
@@ -40,6 +35,8 @@
 - Of two blocks of five words or more that are word for word the same apart from numbers and negations, one is always listed as a changed fact. A negation that has only moved counts, and so does one that replaces a word such as "can", "always" or "on" (src/twins.stet has the list).
 - A block is also listed, however short and whatever its names and labels, if it's in a passage that would have made a snippet with another but for numbers and negations. A word or two may change along with the fact ("supports" and "doesn't support", or "today" and "in 5 days"), and the steps may be renumbered too. It counts too if the two blocks are only alike by way of blocks in other articles, as it does for sharing. Only the places that are in such a passage are listed, each against its closest copy, and of those the commonest.
 - If such a block has the same facts as its copy, as two different links with "v2" in them do, it's listed as worded differently.
+- A step is listed as added or missing where two passages would have made one snippet but for a single block that only one has, with copied blocks straight before and after it. Names may differ as in any snippet, and steps may be renumbered.
+- The rarer form is listed against the commonest, once, with the block's text marked as added or removed. The copy that lacks the block is given by the line of the block after the gap. It counts as a near copy, but never as a different number or negation, and it changes no snippet and no other entry.
 - The report marks a blank's value if all the other uses, at least two, agree on a different one.
 - Other files, hidden files and symbolic links aren't copied, and the report names them. `expand` prints the names of those among its articles. An article that isn't UTF-8 stops the run, and so does a folder with no articles.
 - The output folder can't be inside the input, and the folder that holds it has to exist.
