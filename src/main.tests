@@ -298,3 +298,31 @@ test "each file among the articles is either written or named" with scenarios {
     expect told.contains(name) == (read_file("{to}/{name}") is none)
   })
 }
+
+// Runs extract on these articles, checks its summary, and expects these pieces in the report.
+fn expect_report(articles: [(Text, Text)], summary: Str, pieces: [Text]) {
+  scenarios.run(main, autostart: false, () => {
+    for (name, text) in articles { write_file("help/{name}", text) }
+    expect run_command("extract help out")
+      == CommandResult { stdout: "{summary}\nThe details are in out/report.md.\n" }
+    report = read_file("out/report.md") else panic("the report was written")
+    for piece in pieces { expect report.contains(piece) }
+  })
+}
+
+fn billing(title: Str, step: Str) -> Text {
+  "# {title}\n\n- Open **Billing**, and choose the account that you want to change.\n- {step}\n"
+}
+
+test "a stale date is compared with the same step, and not one with the same name" with scenarios {
+  expect_report(
+    [
+      ("close.md", billing("Leave", "Close Zen Notes.")),
+      ("pay-acme.md", billing("Pay for Acme", "Pay Acme by March 5.")),
+      ("pay-zen.md", billing("Pay for Zen Notes", "Pay Zen Notes by January 5.")),
+    ],
+    "Read 3 articles. Replaced 3 copies with 1 snippet, which saves 22 words.\n"
+      + "Found 1 near copy, 1 with a different number or negation.",
+    ["### pay-zen.md:4\n\nCompare pay-acme.md:4.\n", "⟦March → January⟧"],
+  )
+}
