@@ -554,3 +554,103 @@ test "two steps aren't copies just because they have the same long name" {
   limits = search.Limits { min_words: 0, max_blanks: 2 }
   expect find(corpus, search.choose(corpus, limits), limits).is_empty()
 }
+
+// Each list has steps that look alike, though their verbs or other ordinary words differ. Each step
+// has its facts between bars.
+const rival_steps: List<List<Text>> = [
+  [
+    "Pay NAME by |March 5|January 5|May 1|.",
+    "Close NAME by |March 5|January 5|May 1|.",
+    "Pay NAME before |March 5|January 5|.",
+    "Close NAME||.",
+  ],
+  ["Ask NAME |today|in 5 days|.", "Call NAME |today|in 5 days|.", "Close NAME||."],
+  ["|Restart|Do not restart| NAME.", "|Reboot|Do not reboot| NAME."],
+  ["NAME |can|cannot| export files.", "NAME |can|cannot| import files."],
+  ["NAME |supports|doesn't support| ZIP.", "NAME |opens|doesn't open| ZIP."],
+  [
+    "Move the files to **LABEL** in NAME within |5|7|9| days.",
+    "Copy the files to **LABEL** in NAME within |5|7|9| days.",
+    "Move your drafts to **LABEL** in NAME within |5|7|9| days.",
+  ],
+  [
+    "NAME keeps the files that you delete for |30|60|90| days, so ask your admin for them.",
+    "NAME stores the files that you delete for |30|60|90| days, so ask your admin for them.",
+  ],
+  ["That's all. Pay NAME in |5|7|9| days.", "That's all. Close NAME in |5|7|9| days."],
+]
+
+data Rival { step: u8, fact: u8, names: [u8; 5] }
+type Rivals = List<Rival> where it.size <= 6
+
+// Which step and which fact an article has, and its text.
+data Told { step: Int, fact: Text, article: Text }
+
+fn Rival.told(self, steps: [Text]) -> Told {
+  step = Int(@step) % steps.size
+  parts = steps[step].split('|').list()
+  fact = parts[1 + Int(@fact) % (parts.size - 2)]
+  text = pasted([parts[0] + fact + parts[parts.size - 1]], @names)
+  Told { step, fact, article: sign_in("Orb", "2. {text}") }
+}
+
+fn Told.differs_only_by_fact(self, other: Told) -> Bool {
+  @step == other.step and @fact != other.fact
+}
+
+test "a changed fact is shown beside a copy that differs only by names, if there is one" (
+  rivals: Rivals,
+) {
+  for steps in rival_steps {
+    all = rivals.map(rival => rival.told(steps))
+    corpus = Corpus(numbered(all.map(told => told.article)))
+    found = find(corpus, search.choose(corpus, Limits {}), Limits {})
+      .filter(near => near.difference.is_fact())
+
+    // Each article has two blocks.
+    pairs = found.flat_map(near => near.places.map(place => (place / 2, near.usual / 2)))
+    for near in found {
+      (listed, usual) = (all[near.places[0] / 2], all[near.usual / 2])
+      if not all.any(other => listed.differs_only_by_fact(other)) { continue }
+      expect listed.differs_only_by_fact(usual) or pairs.any(((copy_of, its_usual)) => {
+        listed.differs_only_by_fact(all[copy_of]) and all[its_usual].fact == listed.fact
+      })
+    }
+  }
+}
+
+// Says which of three steps are listed as changed facts against which, for each order of the files.
+fn compared_in_every_order(steps: [Text]) -> List<List<Text>> {
+  orders = [[0, 1, 2], [0, 2, 1], [1, 0, 2], [1, 2, 0], [2, 0, 1], [2, 1, 0]]
+  orders.map(order => {
+    corpus = Corpus(numbered(order[..].map(at => sign_in("Orb", "2. {steps[at]}"))))
+    find(corpus, search.choose(corpus, Limits {}), Limits {})
+      .filter(near => near.difference.is_fact())
+      .map(near => "{order[near.places[0] / 2]} against {order[near.usual / 2]}")
+      .sorted()
+  })
+}
+
+test "a step that only has a name in common is left out, however the files are named" {
+  (other, first, second) = each(
+    ("Close Zen Notes.", "Pay Acme by March 5.", "Pay Zen Notes by January 5."),
+    ("Close Acme.", "Pay Acme by March 5.", "Pay Acme by January 5."),
+    ("Close Zen Notes.", "Pay Acme before March 5.", "Pay Zen Notes by January 5."),
+  )
+
+  for compared in compared_in_every_order([other, first, second]) {
+    expect compared == ["1 against 2"] or compared == ["2 against 1"]
+  }
+}
+
+test "a step with another verb and a third fact is the one that's listed as further off" {
+  steps: List<Text> = [
+    "Close Zen Notes by May 1.",
+    "Pay Acme by March 5.",
+    "Pay Zen Notes by January 5.",
+  ]
+  for compared in compared_in_every_order(steps) {
+    expect compared.size == 2 and compared[0].starts_with("0 against")
+    expect compared[1] is "1 against 2" | "2 against 1"
+  }
+}
