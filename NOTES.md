@@ -30,10 +30,13 @@ None.
 - A figure has no letters but an ordinal's, and may have a sign: 9, 1.5, $5, 20%, 40° and 5th, but not "S3" or "2FA". Only its sign and white space may lie between it and its word ("40°C"). That includes a line break, and either may be an HTML entity. So a step's own "3." has no unit, and nor has `5 **Acme**`.
 - A number has also changed if its sign, its separator ("1:2" and "1/2"), the case of its unit ("5Mb" and "5MB") or a mark that compares it ("<5") has.
 - A negation is a word such as "not" or "disable", or a pair such as "lock" and "unlock" in any of their forms ("shows" and "hidden"). A prefix other than "in" may have a hyphen ("un-check"). The lists are in src/meaning.stet. The apostrophe of "n't" may be left out, mistyped, escaped or an HTML entity.
-- Two blocks are near copies if they share two thirds of their distinct words, apart from numbers and negations, and no snippet stands for both. A word that is a unit only by its place, as in "5 files", counts as a word here. The rarer is listed against the commonest.
+- Two blocks are near copies if they share two thirds of their distinct words, apart from numbers and negations, and no snippet stands for both. A word that is a unit only by its place, as in "5 files", counts as a word here. The rarer is listed against the commonest, unless a changed fact has a closer copy.
 - A near copy is listed if, with the like blocks around it, it has `--min-words` words, or five where a number or a negation differs.
 - Of two blocks of five words or more that are word for word the same apart from numbers and negations, one is always listed as a changed fact. A negation that has only moved counts, and so does one that replaces a word such as "can", "always" or "on" (src/twins.stet has the list).
-- A block is also listed, however short and whatever its names and labels, if it's in a passage that would have made a snippet with another but for numbers and negations. A word or two may change along with the fact ("supports" and "doesn't support", or "today" and "in 5 days"), and the steps may be renumbered too. It counts too if the two blocks are only alike by way of blocks in other articles, as it does for sharing. Only the places that are in such a passage are listed, each against its closest copy, and of those the commonest.
+- A block is also listed, however short and whatever its names and labels, if it's in a passage that would have made a snippet with another but for numbers and negations. A word or two may change along with the fact ("supports" and "doesn't support", or "today" and "in 5 days"), and the steps may be renumbered too. It counts too if the two blocks are only alike by way of blocks in other articles, as it does for sharing. Only the places that are in such a passage are listed.
+- A changed fact is listed against its closest copy, and of those the commonest. The closest has the fewest ordinary words of its own, so names, labels and the words that come with a fact don't count. A sentence's first word counts for less than any other, and for nothing if other prose shows that it's a name.
+- If a block's closest copy is listed against it, its other copies are listed against it too. If one of those is commoner, the block is listed as well, so that the usual fact isn't hidden.
+- A block that has no fact, and only names in common ("Close Acme" and "Pay Acme by March 5"), is compared only if the fact has no better copy.
 - If such a block has the same facts as its copy, as two different links with "v2" in them do, it's listed as worded differently.
 - A step is listed as added or missing where two passages would have made one snippet but for a single block that only one has, with copied blocks straight before and after it. Names may differ as in any snippet, and steps may be renumbered.
 - The rarer form is listed against the commonest, once, with the block's text marked as added or removed. The copy that lacks the block is given by the line of the block after the gap. It counts as a near copy, but never as a different number or negation, and it changes no snippet and no other entry.

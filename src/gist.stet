@@ -7,6 +7,7 @@ import ./changes { Stretch }
 import ./corpus { Corpus }
 import ./likeness
 import ./lines
+import ./sketch { Sketch }
 import ./terms { Term }
 
 // Each fact, sign and negative word, after the count of the plain words that come before it. Blocks
@@ -23,19 +24,23 @@ pub type Gist {
   // The rest are worked out once, since a gist is compared with many others.
   words: List<Term> = [],  // each stem once, without the facts
   plain_words: List<Term> = [],
-  stems: Set<Int> = Set(),  // of all its terms, and of their opposites
-  numbers: Int = 0,         // "1,000 MB" counts as one
+  unnamed_words: List<Term> = [],  // those that don't look like a name or a label
+  stems: Set<Int> = Set(),         // of all its terms, and of their opposites
+  numbers: Int = 0,                // "1,000 MB" counts as one
   units: Int = 0,
   negations: Int = 0,
   negatives: Int = 0,  // words that have an opposite, such as "unlock"
   marks: Int,
   signs: Int,
+  stem_sketch: Sketch = Sketch.of([]),
+  word_sketch: Sketch = Sketch.of([]),  // of the ordinary words that only the same stem can match
 }
 
 // Returns the gist of each wording.
 pub fn all(corpus: Corpus) -> List<Gist> {
   var reader = terms.Reader(), said = Set<Int>(), gists = List<Gist>()
-  term_lists = corpus.wordings.map(wording => reader.read(wording))
+  var term_lists = corpus.wordings.map(wording => reader.read(wording))
+  find_opening_names(edit term_lists, corpus)
   for list in term_lists {
     for term in list { said.add(term.id) }
   }
@@ -49,6 +54,25 @@ pub fn all(corpus: Corpus) -> List<Gist> {
 
   join_families(edit gists)
   gists
+}
+
+// A sentence's first word is a name if other prose has it with a capital, and never without.
+fn find_opening_names(edit term_lists: [List<Term>], corpus: Corpus) {
+  var seen = Set<(Int, terms.Look)>()
+  for at, list in term_lists {
+    if corpus.wordings[at].kind is not :prose { continue }
+    for term in list { seen.add((term.id, term.look)) }
+  }
+
+  for edit list in term_lists {
+    for edit term in list {
+      if term.look is :opener
+          and seen.has((term.id, :name))
+          and not seen.has((term.id, :ordinary)) {
+        term.look = :name
+      }
+    }
+  }
 }
 
 // Two of the search's families would be one if a block from each agreed on its facts.
@@ -97,18 +121,32 @@ fn Gist.new(
     gist.stems.extend(term.negated)
   }
 
+  gist.stem_sketch = Sketch.of(gist.stems.keys())
+  gist.word_sketch = Sketch.of(
+    gist.words
+      .filter(word => word.look is :ordinary and word.role is not :lead and word.negated.is_empty())
+      .map(word => word.id)
+  )
+
   for run in all_terms.chunks_by(term => term.is_word()) {
     if run.any(term => term.is_number()) { gist.numbers += 1 }
     if run.any(term => term.role is :negation | :particle) { gist.negations += 1 }
   }
 
-  Gist { ..gist, terms: all_terms, plain_words: gist.words.filter(word => word.role is :plain) }
+  Gist {
+    ..gist,
+    terms: all_terms,
+    plain_words: gist.words.filter(word => word.role is :plain),
+    unnamed_words: gist.words.filter(word => word.look is :ordinary | :opener),
+  }
 }
 
 // A word's opposite counts as the word.
 fn Gist.has(self, term: Term) -> Bool {
-  @stems.has(term.id) or term.negated.any(stem => @stems.has(stem))
+  @has_stem(term.id) or term.negated.any(stem => @has_stem(stem))
 }
+
+fn Gist.has_stem(self, stem: Int) -> Bool { @stem_sketch.may_have(stem) and @stems.has(stem) }
 
 // As in the search, the two differ only in their names, or share most of their words, or are in one
 // family by way of other blocks.
@@ -152,9 +190,43 @@ fn Gist.lacks_at_most(self, words: [Term], limit: Int) -> Bool {
   true
 }
 
-// Counts the plain words that only one of the two has.
+// It's 0 if the two differ only by names, labels and facts.
 pub fn Gist.distance(self, other: Gist) -> Int {
-  @plain_words.count(word => not other.has(word)) + other.plain_words.count(word => not @has(word))
+  if @is_unrelated_to(other) or other.is_unrelated_to(self) { return Int.max_value() }
+  @weigh_own_words(other) + other.weigh_own_words(self)
+}
+
+// The distance is at least this, which is much quicker to work out.
+pub fn Gist.least_distance(self, other: Gist) -> Int {
+  (@surely_own_words(other) + other.surely_own_words(self)) * openers_per_word
+}
+
+fn Gist.surely_own_words(self, other: Gist) -> Int {
+  max(@word_sketch.surely_missing_from(other.stem_sketch) - other.extra_facts(self), 0)
+}
+
+// A sentence's first word may yet be a name, so it weighs far less than a word that surely isn't.
+const openers_per_word = 100
+
+// Weighs the words that the other lacks, apart from those that only come and go with a fact.
+fn Gist.weigh_own_words(self, other: Gist) -> Int {
+  var words = 0, openers = 0
+  for word in @unnamed_words {
+    if other.has(word) or (word.role is :lead and @numbers > other.numbers) { continue }
+    if word.look is :opener { openers += 1 } else { words += 1 }
+  }
+
+  beyond_facts = words - other.extra_facts(self)
+  if beyond_facts < 0 { return max(openers + beyond_facts, 0) }
+  beyond_facts * openers_per_word + openers
+}
+
+// Whether this has no fact, and only names in common with the other, as "Close Acme" has with "Pay
+// Acme by March 5".
+pub fn Gist.is_unrelated_to(self, other: Gist) -> Bool {
+  @stance.is_empty()
+    and not other.unnamed_words.any(word => @has(word))
+    and other.weigh_own_words(self) > 0
 }
 
 // A quick test, which every pair passes that differs by a fact and would otherwise line up.

@@ -52,25 +52,34 @@ pub fn Bag.is_like(self, other: Bag) -> Bool {
 pub fn Bag.rarest(self) -> [Int] { @ranks.first_items(@spare_words() + 1) }
 
 // It numbers the texts from 0, in the order that they're added.
-pub type Index { holders: Map<Int, List<Int>> = Map(), last_offered_to: List<Int> = [] }
+pub type Index {
+  holders: Map<Int, List<Int>> = Map(),
+  searches: Int = 0,
+  last_found_by: List<Int> = [],  // for each text, the number of a search
+}
 
 pub fn Index.new() -> Index { Index {} }
 
 // Returns the earlier texts that have one of these keys.
 pub fn Index.add(edit self, keys: [Int]) -> List<Int> {
-  number = @last_offered_to.size
-  var candidates = List<Int>()
-  for key in keys {
-    edit earlier = @holders.get_or_insert(key, [])
-    for other in earlier {
-      if replace(edit @last_offered_to[other], number) != number { candidates.push(other) }
-    }
+  earlier = @find(keys)
+  for key in keys { @holders.get_or_insert(key, []).push(@last_found_by.size) }
+  @last_found_by.push(0)
+  earlier
+}
 
-    earlier.push(number)
+// Returns the texts that have one of these keys.
+pub fn Index.find(edit self, keys: [Int]) -> List<Int> {
+  @searches += 1
+  var found = List<Int>()
+  for key in keys {
+    holders = @holders.get(key) else continue
+    for text in holders {
+      if replace(edit @last_found_by[text], @searches) != @searches { found.push(text) }
+    }
   }
 
-  @last_offered_to.push(number)
-  candidates
+  found
 }
 
 // Numbers the family of each text. Texts that are alike, or have the same shape, are in one family.

@@ -1,4 +1,6 @@
 // Finds blocks that are almost copies of others, and that no snippet has brought together.
+part closest_copies
+
 import ./changes { Prose }
 import ./corpus { Corpus }
 import ./gist { Gist }
@@ -81,7 +83,12 @@ pub fn find(corpus: Corpus, plan: Plan, limits: Limits) -> List<NearCopy> {
   versions = Versions(corpus, plan)
   var listings = list_like_blocks(corpus, versions, limits.min_words)
   gists = gist.all(corpus)
-  list_changed_facts(edit listings, Passages { corpus, gists, limits }, versions)
+  passages = Passages { corpus, gists, limits }
+  ranking = Ranking(corpus, versions, gists)
+  list_changed_facts(edit listings, passages, versions, ranking)
+  rivals = Rivals { passages, versions, ranking }
+  rivals.prefer_closest(edit listings)
+  rivals.drop_unrelated(edit listings)
   list_twins(edit listings, corpus, versions)
   group(listings, corpus, versions)
 }
@@ -134,10 +141,15 @@ fn list_like_blocks(corpus: Corpus, versions: Versions, min_words: Int) -> Map<I
 }
 
 // The search shares blocks that have few words in common, if the rest are names and labels. This
-// lists those that it would have shared but for a fact, against the closest such block, and of
-// those the commonest.
-fn list_changed_facts(edit listings: Map<Int, Listing>, passages: Passages, versions: Versions) {
-  (corpus, gists) = (passages.corpus, passages.gists)
+// lists those that it would have shared but for a fact, against the closest such block that ranks
+// ahead of them.
+fn list_changed_facts(
+  edit listings: Map<Int, Listing>,
+  passages: Passages,
+  versions: Versions,
+  ranking: Ranking,
+) {
+  (corpus, gists, commonest_first) = (passages.corpus, passages.gists, ranking.commonest_first)
 
   // The places that are flagged against a true copy, and not just a block that looks alike.
   var settled = Set.of(listings.filter_map((place, listing) => {
@@ -146,20 +158,15 @@ fn list_changed_facts(edit listings: Map<Int, Listing>, passages: Passages, vers
     if is_settled { place } else { none }
   }))
 
-  keys = gist.keys(gists)
-  commonest_first = rank_by_agreement(corpus, versions, gists)
   var index = likeness.Index()
   for wording in commonest_first {
-    candidates = index.add(keys[wording])
+    candidates = index.add(ranking.keys[wording])
     places = corpus.wordings[wording].places
     if places.all(place => settled.has(place)) { continue }
 
     ours = gists[wording]
-    others = candidates
-      .filter(rank => ours.may_differ_by_facts(gists[commonest_first[rank]]))
-      .map(rank => (ours.distance(gists[commonest_first[rank]]), rank))
-      .sorted()
-      .map(((_, rank)) => commonest_first[rank])
+    ranks = candidates.filter(rank => ours.may_differ_by_facts(gists[commonest_first[rank]]))
+    others = closest_first(ours, ranks, gists, commonest_first)
       .filter(other => not versions.share_a_snippet(wording, other))
     for place in places {
       for other in others {
@@ -169,12 +176,7 @@ fn list_changed_facts(edit listings: Map<Int, Listing>, passages: Passages, vers
             and passages.would_share(place, there)
         }) else continue
 
-        difference: Difference = if ours.opposes(gists[other]) {
-          :negation
-        } else {
-          classify(corpus.wordings[other].prose.text, corpus.wordings[wording].prose.text)
-        }
-
+        difference = classify_in_passage(passages, other, wording)
         if difference.is_fact() {
           listings[place] = Listing { usual, difference }
           settled.add(place)
@@ -185,6 +187,15 @@ fn list_changed_facts(edit listings: Map<Int, Listing>, passages: Passages, vers
       }
     }
   }
+}
+
+// Returns the wordings that have these ranks. Of those that are equally close, the commonest is
+// first.
+fn closest_first(ours: Gist, ranks: [Int], gists: [Gist], commonest_first: [Int]) -> List<Int> {
+  ranks
+    .map(rank => (ours.distance(gists[commonest_first[rank]]), rank))
+    .sorted()
+    .map(((_, rank)) => commonest_first[rank])
 }
 
 spec fn has_fact(listings: Map<Int, Listing>, place: Int) -> Bool {
@@ -232,9 +243,16 @@ fn mentions_both(
     or (listings.get(place) is some(own) and not own.difference.is_fact())
 }
 
+// The order in which wordings are compared for changed facts.
+data Ranking {
+  commonest_first: List<Int>,
+  ranks: List<(Int, Int, Int)>,  // for each wording
+  keys: List<List<Int>>,         // for each wording
+}
+
 // Steps that are too short for a snippet of their own are each a version, so a tie goes to the one
 // that more like steps agree with.
-fn rank_by_agreement(corpus: Corpus, versions: Versions, gists: [Gist]) -> List<Int> {
+fn Ranking.new(corpus: Corpus, versions: Versions, gists: [Gist]) -> Ranking {
   wordings = List.filled_by(corpus.wordings.size, wording => wording)
   sides = wordings.map(wording => {
     (corpus.branch_at(corpus.wordings[wording].places[0]), gists[wording].stance)
@@ -247,7 +265,14 @@ fn rank_by_agreement(corpus: Corpus, versions: Versions, gists: [Gist]) -> List<
     (-versions.places_of(wording).size, -agreeing, versions.of_wording[wording])
   })
 
-  wordings.sorted_by(wording => ranks[wording])
+  commonest_first = wordings.sorted_by(wording => ranks[wording])
+  Ranking { commonest_first, ranks, keys: gist.keys(gists) }
+}
+
+// Whether the first is no commoner, and is only ahead since its file comes first.
+fn Ranking.is_ahead_only_by_name(self, first: Int, second: Int) -> Bool {
+  (ours, theirs) = (@ranks[first], @ranks[second])
+  (ours.0, ours.1) == (theirs.0, theirs.1) and ours < theirs
 }
 
 // Of wordings that are equally common, the closest wins, and then the one with the graver
@@ -322,6 +347,11 @@ fn like_words(corpus: Corpus, here: Int, there: Int, direction: Int, wanted: Int
   }
 
   words
+}
+
+fn classify_in_passage(passages: Passages, usual: Int, wording: Int) -> Difference {
+  if passages.gists[wording].opposes(passages.gists[usual]) { return :negation }
+  classify(passages.corpus.wordings[usual].prose.text, passages.corpus.wordings[wording].prose.text)
 }
 
 fn classify(first: Str, second: Str) -> Difference {

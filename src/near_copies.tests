@@ -562,7 +562,7 @@ const rival_steps: List<List<Text>> = [
     "Pay NAME by |March 5|January 5|May 1|.",
     "Close NAME by |March 5|January 5|May 1|.",
     "Pay NAME before |March 5|January 5|.",
-    "Close NAME||.",
+    "Leave NAME||.",
   ],
   ["Ask NAME |today|in 5 days|.", "Call NAME |today|in 5 days|.", "Close NAME||."],
   ["|Restart|Do not restart| NAME.", "|Reboot|Do not reboot| NAME."],
@@ -581,7 +581,7 @@ const rival_steps: List<List<Text>> = [
 ]
 
 data Rival { step: u8, fact: u8, names: [u8; 5] }
-type Rivals = List<Rival> where it.size <= 6
+type DrawnRivals = List<Rival> where it.size <= 6
 
 // Which step and which fact an article has, and its text.
 data Told { step: Int, fact: Text, article: Text }
@@ -598,25 +598,48 @@ fn Told.differs_only_by_fact(self, other: Told) -> Bool {
   @step == other.step and @fact != other.fact
 }
 
+// Returns the listed articles that aren't shown beside such a copy, though they have one.
+fn compared_wrongly(all: [Told]) -> List<Text> {
+  corpus = Corpus(numbered(all.map(told => told.article)))
+  found = find(corpus, search.choose(corpus, Limits {}), Limits {})
+    .filter(near => near.difference.is_fact())
+
+  // Each article has two blocks.
+  pairs = found.flat_map(near => near.places.map(place => (all[place / 2], all[near.usual / 2])))
+  found.filter_map(near => {
+    (listed, usual) = (all[near.places[0] / 2], all[near.usual / 2])
+    is_right = not all.any(other => listed.differs_only_by_fact(other))
+      or listed.differs_only_by_fact(usual)
+      or pairs.any(((other, its_usual)) => {
+        listed.differs_only_by_fact(other) and its_usual.fact == listed.fact
+      })
+
+    if is_right { none } else { listed.article }
+  })
+}
+
 test "a changed fact is shown beside a copy that differs only by names, if there is one" (
-  rivals: Rivals,
+  rivals: DrawnRivals,
 ) {
   for steps in rival_steps {
-    all = rivals.map(rival => rival.told(steps))
-    corpus = Corpus(numbered(all.map(told => told.article)))
-    found = find(corpus, search.choose(corpus, Limits {}), Limits {})
-      .filter(near => near.difference.is_fact())
-
-    // Each article has two blocks.
-    pairs = found.flat_map(near => near.places.map(place => (place / 2, near.usual / 2)))
-    for near in found {
-      (listed, usual) = (all[near.places[0] / 2], all[near.usual / 2])
-      if not all.any(other => listed.differs_only_by_fact(other)) { continue }
-      expect listed.differs_only_by_fact(usual) or pairs.any(((copy_of, its_usual)) => {
-        listed.differs_only_by_fact(all[copy_of]) and all[its_usual].fact == listed.fact
-      })
-    }
+    expect compared_wrongly(rivals.map(rival => rival.told(steps))) == []
   }
+}
+
+// Longer runs of the test above found these. Each lost the entry that showed its closest copy.
+test "a block stays beside its closest copy when that copy has a closer one" {
+  (group, drawn) = each(
+    (3, [(0, 1, 1), (0, 0, 0), (0, 1, 0), (1, 0, 0), (1, 0, 1)]),
+    (5, [(0, 2, 0), (0, 0, 1), (2, 2, 2), (1, 0, 0), (1, 2, 2)]),
+  )
+
+  rivals = drawn.map(((step, fact, name)) => Rival {
+    step: u8(step),
+    fact: u8(fact),
+    names: [u8(name), u8(min(name, 1)), 0, 0, 0],
+  })
+
+  expect compared_wrongly(rivals.map(rival => rival.told(rival_steps[group]))) == []
 }
 
 // Says which of three steps are listed as changed facts against which, for each order of the files.

@@ -62,7 +62,7 @@ fn Passages.is_worthwhile(self, run: Run) -> Bool {
     )
 }
 
-fn Passages.gist_at(self, place: Int) -> read Gist { @gists[@corpus.places[place].wording] }
+pub fn Passages.gist_at(self, place: Int) -> read Gist { @gists[@corpus.places[place].wording] }
 
 // Returns false if the run can't take in these two blocks.
 fn Passages.add(self, edit run: Run, here: Int, there: Int) -> Bool {

@@ -15,8 +15,16 @@ pub type Role =
   | mark
   | sign  // a mark beside a fact, which may be part of it, as in "$5" and "**not**"
 
+// What a word's spelling says about it. Its role says less, since a verb may fill a blank too.
+pub type Look =
+  | ordinary
+  | opener  // it begins a sentence, so its capital doesn't show whether it's a name
+  | name
+  | label  // or part of a link or of code
+
 pub data Term {
   role: Role,
+  look: Look = :ordinary,
   id: Int,                        // of its stem or its mark
   token: Int,                     // the id of the exact text of the token that it's in
   is_alone: Bool = true,          // in that token, which a link's words aren't
@@ -39,16 +47,20 @@ const number_leads: List<Text> = [
   "about", "after", "at", "before", "by", "every", "for", "in", "on", "over", "until", "within",
 ]
 
+const sentence_breaks: List<Text> = [".", "!", "?", ":", "|"]
+
 // It gives each stem and token an id, and remembers the terms of the tokens that it has seen.
 pub type Reader {
   ids: Map<Text, Int> = Map(),
   known: Map<Text, List<Term>> = Map(),
-  leads: List<Int> = [],  // the ids of `number_leads`
+  leads: List<Int> = [],   // the ids of `number_leads`
+  breaks: List<Int> = [],  // and of `sentence_breaks`
 }
 
 pub fn Reader.new() -> Reader {
   var reader = Reader {}
   reader.leads = number_leads.map(word => reader.id_of(meaning.stem(word)))
+  reader.breaks = sentence_breaks.map(mark => reader.id_of(mark))
   reader
 }
 
@@ -65,11 +77,19 @@ pub fn Reader.read(edit self, wording: Wording) -> List<Term> {
       and tokens.is_label_between(text[..run[0].start], text[run[run.size - 1].end..])
     for token in run {
       piece = text[token.start..token.end]
-      is_name = is_label or token.kind is :whole | :fact or tokens.has_capital(piece)
-      @add_token(edit found, piece, token.kind, is_name and not is_verbatim)
+      look: Look = if is_label or token.kind is :whole | :fact {
+        :label
+      } else if tokens.has_capital(piece) {
+        :name
+      } else {
+        :ordinary
+      }
+
+      @add_token(edit found, piece, token.kind, look, is_verbatim)
     }
   }
 
+  mark_openers(edit found, @breaks)
   drop_articles(edit found, articles.map(word => @id_of(word)))
   mark_leads(edit found, @leads)
   drop_helpers(edit found, @id_of(meaning.stem("do")))
@@ -83,7 +103,8 @@ fn Reader.add_token(
   edit found: List<Term>,
   text: Str,
   kind: tokens.Kind,
-  is_name: Bool,
+  look: Look,
+  is_verbatim: Bool,
 ) {
   if kind is :joiner or text.is_blank() { return }
   if kind is :fixed {
@@ -98,11 +119,11 @@ fn Reader.add_token(
   for word in words {
     role: Role = match word.role {
       :plain if is_unit => :unit
-      :plain if is_name => :name
+      :plain if look is not :ordinary and not is_verbatim => :name
       else => word.role
     }
 
-    found.push(Term { ..word, role })
+    found.push(Term { ..word, role, look })
   }
 }
 
@@ -128,6 +149,14 @@ fn role_of(word: Str) -> Role {
     :negation
   } else {
     :number
+  }
+}
+
+fn mark_openers(edit found: [Term], breaks: [Int]) {
+  var is_first = true
+  for edit term in found {
+    if is_first and term.look is :name { term.look = :opener }
+    is_first = term.role is :mark and (is_first or breaks.has(term.id))
   }
 }
 

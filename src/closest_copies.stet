@@ -1,0 +1,129 @@
+// The passes that find changed facts only look at commoner blocks, and a tie goes by the files'
+// names. This looks at all the copies of each listed block, so that it's shown beside the closest.
+part of near_copies
+
+// Finds the copies that a block could be listed against.
+data Rivals { passages: Passages, versions: read Versions, ranking: read Ranking }
+
+// The rarest go first, so that they're listed against the commoner ones and not the other way.
+fn Rivals.prefer_closest(self, edit listings: Map<Int, Listing>) {
+  (corpus, gists, commonest_first) = (@passages.corpus, @passages.gists, @ranking.commonest_first)
+  var is_listed = List.filled(corpus.places.size, false), index = likeness.Index()
+  for place, listing in listings { is_listed[place] = listing.difference.is_fact() }
+  for wording in commonest_first { _ = index.add(@ranking.keys[wording]) }
+
+  for _, wording in reverse commonest_first {
+    ours = gists[wording]
+    distances = corpus.wordings[wording].places
+      .filter(place => is_listed[place])
+      .map(place => (place, @distance(place, listings[place].usual)))
+    farthest = distances.map(((_, distance)) => distance).max() else continue
+    if farthest == 0 { continue }
+
+    candidates = index.find(@ranking.keys[wording])
+    ranks = candidates.filter(rank => ours.least_distance(gists[commonest_first[rank]]) < farthest)
+    others = closest_first(ours, ranks, gists, commonest_first)
+    for (place, distance) in distances {
+      closer = others[..others.partition_point(other => ours.distance(gists[other]) < distance)]
+      closest = @first_among(closer, place) else continue
+      if is_listed[closest.usual] and @shows(closest.usual, listings[closest.usual], place) {
+        unlisted = candidates.flat_map(rank => {
+          @at_wording(commonest_first[rank], place, there => not is_listed[there])
+        })
+
+        @turn_around(edit listings, edit is_listed, place, unlisted)
+      } else {
+        listings[place] = closest
+      }
+    }
+  }
+
+  listings.retain((place, listing) => is_listed[place] or not listing.difference.is_fact())
+}
+
+fn Rivals.distance(self, first: Int, second: Int) -> Int {
+  @passages.gist_at(first).distance(@passages.gist_at(second))
+}
+
+fn Rivals.version_at(self, place: Int) -> Int { @versions.at(@passages.corpus, place) }
+
+// Whether a copy is listed against this place, or one that stands for it, and will stay so.
+fn Rivals.shows(self, copy_at: Int, listing: Listing, place: Int) -> Bool {
+  ranks = [copy_at, place].map(each => @ranking.ranks[@passages.corpus.places[each].wording])
+  is_final = ranks[0] > ranks[1] or @distance(copy_at, listing.usual) == 0
+  is_final
+    and @version_at(listing.usual) == @version_at(place)
+    and @distance(listing.usual, place) == 0
+}
+
+// A block that its closest copy's entry shows needs none of its own, except to tell of its unlisted
+// copies. So those are listed against it instead, unless one is commoner.
+fn Rivals.turn_around(
+  self,
+  edit listings: Map<Int, Listing>,
+  edit is_listed: [Bool],
+  place: Int,
+  unlisted: [Listing],
+) {
+  places = @passages.corpus.places
+  for each in unlisted {
+    if not @ranking.is_ahead_only_by_name(places[each.usual].wording, places[place].wording) {
+      return
+    }
+  }
+
+  is_listed[place] = false
+  for each in unlisted {
+    listings[each.usual] = Listing { ..each, usual: place }
+    is_listed[each.usual] = true
+  }
+}
+
+fn Rivals.first_among(self, wordings: [Int], place: Int) -> Listing? {
+  for other in wordings {
+    if @at_wording(other, place, _ => true).first() is some(listing) { return listing }
+  }
+
+  none
+}
+
+// Returns the wanted places of another wording that either pass would take for copies of this
+// place, with a changed fact.
+fn Rivals.at_wording(self, other: Int, place: Int, is_wanted: fn(Int) -> Bool) -> List<Listing> {
+  (corpus, gists) = (@passages.corpus, @passages.gists)
+  wording = corpus.places[place].wording
+  wanted = corpus.wordings[other].places.filter(is_wanted)
+  if wanted.is_empty() or @versions.share_a_snippet(wording, other) { return [] }
+
+  if gists[wording].may_differ_by_facts(gists[other]) {
+    sharing = wanted.filter(there => @passages.would_share(place, there))
+    if not sharing.is_empty() {
+      difference = classify_in_passage(@passages, other, wording)
+      if difference.is_fact() { return sharing.map(usual => Listing { usual, difference }) }
+    }
+  }
+
+  if not corpus.bags[wording].is_like(corpus.bags[other]) { return [] }
+  difference = compare(corpus, wording, other, @passages.limits.min_words) else return []
+  if difference.is_fact() { wanted.map(usual => Listing { usual, difference }) } else { [] }
+}
+
+// A block with no fact and only a name in common is a last resort, for a fact with no other copy.
+fn Rivals.drop_unrelated(self, edit listings: Map<Int, Listing>) {
+  var shown = Set<Int>(), fact_of_unrelated = Map<Int, Int>()  // as versions
+  for place, listing in listings {
+    if not listing.difference.is_fact() { continue }
+    (ours, theirs) = (@passages.gist_at(place), @passages.gist_at(listing.usual))
+    if theirs.is_unrelated_to(ours) {
+      fact_of_unrelated[place] = @version_at(place)
+    } else if ours.is_unrelated_to(theirs) {
+      fact_of_unrelated[place] = @version_at(listing.usual)
+    } else {
+      shown.extend([@version_at(place), @version_at(listing.usual)])
+    }
+  }
+
+  listings.retain(
+    (place, _) => not (fact_of_unrelated.get(place) is some(fact) and shown.has(fact))
+  )
+}
