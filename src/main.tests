@@ -326,3 +326,29 @@ test "a stale date is compared with the same step, and not one with the same nam
     ["### pay-zen.md:4\n\nCompare pay-acme.md:4.\n", "⟦March → January⟧"],
   )
 }
+
+test "a changed fact is compared with its closest copy, though another is commoner" with scenarios {
+  expect_report(
+    [
+      (
+        "acme.md",
+        billing("Acme Mail", "Move your drafts to **Trash** in Acme Mail within 5 days."),
+      ),
+      (
+        "nimbus.md",
+        billing("Nimbus Pro", "Move your drafts to **Shared files** in Nimbus Pro within 5 days."),
+      ),
+      (
+        "orbit.md",
+        billing("Orbit Drive", "Move the files to **Old mail** in Orbit Drive within 7 days."),
+      ),
+      (
+        "zen.md",
+        billing("Zen Notes", "Move the files to **Shared files** in Zen Notes within 5 days."),
+      ),
+    ],
+    "Read 4 articles. Replaced 6 copies with 2 snippets, which saves 37 words.\n"
+      + "Found 2 near copies, 1 with a different number or negation.",
+    ["differ by a number\n\n### orbit.md:4\n\nCompare zen.md:4.\n"],
+  )
+}
