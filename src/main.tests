@@ -352,3 +352,37 @@ test "a changed fact is compared with its closest copy, though another is common
     ["differ by a number\n\n### orbit.md:4\n\nCompare zen.md:4.\n"],
   )
 }
+
+// An article with a Jekyll code sample, whose first line makes a client for this product.
+fn jekyll(title: Str, product: Str, last_line: Str, after: Str) -> Text {
+  "# {title}\n\nAdd this to your site before you publish the first page of it.\n\n"
+    + "\{% highlight ruby %}\nclient = {product}.new(token)\n\n{last_line}\n\{% endhighlight %}\n"
+    + after
+}
+
+test "no blank falls inside a Jekyll code sample" with scenarios {
+  after = "\nThen restart the server and open the dashboard in your browser.\n"
+  expect_report(
+    [
+      ("acme.md", jekyll("Set up Acme", "Acme", "client.connect", after)),
+      ("zen.md", jekyll("Set up Zen", "Zen", "client.connect", after)),
+    ],
+    "Read 2 articles. Replaced 4 copies with 2 snippets, which saves 24 words.\n"
+      + "Found 1 near copy, 0 with a different number or negation.",
+    ["### zen.md:5\n\nCompare acme.md:5.\n"],
+  )
+}
+
+test "no snippet ends inside a Jekyll code sample" with scenarios {
+  read_mail = "client.inbox.each do |message| puts message.subject end"
+  sync = "Sync::Folder.all(client).map(&:refresh).compact if ready and online"
+  expect_report(
+    [
+      ("mail.md", jekyll("Read mail", "Acme", read_mail, "")),
+      ("sync.md", jekyll("Sync folders", "Acme", sync, "")),
+    ],
+    "Read 2 articles. Replaced 2 copies with 1 snippet, which saves 13 words.\n"
+      + "Found 0 near copies, 0 with a different number or negation.",
+    [],
+  )
+}
