@@ -31,6 +31,7 @@ const block_pieces: List<Text> = [
   "| Plan | For ID |\n|-|-|\n| the X plan | a team |",
   "Plan | For ID\n- | -\nthe X plan | a team",
   "<table>\n<tr><td>\n\nthe X plan for ID\n\n</td></tr>\n</table>",
+  "\{% highlight sh %}\nrun X for ID\n\n1. and then this\n\{% endhighlight %}",
 ]
 
 // What may come straight before a link or code in a sentence.
@@ -125,6 +126,78 @@ test "the audit refuses a cut at any byte of one, and allows one beside it" {
   start = article.bytes.find_bytes(pieces[0]) else panic("it was planted")
   for at in start + 1..start + pieces[0].size { expect verdict_on_cut(article, at) == :cut }
   expect verdict_on_cut(article, article.size - "all there is to it.\n\n".size) is none
+}
+
+// What may come before a Jekyll sample's first tag and after its last, on their lines or next to
+// them.
+const jekyll_surroundings: List<(Text, Text)> = [
+  ("", ""),
+  ("Run this:\n", "\nNow wait."),
+  ("Run this: ", " Now wait."),
+  ("1. Run this:\n   ", "\n2. Wait."),
+  ("- ", ""),
+  ("> ", ""),
+  ("<div>", "</div>"),
+  ("    ", ""),
+  ("## Run ", ""),
+  ("| a |\n|-|\n", ""),
+  ("Type `\{% endhighlight %}` last.\n", ""),
+]
+
+const jekyll_tags: List<(Text, Text)> = [
+  (`{% highlight ruby %}`, `{% endhighlight %}`),
+  (`{%highlight ruby linenos%}`, `{%endhighlight%}`),
+  (`{%- highlight c++ mark_lines="1 2" -%}`, `{%- endhighlight -%}`),
+  ("\{%\thighlight\n  sh %}", "\{% endhighlight\n%}"),
+]
+
+// Code can look like any Markdown, or show Jekyll's own tags.
+const code_lines: List<Text> = [
+  "",
+  "run it",
+  "# a comment",
+  "- a",
+  "1. b",
+  "```",
+  "`",
+  "---",
+  "===",
+  "      deep",
+  "<pre>",
+  "<!--",
+  "> c",
+  "[a]: /b",
+  `{% if a %}`,
+  `{% raw %}{% endhighlight %}{% endraw %}`,
+  `{% raw %}{% highlight c %}{% endraw %}`,
+  `{% highlight c %}{% endhighlight %}`,
+]
+
+type CodeChoices = List<u8> where it.size <= 4
+
+test "the audit refuses a cut anywhere in a Jekyll sample, and allows one in the text after it" (
+  surrounding: u8,
+  tags: u8,
+  code: CodeChoices,
+  edges: [u8; 2],
+  has_returns: Bool,
+) {
+  ((before, after), (opening, closing)) =
+    (pick(jekyll_surroundings, surrounding), pick(jekyll_tags, tags))
+  [first_edge, last_edge] =
+    edges.map(edge => pick(["\n", "\n\n", "\n     ", " "], edge)) else panic("there are two edges")
+  inside = code.map(choice => pick(code_lines, choice)).join("\n")
+  parts = [
+    "Hello.\n\n{before}",
+    opening + first_edge + inside + last_edge + closing,
+    "{after}\n\nThat is ",
+  ].map(part => part.replace("\n", if has_returns { "\r\n" } else { "\n" }))
+  article = parts.join("") + "all."
+  for at in parts[0].size + 1..parts[0].size + parts[1].size {
+    expect verdict_on_cut(article, at) == :cut
+  }
+
+  expect verdict_on_cut(article, article.size - "all.".size) is none
 }
 
 const name_parts: List<Text> = [
