@@ -21,6 +21,7 @@ None.
 - The same steps under other numbers stay separate, since other text may say "repeat step 3". They're listed apart from changed facts.
 - A snippet is a run of whole blocks: paragraphs, steps, subheadings, quotations, tables and code samples. It never ends with a heading.
 - Lines that are indented as code are a code sample, even if they begin like steps. Where Markdown could be read two ways, more is kept whole.
+- Jekyll's `{% highlight %}` and `{% endhighlight %}` lines, and all between them, are one code sample. A tag that follows other text takes in that paragraph, unless it's never closed. A tag inside a fence or inline code opens nothing.
 - Front matter, top-level headings and link definitions stay in their article, and aren't compared. A definition is a label, an address and perhaps a title. Other text that begins with a label, such as a footnote, is compared, but has no blanks.
 - Copies must agree in punctuation, spacing and line endings. Their tables and code samples must be identical.
 - A blank replaces up to four words of the commonest wording with up to four others, or more where the changes of several copies overlap. A whole link, piece of inline code or short label counts as one word. A blank is never empty, and more than half of a snippet's words are fixed.

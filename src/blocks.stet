@@ -1,4 +1,5 @@
 // Splits an article into blocks. A snippet is a run of whole blocks, so it can't cut through one.
+import ./jekyll
 import ./lines { Line }
 import ./spans { Span }
 
@@ -14,13 +15,14 @@ pub data Block { start: Int, end: Int, kind: Kind }
 const code_indent = 4
 
 type Parser {
+  article: Str,
   lines: List<Line>,
   next: Int = 0,
   margins: List<Int> = [],  // the column of the text in each list item that's still open
 }
 
 pub fn split(article: Str) -> List<Block> {
-  var parser = Parser { lines: lines.split(article) }, blocks = List<Block>()
+  var parser = Parser { article, lines: lines.split(article) }, blocks = List<Block>()
   while parser.next < parser.lines.size {
     first = parser.lines[parser.next]
     parser.next += 1
@@ -48,11 +50,21 @@ fn Parser.read_block(edit self) -> Kind {
 
   line = @enter_list_items(first)
   margin = @margin()
-  if line.column >= margin + code_indent {
+  if line.column < margin + code_indent and line.fence() is some(fence) {
+    @skip_through(later => later.column < margin + code_indent and later.closes(fence))
+    return :verbatim
+  }
+
+  kind = @read_unfenced(line)
+  if @read_jekyll_samples(first.start) { :verbatim } else { kind }
+}
+
+fn Parser.read_unfenced(edit self, line: Line) -> Kind {
+  if line.column >= @margin() + code_indent {
     @skip_indented_code()
     :verbatim
-  } else if line.fence() is some(fence) {
-    @skip_through(later => later.column < margin + code_indent and later.closes(fence))
+  } else if jekyll.opens_sample(line.content) {
+    if jekyll.sample_size(@article[line.end - line.content.size..]) is none { @next = @lines.size }
     :verbatim
   } else if line.raw_html_closer() is some(closer) {
     @next -= 1
@@ -69,6 +81,19 @@ fn Parser.read_block(edit self) -> Kind {
   } else {
     @read_paragraph(line)
   }
+}
+
+// Takes in the rest of each sample that opens in this block, and returns whether there is one.
+fn Parser.read_jekyll_samples(edit self, start: Int) -> Bool {
+  var at = start, has_sample = false
+  while jekyll.find_opening(@article[at..@lines[@next - 1].end]) is some(distance) {
+    size = jekyll.sample_size(@article[at + distance..])
+    has_sample = has_sample or size is not none
+    at += distance + (size else 1)
+    @skip_while(line => line.start < at)
+  }
+
+  has_sample
 }
 
 fn Parser.margin(self) -> Int { @margins.last() else 0 }
@@ -169,7 +194,9 @@ fn follows_row(row: Line, line: Line) -> Bool {
 }
 
 fn opens_code(line: Line) -> Bool {
-  line.fence() is not none or line.raw_html_closer() is not none
+  line.fence() is not none
+    or line.raw_html_closer() is not none
+    or jekyll.opens_sample(line.content)
 }
 
 fn opens_code_in_item(item: Line) -> Bool {

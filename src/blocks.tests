@@ -47,6 +47,8 @@ test "each kind of code sample and table is one block" {
     "<a href=\"b\">\n\nThe guide\n\n</a>",
     "<PRE>\n```\n\na</pre>",
     "<!-- a\n\nb -->",
+    "\{% highlight md %}\n# a\n\n```\n\{% endhighlight %}",
+    "Run \{% highlight sh %}a\{% endhighlight %} or \{% highlight sh %}\n\nb\{% endhighlight %}.",
   )
 
   expect outline("Before\n\n{whole}\n\nAfter\n")
@@ -65,6 +67,19 @@ test "indentation is counted from the step that holds it" {
 
 test "a code sample that's never closed runs to the end" {
   expect outline("A\n```\nb\n\nc\n") == ["prose: A", "verbatim: ```\nb\n\nc"]
+  expect outline("A\n\{% highlight c %}\nb\n\nc\n")
+    == ["prose: A", "verbatim: \{% highlight c %}\nb\n\nc"]
+}
+
+test "text that only mentions Jekyll's tags opens no code sample" {
+  (first, last) = each(
+    ("Type `\{% highlight c %}` first.", "Type `\{% endhighlight %}` last."),
+    ("~~~\n\{% highlight c %}\n~~~", "~~~\n\{% endhighlight %}\n~~~"),
+    ("Use the \{% highlight %} tag.", "\{% highlight c %}\na\n\{% endhighlight %}"),
+    ("\{% highlighted %}", "\{% endhighlight %}"),
+  )
+
+  expect outline("{first}\n\nBetween\n\n{last}")[1] == "prose: Between"
 }
 
 test "links and whole code samples can't be cut" {
@@ -73,8 +88,28 @@ test "links and whole code samples can't be cut" {
 }
 
 const marks: List<Text> = [
-  "\n", "\n\n", "\r", "    ", "\t", "- ", "1. ", "> ", "## ", "```", "---", "|", "<pre>", "</pre>",
-  "<table>", "</table>", "<a>", "</a>", "[a]:", "é",
+  "\n",
+  "\n\n",
+  "\r",
+  "    ",
+  "\t",
+  "- ",
+  "1. ",
+  "> ",
+  "## ",
+  "```",
+  "---",
+  "|",
+  "<pre>",
+  "</pre>",
+  "<table>",
+  "</table>",
+  "<a>",
+  "</a>",
+  "[a]:",
+  "é",
+  "\{% highlight %}",
+  "\{% endhighlight %}",
 ]
 
 test "blocks are in order, with only white space between them" (choices: List<u8>) {

@@ -194,7 +194,9 @@ test "the audit refuses a cut anywhere in a Jekyll sample, and allows one in the
   ].map(part => part.replace("\n", if has_returns { "\r\n" } else { "\n" }))
   article = parts.join("") + "all."
   for at in parts[0].size + 1..parts[0].size + parts[1].size {
-    expect verdict_on_cut(article, at) == :cut
+    // A snippet's file can't end inside a CR LF, since its last line break isn't part of it.
+    expect verdict_on_cut(article, at)
+      == if article[at - 1] == '\r' { :changed_article } else { :cut }
   }
 
   expect verdict_on_cut(article, article.size - "all.".size) is none
