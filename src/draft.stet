@@ -145,13 +145,14 @@ fn Draft.copies_where(self, is_wanted: fn(Int) -> Bool) -> Starts {
 
 // "Lock" and "Unlock" are each a fair value, but never in the same blank. A value's tokens have no
 // facts, but they can make one together, if a link or code begins inside a word.
-fn Draft.separate_facts(self, values: Values) -> List<Starts>? {
+pub fn find_facts(values: Values) -> List<Bool> {
   word_lists = values.map(value => meaning.words(value))
   negatives = meaning.negatives(Set.of(word_lists.flat_map(words => words)))
-  has_fact = word_lists.map(words => {
-    words.any(word => negatives.has(word) or not meaning.is_neutral(word))
-  })
+  word_lists.map(words => words.any(word => negatives.has(word) or not meaning.is_neutral(word)))
+}
 
+fn Draft.separate_facts(self, values: Values) -> List<Starts>? {
+  has_fact = find_facts(values)
   if not has_fact.has(true) { return none }
   if not has_fact.has(false) { return @group_by_value(values) }
   [@copies_where(at => has_fact[at]), @copies_where(at => not has_fact[at])]

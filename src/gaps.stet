@@ -1,0 +1,217 @@
+// Says whether two passages would make one snippet, but for a block that only one of them has. It
+// mirrors the rules of a Draft with two copies, and takes every step's number for the same.
+import graph
+import ./blocks
+import ./changes { Prose }
+import ./corpus { Corpus, Wording }
+import ./draft { Values }
+import ./lines
+import ./meaning
+import ./search { Limits }
+
+// One passage has the block at `extra`. The other lacks it, just before the block at `next`.
+pub data Gap { extra: Int, next: Int }
+
+// The places that stand for each other. Offset 0 is straight after the gap, and -1 before it.
+fn Gap.pair(self, offset: Int) -> (Int, Int) {
+  (@extra + offset + if offset < 0 { 0 } else { 1 }, @next + offset)
+}
+
+// Two passages in one article mustn't overlap.
+fn Gap.max_length(self) -> Int {
+  if @extra < @next { @next - @extra - 1 } else { @extra - @next }
+}
+
+pub type Steps {
+  corpus: read Corpus,
+  limits: Limits,
+  proses: List<Prose>,  // for each wording, as if it were step 1
+  branches: List<Int>,  // and the branch that it would then be in
+}
+
+pub fn Steps.new(corpus: Corpus, limits: Limits) -> Steps {
+  proses = corpus.wordings.map(wording => as_first_step(wording))
+  var joined = graph.UnionFind.new(), family_of_shape = Map<Text, Size>()
+  for at, family in corpus.families {
+    _ = joined.union(family, family_of_shape.get_or_insert(proses[at].shape(), family))
+  }
+
+  var known = Map<(Int, blocks.Kind, Text), Int>(), branches = List<Int>()
+  for at, family in corpus.families {
+    key = (joined.find(family), corpus.wordings[at].kind, proses[at].skeleton())
+    branches.push(known.get_or_insert(key, at))
+  }
+
+  Steps { corpus, limits, proses, branches }
+}
+
+fn as_first_step(wording: Wording) -> Prose {
+  text = wording.prose.text
+  marker = lines.cut_marker(text).0
+  if marker.size < 2 { return wording.prose }
+
+  start = text.size - text.trim_start().size
+  first = "{text[..start]}1{text[start + marker.size - 1..]}"
+  if wording.kind is :verbatim { Prose.verbatim(first) } else { Prose(first) }
+}
+
+// Only blocks of one branch can be copies.
+pub fn Steps.branch_at(self, place: Int) -> Int { @branches[@corpus.places[place].wording] }
+
+// What some pairs of blocks would come to as a snippet.
+data Tally { copied_words: Int = 0, fixed_words: Int = 0, blanks: List<Values> = [] }
+
+fn Tally.add(edit self, other: Tally) {
+  @copied_words += other.copied_words
+  @fixed_words += other.fixed_words
+  for values in other.blanks { @blanks.push_unique(values) }
+}
+
+fn Tally.is_worthwhile(self, min_words: Int) -> Bool {
+  words_per_copy = @copied_words / 2
+  if words_per_copy < min_words or @fixed_words * 2 <= words_per_copy { return false }
+  cost = @blanks.sum(values => values.sum(value => meaning.words(value).size + 1))
+  @copied_words > @fixed_words + cost
+}
+
+// Returns none if one snippet couldn't stand for both blocks.
+fn Steps.line_up(self, here: Int, there: Int) -> Tally? {
+  if @branch_at(here) != @branch_at(there) { return none }
+  (first, second) =
+    (@corpus.places[min(here, there)].wording, @corpus.places[max(here, there)].wording)
+  words = @corpus.wordings[first].word_count
+  var tally = Tally {
+    copied_words: words + @corpus.wordings[second].word_count,
+    fixed_words: words,
+  }
+
+  if @proses[first].text == @proses[second].text { return tally }
+
+  edits = try @proses[first].changes_to(@proses[second])
+  for slot in changes.slots(@proses[first].text, [List<changes.Change>(), edits]) {
+    if draft.find_facts(slot.values).has(true) { return none }
+    tally.fixed_words -= meaning.words(slot.values[0]).size
+    tally.blanks.push_unique(slot.values)
+  }
+
+  tally
+}
+
+pub fn Steps.are_copies(self, here: Int, there: Int) -> Bool { @line_up(here, there) is not none }
+
+// Each of the gap's two places has to have a block on both sides.
+pub fn Steps.is_only_difference(self, gap: Gap) -> Bool {
+  run = @snippet_around(gap) else return false
+  not (@fits_later(gap) or @fits_earlier(gap) or @has_second_extra(gap) or @is_moved(gap, run))
+}
+
+// Whether the passages go on to the blocks at this offset, given that they reach the ones nearer
+// the gap. The white space at the gap itself may differ, since the block brings its own.
+fn Steps.reaches(self, gap: Gap, offset: Int) -> Bool {
+  if offset is -1 | 0 { return true }
+  (ours, theirs) = gap.pair(if offset < 0 { offset + 1 } else { offset })
+  @corpus.continues(ours)
+    and @corpus.continues(theirs)
+    and @corpus.places[ours].gap == @corpus.places[theirs].gap
+}
+
+// Returns false if the run can't take in the blocks at this offset.
+fn Steps.extend(self, edit run: Tally, gap: Gap, offset: Int) -> Bool {
+  if not @reaches(gap, offset) { return false }
+  (ours, theirs) = gap.pair(offset)
+  run.add(@line_up(ours, theirs) else return false)
+  run.blanks.size <= @limits.max_blanks
+}
+
+// Tries each run that has a block on both sides of the gap.
+fn Steps.snippet_around(self, gap: Gap) -> Tally? {
+  var head = Tally {}, words_ahead = 0
+  for before in 1..gap.max_length() {
+    if not @extend(edit head, gap, -before) { break }
+
+    // The first run has shown how far the copies go on, which may be too short.
+    if before > 1 and (head.copied_words + words_ahead) / 2 < @limits.min_words { continue }
+
+    var run = copy head
+    for last in 0..gap.max_length() - before {
+      if not @extend(edit run, gap, last) {
+        if last == 0 { return none }
+        break
+      }
+
+      if run.is_worthwhile(@limits.min_words)
+          and @corpus.wording_at(gap.next + last).kind is not :heading {
+        return run
+      }
+    }
+
+    if before == 1 { words_ahead = run.copied_words - head.copied_words }
+  }
+
+  none
+}
+
+fn Steps.fixed_words(self, here: Int, there: Int) -> Int {
+  @line_up(here, there)?.fixed_words else 0
+}
+
+// Steps such as "Click **Save**" and "Click **Close**" stand for each other too, so a gap may fit
+// in several places, or be no gap at all. The place that keeps most words fixed is the true one,
+// and of those the last.
+fn Steps.fits_later(self, gap: Gap) -> Bool {
+  var gain = 0, offset = 0
+  while @corpus.continues(gap.extra + offset) and @corpus.continues(gap.next + offset) {
+    (ours, theirs) = (gap.extra + offset, gap.next + offset)
+    straight = @line_up(ours, theirs) else break
+    gain += straight.fixed_words
+      - if @corpus.continues(ours + 1) { @fixed_words(ours + 1, theirs) } else { 0 }
+    if gain >= 0 { return true }
+    offset += 1
+  }
+
+  false
+}
+
+// A tie counts here only if it puts the extra block at the start of the passage.
+fn Steps.fits_earlier(self, gap: Gap) -> Bool {
+  var gain = 0, ours = gap.extra, theirs = gap.next - 1
+  while @line_up(ours, theirs) is some(straight) {
+    has_earlier = @corpus.continues(ours)
+    gain += straight.fixed_words - if has_earlier { @fixed_words(ours - 1, theirs) } else { 0 }
+    goes_on = has_earlier and @corpus.continues(theirs)
+    is_at_start =
+      not (goes_on and @corpus.continues(ours - 1) and @are_copies(ours - 2, theirs - 1))
+    if gain > 0 or (gain == 0 and is_at_start) { return true }
+    if not goes_on { break }
+    ours -= 1
+    theirs -= 1
+  }
+
+  false
+}
+
+// Whether a block beside the gap only looks like the copy, and the true one comes straight after.
+fn Steps.has_second_extra(self, gap: Gap) -> Bool {
+  [(-1, -1), (0, 1)].any(((offset, outward)) => {
+    (ours, theirs) = gap.pair(offset)
+    @corpus.continues(max(ours, ours + outward))
+      and @fixed_words(ours + outward, theirs) > @fixed_words(ours, theirs)
+  })
+}
+
+// Whether the other passage has the block after all, just past where the two agree.
+fn Steps.is_moved(self, gap: Gap, run: Tally) -> Bool {
+  [(-1, -1), (0, 1)].any(((nearest, outward)) => {
+    var offset = nearest
+    while @reaches(gap, offset)
+        and @branch_at(gap.pair(offset).0) == @branch_at(gap.next + offset) {
+      offset += outward
+    }
+
+    beyond = gap.next + offset
+    @corpus.continues(max(beyond, beyond - outward))
+      and beyond != gap.extra
+      and @line_up(gap.extra, beyond) is some(same)
+      and same.blanks.all(values => run.blanks.has(values))
+  })
+}
