@@ -386,3 +386,89 @@ test "no snippet ends inside a Jekyll code sample" with scenarios {
     [],
   )
 }
+
+const firmware_steps: List<Text> = [
+  "Connect your device to a computer with the cable.",
+  "Open NAME, and choose **Update firmware**.",
+  "Wait until the light on the front turns green.",
+  "Restart the device, and sign in to your account.",
+]
+
+// The steps have bullets or numbers.
+fn firmware(product: Str, steps: [Text], is_numbered: Bool = false) -> Text {
+  var text = "# Update {product}\n\n"
+  for at, step in steps {
+    text.add(if is_numbered { "{at + 1}. " } else { "- " })
+    text.add("{step.replace("NAME", product)}\n")
+  }
+
+  text
+}
+
+const step_heading = "## Near copies with a step added or missing\n\n"
+
+test "a copy that lacks a step is listed, and not as a negation" with scenarios {
+  warned = firmware_steps[..2] + ["Do not unplug the device."] + firmware_steps[2..]
+  expect_report(
+    [("acme.md", firmware("Acme", warned)), ("zen.md", firmware("Zen", firmware_steps))],
+    "Read 2 articles. Replaced 4 copies with 2 snippets, which saves 30 words.\n"
+      + "Found 1 near copy, 0 with a different number or negation.",
+    [
+      step_heading
+        + "### zen.md:5\n\nCompare acme.md:5.\n\n"
+        + "This was removed:\n\n```\n⟦- Do not unplug the device. → ⟧\n```\n",
+    ],
+  )
+}
+
+test "an added step is listed besides the step that it renumbers" with scenarios {
+  longer = firmware_steps[..2] + ["Back up your photos."] + firmware_steps[2..3]
+  expect_report(
+    [
+      ("acme.md", firmware("Acme", firmware_steps[..3], is_numbered: true)),
+      ("zen.md", firmware("Zen", longer, is_numbered: true)),
+    ],
+    "Read 2 articles. Replaced 2 copies with 1 snippet, which saves 14 words.\n"
+      + "Found 2 near copies, 0 with a different number or negation.",
+    [
+      step_heading
+        + "### zen.md:5\n\nCompare acme.md:5.\n\n"
+        + "This was added:\n\n```\n⟦ → 3. Back up your photos.⟧\n```\n",
+      "other step numbers or spacing\n\n### zen.md:6\n\nCompare acme.md:5.\n",
+    ],
+  )
+}
+
+fn closing(product: Str, middle: Str) -> Text {
+  "# Close your {product} account\n\n"
+    + "You can close your account from the profile page whenever you like.\n\n{middle}"
+    + "We send you an email when the account has been closed for good.\n"
+}
+
+test "a copy that lacks a paragraph is listed against the commoner ones" with scenarios {
+  middle = "Shared folders are deleted after 30 days.\n\n"
+  expect_report(
+    [
+      ("acme.md", closing("Acme", "")),
+      ("orbit.md", closing("Orbit", middle)),
+      ("zen.md", closing("Zen", middle)),
+    ],
+    "Read 3 articles. Replaced 2 copies with 1 snippet, which saves 32 words.\n"
+      + "Found 1 near copy, 0 with a different number or negation.",
+    [step_heading + "### acme.md:5\n\nCompare orbit.md:5 and 1 more like it.\n"],
+  )
+}
+
+test "a step isn't listed at the end of a passage, or in one that's too short" with scenarios {
+  expect_report(
+    [
+      ("acme.md", firmware("Acme", firmware_steps + ["Put the cable back in its box."])),
+      ("zen.md", firmware("Zen", firmware_steps)),
+      ("photos.md", "# Photos\n\n- Click **Save**.\n- Back up your photos.\n- Close the app.\n"),
+      ("themes.md", "# Themes\n\n- Click **Save**.\n- Close the app.\n"),
+    ],
+    "Read 4 articles. Replaced 2 copies with 1 snippet, which saves 30 words.\n"
+      + "Found 0 near copies, 0 with a different number or negation.",
+    [],
+  )
+}

@@ -7,18 +7,25 @@ import ./gist { Gist }
 import ./likeness
 import ./lines
 import ./meaning
+import ./missing_steps
 import ./passages { Passages }
 import ./plan { Plan }
 import ./search { Limits }
 import ./twins { min_words_for_facts }
 
-pub type Difference = negation | number | wording | layout
+pub type Difference = negation | number | step | wording | layout
 
 pub fn Difference.is_fact(self) -> Bool { self is :negation | :number }
 
 // The first place and the usual one are examples, since others may differ from them by the values
 // of blanks.
-pub data NearCopy { difference: Difference, places: List<Int>, usual: Int, usual_count: Int }
+pub data NearCopy {
+  difference: Difference,
+  places: List<Int>,
+  usual: Int,
+  usual_count: Int,
+  is_added: Bool = false,  // whether a step is in these places, or else only in the usual one
+}
 
 // The place that a block is listed against, and why.
 data Listing { usual: Int, difference: Difference }
@@ -90,7 +97,7 @@ pub fn find(corpus: Corpus, plan: Plan, limits: Limits) -> List<NearCopy> {
   rivals.prefer_closest(edit listings)
   rivals.drop_unrelated(edit listings)
   list_twins(edit listings, corpus, versions)
-  group(listings, corpus, versions)
+  group(listings, corpus, versions) + missing_steps.find(corpus, limits)
 }
 
 // Makes one entry of the places that have the same version, and are listed for the same reason.

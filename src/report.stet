@@ -9,6 +9,7 @@ pub data Report { snippets: List<Snippet>, near_copies: List<NearCopy>, left_out
 table heading(difference: Difference) -> Str {
   :negation => "Near copies that differ by a negation"
   :number   => "Near copies that differ by a number"
+  :step     => "Near copies with a step added or missing"
   :wording  => "Near copies that are worded differently"
   :layout   => "Near copies with other step numbers or spacing"
 }
@@ -80,15 +81,25 @@ fn describe_near_copy(corpus: Corpus, near: NearCopy) -> Text {
   claim every place in near.places { result.contains(corpus.location(place)) }
   claim result.contains(corpus.location(near.usual))
 
-  (usual, changed) = (corpus.wording_at(near.usual), corpus.wording_at(near.places[0]))
   var out = "\n### {corpus.location(near.places[0])}\n\nCompare {corpus.location(near.usual)}"
   if near.usual_count > 1 { out.add(" and {near.usual_count - 1} more like it") }
-  out.add(".\n\n{fenced(mark_changes(usual.prose.text, changed.prose.text))}")
+  out.add(".\n\n{describe_change(corpus, near)}")
   if near.places.size > 1 {
     out.add("\nAlso at {near.places[1..].map(place => corpus.location(place)).join(", ")}.\n")
   }
 
   out
+}
+
+fn describe_change(corpus: Corpus, near: NearCopy) -> Text {
+  usual = corpus.wording_at(near.usual).prose.text
+  changed = corpus.wording_at(near.places[0]).prose.text
+  if near.difference is not :step { return fenced(mark_changes(usual, changed)) }
+  if near.is_added {
+    "This was added:\n\n{fenced("⟦ → {changed}⟧")}"
+  } else {
+    "This was removed:\n\n{fenced("⟦{usual} → ⟧")}"
+  }
 }
 
 // Compares whole words and keeps the near copy's spacing, so that rewrapped lines aren't changes.

@@ -1,0 +1,112 @@
+// Finds the copies of a passage that have a block added or missing.
+import graph
+import ./corpus { Corpus }
+import ./gaps { Gap, Steps }
+import ./near_copies { NearCopy }
+import ./search { Limits }
+
+// The places that lie between the same two branches of blocks. Only these can make a gap together.
+data Crossing {
+  nexts: List<Int> = [],   // the second of two such blocks that are next to each other
+  extras: List<Int> = [],  // the block between two that aren't
+}
+
+// The copies that have the same extra block, or else those that lack one.
+data Form { has_extra: Bool, places: List<Int> }
+
+pub fn find(corpus: Corpus, limits: Limits) -> List<NearCopy> {
+  steps = Steps(corpus, limits)
+  var crossings = Map<(Int, Int), Crossing>()
+  for place in 0..corpus.places.size {
+    if not corpus.continues(place) { continue }
+    before = steps.branch_at(place - 1)
+    crossings.get_or_insert((before, steps.branch_at(place)), Crossing {}).nexts.push(place)
+    if corpus.continues(place + 1) {
+      crossings.get_or_insert((before, steps.branch_at(place + 1)), Crossing {}).extras.push(place)
+    }
+  }
+
+  var found = List<NearCopy>()
+  for _, crossing in crossings {
+    for passage in crossing.by_passage(steps) {
+      found.append(list_rarer(steps, passage.forms(steps)))
+    }
+  }
+
+  found.sorted_by(near => near.places[0])
+}
+
+// Separates the copies of each passage, and leaves out the places that make no gap.
+fn Crossing.by_passage(self, steps: Steps) -> List<Crossing> {
+  if @nexts.is_empty() or @extras.is_empty() { return [] }
+
+  var joined = graph.UnionFind.new()
+  for ours, next in @nexts {
+    for at, extra in @extras {
+      theirs = @nexts.size + at
+      if joined.find(ours) != joined.find(theirs)
+          and steps.is_only_difference(Gap { extra, next }) {
+        _ = joined.union(ours, theirs)
+      }
+    }
+  }
+
+  var passages = Map<Int, Crossing>()
+  for at, next in @nexts {
+    passages.get_or_insert(joined.find(at), Crossing {}).nexts.push(next)
+  }
+
+  for at, extra in @extras {
+    if edit passages.get(joined.find(@nexts.size + at)) is some(passage) {
+      passage.extras.push(extra)
+    }
+  }
+
+  passages.values().filter(passage => not passage.extras.is_empty())
+}
+
+// The commonest is first.
+fn Crossing.forms(self, steps: Steps) -> List<Form> {
+  var forms = List<Form>()
+  for extra in @extras {
+    if edit forms.first_where(form => steps.are_copies(form.places[0], extra)) is some(form) {
+      form.places.push(extra)
+    } else {
+      forms.push(Form { has_extra: true, places: [extra] })
+    }
+  }
+
+  forms.push(Form { has_extra: false, places: @nexts })
+  forms.sorted_by(form => (-form.places.size, form.places[0]))
+}
+
+// Lists each place once, against the commonest form that it makes a gap with.
+fn list_rarer(steps: Steps, forms: [Form]) -> List<NearCopy> {
+  var found = Map<(Int, Int), NearCopy>()
+  for rank, form in forms {
+    for place in form.places {
+      for usual_rank, commoner in forms[..rank] {
+        if commoner.has_extra == form.has_extra { continue }
+        usual = commoner.places.first_where(
+          other => steps.is_only_difference(form.gap(place, other))
+        ) else continue
+        entry = NearCopy {
+          difference: :step,
+          places: [],
+          usual,
+          usual_count: commoner.places.size,
+          is_added: form.has_extra,
+        }
+
+        found.get_or_insert((rank, usual_rank), entry).places.push(place)
+        break
+      }
+    }
+  }
+
+  found.values()
+}
+
+fn Form.gap(self, ours: Int, theirs: Int) -> Gap {
+  if @has_extra { Gap { extra: ours, next: theirs } } else { Gap { extra: theirs, next: ours } }
+}
