@@ -41,7 +41,7 @@ fn Stretch.is_empty(self) -> Bool { @start == @end }
 
 fn Prose.token_text(self, at: Int) -> Str { @text[@tokens[at].start..@tokens[at].end] }
 
-fn Prose.token_texts(self) -> List<Str> { @tokens.map(token => @text[token.start..token.end]) }
+pub fn Prose.token_texts(self) -> List<Str> { @tokens.map(token => @text[token.start..token.end]) }
 
 // Returns the changes that turn this into the other, or none if blanks can't express them.
 pub fn Prose.changes_to(self, other: Prose) -> List<Change>? {

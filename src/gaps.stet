@@ -8,6 +8,7 @@ import ./draft { Values }
 import ./lines
 import ./meaning
 import ./search { Limits }
+import ./sketch { Sketch }
 
 // One passage has the block at `extra`. The other lacks it, just before the block at `next`.
 pub data Gap { extra: Int, next: Int }
@@ -25,8 +26,9 @@ fn Gap.max_length(self) -> Int {
 pub type Steps {
   corpus: read Corpus,
   limits: Limits,
-  proses: List<Prose>,  // for each wording, as if it were step 1
-  branches: List<Int>,  // and the branch that it would then be in
+  proses: List<Prose>,         // for each wording, as if it were step 1
+  branches: List<Int>,         // and the branch that it would then be in
+  token_ids: List<List<Int>>,  // and an id for the text of each of its tokens
 }
 
 pub fn Steps.new(corpus: Corpus, limits: Limits) -> Steps {
@@ -42,7 +44,10 @@ pub fn Steps.new(corpus: Corpus, limits: Limits) -> Steps {
     branches.push(known.get_or_insert(key, at))
   }
 
-  Steps { corpus, limits, proses, branches }
+  var ids = Map<Text, Int>()
+  token_ids =
+    proses.map(prose => prose.token_texts().map(text => ids.get_or_insert(text, ids.size)))
+  Steps { corpus, limits, proses, branches, token_ids }
 }
 
 fn as_first_step(wording: Wording) -> Prose {
@@ -101,6 +106,7 @@ pub fn Steps.are_copies(self, here: Int, there: Int) -> Bool { @line_up(here, th
 
 // Each of the gap's two places has to have a block on both sides.
 pub fn Steps.is_only_difference(self, gap: Gap) -> Bool {
+  if not @may_be_shared(gap) { return false }
   run = @snippet_around(gap) else return false
   not (@fits_later(gap) or @fits_earlier(gap) or @has_second_extra(gap) or @is_moved(gap, run))
 }
@@ -113,6 +119,62 @@ fn Steps.reaches(self, gap: Gap, offset: Int) -> Bool {
   @corpus.continues(ours)
     and @corpus.continues(theirs)
     and @corpus.places[ours].gap == @corpus.places[theirs].gap
+}
+
+// A quick test that every gap passes. Steps such as "Click **Save**" are too many to line each up
+// with every other, and most pairs need too many blanks before they have enough words.
+fn Steps.may_be_shared(self, gap: Gap) -> Bool {
+  var nearest = Sketch.of([]), words = 0
+  for offset in [-1, 0] {
+    words += @sketch_blanks(edit nearest, gap, offset) else return false
+  }
+
+  for (start, outward) in [(-2, -1), (1, 1)] {
+    var blanks = copy nearest, offset = start
+    while words / 2 < @limits.min_words and @sketch_blanks(edit blanks, gap, offset) is some(more) {
+      words += more
+      offset += outward
+    }
+  }
+
+  words / 2 >= @limits.min_words
+}
+
+// Adds the blanks that the blocks at this offset surely need, and counts their words. Returns none
+// if the run can't take them in.
+fn Steps.sketch_blanks(self, edit blanks: Sketch, gap: Gap, offset: Int) -> Int? {
+  if not @reaches(gap, offset) { return none }
+  (here, there) = gap.pair(offset)
+  if @branch_at(here) != @branch_at(there) { return none }
+
+  (ours, theirs) = (@corpus.places[here].wording, @corpus.places[there].wording)
+  if ours != theirs and @with_blanks(blanks, ours, theirs) is some(more) { blanks = more }
+  if blanks.least_size() > @limits.max_blanks { return none }
+  @corpus.wordings[ours].word_count + @corpus.wordings[theirs].word_count
+}
+
+// If the tokens that both have are in the same order, each stretch between them is a blank.
+// Otherwise this can't tell.
+fn Steps.with_blanks(self, take blanks: Sketch, first: Int, second: Int) -> Sketch? {
+  (ours, theirs, prose) = (@token_ids[first], @token_ids[second], @proses[first])
+  var our_next = 0, their_next = 0
+  while our_next < ours.size or their_next < theirs.size {
+    (our_start, their_start) = (our_next, their_next)
+    while our_next < ours.size and not theirs.has(ours[our_next]) { our_next += 1 }
+    while their_next < theirs.size and not ours.has(theirs[their_next]) { their_next += 1 }
+    if ours.get(our_next) != theirs.get(their_next) { return none }
+
+    // A name is one token in a label and several elsewhere, so the blank is known by its bytes.
+    if our_next > our_start and their_next > their_start {
+      value = prose.text.bytes[prose.tokens[our_start].start..prose.tokens[our_next - 1].end]
+      blanks.add(value.sum(byte => Int(byte)))
+    }
+
+    our_next += 1
+    their_next += 1
+  }
+
+  blanks
 }
 
 // Returns false if the run can't take in the blocks at this offset.

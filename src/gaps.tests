@@ -93,6 +93,7 @@ const drawn_blocks: List<Text> = [
   "#. Go to NAME, and read [LINK](/guide).",
   "#. VERB the notebook; then wait!",
   "#. Allow it COUNT minutes.",
+  "#. Choose **NAME**, or (ORDER).",
   "Something else is written here (in a paragraph)",
   "## Use NAME",
   "```\nrun NAME\n```",
@@ -104,11 +105,12 @@ const drawn_words: List<(Text, List<Text>)> = [
   ("LABEL", ["Privacy", "Shared files"]),
   ("LINK", ["the guide", "our notes"]),
   ("VERB", ["Lock", "Lock", "Share", "Unlock"]),
+  ("ORDER", ["this or that", "that or this"]),
   ("COUNT", ["5", "5", "5", "9"]),
 ]
 
 // Steps count on from 1, or else all have that number.
-fn drawn_article(choices: [Int], words: [u8; 5], counts_on: Bool) -> Text {
+fn drawn_article(choices: [Int], words: [u8; 6], counts_on: Bool) -> Text {
   var text = ""
   for at, choice in choices {
     text.add(drawn_blocks[choice].replace("#.", "{if counts_on { at + 1 } else { 1 }}.") + "\n\n")
@@ -140,7 +142,7 @@ type MaxBlanks = Size where it <= 4
 // The search's own drafts say what would have been shared, given copies that have the same blocks.
 test "a block is a gap just if the passages around it would make a snippet" (
   seed: u32,
-  words: [[u8; 5]; 2],
+  words: [[u8; 6]; 2],
   min_words: MinWords,
   max_blanks: MaxBlanks,
 ) {

@@ -4,9 +4,14 @@ pub type Sketch { bits: [u64; 4] = [0; 4] }
 
 pub fn Sketch.of(ids: [Int]) -> Sketch {
   var sketch = Sketch {}
-  for id in ids { sketch.bits[word_of(id)] |= bit_of(id) }
+  for id in ids { sketch.add(id) }
   sketch
 }
+
+pub fn Sketch.add(edit self, id: Int) { @bits[word_of(id)] |= bit_of(id) }
+
+// It has at least this many ids.
+pub fn Sketch.least_size(self) -> Int { @bits[..].sum(word => word.count_ones()) }
 
 fn word_of(id: Int) -> Int { (id >> 6) & 3 }
 
@@ -26,6 +31,7 @@ test "a sketch never denies an id, or counts too many as missing" (
   theirs: List<Int>,
 ) {
   expect ours.all(id => Sketch.of(ours).may_have(id))
+  expect Sketch.of(ours).least_size() <= Set.of(ours).size
   expect Sketch.of(ours).surely_missing_from(Sketch.of(theirs))
     <= Set.of(ours).difference(Set.of(theirs)).size
 }
