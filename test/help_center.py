@@ -34,17 +34,19 @@ def passage():
 def write_articles():
     """Returns each article's text, and the places of the stale copies, by what's stale."""
     passages = [passage() for _ in range(40)]
-    articles, stale = {}, {"number": set(), "negation": set()}
+    articles, stale = {}, {"number": set(), "negation": set(), "step": set()}
     for number in range(ARTICLES):
         name, product, text = f"{number}.md", rng.choice(PRODUCTS), f"# Article {number}\n\n"
         for copied in rng.sample(passages, 3):
             text += f"## {sentence(3)}\n\n{sentence(40)}\n\n{sentence(25)}\n\n"
+            kind = rng.choices(["usual", "number", "negation", "step"], [94, 2, 2, 2])[0]
+            if kind == "step":
+                copied = re.sub(r"(\|.*\n)+\n", "", copied)  # It lacks the table.
             text += copied.replace("PRODUCT", product).replace("LABEL", rng.choice(LABELS))
-            kind = rng.choices(["usual", "number", "negation"], [96, 2, 2])[0]
             if kind != "usual":
                 stale[kind].add(f"{name}:{len(text.splitlines())}")
-            rule = {"usual": "can wait 30", "number": "can wait 60", "negation": "can't wait 30"}
-            text = text.replace("RULE", rule[kind] + " days") + "\n\n"
+            rule = {"number": "can wait 60", "negation": "can't wait 30"}.get(kind, "can wait 30")
+            text = text.replace("RULE", rule + " days") + "\n\n"
         articles[name] = text
 
     os.mkdir("help")
@@ -85,6 +87,7 @@ for text in [*snippets.values(), *shortened.values()]:
 assert sum(map(len, shortened.values())) < 0.7 * sum(map(len, articles.values()))
 
 for kind, places in stale.items():
-    section = read("report.md").split(f"differ by a {kind}\n")[1].split("\n## ")[0]
+    heading = "a step added or missing" if kind == "step" else f"differ by a {kind}"
+    section = read("report.md").split(f"{heading}\n")[1].split("\n## ")[0]
     flagged = set(re.findall(r"\d+\.md:\d+", re.sub(r"Compare .*", "", section)))
     assert places <= flagged, (kind, places - flagged)
