@@ -216,7 +216,8 @@ fn Gist.weigh_own_words(self, other: Gist) -> Int {
     if word.look is :opener { openers += 1 } else { words += 1 }
   }
 
-  beyond_facts = words - other.extra_facts(self)
+  // If each had a fact in place of its verb, "Do not close Acme" would be "Pay Acme by March 5".
+  beyond_facts = words - if @extra_facts(other) == 0 { other.extra_facts(self) } else { 0 }
   if beyond_facts < 0 { return max(openers + beyond_facts, 0) }
   beyond_facts * openers_per_word + openers
 }

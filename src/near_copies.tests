@@ -563,6 +563,7 @@ const rival_steps: List<List<Text>> = [
     "Close NAME by |March 5|January 5|May 1|.",
     "Pay NAME before |March 5|January 5|.",
     "Leave NAME||.",
+    "Do not quit NAME||.",
   ],
   ["Ask NAME |today|in 5 days|.", "Call NAME |today|in 5 days|.", "Close NAME||."],
   ["|Restart|Do not restart| NAME.", "|Reboot|Do not reboot| NAME."],
@@ -675,5 +676,17 @@ test "a step with another verb and a third fact is the one that's listed as furt
   for compared in compared_in_every_order(steps) {
     expect compared.size == 2 and compared[0].starts_with("0 against")
     expect compared[1] is "1 against 2" | "2 against 1"
+  }
+}
+
+test "a negation and a number don't both stand for the other step's verb" {
+  steps: List<Text> = [
+    "Do not close Zen Notes.",
+    "Pay Acme by March 5.",
+    "Pay Zen Notes by January 5.",
+  ]
+  for compared in compared_in_every_order(steps) {
+    expect compared.filter(pair => not pair.starts_with("0 against"))
+      is ["1 against 2" | "2 against 1"]
   }
 }
