@@ -42,7 +42,7 @@ None.
 - A step is listed as added or missing where two passages would have made one snippet but for a single block that only one has, with copied blocks straight before and after it. Names may differ as in any snippet, and steps may be renumbered.
 - The rarer form is listed against the commonest, once, with the block's text marked as added or removed. The copy that lacks the block is given by the line of the block after the gap. It counts as a near copy, but never as a different number or negation, and it changes no snippet and no other entry.
 - The steps before a gap may have other numbers too, so that each of two gaps in one procedure is listed. Only a list's own numbers count, and not the 3 of "Step 3".
-- Among steps that can stand for each other, such as "Click **Save**" and "Click **Close**", the gap is where most words stay the same, and of those places the last. A step that has only moved isn't listed.
+- Among steps that can stand for each other, such as "Click **Save**" and "Click **Close**", the gap is where most words stay the same, and of those places the last. A step that has only moved, or that replaces another, isn't listed as added or missing.
 - The report marks a blank's value if all the other uses, at least two, agree on a different one.
 - Other files, hidden files and symbolic links aren't copied, and the report names them. `expand` prints the names of those among its articles. An article that isn't UTF-8 stops the run, and so does a folder with no articles.
 - The output folder can't be inside the input, and the folder that holds it has to exist.

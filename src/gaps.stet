@@ -13,8 +13,10 @@ import ./sketch { Sketch }
 // One passage has the block at `extra`. The other lacks it, just before the block at `next`.
 pub data Gap { extra: Int, next: Int }
 
+type Pair = (Int, Int)
+
 // The places that stand for each other. Offset 0 is straight after the gap, and -1 before it.
-fn Gap.pair(self, offset: Int) -> (Int, Int) {
+fn Gap.pair(self, offset: Int) -> Pair {
   (@extra + offset + if offset < 0 { 0 } else { 1 }, @next + offset)
 }
 
@@ -108,7 +110,7 @@ pub fn Steps.are_copies(self, here: Int, there: Int) -> Bool { @line_up(here, th
 pub fn Steps.is_only_difference(self, gap: Gap) -> Bool {
   if not @may_be_shared(gap) { return false }
   run = @snippet_around(gap) else return false
-  not (@fits_later(gap) or @fits_earlier(gap) or @has_second_extra(gap) or @is_moved(gap, run))
+  not (@fits_later(gap) or @fits_earlier(gap) or @is_mispaired(gap) or @is_moved(gap, run))
 }
 
 // Whether the passages go on to the blocks at this offset, given that they reach the ones nearer
@@ -252,13 +254,40 @@ fn Steps.fits_earlier(self, gap: Gap) -> Bool {
   false
 }
 
-// Whether a block beside the gap only looks like the copy, and the true one comes straight after.
-fn Steps.has_second_extra(self, gap: Gap) -> Bool {
+// Whether the blocks beside the gap only look like copies. If the passages fit better without the
+// longer one's, two were added together. If they fit as well without the other, it was replaced.
+fn Steps.is_mispaired(self, gap: Gap) -> Bool {
   [(-1, -1), (0, 1)].any(((offset, outward)) => {
-    (ours, theirs) = gap.pair(offset)
-    @corpus.continues(max(ours, ours + outward))
-      and @fixed_words(ours + outward, theirs) > @fixed_words(ours, theirs)
+    pair = gap.pair(offset)
+    (ours, theirs) = pair
+    (@step(ours, outward) is some(further) and @lead((further, theirs), pair, outward) > 0)
+      or (@step(theirs, outward) is some(further) and @lead((ours, further), pair, outward) >= 0)
   })
+}
+
+// Returns the place before or after this one, if a run can reach it.
+fn Steps.step(self, place: Int, outward: Int) -> Int? {
+  if @corpus.continues(max(place, place + outward)) { place + outward } else { none }
+}
+
+// Walks on from two pairs of places until one pair fits better. It's above 0 if that's the first.
+fn Steps.lead(self, first: Pair, second: Pair, outward: Int) -> Int {
+  var ours: Pair? = first, theirs: Pair? = second
+  loop {
+    (our_fit, their_fit) = (@fit(ours) else -1, @fit(theirs) else -1)
+    if our_fit != their_fit or our_fit < 0 { return our_fit - their_fit }
+    (ours, theirs) = (@step_both(ours, outward), @step_both(theirs, outward))
+  }
+}
+
+fn Steps.fit(self, pair: Pair?) -> Int? {
+  (here, there) = try pair
+  @line_up(here, there)?.fixed_words
+}
+
+fn Steps.step_both(self, pair: Pair?, outward: Int) -> Pair? {
+  (here, there) = try pair
+  (try @step(here, outward), try @step(there, outward))
 }
 
 // Whether the other passage has the block after all, just past where the two agree.
@@ -270,8 +299,7 @@ fn Steps.is_moved(self, gap: Gap, run: Tally) -> Bool {
       offset += outward
     }
 
-    beyond = gap.next + offset
-    @corpus.continues(max(beyond, beyond - outward))
+    @step(gap.next + offset - outward, outward) is some(beyond)
       and beyond != gap.extra
       and @line_up(gap.extra, beyond) is some(same)
       and same.blanks.all(values => run.blanks.has(values))

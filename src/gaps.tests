@@ -81,6 +81,19 @@ test "among steps that look alike, only the one that's missing is a gap" {
   }
 }
 
+test "a step that's replaced isn't a gap, though one form of it looks like its neighbor" {
+  expect gaps_between("axCb", "aSCb") == [] and gaps_between("aCxb", "aCSb") == []
+  articles = ["in", "out"].map(
+    way => "Sign in to Zen Notes.\n\nOpt {way} with Zen Notes.\n\nSign in to Zen Notes."
+  )
+  expect gaps_in(articles) == []
+  expect gaps_between("axC", "aSO") == [] and gaps_between("Cxb", "OSb") == []
+}
+
+test "a step is a gap before steps that look alike, though all their labels differ" {
+  expect gaps_between("axSCb", "aOOb") == ["0.md:2 1.md:2"]
+}
+
 test "one article can have both passages" {
   article = "{procedure("axb", "Acme")}\n## Or\n\n{procedure("ab", "Zen")}"
   expect gaps_in([article]) == ["0.md:2 0.md:8"]
