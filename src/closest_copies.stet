@@ -27,9 +27,11 @@ fn Rivals.prefer_closest(self, edit listings: Map<Int, Listing>) {
       closer = others[..others.partition_point(other => ours.distance(gists[other]) < distance)]
       closest = @first_among(closer, place) else continue
       if is_listed[closest.usual] and @shows(closest.usual, listings[closest.usual], place) {
-        unlisted = candidates.flat_map(rank => {
-          @at_wording(commonest_first[rank], place, there => not is_listed[there])
-        })
+        unlisted = candidates
+          .flat_map(
+            rank => @at_wording(commonest_first[rank], place, there => not is_listed[there])
+          )
+          .filter(each => not @is_unrelated(each.usual, place))
 
         @turn_around(edit listings, edit is_listed, place, unlisted)
       } else {
@@ -45,6 +47,10 @@ fn Rivals.distance(self, first: Int, second: Int) -> Int {
   @passages.gist_at(first).distance(@passages.gist_at(second))
 }
 
+fn Rivals.is_unrelated(self, factless: Int, other: Int) -> Bool {
+  @passages.gist_at(factless).is_unrelated_to(@passages.gist_at(other))
+}
+
 fn Rivals.version_at(self, place: Int) -> Int { @versions.at(@passages.corpus, place) }
 
 // Whether a copy is listed against this place, or one that stands for it, and will stay so.
@@ -57,7 +63,8 @@ fn Rivals.shows(self, copy_at: Int, listing: Listing, place: Int) -> Bool {
 }
 
 // A block that its closest copy's entry shows needs none of its own, except to tell of its unlisted
-// copies. So those are listed against it instead, unless one is commoner.
+// copies. So those are listed against it instead, unless one is commoner. Then it's listed against
+// the closest of them.
 fn Rivals.turn_around(
   self,
   edit listings: Map<Int, Listing>,
@@ -66,10 +73,15 @@ fn Rivals.turn_around(
   unlisted: [Listing],
 ) {
   places = @passages.corpus.places
-  for each in unlisted {
-    if not @ranking.is_ahead_only_by_name(places[each.usual].wording, places[place].wording) {
-      return
-    }
+  is_needed = unlisted.any(each => {
+    not @ranking.is_ahead_only_by_name(places[each.usual].wording, places[place].wording)
+  })
+
+  if is_needed {
+    listings[place] = unlisted.min_by(
+      each => (@distance(place, each.usual), @ranking.ranks[places[each.usual].wording])
+    ) else panic("one is unlisted")
+    return
   }
 
   is_listed[place] = false
@@ -110,20 +122,17 @@ fn Rivals.at_wording(self, other: Int, place: Int, is_wanted: fn(Int) -> Bool) -
 
 // A block with no fact and only a name in common is a last resort, for a fact with no other copy.
 fn Rivals.drop_unrelated(self, edit listings: Map<Int, Listing>) {
-  var shown = Set<Int>(), fact_of_unrelated = Map<Int, Int>()  // as versions
+  var shown = Set<Int>()
   for place, listing in listings {
-    if not listing.difference.is_fact() { continue }
-    (ours, theirs) = (@passages.gist_at(place), @passages.gist_at(listing.usual))
-    if theirs.is_unrelated_to(ours) {
-      fact_of_unrelated[place] = @version_at(place)
-    } else if ours.is_unrelated_to(theirs) {
-      fact_of_unrelated[place] = @version_at(listing.usual)
-    } else {
+    is_related = not (@is_unrelated(place, listing.usual) or @is_unrelated(listing.usual, place))
+    if listing.difference.is_fact() and is_related {
       shown.extend([@version_at(place), @version_at(listing.usual)])
     }
   }
 
-  listings.retain(
-    (place, _) => not (fact_of_unrelated.get(place) is some(fact) and shown.has(fact))
-  )
+  listings.retain((place, listing) => {
+    not (listing.difference.is_fact()
+      and @is_unrelated(place, listing.usual)
+      and shown.has(@version_at(listing.usual)))
+  })
 }

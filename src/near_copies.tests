@@ -690,3 +690,20 @@ test "a negation and a number don't both stand for the other step's verb" {
       is ["1 against 2" | "2 against 1"]
   }
 }
+
+// The stale copies were listed against the second step, and that entry was then dropped.
+test "a fact stays listed when the unrelated step that it was listed against is left out" {
+  facts = [
+    "can export contacts",
+    "cannot export contacts",
+    "can export invoices",
+    "cannot export invoices",
+    "cannot export invoices",
+  ]
+  corpus = Corpus(numbered(facts[..].map(fact => "Acme {fact}.\n\nSign in to Acme.")))
+  limits = Limits { min_words: 0, max_blanks: 1 }
+  found = find(corpus, search.choose(corpus, limits), limits)
+  listed = found.flat_map(near => near.places).map(place => corpus.places[place].article)
+  expect listed.has(0) or (listed.has(3) and listed.has(4))
+  expect found.all(near => corpus.places[near.usual].line == 1)
+}
