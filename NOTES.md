@@ -1,7 +1,7 @@
 # Notes
 
 ## Open questions
-None.
+- **Should a step that has only moved be listed?** Both copies have it, so it isn't listed as added or missing, though a warning that now comes too late may matter.
 
 ## Rules that must always hold
 1. Expanding the snippets gives me back every article, byte for byte.
@@ -35,10 +35,10 @@ None.
 - A near copy is listed if, with the like blocks around it, it has `--min-words` words, or five where a number or a negation differs.
 - Of two blocks of five words or more that are word for word the same apart from numbers and negations, one is always listed as a changed fact. A negation that has only moved counts, and so does one that replaces a word such as "can", "always" or "on" (src/twins.stet has the list).
 - A block is also listed, however short and whatever its names and labels, if it's in a passage that would have made a snippet with another but for numbers and negations. A word or two may change along with the fact ("supports" and "doesn't support", or "today" and "in 5 days"), and the steps may be renumbered too. It counts too if the two blocks are only alike by way of blocks in other articles, as it does for sharing. Only the places that are in such a passage are listed.
+- If such a block has the same facts as its copy, as two different links with "v2" in them do, it's listed as worded differently.
 - A changed fact is listed against its closest copy, and of those the commonest. The closest has the fewest ordinary words of its own, so names, labels and the words that come with a fact don't count. A sentence's first word counts for less than any other, and for nothing if other prose shows that it's a name.
 - If a block's closest copy is listed against it, its other copies are listed against it too. If one of those is commoner, the block is listed as well, so that the usual fact isn't hidden.
 - A block that has no fact, and only names in common ("Close Acme" and "Pay Acme by March 5"), is compared only if the fact has no better copy.
-- If such a block has the same facts as its copy, as two different links with "v2" in them do, it's listed as worded differently.
 - A step is listed as added or missing where two passages would have made one snippet but for a single block that only one has, with copied blocks straight before and after it. Names may differ as in any snippet, and steps may be renumbered.
 - The rarer form is listed against the commonest, once, with the block's text marked as added or removed. The copy that lacks the block is given by the line of the block after the gap. It counts as a near copy, but never as a different number or negation, and it changes no snippet and no other entry.
 - The steps before a gap may have other numbers too, so that each of two gaps in one procedure is listed. Only a list's own numbers count, and not the 3 of "Step 3".
