@@ -1,7 +1,7 @@
 # Notes
 
 ## Open questions
-- **Should a step that has only moved be listed?** Both copies have it, so it isn't listed as added or missing, though a warning that now comes too late may matter.
+None.
 
 ## Rules that must always hold
 1. Expanding the snippets gives me back every article, byte for byte.
@@ -14,6 +14,11 @@
 8. My files are never changed, and the output appears whole or not at all.
 9. A changed fact is shown beside its closest copy.
 10. If only one added or missing step parts two copies, the report tells me where.
+11. Adding articles never changes a snippet or a tag that I already have.
+12. The new library expands to just what the old one did, plus my new articles, byte for byte.
+13. A copy that differs from an old snippet by a number or a negation never uses it, and if it's new I'm told.
+
+When articles are added, 4, 6 and 10 tell me only of what involves a new article.
 
 ## Other rules
 - Articles are English Markdown in UTF-8, which may have HTML in it.
@@ -46,3 +51,12 @@
 - The report marks a blank's value if all the other uses, at least two, agree on a different one.
 - Other files, hidden files and symbolic links aren't copied, and the report names them. `expand` prints the names of those among its articles. An article that isn't UTF-8 stops the run, and so does a folder with no articles.
 - The output folder can't be inside the input, and the folder that holds it has to exist.
+
+## Adding to a library
+- Old snippets go first. A run of whole blocks outside any tag, in a new or an old article, becomes a tag if it's exactly an old snippet with its blanks filled in. One copy is enough, and `--min-words` and `--max-blanks` don't apply.
+- A value is one that the blank already has, or up to four words. The other rules for values hold across the blank's old and new uses. If values could be split in several ways, earlier blanks take the least.
+- A tag saves its copy's words, less its values' cost, and must save something. Among copies that overlap, or whose values are opposites, the one that saves most is taken, then the first by path and line, then the first snippet name.
+- What's left is searched as `extract` does. A new snippet never takes an old one's name, in any capitals.
+- Near copies are found among all the articles in full, and line numbers refer to that text. An entry is left out unless a new article has one of its places, or one of the copies that it's compared with.
+- The report gives all uses of each snippet that gained any, and says which snippets are new. Only tags made by this run are counted.
+- A new article at an old one's path is refused. So is a library that `expand` refuses, or that was edited so that the result would break a rule that must always hold. The message names the file.
