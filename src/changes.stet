@@ -37,7 +37,7 @@ pub data Change { start: Int, end: Int, text: Text }
 // The items from `start` up to `end`.
 pub data Stretch { start: Int, end: Int }
 
-fn Stretch.is_empty(self) -> Bool { @start == @end }
+pub fn Stretch.is_empty(self) -> Bool { @start == @end }
 
 fn Prose.token_text(self, at: Int) -> Str { @text[@tokens[at].start..@tokens[at].end] }
 
@@ -68,7 +68,41 @@ pub fn Prose.changes_to(self, other: Prose) -> List<Change>? {
   if @text[our_done..] == other.text[their_done..] { changes } else { none }
 }
 
+// Beyond this many items, a full comparison is quicker than looking for each in the other list.
+const max_short_size = 24
+
 pub fn differing_stretches<T: Key>(ours: [T], theirs: [T]) -> List<(Stretch, Stretch)> {
+  is_short = max(ours.size, theirs.size) <= max_short_size
+  if is_short and stretches_in_order(ours, theirs) is some(stretches) { return stretches }
+  stretches_by_diff(ours, theirs)
+}
+
+// If the items that both have are in the same order, there's only one way to line them up.
+// Otherwise this returns none.
+pub fn stretches_in_order<T: Key>(ours: [T], theirs: [T]) -> List<(Stretch, Stretch)>? {
+  var stretches = List<(Stretch, Stretch)>(), our_next = 0, their_next = 0
+  while our_next < ours.size or their_next < theirs.size {
+    (our_start, their_start) = (our_next, their_next)
+    if ours.get(our_next) != theirs.get(their_next) {
+      while our_next < ours.size and not theirs.has(ours[our_next]) { our_next += 1 }
+      while their_next < theirs.size and not ours.has(theirs[their_next]) { their_next += 1 }
+      if ours.get(our_next) != theirs.get(their_next) { return none }
+      stretches.push(
+        (
+          Stretch { start: our_start, end: our_next },
+          Stretch { start: their_start, end: their_next },
+        )
+      )
+    }
+
+    our_next += 1
+    their_next += 1
+  }
+
+  stretches
+}
+
+fn stretches_by_diff<T: Key>(ours: [T], theirs: [T]) -> List<(Stretch, Stretch)> {
   var steps = diff.items(ours, theirs)
   steps.push(:same(ours.size, theirs.size))
 

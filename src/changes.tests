@@ -67,3 +67,18 @@ test "the changes give the other text, with its meaning intact" (
   expect changed(before, changes, 0, before.size) == after
   expect before.count("2") == after.count("2")
 }
+
+type Item = u8 where it < 12
+type Items = List<Item> where it.size <= 8
+
+// The two lists share the parts at even positions, so that they're often in order.
+test "the quick way to line short lists up agrees with a full comparison" (
+  parts: List<(Items, Items)>,
+) {
+  var ours = List<Int>(), theirs = List<Int>()
+  for at, (first, second) in parts {
+    ours.extend(first.map(item => Int(item)))
+    theirs.extend((if at % 2 == 0 { first } else { second }).map(item => Int(item)))
+    expect differing_stretches(ours, theirs) == stretches_by_diff(ours, theirs)
+  }
+}

@@ -5,6 +5,9 @@ part of near_copies
 // Finds the copies that a block could be listed against.
 data Rivals { passages: Passages, versions: read Versions, ranking: read Ranking }
 
+// How one wording differs from each other one, which is the same for all of its places.
+type Compared = Map<Int, Difference?>
+
 // The rarest go first, so that they're listed against the commoner ones and not the other way.
 fn Rivals.prefer_closest(self, edit listings: Map<Int, Listing>) {
   (corpus, gists, commonest_first) = (@passages.corpus, @passages.gists, @ranking.commonest_first)
@@ -23,13 +26,19 @@ fn Rivals.prefer_closest(self, edit listings: Map<Int, Listing>) {
     candidates = index.find(@ranking.keys[wording])
     ranks = candidates.filter(rank => ours.least_distance(gists[commonest_first[rank]]) < farthest)
     others = closest_first(ours, ranks, gists, commonest_first)
+    var compared: Compared = Map()
     for (place, distance) in distances {
       closer = others[..others.partition_point(other => ours.distance(gists[other]) < distance)]
-      closest = @first_among(closer, place) else continue
+      closest = @first_among(closer, place, edit compared) else continue
       if is_listed[closest.usual] and @shows(closest.usual, listings[closest.usual], place) {
         unlisted = candidates
           .flat_map(
-            rank => @at_wording(commonest_first[rank], place, there => not is_listed[there])
+            rank => @at_wording(
+              commonest_first[rank],
+              place,
+              edit compared,
+              there => not is_listed[there],
+            )
           )
           .filter(each => not @is_unrelated(each.usual, place))
 
@@ -91,9 +100,11 @@ fn Rivals.turn_around(
   }
 }
 
-fn Rivals.first_among(self, wordings: [Int], place: Int) -> Listing? {
+fn Rivals.first_among(self, wordings: [Int], place: Int, edit compared: Compared) -> Listing? {
   for other in wordings {
-    if @at_wording(other, place, _ => true).first() is some(listing) { return listing }
+    if @at_wording(other, place, edit compared, _ => true).first() is some(listing) {
+      return listing
+    }
   }
 
   none
@@ -101,7 +112,13 @@ fn Rivals.first_among(self, wordings: [Int], place: Int) -> Listing? {
 
 // Returns the wanted places of another wording that either pass would take for copies of this
 // place, with a changed fact.
-fn Rivals.at_wording(self, other: Int, place: Int, is_wanted: fn(Int) -> Bool) -> List<Listing> {
+fn Rivals.at_wording(
+  self,
+  other: Int,
+  place: Int,
+  edit compared: Compared,
+  is_wanted: fn(Int) -> Bool,
+) -> List<Listing> {
   (corpus, gists) = (@passages.corpus, @passages.gists)
   wording = corpus.places[place].wording
   wanted = corpus.wordings[other].places.filter(is_wanted)
@@ -116,7 +133,10 @@ fn Rivals.at_wording(self, other: Int, place: Int, is_wanted: fn(Int) -> Bool) -
   }
 
   if not corpus.bags[wording].is_like(corpus.bags[other]) { return [] }
-  difference = compare(corpus, wording, other, @passages.limits.min_words) else return []
+  difference = compared.get_or_insert_by(
+    other,
+    () => compare(corpus, wording, other, @passages.limits.min_words),
+  ) else return []
   if difference.is_fact() { wanted.map(usual => Listing { usual, difference }) } else { [] }
 }
 

@@ -4,9 +4,10 @@ import graph
 import ./blocks
 import ./changes { Prose }
 import ./corpus { Corpus, Wording }
-import ./draft { Values }
+import ./draft
 import ./lines
 import ./meaning
+import ./pair_cache { PairCache }
 import ./search { Limits }
 import ./sketch { Sketch }
 
@@ -25,31 +26,69 @@ fn Gap.max_length(self) -> Int {
   if @extra < @next { @next - @extra - 1 } else { @extra - @next }
 }
 
+// What's needed of one place, which is kept together since it's compared with so many others.
+data Step {
+  text: Int,    // the number of its text, as if it were step 1
+  branch: Int,  // the one that it would then be in
+  word_count: Int,
+  spacing: Int?,  // an id for the white space before it, or none if no run can cross that
+}
+
+// Steps such as "Click **Save**" recur in many articles, so each pair of texts is compared once.
 pub type Steps {
   corpus: read Corpus,
   limits: Limits,
-  proses: List<Prose>,         // for each wording, as if it were step 1
-  branches: List<Int>,         // and the branch that it would then be in
-  token_ids: List<List<Int>>,  // and an id for the text of each of its tokens
+  all: List<Step>,             // for each place
+  proses: List<Prose>,         // for each text
+  token_ids: List<List<Int>>,  // and an id for each of its tokens
+
+  // The first two are asked far more often, and their answers are small, so they keep many more.
+  sure_blanks: PairCache<SureBlanks>,
+  fixed_counts: PairCache<u32?>,
+  tallies: PairCache<Frozen<Tally>?>,
+  values: Map<Text, Value> = Map(),
 }
 
 pub fn Steps.new(corpus: Corpus, limits: Limits) -> Steps {
-  proses = corpus.wordings.map(wording => as_first_step(wording))
+  firsts = corpus.wordings.map(wording => as_first_step(wording))
   var joined = graph.UnionFind.new(), family_of_shape = Map<Text, Size>()
   for at, family in corpus.families {
-    _ = joined.union(family, family_of_shape.get_or_insert(proses[at].shape(), family))
+    _ = joined.union(family, family_of_shape.get_or_insert(firsts[at].shape(), family))
   }
 
-  var known = Map<(Int, blocks.Kind, Text), Int>(), branches = List<Int>()
-  for at, family in corpus.families {
-    key = (joined.find(family), corpus.wordings[at].kind, proses[at].skeleton())
-    branches.push(known.get_or_insert(key, at))
+  var known = Map<(Int, blocks.Kind, Text), Int>(), texts = Map<(Int, Text), Int>()
+  var proses = List<Prose>(), branches = List<Int>(), text_of_wording = List<Int>()
+  for at, prose in take firsts {
+    key = (joined.find(corpus.families[at]), corpus.wordings[at].kind, prose.skeleton())
+    branch = known.get_or_insert(key, at)
+    text = texts.get_or_insert((branch, prose.text), proses.size)
+    text_of_wording.push(text)
+    if text == proses.size {
+      proses.push(prose)
+      branches.push(branch)
+    }
   }
 
   var ids = Map<Text, Int>()
   token_ids =
     proses.map(prose => prose.token_texts().map(text => ids.get_or_insert(text, ids.size)))
-  Steps { corpus, limits, proses, branches, token_ids }
+  all = corpus.places.map(place => Step {
+    text: text_of_wording[place.wording],
+    branch: branches[text_of_wording[place.wording]],
+    word_count: corpus.wordings[place.wording].word_count,
+    spacing: place.gap.map(gap => ids.get_or_insert(gap, ids.size)),
+  })
+
+  Steps {
+    corpus,
+    limits,
+    all,
+    proses,
+    token_ids,
+    sure_blanks: PairCache(branches, bits: 21),
+    fixed_counts: PairCache(branches, bits: 22),
+    tallies: PairCache(branches, bits: 14),
+  }
 }
 
 fn as_first_step(wording: Wording) -> Prose {
@@ -63,10 +102,22 @@ fn as_first_step(wording: Wording) -> Prose {
 }
 
 // Only blocks of one branch can be copies.
-pub fn Steps.branch_at(self, place: Int) -> Int { @branches[@corpus.places[place].wording] }
+pub fn Steps.branch_at(self, place: Int) -> Int { @all[place].branch }
+
+// What one copy has in a blank. It's plain if it couldn't be a fact, whatever the other has.
+data Value { id: Int, word_count: Int, is_plain: Bool }
+
+fn Steps.value(edit self, text: Str) -> Value {
+  if @values.get(text) is some(known) { return known }
+  words = meaning.words(text)
+  is_plain = words.all(word => meaning.is_neutral(word) and meaning.negated_stems(word).is_empty())
+  value = Value { id: @values.size, word_count: words.size, is_plain }
+  @values[text] = value
+  value
+}
 
 // What some pairs of blocks would come to as a snippet.
-data Tally { copied_words: Int = 0, fixed_words: Int = 0, blanks: List<Values> = [] }
+data Tally { copied_words: Int = 0, fixed_words: Int = 0, blanks: List<[Value; 2]> = [] }
 
 fn Tally.add(edit self, other: Tally) {
   @copied_words += other.copied_words
@@ -77,40 +128,52 @@ fn Tally.add(edit self, other: Tally) {
 fn Tally.is_worthwhile(self, min_words: Int) -> Bool {
   words_per_copy = @copied_words / 2
   if words_per_copy < min_words or @fixed_words * 2 <= words_per_copy { return false }
-  cost = @blanks.sum(values => values.sum(value => meaning.words(value).size + 1))
+  cost = @blanks.sum(values => values[..].sum(value => value.word_count + 1))
   @copied_words > @fixed_words + cost
 }
 
 // Returns none if one snippet couldn't stand for both blocks.
-fn Steps.line_up(self, here: Int, there: Int) -> Tally? {
-  if @branch_at(here) != @branch_at(there) { return none }
-  (first, second) =
-    (@corpus.places[min(here, there)].wording, @corpus.places[max(here, there)].wording)
-  words = @corpus.wordings[first].word_count
+fn Steps.line_up(edit self, here: Int, there: Int) -> Frozen<Tally>? {
+  (first, second) = (@all[min(here, there)], @all[max(here, there)])
+  if first.branch != second.branch { return none }
+  if @tallies.get(first.text, second.text) is some(known) { return known }
+
+  tally = @tally(first, second).map(made => Frozen.of(made))
+  @tallies.put(first.text, second.text, tally)
+  tally
+}
+
+fn Steps.tally(edit self, first: Step, second: Step) -> Tally? {
   var tally = Tally {
-    copied_words: words + @corpus.wordings[second].word_count,
-    fixed_words: words,
+    copied_words: first.word_count + second.word_count,
+    fixed_words: first.word_count,
   }
 
-  if @proses[first].text == @proses[second].text { return tally }
+  if first.text == second.text { return tally }
 
-  edits = try @proses[first].changes_to(@proses[second])
-  for slot in changes.slots(@proses[first].text, [List<changes.Change>(), edits]) {
-    if draft.find_facts(slot.values).has(true) { return none }
-    tally.fixed_words -= meaning.words(slot.values[0]).size
-    tally.blanks.push_unique(slot.values)
+  edits = try @proses[first.text].changes_to(@proses[second.text])
+  slots = changes.slots(@proses[first.text].text, [List<changes.Change>(), edits])
+  for slot in slots {
+    (ours, theirs) = (@value(slot.values[0]), @value(slot.values[1]))
+    if not (ours.is_plain and theirs.is_plain) and draft.find_facts(slot.values).has(true) {
+      return none
+    }
+
+    tally.fixed_words -= ours.word_count
+    tally.blanks.push_unique([ours, theirs])
   }
 
   tally
 }
 
-pub fn Steps.are_copies(self, here: Int, there: Int) -> Bool { @line_up(here, there) is not none }
+pub fn Steps.are_copies(edit self, here: Int, there: Int) -> Bool {
+  @fixed_words(here, there) is not none
+}
 
-// Each of the gap's two places has to have a block on both sides.
-pub fn Steps.is_only_difference(self, gap: Gap) -> Bool {
-  if not @may_be_shared(gap) { return false }
-  run = @snippet_around(gap) else return false
-  not (@fits_later(gap) or @fits_earlier(gap) or @is_mispaired(gap) or @is_moved(gap, run))
+// Each of the gap's two places has to have a block on both sides. The cheapest tests come first.
+pub fn Steps.is_only_difference(edit self, gap: Gap) -> Bool {
+  if not @may_be_shared(gap) or @fits_later(gap) or @fits_earlier(gap) { return false }
+  not @is_mispaired(gap) and @snippet_around(gap) is some(run) and not @is_moved(gap, run)
 }
 
 // Whether the passages go on to the blocks at this offset, given that they reach the ones nearer
@@ -118,14 +181,12 @@ pub fn Steps.is_only_difference(self, gap: Gap) -> Bool {
 fn Steps.reaches(self, gap: Gap, offset: Int) -> Bool {
   if offset is -1 | 0 { return true }
   (ours, theirs) = gap.pair(if offset < 0 { offset + 1 } else { offset })
-  @corpus.continues(ours)
-    and @corpus.continues(theirs)
-    and @corpus.places[ours].gap == @corpus.places[theirs].gap
+  @all.get(ours)?.spacing is some(spacing) and @all.get(theirs)?.spacing == spacing
 }
 
 // A quick test that every gap passes. Steps such as "Click **Save**" are too many to line each up
 // with every other, and most pairs need too many blanks before they have enough words.
-fn Steps.may_be_shared(self, gap: Gap) -> Bool {
+fn Steps.may_be_shared(edit self, gap: Gap) -> Bool {
   var nearest = Sketch.of([]), words = 0
   for offset in [-1, 0] {
     words += @sketch_blanks(edit nearest, gap, offset) else return false
@@ -144,43 +205,51 @@ fn Steps.may_be_shared(self, gap: Gap) -> Bool {
 
 // Adds the blanks that the blocks at this offset surely need, and counts their words. Returns none
 // if the run can't take them in.
-fn Steps.sketch_blanks(self, edit blanks: Sketch, gap: Gap, offset: Int) -> Int? {
+fn Steps.sketch_blanks(edit self, edit blanks: Sketch, gap: Gap, offset: Int) -> Int? {
   if not @reaches(gap, offset) { return none }
   (here, there) = gap.pair(offset)
-  if @branch_at(here) != @branch_at(there) { return none }
+  (ours, theirs) = (@all[here], @all[there])
+  if ours.branch != theirs.branch { return none }
 
-  (ours, theirs) = (@corpus.places[here].wording, @corpus.places[there].wording)
-  if ours != theirs and @with_blanks(blanks, ours, theirs) is some(more) { blanks = more }
+  for id in @sure_blanks_of(ours.text, theirs.text) {
+    if id != 0 { blanks.add(id) }
+  }
+
   if blanks.least_size() > @limits.max_blanks { return none }
-  @corpus.wordings[ours].word_count + @corpus.wordings[theirs].word_count
+  ours.word_count + theirs.word_count
+}
+
+// An id for each of the first few blanks that two blocks surely need, and then zeros.
+type SureBlanks = [u8; 4]
+
+// The second text stays the same for many calls in a row, so it picks the cache's row.
+fn Steps.sure_blanks_of(edit self, first: Int, second: Int) -> SureBlanks {
+  if @sure_blanks.get(second, first) is some(known) { return known }
+  found = @find_sure_blanks(first, second)
+  @sure_blanks.put(second, first, found)
+  found
 }
 
 // If the tokens that both have are in the same order, each stretch between them is a blank.
 // Otherwise this can't tell.
-fn Steps.with_blanks(self, take blanks: Sketch, first: Int, second: Int) -> Sketch? {
-  (ours, theirs, prose) = (@token_ids[first], @token_ids[second], @proses[first])
-  var our_next = 0, their_next = 0
-  while our_next < ours.size or their_next < theirs.size {
-    (our_start, their_start) = (our_next, their_next)
-    while our_next < ours.size and not theirs.has(ours[our_next]) { our_next += 1 }
-    while their_next < theirs.size and not ours.has(theirs[their_next]) { their_next += 1 }
-    if ours.get(our_next) != theirs.get(their_next) { return none }
+fn Steps.find_sure_blanks(self, first: Int, second: Int) -> SureBlanks {
+  var ids: SureBlanks = [0; 4], count = 0
+  prose = @proses[first]
+  stretches = changes.stretches_in_order(@token_ids[first], @token_ids[second]) else return ids
+  for (ours, theirs) in stretches {
+    if ours.is_empty() or theirs.is_empty() or count == ids.size { continue }
 
     // A name is one token in a label and several elsewhere, so the blank is known by its bytes.
-    if our_next > our_start and their_next > their_start {
-      value = prose.text.bytes[prose.tokens[our_start].start..prose.tokens[our_next - 1].end]
-      blanks.add(value.sum(byte => Int(byte)))
-    }
-
-    our_next += 1
-    their_next += 1
+    value = prose.text.bytes[prose.tokens[ours.start].start..prose.tokens[ours.end - 1].end]
+    ids[count] = u8(1 + value.sum(byte => Int(byte)) % 255)
+    count += 1
   }
 
-  blanks
+  ids
 }
 
 // Returns false if the run can't take in the blocks at this offset.
-fn Steps.extend(self, edit run: Tally, gap: Gap, offset: Int) -> Bool {
+fn Steps.extend(edit self, edit run: Tally, gap: Gap, offset: Int) -> Bool {
   if not @reaches(gap, offset) { return false }
   (ours, theirs) = gap.pair(offset)
   run.add(@line_up(ours, theirs) else return false)
@@ -188,7 +257,7 @@ fn Steps.extend(self, edit run: Tally, gap: Gap, offset: Int) -> Bool {
 }
 
 // Tries each run that has a block on both sides of the gap.
-fn Steps.snippet_around(self, gap: Gap) -> Tally? {
+fn Steps.snippet_around(edit self, gap: Gap) -> Tally? {
   var head = Tally {}, words_ahead = 0
   for before in 1..gap.max_length() {
     if not @extend(edit head, gap, -before) { break }
@@ -215,20 +284,29 @@ fn Steps.snippet_around(self, gap: Gap) -> Tally? {
   none
 }
 
-fn Steps.fixed_words(self, here: Int, there: Int) -> Int {
-  @line_up(here, there)?.fixed_words else 0
+// Counts the words that one snippet for both blocks would have fixed, if there can be one.
+fn Steps.fixed_words(edit self, here: Int, there: Int) -> Int? {
+  (first, second) = (@all[min(here, there)], @all[max(here, there)])
+  if first.branch != second.branch { return none }
+  if @fixed_counts.get(first.text, second.text) is some(known) {
+    return known.map(count => Int(count))
+  }
+
+  count = @line_up(here, there)?.fixed_words
+  @fixed_counts.put(first.text, second.text, count.map(words => u32(words)))
+  count
 }
 
 // Steps such as "Click **Save**" and "Click **Close**" stand for each other too, so a gap may fit
 // in several places, or be no gap at all. The place that keeps most words fixed is the true one,
 // and of those the last.
-fn Steps.fits_later(self, gap: Gap) -> Bool {
+fn Steps.fits_later(edit self, gap: Gap) -> Bool {
   var gain = 0, offset = 0
   while @corpus.continues(gap.extra + offset) and @corpus.continues(gap.next + offset) {
     (ours, theirs) = (gap.extra + offset, gap.next + offset)
-    straight = @line_up(ours, theirs) else break
-    gain += straight.fixed_words
-      - if @corpus.continues(ours + 1) { @fixed_words(ours + 1, theirs) } else { 0 }
+    straight = @fixed_words(ours, theirs) else break
+    gain += straight
+      - if @corpus.continues(ours + 1) { @fixed_words(ours + 1, theirs) else 0 } else { 0 }
     if gain >= 0 { return true }
     offset += 1
   }
@@ -237,11 +315,11 @@ fn Steps.fits_later(self, gap: Gap) -> Bool {
 }
 
 // A tie counts here only if it puts the extra block at the start of the passage.
-fn Steps.fits_earlier(self, gap: Gap) -> Bool {
+fn Steps.fits_earlier(edit self, gap: Gap) -> Bool {
   var gain = 0, ours = gap.extra, theirs = gap.next - 1
-  while @line_up(ours, theirs) is some(straight) {
+  while @fixed_words(ours, theirs) is some(straight) {
     has_earlier = @corpus.continues(ours)
-    gain += straight.fixed_words - if has_earlier { @fixed_words(ours - 1, theirs) } else { 0 }
+    gain += straight - if has_earlier { @fixed_words(ours - 1, theirs) else 0 } else { 0 }
     goes_on = has_earlier and @corpus.continues(theirs)
     is_at_start =
       not (goes_on and @corpus.continues(ours - 1) and @are_copies(ours - 2, theirs - 1))
@@ -256,7 +334,7 @@ fn Steps.fits_earlier(self, gap: Gap) -> Bool {
 
 // Whether the blocks beside the gap only look like copies. If the passages fit better without the
 // longer one's, two were added together. If they fit as well without the other, it was replaced.
-fn Steps.is_mispaired(self, gap: Gap) -> Bool {
+fn Steps.is_mispaired(edit self, gap: Gap) -> Bool {
   [(-1, -1), (0, 1)].any(((offset, outward)) => {
     pair = gap.pair(offset)
     (ours, theirs) = pair
@@ -271,7 +349,7 @@ fn Steps.step(self, place: Int, outward: Int) -> Int? {
 }
 
 // Walks on from two pairs of places until one pair fits better. It's above 0 if that's the first.
-fn Steps.lead(self, first: Pair, second: Pair, outward: Int) -> Int {
+fn Steps.lead(edit self, first: Pair, second: Pair, outward: Int) -> Int {
   var ours: Pair? = first, theirs: Pair? = second
   loop {
     (our_fit, their_fit) = (@fit(ours) else -1, @fit(theirs) else -1)
@@ -280,9 +358,9 @@ fn Steps.lead(self, first: Pair, second: Pair, outward: Int) -> Int {
   }
 }
 
-fn Steps.fit(self, pair: Pair?) -> Int? {
+fn Steps.fit(edit self, pair: Pair?) -> Int? {
   (here, there) = try pair
-  @line_up(here, there)?.fixed_words
+  @fixed_words(here, there)
 }
 
 fn Steps.step_both(self, pair: Pair?, outward: Int) -> Pair? {
@@ -291,7 +369,7 @@ fn Steps.step_both(self, pair: Pair?, outward: Int) -> Pair? {
 }
 
 // Whether the other passage has the block after all, just past where the two agree.
-fn Steps.is_moved(self, gap: Gap, run: Tally) -> Bool {
+fn Steps.is_moved(edit self, gap: Gap, run: Tally) -> Bool {
   [(-1, -1), (0, 1)].any(((nearest, outward)) => {
     var offset = nearest
     while @reaches(gap, offset)

@@ -4,7 +4,7 @@ import ./helpers { numbered }
 // Lists each gap between two articles, as "the extra block's place, and the place after the gap".
 fn gaps_in(articles: [Text], limits: Limits = Limits {}) -> List<Text> {
   corpus = Corpus(numbered(articles))
-  steps = Steps(corpus, limits)
+  var steps = Steps(corpus, limits)
   var found = List<Text>()
   for extra in 0..corpus.places.size {
     for next in 0..corpus.places.size {

@@ -15,7 +15,7 @@ data Crossing {
 data Form { has_extra: Bool, places: List<Int> }
 
 pub fn find(corpus: Corpus, limits: Limits) -> List<NearCopy> {
-  steps = Steps(corpus, limits)
+  var steps = Steps(corpus, limits)
   var crossings = Map<(Int, Int), Crossing>()
   for place in 0..corpus.places.size {
     if not corpus.continues(place) { continue }
@@ -28,8 +28,9 @@ pub fn find(corpus: Corpus, limits: Limits) -> List<NearCopy> {
 
   var found = List<NearCopy>()
   for _, crossing in crossings {
-    for passage in crossing.by_passage(steps) {
-      found.append(list_rarer(steps, passage.forms(steps)))
+    for passage in crossing.by_passage(edit steps) {
+      forms = passage.forms(edit steps)
+      found.append(list_rarer(edit steps, forms))
     }
   }
 
@@ -37,7 +38,7 @@ pub fn find(corpus: Corpus, limits: Limits) -> List<NearCopy> {
 }
 
 // Separates the copies of each passage, and leaves out the places that make no gap.
-fn Crossing.by_passage(self, steps: Steps) -> List<Crossing> {
+fn Crossing.by_passage(self, edit steps: Steps) -> List<Crossing> {
   if @nexts.is_empty() or @extras.is_empty() { return [] }
 
   var joined = graph.UnionFind.new()
@@ -66,7 +67,7 @@ fn Crossing.by_passage(self, steps: Steps) -> List<Crossing> {
 }
 
 // The commonest is first.
-fn Crossing.forms(self, steps: Steps) -> List<Form> {
+fn Crossing.forms(self, edit steps: Steps) -> List<Form> {
   var forms = List<Form>()
   for extra in @extras {
     if edit forms.first_where(form => steps.are_copies(form.places[0], extra)) is some(form) {
@@ -81,7 +82,7 @@ fn Crossing.forms(self, steps: Steps) -> List<Form> {
 }
 
 // Lists each place once, against the commonest form that it makes a gap with.
-fn list_rarer(steps: Steps, forms: [Form]) -> List<NearCopy> {
+fn list_rarer(edit steps: Steps, forms: [Form]) -> List<NearCopy> {
   var found = Map<(Int, Int), NearCopy>()
   for rank, form in forms {
     for place in form.places {
