@@ -56,8 +56,13 @@ fn quoted(value: Str) -> Text {
   "\"{escaped}\""
 }
 
-pub fn parse(source: Str) -> List<Part> {
-  var parts = List<Part>(), text = "", rest = source
+pub fn parse(source: Str) -> List<Part> { parse_as_typed(source).parts }
+
+// A writer may space a tag in other ways than `write` does.
+pub data Parsed { parts: List<Part>, tags: List<Text> }
+
+pub fn parse_as_typed(source: Str) -> Parsed {
+  var parts = List<Part>(), tags = List<Text>(), text = "", rest = source
   while rest.bytes.find_bytes(opening) is some(found) {
     // A lone brace may come just before a tag.
     at = if rest.get(found + 2) == '{' { found + 1 } else { found }
@@ -72,11 +77,12 @@ pub fn parse(source: Str) -> List<Part> {
     tag = read_tag(edit rest) else fail Mistake.bad_tag(lines.count_breaks(before) + 1)
     if not text.is_empty() { parts.push(:text(replace(edit text, ""))) }
     parts.push(tag)
+    tags.push(source[before.size..source.size - rest.size])
   }
 
   text.add(rest)
   if not text.is_empty() { parts.push(:text(text)) }
-  parts
+  Parsed { parts, tags }
 }
 
 fn skip(edit rest: Str, prefix: Str) -> Bool {
