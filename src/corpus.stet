@@ -1,6 +1,6 @@
 // All the articles, as one sequence of the blocks that may be shared.
 import ./blocks
-import ./changes { Prose }
+import ./changes { Prose, Stretch }
 import ./library { Files }
 import ./likeness { Bag }
 import ./lines
@@ -89,6 +89,17 @@ pub fn Corpus.branch_at(self, place: Int) -> Int { @branches[@places[place].word
 
 // Whether a run may go on from the previous place into this one.
 pub fn Corpus.continues(self, place: Int) -> Bool { @places.get(place)?.gap is not none }
+
+// Stops any run from going on into this place.
+pub fn Corpus.part_before(edit self, place: Int) { @places[place].gap = none }
+
+// Returns the places that have some of these bytes of an article. If there are none, it's empty and
+// lies just before the next place.
+pub fn Corpus.places_over(self, article: Int, start: Int, end: Int) -> Stretch {
+  first = @places.partition_point(place => (place.article, place.end) <= (article, start))
+  count = @places[first..].partition_point(place => (place.article, place.start) < (article, end))
+  Stretch { start: first, end: first + count }
+}
 
 // As in "billing/export.md:12".
 pub fn Corpus.location(self, place: Int) -> Text {

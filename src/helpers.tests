@@ -1,8 +1,16 @@
-import ./library { Files }
+import ./library { Files, Library }
 
 // Names the articles 0.md, 1.md and so on.
 pub fn numbered(articles: [Text]) -> Files {
   var files: Files = Map()
   for at, text in articles { files["{at}.md"] = text }
   files
+}
+
+// Makes a library from the name and text of each snippet, and from articles a0.md, a1.md and so on.
+pub fn library_with(snippets: [(Text, Text)], articles: [Text]) -> Library {
+  var made = Library {}
+  for (name, text) in snippets { made.snippets["{name}.md"] = text + "\n" }
+  for at, text in articles { made.articles["a{at}.md"] = text }
+  made
 }

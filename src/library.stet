@@ -9,6 +9,9 @@ pub data Library { snippets: Files = Map(), articles: Files = Map() }
 
 pub data BadFile { path: Text, mistake: template.Mistake }
 
+// Why articles can't be added, and the file to look at.
+pub data Refusal { path: Text, reason: Text }
+
 pub const snippet_extension = ".md"
 
 // The parts of each snippet, by its name.

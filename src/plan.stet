@@ -3,7 +3,8 @@ import ./draft { Draft }
 
 pub type Plan {
   pub readonly snippets: List<Draft> = [],
-  pub readonly is_taken: List<Bool>,  // for each place
+  pub readonly is_taken: List<Bool>,     // for each place
+  pub readonly is_reserved: List<Bool>,  // and whether an old snippet had it from the start
 }
   // No block belongs to two snippets.
   claim every i in 0..@snippets.size {
@@ -19,10 +20,13 @@ pub type Plan {
     }
   }
 
-  // Only a snippet takes a block.
+  // Only a snippet takes a block, and a new one never takes an old one's.
+  claim @is_reserved.size == @is_taken.size
   claim every place in 0..@is_taken.size {
-    if @is_taken[place] {
-      any snippet in @snippets { covers(snippet, place) }
+    if @is_reserved[place] {
+      @is_taken[place] and every snippet in @snippets { not covers(snippet, place) }
+    } else {
+      not @is_taken[place] or any snippet in @snippets { covers(snippet, place) }
     }
   }
 
@@ -36,10 +40,11 @@ spec fn is_free(draft: Draft, is_taken: [Bool]) -> Bool {
   }
 }
 
-pub fn Plan.new(place_count: Size) -> Plan { Plan { is_taken: List.filled(place_count, false) } }
+pub fn Plan.new(is_reserved: [Bool]) -> Plan { Plan { is_taken: is_reserved, is_reserved } }
 
 // Adds the draft, unless one of its blocks has been taken since it was grown.
 pub fn Plan.offer(edit self, take draft: Draft) {
+  claim @is_reserved == old @is_reserved
   claim @snippets == old @snippets or @snippets == old @snippets + [old draft]
   claim (@snippets.size > old @snippets.size) == is_free(old draft, old @is_taken)
 

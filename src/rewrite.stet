@@ -8,8 +8,9 @@ import ./template { Part, Use }
 
 pub data Snippet { name: Text, blank_names: List<Text>, draft: Draft }
 
-pub fn name_snippets(plan: Plan) -> List<Snippet> {
-  var snippets = List<Snippet>(), used = Set<Text>()
+// A new name has no capitals, and some disks take it for the same as an old one that has.
+pub fn name_snippets(plan: Plan, old_names: [Text] = []) -> List<Snippet> {
+  var snippets = List<Snippet>(), used = Set.of(old_names.map(name => name.lower_ascii()))
   for draft in plan.snippets {
     name = names.of_snippet(draft, edit used)
     snippets.push(Snippet { name, blank_names: names.of_blanks(draft), draft })
@@ -32,17 +33,24 @@ fn Snippet.use_for_copy(self, at: Int) -> Use {
 }
 
 // A range of bytes in an article, and the tag that takes its place.
-data Replacement { start: Int, end: Int, use: Use }
+pub data Replacement { article: Int, start: Int, end: Int, tag: Text }
 
-pub fn library_of(corpus: Corpus, snippets: [Snippet]) -> Library {
+// The articles also get the tags that are given, which are for snippets that the caller has.
+pub fn library_of(corpus: Corpus, snippets: [Snippet], given: [Replacement] = []) -> Library {
   var made = Library {}, replacements = List.filled(corpus.articles.size, List<Replacement>())
+  for replacement in given { replacements[replacement.article].push(replacement) }
   for snippet in snippets {
     made.snippets[snippet.name + library.snippet_extension] = template.write_snippet(snippet.body())
     for at, start in snippet.draft.starts {
       first = corpus.places[start]
       last = corpus.places[start + snippet.draft.length - 1]
-      use = snippet.use_for_copy(at)
-      replacements[first.article].push(Replacement { start: first.start, end: last.end, use })
+      tag = template.write([Part.use(snippet.use_for_copy(at))])
+      replacements[first.article].push(Replacement {
+        article: first.article,
+        start: first.start,
+        end: last.end,
+        tag,
+      })
     }
   }
 
@@ -53,14 +61,14 @@ pub fn library_of(corpus: Corpus, snippets: [Snippet]) -> Library {
   made
 }
 
+// The tag for an empty snippet may begin where another does.
 fn shorten(article: Str, replacements: [Replacement]) -> Text {
-  var parts = List<Part>(), done = 0
-  for replacement in replacements.sorted_by(replacement => replacement.start) {
-    parts.push(:text(article[done..replacement.start]))
-    parts.push(:use(replacement.use))
+  var out = "", done = 0
+  for replacement in replacements.sorted_by(each => (each.start, each.end)) {
+    out.add(template.escape(article[done..replacement.start]))
+    out.add(replacement.tag)
     done = replacement.end
   }
 
-  parts.push(:text(article[done..]))
-  template.write(parts)
+  out + template.escape(article[done..])
 }

@@ -19,15 +19,24 @@ fn Candidate.rank(self) -> (Int, Int) { (-@draft.words_saved(), @seed) }
 
 fn is_better(first: Candidate, second: Candidate) -> Bool { first.rank() < second.rank() }
 
-// Takes the draft that saves most, again and again. A draft that has lost blocks to a better one is
-// dropped when its turn comes, and its seed competes again with what's left.
 pub fn choose(corpus: Corpus, limits: Limits) -> Plan {
   claim every snippet in result.snippets {
     snippet.starts.size >= 2 and snippet.blanks.size <= limits.max_blanks
   }
 
+  choose_around(corpus, List.filled(corpus.places.size, false), limits)
+}
+
+// Takes the draft that saves most, again and again. A draft that has lost blocks to a better one is
+// dropped when its turn comes, and its seed competes again with what's left.
+pub fn choose_around(corpus: Corpus, is_reserved: [Bool], limits: Limits) -> Plan {
+  claim result.is_reserved == is_reserved
+  claim every snippet in result.snippets {
+    snippet.starts.size >= 2 and snippet.blanks.size <= limits.max_blanks
+  }
+
   seeds = find_seeds(corpus)
-  var plan = Plan(corpus.places.size), queue = Heap<Candidate>()
+  var plan = Plan(is_reserved), queue = Heap<Candidate>()
   for seed, starts in seeds {
     draft = best_draft(corpus, plan.is_taken, starts, limits) else continue
     queue.push(Candidate { seed, draft }, is_better)

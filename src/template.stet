@@ -38,7 +38,7 @@ pub fn write(parts: [Part]) -> Text {
   var out = ""
   for part in parts {
     match part {
-      :text(text) => out.add(text.replace(opening, escaped_opening))
+      :text(text) => out.add(escape(text))
       :blank(name) => out.add("{opening}{name}{closing}")
       :use(use) => {
         out.add("{opening}> {use.snippet}")
@@ -50,6 +50,8 @@ pub fn write(parts: [Part]) -> Text {
 
   out
 }
+
+pub fn escape(text: Str) -> Text { text.replace(opening, escaped_opening) }
 
 fn quoted(value: Str) -> Text {
   escaped = value.replace(`\`, `\\`).replace(`"`, `\"`)
