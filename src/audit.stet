@@ -10,6 +10,7 @@ pub table Violation | rule: Str {
   lone_snippet      | "every snippet must be used at least twice"
   cut               | "no link, table or code sample may be cut"
   merged_facts      | "copies that differ by a number or a negation must stay separate"
+  changed_old_work  | "old snippets and tags must stay as they are"
 }
 
 // Only `check` can make one, and only this can be saved.
@@ -44,6 +45,57 @@ pub fn check(originals: Files, take library: Library) -> Checked {
   if merges_facts(uses) { fail Violation.merged_facts }
   if expansions.any((_, expansion) => has_unit_in_blank(expansion)) { fail Violation.merged_facts }
   Checked { library }
+}
+
+// Checks a library that was made by adding articles to a stored one.
+pub fn check_addition(stored: Library, added: Files, take library: Library) -> Checked {
+  claim if succeeds { check returned result }
+
+  // Old snippets keep their names and bytes, and old tags their spelling and their places.
+  claim if succeeds {
+    every path, source in stored.snippets { result.library.snippets.get(path) == source }
+  }
+
+  claim if succeeds {
+    every path, tags in stored.tags() {
+      result.library.tags().get(path) is some(kept) and every tag in tags { kept.has(tag) }
+    }
+  }
+
+  // It expands to what the stored one did and the added articles, and to nothing else.
+  claim if succeeds {
+    every path, before in stored.expand() {
+      result.library.expand().get(path) is some(full) and full.text == before.text
+    }
+  }
+
+  claim if succeeds {
+    every path, text in added {
+      result.library.expand().get(path) is some(full) and full.text == text
+    }
+  }
+
+  claim if succeeds {
+    result.library.expand().size == stored.expand().size + added.size
+  }
+
+  expansions = stored.expand()
+  var originals = copy added
+  for path, full in expansions {
+    if originals.has(path) { fail Violation.changed_article }
+    originals[path] = full.text
+  }
+
+  checked = check(originals, library)
+  if changes_old_work(stored, checked.library) { fail Violation.changed_old_work }
+  checked
+}
+
+fn changes_old_work(stored: Library, library: Library) -> Bool {
+  kept = library.tags()
+  stored.snippets.any((path, source) => library.snippets.get(path) != source)
+    or stored.tags()
+      .any((path, tags) => kept.get(path) is not some(now) or tags.any(tag => not now.has(tag)))
 }
 
 // The same articles come back, each with the same text.

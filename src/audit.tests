@@ -1,4 +1,4 @@
-import ./helpers { numbered }
+import ./helpers { library_with, numbered }
 
 // Checks a library of one snippet, which has the blank x, with an article for each value.
 fn verdict(body: Str, values: [Text], originals: [Text]) -> Violation? {
@@ -71,4 +71,27 @@ test "uses are counted for each snippet, and opposites for each blank" {
   expect verdict_on_two(s + s + s + t) == :lone_snippet
   expect verdict_on_two(s + s + s + s) == :lone_snippet
   expect verdict_on_two(s + s + t + s.replace("> s", "> t")) == :merged_facts
+}
+
+// Adds an article to a library with two tags, and checks the result after one edit to its files.
+fn verdict_on_addition(before: Str, after: Str) -> Violation? {
+  (article, body): (Text, Text) = (`{{>s  x="a"}} {{> s x="b"}} See c`, `See {{x}}`)
+  stored = library_with([("s", body)], [article])
+  var made = library_with([("s", body.replace(before, after))], [article.replace(before, after)])
+  made.articles["0.md"] = "New".replace(before, after)
+  _ = check_addition(stored, numbered(["New"]), made) catch failure {
+    Violation(violation) = failure else panic("it expands")
+    return violation
+  }
+
+  none
+}
+
+test "an addition may gain tags, but can't change an article, an old snippet or an old tag" {
+  expect verdict_on_addition("See c", `{{> s x="c"}}`) is none
+  expect verdict_on_addition("See c", "See d") == :changed_article
+  expect verdict_on_addition("New", "Now") == :changed_article
+  expect verdict_on_addition(`{{x}}`, `{{ x }}`) == :changed_old_work
+  expect verdict_on_addition(`>s  x`, `> s x`) == :changed_old_work
+  expect verdict_on_addition(`{{> s x="b"}} See c`, `See b {{> s x="c"}}`) == :changed_old_work
 }

@@ -2,6 +2,7 @@
 import ./changes { Stretch }
 import ./corpus { Corpus }
 import ./library { Bodies, Files, Library, Refusal, Tag }
+import ./near_copies { Column }
 import ./plan { Plan }
 import ./rewrite { Replacement, Snippet }
 import ./search { Limits }
@@ -77,6 +78,21 @@ pub fn Batch.parted(self) -> Corpus {
 
 pub fn Batch.search_the_rest(self, limits: Limits) -> Plan {
   search.choose_around(@parted(), @taken(), limits)
+}
+
+// A block that has other text beside a tag's isn't in any, since that text may differ.
+pub fn Batch.columns(self) -> List<Column> {
+  var columns = Map<(Text, Int, Int), Column>()
+  for OldUse { tag, places, .. } in @uses {
+    for place in places.start..places.end {
+      if tag.start <= @corpus.places[place].start and @corpus.places[place].end <= tag.end {
+        key = (tag.use.snippet, places.end - places.start, place - places.start)
+        columns.get_or_insert(key, []).push(place)
+      }
+    }
+  }
+
+  columns.values()
 }
 
 // Returns the combined library, with these new snippets beside the old ones.

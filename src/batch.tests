@@ -52,3 +52,9 @@ test "a new article can't be where an old one or its folder is" {
 
   expect false
 }
+
+test "a snippet stands only for the blocks that are wholly its own" {
+  tag: Text = `{{> s}}`
+  stored = library_with([("s", "{help}\n\n{thanks}")], [tag, "Wait 5 days. {tag}", tag + " Bye"])
+  expect Batch(stored, Map()).columns() == [[0, 4], [1, 3]]
+}

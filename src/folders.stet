@@ -34,6 +34,22 @@ pub fn read_markdown(folder: Path) -> Contents {
   contents
 }
 
+// Names what's in a library beside its snippets, its articles and its report. A folder of new
+// articles may be there too, and that isn't left out.
+pub fn list_strays(library: Path, new_articles: Path) -> List<Text> {
+  entries = io.walk(library, below => {
+    folder = library.inside(below) else return true
+    not (below is "snippets" | "articles"
+      or is_hidden(below)
+      or io.is_same_file(folder, new_articles))
+  })
+
+  entries
+    .filter(entry => is_hidden(entry.name) or entry.stat.kind is not :folder)
+    .map(entry => entry.name)
+    .filter(name => name is not "snippets" | "articles" | "report.md")
+}
+
 // An output inside the input would be read as articles by the next run.
 pub fn check_apart(input: Path, output: Path) {
   if io.is_within(output, input) { fail error.other("the output can't be inside the input") }

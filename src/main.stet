@@ -5,23 +5,27 @@ import io
 import printf
 import system
 import ./audit { Checked, Violation }
+import ./batch { Batch }
 import ./corpus { Corpus }
 import ./folders
-import ./library { BadFile, Files, Library }
+import ./library { BadFile, Files, Library, Refusal }
 import ./near_copies
-import ./report { Report }
+import ./report { Addition, Report }
 import ./rewrite
 import ./search { Limits }
 
 // Turns passages that were copied between help articles into shared snippets.
 type Command =
   | extract(articles: cli.File, out: cli.File, Limits)  // write snippets and shortened articles
-  | expand(library: cli.File, out: cli.File)            // write a library's articles out in full
+  | add(library: cli.File, articles: cli.File, out: cli.File, Limits)  // add articles to a library
+  | expand(library: cli.File, out: cli.File)  // write a library's articles out in full
 
 Command is cli.Cli
 
 // The only way that the program changes the disk is by making a new folder.
 claim never uses files except [files.read, folders.save_new]
+
+const no_articles = "found no .md or .markdown articles"
 
 fn extract(from: Path, out: Path, limits: Limits) {
   // What's saved has passed the audit against the articles that were read.
@@ -42,7 +46,7 @@ fn extract(from: Path, out: Path, limits: Limits) {
 
   folders.check_apart(from, out)
   contents = folders.read_markdown(from)
-  if contents.markdown.is_empty() { fail error.other("found no .md or .markdown articles") }
+  if contents.markdown.is_empty() { fail error.other(no_articles) }
 
   corpus = Corpus(contents.markdown)
   plan = search.choose(corpus, limits)
@@ -52,6 +56,52 @@ fn extract(from: Path, out: Path, limits: Limits) {
   report = Report { snippets, near_copies: near, left_out: contents.left_out }
   save_library(out, checked, report.markdown(corpus))
   Console.print("{report.summary(corpus)}\nThe details are in {out}/report.md.")
+}
+
+fn add(from: Path, more: Path, out: Path, limits: Limits) {
+  // What's saved has passed the audit against the library and the articles that were read.
+  claim before save_library(_, saved, _) {
+    last read_inputs returned input
+      and audit.check_addition(input.stored, input.added, _) returned saved
+  }
+
+  claim never uses folders.save_new except [save_library]
+
+  folders.check_apart(from, out)
+  folders.check_apart(more, out)
+  inputs = read_inputs(from, more)
+  var batch = Batch(inputs.stored, inputs.added)
+  plan = batch.search_the_rest(limits)
+  snippets = rewrite.name_snippets(plan, old_names: batch.bodies.keys())
+  checked = audit.check_addition(inputs.stored, inputs.added, batch.library(snippets))
+  near = near_copies.find(batch.corpus, plan, limits, batch.columns())
+  addition = Addition { new_articles: inputs.added.size }
+  report = Report { snippets, near_copies: near, left_out: inputs.left_out, addition }
+  save_library(out, checked, report.markdown(batch.corpus))
+  Console.print("{report.summary(batch.corpus)}\nThe details are in {out}/report.md.")
+}
+
+data Inputs { stored: Library, added: Files, left_out: List<Text> }
+
+// With two inputs, a file that's left out is named by its whole path.
+fn read_inputs(from: Path, more: Path) -> Inputs {
+  snippets = folders.read_markdown("{from}/snippets")
+  articles = read_some_articles("{from}/articles")
+  added = read_some_articles(more)
+  left_out = folders.list_strays(from, more).map(path => below(from, path))
+    + snippets.left_out.map(path => below(from, "snippets/{path}"))
+    + articles.left_out.map(path => below(from, "articles/{path}"))
+    + added.left_out.map(path => below(more, path))
+  stored = Library { snippets: snippets.markdown, articles: articles.markdown }
+  Inputs { stored, added: added.markdown, left_out }
+}
+
+fn below(folder: Path, path: Str) -> Text { "{"{folder}".trim_suffix("/")}/{path}" }
+
+fn read_some_articles(folder: Path) -> folders.Contents {
+  contents = folders.read_markdown(folder)
+  if contents.markdown.is_empty() { fail Refusal { path: "{folder}", reason: no_articles } }
+  contents
 }
 
 fn save_library(out: Path, checked: Checked, report: Str) {
@@ -96,6 +146,7 @@ fn expand(from: Path, out: Path) {
 fn run(command: Command) {
   match command {
     :extract(from, out, limits) => extract(from.path(), out.path(), limits)
+    :add(from, more, out, limits) => add(from.path(), more.path(), out.path(), limits)
     :expand(from, out) => expand(from.path(), out.path())
   }
 }
@@ -109,6 +160,7 @@ fn main() -> u8 {
       Violation(broken) =>
         "nothing was written, as a bug in this program broke a rule: {broken.rule}"
       BadFile(bad) => "{bad.path}: {bad.mistake.message()}"
+      Refusal(refusal) => "{refusal.path}: {refusal.reason}"
     }
 
     return io.report(1, "snippets: {system.unquoted_line(message)}")

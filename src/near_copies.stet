@@ -30,6 +30,15 @@ pub data NearCopy {
 // The place that a block is listed against, and why.
 data Listing { usual: Int, difference: Difference }
 
+// The places that one block of a snippet stands for.
+pub type Column = List<Int>
+
+fn columns_of(plan: Plan) -> List<Column> {
+  plan.snippets.flat_map(draft => {
+    List.filled_by(draft.length, offset => draft.starts.map(start => start + offset))
+  })
+}
+
 // A version is a group of wordings that a snippet brings together, or one wording on its own.
 type Versions {
   of_wording: List<Int>,
@@ -38,18 +47,15 @@ type Versions {
 }
 
 // A wording that's in several snippets belongs with the one that's used most.
-fn Versions.new(corpus: Corpus, plan: Plan) -> Versions {
+fn Versions.new(corpus: Corpus, columns: [Column]) -> Versions {
   var of_wording = List.filled_by(corpus.wordings.size, wording => wording)
-  var snippet_blocks = List.filled(corpus.wordings.size, Set<Int>()), id = corpus.wordings.size
-  for draft in plan.snippets.sorted_by(draft => -draft.starts.size) {
-    for offset in 0..draft.length {
-      for start in draft.starts {
-        wording = corpus.places[start + offset].wording
-        if snippet_blocks[wording].is_empty() { of_wording[wording] = id }
-        snippet_blocks[wording].add(id)
-      }
-
-      id += 1
+  var snippet_blocks = List.filled(corpus.wordings.size, Set<Int>())
+  for rank, column in columns.sorted_by(column => -column.size) {
+    id = corpus.wordings.size + rank
+    for place in column {
+      wording = corpus.places[place].wording
+      if snippet_blocks[wording].is_empty() { of_wording[wording] = id }
+      snippet_blocks[wording].add(id)
     }
   }
 
@@ -78,7 +84,12 @@ pub spec fn is_flagged(found: [NearCopy], place: Int) -> Bool {
   }
 }
 
-pub fn find(corpus: Corpus, plan: Plan, limits: Limits) -> List<NearCopy> {
+pub fn find(
+  corpus: Corpus,
+  plan: Plan,
+  limits: Limits,
+  old_columns: [Column] = [],
+) -> List<NearCopy> {
   claim every first in 0..corpus.places.size {
     every second in 0..corpus.places.size {
       if twins.are_twins(corpus, first, second) {
@@ -87,7 +98,7 @@ pub fn find(corpus: Corpus, plan: Plan, limits: Limits) -> List<NearCopy> {
     }
   }
 
-  versions = Versions(corpus, plan)
+  versions = Versions(corpus, old_columns + columns_of(plan))
   var listings = list_like_blocks(corpus, versions, limits.min_words)
   gists = gist.all(corpus)
   passages = Passages { corpus, gists, limits }

@@ -4,7 +4,16 @@ import ./corpus { Corpus }
 import ./near_copies { Difference, NearCopy }
 import ./rewrite { Snippet }
 
-pub data Report { snippets: List<Snippet>, near_copies: List<NearCopy>, left_out: List<Text> }
+pub data Report {
+  snippets: List<Snippet>,
+  near_copies: List<NearCopy>,
+  left_out: List<Text>,
+  addition: Addition? = none,
+}
+
+// What there is to tell besides, if articles were added to a library. The snippets are the new
+// ones.
+pub data Addition { new_articles: Int }
 
 table heading(difference: Difference) -> Str {
   :negation => "Near copies that differ by a negation"
@@ -15,23 +24,43 @@ table heading(difference: Difference) -> Str {
 }
 
 pub fn Report.summary(self, corpus: Corpus) -> Text {
-  articles = corpus.articles.size.with_noun("article", "articles")
-  snippets = @snippets.size.with_noun("snippet", "snippets")
-  copies = @snippets.sum(snippet => snippet.draft.starts.size).with_noun("copy", "copies")
-  saved = @snippets.sum(snippet => snippet.draft.words_saved()).with_noun("word", "words")
   near = @near_copies.size.with_noun("near copy", "near copies")
   flagged = @near_copies.count(each => each.difference.is_fact())
   others = @left_out.size.with_noun("other file or folder", "other files or folders")
-  "Read {articles}. Replaced {copies} with {snippets}, which saves {saved}.\n"
+  @describe_work(corpus)
     + "Found {near}, {flagged} with a different number or negation."
     + if @left_out.is_empty() { "" } else { "\nLeft out {others}." }
+}
+
+fn Report.describe_work(self, corpus: Corpus) -> Text {
+  copies = @snippets.sum(snippet => snippet.draft.starts.size)
+  saved = @snippets.sum(snippet => snippet.draft.words_saved())
+  if @addition is not some(addition) {
+    return "Read {corpus.articles.size.with_noun("article", "articles")}. "
+      + describe_saving(copies, @snippets.size, "snippet", saved)
+  }
+
+  old_articles = corpus.articles.size - addition.new_articles
+  "Added {addition.new_articles.with_noun("article", "articles")} to a library of {old_articles.with_commas()}.\n"
+    + describe_saving(0, 0, "old snippet", 0)
+    + describe_saving(copies, @snippets.size, "new snippet", saved)
+}
+
+fn describe_saving(copies: Int, snippets: Int, noun: Str, words: Int) -> Text {
+  "Replaced {copies.with_noun("copy", "copies")} with {snippets.with_noun(noun, "{noun}s")}, "
+    + "which saves {words.with_noun("word", "words")}.\n"
 }
 
 pub fn Report.markdown(self, corpus: Corpus) -> Text {
   claim every near in @near_copies { result.contains(describe_near_copy(corpus, near)) }
 
-  var out =
-    "# Snippet report\n\n{@summary(corpus)}\n\nLine numbers refer to the original articles.\n"
+  numbered = if @addition is none {
+    "the original articles"
+  } else {
+    "the articles in full, as `expand` writes them"
+  }
+
+  var out = "# Snippet report\n\n{@summary(corpus)}\n\nLine numbers refer to {numbered}.\n"
   if not @near_copies.is_empty() { out.add("Changes are marked ⟦usual text → near copy⟧.\n") }
 
   for done, difference in Difference.all {
@@ -69,7 +98,10 @@ fn add_piece(edit out: Text, piece: Str) {
 
 fn Report.describe_the_rest(self, corpus: Corpus) -> Text {
   var out = ""
-  if not @snippets.is_empty() { out.add("\n## Snippets\n") }
+  if not @snippets.is_empty() {
+    out.add(if @addition is none { "\n## Snippets\n" } else { "\n## New snippets\n" })
+  }
+
   for snippet in @snippets { out.add(describe_snippet(corpus, snippet)) }
 
   if not @left_out.is_empty() { out.add("\n## Files that weren't read or copied\n\n") }
