@@ -148,3 +148,129 @@ test "two additions with one output act as if one came after the other" with sce
     check_concurrent("add lib new out", "add lib new out --max-blanks 0", busy: ["busy"])
   })
 }
+
+// Runs add, and expects the first four lines that it prints.
+fn expect_added(added: Str, old_snippets: Str, new_snippets: Str, found: Str) {
+  expect run_command("add lib new out") == CommandResult {
+    stdout: "Added {added}.\nReplaced {old_snippets}.\nReplaced {new_snippets}.\n"
+      + "Found {found} with a different number or negation.\nThe details are in out/report.md.\n",
+  }
+}
+
+const no_new_snippets = "0 copies with 0 new snippets, which saves 0 words"
+
+fn empty_trash(app: Str, menu: Str) -> Text {
+  "1. Sign in to {app} with your work account.\n2. Open the **{menu}** menu, and choose **Trash**.\n"
+    + "3. Wait while {app} empties it.\n"
+}
+
+test "one copy of an old snippet gets its tag" with scenarios {
+  files: List<(Text, Text)> = [
+    ("lib/snippets/empty-trash.md", empty_trash(`{{app}}`, `{{menu}}`)),
+    (
+      "lib/articles/acme.md",
+      "# Acme Mail\n\n" + `{{> empty-trash app="Acme Mail" menu="Folders"}}` + "\n",
+    ),
+    (
+      "lib/articles/zen.md",
+      "# Zen Notes\n\n" + `{{> empty-trash app="Zen Notes" menu="Notebooks"}}` + "\n",
+    ),
+    ("new/orbit.md", "# Orbit Drive\n\n" + empty_trash("Orbit Drive", "Files")),
+  ]
+
+  with_files(files, () => {
+    expect_added(
+      "1 article to a library of 2",
+      "1 copy with 1 old snippet, which saves 20 words",
+      no_new_snippets,
+      "0 near copies, 0",
+    )
+    expect read_file("out/articles/orbit.md")
+      == "# Orbit Drive\n\n" + `{{> empty-trash app="Orbit Drive" menu="Files"}}` + "\n"
+  })
+}
+
+test "a copy with another number keeps its text, and is listed" with scenarios {
+  with_new_article(retention("Orbit Drive", days: 60), () => {
+    expect_added(
+      "1 article to a library of 2",
+      "0 copies with 0 old snippets, which saves 0 words",
+      no_new_snippets,
+      "1 near copy, 1",
+    )
+    expect read_file("out/report.md")?.contains("a number\n\n### orbit.md:3\n") == true
+  })
+}
+
+fn folder_action(action: Str) -> Text {
+  "Choose **{action}** from the list at the top of the window to change this folder.\n"
+}
+
+test "the opposite of an old value keeps its text, and is listed" with scenarios {
+  files: List<(Text, Text)> = [
+    ("lib/snippets/folder-action.md", folder_action(`{{action}}`)),
+    ("lib/articles/lock.md", "# Protect a folder\n\n" + `{{> folder-action action="Lock"}}` + "\n"),
+    ("lib/articles/share.md", "# Work together\n\n" + `{{> folder-action action="Share"}}` + "\n"),
+    ("new/rename.md", "# Change a name\n\n" + folder_action("Rename")),
+    ("new/unlock.md", "# Edit again\n\n" + folder_action("Unlock")),
+  ]
+
+  with_files(files, () => {
+    expect_added(
+      "2 articles to a library of 2",
+      "1 copy with 1 old snippet, which saves 13 words",
+      no_new_snippets,
+      "1 near copy, 1",
+    )
+    expect read_file("out/articles/unlock.md") == read_file("new/unlock.md")
+    expect read_file("out/report.md")?.contains("a negation\n\n### unlock.md:3\n") == true
+  })
+}
+
+test "old snippets go first, and the report says which are new" with scenarios {
+  orbit = "# Orbit Drive\n\n{retention("Orbit Drive")}\n{help("Orbit Drive")}"
+  with_files(retention_library("still-need-help") + [("new/drive/orbit.md", orbit)], () => {
+    write_file(
+      "lib/articles/acme.md",
+      "# Acme Mail\n\n{tag("still-need-help", "Acme Mail")}\n{help("Acme Mail")}",
+    )
+    expect_added(
+      "1 article to a library of 2",
+      "1 copy with 1 old snippet, which saves 13 words",
+      "2 copies with 1 new snippet, which saves 11 words",
+      "0 near copies, 0",
+    )
+    expect read_file("out/report.md")?.cut_text("\n\nLine").1 == """
+       numbers refer to the articles in full, as `expand` writes them.
+
+      ## Old snippets that gained uses
+
+      ### still-need-help
+
+      It's used 3 times. This run added 1, which saves 13 words.
+
+      - acme.md:3, app: Acme Mail
+      - drive/orbit.md:3, app: Orbit Drive (added)
+      - zen.md:3, app: Zen Notes
+
+      ## New snippets
+
+      ### still-need-help-2
+
+      It's used 2 times, and saves 11 words.
+
+      - acme.md:5, product: Acme Mail
+      - drive/orbit.md:5, product: Orbit Drive
+
+      """
+    expect run_command("expand out back") == CommandResult { stdout: "Expanded 3 articles.\n" }
+    expect read_file("back/drive/orbit.md") == orbit
+  })
+}
+
+test "the options don't limit old snippets" with scenarios {
+  with_new_article(retention("Orbit"), () => {
+    expect run_command("add --max-blanks 0 --min-words 99 lib new out").exit_code == 0
+    expect read_file("out/articles/orbit.md")?.ends_with(tag("retention", "Orbit")) == true
+  })
+}

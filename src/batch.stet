@@ -9,7 +9,12 @@ import ./search { Limits }
 
 // One use of an old snippet. A writer may have put its tag anywhere, so it may have only part of
 // its first and last places, or have none.
-pub data OldUse { article: Int, tag: Tag, places: Stretch }
+pub data OldUse {
+  article: Int,
+  tag: Tag,
+  places: Stretch,
+  words_saved: Int = 0,  // by this run, so it's 0 if the tag was there already
+}
 
 pub data Batch {
   corpus: Corpus,

@@ -105,3 +105,16 @@ pub fn Corpus.places_over(self, article: Int, start: Int, end: Int) -> Stretch {
 pub fn Corpus.location(self, place: Int) -> Text {
   "{@articles[@places[place].article].path}:{@places[place].line}"
 }
+
+// The same for any byte of an article.
+pub fn Corpus.location_of(self, article: Int, offset: Int) -> Text {
+  before =
+    @places[..@places.partition_point(place => (place.article, place.start) <= (article, offset))]
+  (line, start) = if before.last() is some(place) and place.article == article {
+    (place.line, place.start)
+  } else {
+    (1, 0)
+  }
+
+  "{@articles[article].path}:{line + lines.count_breaks(@articles[article].text[start..offset])}"
+}

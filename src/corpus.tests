@@ -32,3 +32,9 @@ test "each block is placed on its line, however the lines end" (breaks: List<Lin
   expect Corpus(numbered([article])).places.map(place => place.line)
     == List.filled_by(breaks.size, at => at + 1)
 }
+
+test "any byte is placed on its line, even outside the blocks" {
+  corpus = Corpus(numbered(["Hello", "# A\n\nOne\ntwo\n\n# B\n"]))
+  expect [0, 5, 9, 14].map(offset => corpus.location_of(1, offset))
+    == ["1.md:1", "1.md:3", "1.md:4", "1.md:6"]
+}

@@ -11,6 +11,7 @@ import ./folders
 import ./library { BadFile, Files, Library, Refusal }
 import ./near_copies
 import ./report { Addition, Report }
+import ./reuse
 import ./rewrite
 import ./search { Limits }
 
@@ -71,11 +72,13 @@ fn add(from: Path, more: Path, out: Path, limits: Limits) {
   folders.check_apart(more, out)
   inputs = read_inputs(from, more)
   var batch = Batch(inputs.stored, inputs.added)
+  gained = reuse.find(batch)
+  batch.uses.append(gained)
   plan = batch.search_the_rest(limits)
   snippets = rewrite.name_snippets(plan, old_names: batch.bodies.keys())
   checked = audit.check_addition(inputs.stored, inputs.added, batch.library(snippets))
   near = near_copies.find(batch.corpus, plan, limits, batch.columns())
-  addition = Addition { new_articles: inputs.added.size }
+  addition = Addition { new_articles: inputs.added.size, uses: batch.uses }
   report = Report { snippets, near_copies: near, left_out: inputs.left_out, addition }
   save_library(out, checked, report.markdown(batch.corpus))
   Console.print("{report.summary(batch.corpus)}\nThe details are in {out}/report.md.")

@@ -1,5 +1,6 @@
 // The report for the writers: what to look at, and what was shared.
 import diff
+import ./batch { OldUse }
 import ./corpus { Corpus }
 import ./near_copies { Difference, NearCopy }
 import ./rewrite { Snippet }
@@ -13,7 +14,17 @@ pub data Report {
 
 // What there is to tell besides, if articles were added to a library. The snippets are the new
 // ones.
-pub data Addition { new_articles: Int }
+pub data Addition { new_articles: Int, uses: List<OldUse> }
+
+// Returns all the uses of each old snippet that gained any, in order.
+fn Addition.reused(self) -> List<List<OldUse>> {
+  @uses
+    .sorted_by(use => (use.article, use.tag.start))
+    .group_by(use => use.tag.use.snippet)
+    .values()
+    .filter(uses => uses.any(use => use.words_saved > 0))
+    .sorted_by(uses => -uses.sum(use => use.words_saved))
+}
 
 table heading(difference: Difference) -> Str {
   :negation => "Near copies that differ by a negation"
@@ -40,9 +51,15 @@ fn Report.describe_work(self, corpus: Corpus) -> Text {
       + describe_saving(copies, @snippets.size, "snippet", saved)
   }
 
+  gained = addition.uses.filter(use => use.words_saved > 0)
   old_articles = corpus.articles.size - addition.new_articles
   "Added {addition.new_articles.with_noun("article", "articles")} to a library of {old_articles.with_commas()}.\n"
-    + describe_saving(0, 0, "old snippet", 0)
+    + describe_saving(
+      gained.size,
+      addition.reused().size,
+      "old snippet",
+      gained.sum(use => use.words_saved),
+    )
     + describe_saving(copies, @snippets.size, "new snippet", saved)
 }
 
@@ -98,6 +115,10 @@ fn add_piece(edit out: Text, piece: Str) {
 
 fn Report.describe_the_rest(self, corpus: Corpus) -> Text {
   var out = ""
+  reused = @addition?.reused() else []
+  if not reused.is_empty() { out.add("\n## Old snippets that gained uses\n") }
+  for uses in reused { out.add(describe_reused(corpus, uses)) }
+
   if not @snippets.is_empty() {
     out.add(if @addition is none { "\n## Snippets\n" } else { "\n## New snippets\n" })
   }
@@ -169,18 +190,43 @@ fn fenced(text: Str) -> Text {
 fn describe_snippet(corpus: Corpus, snippet: Snippet) -> Text {
   draft = snippet.draft
   saved = draft.words_saved().with_noun("word", "words")
-  odd_copies = draft.blanks.map(values => odd_one_out(values))
-  var out = "\n### {snippet.name}\n\nIt's used {draft.starts.size} times, and saves {saved}.\n\n"
-  for at, start in draft.starts {
-    out.add("- {corpus.location(start)}")
-    for blank, name in snippet.blank_names {
-      out.add(", {name}: {draft.blanks[blank][at]}")
+  "\n### {snippet.name}\n\nIt's used {draft.starts.size} times, and saves {saved}.\n\n" + list_uses(
+    draft.starts.map(start => corpus.location(start)),
+    snippet.blank_names,
+    draft.blanks,
+  )
+}
+
+fn describe_reused(corpus: Corpus, uses: [OldUse]) -> Text {
+  first = uses[0].tag.use
+  saved = uses.sum(use => use.words_saved).with_noun("word", "words")
+  locations = uses.map(use => corpus.location_of(use.article, use.tag.start))
+  names = first.values.keys()
+  blanks = names.map(name => uses.map(use => use.tag.use.values[name]))
+  added = List.filled_by(uses.size, at => at).filter(at => uses[at].words_saved > 0)
+  "\n### {first.snippet}\n\nIt's used {uses.size} times. This run added {added.size}, which saves {saved}.\n\n"
+    + list_uses(locations, names, blanks, Set.of(added))
+}
+
+// Each blank has a value for each location.
+fn list_uses(
+  locations: [Text],
+  names: [Text],
+  blanks: [List<Text>],
+  added: Set<Int> = Set(),
+) -> Text {
+  odd_copies = blanks.map(values => odd_one_out(values))
+  var out = ""
+  for at, location in locations {
+    out.add("- {location}")
+    for blank, name in names {
+      out.add(", {name}: {blanks[blank][at]}")
       if odd_copies[blank] == at {
         out.add(" **(all the others agree, so this may be out of date)**")
       }
     }
 
-    out.add("\n")
+    out.add(if added.has(at) { " (added)\n" } else { "\n" })
   }
 
   out

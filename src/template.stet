@@ -33,6 +33,11 @@ const closing = `}}`
 const escaped_opening = `{{"{{"}}`
 const name_bytes = ascii_set_where(c => c is 'a'..='z' | 'A'..='Z' | '0'..='9' | '-' | '_')
 
+// Whether a tag can have this name.
+pub fn is_name(text: Str) -> Bool {
+  not text.is_empty() and text.bytes.all(byte => name_bytes.has(byte))
+}
+
 // Two texts mustn't be next to each other, since a brace from each would make an opening.
 pub fn write(parts: [Part]) -> Text {
   var out = ""
