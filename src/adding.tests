@@ -274,3 +274,21 @@ test "the options don't limit old snippets" with scenarios {
     expect read_file("out/articles/orbit.md")?.ends_with(tag("retention", "Orbit")) == true
   })
 }
+
+test "a snippet that still has one use is refused" with scenarios {
+  article = "# Orbit Drive\n\nFiles can be sorted by name or by date.\n"
+  with_files(retention_library()[..2] + [("new/orbit.md", article)], () => {
+    expect_refusal(
+      "snippets/retention.md: a snippet has to be used at least twice, but it has 1 use, even with the new articles"
+    )
+  })
+}
+
+test "a number that a writer put in a value is refused" with scenarios {
+  with_new_article("Hello", () => {
+    write_file("lib/articles/zen.md", tag("retention", "Zen 365"))
+    expect_refusal(
+      `articles/zen.md: the value "Zen 365" for snippets/retention.md has a number, which no blank may hold`
+    )
+  })
+}

@@ -7,6 +7,7 @@ import system
 import ./audit { Checked, Violation }
 import ./batch { Batch }
 import ./corpus { Corpus }
+import ./edits
 import ./folders
 import ./library { BadFile, Files, Library, Refusal }
 import ./near_copies
@@ -72,8 +73,11 @@ fn add(from: Path, more: Path, out: Path, limits: Limits) {
   folders.check_apart(more, out)
   inputs = read_inputs(from, more)
   var batch = Batch(inputs.stored, inputs.added)
+  edits.check_tags(batch)
   gained = reuse.find(batch)
   batch.uses.append(gained)
+  edits.check_counts(batch)
+
   plan = batch.search_the_rest(limits)
   snippets = rewrite.name_snippets(plan, old_names: batch.bodies.keys())
   checked = audit.check_addition(inputs.stored, inputs.added, batch.library(snippets))

@@ -1,0 +1,113 @@
+// Refuses a library that writers have edited so that it breaks a rule. The audit would stop it too,
+// but can't say which file to mend, or that the program isn't at fault.
+import ./batch { Batch, OldUse }
+import ./blocks
+import ./library { Refusal, Tag, snippet_extension }
+import ./meaning { Range }
+import ./opposites { Opposites }
+import ./template
+
+// No new tag could mend what this finds.
+pub fn check_tags(batch: Batch) {
+  for uses in batch.uses.chunks_by(use => use.article) {
+    article = Markup(batch.corpus.articles[uses[0].article].text)
+    for use in uses {
+      if article.find_fault(use.tag) is some(reason) {
+        fail Refusal { path: path_of(batch, use), reason }
+      }
+    }
+  }
+
+  check_opposites(batch)
+}
+
+// This has to wait for the uses that the snippets gain.
+pub fn check_counts(batch: Batch) {
+  var counts = Map<Text, Int>()
+  for use in batch.uses { counts.increment(use.tag.use.snippet) }
+  for file, _ in batch.snippets {
+    name = file.trim_suffix(snippet_extension)
+    count = counts.get(name) else 0
+    if count >= 2 { continue }
+
+    cause = if template.is_name(name) {
+      "it has {count.with_noun("use", "uses")}, even with the new articles"
+    } else {
+      "no tag can name it, unless it's directly in snippets/ and has only letters, digits, - and _ before {snippet_extension}"
+    }
+
+    fail Refusal {
+      path: "snippets/{file}",
+      reason: "a snippet has to be used at least twice, but {cause}",
+    }
+  }
+}
+
+fn path_of(batch: Batch, use: OldUse) -> Text {
+  "articles/{batch.corpus.articles[use.article].path}"
+}
+
+fn file_of(tag: Tag) -> Text { "snippets/{tag.use.snippet}{snippet_extension}" }
+
+fn describe_value(tag: Tag, value: Str) -> Text { "the value \"{value}\" for {file_of(tag)}" }
+
+// An article's full text, with what mustn't be cut and the words that are units, each in order.
+data Markup { text: Str, uncuttable: List<Range>, units: List<Range> }
+
+fn Markup.new(text: Str) -> Markup {
+  units = blocks.split(text).flat_map(block => {
+    meaning.units(text[block.start..block.end])
+      .map(unit => Range { start: block.start + unit.start, end: block.start + unit.end })
+  })
+
+  Markup {
+    text,
+    uncuttable: blocks.uncuttable(text).map(span => Range { start: span.start, end: span.end }),
+    units,
+  }
+}
+
+fn Markup.is_cut_by(self, start: Int, end: Int) -> Bool {
+  [start, end].any(seam => meaning.overlaps(@uncuttable, seam, seam))
+}
+
+const cuts = "begins or ends inside a link, a table or a code sample"
+
+fn Markup.find_fault(self, tag: Tag) -> Text? {
+  if @is_cut_by(tag.start, tag.end) { return "a use of {file_of(tag)} {cuts}" }
+  for Range { start, end } in tag.values {
+    value = @text[start..end]
+    words = meaning.words(value)
+    fault = if @is_cut_by(start, end) {
+      cuts
+    } else if words.any(word => meaning.is_negation(word)) {
+      "has a negation, which no blank may hold"
+    } else if not words.all(word => meaning.is_neutral(word)) {
+      "has a number, which no blank may hold"
+    } else if start < end and meaning.overlaps(@units, start, end) {
+      "is part of the number beside it, which no blank may hold"
+    } else {
+      continue
+    }
+
+    return "{describe_value(tag, value)} {fault}"
+  }
+
+  none
+}
+
+fn check_opposites(batch: Batch) {
+  var said = Map<(Text, Text), Opposites>()
+  for number, use in batch.uses {
+    for blank, value in use.tag.use.values {
+      edit words = said.get_or_insert((use.tag.use.snippet, blank), Opposites())
+      words.add(value, number)
+      other = batch.uses[words.find(value).first() else continue]
+      fail Refusal {
+        path: path_of(batch, use),
+        reason: "{describe_value(use.tag, value)} has the opposite of a word of "
+          + "\"{other.tag.use.values[blank]}\" in {path_of(batch, other)}, and no blank may hold both",
+      }
+    }
+  }
+}
