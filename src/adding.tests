@@ -292,3 +292,42 @@ test "a number that a writer put in a value is refused" with scenarios {
     )
   })
 }
+
+test "the copy that saves most wins, in an old article too, and old near copies are left out"
+    with scenarios {
+  kept = "Items stay in the trash for 30 days, and are then removed for good.\n"
+  both = kept + "\nIf you still need help, contact the support team from your profile page.\n"
+  upload = `{{> retention}}` + "\n\nEach upload may be as large as X MB on the free plan.\n"
+  files: List<(Text, Text)> = [
+    ("lib/snippets/retention.md", kept),
+    ("lib/snippets/trash-and-help.md", both),
+    ("lib/articles/acme.md", "# Acme Mail\n\n" + upload.replace("X", "25")),
+    ("lib/articles/zen.md", "# Zen Notes\n\n" + upload.replace("X", "10")),
+    ("lib/articles/nimbus.md", "# Nimbus\n\n" + `{{> trash-and-help}}` + "\n"),
+    ("lib/articles/pixel.md", "# Pixel Desk\n\n" + both),
+    ("new/orbit.md", "# Orbit Drive\n\n" + both),
+  ]
+
+  with_files(files, () => {
+    expect_added(
+      "1 article to a library of 4",
+      "2 copies with 1 old snippet, which saves 54 words",
+      no_new_snippets,
+      "0 near copies, 0",
+    )
+    expect read_file("out/articles/pixel.md") == "# Pixel Desk\n\n" + `{{> trash-and-help}}` + "\n"
+    expect read_file("out/report.md")?.contains("### retention") == false
+  })
+}
+
+test "old text that's listed against new copies names each of them" with scenarios {
+  with_new_article(retention("Orbit Drive", days: 60), () => {
+    for name in ["kit", "nimbus"] { write_file("new/{name}.md", retention("Kit", days: 60)) }
+    expect run_command("add lib new out").exit_code == 0
+    report = read_file("out/report.md") else panic("it was written")
+    expect report.contains("### acme.md:3\n\nCompare kit.md:1 and 2 more like it.\n")
+    expect report.contains(
+      "Also at zen.md:3.\n\nIt's also compared with new text at nimbus.md:1, orbit.md:3.\n"
+    )
+  })
+}

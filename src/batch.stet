@@ -61,6 +61,8 @@ fn check_paths(stored: Files, added: Files) {
   }
 }
 
+pub fn Batch.is_new_at(self, place: Int) -> Bool { @is_new[@corpus.places[place].article] }
+
 // Says for each place whether a tag has any of it.
 pub fn Batch.taken(self) -> List<Bool> {
   var is_taken = List.filled(@corpus.places.size, false)

@@ -11,6 +11,7 @@ import ./edits
 import ./folders
 import ./library { BadFile, Files, Library, Refusal }
 import ./near_copies
+import ./news
 import ./report { Addition, Report }
 import ./reuse
 import ./rewrite
@@ -67,6 +68,13 @@ fn add(from: Path, more: Path, out: Path, limits: Limits) {
       and audit.check_addition(input.stored, input.added, _) returned saved
   }
 
+  // The report that's saved with it has the near copies that were found for the new articles.
+  claim before save_library(_, _, text) {
+    last news.find returned found
+      and last Report.markdown(made, _) returned text
+      and identical(made.near_copies, found)
+  }
+
   claim never uses folders.save_new except [save_library]
 
   folders.check_apart(from, out)
@@ -81,7 +89,7 @@ fn add(from: Path, more: Path, out: Path, limits: Limits) {
   plan = batch.search_the_rest(limits)
   snippets = rewrite.name_snippets(plan, old_names: batch.bodies.keys())
   checked = audit.check_addition(inputs.stored, inputs.added, batch.library(snippets))
-  near = near_copies.find(batch.corpus, plan, limits, batch.columns())
+  near = news.find(batch, plan, limits)
   addition = Addition { new_articles: inputs.added.size, uses: batch.uses }
   report = Report { snippets, near_copies: near, left_out: inputs.left_out, addition }
   save_library(out, checked, report.markdown(batch.corpus))

@@ -83,6 +83,7 @@ fn Crossing.forms(self, edit steps: Steps) -> List<Form> {
 
 // Lists each place once, against the commonest form that it makes a gap with.
 fn list_rarer(edit steps: Steps, forms: [Form]) -> List<NearCopy> {
+  places = forms.map(form => Frozen.of(copy form.places))
   var found = Map<(Int, Int), NearCopy>()
   for rank, form in forms {
     for place in form.places {
@@ -95,7 +96,7 @@ fn list_rarer(edit steps: Steps, forms: [Form]) -> List<NearCopy> {
           difference: :step,
           places: [],
           usual,
-          usual_count: commoner.places.size,
+          usuals: places[usual_rank],
           is_added: form.has_extra,
         }
 

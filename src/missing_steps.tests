@@ -15,7 +15,7 @@ fn listed(articles: [Text]) -> List<Text> {
   find(corpus, Limits {}).map(near => {
     locations = near.places.map(place => corpus.location(place)).join(" ")
     change = if near.is_added { "added" } else { "removed" }
-    "{change}: {locations} against {corpus.location(near.usual)} of {near.usual_count}"
+    "{change}: {locations} against {corpus.location(near.usual)} of {near.usuals.size}"
   })
 }
 

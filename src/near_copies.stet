@@ -23,8 +23,9 @@ pub data NearCopy {
   difference: Difference,
   places: List<Int>,
   usual: Int,
-  usual_count: Int,
-  is_added: Bool = false,  // whether a step is in these places, or else only in the usual one
+  usuals: Frozen<List<Int>>,   // all the copies that it's compared with
+  new_usuals: List<Int> = [],  // those of them to name besides, since they were just added
+  is_added: Bool = false,      // whether a step is in these places, or else only in the usual one
 }
 
 // The place that a block is listed against, and why.
@@ -42,7 +43,7 @@ fn columns_of(plan: Plan) -> List<Column> {
 // A version is a group of wordings that a snippet brings together, or one wording on its own.
 type Versions {
   of_wording: List<Int>,
-  places: Map<Int, List<Int>>,     // for each version
+  places: Map<Int, Frozen<List<Int>>>,  // for each version
   snippet_blocks: List<Set<Int>>,  // for each wording, the blocks of snippets that stand for it
 }
 
@@ -61,10 +62,14 @@ fn Versions.new(corpus: Corpus, columns: [Column]) -> Versions {
 
   var places = Map<Int, List<Int>>()
   for at, place in corpus.places { places.get_or_insert(of_wording[place.wording], []).push(at) }
-  Versions { of_wording, places, snippet_blocks }
+  Versions {
+    of_wording,
+    places: Map.of_pairs(places.map((version, all) => (version, Frozen.of(copy all)))),
+    snippet_blocks,
+  }
 }
 
-fn Versions.places_of(self, wording: Int) -> [Int] {
+fn Versions.places_of(self, wording: Int) -> read Frozen<List<Int>> {
   @places.get(@of_wording[wording]) else panic("every version has a place")
 }
 
@@ -129,8 +134,8 @@ fn group(listings: Map<Int, Listing>, corpus: Corpus, versions: Versions) -> Lis
 
     Listing { usual, difference } = listing
     key = (versions.at(corpus, place), versions.at(corpus, usual), difference)
-    usual_count = versions.places_of(corpus.places[usual].wording).size
-    edit near = found.get_or_insert(key, NearCopy { difference, places: [], usual, usual_count })
+    usuals = versions.places_of(corpus.places[usual].wording)
+    edit near = found.get_or_insert(key, NearCopy { difference, places: [], usual, usuals })
     near.places.push(place)
   }
 

@@ -5,7 +5,7 @@ fn flagged(articles: [Text]) -> List<Text> {
   corpus = Corpus(numbered(articles))
   find(corpus, search.choose(corpus, search.Limits {}), search.Limits {}).map(near => {
     locations = near.places.map(place => corpus.location(place)).join(" ")
-    "{near.difference.name}: {locations} against {near.usual_count}"
+    "{near.difference.name}: {locations} against {near.usuals.size}"
   })
 }
 

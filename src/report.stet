@@ -135,13 +135,20 @@ fn describe_near_copy(corpus: Corpus, near: NearCopy) -> Text {
   claim result.contains(corpus.location(near.usual))
 
   var out = "\n### {corpus.location(near.places[0])}\n\nCompare {corpus.location(near.usual)}"
-  if near.usual_count > 1 { out.add(" and {near.usual_count - 1} more like it") }
+  if near.usuals.size > 1 { out.add(" and {near.usuals.size - 1} more like it") }
   out.add(".\n\n{describe_change(corpus, near)}")
   if near.places.size > 1 {
     out.add("\nAlso at {near.places[1..].map(place => corpus.location(place)).join(", ")}.\n")
   }
 
+  if not near.new_usuals.is_empty() { add_piece(edit out, describe_new_usuals(corpus, near)) }
+
   out
+}
+
+fn describe_new_usuals(corpus: Corpus, near: NearCopy) -> Text {
+  locations = near.new_usuals.map(place => corpus.location(place)).join(", ")
+  "\nIt's also compared with new text at {locations}.\n"
 }
 
 fn describe_change(corpus: Corpus, near: NearCopy) -> Text {

@@ -1,0 +1,41 @@
+// Finds the near copies that matter once articles are added. Writers have seen the others before.
+import ./batch { Batch }
+import ./near_copies { NearCopy }
+import ./plan { Plan }
+import ./search { Limits }
+
+pub fn find(batch: Batch, plan: Plan, limits: Limits) -> List<NearCopy> {
+  keep_new(batch, near_copies.find(batch.corpus, plan, limits, batch.columns()))
+}
+
+spec fn involves_new(batch: Batch, near: NearCopy) -> Bool {
+  (any place in near.places { batch.is_new_at(place) })
+    or any place in near.usuals.value { batch.is_new_at(place) }
+}
+
+// Where old text is listed against new, the entry names the new copies, which it would only count.
+fn keep_new(batch: Batch, found: [NearCopy]) -> List<NearCopy> {
+  claim every near in result { involves_new(batch, near) }
+  claim every near in found {
+    if involves_new(batch, near) {
+      any kept in result {
+        identical(NearCopy { ..kept, new_usuals: near.new_usuals }, near)
+      }
+    }
+  }
+
+  var kept = List<NearCopy>()
+  for near in found {
+    if near.places.any(place => batch.is_new_at(place))
+        or near.usuals.any(place => batch.is_new_at(place)) {
+      kept.push(NearCopy { ..near, new_usuals: unnamed_new_usuals(batch, near) })
+    }
+  }
+
+  kept
+}
+
+fn unnamed_new_usuals(batch: Batch, near: NearCopy) -> List<Int> {
+  if near.places.all(place => batch.is_new_at(place)) { return [] }
+  near.usuals.filter(place => place != near.usual and batch.is_new_at(place))
+}
