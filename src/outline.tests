@@ -1,0 +1,25 @@
+// The snippet has a blank at each X.
+fn would_fit(snippet: Str, block: Str) -> Bool {
+  var reader = Reader()
+  values = List
+    .filled_by(snippet.size, at => Range { start: at, end: at + 1 })
+    .filter(range => snippet[range.start] == 'X')
+  ours =
+    Outline.with_blanks(edit reader, :prose, snippet, Range { start: 0, end: snippet.size }, values)
+  ours.would_fit(Outline.of_block(edit reader, as_wording(:prose, block)), room: 4)
+}
+
+test would_fit {
+  "Wait 5 minutes.", "Wait 2 hours."                                        => true
+  "2. Ask X today.", "3. Ask your billing team in 5 days."                  => true
+  "X has access.", "Zen Notes doesn't have access."                         => true
+  "X can export.", "Zen can no longer export."                              => true
+  "Restart X.", "Do not restart Zen."                                       => true
+  "Sign in to X.", "Sign out of Zen."                                       => true
+  "Turn off **X**.", "Turn on **Guest roles**."                             => true
+  "Use X trash.", "Use Zen 365 trash."                                      => true
+  "Read X for 5 days.", "Read [our guide to all of this](/a/b) for 9 days." => true
+  "Wait 5 minutes.", "Rest 2 hours."                                        => false
+  "Restart X.", "Wait and see, and then restart Zen twice."                 => false
+  "Ask X for 5 days.", "Ask any of your own team for 9 days."               => false
+}
