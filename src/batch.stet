@@ -93,7 +93,7 @@ pub fn Batch.columns(self) -> List<Column> {
   for OldUse { tag, places, .. } in @uses {
     for place in places.start..places.end {
       if tag.start <= @corpus.places[place].start and @corpus.places[place].end <= tag.end {
-        key = (tag.use.snippet, places.end - places.start, place - places.start)
+        key = (tag.use.snippet, places.size(), place - places.start)
         columns.get_or_insert(key, []).push(place)
       }
     }

@@ -37,6 +37,8 @@ pub data Change { start: Int, end: Int, text: Text }
 // The items from `start` up to `end`.
 pub data Stretch { start: Int, end: Int }
 
+pub fn Stretch.size(self) -> Int { @end - @start }
+
 pub fn Stretch.is_empty(self) -> Bool { @start == @end }
 
 fn Prose.token_text(self, at: Int) -> Str { @text[@tokens[at].start..@tokens[at].end] }

@@ -377,7 +377,7 @@ fn classify_in_passage(passages: Passages, usual: Int, wording: Int) -> Differen
   classify(passages.corpus.wordings[usual].prose.text, passages.corpus.wordings[wording].prose.text)
 }
 
-fn classify(first: Str, second: Str) -> Difference {
+pub fn classify(first: Str, second: Str) -> Difference {
   (our_marker, ours) = lines.cut_marker(first)
   (their_marker, theirs) = lines.cut_marker(second)
   match meaning.conflict(ours, theirs) {

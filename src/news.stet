@@ -3,9 +3,23 @@ import ./batch { Batch }
 import ./near_copies { NearCopy }
 import ./plan { Plan }
 import ./search { Limits }
+import ./stale_copies
 
 pub fn find(batch: Batch, plan: Plan, limits: Limits) -> List<NearCopy> {
-  keep_new(batch, near_copies.find(batch.corpus, plan, limits, batch.columns()))
+  kept = keep_new(batch, near_copies.find(batch.corpus, plan, limits, batch.columns()))
+  kept + stale_copies.find(batch, mark_told(batch, kept))
+}
+
+// Says for each place whether it's listed for a changed fact, or old text is listed against it.
+fn mark_told(batch: Batch, found: [NearCopy]) -> List<Bool> {
+  var is_told = List.filled(batch.corpus.places.size, false)
+  for near in found {
+    if not near.difference.is_fact() { continue }
+    for place in near.places + near.new_usuals { is_told[place] = true }
+    if not near.places.all(place => batch.is_new_at(place)) { is_told[near.usual] = true }
+  }
+
+  is_told
 }
 
 spec fn involves_new(batch: Batch, near: NearCopy) -> Bool {

@@ -56,6 +56,10 @@ fn as_wording(kind: blocks.Kind, text: Str) -> Wording {
 
 pub fn Outline.fixed_words(self) -> List<Term> { @words.filter_map(word => word) }
 
+pub fn Outline.fixed_size(self) -> Int {
+  @words.count(word => word is not none) + @numbers + @negations
+}
+
 // A blank takes up to `room` of the block's words. Each fact that only one of the two has may add,
 // remove or replace one more, as in "has" and "doesn't have". So may an opposite, as in "in to" and
 // "out of".
