@@ -91,3 +91,37 @@ for kind, places in stale.items():
     section = read("report.md").split(f"{heading}\n")[1].split("\n## ")[0]
     flagged = set(re.findall(r"\d+\.md:\d+", re.sub(r"Compare .*", "", section)))
     assert places <= flagged, (kind, places - flagged)
+
+# The same articles in two batches. In between, a writer renames the snippets and respaces the tags.
+later = sorted(articles)[::10]
+os.mkdir("later")
+for name in later:
+    os.rename(f"help/{name}", f"later/{name}")
+subprocess.run([os.environ["PROGRAM"], "extract", "help", "first"], check=True)
+for path in list(pathlib.Path("first/snippets").iterdir()):
+    path.rename(path.with_name("Our-" + path.name))
+for path in pathlib.Path("first/articles").iterdir():
+    path.write_bytes(path.read_bytes().replace(b"{{> ", b"{{>  Our-"))
+
+os.rename("out", "at-once")
+subprocess.run([os.environ["PROGRAM"], "add", "first", "later", "out"], check=True)
+for path in pathlib.Path("first/snippets").iterdir():
+    assert path.read_bytes().decode() == read("snippets", path.name), path
+for path in pathlib.Path("first/articles").iterdir():
+    lines = iter(read("articles", path.name).splitlines())
+    assert all(tag in lines for tag in re.findall(r"{{>.*", path.read_bytes().decode())), path
+
+snippets = {name[:-3]: read("snippets", name)[:-1] for name in os.listdir("out/snippets")}
+uses.clear()
+assert sorted(os.listdir("out/articles")) == sorted(articles)
+for name, text in articles.items():
+    full = re.sub(r"{{> +([\w-]+)(.*)}}", expand, read("articles", name))
+    assert full.replace('{{"{{"}}', "{{") == text, name
+
+assert all(uses[name] >= 2 for name in snippets)
+assert sum("{{> Our-" in read("articles", name) for name in later) > 0.9 * len(later)
+for kind, places in stale.items():
+    heading = "a step added or missing" if kind == "step" else f"differ by a {kind}"
+    section = read("report.md").split(f"{heading}\n")[1].split("\n## ")[0]
+    new_places = {place for place in places if place.split(":")[0] in later}
+    assert new_places <= set(re.findall(r"\d+\.md:\d+", section)), kind
