@@ -79,16 +79,28 @@ pub fn check_addition(stored: Library, added: Files, take library: Library) -> C
     result.library.expand().size == stored.expand().size + added.size
   }
 
-  expansions = stored.expand()
-  var originals = copy added
-  for path, full in expansions {
-    if originals.has(path) { fail Violation.changed_article }
-    originals[path] = full.text
-  }
-
-  checked = check(originals, library)
+  checked = check(combine(stored.expand(), added), library)
   if changes_old_work(stored, checked.library) { fail Violation.changed_old_work }
   checked
+}
+
+fn combine(expansions: Expansions, added: Files) -> Files {
+  claim if succeeds { result.size == expansions.size + added.size }
+  claim if succeeds {
+    every path, full in expansions { result.get(path) == full.text }
+  }
+
+  claim if succeeds {
+    every path, text in added { result.get(path) == text }
+  }
+
+  var all = copy added
+  for path, full in expansions {
+    if all.has(path) { fail Violation.changed_article }
+    all[path] = full.text
+  }
+
+  all
 }
 
 fn changes_old_work(stored: Library, library: Library) -> Bool {

@@ -1,14 +1,16 @@
 // Says whether a block would fit one block of a snippet, if the two agreed on their numbers and
-// negations. It looks only at the stems of their other words.
+// negations. It looks at their marks, and the stems of their other words.
 import ./blocks
 import ./changes { Prose }
 import ./corpus { Wording }
+import ./lines
 import ./meaning { Range }
 import ./terms { Reader, Term }
 
 pub data Outline {
   kind: blocks.Kind,
-  words: List<Term?>,  // none stands for a blank
+  marker: Text,        // a step's number or bullet
+  terms: List<Term?>,  // without the facts, and with none for a blank
   numbers: Int,
   negations: Int,
 }
@@ -17,7 +19,8 @@ pub fn Outline.of_block(edit reader: Reader, wording: Wording) -> Outline {
   all = reader.read(wording)
   Outline {
     kind: wording.kind,
-    words: all.filter(term => term.is_word()).map(term => some(term)),
+    marker: lines.cut_marker(wording.prose.text).0,
+    terms: all.filter(term => not term.is_fact()).map(term => some(term)),
     numbers: all.count(term => term.is_number()),
     negations: all.count(term => term.is_fact() and not term.is_number()),
   }
@@ -43,8 +46,8 @@ pub fn Outline.with_blanks(
   text.add(article[done..part.end])
   blank = reader.read(as_wording(:prose, placeholder))[0].id
   var outline = Outline.of_block(edit reader, as_wording(kind, text))
-  for edit word in outline.words {
-    if word?.id == blank { word = none }
+  for edit term in outline.terms {
+    if term?.id == blank { term = none }
   }
 
   outline
@@ -54,31 +57,35 @@ fn as_wording(kind: blocks.Kind, text: Str) -> Wording {
   Wording { kind, prose: Prose(text), word_count: meaning.words(text).size }
 }
 
-pub fn Outline.fixed_words(self) -> List<Term> { @words.filter_map(word => word) }
+fn Outline.fixed_terms(self) -> List<Term> { @terms.filter_map(term => term) }
 
-pub fn Outline.fixed_size(self) -> Int {
-  @words.count(word => word is not none) + @numbers + @negations
-}
+pub fn Outline.fixed_words(self) -> List<Term> { @fixed_terms().filter(term => term.is_word()) }
+
+pub fn Outline.fixed_size(self) -> Int { @fixed_words().size + @numbers + @negations }
 
 // A blank takes up to `room` of the block's words. Each fact that only one of the two has may add,
 // remove or replace one more, as in "has" and "doesn't have". So may an opposite, as in "in to" and
 // "out of".
 pub fn Outline.would_fit(self, block: Outline, room: Int) -> Bool {
-  if @kind != block.kind { return false }
+  if @kind != block.kind or @marker != block.marker { return false }
   spare = (@numbers - block.numbers).abs() + (@negations - block.negations).abs()
-  theirs = block.fixed_words()
+  theirs = block.fixed_terms()
 
-  // The fewest edits that make our words so far into each count of theirs.
-  var edits = List.filled_by(theirs.size + 1, count => count)
-  for word in @words {
-    var next: List<Int> = [edits[0] + if word is none { 0 } else { 1 }]
-    for end in 1..=theirs.size {
-      taking = match word {
-        some(ours) => min(edits[end] + 1, edits[end - 1] + edits_between(ours, theirs[end - 1]))
-        none => edits[earliest_start(theirs, end, room)..end + 1].min() else panic("it's not empty")
+  // If the only word could be replaced, "Turn off **X**" would be a copy of "Select **Y**".
+  replacing = if @fixed_words().size > 1 { 1 } else { 2 }
+
+  // The fewest edits that make our terms so far into each count of theirs.
+  var edits: List<Int> = [0]
+  for at, term in theirs { edits.push(edits[at] + skipping(term)) }
+  for term in @terms {
+    var next: List<Int> = [edits[0] + skipping(term)]
+    for at, other in theirs {
+      taking = match term {
+        some(ours) => edits[at] + (edits_between(ours, other) else replacing)
+        none => edits[earliest_start(theirs, at + 1, room)..at + 2].min() else panic("there's one")
       }
 
-      next.push(min(taking, next[end - 1] + 1))
+      next.push(min(taking, min(edits[at + 1] + skipping(term), next[at] + skipping(other))))
     }
 
     if next.all(count => count > spare + 1) { return false }
@@ -88,17 +95,23 @@ pub fn Outline.would_fit(self, block: Outline, room: Int) -> Bool {
   edits[theirs.size] <= spare
 }
 
-fn edits_between(ours: Term, theirs: Term) -> Int {
+// A sign may be part of a fact, and so may all that's in a blank.
+fn skipping(term: Term?) -> Int {
+  if term?.role is none | some(:sign) { 0 } else { 1 }
+}
+
+// Returns none if the two have nothing to do with each other.
+fn edits_between(ours: Term, theirs: Term) -> Int? {
   if ours.id == theirs.id { return 0 }
-  if ours.negated.has(theirs.id) or theirs.negated.has(ours.id) { -1 } else { 1 }
+  if ours.negated.has(theirs.id) or theirs.negated.has(ours.id) { -1 } else { none }
 }
 
 // Where the longest value that ends here would begin. All the words of a link count as one.
-fn earliest_start(words: [Term], end: Int, room: Int) -> Int {
+fn earliest_start(all: [Term], end: Int, room: Int) -> Int {
   var start = end, count = 0
-  while start > 0 {
+  while start > 0 and all[start - 1].is_word() {
     is_same_token =
-      start < end and not words[start].is_alone and words[start].token == words[start - 1].token
+      start < end and not all[start].is_alone and all[start].token == all[start - 1].token
     if not is_same_token { count += 1 }
     if count > room { break }
     start -= 1

@@ -11,7 +11,7 @@ fn would_fit(snippet: Str, block: Str) -> Bool {
 
 test would_fit {
   "Wait 5 minutes.", "Wait 2 hours."                                        => true
-  "2. Ask X today.", "3. Ask your billing team in 5 days."                  => true
+  "2. Ask X today.", "2. Ask your billing team in 5 days."                  => true
   "X has access.", "Zen Notes doesn't have access."                         => true
   "X can export.", "Zen can no longer export."                              => true
   "Restart X.", "Do not restart Zen."                                       => true
@@ -22,4 +22,9 @@ test would_fit {
   "Wait 5 minutes.", "Rest 2 hours."                                        => false
   "Restart X.", "Wait and see, and then restart Zen twice."                 => false
   "Ask X for 5 days.", "Ask any of your own team for 9 days."               => false
+  "Turn off **X**.", "Select **Guest roles**."                              => false
+  "Turn off **X**.", "Under **Guest roles**, pick it."                      => false
+  "Enable **X**.", "Disable **Guest roles**."                               => true
+  "Pay $5 (or so).", "Pay €5.50 (or so)."                                   => true
+  "2. Wait 5 minutes.", "3. Wait 9 minutes."                                => false
 }
