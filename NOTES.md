@@ -53,10 +53,16 @@ When articles are added, 4, 6 and 10 tell me only of what involves a new article
 - The output folder can't be inside the input, and the folder that holds it has to exist.
 
 ## Adding to a library
-- Old snippets go first. A run of whole blocks outside any tag, in a new or an old article, becomes a tag if it's exactly an old snippet with its blanks filled in. One copy is enough, and `--min-words` and `--max-blanks` don't apply.
-- A value is one that the blank already has, or up to four words. The other rules for values hold across the blank's old and new uses. If values could be split in several ways, earlier blanks take the least.
-- A tag saves its copy's words, less its values' cost, and must save something. Among copies that overlap, or whose values are opposites, the one that saves most is taken, then the first by path and line, then the first snippet name.
-- What's left is searched as `extract` does. A new snippet never takes an old one's name, in any capitals.
-- Near copies are found among all the articles in full, and line numbers refer to that text. An entry is left out unless a new article has one of its places, or one of the copies that it's compared with.
-- The report gives all uses of each snippet that gained any, and says which snippets are new. Only tags made by this run are counted.
-- A new article at an old one's path is refused. So is a library that `expand` refuses, or that was edited so that the result would break a rule that must always hold. The message names the file.
+- A copy is a run of whole blocks outside any tag. It can't take in a block that has part of a tag, or cross the tag of an empty snippet.
+- The other rules for values hold across a blank's old and new uses. A value that the blank already has may be longer or have marks, but a new tag's value is never empty, or part of a number, a link or code.
+- A new value may be part of a label, or stop at a hyphen ("{{app}}-wide"), but never between two letters.
+- If values could be split in several ways, earlier blanks take the least. If any of those ways would put a word in the same blank as its opposite, the copy gets no tag.
+- A tag saves its copy's words, less its values' cost, and must save something. An old snippet needn't be mostly fixed words, and may end with a heading.
+- Among copies that overlap, or whose values are opposites, the one that saves most is taken, then the first by path and line, then the first snippet name.
+- A new snippet never takes an old one's name, in any capitals.
+- Near copies are found among all the articles in full. An entry is left out unless a new article has one of its places, or one of the copies that it's compared with. Where old text is listed, the entry names those new copies.
+- A new copy that would fit an old snippet but for numbers and negations is always in an entry for a changed fact, however short the snippet is. A word may change along with each fact that comes or goes. If no other entry tells of it, it's listed against the snippet's closest use.
+- The report marks the uses that the run added, and only those are counted.
+- An edited library is refused only for a rule that must always hold, so an empty or a long value may stay. A snippet's file that no tag could name is refused as unused.
+- A path can't be an article in one input and a folder in the other.
+- The library has to have an article too. Whatever it holds besides its snippets, its articles and report.md is named as left out, and such names begin with their input's folder.

@@ -24,3 +24,15 @@ diff -r help restored
 # An article that's a link isn't expanded, and the user is told.
 ln -s mail.md library/articles/linked.md
 "$PROGRAM" expand library again | grep -qxF 'Left out articles/linked.md.'
+
+# A second batch, with a link and a folder in the library that aren't copied.
+mkdir more library/images
+touch library/images/logo.png
+sed 's/Acme Mail/Kit/g' help/mail.md > more/kit.md
+"$PROGRAM" add library more combined
+grep -qxF '{{> sign-work-account product="Kit" menu="Folders"}}' combined/articles/kit.md
+grep -qxF -- '- library/articles/linked.md' combined/report.md
+grep -qxF -- '- library/images/logo.png' combined/report.md
+"$PROGRAM" expand combined all
+cp more/kit.md help
+diff -r help all
