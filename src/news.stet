@@ -6,6 +6,11 @@ import ./search { Limits }
 import ./stale_copies
 
 pub fn find(batch: Batch, plan: Plan, limits: Limits) -> List<NearCopy> {
+  // No entry that involves a new article is lost on the way.
+  claim last near_copies.find(batch.corpus) returned found
+    and last keep_new(batch, found) returned all
+    and identical(result[..all.size], all)
+
   kept = keep_new(batch, near_copies.find(batch.corpus, plan, limits, batch.columns()))
   kept + stale_copies.find(batch, mark_told(batch, kept))
 }
