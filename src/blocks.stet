@@ -10,7 +10,12 @@ pub type Kind =
   | own       // front matter, a title or a link definition, which stay in their article
 
 // A block begins at the start of a line, and ends before a line break.
-pub data Block { start: Int, end: Int, kind: Kind }
+pub data Block {
+  start: Int,
+  end: Int,
+  kind: Kind,
+  is_subheading: Bool = false,  // to a reader, since any text above a rule has a heading's kind
+}
 
 const code_indent = 4
 
@@ -28,14 +33,30 @@ pub fn split(article: Str) -> List<Block> {
     parser.next += 1
     if first.is_blank() { continue }
 
+    from = parser.next - 1
+    margin = parser.margins.last_where(column => column <= first.column) else 0
     var kind = parser.read_block()
     text = article[first.start..parser.lines[parser.next - 1].end]
     if kind is :prose and may_mispair_code(text) { kind = :verbatim }
     size = if kind is :verbatim { text.size } else { text.trim_end().size }
-    blocks.push(Block { start: first.start, end: first.start + size, kind })
+    is_subheading =
+      kind is :heading and reads_as_subheading(parser.lines[from..parser.next], margin)
+    blocks.push(Block { start: first.start, end: first.start + size, kind, is_subheading })
   }
 
   join_html_elements(article, blocks)
+}
+
+// Tells a subheading from a step, and from other text that only has a rule straight below it.
+fn reads_as_subheading(block: [Line], margin: Int) -> Bool {
+  (first, last) = (block[0], block[block.size - 1])
+  if lines.marker_size(first.content) is not none { return false }
+  if block.size == 1 { return true }
+
+  is_html =
+    first.content.starts_with("<") and block[block.size - 2].content.trim_end().ends_with(">")
+  is_underline = last.column >= margin and last.content.trim_end().bytes.all(byte => byte == '-')
+  is_underline and not is_html and first.after_label() is none
 }
 
 // Reads the rest of the block whose first line has just been passed.

@@ -82,6 +82,58 @@ test "text that only mentions Jekyll's tags opens no code sample" {
   expect outline("{first}\n\nBetween\n\n{last}")[1] == "prose: Between"
 }
 
+fn subheadings(article: Str) -> List<Text> {
+  split(article)
+    .filter(block => block.is_subheading)
+    .map(block => "{article[block.start..block.end]}")
+}
+
+test "a subheading has two to six hashes, or dashes below it" {
+  before = each("", "# Title\n", "Text\n\n", "1. A step\n\n")
+  heading = each(
+    "## Go",
+    "###### Go ##",
+    "   ### 1. Go",
+    "Go\n--",
+    "Go\r\n------",
+    "**Go**\nhome\n  ---",
+    "   Go\n   ---",
+    "<kbd>Tab</kbd> key\n---",
+  )
+
+  expect subheadings("{before}{heading} \nAfter") == [heading]
+}
+
+test "nothing else is a subheading, even with a rule straight below it" {
+  expect subheadings(
+    each(
+      "# Go",
+      "Go\n===",
+      "####### Go",
+      "##Go",
+      "**Go**",
+      "---\ntitle: Go\n---",
+      "```\n## Go\n```",
+      "```\nGo\n---\n```",
+      "    ## Go",
+      "## Go \{% highlight c %}a\{% endhighlight %}",
+      "<table>\n\n## Go\n\n</table>",
+      "> ## Go",
+      "> Go\n---",
+      "1. ## Go",
+      "Go\n\n---",
+      "Go\n***",
+      "Go\n___",
+      "Go\n-- --",
+      "1. Go\n---",
+      "- Go\n  ---",
+      "1. A step\n\n   Go\n---",
+      "[^a]: Go home\n---",
+      "<table>\n<tr><td>Go</td></tr>\n</table>\n---",
+    )
+  ).is_empty()
+}
+
 test "links and whole code samples can't be cut" {
   article = "A\n\nSee [b](c).\n\n    d e\n"
   expect uncuttable(article).map(span => article[span.start..span.end]) == ["[b](c)", "    d e"]

@@ -15,6 +15,7 @@ pub data Place {
   start: Int,
   end: Int,
   wording: Int,
+  is_subheading: Bool,
   gap: Text?,  // the white space since the previous place, or none if no run can cross from there
 }
 
@@ -70,6 +71,7 @@ fn Corpus.add(edit self, take article: Article, edit known: Map<(blocks.Kind, Te
       start: block.start,
       end: block.end,
       wording,
+      is_subheading: block.is_subheading,
       gap,
     })
 
