@@ -331,3 +331,28 @@ test "old text that's listed against new copies names each of them" with scenari
     )
   })
 }
+
+test "a new subheading is listed against old ones only for a changed fact" with scenarios {
+  (heading, found) = each(
+    ("How to export your contacts to a file", "0 near copies, 0"),
+    ("Never export your contacts to a file", "1 near copy, 1"),
+  )
+
+  owners = "To export your data, you need to be an owner of the workspace.\n"
+  shortened = "## Export your contacts to a file\n\n" + `{{> owners}}` + "\n"
+  files: List<(Text, Text)> = [
+    ("lib/snippets/owners.md", owners),
+    ("lib/articles/acme.md", "# Acme Mail\n\n{shortened}"),
+    ("lib/articles/zen.md", "# Zen Notes\n\n{shortened}"),
+    ("new/orbit.md", "# Orbit Drive\n\n## {heading}\n\n{owners}"),
+  ]
+
+  with_files(files, () => {
+    expect_added(
+      "1 article to a library of 2",
+      "1 copy with 1 old snippet, which saves 13 words",
+      no_new_snippets,
+      found,
+    )
+  })
+}

@@ -472,3 +472,83 @@ test "a step isn't listed at the end of a passage, or in one that's too short" w
     [],
   )
 }
+
+const owners = "To export your data, you need to be an owner of the workspace.\n"
+const acme_export = "# Acme Mail\n\n## Export your contacts to a file\n\n"
+const wording_heading = "## Near copies that are worded differently\n\n"
+
+test "look-alike subheadings aren't counted, and leave no section behind" with scenarios {
+  zen = "# Zen Notes\n\n## Export all your contacts to a file\n\n"
+  replaced = "2 copies with 1 snippet, which saves 13 words"
+  with_extracted(acme_export + owners, zen + owners, replaced, "0 near copies, 0", () => {
+    expect read_file("out/articles/zen.md") == zen + `{{> export-data-need}}` + "\n"
+    expect read_file("out/report.md")?.contains("original articles.\n\n## Snippets\n") == true
+  })
+}
+
+test "look-alike subheadings may be at any level, or underlined" with scenarios {
+  expect_report(
+    [
+      ("acme.md", acme_export + owners),
+      ("orbit.md", "# Orbit Drive\n\n### Export your contacts to a file\n\n{owners}"),
+      ("zen.md", "# Zen Notes\n\nExport all your contacts to a file\n---\n\n{owners}"),
+    ],
+    "Read 3 articles. Replaced 3 copies with 1 snippet, which saves 26 words.\n"
+      + "Found 0 near copies, 0 with a different number or negation.",
+    [],
+  )
+}
+
+test "like subheadings count toward the passage around a short near copy" with scenarios {
+  zen = "# Zen Notes\n\n## How to export your contacts to a file\n\n"
+  expect_report(
+    [
+      ("acme.md", acme_export + "Pick a format, and wait for the download.\n"),
+      ("zen.md", zen + "Pick a format, and then wait for the download.\n"),
+    ],
+    "Read 2 articles. Replaced 0 copies with 0 snippets, which saves 0 words.\n"
+      + "Found 1 near copy, 0 with a different number or negation.",
+    [wording_heading + "### zen.md:5\n\nCompare acme.md:5.\n"],
+  )
+}
+
+test "a line in bold is listed against a subheading" with scenarios {
+  expect_report(
+    [
+      ("acme.md", acme_export + owners),
+      ("zen.md", "# Zen Notes\n\n**Export your contacts to a file**\n\n{owners}"),
+    ],
+    "Read 2 articles. Replaced 2 copies with 1 snippet, which saves 13 words.\n"
+      + "Found 1 near copy, 0 with a different number or negation.",
+    [wording_heading + "### zen.md:3\n\nCompare acme.md:3.\n"],
+  )
+}
+
+test "a copy that lacks a subheading is listed" with scenarios {
+  help = "If you still need help, contact the support team from your profile page.\n"
+  expect_report(
+    [
+      ("acme.md", "# Acme Mail\n\n{owners}\n## Getting support\n\n{help}"),
+      ("zen.md", "# Zen Notes\n\n{owners}\n{help}"),
+    ],
+    "Read 2 articles. Replaced 4 copies with 2 snippets, which saves 26 words.\n"
+      + "Found 1 near copy, 0 with a different number or negation.",
+    [step_heading + "### zen.md:5\n\nCompare acme.md:5.\n", "⟦## Getting support → ⟧"],
+  )
+}
+
+test "a subheading can be part of a snippet, and have a blank" with scenarios {
+  [acme, zen] = ["Acme Mail", "Zen Notes"].map(
+    product => "# {product}\n\n## Export your contacts from {product}\n\n{owners}"
+  ) else panic("there are two")
+  with_extracted(
+    acme,
+    zen,
+    "2 copies with 1 snippet, which saves 15 words",
+    "0 near copies, 0",
+    () => {
+      expect read_file("out/snippets/export-contacts-export.md")
+        == `## Export your contacts from {{product}}` + "\n\n{owners}"
+    },
+  )
+}

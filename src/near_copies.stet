@@ -11,6 +11,7 @@ import ./missing_steps
 import ./passages { Passages }
 import ./plan { Plan }
 import ./search { Limits }
+import ./subheadings
 import ./twins { min_words_for_facts }
 
 pub type Difference = negation | number | step | wording | layout
@@ -108,12 +109,15 @@ pub fn find(
   gists = gist.all(corpus)
   passages = Passages { corpus, gists, limits }
   ranking = Ranking(corpus, versions, gists)
-  list_changed_facts(edit listings, passages, versions, ranking)
+  held_back = list_changed_facts(edit listings, passages, versions, ranking)
   rivals = Rivals { passages, versions, ranking }
   rivals.prefer_closest(edit listings)
   rivals.drop_unrelated(edit listings)
   list_twins(edit listings, corpus, versions)
-  group(listings, corpus, versions) + missing_steps.find(corpus, limits)
+
+  // This comes last, so that no other entry changes, or takes the place of one that's dropped.
+  found = group(listings, corpus, versions) + missing_steps.find(corpus, limits)
+  subheadings.drop_look_alikes(corpus, found, held_back)
 }
 
 // Makes one entry of the places that have the same version, and are listed for the same reason.
@@ -165,13 +169,13 @@ fn list_like_blocks(corpus: Corpus, versions: Versions, min_words: Int) -> Map<I
 
 // The search shares blocks that have few words in common, if the rest are names and labels. This
 // lists those that it would have shared but for a fact, against the closest such block that ranks
-// ahead of them.
+// ahead of them. Returns the places that a fact keeps out of a snippet though it hasn't changed.
 fn list_changed_facts(
   edit listings: Map<Int, Listing>,
   passages: Passages,
   versions: Versions,
   ranking: Ranking,
-) {
+) -> Set<Int> {
   (corpus, gists, commonest_first) = (passages.corpus, passages.gists, ranking.commonest_first)
 
   // The places that are flagged against a true copy, and not just a block that looks alike.
@@ -181,7 +185,7 @@ fn list_changed_facts(
     if is_settled { place } else { none }
   }))
 
-  var index = likeness.Index()
+  var index = likeness.Index(), held_back = Set<Int>()
   for wording in commonest_first {
     candidates = index.add(ranking.keys[wording])
     places = corpus.wordings[wording].places
@@ -203,13 +207,16 @@ fn list_changed_facts(
         if difference.is_fact() {
           listings[place] = Listing { usual, difference }
           settled.add(place)
-        } else if not listings.has(place) and not ours.has_same_facts(gists[other]) {
+        } else if not held_back.has(place) and not ours.has_same_facts(gists[other]) {
           // Two links with the same number in them can't fill a blank, though no fact has changed.
-          listings[place] = Listing { usual, difference }
+          held_back.add(place)
+          if not listings.has(place) { listings[place] = Listing { usual, difference } }
         }
       }
     }
   }
+
+  held_back
 }
 
 // Returns the wordings that have these ranks. Of those that are equally close, the commonest is
