@@ -14,8 +14,8 @@ pub fn drop_look_alikes(corpus: Corpus, found: [NearCopy], held_back: Set<Int>) 
   claim every near in found {
     if near.difference is :negation | :number | :step
         or (any place in near.places { held_back.has(place) })
-        or (any place in near.places { not corpus.places[place].is_subheading })
-        or not corpus.places[near.usual].is_subheading {
+        or (any place in near.places { corpus.places.get(place)?.is_subheading != true })
+        or corpus.places.get(near.usual)?.is_subheading != true {
       result.has(near)
     }
   }
