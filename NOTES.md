@@ -1,7 +1,7 @@
 # Notes
 
 ## Open questions
-- Should subheadings that differ by a number or a negation be left out of the report too? The ticket on look-alike subheadings makes no exception for them, but rules 4, 6 and 13 say that I'm told. So "Export up to 500 contacts" is still listed against "Export up to 900 contacts", and so is "Step 2: Export your contacts" against "Step 3: Export your contacts".
+None.
 
 ## Rules that must always hold
 1. Expanding the snippets gives me back every article, byte for byte.
@@ -48,7 +48,7 @@ When articles are added, 4, 6 and 10 tell me only of what involves a new article
 - The rarer form is listed against the commonest, once, with the block's text marked as added or removed. The copy that lacks the block is given by the line of the block after the gap. It counts as a near copy, but never as a different number or negation, and it changes no snippet and no other entry.
 - The steps before a gap may have other numbers too, so that each of two gaps in one procedure is listed. Only a list's own numbers count, and not the 3 of "Step 3".
 - Among steps that can stand for each other, such as "Click **Save**" and "Click **Close**", the gap is where most words stay the same, and of those places the last. A step that has only moved, or that replaces another, isn't listed as added or missing.
-- An entry that compares only subheadings is left out if they're just worded or spaced differently. It isn't counted, and no other entry takes its place. It stays if a number or a negation differs, or keeps one of them out of a snippet, as two different links with "v2" in them do.
+- An entry that compares only subheadings is left out if they're just worded or spaced differently. It isn't counted, and no other entry takes its place. It stays if a number or a negation differs, even in "Step 2" and "Step 3", or keeps one of them out of a snippet, as two different links with "v2" in them do.
 - For that, a subheading has `##` or more, or an unbroken line of dashes below it. A heading that has a step's number or bullet before it is a step, and one in a quotation is a quotation. Text above `***`, or above dashes that are outside its list item, isn't a subheading, and nor is a footnote or an HTML element above dashes.
 - The report marks a blank's value if all the other uses, at least two, agree on a different one.
 - Other files, hidden files and symbolic links aren't copied, and the report names them. `expand` prints the names of those among its articles. An article that isn't UTF-8 stops the run, and so does a folder with no articles.
