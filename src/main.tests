@@ -552,3 +552,21 @@ test "a subheading can be part of a snippet, and have a blank" with scenarios {
     },
   )
 }
+
+fn trash(days: Int) -> Text {
+  "Items stay in the trash for {days} days, and are then removed for good.\n"
+}
+
+test "front matter may have a space after its dashes, or end with dots" with scenarios {
+  expect_report(
+    [
+      ("a.md", "--- \ntitle: Export from Acme\n---\n\n{owners}"),
+      ("b.md", "--- \ntitle: Export from Zen\n---\n\n{owners}"),
+      ("c.md", "---\ntitle: Trash\n...\n\n{trash(30)}\n---\n\nThe end.\n"),
+      ("d.md", "---\ntitle: Trash\n...\n\n{trash(60)}\n---\n\nThe end.\n"),
+    ],
+    "Read 4 articles. Replaced 2 copies with 1 snippet, which saves 13 words.\n"
+      + "Found 1 near copy, 1 with a different number or negation.",
+    ["differ by a number\n\n### d.md:5\n\nCompare c.md:5.\n", "- a.md:5\n- b.md:5\n"],
+  )
+}
