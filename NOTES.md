@@ -6,7 +6,7 @@ None.
 ## Rules that must always hold
 1. Expanding the snippets gives me back every article, byte for byte.
 2. Every snippet is used at least twice.
-3. No snippet or blank begins or ends inside a link, a table or a code sample.
+3. No snippet or blank begins or ends inside a link, a table or a code sample, and no new one takes in front matter.
 4. Passages that differ by a number or a negation never share a snippet, and I'm told about them.
 5. A snippet has only a few blanks, and no text belongs to two snippets.
 6. If only a number or a negation keeps a copy out of a snippet, the report tells me where.
@@ -27,6 +27,7 @@ When articles are added, 4, 6 and 10 tell me only of what involves a new article
 - A snippet is a run of whole blocks: paragraphs, steps, subheadings, quotations, tables and code samples. It never ends with a heading.
 - Lines that are indented as code are a code sample, even if they begin like steps. Where Markdown could be read two ways, more is kept whole.
 - Jekyll's `{% highlight %}` and `{% endhighlight %}` lines, and all between them, are one code sample. A tag that follows other text takes in that paragraph, unless it's never closed. A tag inside a fence or inline code opens nothing.
+- Front matter opens with `---` on the first line, and ends at the next line that's `---` or `...`. It may also be between two `+++` lines. Any of these may have spaces or tabs after it, but a line that's indented further than the first ends nothing.
 - Front matter, top-level headings and link definitions stay in their article, and aren't compared. A definition is a label, an address and perhaps a title. Other text that begins with a label, such as a footnote, is compared, but has no blanks.
 - Copies must agree in punctuation, spacing and line endings. Their tables and code samples must be identical.
 - A blank replaces up to four words of the commonest wording with up to four others, or more where the changes of several copies overlap. A whole link, piece of inline code or short label counts as one word. A blank is never empty, and more than half of a snippet's words are fixed.

@@ -28,6 +28,7 @@ type Parser {
 
 pub fn split(article: Str) -> List<Block> {
   var parser = Parser { article, lines: lines.split(article) }, blocks = List<Block>()
+  front = parser.read_front_matter()
   while parser.next < parser.lines.size {
     first = parser.lines[parser.next]
     parser.next += 1
@@ -44,7 +45,32 @@ pub fn split(article: Str) -> List<Block> {
     blocks.push(Block { start: first.start, end: first.start + size, kind, is_subheading })
   }
 
-  join_html_elements(article, blocks)
+  joined = join_html_elements(article, blocks)
+  if front is some(block) { [block] + joined } else { joined }
+}
+
+// The lines that can end front matter, by the line that opens it.
+table front_matter_closers(opener: Str) -> List<Text> {
+  "---" => ["---", "..."]
+  "+++" => ["+++"]
+  else  => []
+}
+
+// A line that's indented further is part of a setting's value, so it ends nothing.
+fn Parser.read_front_matter(edit self) -> Block? {
+  first = try @lines.first()
+  closers = front_matter_closers(first.content.trim_end())
+  last = 1 + try @lines[1..].find_where(line => {
+    line.column <= first.column and closers.has(line.content.trim_end())
+  })
+
+  @next = last + 1
+  Block { start: first.start, end: @article[..@lines[last].end].trim_end().size, kind: :own }
+}
+
+pub fn front_matter(article: Str) -> Block? {
+  var parser = Parser { article, lines: lines.split(article) }
+  parser.read_front_matter()
 }
 
 // Tells a subheading from a step, and from other text that only has a rule straight below it.
@@ -62,13 +88,6 @@ fn reads_as_subheading(block: [Line], margin: Int) -> Bool {
 // Reads the rest of the block whose first line has just been passed.
 fn Parser.read_block(edit self) -> Kind {
   first = @lines[@next - 1]
-  if @next == 1 and first.content is "---" | "+++" {
-    if @lines[1..].find_where(later => later.content.trim_end() == first.content) is some(at) {
-      @next = at + 2
-      return :own
-    }
-  }
-
   line = @enter_list_items(first)
   margin = @margin()
   if line.column < margin + code_indent and line.fence() is some(fence) {

@@ -52,7 +52,7 @@ fn file_of(tag: Tag) -> Text { "snippets/{tag.use.snippet}{snippet_extension}" }
 fn describe_value(tag: Tag, value: Str) -> Text { "the value \"{value}\" for {file_of(tag)}" }
 
 // An article's full text, with what mustn't be cut and the words that are units, each in order.
-data Markup { text: Str, uncuttable: List<Range>, units: List<Range> }
+data Markup { text: Str, front_matter_end: Int, uncuttable: List<Range>, units: List<Range> }
 
 fn Markup.new(text: Str) -> Markup {
   units = blocks.split(text).flat_map(block => {
@@ -62,6 +62,7 @@ fn Markup.new(text: Str) -> Markup {
 
   Markup {
     text,
+    front_matter_end: blocks.front_matter(text)?.end else 0,
     uncuttable: blocks.uncuttable(text).map(span => Range { start: span.start, end: span.end }),
     units,
   }
@@ -71,15 +72,24 @@ fn Markup.is_cut_by(self, start: Int, end: Int) -> Bool {
   [start, end].any(seam => meaning.overlaps(@uncuttable, seam, seam))
 }
 
-const cuts = "begins or ends inside a link, a table or a code sample"
+fn Markup.describe_cut(self, start: Int, end: Int) -> Str {
+  if [start, end].any(seam => 0 < seam < @front_matter_end) {
+    "begins or ends inside the front matter"
+  } else {
+    "begins or ends inside a link, a table or a code sample"
+  }
+}
 
 fn Markup.find_fault(self, tag: Tag) -> Text? {
-  if @is_cut_by(tag.start, tag.end) { return "a use of {file_of(tag)} {cuts}" }
+  if @is_cut_by(tag.start, tag.end) {
+    return "a use of {file_of(tag)} {@describe_cut(tag.start, tag.end)}"
+  }
+
   for Range { start, end } in tag.values {
     value = @text[start..end]
     words = meaning.words(value)
     fault = if @is_cut_by(start, end) {
-      cuts
+      @describe_cut(start, end)
     } else if words.any(word => meaning.is_negation(word)) {
       "has a negation, which no blank may hold"
     } else if not words.all(word => meaning.is_neutral(word)) {

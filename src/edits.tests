@@ -59,6 +59,11 @@ test "a tag inside a code sample is refused" {
     == "articles/a0.md: a use of snippets/s.md begins or ends inside a link, a table or a code sample"
 }
 
+test "a blank in front matter is refused, and the refusal says so" {
+  expect refusal(edited("--- \ntitle: X\n...", ["Acme", "Zen"]))
+    == `articles/a0.md: the value "Acme" for snippets/s.md begins or ends inside the front matter`
+}
+
 test "a snippet needs two uses, which new articles may bring" {
   (stored, copy_of_it) = (edited("Now please use X.", ["Zen"]), numbered(["Now please use Orbit."]))
   expect refusal(stored, copy_of_it) is none
