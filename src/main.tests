@@ -570,3 +570,40 @@ test "front matter may have a space after its dashes, or end with dots" with sce
     ["differ by a number\n\n### d.md:5\n\nCompare c.md:5.\n", "- a.md:5\n- b.md:5\n"],
   )
 }
+
+const unclosed_step = "1. Install it:\n   ```\n   npm install acme```\n"
+
+fn signing_in(product: Str) -> Text {
+  "echo Signing in to {product} with your work account and your password\n"
+}
+
+test "the sample after a step with an open fence stays whole" with scenarios {
+  expect_report(
+    [
+      ("a.md", "{unclosed_step}2. Run this:\n\n```\n{signing_in("Acme")}\nsync\n```\n"),
+      ("b.md", "{unclosed_step}2. Run this:\n\n```\n{signing_in("Zen")}\npull\n```\n"),
+    ],
+    "Read 2 articles. Replaced 0 copies with 0 snippets, which saves 0 words.\n"
+      + "Found 1 near copy, 0 with a different number or negation.",
+    [wording_heading + "### b.md:6\n\nCompare a.md:6.\n"],
+  )
+}
+
+test "a changed number is listed after a step with an open fence" with scenarios {
+  restart = "2. Restart your computer, and open the app from the dock.\n"
+  expect_report(
+    [("a.md", "{unclosed_step}{restart}\n{trash(30)}"), ("b.md", trash(60))],
+    "Read 2 articles. Replaced 0 copies with 0 snippets, which saves 0 words.\n"
+      + "Found 1 near copy, 1 with a different number or negation.",
+    ["differ by a number\n\n### b.md:1\n\nCompare a.md:6.\n"],
+  )
+}
+
+test "indented code straight below a bare step number has no blank" with scenarios {
+  expect_report(
+    [("a.md", "1.\n       {signing_in("Acme")}"), ("b.md", "1.\n       {signing_in("Zen")}")],
+    "Read 2 articles. Replaced 0 copies with 0 snippets, which saves 0 words.\n"
+      + "Found 1 near copy, 0 with a different number or negation.",
+    [wording_heading + "### b.md:1\n\nCompare a.md:1.\n"],
+  )
+}
