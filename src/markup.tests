@@ -1,6 +1,7 @@
 // The search and the audit find links, tables and code with the same code. These tests don't use
 // it. They know where each one is because they put it there.
 import ./audit { Violation }
+import ./blocks
 import ./corpus { Corpus }
 import ./helpers { numbered }
 import ./library { Library }
@@ -263,4 +264,79 @@ test "front matter stays in its article, and the text after it is compared" (
 
   listed = near_copies.find(corpus, plan, limits).flat_map(near => near.places)
   expect listed.map(place => corpus.wording_at(place).prose.text) == ["Items stay for 31 days."]
+}
+
+// How a writer may have left a sample that's in a step.
+type Care =
+  | closed
+  | never_closed
+  | closed_on_its_last_line
+  | code_not_indented
+  | only_first_line_indented
+  | closer_not_indented
+  | below_a_bare_number
+
+type Between = nothing | paragraph | sample
+data CarelessStep { care: Care, fence: u8, code: u8, is_loose: Bool, then: Between }
+type CarelessSteps = List<CarelessStep> where it.size <= 4
+
+const fences: List<(Text, Text)> = [
+  ("```", "```"),
+  ("```sh", "```"),
+  ("~~~", "~~~"),
+  ("````", "````"),
+  ("<pre>", "</pre>"),
+  (`{% highlight sh %}`, `{% endhighlight %}`),
+]
+
+const samples: List<Text> = [
+  "run it",
+  "run it\n\nand then this",
+  "# a comment\nrun it",
+  "names:\n- a\n\n- b",
+]
+
+fn indented(text: Str) -> Text { "   " + text.replace("\n", "\n   ") }
+
+// Returns each block as the writer meant it, after "code: " or "text: ".
+fn CarelessStep.blocks(self, number: Int) -> List<Text> {
+  ((opener, closer), code) = (pick(fences, @fence), pick(samples, @code))
+  sample = match @care {
+    :closed => indented("{opener}\n{code}\n{closer}")
+    :never_closed => indented("{opener}\n{code}")
+    :closed_on_its_last_line => indented("{opener}\n{code}{closer}")
+    :code_not_indented => "   {opener}\n{code}\n   {closer}"
+    :only_first_line_indented => "   {opener}\n   {code}\n   {closer}"
+    :closer_not_indented => indented("{opener}\n{code}") + "\n{closer}"
+    :below_a_bare_number => "{number}.\n    " + indented(code).replace("\n", "\n    ")
+  }
+
+  lead: List<Text> = if @care is :below_a_bare_number { [] } else { ["text: {number}. Run this:"] }
+  rest: List<Text> = match @then {
+    :nothing => []
+    :paragraph => ["text: It takes 5 minutes."]
+    :sample => ["text: Or else run this.", "code: {opener}\n{code}\n{closer}"]
+  }
+
+  lead + ["code: {sample}"] + rest
+}
+
+test "each sample is one block, and the text between is read, however steps were left" (
+  steps: CarelessSteps,
+) {
+  var article = "", meant = List<Text>()
+  for at, step in steps {
+    parts = step.blocks(at + 1)
+    meant.extend(parts)
+    for part in parts {
+      is_loose = step.is_loose or step.then is not :nothing
+      article.add(part["code: ".size..] + if is_loose { "\n\n" } else { "\n" })
+    }
+  }
+
+  found = blocks.split(article).map(block => {
+    "{if block.kind is :verbatim { "code" } else { "text" }}: {article[block.start..block.end]}"
+  })
+
+  expect found == meant
 }
