@@ -1,6 +1,7 @@
 // Splits an article into blocks. A snippet is a run of whole blocks, so it can't cut through one.
+import ./fences
 import ./jekyll
-import ./lines { Line }
+import ./lines { Item, Line, code_indent }
 import ./spans { Span }
 
 pub type Kind =
@@ -17,13 +18,11 @@ pub data Block {
   is_subheading: Bool = false,  // to a reader, since any text above a rule has a heading's kind
 }
 
-const code_indent = 4
-
 type Parser {
   article: Str,
   lines: List<Line>,
   next: Int = 0,
-  margins: List<Int> = [],  // the column of the text in each list item that's still open
+  items: List<Item> = [],  // that are still open
 }
 
 pub fn split(article: Str) -> List<Block> {
@@ -35,7 +34,7 @@ pub fn split(article: Str) -> List<Block> {
     if first.is_blank() { continue }
 
     from = parser.next - 1
-    margin = parser.margins.last_where(column => column <= first.column) else 0
+    margin = parser.items.last_where(item => item.margin <= first.column)?.margin else 0
     var kind = parser.read_block()
     text = article[first.start..parser.lines[parser.next - 1].end]
     if kind is :prose and may_mispair_code(text) { kind = :verbatim }
@@ -89,9 +88,8 @@ fn reads_as_subheading(block: [Line], margin: Int) -> Bool {
 fn Parser.read_block(edit self) -> Kind {
   first = @lines[@next - 1]
   line = @enter_list_items(first)
-  margin = @margin()
-  if line.column < margin + code_indent and line.fence() is some(fence) {
-    @skip_through(later => later.column < margin + code_indent and later.closes(fence))
+  if line.column < @margin() + code_indent and line.fence() is some(fence) {
+    @skip_sample(fences.find_closer(@lines[@next..], fence, @items))
     return :verbatim
   }
 
@@ -100,15 +98,14 @@ fn Parser.read_block(edit self) -> Kind {
 }
 
 fn Parser.read_unfenced(edit self, line: Line) -> Kind {
-  if line.column >= @margin() + code_indent {
+  if line.column >= @margin() + code_indent or (line.is_blank() and @is_above_indented_code()) {
     @skip_indented_code()
     :verbatim
   } else if jekyll.opens_sample(line.content) {
-    if jekyll.sample_size(@article[line.end - line.content.size..]) is none { @next = @lines.size }
+    if jekyll.sample_size(@article[line.end - line.content.size..]) is none { @skip_sample(none) }
     :verbatim
   } else if line.raw_html_closer() is some(closer) {
-    @next -= 1
-    @skip_through(later => later.content.lower_ascii().contains(closer))
+    @read_raw_html(line, closer)
     :verbatim
   } else if line.heading_level() is some(level) {
     if level == 1 { :own } else { :heading }
@@ -136,10 +133,10 @@ fn Parser.read_jekyll_samples(edit self, start: Int) -> Bool {
   has_sample
 }
 
-fn Parser.margin(self) -> Int { @margins.last() else 0 }
+fn Parser.margin(self) -> Int { @items.last()?.margin else 0 }
 
 fn Parser.leave_list_items(edit self, column: Int) {
-  while column < @margin() { _ = @margins.pop() }
+  while column < @margin() { _ = @items.pop() }
 }
 
 // Closes the list items that this line is outside, opens those that it begins, and returns the
@@ -151,10 +148,14 @@ fn Parser.enter_list_items(edit self, take first: Line) -> Line {
       and not line.is_rule()
       and lines.marker_size(line.content) is some(size) {
     nearest = line.column + size + 1
+    mark = line.content[size - 1]
     line = line.after(size)
     has_text = not line.is_blank() and line.column < nearest + code_indent
-    @margins.push(if has_text { line.column } else { nearest })
+    @items.push(Item { margin: if has_text { line.column } else { nearest }, mark })
   }
+
+  // A blank line ends an item that has nothing in it yet.
+  if line.is_blank() and @lines.get(@next)?.is_blank() == true { _ = @items.pop() }
 
   line
 }
@@ -163,15 +164,41 @@ fn Parser.skip_while(edit self, is_inside: fn(Line) -> Bool) {
   while @next < @lines.size and is_inside(@lines[@next]) { @next += 1 }
 }
 
-// What's never closed runs to the end of the article.
-fn Parser.skip_through(edit self, is_last: fn(Line) -> Bool) {
-  @skip_while(line => not is_last(line))
-  if @next < @lines.size { @next += 1 }
+// Skips through the line that closes a sample, counted from the next. One that was left open ends
+// with its step, or else with the article.
+fn Parser.skip_sample(edit self, closer: Int?) {
+  match closer {
+    some(at) => @next += at + 1
+    none if @items.is_empty() => @next = @lines.size
+    none => @skip_indented(@margin())
+  }
 }
 
-fn Parser.skip_indented_code(edit self) {
-  column = @margin() + code_indent
-  @skip_while(line => line.is_blank() or line.column >= column)
+// Of this HTML, only `<pre>` is a sample. It was left open if another opens outside its step first.
+fn Parser.read_raw_html(edit self, first: Line, closer: Str) {
+  if first.content.lower_ascii().contains(closer) { return }
+  below = @lines[@next..]
+  found = below.find_where(line => line.content.lower_ascii().contains(closer))
+  if closer != "</pre>" {
+    @next = if found is some(at) { @next + at + 1 } else { @lines.size }
+    return
+  }
+
+  before_closer = below[..(found else -1) + 1]
+  margin = @margin()
+  outside = before_closer.find_where(line => line.is_outside(margin)) else before_closer.size
+  is_anothers = before_closer[outside..].any(line => line.content.lower_ascii().contains("<pre"))
+  @skip_sample(if is_anothers { none } else { found })
+}
+
+fn Parser.is_above_indented_code(self) -> Bool {
+  @lines.get(@next) is some(line) and not line.is_blank() and line.column >= @margin() + code_indent
+}
+
+fn Parser.skip_indented_code(edit self) { @skip_indented(@margin() + code_indent) }
+
+fn Parser.skip_indented(edit self, column: Int) {
+  @skip_while(line => not line.is_outside(column))
   while @lines[@next - 1].is_blank() { @next -= 1 }
 }
 

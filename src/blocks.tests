@@ -71,6 +71,27 @@ test "a code sample that's never closed runs to the end" {
     == ["prose: A", "verbatim: \{% highlight c %}\nb\n\nc"]
 }
 
+test "a step's sample ends with the step, unless a fence that's further down is its own" {
+  (sample, after) = each(
+    ("   ```\n   a", "\n\nB\n\n```\n\nc\n```"),
+    ("   ```\n   a", "\n\nB\n\n~~~\n```\n\nc\n~~~"),
+    ("   ```\n   a", "\n2. ```\n   b\n   ```"),
+    ("   ```\n   a\n       ```", "\n2. B"),
+    ("   - ```\n     a", "\n   - B\n\n     ```\n     c\n     ```"),
+    ("   ```\n1. a\n\n2. b\n   ```", "\n2. C"),
+    ("   ```\na\n\n   ```", "\n   B\n\n```\nc\n```"),
+    ("   ````\n```\n\na\n   ````", "\nB"),
+    ("   <!--\n2. B\n<!-- c -->", "\n\nD"),
+  )
+
+  expect outline("1. Run:\n{sample}{after}")[1] == "verbatim: {sample}"
+}
+
+test "indented code below a bare number is code, even after a blank line" {
+  expect outline("1.\n       a\n\n       b\n2.\n    c\n3.\n\n    d")
+    == ["verbatim: 1.\n       a\n\n       b", "prose: 2.\n    c", "prose: 3.", "verbatim:     d"]
+}
+
 test "text that only mentions Jekyll's tags opens no code sample" {
   (first, last) = each(
     ("Type `\{% highlight c %}` first.", "Type `\{% endhighlight %}` last."),

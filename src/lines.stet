@@ -7,6 +7,11 @@ pub data Line {
   content: Str,  // without the indentation
 }
 
+// A list item: the column of its text, and its bullet or the mark after its number.
+pub data Item { margin: Int, mark: u8 }
+
+pub const code_indent = 4
+
 const line_breaks = ascii_set("\r\n")
 const spaces = ascii_set(" \t")
 const digits = ascii_set("0123456789")
@@ -38,6 +43,9 @@ pub fn Line.after(take self, size: Int) -> Line {
 }
 
 pub fn Line.is_blank(self) -> Bool { @content.is_empty() }
+
+// Whether it's indented too little to be in a list item whose text begins at this column.
+pub fn Line.is_outside(self, margin: Int) -> Bool { not @is_blank() and @column < margin }
 
 // Measures the "-" or "12." that begins a list item.
 pub fn marker_size(content: Str) -> Int? {
