@@ -356,3 +356,23 @@ test "a new subheading is listed against old ones only for a changed fact" with 
     )
   })
 }
+
+test "a new copy with another currency is listed against the old snippet" with scenarios {
+  files: List<(Text, Text)> = [
+    ("lib/snippets/cost.md", "The \{\{plan}} plan costs 5 € per user.\n"),
+    ("lib/articles/a.md", "\{\{> cost plan=\"Pro\"}}\n"),
+    ("lib/articles/b.md", "\{\{> cost plan=\"Team\"}}\n"),
+    ("new/c.md", "The Kit plan costs 5 £ per user.\n"),
+  ]
+
+  with_files(files, () => {
+    expect run_command("add lib new out").stdout == """
+      Added 1 article to a library of 2.
+      Replaced 0 copies with 0 old snippets, which saves 0 words.
+      Replaced 0 copies with 0 new snippets, which saves 0 words.
+      Found 1 near copy, 1 with a different number or negation.
+      The details are in out/report.md.
+
+      """
+  })
+}

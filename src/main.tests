@@ -607,3 +607,33 @@ test "indented code straight below a bare step number has no blank" with scenari
     [wording_heading + "### b.md:1\n\nCompare a.md:1.\n"],
   )
 }
+
+test "a changed currency or comparison is listed as a number" with scenarios {
+  expect_report(
+    [
+      ("a.md", "The Pro plan costs 5 € per user.\n"),
+      ("b.md", "The Pro plan costs 5 £ per user.\n"),
+      ("c.md", "We charge € 20 for every returned parcel.\n"),
+      ("d.md", "We charge £ 20 for every returned parcel.\n"),
+      ("e.md", "Gift cards start at &euro;15 online.\n"),
+      ("f.md", "Gift cards start at &pound;15 online.\n"),
+      ("g.md", "Attachments have to be `<8` MB in size.\n"),
+      ("h.md", "Attachments have to be `>8` MB in size.\n"),
+    ],
+    "Read 8 articles. Replaced 0 copies with 0 snippets, which saves 0 words.\n"
+      + "Found 4 near copies, 4 with a different number or negation.",
+    ["⟦€ → £⟧ per", "⟦€ → £⟧ 20", "⟦&euro;15 → &pound;15⟧", "⟦`<8` → `>8`⟧"],
+  )
+}
+
+test "a changed currency is listed in a subheading" with scenarios {
+  expect_report(
+    [
+      ("a.md", "## Plans from 5 € a month\n\n{owners}"),
+      ("b.md", "## Plans from 5 £ a month\n\n{owners}"),
+    ],
+    "Read 2 articles. Replaced 2 copies with 1 snippet, which saves 13 words.\n"
+      + "Found 1 near copy, 1 with a different number or negation.",
+    ["differ by a number\n\n### b.md:1\n\nCompare a.md:1.\n"],
+  )
+}
