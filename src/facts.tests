@@ -1,10 +1,13 @@
 // The search and the audit know numbers and negations from the same lists. These tests have lists
 // of their own, which mustn't be merged with those.
 import ./audit { Violation }
+import ./batch { Batch }
 import ./corpus { Corpus }
-import ./helpers { numbered }
+import ./helpers { library_with, numbered }
 import ./library { Library }
+import ./meaning
 import ./near_copies
+import ./news
 import ./search { Limits }
 
 const numbers: Text = """
@@ -169,4 +172,115 @@ test "a change to any one part of an amount is flagged as a number" (choices: [u
     listed = near_copies.find(corpus, search.choose(corpus, Limits {}), Limits {})
     expect listed.map(near => near.difference) == [:number]
   }
+}
+
+// The spellings of each sign. No two signs of a list mean the same.
+const currencies: List<List<Text>> = [
+  ["€", "&euro;", "&#8364;"],
+  ["£", "&pound;", "&#xA3;"],
+  ["$", "\\$", "&dollar;"],
+  ["¥", "&yen;"],
+]
+
+const comparing_marks: List<List<Text>> = [
+  ["<", "&lt;", "\\<"],
+  [">", "&gt;", "&#62;"],
+  ["<=", "&lt;="],
+  [">=", "&gt;="],
+  ["=="],
+  ["!="],
+  ["≥", "&ge;"],
+]
+
+// S is the sign, and _ is the white space, if there is any.
+const currency_settings: List<Text> = [
+  "S_20", "20_S", "`S_20`", "`1.50_S`", "**20**_S", "20_`S`", "<b>20</b>_S", "< S_20", "20k_S",
+]
+
+const comparing_settings: List<Text> = [
+  "S_8", "`S_8`", "`python_S_3.8`", "`S`_8", "(S_8)", "S_$8", "S_€ 8", "S_-8", "S_US$8",
+  "<code>S_8</code>", "S_**8**",
+]
+
+const spaces: List<Text> = ["", " ", "  ", "\u{a0}", "&nbsp;", "\u{202f}"]
+
+fn pick<T: Copy>(items: [T], choice: u8) -> T { items[Int(choice) % items.size] }
+
+data Signed { sign: u8, spelling: u8, space: u8 }
+
+fn Signed.written(self, all: [List<Text>], setting: Str) -> Text {
+  setting
+    .replace("_", pick(spaces, @space))
+    .replace("US", "\0")
+    .replace("S", pick(pick(all, @sign), @spelling))
+    .replace("\0", "US")
+}
+
+// Each has the amount at A. The last two are listed only for the sake of the text beside them.
+const amount_places: List<Text> = [
+  "The NAME plan is for A only.",
+  "> The NAME plan is for A only.",
+  "| Plan | Size or price |\n|-|-|\n| Team | A |",
+  "## For A\n\nTo export your NAME data, you need to be an owner of the workspace.",
+  "1. Sign in to NAME with your work account, and open the main menu.\n2. Pick A.",
+]
+
+test "a sign is listed as a number just if it has changed, however it's written" (
+  is_currency: Bool,
+  setting: u8,
+  ours: Signed,
+  theirs: Signed,
+) {
+  (all, settings) = if is_currency {
+    (currencies, currency_settings)
+  } else {
+    (comparing_marks, comparing_settings)
+  }
+
+  amounts = [ours, theirs].map(each => each.written(all, pick(settings, setting)))
+  has_changed = pick(all, ours.sign) != pick(all, theirs.sign)
+  for place in amount_places {
+    [usual, changed] = amounts.map(amount => place.replace("NAME", "\0").replace("A", amount))
+      else panic("there are two")
+    corpus = Corpus(numbered([usual.replace("\0", "Pro"), changed.replace("\0", "Kit")]))
+    listed = near_copies.find(corpus, search.choose(corpus, Limits {}), Limits {})
+    expect listed.count(near => near.difference is :number) == if has_changed { 1 } else { 0 }
+
+    tag = if usual.has('\0') { `{{> s x="Pro"}}` } else { `{{> s}}` }
+    stored = library_with([("s", usual.replace("\0", `{{x}}`))], [tag, tag])
+    batch = Batch(stored, numbered([changed.replace("\0", "Kit")]))
+    told = news.find(batch, batch.search_the_rest(Limits {}), Limits {})
+    expect told.any(near => near.difference is :number) == has_changed
+  }
+}
+
+test "no blank holds a sign" {
+  (word, against, setting) = each(
+    ("size >", "other", "U 8"),
+    ("`<`", "`>`", "U 8"),
+    ("`€`", "`£`", "8 U"),
+    ("€", "£", "U 8"),
+    ("&euro;", "&pound;", "U8"),
+  )
+
+  expect fate(word, against, setting) == "0 shared, number listed, merged_facts"
+}
+
+test "the > of a quotation or a tag compares nothing" {
+  form = each(
+    "> X",
+    ">X",
+    "> > X",
+    "- > X",
+    "> - > X",
+    "> Note\r> X",
+    "<b>X</b>",
+    "Note<br>X",
+    "Note<br/> X",
+    "<span title=\"a > b\"\n  class=c>X</span>",
+    "<!-- note -->X",
+    "<https://example.com> X",
+  )
+
+  expect meaning.conflict(form.replace("X", "8 files fit"), "8 files fit") is none
 }
