@@ -161,7 +161,7 @@ spec fn negates_none(words: [Text], others: [Text]) -> Bool {
   }
 }
 
-// No byte of a value is in the word after a figure, or the month before one.
+// No byte of a value is in a figure's sign, the word after it, or the month before it.
 spec fn keeps_units_fixed(full: Expansion) -> Bool {
   every block in blocks.split(full.text) {
     every at in block.start..block.end {
@@ -274,5 +274,5 @@ fn has_marked_unit(article: Str, block: Block, marks: [Bool]) -> Bool {
 }
 
 fn units_in(article: Str, block: Block) -> List<Range> {
-  meaning.units(article[block.start..block.end])
+  meaning.number_parts(article[block.start..block.end])
 }

@@ -51,12 +51,12 @@ fn file_of(tag: Tag) -> Text { "snippets/{tag.use.snippet}{snippet_extension}" }
 
 fn describe_value(tag: Tag, value: Str) -> Text { "the value \"{value}\" for {file_of(tag)}" }
 
-// An article's full text, with what mustn't be cut and the words that are units, each in order.
+// An article's full text, with what mustn't be cut and the units and signs, each in order.
 data Markup { text: Str, front_matter_end: Int, uncuttable: List<Range>, units: List<Range> }
 
 fn Markup.new(text: Str) -> Markup {
   units = blocks.split(text).flat_map(block => {
-    meaning.units(text[block.start..block.end])
+    meaning.number_parts(text[block.start..block.end])
       .map(unit => Range { start: block.start + unit.start, end: block.start + unit.end })
   })
 

@@ -3,6 +3,7 @@
 import diff
 import html
 import unicode
+import ./signs
 
 // A unit is part of its number, so "30 days" and "30 hours" differ by one.
 const number_words: Set<Text> = word_set("""
@@ -86,7 +87,7 @@ fn word_set(list: Str) -> Set<Text> {
   set
 }
 
-fn is_numeral(c: Char) -> Bool {
+pub fn is_numeral(c: Char) -> Bool {
   unicode.category(c) is :decimal_number | :letter_number | :other_number
 }
 
@@ -180,9 +181,15 @@ pub fn overlaps(ranges: [Range], start: Int, end: Int) -> Bool {
   ranges.get(ranges.partition_point(range => range.end <= start)) is some(next) and next.start < end
 }
 
+// Finds what's part of a number because of where it stands, in order: its units and its signs.
+pub fn number_parts(block: Str) -> List<Range> {
+  signed = signs.find(block).map(sign => Range { start: sign.start, end: sign.end })
+  (units(block) + signed).sorted_by(part => part.start)
+}
+
 // Finds the words that are part of a number because of where they stand, in order. They are any
 // word straight after a figure, and a month or the "US" of "US$" straight before one.
-pub fn units(block: Str) -> List<Range> {
+fn units(block: Str) -> List<Range> {
   if not block.chars.any(is_numeral) { return [] }
 
   text = mask_entities(block)
@@ -210,7 +217,7 @@ pub fn units(block: Str) -> List<Range> {
 }
 
 // Returns the character that an HTML entity at the start of this text stands for, and its size.
-fn entity(text: Str) -> (Char, Int)? {
+pub fn entity(text: Str) -> (Char, Int)? {
   (meant, size) = try html.parse_reference((try text.strip_prefix("&")).bytes, in_attribute: false)
   (try meant.chars.first(), size + 1)
 }
@@ -243,7 +250,7 @@ fn is_figure(word: Str) -> Bool {
   not digits.is_empty() and not digits.chars.any(unicode.is_letter)
 }
 
-fn is_currency(c: Char) -> Bool { unicode.category(c) is :currency_symbol }
+pub fn is_currency(c: Char) -> Bool { unicode.category(c) is :currency_symbol }
 
 fn is_sign(c: Char) -> Bool { is_currency(c) or c is '+' | '%' | '°' }
 
@@ -320,8 +327,10 @@ pub type Conflict = negation | number
 
 // Says whether two similar texts differ by a negation or, failing that, by a number.
 pub fn conflict(first: Str, second: Str) -> Conflict? {
-  before = words(first)
-  after = words(second)
+  (our_signs, their_signs) = (signs.find(first), signs.find(second))
+  (ours, theirs) = (signs.tighten(first, our_signs), signs.tighten(second, their_signs))
+  before = words(ours)
+  after = words(theirs)
   var removed = Set<Text>(), added = Set<Text>()
   for change in diff.items(before, after) {
     match change {
@@ -338,10 +347,15 @@ pub fn conflict(first: Str, second: Str) -> Conflict? {
 
   // If two opposites trade places, the comparison may keep one still, and see only the other move.
   if has_opposite_in(removed.intersection(added), before) { return :negation }
-  if changed.any(word => is_number(word)) or figures(first) != figures(second) { return :number }
-  if unit_texts(first) != unit_texts(second) { return :number }
-  if cased_numbers(first) != cased_numbers(second) { return :number }
-  if comparisons(first) != comparisons(second) { return :number }
+  if changed.any(word => is_number(word)) or figures(ours) != figures(theirs) { return :number }
+  if our_signs.map(sign => sign.amount) != their_signs.map(sign => sign.amount) { return :number }
+  if cased_numbers(ours) != cased_numbers(theirs) { return :number }
+
+  // "5€ each" has a unit and "5 € each" has none, but that space changes no number.
+  if unit_texts(first) != unit_texts(second) and unit_texts(ours) != unit_texts(theirs) {
+    return :number
+  }
+
   none
 }
 
@@ -361,24 +375,6 @@ fn cased_numbers(text: Str) -> List<Str> {
     .filter(word => is_number(unicode.lower(word)))
     .map(word => if word[0].is_letter() { word[1..] } else { word })
 }
-
-// Returns the marks that compare a number, as in "<5" and "≥ $20". A quotation's ">" isn't one.
-fn comparisons(text: Str) -> List<Text> {
-  unquoted = text.lines().map(line => line.trim_start_chars(ascii_set("> \t"))).join(" ")
-  shown = html.unescape(unquoted)
-  parts = shown.words().map(word => word.trim_start_chars(ascii_set("(*_\\")))
-  var found = List<Text>()
-  for at, part in parts {
-    marks = unicode.split_where(part, c => not is_comparison(c))[0]
-    compared = if marks == part { parts.get(at + 1) else "" } else { part[marks.size..] }
-    lead = compared.chars.first_where(c => not is_figure_mark(c)) else continue
-    if marks is not "" | "=" and is_numeral(lead) { found.push(marks) }
-  }
-
-  found
-}
-
-fn is_comparison(c: Char) -> Bool { c is '<' | '>' | '=' | '≤' | '≥' | '≠' | '~' | '≈' | '±' }
 
 fn is_figure_mark(c: Char) -> Bool { is_sign(c) or c is '.' | ',' | ':' | '/' | '-' | '−' | '–' }
 

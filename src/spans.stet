@@ -118,6 +118,18 @@ fn Scanner.read_tag(edit self, start: Int) -> Int? {
   start + sure_size
 }
 
+// If this text begins with an HTML tag or an address in angle brackets, returns where its name ends
+// and its size.
+pub fn measure_tag(text: Str) -> (Int, Int)? {
+  if not text.starts_with("<") { return none }
+  name_start = if text.starts_with("</") { 2 } else { 1 }
+  if not (try text.get(name_start)).is_letter() { return none }
+  name_end = text.bytes.skip(name_start, tag_name_bytes)
+  after_name = try text.get(name_end)
+  if after_name is not '>' | '/' | ':' | '@' | '.' and not after_name.is_space() { return none }
+  (name_end, (try tag_size(text)).0)
+}
+
 // Measures a tag, and the part of it before any mark that suggests it isn't one.
 fn tag_size(text: [u8]) -> (Int, Int)? {
   var at = 1, doubt: Int? = none

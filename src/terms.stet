@@ -107,13 +107,15 @@ fn Reader.add_token(
   is_verbatim: Bool,
 ) {
   if kind is :joiner or text.is_blank() { return }
-  if kind is :fixed {
+  if kind is not :fixed and not @known.has(text) { @known[text] = @terms_of_words(text) }
+
+  // A fact with no words is a number's sign.
+  if kind is :fixed or (kind is :fact and @known[text].is_empty()) {
     id = @id_of(text)
     found.push(Term { role: :mark, id, token: id })
     return
   }
 
-  if not @known.has(text) { @known[text] = @terms_of_words(text) }
   words = @known.get(text) else panic("it was just added")
   is_unit = kind is :fact and not words.any(word => word.is_fact())
   for word in words {

@@ -32,9 +32,11 @@ fn split_around(text: Str, uncuttable: [Span]) -> List<Token> {
   }
 
   add_plain(edit tokens, text, done)
-  units = meaning.units(text)
+  parts = meaning.number_parts(text)
   for edit token in tokens {
-    if meaning.overlaps(units, token.start, token.end) { token.kind = :fact }
+    if token.kind is not :fixed and meaning.overlaps(parts, token.start, token.end) {
+      token.kind = :fact
+    }
   }
 
   join_labels(text, tokens)

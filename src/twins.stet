@@ -3,6 +3,7 @@
 import ./corpus { Corpus }
 import ./lines
 import ./meaning
+import ./signs
 
 // A changed fact matters even in a sentence that's too short to share.
 pub const min_words_for_facts = 5
@@ -13,14 +14,17 @@ const counterparts: Set<Text> = Set.of([
   "will", "would", "should", "must", "always", "on", "with", "yes", "true", "enable", "enabled",
 ])
 
-// A block's words without its step number or counterparts, and the same without its facts too.
+// A block's words without its step number or counterparts, and then its signs with their figures.
+// The frame is the same without its facts.
 data Reading { words: List<Text>, frame: List<Text> }
 
 // Returns none if the block is too short to have twins.
 fn read(block: Str) -> Reading? {
-  all = meaning.words(lines.cut_marker(block).1)
-  if all.size < min_words_for_facts { return none }
-  words = all.filter(word => not counterparts.has(word))
+  text = lines.cut_marker(block).1
+  if meaning.words(text).size < min_words_for_facts { return none }
+  signed = signs.find(text)
+  words = meaning.words(signs.tighten(text, signed)).filter(word => not counterparts.has(word))
+    + signed.map(sign => sign.amount)
   Reading { frame: words.filter(word => meaning.is_neutral(word)), words }
 }
 

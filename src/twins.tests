@@ -12,6 +12,8 @@ test difference {
   "3. Share it with your team.", "4. Do not share it with your team." => "negation"
   "Turn on sync for 5 days.", "Turn off sync for 9 days."             => "negation"
   "| Plan | Team plan |\n|-|-|\n| Sync | Yes |", "| Plan | Team plan |\n|-|-|\n| Sync | No |" => "negation"
+  "The Pro plan costs 5 € now.", "The Pro plan costs 5 &pound; now."  => "number"
+  "The Pro plan costs 5 € now.", "The Pro plan costs 5&euro; now."    => "none"
   "3. Refunds take up to 5 days.", "4. Refunds take up to 5 days!"    => "none"
   "You can export your files.", "You must export your files."         => "none"
   "Acme takes up to 5 days.", "Zen takes up to 7 days."               => "none"
