@@ -637,3 +637,17 @@ test "a changed currency is listed in a subheading" with scenarios {
     ["differ by a number\n\n### b.md:1\n\nCompare a.md:1.\n"],
   )
 }
+
+test "a missing step is listed with its sub-point and its picture" with scenarios {
+  (first, last) = ("1. Sign in to Acme with your work account.", "Choose a format for the file.")
+  step = "2. Back up your data.\n\n   - This can take a while.\n\n   ![Backup](backup.png)"
+  expect_report(
+    [("a.md", "{first}\n\n{step}\n\n3. {last}\n"), ("b.md", "{first}\n\n2. {last}\n")],
+    "Read 2 articles. Replaced 0 copies with 0 snippets, which saves 0 words.\n"
+      + "Found 1 near copy, 0 with a different number or negation.",
+    [
+      step_heading
+        + "### b.md:3\n\nCompare a.md:3.\n\nThis was removed:\n\n```\n⟦{step} → ⟧\n```\n",
+    ],
+  )
+}
