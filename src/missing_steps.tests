@@ -1,4 +1,5 @@
 import ./helpers { numbered }
+import ./report { Report }
 
 // A procedure with these steps in the middle of it.
 fn update(name: Str, middle: [Text]) -> Text {
@@ -72,4 +73,74 @@ test "each copy is listed once, against the commonest form that one step parts i
   }
 
   expect listed(articles).sorted() == expected.sorted()
+}
+
+// Three of these can stand for each other, with a blank.
+const step_texts: List<Text> = [
+  "Connect your device with the cable.",
+  "Wait until the light turns green.",
+  "Click **Save** at the top.",
+  "Click **Close** at the top.",
+  "Click **Open** at the top.",
+  "Restart everything, and sign in again.",
+]
+
+// What may be indented below a step. X is the step's own word.
+const details: List<Text> = [
+  "- This can take a while.",
+  "- Ask about X:\n  - at the desk",
+  "![](same.png)",
+  "![](X.png)",
+  "Look for X here.",
+  "```\nrun X\n```",
+]
+
+type Details = List<u8> where it.size <= 2
+
+data DrawnStep { text: Text, details: List<Text> }
+
+fn DrawnStep.written(self, marker: Str, indent: Str) -> Text {
+  below = @details.map(detail => "\n\n{indent}{detail.replace("\n", "\n{indent}")}")
+  "{marker} {@text}{below.join("")}"
+}
+
+type Removed = Size where it <= 2
+
+// Steps that share a detail can make a short passage by chance. Only one that reaches the text
+// before or after them has this many words.
+const long_passage = 50
+
+test "one missing step is listed once with all that's below it, and two together aren't" (
+  drawn: [Details; 6],
+  cut: u8,
+  removed: Removed,
+  style: u8,
+  is_longer_first: Bool,
+) {
+  steps = List.filled_by(drawn.size, at => DrawnStep {
+    text: step_texts[at],
+    details: Set.of(drawn[at].map(choice => details[Int(choice) % details.size]))
+      .map(detail => detail.replace("X", "q".repeat(at + 1))),
+  })
+
+  first = Int(cut) % (steps.size - removed + 1)
+  (marker, indent) = [("#.", "   "), ("#.", "    "), ("-", "  "), ("#)", "\t")][Int(style) % 4]
+  [longer, shorter] = [steps, steps[..first] + steps[first + removed..]].map(all => {
+    List.filled_by(all.size, at => all[at].written(marker.replace("#", "{at + 1}"), indent))
+  }) else panic("there are two")
+
+  (before, after) = ("Hello, ".repeat(long_passage), "Goodbye! ".repeat(long_passage))
+  articles = [longer, shorter].map(all => "{before}\n\n{all.join("\n\n")}\n\n{after}")
+  corpus = Corpus(numbered(if is_longer_first { articles } else { articles.reversed() }))
+  found = find(corpus, Limits { min_words: long_passage })
+  if removed != 1 {
+    expect found.is_empty()
+    return
+  }
+
+  line = 3 + longer[..first].sum(step => step.count("\n") + 2)
+  marked = if is_longer_first { "⟦{longer[first]} → ⟧" } else { "⟦ → {longer[first]}⟧" }
+  text = Report { snippets: [], near_copies: found, left_out: [] }.markdown(corpus)
+  expect found.size == 1 and text.contains("### 1.md:{line}\n\nCompare 0.md:{line}.\n")
+  expect text.contains(marked)
 }
