@@ -48,8 +48,10 @@ When articles are added, 4, 6 and 10 tell me only of what involves a new article
 - A changed fact is listed against its closest copy, and of those the commonest. The closest has the fewest ordinary words of its own, so names, labels and the words that come with a fact don't count. A sentence's first word counts for less than any other, and for nothing if other prose shows that it's a name.
 - If a block's closest copy is listed against it, its other copies are listed against it too. If one of those is commoner, the block is listed as well, so that the usual fact isn't hidden.
 - A block that has no fact, and only names in common ("Close Acme" and "Pay Acme by March 5"), is compared only if the fact has no better copy.
-- A step is listed as added or missing where two passages would have made one snippet but for a single block that only one has, with copied blocks straight before and after it. Names may differ as in any snippet, and steps may be renumbered.
-- The rarer form is listed against the commonest, once, with the block's text marked as added or removed. The copy that lacks the block is given by the line of the block after the gap. It counts as a near copy, but never as a different number or negation, and it changes no snippet and no other entry.
+- A step is listed as added or missing where two passages would have made one snippet but for a single block or step that only one has, with copied blocks straight before and after it. Names may differ as in any snippet, and steps may be renumbered.
+- A step and all that's indented below it, by any amount, are one step. A step of the same list that's only a little out of line isn't below it. A sub-point or a picture that's missing by itself is listed by itself.
+- Where a gap has such blocks in it or beside it, it isn't listed if a step on either side has a better copy elsewhere in the other's list.
+- The rarer form is listed against the commonest, once, with all of the step's text marked as added or removed. The copy that lacks the block is given by the line of the block after the gap. It counts as a near copy, but never as a different number or negation, and it changes no snippet and no other entry.
 - The steps before a gap may have other numbers too, so that each of two gaps in one procedure is listed. Only a list's own numbers count, and not the 3 of "Step 3".
 - Among steps that can stand for each other, such as "Click **Save**" and "Click **Close**", the gap is where most words stay the same, and of those places the last. A step that has only moved, or that replaces another, isn't listed as added or missing.
 - An entry that compares only subheadings is left out if they're just worded or spaced differently. It isn't counted, and no other entry takes its place. It stays if a number or a negation differs, even in "Step 2" and "Step 3", or keeps one of them out of a snippet, as two different links with "v2" in them do.

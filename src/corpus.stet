@@ -103,6 +103,11 @@ pub fn Corpus.places_over(self, article: Int, start: Int, end: Int) -> Stretch {
   Stretch { start: first, end: first + count }
 }
 
+// Returns the text of a run of blocks, as its article has it.
+pub fn Corpus.text_of(self, first: Int, size: Int) -> Str {
+  @articles[@places[first].article].text[@places[first].start..@places[first + size - 1].end]
+}
+
 // As in "billing/export.md:12".
 pub fn Corpus.location(self, place: Int) -> Text {
   "{@articles[@places[place].article].path}:{@places[place].line}"

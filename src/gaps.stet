@@ -1,5 +1,6 @@
-// Says whether two passages would make one snippet, but for a block that only one of them has. It
-// mirrors the rules of a Draft with two copies, and takes every step's number for the same.
+// Says whether two passages would make one snippet, but for a block or a whole step that only one
+// of them has. It mirrors the rules of a Draft with two copies, and takes every step's number for
+// the same.
 import graph
 import ./blocks
 import ./changes { Prose }
@@ -7,23 +8,24 @@ import ./corpus { Corpus, Wording }
 import ./draft
 import ./lines
 import ./meaning
+import ./nesting { Nesting }
 import ./pair_cache { PairCache }
 import ./search { Limits }
 import ./sketch { Sketch }
 
-// One passage has the block at `extra`. The other lacks it, just before the block at `next`.
-pub data Gap { extra: Int, next: Int }
+// One passage has `size` blocks at `extra`. The other lacks them, just before the block at `next`.
+pub data Gap { extra: Int, next: Int, size: Int = 1 }
 
 type Pair = (Int, Int)
 
 // The places that stand for each other. Offset 0 is straight after the gap, and -1 before it.
 fn Gap.pair(self, offset: Int) -> Pair {
-  (@extra + offset + if offset < 0 { 0 } else { 1 }, @next + offset)
+  (@extra + offset + if offset < 0 { 0 } else { @size }, @next + offset)
 }
 
 // Two passages in one article mustn't overlap.
 fn Gap.max_length(self) -> Int {
-  if @extra < @next { @next - @extra - 1 } else { @extra - @next }
+  if @extra < @next { @next - @extra - @size } else { @extra - @next }
 }
 
 // What's needed of one place, which is kept together since it's compared with so many others.
@@ -38,6 +40,7 @@ data Step {
 pub type Steps {
   corpus: read Corpus,
   limits: Limits,
+  pub readonly nesting: Nesting,
   all: List<Step>,             // for each place
   proses: List<Prose>,         // for each text
   token_ids: List<List<Int>>,  // and an id for each of its tokens
@@ -82,6 +85,7 @@ pub fn Steps.new(corpus: Corpus, limits: Limits) -> Steps {
   Steps {
     corpus,
     limits,
+    nesting: Nesting(corpus),
     all,
     proses,
     token_ids,
@@ -166,14 +170,19 @@ fn Steps.tally(edit self, first: Step, second: Step) -> Tally? {
   tally
 }
 
-pub fn Steps.are_copies(edit self, here: Int, there: Int) -> Bool {
-  @fixed_words(here, there) is not none
+pub fn Steps.are_copies(edit self, here: Int, there: Int, size: Int = 1) -> Bool {
+  for offset in 0..size {
+    if @fixed_words(here + offset, there + offset) is none { return false }
+  }
+
+  true
 }
 
 // Each of the gap's two places has to have a block on both sides. The cheapest tests come first.
 pub fn Steps.is_only_difference(edit self, gap: Gap) -> Bool {
   if not @may_be_shared(gap) or @fits_later(gap) or @fits_earlier(gap) { return false }
-  not @is_mispaired(gap) and @snippet_around(gap) is some(run) and not @is_moved(gap, run)
+  if @is_mispaired(gap) or @is_between_other_steps(gap) { return false }
+  @snippet_around(gap) is some(run) and not @is_moved(gap, run)
 }
 
 // Whether the passages go on to the blocks at this offset, given that they reach the ones nearer
@@ -299,15 +308,17 @@ fn Steps.fixed_words(edit self, here: Int, there: Int) -> Int? {
 
 // Steps such as "Click **Save**" and "Click **Close**" stand for each other too, so a gap may fit
 // in several places, or be no gap at all. The place that keeps most words fixed is the true one,
-// and of those the last.
+// and of those the last that doesn't take parts of two steps.
 fn Steps.fits_later(edit self, gap: Gap) -> Bool {
   var gain = 0, offset = 0
   while @corpus.continues(gap.extra + offset) and @corpus.continues(gap.next + offset) {
     (ours, theirs) = (gap.extra + offset, gap.next + offset)
     straight = @fixed_words(ours, theirs) else break
-    gain += straight
-      - if @corpus.continues(ours + 1) { @fixed_words(ours + 1, theirs) else 0 } else { 0 }
-    if gain >= 0 { return true }
+    later = ours + gap.size
+    gain += straight - if @corpus.continues(later) { @fixed_words(later, theirs) else 0 } else { 0 }
+    is_whole =
+      gap.size == 1 or (@corpus.continues(ours + 1) and @nesting.sizes_at(ours + 1).has(gap.size))
+    if gain > 0 or (gain == 0 and is_whole) { return true }
     offset += 1
   }
 
@@ -317,7 +328,7 @@ fn Steps.fits_later(edit self, gap: Gap) -> Bool {
 // A tie counts here only if it puts the extra block at the start of the passage.
 fn Steps.fits_earlier(edit self, gap: Gap) -> Bool {
   var gain = 0, ours = gap.extra, theirs = gap.next - 1
-  while @fixed_words(ours, theirs) is some(straight) {
+  while @fixed_words(ours + gap.size - 1, theirs) is some(straight) {
     has_earlier = @corpus.continues(ours)
     gain += straight - if has_earlier { @fixed_words(ours - 1, theirs) else 0 } else { 0 }
     goes_on = has_earlier and @corpus.continues(theirs)
@@ -338,9 +349,58 @@ fn Steps.is_mispaired(edit self, gap: Gap) -> Bool {
   [(-1, -1), (0, 1)].any(((offset, outward)) => {
     pair = gap.pair(offset)
     (ours, theirs) = pair
-    (@step(ours, outward) is some(further) and @lead((further, theirs), pair, outward) > 0)
-      or (@step(theirs, outward) is some(further) and @lead((ours, further), pair, outward) >= 0)
+    @places_past(ours, outward).any(further => @lead((further, theirs), pair, outward) > 0)
+      or @places_past(theirs, outward).any(further => @lead((ours, further), pair, outward) >= 0)
   })
+}
+
+// Returns the places that a run reaches by passing this block, or a whole step that it's the edge
+// of.
+fn Steps.places_past(self, place: Int, outward: Int) -> List<Int> {
+  sizes = if outward < 0 { @nesting.sizes_ending_at(place) } else { @nesting.sizes_at(place) }
+  sizes.filter_map(size => @step(place + outward * (size - 1), outward))
+}
+
+// Pictures and sub-points look alike from step to step. So where a gap has one in it or beside it,
+// the steps on each side have to be each other's best copies.
+fn Steps.is_between_other_steps(edit self, gap: Gap) -> Bool {
+  pairs = [gap.pair(-1), gap.pair(0)]
+  nearby = [pairs[0].0, pairs[0].1, gap.extra + gap.size - 1, gap.next]
+  nearby.any(place => @nesting.outermost(place) != place)
+    and pairs.any(
+      ((here, there)) => @has_better_copy(@nesting.outermost(here), @nesting.outermost(there))
+    )
+}
+
+// Whether either step fits another in the other's list better, and no worse by what's beside them.
+fn Steps.has_better_copy(edit self, ours: Int, theirs: Int) -> Bool {
+  [-1, 1].any(outward => {
+    (own, beside) = @fit_of_steps((ours, theirs), outward)
+    others = @steps_from(ours, outward).map(step => (step, theirs))
+      + @steps_from(theirs, outward).map(step => (ours, step))
+    others.any(pair => {
+      (other, beside_other) = @fit_of_steps(pair, outward)
+      other > own and beside_other >= beside
+    })
+  })
+}
+
+// How well two steps fit, and then the blocks just outside them.
+fn Steps.fit_of_steps(edit self, pair: Pair, outward: Int) -> (Int, Int) {
+  edges = if outward < 0 { pair } else { (@nesting.last_of(pair.0), @nesting.last_of(pair.1)) }
+  (@fit(pair) else -1, @fit(@step_both(edges, outward)) else -1)
+}
+
+// Returns the rest of a step's list in one direction.
+fn Steps.steps_from(self, first: Int, outward: Int) -> List<Int> {
+  var found = List<Int>(), step = first
+  while @step(if outward < 0 { step } else { @nesting.last_of(step) }, outward) is some(beside) {
+    step = @nesting.outermost(beside)
+    if not @nesting.is_step[step] { break }
+    found.push(step)
+  }
+
+  found
 }
 
 // Returns the place before or after this one, if a run can reach it.
@@ -368,7 +428,7 @@ fn Steps.step_both(self, pair: Pair?, outward: Int) -> Pair? {
   (try @step(here, outward), try @step(there, outward))
 }
 
-// Whether the other passage has the block after all, just past where the two agree.
+// Whether the other passage has the block or the step after all, just past where the two agree.
 fn Steps.is_moved(edit self, gap: Gap, run: Tally) -> Bool {
   [(-1, -1), (0, 1)].any(((nearest, outward)) => {
     var offset = nearest
@@ -377,9 +437,12 @@ fn Steps.is_moved(edit self, gap: Gap, run: Tally) -> Bool {
       offset += outward
     }
 
-    @step(gap.next + offset - outward, outward) is some(beyond)
-      and beyond != gap.extra
-      and @line_up(gap.extra, beyond) is some(same)
-      and same.blanks.all(values => run.blanks.has(values))
+    beyond = @step(gap.next + offset - outward, outward) else return false
+    sizes: List<Int> = if outward < 0 { @nesting.sizes_ending_at(beyond) } else { [1] }
+    sizes.map(size => beyond + 1 - size).any(first => {
+      first != gap.extra
+        and @line_up(gap.extra, first) is some(same)
+        and same.blanks.all(values => run.blanks.has(values))
+    })
   })
 }

@@ -1,5 +1,6 @@
-// Finds the copies of a passage that have a block added or missing.
+// Finds the copies of a passage that have a block or a whole step added or missing.
 import graph
+import ./changes { Stretch }
 import ./corpus { Corpus }
 import ./gaps { Gap, Steps }
 import ./near_copies { NearCopy }
@@ -7,12 +8,14 @@ import ./search { Limits }
 
 // The places that lie between the same two branches of blocks. Only these can make a gap together.
 data Crossing {
-  nexts: List<Int> = [],   // the second of two such blocks that are next to each other
-  extras: List<Int> = [],  // the block between two that aren't
+  nexts: List<Int> = [],       // the second of two such blocks that are next to each other
+  extras: List<Stretch> = [],  // the block or the step between two that aren't
 }
 
-// The copies that have the same extra block, or else those that lack one.
-data Form { has_extra: Bool, places: List<Int> }
+// The copies that have the same extra blocks, or else those that lack them.
+data Form { extra_size: Int, places: List<Int> }
+
+fn Form.has_extra(self) -> Bool { @extra_size > 0 }
 
 pub fn find(corpus: Corpus, limits: Limits) -> List<NearCopy> {
   var steps = Steps(corpus, limits)
@@ -21,8 +24,10 @@ pub fn find(corpus: Corpus, limits: Limits) -> List<NearCopy> {
     if not corpus.continues(place) { continue }
     before = steps.branch_at(place - 1)
     crossings.get_or_insert((before, steps.branch_at(place)), Crossing {}).nexts.push(place)
-    if corpus.continues(place + 1) {
-      crossings.get_or_insert((before, steps.branch_at(place + 1)), Crossing {}).extras.push(place)
+    for size in steps.nesting.sizes_at(place) {
+      extra = Stretch { start: place, end: place + size }
+      if not corpus.continues(extra.end) { continue }
+      crossings.get_or_insert((before, steps.branch_at(extra.end)), Crossing {}).extras.push(extra)
     }
   }
 
@@ -46,7 +51,7 @@ fn Crossing.by_passage(self, edit steps: Steps) -> List<Crossing> {
     for at, extra in @extras {
       theirs = @nexts.size + at
       if joined.find(ours) != joined.find(theirs)
-          and steps.is_only_difference(Gap { extra, next }) {
+          and steps.is_only_difference(Gap { extra: extra.start, next, size: extra.size() }) {
         _ = joined.union(ours, theirs)
       }
     }
@@ -70,14 +75,17 @@ fn Crossing.by_passage(self, edit steps: Steps) -> List<Crossing> {
 fn Crossing.forms(self, edit steps: Steps) -> List<Form> {
   var forms = List<Form>()
   for extra in @extras {
-    if edit forms.first_where(form => steps.are_copies(form.places[0], extra)) is some(form) {
-      form.places.push(extra)
+    if edit forms.first_where(form => {
+      form.extra_size == extra.size()
+        and steps.are_copies(form.places[0], extra.start, extra.size())
+    }) is some(form) {
+      form.places.push(extra.start)
     } else {
-      forms.push(Form { has_extra: true, places: [extra] })
+      forms.push(Form { extra_size: extra.size(), places: [extra.start] })
     }
   }
 
-  forms.push(Form { has_extra: false, places: @nexts })
+  forms.push(Form { extra_size: 0, places: @nexts })
   forms.sorted_by(form => (-form.places.size, form.places[0]))
 }
 
@@ -88,16 +96,18 @@ fn list_rarer(edit steps: Steps, forms: [Form]) -> List<NearCopy> {
   for rank, form in forms {
     for place in form.places {
       for usual_rank, commoner in forms[..rank] {
-        if commoner.has_extra == form.has_extra { continue }
+        if commoner.has_extra() == form.has_extra() { continue }
+        size = max(form.extra_size, commoner.extra_size)
         usual = commoner.places.first_where(
-          other => steps.is_only_difference(form.gap(place, other))
+          other => steps.is_only_difference(form.gap(place, other, size))
         ) else continue
         entry = NearCopy {
           difference: :step,
           places: [],
           usual,
           usuals: places[usual_rank],
-          is_added: form.has_extra,
+          is_added: form.has_extra(),
+          step_size: size,
         }
 
         found.get_or_insert((rank, usual_rank), entry).places.push(place)
@@ -109,6 +119,7 @@ fn list_rarer(edit steps: Steps, forms: [Form]) -> List<NearCopy> {
   found.values()
 }
 
-fn Form.gap(self, ours: Int, theirs: Int) -> Gap {
-  if @has_extra { Gap { extra: ours, next: theirs } } else { Gap { extra: theirs, next: ours } }
+fn Form.gap(self, ours: Int, theirs: Int, size: Int) -> Gap {
+  (extra, next) = if @has_extra() { (ours, theirs) } else { (theirs, ours) }
+  Gap { extra, next, size }
 }

@@ -117,6 +117,29 @@ test "one missing step is listed once with all that's below it, and two together
   style: u8,
   is_longer_first: Bool,
 ) {
+  expect_only_the_removed_step(drawn, cut, removed, style, is_longer_first)
+}
+
+// Longer runs of the test above found these.
+test "a sub-point isn't taken for a copy of the one below another step" {
+  cases: List<([Details; 6], u8, Removed)> = [
+    ([[], [], [0], [1], [], []], 3, 2),
+    ([[1, 0], [1], [], [], [], []], 1, 1),
+    ([[], [], [], [0, 4], [4], []], 3, 1),
+    ([[], [], [], [0], [0], []], 2, 2),
+    ([[], [], [0, 1], [1], [0], []], 2, 1),
+  ]
+
+  for (drawn, cut, removed) in cases { expect_only_the_removed_step(drawn, cut, removed, 0, false) }
+}
+
+fn expect_only_the_removed_step(
+  drawn: [Details; 6],
+  cut: u8,
+  removed: Removed,
+  style: u8,
+  is_longer_first: Bool,
+) {
   steps = List.filled_by(drawn.size, at => DrawnStep {
     text: step_texts[at],
     details: Set.of(drawn[at].map(choice => details[Int(choice) % details.size]))
@@ -143,4 +166,36 @@ test "one missing step is listed once with all that's below it, and two together
   text = Report { snippets: [], near_copies: found, left_out: [] }.markdown(corpus)
   expect found.size == 1 and text.contains("### 1.md:{line}\n\nCompare 0.md:{line}.\n")
   expect text.contains(marked)
+}
+
+// Each letter is a step, and a capital has a picture and a sub-point below it.
+fn with_details(letters: Str) -> Text {
+  letters.char_list()
+    .map(letter => {
+      text = step_texts[[0, 1, 2, 5][Int(letter.lower_ascii()) - Int('a')]]
+      if letter is 'a'..='z' {
+        "- {text}"
+      } else {
+        "- {text}\n\n  ![](a.png)\n\n  - Mind {letter}."
+      }
+    })
+    .join("\n\n")
+}
+
+test "a whole step isn't listed at either end, or if it has moved or is replaced" {
+  (first, second) =
+    each(("Abc", "bc"), ("ABC", "AB"), ("aBcd", "acBd"), ("ABCD", "ACBD"), ("ABD", "ACD"))
+  expect listed([with_details(first), with_details(second)]) == []
+}
+
+test "the copies that have a whole step are counted together" {
+  (whole, short) = (with_details("aBd"), with_details("ad"))
+  expect listed([short, whole, whole]) == ["removed: 0.md:3 against 1.md:3 of 2"]
+  expect listed([whole, short, short]) == ["added: 0.md:3 against 1.md:3 of 2"]
+}
+
+test "a sub-point that's missing by itself is listed by itself" {
+  whole = with_details("aBd")
+  expect listed([whole, whole.replace("\n\n  - Mind B.", "")])
+    == ["removed: 1.md:7 against 0.md:7 of 1"]
 }

@@ -27,6 +27,7 @@ pub data NearCopy {
   usuals: Frozen<List<Int>>,   // all the copies that it's compared with
   new_usuals: List<Int> = [],  // those of them to name besides, since they were just added
   is_added: Bool = false,      // whether a step is in these places, or else only in the usual one
+  step_size: Int = 1,          // how many blocks that step has
 }
 
 // The place that a block is listed against, and why.

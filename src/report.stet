@@ -156,9 +156,9 @@ fn describe_change(corpus: Corpus, near: NearCopy) -> Text {
   changed = corpus.wording_at(near.places[0]).prose.text
   if near.difference is not :step { return fenced(mark_changes(usual, changed)) }
   if near.is_added {
-    "This was added:\n\n{fenced("⟦ → {changed}⟧")}"
+    "This was added:\n\n{fenced("⟦ → {corpus.text_of(near.places[0], near.step_size)}⟧")}"
   } else {
-    "This was removed:\n\n{fenced("⟦{usual} → ⟧")}"
+    "This was removed:\n\n{fenced("⟦{corpus.text_of(near.usual, near.step_size)} → ⟧")}"
   }
 }
 
