@@ -651,3 +651,30 @@ test "a missing step is listed with its sub-point and its picture" with scenario
     ],
   )
 }
+
+fn screenshot(id: Int) -> Text {
+  "![](https://help.example.com/hc/article_attachments/{id}/image.png)"
+}
+
+test "a screenshot is listed only if it has changed inside a copied passage" with scenarios {
+  help = "If you still need help, contact the support team from your profile page.\n"
+  expect_report(
+    [
+      (
+        "a.md",
+        "1. Open the app from the dock.\n\n{screenshot(8576354958)}\n\n"
+          + "2. Pick a theme. {screenshot(3094817265)}\n",
+      ),
+      (
+        "b.md",
+        "1. Pay your bill by card.\n\n{screenshot(1123409871)}\n\n"
+          + "2. Print the receipt. {screenshot(7741920356)}\n",
+      ),
+      ("c.md", "{owners}\n{screenshot(5520981734)}\n\n{help}"),
+      ("d.md", "{owners}\n{screenshot(6648201937)}\n\n{help}"),
+    ],
+    "Read 4 articles. Replaced 4 copies with 2 snippets, which saves 26 words.\n"
+      + "Found 1 near copy, 1 with a different number or negation.",
+    ["differ by a number\n\n### d.md:3\n\nCompare c.md:3.\n"],
+  )
+}
