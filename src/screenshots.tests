@@ -1,0 +1,123 @@
+// These tests know where each picture's address is because they put it there.
+import ./batch { Batch }
+import ./corpus { Corpus }
+import ./helpers { library_with, numbered }
+import ./near_copies { NearCopy }
+import ./news
+import ./search { Limits }
+
+// Each has its address at U.
+const pictures: List<Text> = [
+  "![](U)",
+  "![](<U>)",
+  "[![](U)](U)",
+  `<img src="U">`,
+  `<IMG alt='' SRC=U width=500 height=300 />`,
+  `<img srcset="U 2x" src="U">`,
+  `<figure class="wysiwyg-image"><a href="U"><img src="U" alt=""></a></figure>`,
+]
+
+// Each has an id at N.
+const addresses: List<Text> = [
+  "https://help.example.com/hc/article_attachments/N/image.png",
+  "https://help.example.com/hc/article_attachments/N/image.png?do-not-cache",
+  "/our/own/folder/of/all/the/pictures/for/this/site/N.png",
+  "N.png",
+]
+
+const ids: List<Text> = ["8576354958", "3094817265", "a1b2", "mail", "notes", "lock", "unlock"]
+
+// Each has its picture at P, and may have text at T.
+const layouts: List<Text> = [
+  "T\n\nP",
+  "P\n\nT\n\nP\n\nP",
+  "T P",
+  "1. T\n\n   P\n\n2. P",
+  "- P\n- T\n- P",
+  "> P\n\nT",
+  "| T |\n|-|\n| P |",
+]
+
+// No two have a word in common.
+const unrelated: List<Text> = [
+  "Open that app from its dock.",
+  "Pay your bill by card now.",
+  "Teammates see only what you choose.",
+  "Background syncing drains phones very quickly.",
+]
+
+fn pick<T: Copy>(items: [T], choice: u8) -> T { items[Int(choice) % items.size] }
+
+data Style { picture: u8, address: u8, layout: u8 }
+
+fn Style.picture_with(self, id: Str) -> Text {
+  pick(pictures, @picture).replace("U", pick(addresses, @address).replace("N", id))
+}
+
+fn Style.article(self, text: Str, id: Str) -> Text {
+  pick(layouts, @layout).replace("P", "\0").replace("T", text).replace("\0", @picture_with(id))
+}
+
+fn describe(corpus: Corpus, found: [NearCopy]) -> List<Text> {
+  found.map(near => "{near.difference.name}: {corpus.location(near.places[0])}")
+}
+
+fn listed(articles: [Text], limits: Limits = Limits {}) -> List<Text> {
+  corpus = Corpus(numbered(articles))
+  describe(corpus, near_copies.find(corpus, search.choose(corpus, limits), limits))
+}
+
+// The library has two uses of the snippet.
+fn listed_on_adding(snippet: Str, articles: [Text], limits: Limits = Limits {}) -> List<Text> {
+  batch = Batch(library_with([("s", snippet)], [`{{> s}}`, `{{> s}}`]), numbered(articles))
+  describe(batch.corpus, news.find(batch, batch.search_the_rest(limits), limits))
+}
+
+type MinWords = Size where it <= 12
+
+test "nothing is listed among articles that have only their pictures' addresses in common" (
+  style: Style,
+  drawn: [u8; 4],
+  min_words: MinWords,
+) {
+  articles = List.filled_by(drawn.size, at => style.article(unrelated[at], pick(ids, drawn[at])))
+  limits = Limits { min_words }
+  expect listed(articles, limits) == []
+  expect listed_on_adding(style.picture_with(ids[0]), articles, limits) == []
+}
+
+const owners = "To export your data, you need to be an owner of the workspace."
+
+test "a changed address is listed wherever it is in a copied passage" (style: Style) {
+  [usual, changed] = ids[..2].map(id => style.article(owners, id)) else panic("there are two")
+  for found in [listed([usual, changed]), listed_on_adding(usual, [changed])] {
+    expect not found.is_empty() and found.all(entry => entry.starts_with("number"))
+  }
+}
+
+test "a changed number is listed beside any picture, or in its description" (
+  ours: Style,
+  theirs: Style,
+) {
+  texts = [30, 60].map(days => "Items stay for {days} days.")
+  expect listed([
+    "{texts[0]} {ours.picture_with("mail")}",
+    "{texts[1]} {theirs.picture_with("notes")}",
+  ]).size == 1
+
+  for form in ["![D](U)", `![](U "D")`, `<img src="U" alt="D">`] {
+    described = [0, 1].map(at => {
+      form
+        .replace("U", pick(addresses, [ours, theirs][at].address).replace("N", "mail"))
+        .replace("D", texts[at])
+    })
+
+    expect listed(described) == ["number: 1.md:1"]
+  }
+}
+
+test "an address in a code sample is code, and is compared" {
+  form = each("`P`", "```\nP\n```", "~~~\nP\n~~~", "    P", "> ~~~\n> P\n> ~~~", "<pre>P</pre>")
+  style = Style { picture: each(0, 3), address: 0, layout: 0 }
+  expect listed(ids[..2].map(id => form.replace("P", style.picture_with(id)))) == ["number: 1.md:1"]
+}
