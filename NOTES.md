@@ -2,6 +2,7 @@
 
 ## Open questions
 - Is the word after "5 €" part of the number, as the word after "5€" is? The ticket on currency signs doesn't say, so it still isn't: "a 5 € Acme voucher" can have a blank, and so can "5 € net" against "5 € gross".
+- Is a picture "inside a copied passage" if the copied text is only on one side of it? I took it to be, as rule 6 asks. So where every article ends with a screenshot and then the same closing paragraph, those screenshots are listed.
 
 ## Rules that must always hold
 1. Expanding the snippets gives me back every article, byte for byte.
@@ -17,6 +18,7 @@
 11. Adding articles never changes a snippet or a tag that I already have.
 12. The new library expands to just what the old one did, plus my new articles, byte for byte.
 13. A copy that differs from an old snippet by a number or a negation never uses it, and if it's new I'm told.
+14. Unrelated pictures aren't listed. A likeness of their addresses alone makes no copy, even under 4, 6 and 13.
 
 When articles are added, 4, 6 and 10 tell me only of what involves a new article.
 
@@ -42,6 +44,9 @@ When articles are added, 4, 6 and 10 tell me only of what involves a new article
 - A negation is a word such as "not" or "disable", or a pair such as "lock" and "unlock" in any of their forms ("shows" and "hidden"). A prefix other than "in" may have a hyphen ("un-check"). The lists are in src/meaning.stet. The apostrophe of "n't" may be left out, mistyped, escaped or an HTML entity.
 - Two blocks are near copies if they share two thirds of their distinct words, apart from numbers and negations, and no snippet stands for both. A word that is a unit only by its place, as in "5 files", counts as a word here. The rarer is listed against the commonest, unless a changed fact has a closer copy.
 - A near copy is listed if, with the like blocks around it, it has `--min-words` words, or five where a number or a negation differs.
+- The report judges whether blocks are alike, and counts their words, without their pictures' addresses. Snippets and words saved still count them. An address takes in all of an `<img>` but its `alt` and `title`, the HTML tags straight around a picture, and a link from a picture to itself. In a block that has a code sample, nothing is a picture.
+- A changed address is listed where its block is a near copy, as a number if it has digits. If no other fact has changed, the five words have to be ones that both copies have. The copied text may be on just one side of the picture.
+- A missing step is still listed if the search would have shared the passage, but not if addresses are all the words that the copies have in common.
 - Of two blocks of five words or more that are word for word the same apart from numbers and negations, one is always listed as a changed fact. A negation that has only moved counts, and so does one that replaces a word such as "can", "always" or "on" (src/twins.stet has the list).
 - A block is also listed, however short and whatever its names and labels, if it's in a passage that would have made a snippet with another but for numbers and negations. A word or two may change along with the fact ("supports" and "doesn't support", or "today" and "in 5 days"), and the steps may be renumbered too. It counts too if the two blocks are only alike by way of blocks in other articles, as it does for sharing. Only the places that are in such a passage are listed.
 - If such a block has the same facts as its copy, as two different links with "v2" in them do, it's listed as worded differently.

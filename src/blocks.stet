@@ -16,6 +16,7 @@ pub data Block {
   end: Int,
   kind: Kind,
   is_subheading: Bool = false,  // to a reader, since any text above a rule has a heading's kind
+  has_code: Bool = false,       // whether any of it is a code sample
 }
 
 type Parser {
@@ -23,6 +24,7 @@ type Parser {
   lines: List<Line>,
   next: Int = 0,
   items: List<Item> = [],  // that are still open
+  has_code: Bool = false,  // in the block that's being read
 }
 
 pub fn split(article: Str) -> List<Block> {
@@ -35,13 +37,20 @@ pub fn split(article: Str) -> List<Block> {
 
     from = parser.next - 1
     margin = parser.items.last_where(item => item.margin <= first.column)?.margin else 0
+    parser.has_code = false
     var kind = parser.read_block()
     text = article[first.start..parser.lines[parser.next - 1].end]
     if kind is :prose and may_mispair_code(text) { kind = :verbatim }
     size = if kind is :verbatim { text.size } else { text.trim_end().size }
     is_subheading =
       kind is :heading and reads_as_subheading(parser.lines[from..parser.next], margin)
-    blocks.push(Block { start: first.start, end: first.start + size, kind, is_subheading })
+    blocks.push(Block {
+      start: first.start,
+      end: first.start + size,
+      kind,
+      is_subheading,
+      has_code: parser.has_code,
+    })
   }
 
   joined = join_html_elements(article, blocks)
@@ -89,12 +98,15 @@ fn Parser.read_block(edit self) -> Kind {
   first = @lines[@next - 1]
   line = @enter_list_items(first)
   if line.column < @margin() + code_indent and line.fence() is some(fence) {
+    @has_code = true
     @skip_sample(fences.find_closer(@lines[@next..], fence, @items))
     return :verbatim
   }
 
   kind = @read_unfenced(line)
-  if @read_jekyll_samples(first.start) { :verbatim } else { kind }
+  has_sample = @read_jekyll_samples(first.start)
+  @has_code = @has_code or has_sample or opens_code(line)
+  if has_sample { :verbatim } else { kind }
 }
 
 fn Parser.read_unfenced(edit self, line: Line) -> Kind {
@@ -195,7 +207,10 @@ fn Parser.is_above_indented_code(self) -> Bool {
   @lines.get(@next) is some(line) and not line.is_blank() and line.column >= @margin() + code_indent
 }
 
-fn Parser.skip_indented_code(edit self) { @skip_indented(@margin() + code_indent) }
+fn Parser.skip_indented_code(edit self) {
+  @has_code = true
+  @skip_indented(@margin() + code_indent)
+}
 
 fn Parser.skip_indented(edit self, column: Int) {
   @skip_while(line => not line.is_outside(column))
@@ -296,7 +311,11 @@ fn Parser.read_quotation(edit self, first: Line) -> Kind {
   })
 
   if @read_run_on_lines(from) { return :verbatim }
-  if quotes_prose(first) and @lines[from..@next].all(quotes_prose) { :prose } else { :verbatim }
+  quoted = ([first] + @lines[from..@next]).map(quoted_text)
+  @has_code = quoted.any(line => line is not some(text) or opens_code(text))
+  is_prose =
+    quoted.all(line => line is some(text) and not text.shows_table() and text.after_label() is none)
+  if is_prose and not @has_code { :prose } else { :verbatim }
 }
 
 // A quotation is one block, so a stray backtick in one of its paragraphs could be paired with one
@@ -308,16 +327,15 @@ fn may_mispair_code(block: Str) -> Bool {
   })
 }
 
-fn quotes_prose(quoted: Line) -> Bool {
+// Returns what follows a line's marks, or none if that's indented as code.
+fn quoted_text(quoted: Line) -> Line? {
   var line = quoted
   loop {
     marker = if line.content.starts_with(">") { some(1) } else { lines.marker_size(line.content) }
-    size = marker
-      else return not (opens_code(line) or line.shows_table() or line.after_label() is not none)
-
+    size = marker else return line
     margin = line.column + size + 1
     line = line.after(size)
-    if line.column >= margin + code_indent { return false }
+    if line.column >= margin + code_indent { return none }
   }
 }
 
@@ -333,8 +351,14 @@ fn join_html_elements(article: Str, blocks: [Block]) -> List<Block> {
       (_, first) = open.first_where(((opened, _)) => opened == name) else panic("one is open")
       open.truncate(depth)
       for edit element in open { element.1 = min(element.1, first) }
+      has_code = joined[first..].any(each => each.has_code)
       joined.truncate(first + 1)
-      joined[first] = Block { start: joined[first].start, end: block.end, kind: :verbatim }
+      joined[first] = Block {
+        start: joined[first].start,
+        end: block.end,
+        kind: :verbatim,
+        has_code,
+      }
     }
 
     for name in found.unclosed { open.push((name, joined.size - 1)) }

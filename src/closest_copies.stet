@@ -23,7 +23,7 @@ fn Rivals.prefer_closest(self, edit listings: Map<Int, Listing>) {
     farthest = distances.map(((_, distance)) => distance).max() else continue
     if farthest == 0 { continue }
 
-    candidates = index.find(@ranking.keys[wording])
+    candidates = index.find(@ranking.keys[wording].sought)
     ranks = candidates.filter(rank => ours.least_distance(gists[commonest_first[rank]]) < farthest)
     others = closest_first(ours, ranks, gists, commonest_first)
     var compared: Compared = Map()

@@ -4,7 +4,8 @@ import ./changes { Prose, Stretch }
 import ./library { Files }
 import ./likeness { Bag }
 import ./lines
-import ./meaning
+import ./meaning { Range }
+import ./pictures
 
 pub data Article { path: Text, text: Text }
 
@@ -20,15 +21,59 @@ pub data Place {
 }
 
 // The text of a block, and all the places that have exactly that text.
-pub data Wording { kind: blocks.Kind, prose: Prose, word_count: Int, places: List<Int> = [] }
+pub data Wording {
+  kind: blocks.Kind,
+  prose: Prose,
+  has_code: Bool,
+  addresses: List<Range>,  // of its pictures
+  word_count: Int,         // which is what a snippet saves
+  text_words: Int,         // those outside the addresses, which is what the report goes by
+  places: List<Int> = [],
+}
+
+pub fn Wording.new(kind: blocks.Kind, text: Str, has_code: Bool) -> Wording {
+  word_count = meaning.words(text).size
+  var wording = Wording {
+    kind,
+    prose: prose_of(kind, text),
+    has_code,
+    addresses: if has_code { [] } else { pictures.addresses(text) },
+    word_count,
+    text_words: word_count,
+  }
+
+  if not wording.addresses.is_empty() {
+    // A step's number isn't enough to make a picture a copy.
+    shown = wording.without_addresses()
+    is_bare = meaning.words(lines.cut_marker(shown).1).is_empty()
+    wording.text_words = if is_bare { 0 } else { meaning.words(shown).size }
+  }
+
+  wording
+}
+
+fn prose_of(kind: blocks.Kind, text: Str) -> Prose {
+  if kind is :verbatim { Prose.verbatim(text) } else { Prose(text) }
+}
+
+pub fn Wording.without_addresses(self) -> Text {
+  pictures.without(@prose.text, @addresses, Range { start: 0, end: @prose.text.size })
+}
+
+// This stands for a picture that has no words, so that it's like another, and not like "30".
+pub const bare_picture = "Qpictureq"
 
 pub type Corpus {
   pub readonly articles: List<Article> = [],
   pub readonly places: List<Place> = [],
   pub readonly wordings: List<Wording> = [],
-  pub readonly bags: List<Bag> = [],       // for each wording
   pub readonly families: List<Size> = [],  // for each wording
   branches: List<Int> = [],                // for each wording
+
+  // The report goes by these, which leave out the addresses of pictures.
+  pub readonly bags: List<Bag> = [],  // for each wording
+  pub readonly text_families: List<Size> = [],  // for each wording
+  pub readonly texts: List<Int> = [],  // for each wording, the first that has the same text
 }
 
 pub fn Corpus.new(files: Files) -> Corpus {
@@ -43,7 +88,29 @@ pub fn Corpus.new(files: Files) -> Corpus {
     corpus.branches.push(branches.get_or_insert(key, at))
   }
 
+  corpus.leave_out_addresses()
   corpus
+}
+
+fn Corpus.leave_out_addresses(edit self) {
+  shown = @wordings.map(wording => {
+    if wording.text_words == 0 and not wording.addresses.is_empty() {
+      bare_picture
+    } else {
+      wording.without_addresses()
+    }
+  })
+
+  var firsts = Map<Text, Int>()
+  for at, text in shown { @texts.push(firsts.get_or_insert(text, at)) }
+  if @wordings.all(wording => wording.addresses.is_empty()) {
+    @text_families = @families
+    return
+  }
+
+  @bags = likeness.bags(shown.map(text => text[..]))
+  shapes = List.filled_by(shown.size, at => prose_of(@wordings[at].kind, shown[at]).shape())
+  @text_families = likeness.families(@bags, shapes)
 }
 
 fn Corpus.add(edit self, take article: Article, edit known: Map<(blocks.Kind, Text), Int>) {
@@ -56,10 +123,7 @@ fn Corpus.add(edit self, take article: Article, edit known: Map<(blocks.Kind, Te
 
     text = article.text[block.start..block.end]
     wording = known.get_or_insert((block.kind, text), @wordings.size)
-    if wording == @wordings.size {
-      prose = if block.kind is :verbatim { Prose.verbatim(text) } else { Prose(text) }
-      @wordings.push(Wording { kind: block.kind, prose, word_count: meaning.words(text).size })
-    }
+    if wording == @wordings.size { @wordings.push(Wording(block.kind, text, block.has_code)) }
 
     line += lines.count_breaks(article.text[counted..block.start])
     counted = block.start

@@ -33,7 +33,8 @@ data Step {
   text: Int,    // the number of its text, as if it were step 1
   branch: Int,  // the one that it would then be in
   word_count: Int,
-  spacing: Int?,  // an id for the white space before it, or none if no run can cross that
+  text_words: Int,  // without its number, or the addresses of its pictures
+  spacing: Int?,    // an id for the white space before it, or none if no run can cross that
 }
 
 // Steps such as "Click **Save**" recur in many articles, so each pair of texts is compared once.
@@ -75,10 +76,12 @@ pub fn Steps.new(corpus: Corpus, limits: Limits) -> Steps {
   var ids = Map<Text, Int>()
   token_ids =
     proses.map(prose => prose.token_texts().map(text => ids.get_or_insert(text, ids.size)))
+  text_words = corpus.wordings.map(wording => count_text_words(wording))
   all = corpus.places.map(place => Step {
     text: text_of_wording[place.wording],
     branch: branches[text_of_wording[place.wording]],
     word_count: corpus.wordings[place.wording].word_count,
+    text_words: text_words[place.wording],
     spacing: place.gap.map(gap => ids.get_or_insert(gap, ids.size)),
   })
 
@@ -105,31 +108,46 @@ fn as_first_step(wording: Wording) -> Prose {
   if wording.kind is :verbatim { Prose.verbatim(first) } else { Prose(first) }
 }
 
+fn count_text_words(wording: Wording) -> Int {
+  is_numbered = lines.cut_marker(wording.prose.text).0.size > 1
+  max(wording.text_words - if is_numbered { 1 } else { 0 }, 0)
+}
+
 // Only blocks of one branch can be copies.
 pub fn Steps.branch_at(self, place: Int) -> Int { @all[place].branch }
 
 // What one copy has in a blank. It's plain if it couldn't be a fact, whatever the other has.
-data Value { id: Int, word_count: Int, is_plain: Bool }
+data Value { id: Int, word_count: Int, text_words: Int, is_plain: Bool }
 
 fn Steps.value(edit self, text: Str) -> Value {
   if @values.get(text) is some(known) { return known }
   words = meaning.words(text)
   is_plain = words.all(word => meaning.is_neutral(word) and meaning.negated_stems(word).is_empty())
-  value = Value { id: @values.size, word_count: words.size, is_plain }
+  text_words = Wording(:prose, text, has_code: false).text_words
+  value = Value { id: @values.size, word_count: words.size, text_words, is_plain }
   @values[text] = value
   value
 }
 
 // What some pairs of blocks would come to as a snippet.
-data Tally { copied_words: Int = 0, fixed_words: Int = 0, blanks: List<[Value; 2]> = [] }
+data Tally {
+  copied_words: Int = 0,
+  fixed_words: Int = 0,
+  fixed_text_words: Int = 0,
+  blanks: List<[Value; 2]> = [],
+}
 
 fn Tally.add(edit self, other: Tally) {
   @copied_words += other.copied_words
   @fixed_words += other.fixed_words
+  @fixed_text_words += other.fixed_text_words
   for values in other.blanks { @blanks.push_unique(values) }
 }
 
 fn Tally.is_worthwhile(self, min_words: Int) -> Bool {
+  // The search would share the addresses of pictures, but they alone make no copy.
+  if @fixed_text_words <= 0 { return false }
+
   words_per_copy = @copied_words / 2
   if words_per_copy < min_words or @fixed_words * 2 <= words_per_copy { return false }
   cost = @blanks.sum(values => values[..].sum(value => value.word_count + 1))
@@ -151,6 +169,7 @@ fn Steps.tally(edit self, first: Step, second: Step) -> Tally? {
   var tally = Tally {
     copied_words: first.word_count + second.word_count,
     fixed_words: first.word_count,
+    fixed_text_words: first.text_words,
   }
 
   if first.text == second.text { return tally }
@@ -164,15 +183,22 @@ fn Steps.tally(edit self, first: Step, second: Step) -> Tally? {
     }
 
     tally.fixed_words -= ours.word_count
+    tally.fixed_text_words -= ours.text_words
     tally.blanks.push_unique([ours, theirs])
   }
 
   tally
 }
 
-pub fn Steps.are_copies(edit self, here: Int, there: Int, size: Int = 1) -> Bool {
+fn Steps.are_copies(edit self, here: Int, there: Int) -> Bool {
+  @fixed_words(here, there) is not none
+}
+
+// Each copy of a step may have its own addresses for the pictures below it.
+pub fn Steps.are_same_step(edit self, here: Int, there: Int, size: Int) -> Bool {
   for offset in 0..size {
-    if @fixed_words(here + offset, there + offset) is none { return false }
+    texts = [here, there].map(first => @corpus.texts[@corpus.places[first + offset].wording])
+    if texts[0] != texts[1] and not @are_copies(here + offset, there + offset) { return false }
   }
 
   true

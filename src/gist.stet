@@ -5,8 +5,9 @@ import diff
 import graph
 import ./changes { Stretch }
 import ./corpus { Corpus }
-import ./likeness
+import ./likeness { Keys }
 import ./lines
+import ./picture_keys
 import ./sketch { Sketch }
 import ./terms { Term }
 
@@ -21,7 +22,8 @@ pub type Gist {
   family: Size?,              // none for a code sample or a table, which can't have blanks
   pub readonly stance: Stance = [],
 
-  // The rest are worked out once, since a gist is compared with many others.
+  // The rest are worked out once, since a gist is compared with many others. They leave out the
+  // addresses of pictures, which count only in its stance and in lining it up.
   words: List<Term> = [],  // each stem once, without the facts
   plain_words: List<Term> = [],
   unnamed_words: List<Term> = [],  // those that don't look like a name or a label
@@ -37,7 +39,7 @@ pub type Gist {
 }
 
 // Returns the gist of each wording.
-pub fn all(corpus: Corpus) -> List<Gist> {
+pub fn all(corpus: Corpus, min_words: Int = 0) -> List<Gist> {
   var reader = terms.Reader(), said = Set<Int>(), gists = List<Gist>()
   var term_lists = corpus.wordings.map(wording => reader.read(wording))
   find_opening_names(edit term_lists, corpus)
@@ -48,11 +50,11 @@ pub fn all(corpus: Corpus) -> List<Gist> {
   for at, list in take term_lists {
     wording = corpus.wordings[at]
     spare_words = if wording.kind is :verbatim { 0 } else { corpus.bags[at].spare_words() }
-    family: Size? = if wording.kind is :verbatim { none } else { corpus.families[at] }
+    family: Size? = if wording.kind is :verbatim { none } else { corpus.text_families[at] }
     gists.push(Gist(list, said, lines.cut_marker(wording.prose.text).0, spare_words, family))
   }
 
-  join_families(edit gists)
+  join_families(edit gists, index_keys(corpus, gists, min_words))
   gists
 }
 
@@ -76,9 +78,9 @@ fn find_opening_names(edit term_lists: [List<Term>], corpus: Corpus) {
 }
 
 // Two of the search's families would be one if a block from each agreed on its facts.
-fn join_families(edit gists: [Gist]) {
+fn join_families(edit gists: [Gist], all_keys: [Keys]) {
   var joined = graph.UnionFind.new(), index = likeness.Index()
-  for at, own_keys in keys(gists) {
+  for at, own_keys in all_keys {
     candidates = index.add(own_keys)
     ours = gists[at].family else continue
     for other in candidates {
@@ -104,19 +106,22 @@ fn Gist.new(
   // A word is negative only if some article has its opposite, which rules out "notes" and "tes".
   for edit term in all_terms { term.negated.retain(stem => said.has(stem)) }
 
-  marks = all_terms.count(term => term.role is :mark)
-  signs = all_terms.count(term => term.role is :sign)
+  shown = all_terms.filter(term => not term.in_address)
+  marks = shown.count(term => term.role is :mark)
+  signs = shown.count(term => term.role is :sign)
   var gist = Gist { terms: [], marker, spare_words, family, marks, signs }, position = 0
   for term in all_terms {
-    if term.is_word() and gist.stems.add(term.id) { gist.words.push(term) }
     if term.is_fact() or term.role is :sign { gist.stance.push((position, term.token)) }
     for stem in term.negated { gist.stance.push((position, stem)) }
+    if term.in_address { continue }
+
+    if term.is_word() and gist.stems.add(term.id) { gist.words.push(term) }
     if term.is_word() and not term.negated.is_empty() { gist.negatives += 1 }
     if term.role is :unit { gist.units += 1 }
     if term.role is :plain { position += 1 }
   }
 
-  for term in all_terms {
+  for term in shown {
     gist.stems.add(term.id)
     gist.stems.extend(term.negated)
   }
@@ -128,7 +133,7 @@ fn Gist.new(
       .map(word => word.id)
   )
 
-  for run in all_terms.chunks_by(term => term.is_word()) {
+  for run in shown.chunks_by(term => term.is_word()) {
     if run.any(term => term.is_number()) { gist.numbers += 1 }
     if run.any(term => term.role is :negation | :particle) { gist.negations += 1 }
   }
@@ -263,7 +268,8 @@ fn Gist.part(self, stretch: Stretch) -> [Term] { @terms[stretch.start..stretch.e
 
 // This leaves out a plain word that the other's fact stands for.
 fn Gist.value(self, stretch: Stretch, other: Gist, their_stretch: Stretch) -> Value {
-  var value = @part(stretch).filter(term => term.is_word() and not other.has(term))
+  var value =
+    @part(stretch).filter(term => term.is_word() and not term.in_address and not other.has(term))
   if has_fact(other.part(their_stretch))
       and not has_fact(@part(stretch))
       and value.find_where(term => term.role is :plain) is some(at) {
@@ -320,7 +326,9 @@ pub fn Gist.opposes(self, other: Gist) -> Bool {
   })
 }
 
-pub fn Gist.number_words(self) -> Int { @terms.count(term => term.is_number()) }
+pub fn Gist.number_words(self) -> Int {
+  @terms.count(term => term.is_number() and not term.in_address)
+}
 
 pub fn Gist.has_same_facts(self, other: Gist) -> Bool { @facts() == other.facts() }
 
@@ -332,8 +340,20 @@ fn Gist.facts(self) -> List<Int> {
 const max_bare_words = 2
 const bare_key = -1
 
+// Returns keys by which each gist finds those that it may share a passage of `min_words` with.
+pub fn index_keys(corpus: Corpus, gists: [Gist], min_words: Int) -> List<Keys> {
+  own = keys(gists)
+
+  // Neighbors may be alike only by being in one family.
+  as_neighbor = List.filled_by(gists.size, at => {
+    if gists[at].family is some(family) { own[at] + [bare_key - 1 - family] } else { own[at] }
+  })
+
+  picture_keys.all(corpus, own, as_neighbor, min_words)
+}
+
 // Returns keys for each gist, so that those which are alike can be found by one that they share.
-pub fn keys(gists: [Gist]) -> List<List<Int>> {
+fn keys(gists: [Gist]) -> List<List<Int>> {
   var frequencies = Map<Int, Int>()
   for gist in gists {
     for word in gist.words { frequencies.increment(word.id) }
@@ -342,7 +362,8 @@ pub fn keys(gists: [Gist]) -> List<List<Int>> {
   gists.map(gist => {
     if gist.plain_words.size <= max_bare_words {
       // Any of its words may be plain in the other, as in "has no access" and "has full access".
-      words = gist.terms.filter(term => term.is_word() or term.role is :unit)
+      words =
+        gist.terms.filter(term => (term.is_word() or term.role is :unit) and not term.in_address)
       return Set.of(words.map(word => word.id) + [bare_key]).keys()
     }
 

@@ -37,6 +37,8 @@ pub fn Bag.shared_with(self, other: Bag) -> Int {
   count
 }
 
+pub fn Bag.missing_from(self, other: Bag) -> Int { @ranks.size - @shared_with(other) }
+
 fn Bag.words_needed(self) -> Int { max(@ranks.size * 2 / 3, 1) }
 
 // How many of its words another text may lack, and still be like it.
@@ -60,10 +62,13 @@ pub type Index {
 
 pub fn Index.new() -> Index { Index {} }
 
-// Returns the earlier texts that have one of these keys.
-pub fn Index.add(edit self, keys: [Int]) -> List<Int> {
-  earlier = @find(keys)
-  for key in keys { @holders.get_or_insert(key, []).push(@last_found_by.size) }
+// What a text is found by, and what it finds others by.
+pub data Keys { held: List<Int>, sought: List<Int> }
+
+// Returns the earlier texts that hold a key that this one seeks.
+pub fn Index.add(edit self, keys: Keys) -> List<Int> {
+  earlier = @find(keys.sought)
+  for key in keys.held { @holders.get_or_insert(key, []).push(@last_found_by.size) }
   @last_found_by.push(0)
   earlier
 }
@@ -91,9 +96,13 @@ pub fn families(all: [Bag], shapes: [Text]) -> List<Size> {
     _ = joined.union(at, first_with_shape.get_or_insert(shape, at))
   }
 
-  var index = Index()
+  var index = Index(), first_with_words = Map<List<Int>, Int>()
   for at, bag in all {
-    for other in index.add(bag.rarest()) {
+    // Screenshots can have the same words by the thousand, so the first stands for the rest.
+    first = first_with_words.get_or_insert(bag.ranks, at)
+    _ = joined.union(at, first)
+    keys: List<Int> = if first == at { bag.rarest() } else { [] }
+    for other in index.add(Keys { held: keys, sought: keys }) {
       if joined.find(other) != joined.find(at) and bag.is_like(all[other]) {
         _ = joined.union(at, other)
       }

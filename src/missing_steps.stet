@@ -77,7 +77,7 @@ fn Crossing.forms(self, edit steps: Steps) -> List<Form> {
   for extra in @extras {
     if edit forms.first_where(form => {
       form.extra_size == extra.size()
-        and steps.are_copies(form.places[0], extra.start, extra.size())
+        and steps.are_same_step(form.places[0], extra.start, extra.size())
     }) is some(form) {
       form.places.push(extra.start)
     } else {

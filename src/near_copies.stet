@@ -4,11 +4,12 @@ part closest_copies
 import ./changes { Prose }
 import ./corpus { Corpus }
 import ./gist { Gist }
-import ./likeness
+import ./likeness { Keys }
 import ./lines
 import ./meaning
 import ./missing_steps
 import ./passages { Passages }
+import ./picture_keys
 import ./plan { Plan }
 import ./search { Limits }
 import ./subheadings
@@ -107,9 +108,9 @@ pub fn find(
 
   versions = Versions(corpus, old_columns + columns_of(plan))
   var listings = list_like_blocks(corpus, versions, limits.min_words)
-  gists = gist.all(corpus)
+  gists = gist.all(corpus, limits.min_words)
   passages = Passages { corpus, gists, limits }
-  ranking = Ranking(corpus, versions, gists)
+  ranking = Ranking(corpus, versions, gists, limits.min_words)
   held_back = list_changed_facts(edit listings, passages, versions, ranking)
   rivals = Rivals { passages, versions, ranking }
   rivals.prefer_closest(edit listings)
@@ -154,10 +155,12 @@ fn list_like_blocks(corpus: Corpus, versions: Versions, min_words: Int) -> Map<I
     (-versions.places_of(wording).size, versions.of_wording[wording])
   })
 
+  rarest = corpus.bags.map(bag => copy bag.rarest())
+  keys = picture_keys.all(corpus, rarest, rarest, min(min_words, min_words_for_facts))
   var listings = Map<Int, Listing>(), index = likeness.Index()
   for wording in commonest_first {
     bag = corpus.bags[wording]
-    ranks = index.add(bag.rarest()).filter(rank => bag.is_like(corpus.bags[commonest_first[rank]]))
+    ranks = index.add(keys[wording]).filter(rank => bag.is_like(corpus.bags[commonest_first[rank]]))
     commoner = ranks.sorted().map(rank => commonest_first[rank])
     (usual, difference) = find_usual(corpus, versions, wording, commoner, min_words) else continue
     for place in corpus.wordings[wording].places {
@@ -278,12 +281,12 @@ fn mentions_both(
 data Ranking {
   commonest_first: List<Int>,
   ranks: List<(Int, Int, Int)>,  // for each wording
-  keys: List<List<Int>>,         // for each wording
+  keys: List<Keys>,              // for each wording
 }
 
 // Steps that are too short for a snippet of their own are each a version, so a tie goes to the one
 // that more like steps agree with.
-fn Ranking.new(corpus: Corpus, versions: Versions, gists: [Gist]) -> Ranking {
+fn Ranking.new(corpus: Corpus, versions: Versions, gists: [Gist], min_words: Int) -> Ranking {
   wordings = List.filled_by(corpus.wordings.size, wording => wording)
   sides = wordings.map(wording => {
     (corpus.branch_at(corpus.wordings[wording].places[0]), gists[wording].stance)
@@ -297,7 +300,7 @@ fn Ranking.new(corpus: Corpus, versions: Versions, gists: [Gist]) -> Ranking {
   })
 
   commonest_first = wordings.sorted_by(wording => ranks[wording])
-  Ranking { commonest_first, ranks, keys: gist.keys(gists) }
+  Ranking { commonest_first, ranks, keys: gist.index_keys(corpus, gists, min_words) }
 }
 
 // Whether the first is no commoner, and is only ahead since its file comes first.
@@ -325,6 +328,10 @@ fn find_usual(
 
     if versions.share_a_snippet(wording, other) { continue }
 
+    // Each copy of a passage may have its own address for a picture, and one is as close as
+    // another.
+    if best is some((usual, :number)) and corpus.texts[other] == corpus.texts[usual] { continue }
+
     shared = bag.shared_with(corpus.bags[other])
     if shared < best_shared { continue }
     difference = compare(corpus, wording, other, min_words) else continue
@@ -341,28 +348,65 @@ fn find_usual(
 
 // Returns none if the two are too short to be copies of each other.
 fn compare(corpus: Corpus, first: Int, second: Int, min_words: Int) -> Difference? {
-  if not are_in_like_passages(corpus, first, second, min(min_words, min_words_for_facts)) {
-    return none
+  (ours, theirs) = (corpus.wordings[first], corpus.wordings[second])
+  has_picture = not (ours.addresses.is_empty() and theirs.addresses.is_empty())
+  for_facts = min_words.clamp(if has_picture { 1 } else { 0 }, min_words_for_facts)
+  if not are_in_like_passages(corpus, first, second, for_facts) { return none }
+
+  difference = classify(ours.prose.text, theirs.prose.text)
+  is_listed = if not difference.is_fact() {
+    false
+  } else if has_picture
+      and not classify(ours.without_addresses(), theirs.without_addresses()).is_fact() {
+    // Any two screenshots differ by a number, and short steps are often alike by chance.
+    are_in_like_passages(corpus, first, second, for_facts, :shared)
+  } else {
+    true
   }
 
-  difference = classify(corpus.wordings[first].prose.text, corpus.wordings[second].prose.text)
-  is_listed = difference.is_fact() or are_in_like_passages(corpus, first, second, min_words)
-  if is_listed { difference } else { none }
+  if is_listed or are_in_like_passages(corpus, first, second, min_words) {
+    difference
+  } else {
+    none
+  }
+}
+
+// Which of a block's words count toward a passage.
+type Counted = all | shared
+
+fn count_words(corpus: Corpus, ours: Int, theirs: Int, counted: Counted) -> Int {
+  corpus.wordings[ours].text_words - match counted {
+    :all => 0
+    :shared => corpus.bags[ours].missing_from(corpus.bags[theirs])
+  }
 }
 
 // A short step counts as a copy only if the blocks around it are alike too.
-fn are_in_like_passages(corpus: Corpus, first: Int, second: Int, min_words: Int) -> Bool {
-  ours = corpus.wordings[first]
-  theirs = corpus.wordings[second]
-  wanted = min_words - max(ours.word_count, theirs.word_count)
-  ours.places.any(here => theirs.places.any(there => {
-    like_words(corpus, here, there, -1, wanted) + like_words(corpus, here, there, 1, wanted)
+fn are_in_like_passages(
+  corpus: Corpus,
+  first: Int,
+  second: Int,
+  min_words: Int,
+  counted: Counted = :all,
+) -> Bool {
+  wanted = min_words
+    - max(count_words(corpus, first, second, counted), count_words(corpus, second, first, counted))
+  corpus.wordings[first].places.any(here => corpus.wordings[second].places.any(there => {
+    like_words(corpus, here, there, -1, wanted, counted)
+        + like_words(corpus, here, there, 1, wanted, counted)
       >= wanted
   }))
 }
 
 // Walks away from two places while the blocks are alike, and counts words until it has enough.
-fn like_words(corpus: Corpus, here: Int, there: Int, direction: Int, wanted: Int) -> Int {
+fn like_words(
+  corpus: Corpus,
+  here: Int,
+  there: Int,
+  direction: Int,
+  wanted: Int,
+  counted: Counted,
+) -> Int {
   var words = 0
   for distance in 1..(here - there).abs() {
     (ours, theirs) = (here + direction * distance, there + direction * distance)
@@ -374,7 +418,12 @@ fn like_words(corpus: Corpus, here: Int, there: Int, direction: Int, wanted: Int
     }
 
     if not corpus.bag_at(ours).is_like(corpus.bag_at(theirs)) { break }
-    words += corpus.wording_at(ours).word_count
+    words += count_words(
+      corpus,
+      corpus.places[ours].wording,
+      corpus.places[theirs].wording,
+      counted,
+    )
   }
 
   words

@@ -1,8 +1,7 @@
 // Says whether a block would fit one block of a snippet, if the two agreed on their numbers and
 // negations. It looks at their marks, and the stems of their other words.
 import ./blocks
-import ./changes { Prose }
-import ./corpus { Wording }
+import ./corpus { Wording, bare_picture }
 import ./lines
 import ./meaning { Range }
 import ./terms { Reader, Term }
@@ -16,7 +15,8 @@ pub data Outline {
 }
 
 pub fn Outline.of_block(edit reader: Reader, wording: Wording) -> Outline {
-  all = reader.read(wording)
+  var all = reader.read(wording)
+  if not wording.addresses.is_empty() { all = shorten_addresses(edit reader, all) }
   Outline {
     kind: wording.kind,
     marker: lines.cut_marker(wording.prose.text).0,
@@ -26,13 +26,26 @@ pub fn Outline.of_block(edit reader: Reader, wording: Wording) -> Outline {
   }
 }
 
+// Makes each picture's address one word, which is the same for all.
+fn shorten_addresses(edit reader: Reader, all: [Term]) -> List<Term> {
+  picture = Term { ..read_word(edit reader, bare_picture), in_address: true }
+  all
+    .chunks_by(term => term.in_address)
+    .list()
+    .flat_map(run => if run[0].in_address { [picture] } else { copy run })
+}
+
+fn read_word(edit reader: Reader, word: Str) -> Term {
+  reader.read(Wording(:prose, word, has_code: false))[0]
+}
+
 // This is read in place of each value, and then taken out.
 const placeholder = "Qblankq"
 
-// Outlines a part of an article that has these values in it.
+// Outlines the part of an article that is some or all of a block, and has these values in it.
 pub fn Outline.with_blanks(
   edit reader: Reader,
-  kind: blocks.Kind,
+  block: Wording,
   article: Str,
   part: Range,
   values: [Range],
@@ -44,8 +57,8 @@ pub fn Outline.with_blanks(
   }
 
   text.add(article[done..part.end])
-  blank = reader.read(as_wording(:prose, placeholder))[0].id
-  var outline = Outline.of_block(edit reader, as_wording(kind, text))
+  blank = read_word(edit reader, placeholder).id
+  var outline = Outline.of_block(edit reader, Wording(block.kind, text, block.has_code))
   for edit term in outline.terms {
     if term?.id == blank { term = none }
   }
@@ -53,13 +66,11 @@ pub fn Outline.with_blanks(
   outline
 }
 
-fn as_wording(kind: blocks.Kind, text: Str) -> Wording {
-  Wording { kind, prose: Prose(text), word_count: meaning.words(text).size }
-}
-
 fn Outline.fixed_terms(self) -> List<Term> { @terms.filter_map(term => term) }
 
-pub fn Outline.fixed_words(self) -> List<Term> { @fixed_terms().filter(term => term.is_word()) }
+pub fn Outline.fixed_words(self) -> List<Term> {
+  @fixed_terms().filter(term => term.is_word() and not term.in_address)
+}
 
 pub fn Outline.fixed_size(self) -> Int { @fixed_words().size + @numbers + @negations }
 

@@ -4,9 +4,14 @@ fn would_fit(snippet: Str, block: Str) -> Bool {
   values = List
     .filled_by(snippet.size, at => Range { start: at, end: at + 1 })
     .filter(range => snippet[range.start] == 'X')
-  ours =
-    Outline.with_blanks(edit reader, :prose, snippet, Range { start: 0, end: snippet.size }, values)
-  ours.would_fit(Outline.of_block(edit reader, as_wording(:prose, block)), room: 4)
+  ours = Outline.with_blanks(
+    edit reader,
+    Wording(:prose, snippet, has_code: false),
+    snippet,
+    Range { start: 0, end: snippet.size },
+    values,
+  )
+  ours.would_fit(Outline.of_block(edit reader, Wording(:prose, block, has_code: false)), room: 4)
 }
 
 test would_fit {

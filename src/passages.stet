@@ -1,6 +1,6 @@
 // Says whether two blocks are in passages that would make a snippet, if their facts agreed. It
 // mirrors the rules of a Draft. Where a count is in doubt it leans toward a yes, since a missed
-// fact is worse than a false alarm.
+// fact is worse than a false alarm. Unlike a Draft, it doesn't count the addresses of pictures.
 import ./corpus { Corpus }
 import ./gist { Gist, Value }
 import ./search { Limits }
@@ -28,6 +28,8 @@ fn longer_copy(run: Run) -> Int { max(run[0].words, run[1].words) }
 
 // Tries each run around the two places whose copies don't overlap.
 pub fn Passages.would_share(self, here: Int, there: Int) -> Bool {
+  if not @may_be_long_enough(here, there) { return false }
+
   max_length = (here - there).abs()
   var head: Run = [Tally {}, Tally {}], words_ahead = 0
   for first in reverse 1 - max_length..=0 {
@@ -50,13 +52,20 @@ pub fn Passages.would_share(self, here: Int, there: Int) -> Bool {
   false
 }
 
+// A quick test, which spares lining up each picture with thousands of others.
+fn Passages.may_be_long_enough(self, here: Int, there: Int) -> Bool {
+  [here, there].any(place => @corpus.wording_at(place).text_words >= @limits.min_words)
+    or (@both_continue(here, there) and @gist_at(here - 1).is_like(@gist_at(there - 1)))
+    or (@both_continue(here + 1, there + 1) and @gist_at(here + 1).is_like(@gist_at(there + 1)))
+}
+
 fn Passages.both_continue(self, here: Int, there: Int) -> Bool {
   @corpus.continues(here) and @corpus.continues(there)
 }
 
 fn Passages.is_worthwhile(self, run: Run) -> Bool {
   words_per_copy = (run[0].words + run[1].words) / 2
-  longer_copy(run) >= @limits.min_words
+  longer_copy(run) >= max(@limits.min_words, 1)
     and run.any(
       tally => tally.blanks <= @limits.max_blanks and tally.fixed_words * 2 >= words_per_copy
     )
@@ -71,7 +80,7 @@ fn Passages.add(self, edit run: Run, here: Int, there: Int) -> Bool {
   values = @gist_at(here).line_up(@gist_at(there)) else return false
   for side, (place, other_place) in [(here, there), (there, here)] {
     (ours, theirs) = (@gist_at(place), @gist_at(other_place))
-    word_count = @corpus.wording_at(place).word_count
+    word_count = @corpus.wording_at(place).text_words
 
     // Numbers are fixed only as far as both have them, or any row of figures would pass.
     extra_numbers = max(ours.number_words() - theirs.number_words(), 0)

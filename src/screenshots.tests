@@ -112,7 +112,8 @@ test "a changed number is listed beside any picture, or in its description" (
         .replace("D", texts[at])
     })
 
-    expect listed(described) == ["number: 1.md:1"]
+    is_negated = described[0].contains("do-not") != described[1].contains("do-not")
+    expect listed(described) == [if is_negated { "negation: 1.md:1" } else { "number: 1.md:1" }]
   }
 }
 
@@ -120,4 +121,22 @@ test "an address in a code sample is code, and is compared" {
   form = each("`P`", "```\nP\n```", "~~~\nP\n~~~", "    P", "> ~~~\n> P\n> ~~~", "<pre>P</pre>")
   style = Style { picture: each(0, 3), address: 0, layout: 0 }
   expect listed(ids[..2].map(id => form.replace("P", style.picture_with(id)))) == ["number: 1.md:1"]
+}
+
+test "five words that two steps share make a passage for their pictures, and fewer don't" {
+  style = Style { picture: 0, address: 0, layout: each(0, 2) }
+  (first, second, count) = each(
+    ("Sign in to your Acme account.", "Sign in to your Zen account.", 1),
+    ("1. Open the billing page.", "1. Open the main menu.", 0),
+    ("Click the **Save** button.", "Click the **Save** button.", 0),
+  )
+
+  expect listed([style.article(first, ids[0]), style.article(second, ids[1])]).size == count
+}
+
+test "a missing step is listed once, though each copy has its own address for its picture" {
+  style = Style { picture: 0, address: 0, layout: 0 }
+  whole = ids[..2].map(id => "- {owners}\n- Back up.\n\n  {style.picture_with(id)}\n\n- Close it.")
+  found = listed(["- {owners}\n- Close it."] + whole)
+  expect found.filter(entry => entry.starts_with("step")) == ["step: 0.md:2"]
 }

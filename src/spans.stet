@@ -8,10 +8,14 @@ import ./meaning
 pub type Kind = link | code | markup
 pub data Span { start: Int, end: Int, kind: Kind }
 
+// Its target is the `(address)` of a picture in Markdown, or else its whole `<img>`.
+pub data Picture { start: Int, target: Int, end: Int }
+
 pub data Found {
-  spans: List<Span> = [],     // in order, with no overlaps
-  unclosed: List<Text> = [],  // protected HTML elements that go on past the text
-  unopened: List<Text> = [],  // and those that began before it
+  spans: List<Span> = [],        // in order, with no overlaps
+  unclosed: List<Text> = [],     // protected HTML elements that go on past the text
+  unopened: List<Text> = [],     // and those that began before it
+  pictures: List<Picture> = [],  // outside code
 }
 
 // The HTML elements whose contents are protected, as well as their tags.
@@ -102,6 +106,7 @@ fn Scanner.read_tag(edit self, start: Int) -> Int? {
   }
 
   name = rest[name_start..name_end].lower_ascii()
+  if name == "img" and not is_closing { @add_picture(Picture { start, target: start, end }) }
   if element_kind(name) is some(kind) {
     if not is_closing {
       if not @text[..end].ends_with("\"/>") { @elements.push((name, start)) }
@@ -116,6 +121,11 @@ fn Scanner.read_tag(edit self, start: Int) -> Int? {
 
   _ = @protect(start, end, :markup)
   start + sure_size
+}
+
+fn Scanner.add_picture(edit self, picture: Picture) {
+  is_code = @elements.any(((name, _)) => name == "pre" or element_kind(name) == :code)
+  if not is_code { @found.pictures.push(picture) }
 }
 
 // If this text begins with an HTML tag or an address in angle brackets, returns where its name ends
@@ -150,6 +160,10 @@ fn Scanner.close_bracket(edit self, at: Int) -> Int? {
   start = if @text.get(opened - 1) is some('!' | ']') { opened - 1 } else { opened }
   size = destination_size(@text[at + 1..]) else return @protect(start, at + 1, :link)
   end = @protect(start, at + 1 + size, :link)
+  if @text[start] == '!' and @text.get(start - 1) != '\\' {
+    @add_picture(Picture { start, target: at + 1, end })
+  }
+
   if is_surely_destination(@text[at + 2..end - 1]) { end } else { at + 1 }
 }
 

@@ -62,8 +62,8 @@ fn OldSnippet.of(batch: Batch, uses: [OldUse], edit reader: Reader) -> OldSnippe
       end: min(place.end, example.tag.end),
     }
 
-    kind = batch.corpus.wordings[place.wording].kind
-    blocks.push(Outline.with_blanks(edit reader, kind, article, part, example.tag.values))
+    block = batch.corpus.wordings[place.wording]
+    blocks.push(Outline.with_blanks(edit reader, block, article, part, example.tag.values))
   }
 
   var starts = Set<Int>(), values = Opposites(), room = tokens.max_value_words

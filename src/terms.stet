@@ -1,7 +1,8 @@
 // Reads a block as a list of terms, each of which is a word's stem or a mark, with its role.
 import ./corpus { Wording }
 import ./lines
-import ./meaning
+import ./meaning { Range }
+import ./pictures
 import ./tokens
 
 pub type Role =
@@ -30,6 +31,7 @@ pub data Term {
   is_alone: Bool = true,          // in that token, which a link's words aren't
   negated: List<Int> = [],        // the ids of the stems that it would be the negative of
   follows_article: Bool = false,  // which has been left out
+  in_address: Bool = false,       // of a picture
 }
 
 pub fn Term.is_word(self) -> Bool { @role is :plain | :name | :lead }
@@ -85,7 +87,14 @@ pub fn Reader.read(edit self, wording: Wording) -> List<Term> {
         :ordinary
       }
 
+      first = found.size
       @add_token(edit found, piece, token.kind, look, is_verbatim)
+      if meaning.overlaps(wording.addresses, token.start, token.end) {
+        shown =
+          pictures.without(text, wording.addresses, Range { start: token.start, end: token.end })
+        described = @terms_of_words(shown).map(term => term.id)
+        for edit term in found[first..] { term.in_address = not described.has(term.id) }
+      }
     }
   }
 

@@ -1,6 +1,6 @@
 // Twins are blocks that are word for word the same, apart from their numbers and negations. The
 // report's other passes are clever and only tested. This plain one is proved to miss no twins.
-import ./corpus { Corpus }
+import ./corpus { Corpus, Wording }
 import ./lines
 import ./meaning
 import ./signs
@@ -15,22 +15,26 @@ const counterparts: Set<Text> = Set.of([
 ])
 
 // A block's words without its step number or counterparts, and then its signs with their figures.
-// The frame is the same without its facts.
+// Of a picture's address it has only the facts. The frame is the same without any facts.
 data Reading { words: List<Text>, frame: List<Text> }
 
 // Returns none if the block is too short to have twins.
-fn read(block: Str) -> Reading? {
-  text = lines.cut_marker(block).1
+fn read(block: Wording) -> Reading? {
+  shown = block.without_addresses()
+  text = lines.cut_marker(shown).1
   if meaning.words(text).size < min_words_for_facts { return none }
   signed = signs.find(text)
   words = meaning.words(signs.tighten(text, signed)).filter(word => not counterparts.has(word))
     + signed.map(sign => sign.amount)
+    + block.addresses
+      .flat_map(address => meaning.words(block.prose.text[address.start..address.end]))
+      .filter(word => not meaning.is_neutral(word))
   Reading { frame: words.filter(word => meaning.is_neutral(word)), words }
 }
 
 pub spec fn are_twins(corpus: Corpus, first: Int, second: Int) -> Bool {
-  read(corpus.wording_at(first).prose.text) is some(ours)
-    and read(corpus.wording_at(second).prose.text) is some(theirs)
+  read(corpus.wording_at(first)) is some(ours)
+    and read(corpus.wording_at(second)) is some(theirs)
     and ours.frame == theirs.frame
     and ours.words != theirs.words
 }
@@ -46,17 +50,17 @@ pub fn pair_off(corpus: Corpus, places: [Int]) -> Map<Int, Int> {
 
   claim every place, usual in result { are_twins(corpus, place, usual) }
 
-  readings = corpus.wordings.map(wording => read(wording.prose.text))
+  readings = corpus.wordings.map(wording => read(wording))
   var usuals = Map<List<Text>, (Int, List<Text>)>(), pairs = Map<Int, Int>()
   for done, place in places {
     invariant every frame, usual in usuals {
-      read(corpus.wording_at(usual.0).prose.text) is some(each)
+      read(corpus.wording_at(usual.0)) is some(each)
         and each.frame == frame
         and each.words == usual.1
     }
 
     invariant every earlier in places[..done] {
-      if read(corpus.wording_at(earlier).prose.text) is some(each) {
+      if read(corpus.wording_at(earlier)) is some(each) {
         pairs.has(earlier) or (usuals.get(each.frame) is some(usual) and usual.1 == each.words)
       }
     }
@@ -73,7 +77,7 @@ pub fn pair_off(corpus: Corpus, places: [Int]) -> Map<Int, Int> {
 
 pub fn differ_by_negation(corpus: Corpus, first: Int, second: Int) -> Bool {
   without_numbers = [first, second].map(place => {
-    reading = read(corpus.wording_at(place).prose.text) else panic("a twin has a reading")
+    reading = read(corpus.wording_at(place)) else panic("a twin has a reading")
     reading.words.filter(word => meaning.is_neutral(word) or meaning.is_negation(word))
   })
 
