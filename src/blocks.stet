@@ -160,10 +160,10 @@ fn Parser.enter_list_items(edit self, take first: Line) -> Line {
       and not line.is_rule()
       and lines.marker_size(line.content) is some(size) {
     nearest = line.column + size + 1
-    mark = line.content[size - 1]
+    bullet: u8? = if size == 1 { line.content[0] } else { none }
     line = line.after(size)
     has_text = not line.is_blank() and line.column < nearest + code_indent
-    @items.push(Item { margin: if has_text { line.column } else { nearest }, mark })
+    @items.push(Item { margin: if has_text { line.column } else { nearest }, bullet })
   }
 
   // A blank line ends an item that has nothing in it yet.

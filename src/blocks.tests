@@ -87,6 +87,12 @@ test "a step's sample ends with the step, unless a fence that's further down is 
   expect outline("1. Run:\n{sample}{after}")[1] == "verbatim: {sample}"
 }
 
+// This came from comparing with a CommonMark parser.
+test "a numbered step ends the sample that a bullet left open, though its own is open too" {
+  expect outline("- ```\n  a\n\n1. B\n   ```\n   c")
+    == ["verbatim: - ```\n  a", "prose: 1. B", "verbatim:    ```\n   c"]
+}
+
 test "indented code below a bare number is code, even after a blank line" {
   expect outline("1.\n       a\n\n       b\n2.\n    c\n3.\n\n    d")
     == ["verbatim: 1.\n       a\n\n       b", "prose: 2.\n    c", "prose: 3.", "verbatim:     d"]

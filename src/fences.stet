@@ -55,10 +55,10 @@ fn opens_another(below: [Line], at: Int, items: [Item]) -> Bool {
 
 fn leads_in(line: Line) -> Bool { line.is_blank() or line.content.trim_end().ends_with(":") }
 
-// Only a step of the same list counts, since code has lines that begin with "-".
+// A bullet counts only if the list has the same one, since code has lines that begin with "-".
 fn is_step(line: Line, items: [Item]) -> Bool {
   lines.marker_size(line.content) is some(size)
-    and items.any(item => item.mark == line.content[size - 1])
+    and (size > 1 or items.any(item => item.bullet == line.content[0]))
 }
 
 // Whether each sample here is closed, as far as the first fence that can only open one.

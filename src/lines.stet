@@ -7,8 +7,8 @@ pub data Line {
   content: Str,  // without the indentation
 }
 
-// A list item: the column of its text, and its bullet or the mark after its number.
-pub data Item { margin: Int, mark: u8 }
+// A list item: the column of its text, and its bullet unless it has a number.
+pub data Item { margin: Int, bullet: u8? }
 
 pub const code_indent = 4
 
