@@ -29,7 +29,7 @@ When articles are added, 4, 6 and 10 tell me only of what involves a new article
 - A snippet is a run of whole blocks: paragraphs, steps, subheadings, quotations, tables and code samples. It never ends with a heading.
 - Lines that are indented as code are a code sample, even if they begin like steps. Where Markdown could be read two ways, more is kept whole.
 - A sample that's left open in a step ends with that step, and what follows is read afresh. That goes for `<pre>` and `{% highlight %}` too. Outside a list, it runs to the article's end.
-- A step's sample whose lines are indented too little stays whole if the next fence of its kind closes it. That fence opens another sample instead if it names a language or follows a step's number, or if two of these hold: a later step comes before it, or it's outside the step and below a blank line or a colon; code comes straight below it; the fences from there on pair up.
+- A step's sample whose lines are indented too little stays whole if the next fence of its kind closes it. That fence opens another sample instead if it names a language or follows a step's number, or if two of these hold: a numbered step or one of the list's own bullets comes before it, or it's outside the step and below a blank line or a colon; code comes straight below it; the fences from there on pair up.
 - Jekyll's `{% highlight %}` and `{% endhighlight %}` lines, and all between them, are one code sample. A tag that follows other text takes in that paragraph, unless it's never closed. A tag inside a fence or inline code opens nothing.
 - Front matter opens with `---` on the first line, and ends at the next line that's `---` or `...`. It may also be between two `+++` lines. Any of these may have spaces or tabs after it, but a line that's indented further than the first ends nothing.
 - Front matter, top-level headings and link definitions stay in their article, and aren't compared. A definition is a label, an address and perhaps a title. Other text that begins with a label, such as a footnote, is compared, but has no blanks.

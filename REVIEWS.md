@@ -1,5 +1,8 @@
 # Reviews
 
+Each review describes the commit that it names. Since then, bugs 1 and 3 of the newer one have been mended,
+with the screenshots of its bug 2 and its first two gaps, and so has bug 1 of the older one.
+
 ## 2027-01-09, of 384969d
 
 The code is the same as in the review below, so its bugs and gaps still stand. I looked elsewhere, and ran
