@@ -1,9 +1,5 @@
 # Notes
 
-## Open questions
-- Is the word after "5 €" part of the number, as the word after "5€" is? The ticket on currency signs doesn't say, so it still isn't: "a 5 € Acme voucher" can have a blank, and so can "5 € net" against "5 € gross".
-- Is a picture "inside a copied passage" if the copied text is only on one side of it? I took it to be, as rule 6 asks. So where every article ends with a screenshot and then the same closing paragraph, those screenshots are listed.
-
 ## Rules that must always hold
 1. Expanding the snippets gives me back every article, byte for byte.
 2. Every snippet is used at least twice.
