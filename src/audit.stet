@@ -2,7 +2,8 @@
 // knows nothing of the search, so a bug there stops the run and spoils nothing.
 import ./blocks { Block }
 import ./library { Files, Library, snippet_extension }
-import ./meaning { Range }
+import ./meaning
+import ./ranges { Range }
 import ./template { Expansion, Use }
 
 pub table Violation | rule: Str {

@@ -4,8 +4,9 @@ import ./changes { Prose, Stretch }
 import ./library { Files }
 import ./likeness { Bag }
 import ./lines
-import ./meaning { Range }
+import ./meaning
 import ./pictures
+import ./ranges { Range }
 
 pub data Article { path: Text, text: Text }
 

@@ -3,8 +3,9 @@
 import ./batch { Batch, OldUse }
 import ./blocks
 import ./library { Refusal, Tag, snippet_extension }
-import ./meaning { Range }
+import ./meaning
 import ./opposites { Opposites }
+import ./ranges { Range }
 import ./template
 
 // No new tag could mend what this finds.
@@ -69,7 +70,7 @@ fn Markup.new(text: Str) -> Markup {
 }
 
 fn Markup.is_cut_by(self, start: Int, end: Int) -> Bool {
-  [start, end].any(seam => meaning.overlaps(@uncuttable, seam, seam))
+  [start, end].any(seam => ranges.overlaps(@uncuttable, seam, seam))
 }
 
 fn Markup.describe_cut(self, start: Int, end: Int) -> Str {
@@ -94,7 +95,7 @@ fn Markup.find_fault(self, tag: Tag) -> Text? {
       "has a negation, which no blank may hold"
     } else if not words.all(word => meaning.is_neutral(word)) {
       "has a number, which no blank may hold"
-    } else if start < end and meaning.overlaps(@units, start, end) {
+    } else if start < end and ranges.overlaps(@units, start, end) {
       "is part of the number beside it, which no blank may hold"
     } else {
       continue

@@ -1,5 +1,5 @@
 // A library is what the authoring system takes in: snippets, and the articles that use them.
-import ./meaning { Range }
+import ./ranges { Range }
 import ./template { Expansion, Part, Use }
 
 // The text of each file, by its path below some folder.

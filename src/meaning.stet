@@ -3,6 +3,7 @@
 import diff
 import html
 import unicode
+import ./ranges { Range }
 import ./signs
 
 // A unit is part of its number, so "30 days" and "30 hours" differ by one.
@@ -171,14 +172,6 @@ fn is_number(word: Str) -> Bool {
   word.chars.any(is_numeral)
     or number_words.has(word)
     or (word.strip_suffix("s") is some(one) and number_words.has(one))
-}
-
-// A range of bytes in a text.
-pub data Range { start: Int, end: Int }
-
-// Whether any of these ranges, which are in order, has a byte from `start` up to `end`.
-pub fn overlaps(ranges: [Range], start: Int, end: Int) -> Bool {
-  ranges.get(ranges.partition_point(range => range.end <= start)) is some(next) and next.start < end
 }
 
 // Finds what's part of a number because of where it stands, in order: its units and its signs.

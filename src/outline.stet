@@ -3,7 +3,7 @@
 import ./blocks
 import ./corpus { Wording, bare_picture }
 import ./lines
-import ./meaning { Range }
+import ./ranges { Range }
 import ./terms { Reader, Term }
 
 pub data Outline {

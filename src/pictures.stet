@@ -1,6 +1,6 @@
 // Finds the addresses of a block's pictures. A reader doesn't see them, and those of unrelated
 // pictures are much alike, so they don't show that one block is a copy of another.
-import ./meaning { Range }
+import ./ranges { Range }
 import ./spans { Picture }
 
 const white_space = ascii_set(" \t\r\n")

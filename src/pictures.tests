@@ -1,3 +1,5 @@
+import ./meaning
+
 fn seen(block: Str) -> Text {
   meaning.words(without(block, addresses(block), Range { start: 0, end: block.size })).join(" ")
 }

@@ -2,10 +2,10 @@
 // near copies has most of them, but it keeps to the limits on words and blanks, and an old snippet
 // doesn't. It may also list the old snippet against other old text, and not against the new.
 import ./batch { Batch, OldUse }
-import ./meaning { Range }
 import ./near_copies { Difference, NearCopy }
 import ./opposites { Opposites }
 import ./outline { Outline }
+import ./ranges { Range }
 import ./terms { Reader, Term }
 import ./tokens
 

@@ -4,7 +4,7 @@
 //     {{product}}                    in a snippet, is a blank
 //     {{"{{"}}                       in either, stands for two opening braces
 import ./lines
-import ./meaning { Range }
+import ./ranges { Range }
 
 pub type Part = text(Text) | blank(Text) | use(Use)
 pub data Use { snippet: Text, values: Map<Text, Text> }

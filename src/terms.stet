@@ -1,8 +1,9 @@
 // Reads a block as a list of terms, each of which is a word's stem or a mark, with its role.
 import ./corpus { Wording }
 import ./lines
-import ./meaning { Range }
+import ./meaning
 import ./pictures
+import ./ranges { Range }
 import ./tokens
 
 pub type Role =
@@ -89,7 +90,7 @@ pub fn Reader.read(edit self, wording: Wording) -> List<Term> {
 
       first = found.size
       @add_token(edit found, piece, token.kind, look, is_verbatim)
-      if meaning.overlaps(wording.addresses, token.start, token.end) {
+      if ranges.overlaps(wording.addresses, token.start, token.end) {
         shown =
           pictures.without(text, wording.addresses, Range { start: token.start, end: token.end })
         described = @terms_of_words(shown).map(term => term.id)

@@ -1,6 +1,7 @@
 // Splits prose into the pieces that a blank may replace, and those that it may not.
 import unicode
 import ./meaning
+import ./ranges
 import ./spans { Span }
 
 // A longer difference is a rewording, which a writer should look at.
@@ -34,7 +35,7 @@ fn split_around(text: Str, uncuttable: [Span]) -> List<Token> {
   add_plain(edit tokens, text, done)
   parts = meaning.number_parts(text)
   for edit token in tokens {
-    if token.kind is not :fixed and meaning.overlaps(parts, token.start, token.end) {
+    if token.kind is not :fixed and ranges.overlaps(parts, token.start, token.end) {
       token.kind = :fact
     }
   }
