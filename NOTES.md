@@ -34,9 +34,9 @@ When articles are added, 4, 6 and 10 tell me only of what involves a new article
 - A difference that repeats within a passage is one blank.
 - Text saved is counted in words. Each value costs its own words and one more, and tags cost nothing.
 - A number is anything with a digit in it (even "S3", or a link), a number word, or a unit of time or data. The word straight after a figure is part of its number, and so is a month straight before one, whole or shortened ("Sept. 5"), or a word that's joined to its currency sign ("US$5").
-- A figure has no letters but an ordinal's, and may have a sign: 9, 1.5, $5, 20%, 40° and 5th, but not "S3" or "2FA". Only its sign and white space may lie between it and its word ("40°C"), and the sign has to touch one of them. That includes a line break, and either may be an HTML entity. So a step's own "3." has no unit, and nor has `5 **Acme**`.
+- A figure has no letters but an ordinal's, and may have a symbol: 9, 1.5, $5, 20%, 40° and 5th, but not "S3" or "2FA". Only its symbol and white space may lie between it and its word ("40°C"), and the symbol has to touch one of them. That includes a line break, and either may be an HTML entity. So a step's own "3." has no unit, and nor has `5 **Acme**`.
 - A currency sign on either side of a figure, and a comparing mark before it, are part of its number. White space, bold, italics, backticks or a plain HTML tag may lie between, and the sign may be an HTML entity or in code. So "5 €" and "5&euro;" are the same number. The `$` of "5 $HOME" isn't a sign, and a lone `=`, the arrow `->` and the `>` of a quotation or a tag compare nothing.
-- A number has also changed if its sign, its separator ("1:2" and "1/2"), the case of its unit ("5Mb" and "5MB") or a mark that compares it ("<5") has.
+- A number has also changed if its symbol, its minus, its separator ("1:2" and "1/2"), the case of its unit ("5Mb" and "5MB") or a mark that compares it ("<5") has.
 - A negation is a word such as "not" or "disable", or a pair such as "lock" and "unlock" in any of their forms ("shows" and "hidden"). A prefix other than "in" may have a hyphen ("un-check"). The lists are in src/meaning.stet. The apostrophe of "n't" may be left out, mistyped, escaped or an HTML entity.
 - Two blocks are near copies if they share two thirds of their distinct words, apart from numbers and negations, and no snippet stands for both. A word that is a unit only by its place, as in "5 files", counts as a word here. The rarer is listed against the commonest, unless a changed fact has a closer copy.
 - A near copy is listed if, with the like blocks around it, it has `--min-words` words, or five where a number or a negation differs.

@@ -33,7 +33,7 @@ pub fn check(originals: Files, take library: Library) -> Checked {
   claim if succeeds { has_neutral_values(all_uses(result.library.expand())) }
   claim if succeeds { keeps_opposites_apart(all_uses(result.library.expand())) }
   claim if succeeds {
-    every _, full in result.library.expand() { keeps_units_fixed(full) }
+    every _, full in result.library.expand() { keeps_number_parts_fixed(full) }
   }
 
   expansions = library.expand() catch _ { fail Violation.changed_article }
@@ -44,7 +44,10 @@ pub fn check(originals: Files, take library: Library) -> Checked {
   if has_lone_snippet(library.snippets, uses) { fail Violation.lone_snippet }
 
   if merges_facts(uses) { fail Violation.merged_facts }
-  if expansions.any((_, expansion) => has_unit_in_blank(expansion)) { fail Violation.merged_facts }
+  if expansions.any((_, expansion) => has_number_part_in_blank(expansion)) {
+    fail Violation.merged_facts
+  }
+
   Checked { library }
 }
 
@@ -162,12 +165,15 @@ spec fn negates_none(words: [Text], others: [Text]) -> Bool {
   }
 }
 
-// No byte of a value is in a figure's sign, the word after it, or the month before it.
-spec fn keeps_units_fixed(full: Expansion) -> Bool {
+// No byte of a value is in a figure's sign or its unit, such as the word after it or the month
+// before it.
+spec fn keeps_number_parts_fixed(full: Expansion) -> Bool {
   every block in blocks.split(full.text) {
     every at in block.start..block.end {
       if full.values.any(value => value.start <= at < value.end) {
-        every unit in units_in(full.text, block) { not (unit.start <= at - block.start < unit.end) }
+        every part in number_parts_in(full.text, block) {
+          not (part.start <= at - block.start < part.end)
+        }
       }
     }
   }
@@ -240,11 +246,11 @@ fn words_by_blank(uses: [Use]) -> Map<(Text, Text), Set<Text>> {
 }
 
 // A value can't show this by itself, since its figure is outside the blank.
-fn has_unit_in_blank(expansion: Expansion) -> Bool {
-  claim if not result { keeps_units_fixed(expansion) }
+fn has_number_part_in_blank(expansion: Expansion) -> Bool {
+  claim if not result { keeps_number_parts_fixed(expansion) }
 
   is_value = mark_ranges(expansion.values, expansion.text.size)
-  blocks.split(expansion.text).any(block => has_marked_unit(expansion.text, block, is_value))
+  blocks.split(expansion.text).any(block => has_marked_number_part(expansion.text, block, is_value))
 }
 
 // Says for each byte of a text whether it's in one of these ranges.
@@ -262,18 +268,20 @@ fn mark_ranges(ranges: [Range], size: Size) -> List<Bool> {
   marks
 }
 
-fn has_marked_unit(article: Str, block: Block, marks: [Bool]) -> Bool {
+fn has_marked_number_part(article: Str, block: Block, marks: [Bool]) -> Bool {
   claim result or every at in block.start..block.end {
     if marks[at] {
-      every unit in units_in(article, block) { not (unit.start <= at - block.start < unit.end) }
+      every part in number_parts_in(article, block) {
+        not (part.start <= at - block.start < part.end)
+      }
     }
   }
 
   in_block = marks[block.start..block.end]
   in_block.has(true)
-    and units_in(article, block).any(unit => in_block[unit.start..unit.end].has(true))
+    and number_parts_in(article, block).any(part => in_block[part.start..part.end].has(true))
 }
 
-fn units_in(article: Str, block: Block) -> List<Range> {
+fn number_parts_in(article: Str, block: Block) -> List<Range> {
   meaning.number_parts(article[block.start..block.end])
 }

@@ -52,20 +52,20 @@ fn file_of(tag: Tag) -> Text { "snippets/{tag.use.snippet}{snippet_extension}" }
 
 fn describe_value(tag: Tag, value: Str) -> Text { "the value \"{value}\" for {file_of(tag)}" }
 
-// An article's full text, with what mustn't be cut and the units and signs, each in order.
-data Markup { text: Str, front_matter_end: Int, uncuttable: List<Range>, units: List<Range> }
+// An article's full text, with what mustn't be cut and its numbers' units and signs, each in order.
+data Markup { text: Str, front_matter_end: Int, uncuttable: List<Range>, number_parts: List<Range> }
 
 fn Markup.new(text: Str) -> Markup {
-  units = blocks.split(text).flat_map(block => {
+  number_parts = blocks.split(text).flat_map(block => {
     meaning.number_parts(text[block.start..block.end])
-      .map(unit => Range { start: block.start + unit.start, end: block.start + unit.end })
+      .map(part => Range { start: block.start + part.start, end: block.start + part.end })
   })
 
   Markup {
     text,
     front_matter_end: blocks.front_matter(text)?.end else 0,
     uncuttable: blocks.uncuttable(text).map(span => Range { start: span.start, end: span.end }),
-    units,
+    number_parts,
   }
 }
 
@@ -95,7 +95,7 @@ fn Markup.find_fault(self, tag: Tag) -> Text? {
       "has a negation, which no blank may hold"
     } else if not words.all(word => meaning.is_neutral(word)) {
       "has a number, which no blank may hold"
-    } else if start < end and ranges.overlaps(@units, start, end) {
+    } else if start < end and ranges.overlaps(@number_parts, start, end) {
       "is part of the number beside it, which no blank may hold"
     } else {
       continue

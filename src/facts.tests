@@ -134,7 +134,7 @@ const unit_settings: List<Text> = [
   "U$1,000.50",
 ]
 
-test "a word that only a sign or a space parts from a figure is part of its number" (letter: u8) {
+test "a word that only a symbol or a space parts from a figure is part of its number" (letter: u8) {
   unit = "Q{Char('a' + letter % 26)}"
   for setting in unit_settings {
     expect fate(unit, against: "Z", setting: setting) == "0 shared, number listed, merged_facts"

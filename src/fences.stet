@@ -42,7 +42,7 @@ fn fence_of(item: Line) -> Str? {
   line.fence()
 }
 
-// A bare fence could open a sample or close one. Three signs suggest that it opens one, and any one
+// A bare fence could open a sample or close one. Three clues suggest that it opens one, and any one
 // of them can mislead, so it takes two.
 fn opens_another(below: [Line], at: Int, items: [Item]) -> Bool {
   margin = items.last()?.margin else 0

@@ -11,8 +11,8 @@ import ./picture_keys
 import ./sketch { Sketch }
 import ./terms { Term }
 
-// Each fact, sign and negative word, after the count of the plain words that come before it. Blocks
-// with the same stance agree on their facts.
+// Each fact, fact's mark and negative word, after the count of the plain words that come before it.
+// Blocks with the same stance agree on their facts.
 pub type Stance = List<(Int, Int)>
 
 pub type Gist {
@@ -33,7 +33,7 @@ pub type Gist {
   negations: Int = 0,
   negatives: Int = 0,  // words that have an opposite, such as "unlock"
   marks: Int,
-  signs: Int,
+  fact_marks: Int,
   stem_sketch: Sketch = Sketch.of([]),
   word_sketch: Sketch = Sketch.of([]),  // of the ordinary words that only the same stem can match
 }
@@ -108,10 +108,10 @@ fn Gist.new(
 
   shown = all_terms.filter(term => not term.in_address)
   marks = shown.count(term => term.role is :mark)
-  signs = shown.count(term => term.role is :sign)
-  var gist = Gist { terms: [], marker, spare_words, family, marks, signs }, position = 0
+  fact_marks = shown.count(term => term.role is :fact_mark)
+  var gist = Gist { terms: [], marker, spare_words, family, marks, fact_marks }, position = 0
   for term in all_terms {
-    if term.is_fact() or term.role is :sign { gist.stance.push((position, term.token)) }
+    if term.is_fact() or term.role is :fact_mark { gist.stance.push((position, term.token)) }
     for stem in term.negated { gist.stance.push((position, stem)) }
     if term.in_address { continue }
 
@@ -157,7 +157,7 @@ fn Gist.has_stem(self, stem: Int) -> Bool { @stem_sketch.may_have(stem) and @ste
 // family by way of other blocks.
 pub fn Gist.is_like(self, other: Gist) -> Bool {
   // These could never line up, and it's the quickest way to tell.
-  if @marks > other.marks + other.signs or other.marks > @marks + @signs { return false }
+  if @marks > other.marks + other.fact_marks or other.marks > @marks + @fact_marks { return false }
 
   // With no word in common, "3. Wait 5 days." is like neither "3. Restart." nor "4. Add 2 users."
   is_counterpart = (@numbers > 0) == (other.numbers > 0) and @marker == other.marker

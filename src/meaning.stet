@@ -215,7 +215,7 @@ pub fn entity(text: Str) -> (Char, Int)? {
   (try meant.chars.first(), size + 1)
 }
 
-// Writes an entity for a space or a sign as a run of spaces or signs, which keeps the offsets.
+// Writes an entity for a space or a symbol as a run of spaces or symbols, which keeps the offsets.
 fn mask_entities(block: Str) -> Text {
   var masked = "", rest = block
   while rest.find('&') is some(at) {
@@ -224,7 +224,7 @@ fn mask_entities(block: Str) -> Text {
     masked.add(
       if c.is_space() {
         " ".repeat(size)
-      } else if is_sign(c) {
+      } else if is_symbol(c) {
         "$".repeat(size)
       } else {
         rest[at..at + size]
@@ -245,12 +245,13 @@ fn is_figure(word: Str) -> Bool {
 
 pub fn is_currency(c: Char) -> Bool { unicode.category(c) is :currency_symbol }
 
-fn is_sign(c: Char) -> Bool { is_currency(c) or c is '+' | '%' | '°' }
+// What may lie between a figure and its unit, besides white space.
+fn is_symbol(c: Char) -> Bool { is_currency(c) or c is '+' | '%' | '°' }
 
-// A figure's sign doesn't count, as in "20% off" and "40°C", and nor does the ">" on a quotation's
-// next line.
+// A figure's symbol doesn't count, as in "20% off" and "40°C", and nor does the ">" on a
+// quotation's next line.
 fn is_white_space(between: Str) -> Bool {
-  spaces = unicode.split_where(between, is_sign).filter(part => not part.is_empty())
+  spaces = unicode.split_where(between, is_symbol).filter(part => not part.is_empty())
   [space] = spaces else return spaces.is_empty()
   (line_end, next_line) = space.cut_in(ascii_set("\r\n"))
   line_end.chars.all(c => c.is_space())
@@ -369,9 +370,9 @@ fn cased_numbers(text: Str) -> List<Str> {
     .map(word => if word[0].is_letter() { word[1..] } else { word })
 }
 
-fn is_figure_mark(c: Char) -> Bool { is_sign(c) or c is '.' | ',' | ':' | '/' | '-' | '−' | '–' }
+fn is_figure_mark(c: Char) -> Bool { is_symbol(c) or c is '.' | ',' | ':' | '/' | '-' | '−' | '–' }
 
-// Returns the numerals with their signs, which `words` drops, as in "-5", "$1.50" and "20%".
+// Returns the numerals with their marks, which `words` drops, as in "-5", "$1.50" and "20%".
 fn figures(text: Str) -> List<Str> {
   unicode
     .split_where(text, c => not is_numeral(c) and not is_figure_mark(c))

@@ -106,9 +106,9 @@ pub fn Outline.would_fit(self, block: Outline, room: Int) -> Bool {
   edits[theirs.size] <= spare
 }
 
-// A sign may be part of a fact, and so may all that's in a blank.
+// A mark beside a fact may be part of it, and so may all that's in a blank.
 fn skipping(term: Term?) -> Int {
-  if term?.role is none | some(:sign) { 0 } else { 1 }
+  if term?.role is none | some(:fact_mark) { 0 } else { 1 }
 }
 
 // Returns none if the two have nothing to do with each other.

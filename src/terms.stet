@@ -15,7 +15,7 @@ pub type Role =
   | negation  // which may be added to a sentence, or replace one of its words
   | particle  // a negation that only ever replaces a word, as "off" does "on"
   | mark
-  | sign  // a mark beside a fact, which may be part of it, as in "$5" and "**not**"
+  | fact_mark  // a mark beside a fact, which may be part of it, as in "$5" and "**not**"
 
 // What a word's spelling says about it. Its role says less, since a verb may fill a blank too.
 pub type Look =
@@ -104,7 +104,7 @@ pub fn Reader.read(edit self, wording: Wording) -> List<Term> {
   mark_leads(edit found, @leads)
   drop_helpers(edit found, @id_of(meaning.stem("do")))
   free_verbs(edit found)
-  mark_signs(edit found)
+  find_fact_marks(edit found)
   found
 }
 
@@ -204,13 +204,13 @@ fn free_verbs(edit found: [Term]) {
   }
 }
 
-fn mark_signs(edit found: [Term]) {
+fn find_fact_marks(edit found: [Term]) {
   var start = 0
   while start < found.size {
     size = found[start..].find_where(term => term.is_word()) else found.size - start
     if found[start..start + size].any(term => term.is_fact()) {
       for edit term in found[start..start + size] {
-        if term.role is :mark { term.role = :sign }
+        if term.role is :mark { term.role = :fact_mark }
       }
     }
 

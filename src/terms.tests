@@ -8,10 +8,10 @@ fn roles(block: Str) -> Text {
 
 test roles {
   "3. Zen keeps a file."   => "name plain plain mark"
-  "Do **not** use it"      => "sign sign negation sign sign plain plain"
+  "Do **not** use it"      => "fact_mark fact_mark negation fact_mark fact_mark plain plain"
   "Zen doesn't have it"    => "name negation name plain"
-  "pay $5 each time"       => "plain sign number unit plain"
-  "turn **Team sync off**" => "plain mark mark name name particle sign sign"
+  "pay $5 each time"       => "plain fact_mark number unit plain"
+  "turn **Team sync off**" => "plain mark mark name name particle fact_mark fact_mark"
   "see [the guide](/v2)"   => "plain name name number"
-  "```\nAcme 5\n```"       => "mark mark mark plain number sign sign sign"
+  "```\nAcme 5\n```"       => "mark mark mark plain number fact_mark fact_mark fact_mark"
 }
