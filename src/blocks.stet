@@ -19,12 +19,20 @@ pub data Block {
   has_code: Bool = false,       // whether any of it is a code sample
 }
 
+// What the parser took a block for. It's `code` if any of it is a code sample.
+table Reading | kind: Kind {
+  prose       | :prose
+  heading     | :heading
+  code        | :verbatim
+  verbatim    | :verbatim
+  own         | :own
+}
+
 type Parser {
   article: Str,
   lines: List<Line>,
   next: Int = 0,
   items: List<Item> = [],  // that are still open
-  has_code: Bool = false,  // in the block that's being read
 }
 
 pub fn split(article: Str) -> List<Block> {
@@ -37,10 +45,9 @@ pub fn split(article: Str) -> List<Block> {
 
     from = parser.next - 1
     margin = parser.items.last_where(item => item.margin <= first.column)?.margin else 0
-    parser.has_code = false
-    var kind = parser.read_block()
+    reading = parser.read_block()
     text = article[first.start..parser.lines[parser.next - 1].end]
-    if kind is :prose and may_mispair_code(text) { kind = :verbatim }
+    kind: Kind = if reading is :prose and may_mispair_code(text) { :verbatim } else { reading.kind }
     size = if kind is :verbatim { text.size } else { text.trim_end().size }
     is_subheading =
       kind is :heading and reads_as_subheading(parser.lines[from..parser.next], margin)
@@ -49,7 +56,7 @@ pub fn split(article: Str) -> List<Block> {
       end: first.start + size,
       kind,
       is_subheading,
-      has_code: parser.has_code,
+      has_code: reading is :code,
     })
   }
 
@@ -94,31 +101,28 @@ fn reads_as_subheading(block: [Line], margin: Int) -> Bool {
 }
 
 // Reads the rest of the block whose first line has just been passed.
-fn Parser.read_block(edit self) -> Kind {
+fn Parser.read_block(edit self) -> Reading {
   first = @lines[@next - 1]
   line = @enter_list_items(first)
   if line.column < @margin() + code_indent and line.fence() is some(fence) {
-    @has_code = true
     @skip_sample(fences.find_closer(@lines[@next..], fence, @items))
-    return :verbatim
+    return :code
   }
 
-  kind = @read_unfenced(line)
-  has_sample = @read_jekyll_samples(first.start)
-  @has_code = @has_code or has_sample or opens_code(line)
-  if has_sample { :verbatim } else { kind }
+  reading = @read_unfenced(line)
+  if @read_jekyll_samples(first.start) { :code } else { reading }
 }
 
-fn Parser.read_unfenced(edit self, line: Line) -> Kind {
+fn Parser.read_unfenced(edit self, line: Line) -> Reading {
   if line.column >= @margin() + code_indent or (line.is_blank() and @is_above_indented_code()) {
     @skip_indented_code()
-    :verbatim
+    :code
   } else if jekyll.opens_sample(line.content) {
     if jekyll.sample_size(@article[line.end - line.content.size..]) is none { @skip_sample(none) }
-    :verbatim
+    :code
   } else if line.raw_html_closer() is some(closer) {
     @read_raw_html(line, closer)
-    :verbatim
+    :code
   } else if line.heading_level() is some(level) {
     if level == 1 { :own } else { :heading }
   } else if line.is_rule() {
@@ -207,10 +211,7 @@ fn Parser.is_above_indented_code(self) -> Bool {
   @lines.get(@next) is some(line) and not line.is_blank() and line.column >= @margin() + code_indent
 }
 
-fn Parser.skip_indented_code(edit self) {
-  @has_code = true
-  @skip_indented(@margin() + code_indent)
-}
+fn Parser.skip_indented_code(edit self) { @skip_indented(@margin() + code_indent) }
 
 fn Parser.skip_indented(edit self, column: Int) {
   @skip_while(line => not line.is_outside(column))
@@ -218,16 +219,17 @@ fn Parser.skip_indented(edit self, column: Int) {
 }
 
 // A table or a quotation keeps the lines that run on from it, though some dialects end it there. In
-// those, such a line can close a list or begin a code sample. Returns whether one may have begun.
-fn Parser.read_run_on_lines(edit self, from: Int) -> Bool {
-  var has_code = false
+// those, such a line can close a list or begin a code sample. If one may have begun, this takes in
+// the rest of it, and returns true.
+fn Parser.read_run_on_code(edit self, from: Int) -> Bool {
+  var is_indented = false
   for at in from..@next {
     @leave_list_items(@lines[at].column)
-    has_code = has_code or @lines[at].column >= @margin() + code_indent
+    is_indented = is_indented or @lines[at].column >= @margin() + code_indent
   }
 
-  if has_code { @skip_indented_code() }
-  has_code
+  if is_indented { @skip_indented_code() }
+  is_indented
 }
 
 // Returns false if this line doesn't begin one. The address and the title may each have a line.
@@ -246,7 +248,7 @@ fn Parser.next_line_is(self, is_wanted: fn(Str) -> Bool) -> Bool {
   @lines.get(@next) is some(line) and not opens_code(line) and is_wanted(line.content)
 }
 
-fn Parser.read_paragraph(edit self, first: Line) -> Kind {
+fn Parser.read_paragraph(edit self, first: Line) -> Reading {
   from = @next
   var is_table = first.shows_table()
   while @next < @lines.size {
@@ -264,7 +266,7 @@ fn Parser.read_paragraph(edit self, first: Line) -> Kind {
     }
   }
 
-  if is_table { _ = @read_run_on_lines(from) }
+  if is_table and @read_run_on_code(from) { return :code }
 
   // What has a label may be a link definition in some dialect, so it's compared but never cut.
   if is_table or first.after_label() is not none { :verbatim } else { :prose }
@@ -302,7 +304,7 @@ fn interrupts_paragraph(line: Line, margin: Int) -> Bool {
   line.heading_level() is not none or line.content.starts_with(">")
 }
 
-fn Parser.read_quotation(edit self, first: Line) -> Kind {
+fn Parser.read_quotation(edit self, first: Line) -> Reading {
   from = @next
   margin = @margin()
   @skip_while(line => {
@@ -310,12 +312,13 @@ fn Parser.read_quotation(edit self, first: Line) -> Kind {
       or not (line.is_blank() or opens_code_in_item(line) or interrupts_paragraph(line, margin))
   })
 
-  if @read_run_on_lines(from) { return :verbatim }
+  if @read_run_on_code(from) { return :code }
   quoted = ([first] + @lines[from..@next]).map(quoted_text)
-  @has_code = quoted.any(line => line is not some(text) or opens_code(text))
+  if quoted.any(line => line is not some(text) or opens_code(text)) { return :code }
+
   is_prose =
     quoted.all(line => line is some(text) and not text.shows_table() and text.after_label() is none)
-  if is_prose and not @has_code { :prose } else { :verbatim }
+  if is_prose { :prose } else { :verbatim }
 }
 
 // A quotation is one block, so a stray backtick in one of its paragraphs could be paired with one

@@ -55,6 +55,22 @@ test "each kind of code sample and table is one block" {
     == ["prose: Before", "verbatim: {whole}", "prose: After"]
 }
 
+fn has_code(block: Str) -> Bool { split(block)[0].has_code }
+
+test has_code {
+  "```\na\n```"                                => true
+  "    a"                                      => true
+  "<pre>a</pre>"                               => true
+  "Run \{% highlight c %}a\{% endhighlight %}" => true
+  "> ```"                                      => true
+  "> a\n    b"                                 => true
+  "| a |\n|-|\n    b"                          => true
+  "<table>\n\n    a\n\n</table>"               => true
+  "| a |\n|-|"                                 => false
+  "> | a |"                                    => false
+  "Run `a`."                                   => false
+}
+
 test "indentation is counted from the step that holds it" {
   expect outline("1. Run:\n   ```\n\n   ```\n\n    More\n\n       a\n\n       b\n2. Stop") == [
     "prose: 1. Run:",
