@@ -157,17 +157,13 @@ fn Parser.leave_list_items(edit self, column: Int) {
 
 // Closes the list items that this line is outside, opens those that it begins, and returns the
 // rest.
-fn Parser.enter_list_items(edit self, take first: Line) -> Line {
+fn Parser.enter_list_items(edit self, first: Line) -> Line {
   var line = first
   @leave_list_items(line.column)
-  while line.column < @margin() + code_indent
-      and not line.is_rule()
-      and lines.marker_size(line.content) is some(size) {
-    nearest = line.column + size + 1
-    bullet: u8? = if size == 1 { line.content[0] } else { none }
-    line = line.after(size)
-    has_text = not line.is_blank() and line.column < nearest + code_indent
-    @items.push(Item { margin: if has_text { line.column } else { nearest }, bullet })
+  for marker in first.markers() {
+    if line.column >= @margin() + code_indent or line.is_rule() { break }
+    @items.push(marker.item())
+    line = marker.rest
   }
 
   // A blank line ends an item that has nothing in it yet.
@@ -283,15 +279,14 @@ fn opens_code(line: Line) -> Bool {
     or jekyll.opens_sample(line.content)
 }
 
-fn opens_code_in_item(item: Line) -> Bool {
-  var line = item
-  while lines.marker_size(line.content) is some(size) {
-    margin = line.column + size + 1
-    line = line.after(size)
-    if not line.is_blank() and line.column >= margin + code_indent { return true }
-  }
+fn opens_code_in_item(line: Line) -> Bool {
+  line.markers().any(marker => marker.is_before_code() and not marker.rest.is_blank())
+    or opens_code(line.after_markers())
+}
 
-  opens_code(line)
+fn opens_code_in_quotation(line: Line) -> Bool {
+  line.markers(with_quotes: true).any(marker => marker.is_before_code())
+    or opens_code(line.after_markers(with_quotes: true))
 }
 
 fn interrupts_paragraph(line: Line, margin: Int) -> Bool {
@@ -313,12 +308,15 @@ fn Parser.read_quotation(edit self, first: Line) -> Reading {
   })
 
   if @read_run_on_code(from) { return :code }
-  quoted = ([first] + @lines[from..@next]).map(quoted_text)
-  if quoted.any(line => line is not some(text) or opens_code(text)) { return :code }
+  quoted = [first] + @lines[from..@next]
+  if quoted.any(opens_code_in_quotation) { return :code }
 
-  is_prose =
-    quoted.all(line => line is some(text) and not text.shows_table() and text.after_label() is none)
-  if is_prose { :prose } else { :verbatim }
+  texts = quoted.map(line => line.after_markers(with_quotes: true))
+  if texts.any(text => text.shows_table() or text.after_label() is not none) {
+    :verbatim
+  } else {
+    :prose
+  }
 }
 
 // A quotation is one block, so a stray backtick in one of its paragraphs could be paired with one
@@ -328,18 +326,6 @@ fn may_mispair_code(block: Str) -> Bool {
     inside = block[span.start..span.end]
     inside.has('`') and lines.split(inside)[1..].any(line => line.content.starts_with(">"))
   })
-}
-
-// Returns what follows a line's marks, or none if that's indented as code.
-fn quoted_text(quoted: Line) -> Line? {
-  var line = quoted
-  loop {
-    marker = if line.content.starts_with(">") { some(1) } else { lines.marker_size(line.content) }
-    size = marker else return line
-    margin = line.column + size + 1
-    line = line.after(size)
-    if line.column >= margin + code_indent { return none }
-  }
 }
 
 // An HTML table or link may have blank lines in it. This makes one block of all that it touches.

@@ -36,11 +36,7 @@ fn find_like_fence(all: [Line], fence: Str, margin: Int) -> Int? {
 }
 
 // It may follow a step's number or bullet.
-fn fence_of(item: Line) -> Str? {
-  var line = item
-  while lines.marker_size(line.content) is some(size) { line = line.after(size) }
-  line.fence()
-}
+fn fence_of(line: Line) -> Str? { line.after_markers().fence() }
 
 // A bare fence could open a sample or close one. Three clues suggest that it opens one, and any one
 // of them can mislead, so it takes two.

@@ -32,7 +32,7 @@ pub fn split(text: Str) -> List<Line> {
 pub fn count_breaks(text: Str) -> Int { text.count("\n") + text.count("\r") - text.count("\r\n") }
 
 // Skips a marker of this size, and the indentation after it.
-pub fn Line.after(take self, size: Int) -> Line {
+fn Line.after(take self, size: Int) -> Line {
   var column = @column + size, at = size
   while @content.get(at) is some(' ' | '\t') {
     column += if @content[at] == '\t' { 4 - column % 4 } else { 1 }
@@ -53,6 +53,44 @@ pub fn marker_size(content: Str) -> Int? {
   mark = try content.get(count)
   is_marker = if count == 0 { mark is '-' | '*' | '+' } else { count <= 9 and mark is '.' | ')' }
   if is_marker and ends_word(content, count + 1) { count + 1 } else { none }
+}
+
+// One of the numbers, bullets or quotation marks with which a line begins.
+pub data Marker {
+  bullet: u8?,        // or none for a number
+  least_margin: Int,  // the column that's one space after it
+  rest: Line,
+}
+
+// Whether what follows is so far from the marker that it's a code sample.
+pub fn Marker.is_before_code(self) -> Bool { @rest.column >= @least_margin + code_indent }
+
+// The list item that it opens.
+pub fn Marker.item(self) -> Item {
+  has_text = not @rest.is_blank() and not @is_before_code()
+  Item { margin: if has_text { @rest.column } else { @least_margin }, bullet: @bullet }
+}
+
+// Goes through a line's markers from the left, as for the two of "1. - Go".
+pub type Markers { rest: Line, with_quotes: Bool }
+
+pub fn Line.markers(self, with_quotes: Bool = false) -> Markers {
+  Markers { rest: self, with_quotes }
+}
+
+pub Markers is Iterator {
+  fn next(edit self) -> Marker? {
+    is_quote = @with_quotes and @rest.content.starts_with(">")
+    size = if is_quote { 1 } else { try marker_size(@rest.content) }
+    bullet: u8? = if size == 1 { @rest.content[0] } else { none }
+    least_margin = @rest.column + size + 1
+    @rest = @rest.after(size)
+    Marker { bullet, least_margin, rest: @rest }
+  }
+}
+
+pub fn Line.after_markers(self, with_quotes: Bool = false) -> Line {
+  @markers(with_quotes).last()?.rest else self
 }
 
 // Separates the number or bullet of a step, which isn't one of its facts.
