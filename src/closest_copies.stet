@@ -132,7 +132,7 @@ fn Rivals.at_wording(
     }
   }
 
-  if not corpus.bags[wording].is_like(corpus.bags[other]) { return [] }
+  if not corpus.visible.bags[wording].is_like(corpus.visible.bags[other]) { return [] }
   difference = compared.get_or_insert_by(
     other,
     () => compare(corpus, wording, other, @passages.limits.min_words),

@@ -1,12 +1,11 @@
 // All the articles, as one sequence of the blocks that may be shared.
 import ./blocks
-import ./changes { Prose, Stretch }
+import ./changes { Stretch }
 import ./library { Files }
 import ./likeness { Bag }
 import ./lines
-import ./meaning
-import ./pictures
-import ./ranges { Range }
+import ./visible { Visible }
+import ./wordings { Wording }
 
 pub data Article { path: Text, text: Text }
 
@@ -21,97 +20,30 @@ pub data Place {
   gap: Text?,  // the white space since the previous place, or none if no run can cross from there
 }
 
-// The text of a block, and all the places that have exactly that text.
-pub data Wording {
-  kind: blocks.Kind,
-  prose: Prose,
-  has_code: Bool,
-  addresses: List<Range>,  // of its pictures
-  word_count: Int,         // which is what a snippet saves
-  text_words: Int,         // those outside the addresses, which is what the report goes by
-  places: List<Int> = [],
-}
-
-pub fn Wording.new(kind: blocks.Kind, text: Str, has_code: Bool) -> Wording {
-  word_count = meaning.words(text).size
-  var wording = Wording {
-    kind,
-    prose: prose_of(kind, text),
-    has_code,
-    addresses: if has_code { [] } else { pictures.addresses(text) },
-    word_count,
-    text_words: word_count,
-  }
-
-  if not wording.addresses.is_empty() {
-    // A step's number isn't enough to make a picture a copy.
-    shown = wording.without_addresses()
-    is_bare = meaning.words(lines.cut_marker(shown).1).is_empty()
-    wording.text_words = if is_bare { 0 } else { meaning.words(shown).size }
-  }
-
-  wording
-}
-
-fn prose_of(kind: blocks.Kind, text: Str) -> Prose {
-  if kind is :verbatim { Prose.verbatim(text) } else { Prose(text) }
-}
-
-pub fn Wording.without_addresses(self) -> Text {
-  pictures.without(@prose.text, @addresses, Range { start: 0, end: @prose.text.size })
-}
-
-// This stands for a picture that has no words, so that it's like another, and not like "30".
-pub const bare_picture = "Qpictureq"
-
 pub type Corpus {
   pub readonly articles: List<Article> = [],
   pub readonly places: List<Place> = [],
   pub readonly wordings: List<Wording> = [],
-  pub readonly families: List<Size> = [],  // for each wording
-  branches: List<Int> = [],                // for each wording
 
-  // The report goes by these, which leave out the addresses of pictures.
-  pub readonly bags: List<Bag> = [],  // for each wording
-  pub readonly text_families: List<Size> = [],  // for each wording
-  pub readonly texts: List<Int> = [],  // for each wording, the first that has the same text
+  // The search goes by each wording's full text, and the report by its visible text.
+  pub readonly families: List<Size> = [],
+  branches: List<Int> = [],
+  pub readonly visible: Visible = Visible {},
 }
 
 pub fn Corpus.new(files: Files) -> Corpus {
   var corpus = Corpus {}, known = Map<(blocks.Kind, Text), Int>()
   for path, text in files { corpus.add(Article { path, text }, edit known) }
-  corpus.bags = likeness.bags(corpus.wordings.map(wording => wording.prose.text[..]))
-  corpus.families =
-    likeness.families(corpus.bags, corpus.wordings.map(wording => wording.prose.shape()))
+  bags = likeness.bags(corpus.wordings.map(wording => wording.prose.text[..]))
+  corpus.families = likeness.families(bags, corpus.wordings.map(wording => wording.prose.shape()))
   var branches = Map<(Int, blocks.Kind, Text), Int>()
   for at, wording in corpus.wordings {
     key = (corpus.families[at], wording.kind, wording.prose.skeleton())
     corpus.branches.push(branches.get_or_insert(key, at))
   }
 
-  corpus.leave_out_addresses()
+  corpus.visible = Visible(corpus.wordings, bags, corpus.families)
   corpus
-}
-
-fn Corpus.leave_out_addresses(edit self) {
-  shown = @wordings.map(wording => {
-    if wording.text_words == 0 and not wording.addresses.is_empty() {
-      bare_picture
-    } else {
-      wording.without_addresses()
-    }
-  })
-
-  var firsts = Map<Text, Int>()
-  for at, text in shown { @texts.push(firsts.get_or_insert(text, at)) }
-  if @wordings.all(wording => wording.addresses.is_empty()) {
-    @text_families = @families
-    return
-  }
-
-  @bags = likeness.bags(shown.map(text => text[..]))
-  shapes = List.filled_by(shown.size, at => prose_of(@wordings[at].kind, shown[at]).shape())
-  @text_families = likeness.families(@bags, shapes)
 }
 
 fn Corpus.add(edit self, take article: Article, edit known: Map<(blocks.Kind, Text), Int>) {
@@ -148,7 +80,7 @@ fn Corpus.add(edit self, take article: Article, edit known: Map<(blocks.Kind, Te
 
 pub fn Corpus.wording_at(self, place: Int) -> read Wording { @wordings[@places[place].wording] }
 
-pub fn Corpus.bag_at(self, place: Int) -> read Bag { @bags[@places[place].wording] }
+pub fn Corpus.visible_bag_at(self, place: Int) -> read Bag { @visible.bags[@places[place].wording] }
 
 // A branch is the wordings of a family that have the same kind and skeleton. A family can be huge,
 // as the entries of release notes are, so the search only lines up wordings within a branch.

@@ -1,7 +1,8 @@
 // A draft is a candidate snippet. It grows a block at a time, for as long as its copies agree.
 import ./changes { Change, Slot }
-import ./corpus { Corpus, Wording }
+import ./corpus { Corpus }
 import ./meaning
+import ./wordings { Wording }
 
 // The place at which each copy begins, in order.
 pub type Starts = List<Int>

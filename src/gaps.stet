@@ -4,7 +4,7 @@
 import graph
 import ./blocks
 import ./changes { Prose }
-import ./corpus { Corpus, Wording }
+import ./corpus { Corpus }
 import ./draft
 import ./lines
 import ./meaning
@@ -12,6 +12,7 @@ import ./nesting { Nesting }
 import ./pair_cache { PairCache }
 import ./search { Limits }
 import ./sketch { Sketch }
+import ./wordings { Wording }
 
 // One passage has `size` blocks at `extra`. The other lacks them, just before the block at `next`.
 pub data Gap { extra: Int, next: Int, size: Int = 1 }
@@ -33,8 +34,8 @@ data Step {
   text: Int,    // the number of its text, as if it were step 1
   branch: Int,  // the one that it would then be in
   word_count: Int,
-  text_words: Int,  // without its number, or the addresses of its pictures
-  spacing: Int?,    // an id for the white space before it, or none if no run can cross that
+  visible_words_after_number: Int,
+  spacing: Int?,  // an id for the white space before it, or none if no run can cross that
 }
 
 // Steps such as "Click **Save**" recur in many articles, so each pair of texts is compared once.
@@ -76,12 +77,12 @@ pub fn Steps.new(corpus: Corpus, limits: Limits) -> Steps {
   var ids = Map<Text, Int>()
   token_ids =
     proses.map(prose => prose.token_texts().map(text => ids.get_or_insert(text, ids.size)))
-  text_words = corpus.wordings.map(wording => count_text_words(wording))
+  after_number = corpus.wordings.map(count_visible_words_after_number)
   all = corpus.places.map(place => Step {
     text: text_of_wording[place.wording],
     branch: branches[text_of_wording[place.wording]],
     word_count: corpus.wordings[place.wording].word_count,
-    text_words: text_words[place.wording],
+    visible_words_after_number: after_number[place.wording],
     spacing: place.gap.map(gap => ids.get_or_insert(gap, ids.size)),
   })
 
@@ -105,26 +106,26 @@ fn as_first_step(wording: Wording) -> Prose {
 
   start = text.size - text.trim_start().size
   first = "{text[..start]}1{text[start + marker.size - 1..]}"
-  if wording.kind is :verbatim { Prose.verbatim(first) } else { Prose(first) }
+  wordings.prose_of(wording.kind, first)
 }
 
-fn count_text_words(wording: Wording) -> Int {
+fn count_visible_words_after_number(wording: Wording) -> Int {
   is_numbered = lines.cut_marker(wording.prose.text).0.size > 1
-  max(wording.text_words - if is_numbered { 1 } else { 0 }, 0)
+  max(wording.visible_word_count - if is_numbered { 1 } else { 0 }, 0)
 }
 
 // Only blocks of one branch can be copies.
 pub fn Steps.branch_at(self, place: Int) -> Int { @all[place].branch }
 
 // What one copy has in a blank. It's plain if it couldn't be a fact, whatever the other has.
-data Value { id: Int, word_count: Int, text_words: Int, is_plain: Bool }
+data Value { id: Int, word_count: Int, visible_word_count: Int, is_plain: Bool }
 
 fn Steps.value(edit self, text: Str) -> Value {
   if @values.get(text) is some(known) { return known }
   words = meaning.words(text)
   is_plain = words.all(word => meaning.is_neutral(word) and meaning.negated_stems(word).is_empty())
-  text_words = Wording(:prose, text, has_code: false).text_words
-  value = Value { id: @values.size, word_count: words.size, text_words, is_plain }
+  visible_word_count = Wording(:prose, text, has_code: false).visible_word_count
+  value = Value { id: @values.size, word_count: words.size, visible_word_count, is_plain }
   @values[text] = value
   value
 }
@@ -133,20 +134,20 @@ fn Steps.value(edit self, text: Str) -> Value {
 data Tally {
   copied_words: Int = 0,
   fixed_words: Int = 0,
-  fixed_text_words: Int = 0,
+  fixed_visible_words: Int = 0,
   blanks: List<[Value; 2]> = [],
 }
 
 fn Tally.add(edit self, other: Tally) {
   @copied_words += other.copied_words
   @fixed_words += other.fixed_words
-  @fixed_text_words += other.fixed_text_words
+  @fixed_visible_words += other.fixed_visible_words
   for values in other.blanks { @blanks.push_unique(values) }
 }
 
 fn Tally.is_worthwhile(self, min_words: Int) -> Bool {
   // The search would share the addresses of pictures, but they alone make no copy.
-  if @fixed_text_words <= 0 { return false }
+  if @fixed_visible_words <= 0 { return false }
 
   words_per_copy = @copied_words / 2
   if words_per_copy < min_words or @fixed_words * 2 <= words_per_copy { return false }
@@ -169,7 +170,7 @@ fn Steps.tally(edit self, first: Step, second: Step) -> Tally? {
   var tally = Tally {
     copied_words: first.word_count + second.word_count,
     fixed_words: first.word_count,
-    fixed_text_words: first.text_words,
+    fixed_visible_words: first.visible_words_after_number,
   }
 
   if first.text == second.text { return tally }
@@ -183,7 +184,7 @@ fn Steps.tally(edit self, first: Step, second: Step) -> Tally? {
     }
 
     tally.fixed_words -= ours.word_count
-    tally.fixed_text_words -= ours.text_words
+    tally.fixed_visible_words -= ours.visible_word_count
     tally.blanks.push_unique([ours, theirs])
   }
 
@@ -197,8 +198,10 @@ fn Steps.are_copies(edit self, here: Int, there: Int) -> Bool {
 // Each copy of a step may have its own addresses for the pictures below it.
 pub fn Steps.are_same_step(edit self, here: Int, there: Int, size: Int) -> Bool {
   for offset in 0..size {
-    texts = [here, there].map(first => @corpus.texts[@corpus.places[first + offset].wording])
-    if texts[0] != texts[1] and not @are_copies(here + offset, there + offset) { return false }
+    (ours, theirs) = (here + offset, there + offset)
+    is_same =
+      @corpus.visible.is_same_text(@corpus.places[ours].wording, @corpus.places[theirs].wording)
+    if not is_same and not @are_copies(ours, theirs) { return false }
   }
 
   true

@@ -49,8 +49,8 @@ pub fn all(corpus: Corpus, min_words: Int = 0) -> List<Gist> {
 
   for at, list in take term_lists {
     wording = corpus.wordings[at]
-    spare_words = if wording.kind is :verbatim { 0 } else { corpus.bags[at].spare_words() }
-    family: Size? = if wording.kind is :verbatim { none } else { corpus.text_families[at] }
+    spare_words = if wording.kind is :verbatim { 0 } else { corpus.visible.bags[at].spare_words() }
+    family: Size? = if wording.kind is :verbatim { none } else { corpus.visible.families[at] }
     gists.push(Gist(list, said, lines.cut_marker(wording.prose.text).0, spare_words, family))
   }
 
@@ -106,9 +106,9 @@ fn Gist.new(
   // A word is negative only if some article has its opposite, which rules out "notes" and "tes".
   for edit term in all_terms { term.negated.retain(stem => said.has(stem)) }
 
-  shown = all_terms.filter(term => not term.in_address)
-  marks = shown.count(term => term.role is :mark)
-  fact_marks = shown.count(term => term.role is :fact_mark)
+  visible = all_terms.filter(term => not term.in_address)
+  marks = visible.count(term => term.role is :mark)
+  fact_marks = visible.count(term => term.role is :fact_mark)
   var gist = Gist { terms: [], marker, spare_words, family, marks, fact_marks }, position = 0
   for term in all_terms {
     if term.is_fact() or term.role is :fact_mark { gist.stance.push((position, term.token)) }
@@ -121,7 +121,7 @@ fn Gist.new(
     if term.role is :plain { position += 1 }
   }
 
-  for term in shown {
+  for term in visible {
     gist.stems.add(term.id)
     gist.stems.extend(term.negated)
   }
@@ -133,7 +133,7 @@ fn Gist.new(
       .map(word => word.id)
   )
 
-  for run in shown.chunks_by(term => term.is_word()) {
+  for run in visible.chunks_by(term => term.is_word()) {
     if run.any(term => term.is_number()) { gist.numbers += 1 }
     if run.any(term => term.role is :negation | :particle) { gist.negations += 1 }
   }
@@ -338,7 +338,12 @@ fn Gist.facts(self) -> List<Int> {
 
 // A gist with so few plain words may have none in common with one that's like it.
 const max_bare_words = 2
+
+// A word's key is its stem's id, which counts up from 0. So the other keys count down from -1:
+// first the one that all bare gists share, and then one for each family.
 const bare_key = -1
+
+fn family_key(family: Size) -> Int { -2 - family }
 
 // Returns keys by which each gist finds those that it may share a passage of `min_words` with.
 pub fn index_keys(corpus: Corpus, gists: [Gist], min_words: Int) -> List<Keys> {
@@ -346,7 +351,7 @@ pub fn index_keys(corpus: Corpus, gists: [Gist], min_words: Int) -> List<Keys> {
 
   // Neighbors may be alike only by being in one family.
   as_neighbor = List.filled_by(gists.size, at => {
-    if gists[at].family is some(family) { own[at] + [bare_key - 1 - family] } else { own[at] }
+    if gists[at].family is some(family) { own[at] + [family_key(family)] } else { own[at] }
   })
 
   picture_keys.all(corpus, own, as_neighbor, min_words)

@@ -155,12 +155,13 @@ fn list_like_blocks(corpus: Corpus, versions: Versions, min_words: Int) -> Map<I
     (-versions.places_of(wording).size, versions.of_wording[wording])
   })
 
-  rarest = corpus.bags.map(bag => copy bag.rarest())
+  rarest = corpus.visible.bags.map(bag => copy bag.rarest())
   keys = picture_keys.all(corpus, rarest, rarest, min(min_words, min_words_for_facts))
   var listings = Map<Int, Listing>(), index = likeness.Index()
   for wording in commonest_first {
-    bag = corpus.bags[wording]
-    ranks = index.add(keys[wording]).filter(rank => bag.is_like(corpus.bags[commonest_first[rank]]))
+    bag = corpus.visible.bags[wording]
+    ranks = index.add(keys[wording])
+      .filter(rank => bag.is_like(corpus.visible.bags[commonest_first[rank]]))
     commoner = ranks.sorted().map(rank => commonest_first[rank])
     (usual, difference) = find_usual(corpus, versions, wording, commoner, min_words) else continue
     for place in corpus.wordings[wording].places {
@@ -318,7 +319,7 @@ fn find_usual(
   commoner: [Int],
   min_words: Int,
 ) -> (Int, Difference)? {
-  bag = corpus.bags[wording]
+  bag = corpus.visible.bags[wording]
   var best: (Int, Difference)? = none, best_shared = 0
   for other in commoner {
     if best is some((usual, _))
@@ -330,9 +331,9 @@ fn find_usual(
 
     // Each copy of a passage may have its own address for a picture, and one is as close as
     // another.
-    if best is some((usual, :number)) and corpus.texts[other] == corpus.texts[usual] { continue }
+    if best is some((usual, :number)) and corpus.visible.is_same_text(other, usual) { continue }
 
-    shared = bag.shared_with(corpus.bags[other])
+    shared = bag.shared_with(corpus.visible.bags[other])
     if shared < best_shared { continue }
     difference = compare(corpus, wording, other, min_words) else continue
     if shared == best_shared and best is some((_, gravest)) and Int(gravest) <= Int(difference) {
@@ -349,15 +350,14 @@ fn find_usual(
 // Returns none if the two are too short to be copies of each other.
 fn compare(corpus: Corpus, first: Int, second: Int, min_words: Int) -> Difference? {
   (ours, theirs) = (corpus.wordings[first], corpus.wordings[second])
-  has_picture = not (ours.addresses.is_empty() and theirs.addresses.is_empty())
+  has_picture = ours.has_picture() or theirs.has_picture()
   for_facts = min_words.clamp(if has_picture { 1 } else { 0 }, min_words_for_facts)
   if not are_in_like_passages(corpus, first, second, for_facts) { return none }
 
   difference = classify(ours.prose.text, theirs.prose.text)
   is_listed = if not difference.is_fact() {
     false
-  } else if has_picture
-      and not classify(ours.without_addresses(), theirs.without_addresses()).is_fact() {
+  } else if has_picture and not classify(ours.visible_text(), theirs.visible_text()).is_fact() {
     // Any two screenshots differ by a number, and short steps are often alike by chance.
     are_in_like_passages(corpus, first, second, for_facts, :shared)
   } else {
@@ -375,9 +375,9 @@ fn compare(corpus: Corpus, first: Int, second: Int, min_words: Int) -> Differenc
 type Counted = all | shared
 
 fn count_words(corpus: Corpus, ours: Int, theirs: Int, counted: Counted) -> Int {
-  corpus.wordings[ours].text_words - match counted {
+  corpus.wordings[ours].visible_word_count - match counted {
     :all => 0
-    :shared => corpus.bags[ours].missing_from(corpus.bags[theirs])
+    :shared => corpus.visible.bags[ours].missing_from(corpus.visible.bags[theirs])
   }
 }
 
@@ -417,7 +417,7 @@ fn like_words(
       break
     }
 
-    if not corpus.bag_at(ours).is_like(corpus.bag_at(theirs)) { break }
+    if not corpus.visible_bag_at(ours).is_like(corpus.visible_bag_at(theirs)) { break }
     words += count_words(
       corpus,
       corpus.places[ours].wording,

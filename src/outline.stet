@@ -1,10 +1,11 @@
 // Says whether a block would fit one block of a snippet, if the two agreed on their numbers and
 // negations. It looks at their marks, and the stems of their other words.
 import ./blocks
-import ./corpus { Wording, bare_picture }
 import ./lines
 import ./ranges { Range }
+import ./stand_ins
 import ./terms { Reader, Term }
+import ./wordings { Wording }
 
 pub data Outline {
   kind: blocks.Kind,
@@ -16,7 +17,7 @@ pub data Outline {
 
 pub fn Outline.of_block(edit reader: Reader, wording: Wording) -> Outline {
   var all = reader.read(wording)
-  if not wording.addresses.is_empty() { all = shorten_addresses(edit reader, all) }
+  if wording.has_picture() { all = shorten_addresses(edit reader, all) }
   Outline {
     kind: wording.kind,
     marker: lines.cut_marker(wording.prose.text).0,
@@ -28,7 +29,7 @@ pub fn Outline.of_block(edit reader: Reader, wording: Wording) -> Outline {
 
 // Makes each picture's address one word, which is the same for all.
 fn shorten_addresses(edit reader: Reader, all: [Term]) -> List<Term> {
-  picture = Term { ..read_word(edit reader, bare_picture), in_address: true }
+  picture = Term { ..read_word(edit reader, stand_ins.picture), in_address: true }
   all
     .chunks_by(term => term.in_address)
     .list()
@@ -39,10 +40,8 @@ fn read_word(edit reader: Reader, word: Str) -> Term {
   reader.read(Wording(:prose, word, has_code: false))[0]
 }
 
-// This is read in place of each value, and then taken out.
-const placeholder = "Qblankq"
-
-// Outlines the part of an article that is some or all of a block, and has these values in it.
+// Outlines the part of an article that is some or all of a block, and has these values in it. A
+// stand-in is read in place of each value, and then taken out.
 pub fn Outline.with_blanks(
   edit reader: Reader,
   block: Wording,
@@ -52,12 +51,12 @@ pub fn Outline.with_blanks(
 ) -> Outline {
   var text = "", done = part.start
   for value in values.filter(value => part.start <= value.start and value.end <= part.end) {
-    text.add("{article[done..value.start]}{placeholder}")
+    text.add("{article[done..value.start]}{stand_ins.blank}")
     done = value.end
   }
 
   text.add(article[done..part.end])
-  blank = read_word(edit reader, placeholder).id
+  blank = read_word(edit reader, stand_ins.blank).id
   var outline = Outline.of_block(edit reader, Wording(block.kind, text, block.has_code))
   for edit term in outline.terms {
     if term?.id == blank { term = none }

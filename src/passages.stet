@@ -54,7 +54,7 @@ pub fn Passages.would_share(self, here: Int, there: Int) -> Bool {
 
 // A quick test, which spares lining up each picture with thousands of others.
 fn Passages.may_be_long_enough(self, here: Int, there: Int) -> Bool {
-  [here, there].any(place => @corpus.wording_at(place).text_words >= @limits.min_words)
+  [here, there].any(place => @corpus.wording_at(place).visible_word_count >= @limits.min_words)
     or (@both_continue(here, there) and @gist_at(here - 1).is_like(@gist_at(there - 1)))
     or (@both_continue(here + 1, there + 1) and @gist_at(here + 1).is_like(@gist_at(there + 1)))
 }
@@ -80,7 +80,7 @@ fn Passages.add(self, edit run: Run, here: Int, there: Int) -> Bool {
   values = @gist_at(here).line_up(@gist_at(there)) else return false
   for side, (place, other_place) in [(here, there), (there, here)] {
     (ours, theirs) = (@gist_at(place), @gist_at(other_place))
-    word_count = @corpus.wording_at(place).text_words
+    word_count = @corpus.wording_at(place).visible_word_count
 
     // Numbers are fixed only as far as both have them, or any row of figures would pass.
     extra_numbers = max(ours.number_words() - theirs.number_words(), 0)

@@ -1,9 +1,10 @@
 // Without their addresses, thousands of pictures are alike. But one with few words is a copy only
 // if the text beside it is, so two of them are looked up by that text, and not compared pair by
 // pair.
-import ./corpus { Corpus, Wording }
+import ./corpus { Corpus }
 import ./likeness { Keys }
 import ./twins { min_words_for_facts }
+import ./wordings { Wording }
 
 // Keys of different kinds never match.
 type Kind = text | picture | beside
@@ -11,7 +12,7 @@ type Kind = text | picture | beside
 fn key(kind: Kind, id: Int) -> Int { id * Kind.all.size + Int(kind) }
 
 fn is_slight(wording: Wording) -> Bool {
-  not wording.addresses.is_empty() and wording.text_words < min_words_for_facts
+  wording.has_picture() and wording.visible_word_count < min_words_for_facts
 }
 
 // Takes each wording's own keys, and those that it has as another's neighbor. A passage has to have
@@ -27,7 +28,8 @@ pub fn all(
   while start < corpus.places.size {
     end = end_of_pictures(corpus, start)
     run = corpus.places[start..end]
-    is_enough = run.sum(place => corpus.wordings[place.wording].text_words) >= max(min_words, 1)
+    is_enough =
+      run.sum(place => corpus.wordings[place.wording].visible_word_count) >= max(min_words, 1)
     neighbors = [(start - 1, start), (end, end)].filter(((_, edge)) => corpus.continues(edge))
     for offset, place in run {
       if is_enough { needs_neighbor[place.wording] = false }

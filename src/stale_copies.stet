@@ -83,9 +83,9 @@ fn OldSnippet.of(batch: Batch, uses: [OldUse], edit reader: Reader) -> OldSnippe
 
 // Compares a block with the closest use, and then with any whose value it has the opposite of.
 fn OldSnippet.changed_fact(self, batch: Batch, offset: Int, place: Int) -> (Int, Difference)? {
-  (corpus, bag) = (batch.corpus, batch.corpus.bag_at(place))
+  (corpus, bag) = (batch.corpus, batch.corpus.visible_bag_at(place))
   text = corpus.wording_at(place).prose.text
-  closest = try @columns[offset].min_by(usual => -bag.shared_with(corpus.bag_at(usual)))
+  closest = try @columns[offset].min_by(usual => -bag.shared_with(corpus.visible_bag_at(usual)))
   for usual in [closest] + @values.find(text).map(start => start + offset) {
     difference = near_copies.classify(corpus.wording_at(usual).prose.text, text)
     if difference.is_fact() { return (usual, difference) }

@@ -1,10 +1,10 @@
 // Reads a block as a list of terms, each of which is a word's stem or a mark, with its role.
-import ./corpus { Wording }
 import ./lines
 import ./meaning
 import ./pictures
 import ./ranges { Range }
 import ./tokens
+import ./wordings { Wording }
 
 pub type Role =
   | plain
@@ -91,9 +91,9 @@ pub fn Reader.read(edit self, wording: Wording) -> List<Term> {
       first = found.size
       @add_token(edit found, piece, token.kind, look, is_verbatim)
       if ranges.overlaps(wording.addresses, token.start, token.end) {
-        shown =
+        visible =
           pictures.without(text, wording.addresses, Range { start: token.start, end: token.end })
-        described = @terms_of_words(shown).map(term => term.id)
+        described = @terms_of_words(visible).map(term => term.id)
         for edit term in found[first..] { term.in_address = not described.has(term.id) }
       }
     }

@@ -1,9 +1,10 @@
 // Twins are blocks that are word for word the same, apart from their numbers and negations. The
 // report's other passes are clever and only tested. This plain one is proved to miss no twins.
-import ./corpus { Corpus, Wording }
+import ./corpus { Corpus }
 import ./lines
 import ./meaning
 import ./signs
+import ./wordings { Wording }
 
 // A changed fact matters even in a sentence that's too short to share.
 pub const min_words_for_facts = 5
@@ -20,8 +21,8 @@ data Reading { words: List<Text>, frame: List<Text> }
 
 // Returns none if the block is too short to have twins.
 fn read(block: Wording) -> Reading? {
-  shown = block.without_addresses()
-  text = lines.cut_marker(shown).1
+  visible = block.visible_text()
+  text = lines.cut_marker(visible).1
   if meaning.words(text).size < min_words_for_facts { return none }
   signed = signs.find(text)
   words = meaning.words(signs.tighten(text, signed)).filter(word => not counterparts.has(word))
