@@ -2,8 +2,8 @@
 import graph
 import ./changes { Stretch }
 import ./corpus { Corpus }
+import ./entries { NearCopy }
 import ./gaps { Gap, Steps }
-import ./near_copies { NearCopy }
 import ./search { Limits }
 
 // The places that lie between the same two branches of blocks. Only these can make a gap together.
@@ -106,8 +106,7 @@ fn list_rarer(edit steps: Steps, forms: [Form]) -> List<NearCopy> {
           places: [],
           usual,
           usuals: places[usual_rank],
-          is_added: form.has_extra(),
-          step_size: size,
+          step: if form.has_extra() { :added(size) } else { :removed(size) },
         }
 
         found.get_or_insert((rank, usual_rank), entry).places.push(place)

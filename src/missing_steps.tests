@@ -15,7 +15,7 @@ fn listed(articles: [Text]) -> List<Text> {
   corpus = Corpus(numbered(articles))
   find(corpus, Limits {}).map(near => {
     locations = near.places.map(place => corpus.location(place)).join(" ")
-    change = if near.is_added { "added" } else { "removed" }
+    change = if near.step is some(:added(_)) { "added" } else { "removed" }
     "{change}: {locations} against {corpus.location(near.usual)} of {near.usuals.size}"
   })
 }

@@ -1,12 +1,10 @@
 // Finds blocks that are almost copies of others, and that no snippet has brought together.
 part closest_copies
 
-import ./changes { Prose }
 import ./corpus { Corpus }
+import ./entries { Difference, NearCopy }
 import ./gist { Gist }
 import ./likeness { Keys }
-import ./lines
-import ./meaning
 import ./missing_steps
 import ./passages { Passages }
 import ./picture_keys
@@ -14,22 +12,6 @@ import ./plan { Plan }
 import ./search { Limits }
 import ./subheadings
 import ./twins { min_words_for_facts }
-
-pub type Difference = negation | number | step | wording | layout
-
-pub fn Difference.is_fact(self) -> Bool { self is :negation | :number }
-
-// The first place and the usual one are examples, since others may differ from them by the values
-// of blanks.
-pub data NearCopy {
-  difference: Difference,
-  places: List<Int>,
-  usual: Int,
-  usuals: Frozen<List<Int>>,   // all the copies that it's compared with
-  new_usuals: List<Int> = [],  // those of them to name besides, since they were just added
-  is_added: Bool = false,      // whether a step is in these places, or else only in the usual one
-  step_size: Int = 1,          // how many blocks that step has
-}
 
 // The place that a block is listed against, and why.
 data Listing { usual: Int, difference: Difference }
@@ -354,10 +336,11 @@ fn compare(corpus: Corpus, first: Int, second: Int, min_words: Int) -> Differenc
   for_facts = min_words.clamp(if has_picture { 1 } else { 0 }, min_words_for_facts)
   if not are_in_like_passages(corpus, first, second, for_facts) { return none }
 
-  difference = classify(ours.prose.text, theirs.prose.text)
+  difference = entries.classify(ours.prose.text, theirs.prose.text)
   is_listed = if not difference.is_fact() {
     false
-  } else if has_picture and not classify(ours.visible_text(), theirs.visible_text()).is_fact() {
+  } else if has_picture
+      and not entries.classify(ours.visible_text(), theirs.visible_text()).is_fact() {
     // Any two screenshots differ by a number, and short steps are often alike by chance.
     are_in_like_passages(corpus, first, second, for_facts, :shared)
   } else {
@@ -431,18 +414,8 @@ fn like_words(
 
 fn classify_in_passage(passages: Passages, usual: Int, wording: Int) -> Difference {
   if passages.gists[wording].opposes(passages.gists[usual]) { return :negation }
-  classify(passages.corpus.wordings[usual].prose.text, passages.corpus.wordings[wording].prose.text)
-}
-
-pub fn classify(first: Str, second: Str) -> Difference {
-  (our_marker, ours) = lines.cut_marker(first)
-  (their_marker, theirs) = lines.cut_marker(second)
-  match meaning.conflict(ours, theirs) {
-    some(:negation) => :negation
-    some(:number) => :number
-    none if ours.words().list() == theirs.words().list() => :layout
-    none if our_marker != their_marker and Prose(ours).changes_to(Prose(theirs)) is not none =>
-      :layout
-    none => :wording
-  }
+  entries.classify(
+    passages.corpus.wordings[usual].prose.text,
+    passages.corpus.wordings[wording].prose.text,
+  )
 }

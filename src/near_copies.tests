@@ -1,5 +1,6 @@
 import ./helpers { numbered }
 import ./search
+import ./meaning
 
 fn flagged(articles: [Text]) -> List<Text> {
   corpus = Corpus(numbered(articles))

@@ -1,6 +1,7 @@
 // Finds the near copies that matter once articles are added. Writers have seen the others before.
 import ./batch { Batch }
-import ./near_copies { NearCopy }
+import ./entries { NearCopy }
+import ./near_copies
 import ./plan { Plan }
 import ./search { Limits }
 import ./stale_copies

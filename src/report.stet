@@ -2,7 +2,7 @@
 import diff
 import ./batch { OldUse }
 import ./corpus { Corpus }
-import ./near_copies { Difference, NearCopy }
+import ./entries { Difference, NearCopy }
 import ./rewrite { Snippet }
 
 pub data Report {
@@ -154,11 +154,12 @@ fn describe_new_usuals(corpus: Corpus, near: NearCopy) -> Text {
 fn describe_change(corpus: Corpus, near: NearCopy) -> Text {
   usual = corpus.wording_at(near.usual).prose.text
   changed = corpus.wording_at(near.places[0]).prose.text
-  if near.difference is not :step { return fenced(mark_changes(usual, changed)) }
-  if near.is_added {
-    "This was added:\n\n{fenced("⟦ → {corpus.text_of(near.places[0], near.step_size)}⟧")}"
-  } else {
-    "This was removed:\n\n{fenced("⟦{corpus.text_of(near.usual, near.step_size)} → ⟧")}"
+  match near.step {
+    none => fenced(mark_changes(usual, changed))
+    some(:added(size)) =>
+      "This was added:\n\n{fenced("⟦ → {corpus.text_of(near.places[0], size)}⟧")}"
+    some(:removed(size)) =>
+      "This was removed:\n\n{fenced("⟦{corpus.text_of(near.usual, size)} → ⟧")}"
   }
 }
 

@@ -1,5 +1,6 @@
 import ./helpers { numbered }
 import ./search
+import ./near_copies
 
 fn policy(product: Str, days: Int) -> Text {
   "{product} keeps deleted files for {days} days, so ask your admin to restore them."

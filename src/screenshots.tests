@@ -1,8 +1,9 @@
 // These tests know where each picture's address is because they put it there.
 import ./batch { Batch }
 import ./corpus { Corpus }
+import ./entries { NearCopy }
 import ./helpers { library_with, numbered }
-import ./near_copies { NearCopy }
+import ./near_copies
 import ./news
 import ./search { Limits }
 

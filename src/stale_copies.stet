@@ -2,7 +2,7 @@
 // near copies has most of them, but it keeps to the limits on words and blanks, and an old snippet
 // doesn't. It may also list the old snippet against other old text, and not against the new.
 import ./batch { Batch, OldUse }
-import ./near_copies { Difference, NearCopy }
+import ./entries { Difference, NearCopy }
 import ./opposites { Opposites }
 import ./outline { Outline }
 import ./ranges { Range }
@@ -87,7 +87,7 @@ fn OldSnippet.changed_fact(self, batch: Batch, offset: Int, place: Int) -> (Int,
   text = corpus.wording_at(place).prose.text
   closest = try @columns[offset].min_by(usual => -bag.shared_with(corpus.visible_bag_at(usual)))
   for usual in [closest] + @values.find(text).map(start => start + offset) {
-    difference = near_copies.classify(corpus.wording_at(usual).prose.text, text)
+    difference = entries.classify(corpus.wording_at(usual).prose.text, text)
     if difference.is_fact() { return (usual, difference) }
   }
 

@@ -1,7 +1,7 @@
 // Writers word a subheading to suit its article, so one that looks like another is no sign that
 // either is out of date. A changed fact is such a sign, wherever it is.
 import ./corpus { Corpus }
-import ./near_copies { NearCopy }
+import ./entries { NearCopy }
 
 // `held_back` has the places that a number or a negation keeps out of a snippet, though it hasn't
 // changed.

@@ -1,5 +1,6 @@
 import ./helpers { numbered }
 import ./search { Limits }
+import ./near_copies
 
 fn listed(articles: [Text]) -> List<Text> {
   corpus = Corpus(numbered(articles))
