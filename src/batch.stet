@@ -2,10 +2,10 @@
 import ./changes { Stretch }
 import ./corpus { Corpus }
 import ./library { Bodies, Files, Library, Refusal, Tag }
-import ./near_copies { Column }
 import ./plan { Plan }
 import ./rewrite { Replacement, Snippet }
 import ./search { Limits }
+import ./versions { Column }
 
 // One use of an old snippet. A writer may have put its tag anywhere, so it may have only part of
 // its first and last places, or have none.

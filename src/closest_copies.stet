@@ -25,7 +25,7 @@ fn Rivals.prefer_closest(self, edit listings: Map<Int, Listing>) {
 
     candidates = index.find(@ranking.keys[wording].sought)
     ranks = candidates.filter(rank => ours.least_distance(gists[commonest_first[rank]]) < farthest)
-    others = closest_first(ours, ranks, gists, commonest_first)
+    others = @ranking.closest_first(ours, ranks, gists)
     var compared: Compared = Map()
     for (place, distance) in distances {
       closer = others[..others.partition_point(other => ours.distance(gists[other]) < distance)]
@@ -62,10 +62,14 @@ fn Rivals.is_unrelated(self, factless: Int, other: Int) -> Bool {
 
 fn Rivals.version_at(self, place: Int) -> Int { @versions.at(@passages.corpus, place) }
 
+fn Rivals.standing_at(self, place: Int) -> Standing {
+  @ranking.standings[@passages.corpus.places[place].wording]
+}
+
 // Whether a copy is listed against this place, or one that stands for it, and will stay so.
 fn Rivals.shows(self, copy_at: Int, listing: Listing, place: Int) -> Bool {
-  ranks = [copy_at, place].map(each => @ranking.ranks[@passages.corpus.places[each].wording])
-  is_final = ranks[0] > ranks[1] or @distance(copy_at, listing.usual) == 0
+  is_final =
+    @standing_at(place).is_ahead_of(@standing_at(copy_at)) or @distance(copy_at, listing.usual) == 0
   is_final
     and @version_at(listing.usual) == @version_at(place)
     and @distance(listing.usual, place) == 0
@@ -81,14 +85,11 @@ fn Rivals.turn_around(
   place: Int,
   unlisted: [Listing],
 ) {
-  places = @passages.corpus.places
-  is_needed = unlisted.any(each => {
-    not @ranking.is_ahead_only_by_name(places[each.usual].wording, places[place].wording)
-  })
-
+  is_needed =
+    unlisted.any(each => not @standing_at(each.usual).is_ahead_only_by_name(@standing_at(place)))
   if is_needed {
     listings[place] = unlisted.min_by(
-      each => (@distance(place, each.usual), @ranking.ranks[places[each.usual].wording])
+      each => (@distance(place, each.usual), @standing_at(each.usual).sort_key())
     ) else panic("one is unlisted")
     return
   }

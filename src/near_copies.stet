@@ -3,69 +3,20 @@ part closest_copies
 
 import ./corpus { Corpus }
 import ./entries { Difference, NearCopy }
-import ./gist { Gist }
-import ./likeness { Keys }
+import ./gist
+import ./likeness
 import ./missing_steps
 import ./passages { Passages }
 import ./picture_keys
 import ./plan { Plan }
+import ./ranking { Ranking, Standing }
 import ./search { Limits }
 import ./subheadings
 import ./twins { min_words_for_facts }
+import ./versions { Column, Versions }
 
 // The place that a block is listed against, and why.
 data Listing { usual: Int, difference: Difference }
-
-// The places that one block of a snippet stands for.
-pub type Column = List<Int>
-
-fn columns_of(plan: Plan) -> List<Column> {
-  plan.snippets.flat_map(draft => {
-    List.filled_by(draft.length, offset => draft.starts.map(start => start + offset))
-  })
-}
-
-// A version is a group of wordings that a snippet brings together, or one wording on its own.
-type Versions {
-  of_wording: List<Int>,
-  places: Map<Int, Frozen<List<Int>>>,  // for each version
-  snippet_blocks: List<Set<Int>>,  // for each wording, the blocks of snippets that stand for it
-}
-
-// A wording that's in several snippets belongs with the one that's used most.
-fn Versions.new(corpus: Corpus, columns: [Column]) -> Versions {
-  var of_wording = List.filled_by(corpus.wordings.size, wording => wording)
-  var snippet_blocks = List.filled(corpus.wordings.size, Set<Int>())
-  for rank, column in columns.sorted_by(column => -column.size) {
-    id = corpus.wordings.size + rank
-    for place in column {
-      wording = corpus.places[place].wording
-      if snippet_blocks[wording].is_empty() { of_wording[wording] = id }
-      snippet_blocks[wording].add(id)
-    }
-  }
-
-  var places = Map<Int, List<Int>>()
-  for at, place in corpus.places { places.get_or_insert(of_wording[place.wording], []).push(at) }
-  Versions {
-    of_wording,
-    places: Map.of_pairs(places.map((version, all) => (version, Frozen.of(copy all)))),
-    snippet_blocks,
-  }
-}
-
-fn Versions.places_of(self, wording: Int) -> read Frozen<List<Int>> {
-  @places.get(@of_wording[wording]) else panic("every version has a place")
-}
-
-fn Versions.at(self, corpus: Corpus, place: Int) -> Int {
-  @of_wording[corpus.places[place].wording]
-}
-
-fn Versions.share_a_snippet(self, first: Int, second: Int) -> Bool {
-  @of_wording[first] == @of_wording[second]
-    or @snippet_blocks[first].has_any(@snippet_blocks[second])
-}
 
 // Whether this place is listed as differing by a number or a negation.
 pub spec fn is_flagged(found: [NearCopy], place: Int) -> Bool {
@@ -88,7 +39,7 @@ pub fn find(
     }
   }
 
-  versions = Versions(corpus, old_columns + columns_of(plan))
+  versions = Versions(corpus, plan, old_columns)
   var listings = list_like_blocks(corpus, versions, limits.min_words)
   gists = gist.all(corpus, limits.min_words)
   passages = Passages { corpus, gists, limits }
@@ -180,7 +131,7 @@ fn list_changed_facts(
 
     ours = gists[wording]
     ranks = candidates.filter(rank => ours.may_differ_by_facts(gists[commonest_first[rank]]))
-    others = closest_first(ours, ranks, gists, commonest_first)
+    others = ranking.closest_first(ours, ranks, gists)
       .filter(other => not versions.share_a_snippet(wording, other))
     for place in places {
       for other in others {
@@ -204,15 +155,6 @@ fn list_changed_facts(
   }
 
   held_back
-}
-
-// Returns the wordings that have these ranks. Of those that are equally close, the commonest is
-// first.
-fn closest_first(ours: Gist, ranks: [Int], gists: [Gist], commonest_first: [Int]) -> List<Int> {
-  ranks
-    .map(rank => (ours.distance(gists[commonest_first[rank]]), rank))
-    .sorted()
-    .map(((_, rank)) => commonest_first[rank])
 }
 
 spec fn has_fact(listings: Map<Int, Listing>, place: Int) -> Bool {
@@ -258,38 +200,6 @@ fn mentions_both(
   listing = listings.get(listed) else panic("it's listed")
   versions.at(corpus, listing.usual) == versions.at(corpus, place)
     or (listings.get(place) is some(own) and not own.difference.is_fact())
-}
-
-// The order in which wordings are compared for changed facts.
-data Ranking {
-  commonest_first: List<Int>,
-  ranks: List<(Int, Int, Int)>,  // for each wording
-  keys: List<Keys>,              // for each wording
-}
-
-// Steps that are too short for a snippet of their own are each a version, so a tie goes to the one
-// that more like steps agree with.
-fn Ranking.new(corpus: Corpus, versions: Versions, gists: [Gist], min_words: Int) -> Ranking {
-  wordings = List.filled_by(corpus.wordings.size, wording => wording)
-  sides = wordings.map(wording => {
-    (corpus.branch_at(corpus.wordings[wording].places[0]), gists[wording].stance)
-  })
-
-  var sizes = Map<(Int, gist.Stance), Int>()
-  for place in corpus.places { sizes.increment(sides[place.wording]) }
-  ranks = wordings.map(wording => {
-    agreeing = sizes.get(sides[wording]) else panic("every wording has a place")
-    (-versions.places_of(wording).size, -agreeing, versions.of_wording[wording])
-  })
-
-  commonest_first = wordings.sorted_by(wording => ranks[wording])
-  Ranking { commonest_first, ranks, keys: gist.index_keys(corpus, gists, min_words) }
-}
-
-// Whether the first is no commoner, and is only ahead since its file comes first.
-fn Ranking.is_ahead_only_by_name(self, first: Int, second: Int) -> Bool {
-  (ours, theirs) = (@ranks[first], @ranks[second])
-  (ours.0, ours.1) == (theirs.0, theirs.1) and ours < theirs
 }
 
 // Of wordings that are equally common, the closest wins, and then the one with the graver
