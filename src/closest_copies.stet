@@ -9,7 +9,7 @@ data Rivals { passages: Passages, versions: read Versions, ranking: read Ranking
 type Compared = Map<Int, Difference?>
 
 // The rarest go first, so that they're listed against the commoner ones and not the other way.
-fn Rivals.prefer_closest(self, edit listings: Map<Int, Listing>) {
+fn Rivals.prefer_closest(self, edit listings: Listings) {
   (corpus, gists, commonest_first) = (@passages.corpus, @passages.gists, @ranking.commonest_first)
   var is_listed = List.filled(corpus.places.size, false), index = likeness.Index()
   for place, listing in listings { is_listed[place] = listing.difference.is_fact() }
@@ -80,7 +80,7 @@ fn Rivals.shows(self, copy_at: Int, listing: Listing, place: Int) -> Bool {
 // the closest of them.
 fn Rivals.turn_around(
   self,
-  edit listings: Map<Int, Listing>,
+  edit listings: Listings,
   edit is_listed: [Bool],
   place: Int,
   unlisted: [Listing],
@@ -136,13 +136,13 @@ fn Rivals.at_wording(
   if not corpus.visible.bags[wording].is_like(corpus.visible.bags[other]) { return [] }
   difference = compared.get_or_insert_by(
     other,
-    () => compare(corpus, wording, other, @passages.limits.min_words),
+    () => like_blocks.compare(corpus, wording, other, @passages.limits.min_words),
   ) else return []
   if difference.is_fact() { wanted.map(usual => Listing { usual, difference }) } else { [] }
 }
 
 // A block with no fact and only a name in common is a last resort, for a fact with no other copy.
-fn Rivals.drop_unrelated(self, edit listings: Map<Int, Listing>) {
+fn Rivals.drop_unrelated(self, edit listings: Listings) {
   var shown = Set<Int>()
   for place, listing in listings {
     is_related = not (@is_unrelated(place, listing.usual) or @is_unrelated(listing.usual, place))
