@@ -1,15 +1,21 @@
 // The passes that find changed facts only look at commoner blocks, and a tie goes by the files'
 // names. This looks at all the copies of each listed block, so that it's shown beside the closest.
-part of near_copies
+import ./entries { Difference }
+import ./like_blocks
+import ./likeness
+import ./listings { Listing, Listings }
+import ./passages { Passages }
+import ./ranking { Ranking, Standing }
+import ./versions { Versions }
 
 // Finds the copies that a block could be listed against.
-data Rivals { passages: Passages, versions: read Versions, ranking: read Ranking }
+pub data Rivals { passages: Passages, versions: read Versions, ranking: read Ranking }
 
 // How one wording differs from each other one, which is the same for all of its places.
 type Compared = Map<Int, Difference?>
 
 // The rarest go first, so that they're listed against the commoner ones and not the other way.
-fn Rivals.prefer_closest(self, edit listings: Listings) {
+pub fn Rivals.prefer_closest(self, edit listings: Listings) {
   (corpus, gists, commonest_first) = (@passages.corpus, @passages.gists, @ranking.commonest_first)
   var is_listed = List.filled(corpus.places.size, false), index = likeness.Index()
   for place, listing in listings { is_listed[place] = listing.difference.is_fact() }
@@ -128,7 +134,7 @@ fn Rivals.at_wording(
   if gists[wording].may_differ_by_facts(gists[other]) {
     sharing = wanted.filter(there => @passages.would_share(place, there))
     if not sharing.is_empty() {
-      difference = classify_in_passage(@passages, other, wording)
+      difference = @passages.classify(other, wording)
       if difference.is_fact() { return sharing.map(usual => Listing { usual, difference }) }
     }
   }
@@ -142,7 +148,7 @@ fn Rivals.at_wording(
 }
 
 // A block with no fact and only a name in common is a last resort, for a fact with no other copy.
-fn Rivals.drop_unrelated(self, edit listings: Listings) {
+pub fn Rivals.drop_unrelated(self, edit listings: Listings) {
   var shown = Set<Int>()
   for place, listing in listings {
     is_related = not (@is_unrelated(place, listing.usual) or @is_unrelated(listing.usual, place))

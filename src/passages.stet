@@ -2,6 +2,7 @@
 // mirrors the rules of a Draft. Where a count is in doubt it leans toward a yes, since a missed
 // fact is worse than a false alarm. Unlike a Draft, it doesn't count the addresses of pictures.
 import ./corpus { Corpus }
+import ./entries { Difference }
 import ./gist { Gist, Value }
 import ./search { Limits }
 
@@ -69,6 +70,12 @@ fn Passages.is_worthwhile(self, run: Run) -> Bool {
     and run.any(
       tally => tally.blanks <= @limits.max_blanks and tally.fixed_words * 2 >= words_per_copy
     )
+}
+
+// Says how two wordings differ, given that their passages would be shared.
+pub fn Passages.classify(self, usual: Int, wording: Int) -> Difference {
+  if @gists[wording].opposes(@gists[usual]) { return :negation }
+  entries.classify(@corpus.wordings[usual].prose.text, @corpus.wordings[wording].prose.text)
 }
 
 pub fn Passages.gist_at(self, place: Int) -> read Gist { @gists[@corpus.places[place].wording] }
