@@ -89,6 +89,12 @@ pub fn Corpus.branch_at(self, place: Int) -> Int { @branches[@places[place].word
 // Whether a run may go on from the previous place into this one.
 pub fn Corpus.continues(self, place: Int) -> Bool { @places.get(place)?.gap is not none }
 
+// Returns the place before this one for a direction of -1, or after it for 1, if a run can reach
+// it.
+pub fn Corpus.neighbor(self, place: Int, direction: Int) -> Int? {
+  if @continues(max(place, place + direction)) { place + direction } else { none }
+}
+
 // Stops any run from going on into this place.
 pub fn Corpus.part_before(edit self, place: Int) { @places[place].gap = none }
 

@@ -1,15 +1,16 @@
 import random
+import ./draft
 import ./helpers { numbered }
 
 // Lists each gap between two articles, as "the extra block's place, and the place after the gap".
 fn gaps_in(articles: [Text], limits: Limits = Limits {}) -> List<Text> {
   corpus = Corpus(numbered(articles))
-  var steps = Steps(corpus, limits)
+  var gaps = Gaps(corpus, limits)
   var found = List<Text>()
   for extra in 0..corpus.places.size {
     for next in 0..corpus.places.size {
       is_inside = [extra, extra + 1, next].all(place => corpus.continues(place))
-      if is_inside and steps.is_only_difference(Gap { extra, next }) {
+      if is_inside and gaps.is_only_difference(Gap { extra, next }) {
         found.push("{corpus.location(extra)} {corpus.location(next)}")
       }
     }

@@ -3,7 +3,7 @@ import graph
 import ./changes { Stretch }
 import ./corpus { Corpus }
 import ./entries { NearCopy }
-import ./gaps { Gap, Steps }
+import ./gaps { Gap, Gaps }
 import ./search { Limits }
 
 // The places that lie between the same two branches of blocks. Only these can make a gap together.
@@ -18,24 +18,25 @@ data Form { extra_size: Int, places: List<Int> }
 fn Form.has_extra(self) -> Bool { @extra_size > 0 }
 
 pub fn find(corpus: Corpus, limits: Limits) -> List<NearCopy> {
-  var steps = Steps(corpus, limits)
+  var gaps = Gaps(corpus, limits)
   var crossings = Map<(Int, Int), Crossing>()
   for place in 0..corpus.places.size {
     if not corpus.continues(place) { continue }
-    before = steps.branch_at(place - 1)
-    crossings.get_or_insert((before, steps.branch_at(place)), Crossing {}).nexts.push(place)
-    for size in steps.nesting.sizes_at(place) {
+    before = gaps.pairs.branch_at(place - 1)
+    crossings.get_or_insert((before, gaps.pairs.branch_at(place)), Crossing {}).nexts.push(place)
+    for size in gaps.nesting.sizes_at(place) {
       extra = Stretch { start: place, end: place + size }
       if not corpus.continues(extra.end) { continue }
-      crossings.get_or_insert((before, steps.branch_at(extra.end)), Crossing {}).extras.push(extra)
+      crossings.get_or_insert((before, gaps.pairs.branch_at(extra.end)), Crossing {}).extras
+        .push(extra)
     }
   }
 
   var found = List<NearCopy>()
   for _, crossing in crossings {
-    for passage in crossing.by_passage(edit steps) {
-      forms = passage.forms(edit steps)
-      found.append(list_rarer(edit steps, forms))
+    for passage in crossing.by_passage(edit gaps) {
+      forms = passage.forms(edit gaps)
+      found.append(list_rarer(edit gaps, forms))
     }
   }
 
@@ -43,7 +44,7 @@ pub fn find(corpus: Corpus, limits: Limits) -> List<NearCopy> {
 }
 
 // Separates the copies of each passage, and leaves out the places that make no gap.
-fn Crossing.by_passage(self, edit steps: Steps) -> List<Crossing> {
+fn Crossing.by_passage(self, edit gaps: Gaps) -> List<Crossing> {
   if @nexts.is_empty() or @extras.is_empty() { return [] }
 
   var joined = graph.UnionFind.new()
@@ -51,7 +52,7 @@ fn Crossing.by_passage(self, edit steps: Steps) -> List<Crossing> {
     for at, extra in @extras {
       theirs = @nexts.size + at
       if joined.find(ours) != joined.find(theirs)
-          and steps.is_only_difference(Gap { extra: extra.start, next, size: extra.size() }) {
+          and gaps.is_only_difference(Gap { extra: extra.start, next, size: extra.size() }) {
         _ = joined.union(ours, theirs)
       }
     }
@@ -72,12 +73,12 @@ fn Crossing.by_passage(self, edit steps: Steps) -> List<Crossing> {
 }
 
 // The commonest is first.
-fn Crossing.forms(self, edit steps: Steps) -> List<Form> {
+fn Crossing.forms(self, edit gaps: Gaps) -> List<Form> {
   var forms = List<Form>()
   for extra in @extras {
     if edit forms.first_where(form => {
       form.extra_size == extra.size()
-        and steps.are_same_step(form.places[0], extra.start, extra.size())
+        and gaps.pairs.are_same_step(form.places[0], extra.start, extra.size())
     }) is some(form) {
       form.places.push(extra.start)
     } else {
@@ -90,7 +91,7 @@ fn Crossing.forms(self, edit steps: Steps) -> List<Form> {
 }
 
 // Lists each place once, against the commonest form that it makes a gap with.
-fn list_rarer(edit steps: Steps, forms: [Form]) -> List<NearCopy> {
+fn list_rarer(edit gaps: Gaps, forms: [Form]) -> List<NearCopy> {
   places = forms.map(form => Frozen.of(copy form.places))
   var found = Map<(Int, Int), NearCopy>()
   for rank, form in forms {
@@ -99,7 +100,7 @@ fn list_rarer(edit steps: Steps, forms: [Form]) -> List<NearCopy> {
         if commoner.has_extra() == form.has_extra() { continue }
         size = max(form.extra_size, commoner.extra_size)
         usual = commoner.places.first_where(
-          other => steps.is_only_difference(form.gap(place, other, size))
+          other => gaps.is_only_difference(form.gap(place, other, size))
         ) else continue
         entry = NearCopy {
           difference: :step,

@@ -58,15 +58,14 @@ fn list_blocks(corpus: Corpus, versions: Versions, limits: Limits) -> Listings {
   ranking = Ranking(corpus, versions, gists, limits.min_words)
   kept_apart.list(edit listings, passages, versions, ranking)
 
-  // 3. A closer copy for each changed fact. This has to know all the blocks that are listed for
-  //    one.
+  // 3. A closer copy for each changed fact, now that all of those are listed.
   rivals = Rivals { passages, versions, ranking }
   rivals.prefer_closest(edit listings)
 
   // 4. Only now is it known which facts have a better copy than an unrelated block.
   rivals.drop_unrelated(edit listings)
 
-  // 5. The last two passes remove listings, so the one that's proved to miss no twins follows them.
+  // 5. Passes 3 and 4 remove listings, so the one that's proved to miss no twins has to be last.
   list_twins(edit listings, corpus, versions)
   listings
 }
