@@ -1,16 +1,18 @@
+// These try the judge of gaps, which also asks placement.stet about steps that look alike.
 import random
 import ./draft
 import ./helpers { numbered }
+import ./missing_steps { Judge }
 
 // Lists each gap between two articles, as "the extra block's place, and the place after the gap".
 fn gaps_in(articles: [Text], limits: Limits = Limits {}) -> List<Text> {
   corpus = Corpus(numbered(articles))
-  var gaps = Gaps(corpus, limits)
+  var judge = Judge(corpus, limits)
   var found = List<Text>()
   for extra in 0..corpus.places.size {
     for next in 0..corpus.places.size {
       is_inside = [extra, extra + 1, next].all(place => corpus.continues(place))
-      if is_inside and gaps.is_only_difference(Gap { extra, next }) {
+      if is_inside and judge.is_only_difference(Gap { extra, next }) {
         found.push("{corpus.location(extra)} {corpus.location(next)}")
       }
     }
