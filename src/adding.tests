@@ -2,6 +2,7 @@
 import server/scenarios {
   CommandResult, check_all_or_nothing, check_concurrent, read_file, run_command, write_file,
 }
+import ./helpers { owners }
 import ./main
 
 fn with_files(files: [(Text, Text)], scene: fn()) {
@@ -338,13 +339,12 @@ test "a new subheading is listed against old ones only for a changed fact" with 
     ("Never export your contacts to a file", "1 near copy, 1"),
   )
 
-  owners = "To export your data, you need to be an owner of the workspace.\n"
   shortened = "## Export your contacts to a file\n\n" + `{{> owners}}` + "\n"
   files: List<(Text, Text)> = [
-    ("lib/snippets/owners.md", owners),
+    ("lib/snippets/owners.md", "{owners}\n"),
     ("lib/articles/acme.md", "# Acme Mail\n\n{shortened}"),
     ("lib/articles/zen.md", "# Zen Notes\n\n{shortened}"),
-    ("new/orbit.md", "# Orbit Drive\n\n## {heading}\n\n{owners}"),
+    ("new/orbit.md", "# Orbit Drive\n\n## {heading}\n\n{owners}\n"),
   ]
 
   with_files(files, () => {

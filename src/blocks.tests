@@ -1,3 +1,5 @@
+import ./helpers { pick }
+
 fn outline(article: Str) -> List<Text> {
   split(article).map(block => "{block.kind.name}: {article[block.start..block.end]}")
 }
@@ -208,7 +210,7 @@ const marks: List<Text> = [
 ]
 
 test "blocks are in order, with only white space between them" (choices: List<u8>) {
-  article = choices.map(choice => marks[Int(choice) % marks.size]).join("")
+  article = choices.map(choice => pick(marks, choice)).join("")
   var done = 0
   for block in split(article) {
     expect done <= block.start < block.end and article[done..block.start].is_blank()

@@ -1,3 +1,5 @@
+import ./helpers { pick }
+
 fn replacements(before: Str, after: Str) -> Text? {
   changes = try Prose(before).changes_to(Prose(after))
   changes.map(change => "{before[change.start..change.end]} = {change.text}").join("; ")
@@ -51,9 +53,7 @@ const pieces: List<Text> = [
   "Acme ", "Zen ", "é ", "go", " ", "**", "not ", "2 ", "[a](b)", ".", "& ",
 ]
 
-fn text_of(choices: [u8]) -> Text {
-  choices.map(choice => pieces[Int(choice) % pieces.size]).join("")
-}
+fn text_of(choices: [u8]) -> Text { choices.map(choice => pick(pieces, choice)).join("") }
 
 test "the changes give the other text, with its meaning intact" (
   head: List<u8>,

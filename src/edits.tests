@@ -1,5 +1,5 @@
 import ./audit
-import ./helpers { library_with, numbered }
+import ./helpers { library_with, numbered, pick }
 import ./library { Files, Library }
 import ./reuse
 import ./rewrite
@@ -113,9 +113,7 @@ const fragments: List<Text> = [
 
 type Choices = List<u8> where it.size <= 4
 
-fn drawn(choices: Choices) -> Text {
-  choices.map(choice => fragments[Int(choice) % fragments.size]).join("")
-}
+fn drawn(choices: Choices) -> Text { choices.map(choice => pick(fragments, choice)).join("") }
 
 // The new articles are copies with the old values and with others.
 test "however it was edited, a library is refused just if the audit would refuse it" (

@@ -3,7 +3,7 @@
 import ./audit { Violation }
 import ./batch { Batch }
 import ./corpus { Corpus }
-import ./helpers { library_with, numbered }
+import ./helpers { library_with, numbered, pick }
 import ./library { Library }
 import ./meaning
 import ./near_copies
@@ -154,9 +154,7 @@ const scales: List<Text> = ["", "m", "M", "Mb", "MB", " Gb", " GB", "** Mbps", "
 
 fn amount(choices: [u8; 4]) -> Text {
   var text = ""
-  for at, parts in [comparisons, signs, figures, scales] {
-    text.add(parts[Int(choices[at]) % parts.size])
-  }
+  for at, parts in [comparisons, signs, figures, scales] { text.add(pick(parts, choices[at])) }
 
   text
 }
@@ -203,8 +201,6 @@ const comparing_settings: List<Text> = [
 ]
 
 const spaces: List<Text> = ["", " ", "  ", "\u{a0}", "&nbsp;", "\u{202f}"]
-
-fn pick<T: Copy>(items: [T], choice: u8) -> T { items[Int(choice) % items.size] }
 
 data Signed { sign: u8, spelling: u8, space: u8 }
 

@@ -1,7 +1,7 @@
 // These try the judge of gaps, which also asks placement.stet about steps that look alike.
 import random
 import ./draft
-import ./helpers { numbered }
+import ./helpers { numbered, pick }
 import ./missing_steps { Judge }
 
 // Lists each gap between two articles, as "the extra block's place, and the place after the gap".
@@ -133,7 +133,7 @@ fn drawn_article(choices: [Int], words: [u8; 6], counts_on: Bool) -> Text {
   }
 
   for at, (placeholder, values) in drawn_words {
-    text = text.replace(placeholder, values[Int(words[at]) % values.size])
+    text = text.replace(placeholder, pick(values, words[at]))
   }
 
   text

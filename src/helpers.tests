@@ -14,3 +14,9 @@ pub fn library_with(snippets: [(Text, Text)], articles: [Text]) -> Library {
   for at, text in articles { made.articles["a{at}.md"] = text }
   made
 }
+
+// Turns a generated byte into one of these.
+pub fn pick<T: Copy>(items: [T], choice: u8) -> T { items[Int(choice) % items.size] }
+
+// A paragraph that's long enough to share.
+pub const owners = "To export your data, you need to be an owner of the workspace."

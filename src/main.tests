@@ -2,6 +2,7 @@
 import server/scenarios {
   CommandResult, check_all_or_nothing, check_concurrent, read_file, run_command, write_file,
 }
+import ./helpers { owners }
 
 fn sign_in(product: Str) -> Text {
   "1. Sign in to {product} with your work account.\n2. Open the main menu.\n"
@@ -473,14 +474,13 @@ test "a step isn't listed at the end of a passage, or in one that's too short" w
   )
 }
 
-const owners = "To export your data, you need to be an owner of the workspace.\n"
 const acme_export = "# Acme Mail\n\n## Export your contacts to a file\n\n"
 const wording_heading = "## Near copies that are worded differently\n\n"
 
 test "look-alike subheadings aren't counted, and leave no section behind" with scenarios {
   zen = "# Zen Notes\n\n## Export all your contacts to a file\n\n"
   replaced = "2 copies with 1 snippet, which saves 13 words"
-  with_extracted(acme_export + owners, zen + owners, replaced, "0 near copies, 0", () => {
+  with_extracted("{acme_export}{owners}\n", "{zen}{owners}\n", replaced, "0 near copies, 0", () => {
     expect read_file("out/articles/zen.md") == zen + `{{> export-data-need}}` + "\n"
     expect read_file("out/report.md")?.contains("original articles.\n\n## Snippets\n") == true
   })
@@ -489,9 +489,9 @@ test "look-alike subheadings aren't counted, and leave no section behind" with s
 test "look-alike subheadings may be at any level, or underlined" with scenarios {
   expect_report(
     [
-      ("acme.md", acme_export + owners),
-      ("orbit.md", "# Orbit Drive\n\n### Export your contacts to a file\n\n{owners}"),
-      ("zen.md", "# Zen Notes\n\nExport all your contacts to a file\n---\n\n{owners}"),
+      ("acme.md", "{acme_export}{owners}\n"),
+      ("orbit.md", "# Orbit Drive\n\n### Export your contacts to a file\n\n{owners}\n"),
+      ("zen.md", "# Zen Notes\n\nExport all your contacts to a file\n---\n\n{owners}\n"),
     ],
     "Read 3 articles. Replaced 3 copies with 1 snippet, which saves 26 words.\n"
       + "Found 0 near copies, 0 with a different number or negation.",
@@ -515,8 +515,8 @@ test "like subheadings count toward the passage around a short near copy" with s
 test "a line in bold is listed against a subheading" with scenarios {
   expect_report(
     [
-      ("acme.md", acme_export + owners),
-      ("zen.md", "# Zen Notes\n\n**Export your contacts to a file**\n\n{owners}"),
+      ("acme.md", "{acme_export}{owners}\n"),
+      ("zen.md", "# Zen Notes\n\n**Export your contacts to a file**\n\n{owners}\n"),
     ],
     "Read 2 articles. Replaced 2 copies with 1 snippet, which saves 13 words.\n"
       + "Found 1 near copy, 0 with a different number or negation.",
@@ -528,8 +528,8 @@ test "a copy that lacks a subheading is listed" with scenarios {
   help = "If you still need help, contact the support team from your profile page.\n"
   expect_report(
     [
-      ("acme.md", "# Acme Mail\n\n{owners}\n## Getting support\n\n{help}"),
-      ("zen.md", "# Zen Notes\n\n{owners}\n{help}"),
+      ("acme.md", "# Acme Mail\n\n{owners}\n\n## Getting support\n\n{help}"),
+      ("zen.md", "# Zen Notes\n\n{owners}\n\n{help}"),
     ],
     "Read 2 articles. Replaced 4 copies with 2 snippets, which saves 26 words.\n"
       + "Found 1 near copy, 0 with a different number or negation.",
@@ -539,7 +539,7 @@ test "a copy that lacks a subheading is listed" with scenarios {
 
 test "a subheading can be part of a snippet, and have a blank" with scenarios {
   [acme, zen] = ["Acme Mail", "Zen Notes"].map(
-    product => "# {product}\n\n## Export your contacts from {product}\n\n{owners}"
+    product => "# {product}\n\n## Export your contacts from {product}\n\n{owners}\n"
   ) else panic("there are two")
   with_extracted(
     acme,
@@ -548,7 +548,7 @@ test "a subheading can be part of a snippet, and have a blank" with scenarios {
     "0 near copies, 0",
     () => {
       expect read_file("out/snippets/export-contacts-export.md")
-        == `## Export your contacts from {{product}}` + "\n\n{owners}"
+        == `## Export your contacts from {{product}}` + "\n\n{owners}\n"
     },
   )
 }
@@ -560,8 +560,8 @@ fn trash(days: Int) -> Text {
 test "front matter may have a space after its dashes, or end with dots" with scenarios {
   expect_report(
     [
-      ("a.md", "--- \ntitle: Export from Acme\n---\n\n{owners}"),
-      ("b.md", "--- \ntitle: Export from Zen\n---\n\n{owners}"),
+      ("a.md", "--- \ntitle: Export from Acme\n---\n\n{owners}\n"),
+      ("b.md", "--- \ntitle: Export from Zen\n---\n\n{owners}\n"),
       ("c.md", "---\ntitle: Trash\n...\n\n{trash(30)}\n---\n\nThe end.\n"),
       ("d.md", "---\ntitle: Trash\n...\n\n{trash(60)}\n---\n\nThe end.\n"),
     ],
@@ -629,8 +629,8 @@ test "a changed currency or comparison is listed as a number" with scenarios {
 test "a changed currency is listed in a subheading" with scenarios {
   expect_report(
     [
-      ("a.md", "## Plans from 5 € a month\n\n{owners}"),
-      ("b.md", "## Plans from 5 £ a month\n\n{owners}"),
+      ("a.md", "## Plans from 5 € a month\n\n{owners}\n"),
+      ("b.md", "## Plans from 5 £ a month\n\n{owners}\n"),
     ],
     "Read 2 articles. Replaced 2 copies with 1 snippet, which saves 13 words.\n"
       + "Found 1 near copy, 1 with a different number or negation.",
@@ -670,8 +670,8 @@ test "a screenshot is listed only if it has changed inside a copied passage" wit
         "1. Pay your bill by card.\n\n{screenshot(1123409871)}\n\n"
           + "2. Print the receipt. {screenshot(7741920356)}\n",
       ),
-      ("c.md", "{owners}\n{screenshot(5520981734)}\n\n{help}"),
-      ("d.md", "{owners}\n{screenshot(6648201937)}\n\n{help}"),
+      ("c.md", "{owners}\n\n{screenshot(5520981734)}\n\n{help}"),
+      ("d.md", "{owners}\n\n{screenshot(6648201937)}\n\n{help}"),
     ],
     "Read 4 articles. Replaced 4 copies with 2 snippets, which saves 26 words.\n"
       + "Found 1 near copy, 1 with a different number or negation.",

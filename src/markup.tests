@@ -3,7 +3,7 @@
 import ./audit { Violation }
 import ./blocks
 import ./corpus { Corpus }
-import ./helpers { numbered }
+import ./helpers { numbered, pick }
 import ./library { Library }
 import ./near_copies
 import ./rewrite
@@ -61,8 +61,6 @@ const containers: List<(Text, Text)> = [
 data Planting { piece: u8, lead: u8, container: u8, differs: Bool }
 type Plantings = List<Planting> where 1 <= it.size <= 4
 data Planted { article: Text = "", pieces: List<Text> = [] }
-
-fn pick<T: Copy>(items: [T], choice: u8) -> T { items[Int(choice) % items.size] }
 
 fn planted(plantings: [Planting], product: Str, line_break: Str) -> Planted {
   var made = Planted {}

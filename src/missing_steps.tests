@@ -1,4 +1,4 @@
-import ./helpers { numbered }
+import ./helpers { numbered, pick }
 import ./report { Report }
 
 // A procedure with these steps in the middle of it.
@@ -54,9 +54,8 @@ test "each copy is listed once, against the commonest form that one step parts i
   drawn: Drawn,
 ) {
   forms = drawn.map(((middle, _)) => middle)
-  articles = drawn.map(
-    ((middle, name)) => update(["Acme", "Zen Notes", "Orb"][Int(name) % 3], middles[middle])
-  )
+  articles =
+    drawn.map(((middle, name)) => update(pick(["Acme", "Zen Notes", "Orb"], name), middles[middle]))
 
   // A tie goes to the form that comes first.
   commonest_first = Set.of(forms).keys().sorted_by(form => -forms.count(each => each == form))
@@ -142,12 +141,12 @@ fn expect_only_the_removed_step(
 ) {
   steps = List.filled_by(drawn.size, at => DrawnStep {
     text: step_texts[at],
-    details: Set.of(drawn[at].map(choice => details[Int(choice) % details.size]))
+    details: Set.of(drawn[at].map(choice => pick(details, choice)))
       .map(detail => detail.replace("X", "q".repeat(at + 1))),
   })
 
   first = Int(cut) % (steps.size - removed + 1)
-  (marker, indent) = [("#.", "   "), ("#.", "    "), ("-", "  "), ("#)", "\t")][Int(style) % 4]
+  (marker, indent) = pick([("#.", "   "), ("#.", "    "), ("-", "  "), ("#)", "\t")], style)
   [longer, shorter] = [steps, steps[..first] + steps[first + removed..]].map(all => {
     List.filled_by(all.size, at => all[at].written(marker.replace("#", "{at + 1}"), indent))
   }) else panic("there are two")

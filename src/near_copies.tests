@@ -1,6 +1,6 @@
-import ./helpers { numbered }
-import ./search
+import ./helpers { numbered, pick }
 import ./meaning
+import ./search
 
 fn flagged(articles: [Text]) -> List<Text> {
   corpus = Corpus(numbered(articles))
@@ -166,7 +166,7 @@ type Choices = List<u8> where it.size <= 2
 fn pasted(blocks: [Text], choices: [u8; 5]) -> Text {
   var text = blocks.join("\n\n")
   for at, (placeholder, values) in placeholders {
-    text = text.replace(placeholder, values[Int(choices[at]) % values.size])
+    text = text.replace(placeholder, pick(values, choices[at]))
   }
 
   text
@@ -180,9 +180,8 @@ test "a fact is flagged wherever its block would otherwise have been shared" (
   theirs: [u8; 5],
 ) {
   set_time_limit(120s)
-  [head, tail] = [before, after].map(
-    choices => choices.map(choice => neighbors[Int(choice) % neighbors.size])
-  ) else panic("there are two sides")
+  [head, tail] = [before, after].map(choices => choices.map(choice => pick(neighbors, choice)))
+    else panic("there are two sides")
 
   for (block, usual, changed, difference) in fact_changes {
     (agreeing, stale) =
@@ -291,7 +290,7 @@ fn copied(head: [Text], fact: FactChange, tail: [Text], copies: [Copy]) -> (List
   (articles, places)
 }
 
-fn neighbor(choice: u8) -> Text { neighbors[Int(choice) % neighbors.size] }
+fn neighbor(choice: u8) -> Text { pick(neighbors, choice) }
 
 test "of any copies that only a fact keeps apart, one is flagged, whatever the limits" (
   before: Choices,
@@ -485,7 +484,7 @@ const line_openings: List<Text> = [
 type Openings = List<u8> where it.size <= 4
 
 test "a changed fact is flagged in any sentence that a reader sees" (drawn: Openings) {
-  opening = drawn.map(choice => line_openings[Int(choice) % line_openings.size]).join("")
+  opening = drawn.map(choice => pick(line_openings, choice)).join("")
   for above in lines_above {
     for marker in ["", "- ", "1. ", "> "] {
       lead = "{above}\n{marker}{opening} "

@@ -1,4 +1,4 @@
-import ./helpers { library_with, numbered }
+import ./helpers { library_with, numbered, pick }
 import ./library { Library }
 import ./reuse
 
@@ -110,9 +110,7 @@ fn filled(text: Str, values: [Text]) -> Text {
   text.replace("Z", "\0").replace("X", values[0]).replace("Y", values[1]).replace("\0", values[2])
 }
 
-fn DrawnCopy.value_texts(self) -> List<Text> {
-  @values.map(value => drawn_values[Int(value) % drawn_values.size])
-}
+fn DrawnCopy.value_texts(self) -> List<Text> { @values.map(value => pick(drawn_values, value)) }
 
 fn DrawnCopy.text(self, forms: [List<Text>]) -> Text {
   changed = Int(@block) % forms.size
@@ -128,7 +126,7 @@ test "a new copy with another fact never uses the old snippet, and the report na
   new_copies: Copies,
   limits: (MinWords, MaxBlanks),
 ) {
-  forms = Set.of(blocks.map(block => drawn_blocks[Int(block) % drawn_blocks.size])).keys()
+  forms = Set.of(blocks.map(block => pick(drawn_blocks, block))).keys()
   usual = forms.map(form => form[0]).join("\n\n")
   tags = uses.map(use => {
     values = [0, 1, 2]

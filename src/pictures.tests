@@ -1,3 +1,4 @@
+import ./helpers { pick }
 import ./meaning
 
 fn seen(block: Str) -> Text {
@@ -20,7 +21,7 @@ const marks: List<Text> = [
 ]
 
 test "addresses are in order and apart, whatever the text" (choices: List<u8>) {
-  text = choices.map(choice => marks[Int(choice) % marks.size]).join("")
+  text = choices.map(choice => pick(marks, choice)).join("")
   var done = 0
   for range in addresses(text) {
     expect done <= range.start < range.end <= text.size

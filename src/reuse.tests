@@ -39,8 +39,8 @@ test "no copy crosses a title, or the tag of an empty snippet" {
   expect gained(snippets, ["Go on.\n\{\{> empty}}\nRest."], ["Go on.\n\n# A\n\nRest."]).is_empty()
 }
 
-// The rest is a plain model, written from the ticket's words. Each paragraph is a letter's own
-// words, followed by a filler.
+// The rest is a plain model, written from the rules for `add` in README.md and NOTES.md. Each
+// paragraph is a letter's own words, followed by a filler.
 table Letter | words: Int {
   a          | 1
   b          | 2

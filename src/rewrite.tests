@@ -1,5 +1,5 @@
 import ./audit
-import ./helpers { numbered }
+import ./helpers { numbered, pick }
 import ./search
 
 fn rewritten(articles: [Text]) -> Library {
@@ -80,7 +80,7 @@ const fragments: List<Text> = [
   "\\",
 ]
 
-fn fragment(choice: u8) -> Str { fragments[Int(choice) % fragments.size] }
+fn fragment(choice: u8) -> Text { pick(fragments, choice) }
 
 // Each article is the same text, with one fragment swapped for another.
 test "whatever is pasted and edited, the library passes the audit" (

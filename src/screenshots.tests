@@ -2,7 +2,7 @@
 import ./batch { Batch }
 import ./corpus { Corpus }
 import ./entries { NearCopy }
-import ./helpers { library_with, numbered }
+import ./helpers { library_with, numbered, owners, pick }
 import ./near_copies
 import ./news
 import ./search { Limits }
@@ -47,8 +47,6 @@ const unrelated: List<Text> = [
   "Background syncing drains phones very quickly.",
 ]
 
-fn pick<T: Copy>(items: [T], choice: u8) -> T { items[Int(choice) % items.size] }
-
 data Style { picture: u8, address: u8, layout: u8 }
 
 fn Style.picture_with(self, id: Str) -> Text {
@@ -86,8 +84,6 @@ test "nothing is listed among articles that have only their pictures' addresses 
   expect listed(articles, limits) == []
   expect listed_on_adding(style.picture_with(ids[0]), articles, limits) == []
 }
-
-const owners = "To export your data, you need to be an owner of the workspace."
 
 test "a changed address is listed wherever it is in a copied passage" (style: Style) {
   [usual, changed] = ids[..2].map(id => style.article(owners, id)) else panic("there are two")

@@ -1,3 +1,5 @@
+import ./helpers { pick }
+
 fn protected(text: Str) -> List<Str> { find(text).spans.map(span => text[span.start..span.end]) }
 
 test "each kind of link and code is one span" {
@@ -40,7 +42,7 @@ const marks: List<Text> = [
 ]
 
 test "spans are in order and apart, whatever the text" (choices: List<u8>) {
-  text = choices.map(choice => marks[Int(choice) % marks.size]).join("")
+  text = choices.map(choice => pick(marks, choice)).join("")
   var done = 0
   for span in find(text).spans {
     expect done <= span.start < span.end <= text.size

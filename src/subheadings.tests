@@ -1,6 +1,6 @@
-import ./helpers { numbered }
-import ./search { Limits }
+import ./helpers { numbered, owners }
 import ./near_copies
+import ./search { Limits }
 
 fn listed(articles: [Text]) -> List<Text> {
   corpus = Corpus(numbered(articles))
@@ -9,8 +9,6 @@ fn listed(articles: [Text]) -> List<Text> {
     "{near.difference.name}: {locations} against {corpus.location(near.usual)}"
   })
 }
-
-const owners = "To export your data, you need to be an owner of the workspace."
 
 // Makes an article of each text, in the form X, with the same paragraph below it.
 fn above_owners(form: Str, texts: [Text]) -> List<Text> {
