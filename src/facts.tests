@@ -3,11 +3,11 @@
 import ./audit { Violation }
 import ./batch { Batch }
 import ./corpus { Corpus }
+import ./finding_helpers { found_in, found_on_adding, listed }
 import ./helpers { library_with, numbered, pick }
 import ./library { Library }
 import ./meaning
 import ./near_copies
-import ./news
 import ./search { Limits }
 
 const numbers: Text = """
@@ -64,7 +64,7 @@ fn fate(word: Str, against: Str = "other", setting: Str = "U") -> Text {
   files = numbered(values.map(value => policy(setting.replace("U", value))))
   corpus = Corpus(files)
   plan = search.choose(corpus, Limits {})
-  listed = near_copies.find(corpus, plan, Limits {}).map(near => near.difference.name)
+  reasons = near_copies.find(corpus, plan, Limits {}).map(near => near.difference.name)
   merged = Library {
     snippets: Map.of_pairs([("s.md", policy(setting.replace("U", `{{x}}`)))]),
     articles: numbered(values.map(value => "\{\{> s x=\"{value}\"}}")),
@@ -72,7 +72,7 @@ fn fate(word: Str, against: Str = "other", setting: Str = "U") -> Text {
 
   var verdict: Text = "passed"
   _ = audit.check(files, merged) catch violation { verdict = violation.name }
-  "{plan.snippets.size} shared, {listed.join(" ")} listed, {verdict}"
+  "{plan.snippets.size} shared, {reasons.join(" ")} listed, {verdict}"
 }
 
 test "a plain word fills a blank" {
@@ -94,9 +94,7 @@ test "so is a negation, however its apostrophe is written" {
 test "a short step is listed for a contraction, however it's written" {
   lead = "1. Hold the power button until the light blinks, and then let go.\n"
   steps = ["2. Acme supports it.", "2. Zen doesn{each(apostrophes)}t support it."]
-  corpus = Corpus(numbered(steps.map(step => lead + step)))
-  listed = near_copies.find(corpus, search.choose(corpus, Limits {}), Limits {})
-  expect listed.map(near => (near.difference, near.places)) == [(:negation, [3])]
+  expect listed(steps.map(step => lead + step)) == ["negation: 1.md:2 against 0.md:2"]
 }
 
 // The words are made up, so that no list of verbs can pass.
@@ -166,9 +164,8 @@ test "a change to any one part of an amount is flagged as a number" (choices: [u
     amounts = [amount(choices), amount(changed)]
     if amounts[0] == amounts[1] { continue }
 
-    corpus = Corpus(numbered(amounts.map(each => "Uploads are capped at {each} now.")))
-    listed = near_copies.find(corpus, search.choose(corpus, Limits {}), Limits {})
-    expect listed.map(near => near.difference) == [:number]
+    found = found_in(amounts.map(each => "Uploads are capped at {each} now.")).entries
+    expect found.map(near => near.difference) == [:number]
   }
 }
 
@@ -238,14 +235,13 @@ test "a sign is listed as a number just if it has changed, however it's written"
   for place in amount_places {
     [usual, changed] = amounts.map(amount => place.replace("NAME", "\0").replace("A", amount))
       else panic("there are two")
-    corpus = Corpus(numbered([usual.replace("\0", "Pro"), changed.replace("\0", "Kit")]))
-    listed = near_copies.find(corpus, search.choose(corpus, Limits {}), Limits {})
-    expect listed.count(near => near.difference is :number) == if has_changed { 1 } else { 0 }
+    found = found_in([usual.replace("\0", "Pro"), changed.replace("\0", "Kit")]).entries
+    expect found.count(near => near.difference is :number) == if has_changed { 1 } else { 0 }
 
     tag = if usual.has('\0') { `{{> s x="Pro"}}` } else { `{{> s}}` }
     stored = library_with([("s", usual.replace("\0", `{{x}}`))], [tag, tag])
     batch = Batch(stored, numbered([changed.replace("\0", "Kit")]))
-    told = news.find(batch, batch.search_the_rest(Limits {}), Limits {})
+    told = found_on_adding(batch).entries
     expect told.any(near => near.difference is :number) == has_changed
   }
 }

@@ -1,3 +1,4 @@
+import ./finding_helpers { Found }
 import ./helpers { numbered, pick }
 import ./report { Report }
 
@@ -11,20 +12,16 @@ fn update(name: Str, middle: [Text]) -> Text {
   text
 }
 
-fn listed(articles: [Text]) -> List<Text> {
+fn listed_steps(articles: [Text]) -> List<Text> {
   corpus = Corpus(numbered(articles))
-  find(corpus, Limits {}).map(near => {
-    locations = near.places.map(place => corpus.location(place)).join(" ")
-    change = if near.step is some(:added(_)) { "added" } else { "removed" }
-    "{change}: {locations} against {corpus.location(near.usual)} of {near.usuals.size}"
-  })
+  Found { entries: find(corpus, Limits {}), corpus }.described()
 }
 
 test "the rarer form is listed once, wherever its files come" {
   (acme, zen) = (update("Acme", ["Do not unplug NAME."]), update("Zen", ["Do not unplug NAME."]))
   (orb, kit) = (update("Orb", []), update("Kit", []))
-  expect listed([orb, acme, kit, zen, zen]) == ["removed: 0.md:2 2.md:2 against 1.md:2 of 3"]
-  expect listed([acme, orb, zen, kit, kit]) == ["added: 0.md:2 2.md:2 against 1.md:2 of 3"]
+  expect listed_steps([orb, acme, kit, zen, zen]) == ["removed: 0.md:2 2.md:2 against 1.md:2 of 3"]
+  expect listed_steps([acme, orb, zen, kit, kit]) == ["added: 0.md:2 2.md:2 against 1.md:2 of 3"]
 }
 
 test "the copies of another passage don't count, though the blocks at the gap are the same" {
@@ -34,7 +31,7 @@ test "the copies of another passage don't count, though the blocks at the gap ar
   )
   (whole, short) =
     ("\n\nClick **Save**.\n\nTake a break!\n\nClose it.", "\n\nClick **Save**.\n\nClose it.")
-  expect listed([lead + short, lead + whole, lead + whole, other + short, other + short])
+  expect listed_steps([lead + short, lead + whole, lead + whole, other + short, other + short])
     == ["removed: 0.md:5 against 1.md:5 of 2"]
 }
 
@@ -65,13 +62,14 @@ test "each copy is listed once, against the commonest form that one step parts i
     locations =
       List.filled_by(forms.size, at => at).filter(at => forms[at] == form).map(at => "{at}.md:2")
     first = forms.find(usual) else panic("some copy has it")
+    count = forms.count(each => each == usual)
     expected.push(
       "{if form == 0 { "removed" } else { "added" }}: {locations.join(" ")} against {first}.md:2"
-        + " of {forms.count(each => each == usual)}"
+        + if count == 1 { "" } else { " of {count}" }
     )
   }
 
-  expect listed(articles).sorted() == expected.sorted()
+  expect listed_steps(articles).sorted() == expected.sorted()
 }
 
 // Three of these can stand for each other, with a blank.
@@ -184,17 +182,17 @@ fn with_details(letters: Str) -> Text {
 test "a whole step isn't listed at either end, or if it has moved or is replaced" {
   (first, second) =
     each(("Abc", "bc"), ("ABC", "AB"), ("aBcd", "acBd"), ("ABCD", "ACBD"), ("ABD", "ACD"))
-  expect listed([with_details(first), with_details(second)]) == []
+  expect listed_steps([with_details(first), with_details(second)]) == []
 }
 
 test "the copies that have a whole step are counted together" {
   (whole, short) = (with_details("aBd"), with_details("ad"))
-  expect listed([short, whole, whole]) == ["removed: 0.md:3 against 1.md:3 of 2"]
-  expect listed([whole, short, short]) == ["added: 0.md:3 against 1.md:3 of 2"]
+  expect listed_steps([short, whole, whole]) == ["removed: 0.md:3 against 1.md:3 of 2"]
+  expect listed_steps([whole, short, short]) == ["added: 0.md:3 against 1.md:3 of 2"]
 }
 
 test "a sub-point that's missing by itself is listed by itself" {
   whole = with_details("aBd")
-  expect listed([whole, whole.replace("\n\n  - Mind B.", "")])
-    == ["removed: 1.md:7 against 0.md:7 of 1"]
+  expect listed_steps([whole, whole.replace("\n\n  - Mind B.", "")])
+    == ["removed: 1.md:7 against 0.md:7"]
 }

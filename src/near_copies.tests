@@ -1,14 +1,7 @@
+import ./finding_helpers { Found, found_in, listed }
 import ./helpers { numbered, pick }
 import ./meaning
 import ./search
-
-fn flagged(articles: [Text]) -> List<Text> {
-  corpus = Corpus(numbered(articles))
-  find(corpus, search.choose(corpus, search.Limits {}), search.Limits {}).map(near => {
-    locations = near.places.map(place => corpus.location(place)).join(" ")
-    "{near.difference.name}: {locations} against {near.usuals.size}"
-  })
-}
 
 fn policy(product: Str, rule: Str) -> Text {
   "{product} keeps the files that you delete {rule}, so ask your admin to restore them."
@@ -23,20 +16,21 @@ test "the rarer version is flagged, with the reason" {
   )
 
   articles = [policy("Acme", rule), policy("Acme", "for 30 days"), policy("Zen", "for 30 days")]
-  expect flagged(articles) == ["{reason}: 0.md:1 against 2"]
+  expect listed(articles) == ["{reason}: 0.md:1 against 1.md:1 of 2"]
 }
 
 test "two snippets that differ by a number are flagged once" {
   newer = ["Acme", "Zen", "Kit"].map(product => policy(product, "for 30 days"))
   older = ["Acme", "Orb"].map(product => policy(product, "for 60 days"))
-  expect flagged(newer).is_empty()
-  expect flagged(older + newer) == ["number: 0.md:1 1.md:1 against 3"]
+  expect listed(newer).is_empty()
+  expect listed(older + newer) == ["number: 0.md:1 1.md:1 against 2.md:1 of 3"]
 }
 
 test "a short step is flagged only within a copied passage" {
   lead = "1. Hold the power button until the light blinks.\n"
-  expect flagged([lead + "2. Lock it.", lead + "2. Unlock it."]) == ["negation: 1.md:2 against 1"]
-  expect flagged([lead + "2. Lock it.", "1. Go.\n2. Unlock it."]).is_empty()
+  expect listed([lead + "2. Lock it.", lead + "2. Unlock it."])
+    == ["negation: 1.md:2 against 0.md:2"]
+  expect listed([lead + "2. Lock it.", "1. Go.\n2. Unlock it."]).is_empty()
 }
 
 test "facts are flagged in short sentences, tables and code samples" {
@@ -45,12 +39,12 @@ test "facts are flagged in short sentences, tables and code samples" {
     "| Plan | Seats |\n|-|-|\n| Team plan | 5 |",
     "```\nacme sync --all --retries 5\n```",
   )
-  expect flagged([text, text.replace("5", "7")]) == ["number: 1.md:1 against 1"]
+  expect listed([text, text.replace("5", "7")]) == ["number: 1.md:1 against 0.md:1"]
 }
 
 test "a step's own number isn't reported as a changed fact" {
-  expect flagged(["1. " + policy("Acme", "here"), "2. " + policy("Zen", "here")])
-    == ["layout: 1.md:1 against 1"]
+  expect listed(["1. " + policy("Acme", "here"), "2. " + policy("Zen", "here")])
+    == ["layout: 1.md:1 against 0.md:1"]
 }
 
 // Every form of each word and of its opposite, written out without the program's lists or rules.
@@ -76,8 +70,8 @@ const opposite_forms: List<(Text, Text)> = [
 test "any form of a word differs by a negation from any form of its opposite" {
   (positives, negatives) = each(opposite_forms)
   (positive, negative) = (each(positives.words().list()), each(negatives.words().list()))
-  expect flagged([policy("Acme", positive), policy("Zen", negative)])
-    == ["negation: 1.md:1 against 1"]
+  expect listed([policy("Acme", positive), policy("Zen", negative)])
+    == ["negation: 1.md:1 against 0.md:1"]
 }
 
 test "two forms of one word aren't opposites" {
@@ -85,7 +79,7 @@ test "two forms of one word aren't opposites" {
   forms = each(positives, negatives).words().list()
   (first, last) = (forms[0], forms[forms.size - 1])
   if [first, last].all(word => meaning.is_neutral(word)) {
-    expect flagged([policy("Acme", first), policy("Zen", last)]).is_empty()
+    expect listed([policy("Acme", first), policy("Zen", last)]).is_empty()
   }
 }
 
@@ -94,8 +88,8 @@ test "whatever word follows a figure is part of its number" (letters: [u8; 2]) {
   figure = each("9", "1.5", "$5", "20%", "1,000", "5-10", "½", "2nd")
   space = each(" ", "\n", "\u{a0}")
   units = letters.map(letter => "q{Char('a' + letter % 26)}")
-  expect flagged([0, 1].map(at => policy("Acme", "for {figure}{space}{units[at]}")))
-    == if units[0] == units[1] { [] } else { ["number: 1.md:1 against 1"] }
+  expect listed([0, 1].map(at => policy("Acme", "for {figure}{space}{units[at]}")))
+    == if units[0] == units[1] { [] } else { ["number: 1.md:1 against 0.md:1"] }
 }
 
 test "a month before a figure is part of its number, and is only a name elsewhere" {
@@ -105,9 +99,9 @@ test "a month before a figure is part of its number, and is only a name elsewher
   )
 
   (dated, december) = ("until X " + each("5", "5th", "2027"), "December")
-  expect flagged([month, december].map(name => policy("Acme", dated.replace("X", name))))
-    == ["number: 1.md:1 against 1"]
-  expect flagged([month, december].map(name => policy("Acme", "until {name}"))).is_empty()
+  expect listed([month, december].map(name => policy("Acme", dated.replace("X", name))))
+    == ["number: 1.md:1 against 0.md:1"]
+  expect listed([month, december].map(name => policy("Acme", "until {name}"))).is_empty()
 }
 
 // A block with a fact at X, the usual and the changed fact, and how they differ.
@@ -187,7 +181,7 @@ test "a fact is flagged wherever its block would otherwise have been shared" (
     (agreeing, stale) =
       (head + [block.replace("X", usual)] + tail, head + [block.replace("X", changed)] + tail)
     corpus = Corpus(numbered([pasted(agreeing, ours), pasted(agreeing, theirs)]))
-    is_taken = search.choose(corpus, search.Limits {}).is_taken
+    is_taken = search.choose(corpus, Limits {}).is_taken
     if not is_taken[head.size] or not is_taken[agreeing.size + head.size] { continue }
 
     for copies in [[agreeing, stale], [stale, agreeing]] {
@@ -199,11 +193,10 @@ test "a fact is flagged wherever its block would otherwise have been shared" (
 
 // A drawn neighbor can be a near copy as well, so this allows other listings, and other partners.
 fn expect_flagged_once(articles: [Text], line: Int, difference: Str) {
-  corpus = Corpus(numbered(articles))
-  all = find(corpus, search.choose(corpus, search.Limits {}), search.Limits {})
-  listed = all.filter(near => near.places.any(place => corpus.places[place].line == line))
-  expect listed.any(near => near.difference.name == difference)
-  expect listed.count(near => corpus.places[near.usual].line == line) <= 1
+  Found { corpus, entries } = found_in(articles)
+  on_line = entries.filter(near => near.places.any(place => corpus.places[place].line == line))
+  expect on_line.any(near => near.difference.name == difference)
+  expect on_line.count(near => corpus.places[near.usual].line == line) <= 1
 }
 
 fn sign_in(product: Str, steps: Str) -> Text {
@@ -212,19 +205,22 @@ fn sign_in(product: Str, steps: Str) -> Text {
 
 test "a changed fact is flagged in the first or the only block of a passage" {
   rest = "\n2. Click **Start export**, and wait for the email with your link."
-  expect flagged(["1. Restart Acme.{rest}", "1. Do not restart Zen.{rest}"])
-    == ["negation: 1.md:1 against 1"]
-  expect flagged([
+  expect listed(["1. Restart Acme.{rest}", "1. Do not restart Zen.{rest}"])
+    == ["negation: 1.md:1 against 0.md:1"]
+  expect listed([
     "You can move **Shared files** from Acme Mail to your Acme Mail archive.",
     "You cannot move **Team notebooks** from Zen Notes to your Zen Notes archive.",
-  ]) == ["negation: 1.md:1 against 1"]
+  ]) == ["negation: 1.md:1 against 0.md:1"]
 }
 
 test "each of several changed steps is flagged, even if none is left as it was" {
   acme = "1. Turn on **Shared files**.\n2. Allow Acme Mail 5 minutes.\n3. Enable **Sync**."
   zen = "1. Turn off **Team notebooks**.\n2. Allow Zen Notes 9 minutes.\n3. Disable **Backup**."
-  expect flagged([acme, zen])
-    == ["negation: 1.md:1 against 1", "number: 1.md:2 against 1", "negation: 1.md:3 against 1"]
+  expect listed([acme, zen]) == [
+    "negation: 1.md:1 against 0.md:1",
+    "number: 1.md:2 against 0.md:2",
+    "negation: 1.md:3 against 0.md:3",
+  ]
 }
 
 test "the stale one of three short steps is flagged, wherever it comes" {
@@ -235,25 +231,25 @@ test "the stale one of three short steps is flagged, wherever it comes" {
     sign_in("Acme", "2. {if at == stale { changed } else { usual }} **{label}**.")
   })
 
-  expect flagged(articles).filter(near => near.starts_with("negation"))
-    == ["negation: {stale}.md:2 against 1"]
+  expect listed(articles).filter(near => near.starts_with("negation"))
+    == ["negation: {stale}.md:2 against {if stale == 0 { 1 } else { 0 }}.md:2"]
 }
 
 test "a changed fact is flagged in a renumbered passage" {
   zen = sign_in("Zen", "3. Allow Zen Notes 10 minutes.").replace("1. ", "2. ")
-  expect flagged([sign_in("Acme", "2. Allow Acme Mail 5 minutes."), zen])
-    == ["layout: 1.md:1 against 1", "number: 1.md:2 against 1"]
+  expect listed([sign_in("Acme", "2. Allow Acme Mail 5 minutes."), zen])
+    == ["layout: 1.md:1 against 0.md:1", "number: 1.md:2 against 0.md:2"]
 }
 
 test "a step is flagged only where it's in a copied passage" {
   stale = "2. Allow Zen Notes 10 minutes."
   usual = sign_in("Acme", "2. Allow Acme Mail 5 minutes.")
   articles = ["1. Unplug it.\n{stale}", usual, usual, usual, sign_in("Acme", stale)]
-  expect flagged(articles) == ["number: 4.md:2 against 3"]
+  expect listed(articles) == ["number: 4.md:2 against 1.md:2 of 3"]
 }
 
 test "steps that would need too many blanks aren't copies" {
-  expect flagged([
+  expect listed([
     "1. Open **Folders**.\n2. Turn on **Shared files**.\n3. Click **Save**.",
     "1. Tap **Profile**.\n2. Turn off **Team notebooks**.\n3. Click **Done**.",
   ]).is_empty()
@@ -261,8 +257,8 @@ test "steps that would need too many blanks aren't copies" {
 
 test "a step that a number keeps out of a blank is listed, though the number is the same" {
   links = ["[Acme Mail](/v2/inbox)", "[Zen Notes](/v2/notebooks)"]
-  expect flagged(links.map(link => sign_in("Acme", "2. Open {link}.")))
-    == ["wording: 1.md:2 against 1"]
+  expect listed(links.map(link => sign_in("Acme", "2. Open {link}.")))
+    == ["wording: 1.md:2 against 0.md:2"]
 }
 
 // One article's copy of a passage, which may lack its first or its last block.
@@ -300,15 +296,14 @@ test "of any copies that only a fact keeps apart, one is flagged, whatever the l
   min_words: MinWords,
   max_blanks: MaxBlanks,
 ) {
-  limits = search.Limits { min_words, max_blanks }
+  limits = Limits { min_words, max_blanks }
   (head, tail) = (before.map(neighbor), after.map(neighbor))
   (articles, places) = copied(head, fact, tail, copies)
-  corpus = Corpus(numbered(articles))
-  listed = find(corpus, search.choose(corpus, limits), limits)
+  flagged = found_in(articles, limits).entries
     .filter(near => near.difference.name == fact_changes[fact].3)
     .flat_map(near => near.places)
 
-  is_listed = places.map(place => listed.has(place))
+  is_listed = places.map(place => flagged.has(place))
 
   // The search says which would have been shared, by running on copies that agree on the fact.
   var trials: List<List<Int>> = [List.filled_by(copies.size, at => at)]
@@ -345,7 +340,7 @@ test "nothing else is flagged, and nothing else is listed unless its names diffe
   min_words: MinWords,
   max_blanks: MaxBlanks,
 ) {
-  limits = search.Limits { min_words, max_blanks }
+  limits = Limits { min_words, max_blanks }
   var copies = drawn
   for edit each in copies {
     if has_same_names { each.names = drawn[0].names }
@@ -353,8 +348,8 @@ test "nothing else is flagged, and nothing else is listed unless its names diffe
   }
 
   (articles, places) = copied(unlike_neighbors[..2], fact, unlike_neighbors[2..], copies)
-  corpus = Corpus(numbered(articles))
-  for near in find(corpus, search.choose(corpus, limits), limits) {
+  Found { corpus, entries } = found_in(articles, limits)
+  for near in entries {
     usual = corpus.places[near.usual].article
     for place in near.places {
       article = corpus.places[place].article
@@ -371,16 +366,20 @@ test "nothing else is flagged, and nothing else is listed unless its names diffe
 
 test "a number and its unit may stand for two words" {
   steps = ["Acme holds 1,000 contacts.", "Zen Notes holds unlimited invoices."]
-  expect flagged(steps.map(step => sign_in("Acme", "2. {step}"))) == ["number: 1.md:2 against 1"]
+  expect listed(steps.map(step => sign_in("Acme", "2. {step}")))
+    == ["number: 1.md:2 against 0.md:2"]
 }
 
 // Neither pair has enough words in common, but the search would join them through the third step.
 test "a stale step is flagged if it would be shared by way of another article" {
   (usual, stale) = ("Zen Notes can export invoices.", "Acme cannot export contacts.")
-  third = each("Acme can export invoices.", "Zen Notes can export contacts.")
+
+  // The first of these is a near copy of the stale step by itself, and a closer one.
+  (third, closest) =
+    each(("Acme can export invoices.", "2.md:1"), ("Zen Notes can export contacts.", "0.md:2"))
   articles = [sign_in("Acme", "2. {usual}"), sign_in("Acme", "2. {stale}")]
-  expect flagged(articles).is_empty()
-  expect flagged(articles + ["2. {third}"]).has("negation: 1.md:2 against 1")
+  expect listed(articles).is_empty()
+  expect listed(articles + ["2. {third}"]).has("negation: 1.md:2 against {closest}")
 }
 
 // The drawn steps have fewer than ten words, and no facts but those in `fact_words`.
@@ -428,37 +427,39 @@ test "a short step among unrelated text is listed only if it's a near copy by it
         "Background syncing drains a phone quickly while traveling.\n\n{steps[1]}\n\nClose it.",
       ]
 
-      listed = flagged(articles).map(near => near.cut(' ').1 else "")
-      expect listed == if is_worth_listing(steps[0], steps[1]) { ["1.md:3 against 1"] } else { [] }
+      found = listed(articles).map(near => near.cut(' ').1 else "")
+      expect found
+        == if is_worth_listing(steps[0], steps[1]) { ["1.md:3 against 0.md:3"] } else { [] }
     }
   }
 }
 
 // The other passes take these for the same words in another order.
 test "a negation that has only moved is flagged" {
-  expect flagged(["Acme does not only sync notes.", "Acme does only not sync notes."])
-    == ["negation: 1.md:1 against 1"]
-  expect flagged(["Acme does only not sync notes.", "Acme does not only sync notes."])
-    == ["negation: 1.md:1 against 1"]
+  expect listed(["Acme does not only sync notes.", "Acme does only not sync notes."])
+    == ["negation: 1.md:1 against 0.md:1"]
+  expect listed(["Acme does only not sync notes.", "Acme does not only sync notes."])
+    == ["negation: 1.md:1 against 0.md:1"]
 }
 
 // Drawn copies seldom need more than three blanks.
 test "steps that need four blanks are copies if four are allowed" {
   lead = "1. Open **LABEL** in NAME, choose **MENU**, and then read LINK before you go on.\n"
-  corpus = Corpus(numbered([
+  articles = [
     pasted([lead + "2. Restart NAME."], [0; 5]),
     pasted([lead + "2. Never restart NAME."], [1; 5]),
-  ]))
+  ]
 
-  limits = search.Limits { min_words: 18, max_blanks: each(3, 4) }
-  found = find(corpus, search.choose(corpus, limits), limits)
+  limits = Limits { min_words: 18, max_blanks: each(3, 4) }
+  found = found_in(articles, limits).entries
   expect found.any(near => near.difference is :negation) == (limits.max_blanks == 4)
 }
 
 test "a changed fact is flagged in text that only resembles a link definition, or follows one" {
   lead = each("- [Trash][bin]: ", "- [ ] Check [Trash]: ", "[^note]: ", "[bin]: /trash\n")
   articles = ["for 30 days", "for 60 days"].map(rule => lead + policy("Acme", rule))
-  expect flagged(articles) == ["number: 1.md:{lead.count("\n") + 1} against 1"]
+  line = lead.count("\n") + 1
+  expect listed(articles) == ["number: 1.md:{line} against 0.md:{line}"]
 }
 
 // None of these hides the line below it from a reader.
@@ -489,20 +490,20 @@ test "a changed fact is flagged in any sentence that a reader sees" (drawn: Open
     for marker in ["", "- ", "1. ", "> "] {
       lead = "{above}\n{marker}{opening} "
       articles = ["for 30 days", "for 60 days"].map(rule => lead + policy("Acme", rule))
-      expect flagged(articles).map(near => near.cut(':').0) == ["number"]
+      expect listed(articles).map(near => near.cut(':').0) == ["number"]
     }
   }
 }
 
 test "a negation is flagged when a backtick stands for its apostrophe" {
-  expect flagged(["You can export your files.", "You can`t export your files."])
-    == ["negation: 1.md:1 against 1"]
+  expect listed(["You can export your files.", "You can`t export your files."])
+    == ["negation: 1.md:1 against 0.md:1"]
 }
 
 test "a number is flagged when only its sign or the case of its unit has changed" {
   (first, second) = each(("5Mb", "5MB"), ("<5 GB", ">5 GB"), ("1:2", "1/2"), ("–5", "5"))
-  expect flagged([first, second].map(limit => "Uploads are capped at {limit} each."))
-    == ["number: 1.md:1 against 1"]
+  expect listed([first, second].map(limit => "Uploads are capped at {limit} each."))
+    == ["number: 1.md:1 against 0.md:1"]
 }
 
 // A step with a fact at X, the usual and the changed fact. WHO and WHICH differ between copies.
@@ -533,15 +534,13 @@ test "a fact is flagged whichever small words come with it, or differ beside it"
         corpus = Corpus(
           numbered([ours, theirs].map(each => sign_in("Acme", "2. " + each.replace("X", fact))))
         )
-        search.choose(corpus, search.Limits {}).is_taken[1]
+        search.choose(corpus, Limits {}).is_taken[1]
       })
 
       if not is_shared { continue }
       steps = [ours.replace("X", usual), theirs.replace("X", changed)]
-      listed = flagged(steps.map(each => sign_in("Acme", "2. {each}")))
-      if not listed.any(near => near.cut(':').0 is "number" | "negation") {
-        missed.push(copy steps)
-      }
+      found = listed(steps.map(each => sign_in("Acme", "2. {each}")))
+      if not found.any(near => near.cut(':').0 is "number" | "negation") { missed.push(copy steps) }
     }
   }
 
@@ -550,9 +549,8 @@ test "a fact is flagged whichever small words come with it, or differ beside it"
 
 test "two steps aren't copies just because they have the same long name" {
   steps = "Launch NAME from your home screen.\n\nUpdate NAME by Jan. 5."
-  corpus = Corpus(numbered(["Zen Notes", "Acme"].map(name => steps.replace("NAME", name))))
-  limits = search.Limits { min_words: 0, max_blanks: 2 }
-  expect find(corpus, search.choose(corpus, limits), limits).is_empty()
+  articles = ["Zen Notes", "Acme"].map(name => steps.replace("NAME", name))
+  expect listed(articles, Limits { min_words: 0, max_blanks: 2 }).is_empty()
 }
 
 // Each list has steps that look alike, though their verbs or other ordinary words differ. Each step
@@ -601,9 +599,7 @@ fn Told.differs_only_by_fact(self, other: Told) -> Bool {
 
 // Returns the listed articles that aren't shown beside such a copy, though they have one.
 fn compared_wrongly(all: [Told]) -> List<Text> {
-  corpus = Corpus(numbered(all.map(told => told.article)))
-  found = find(corpus, search.choose(corpus, Limits {}), Limits {})
-    .filter(near => near.difference.is_fact())
+  found = found_in(all.map(told => told.article)).entries.filter(near => near.difference.is_fact())
 
   // Each article has two blocks.
   pairs = found.flat_map(near => near.places.map(place => (all[place / 2], all[near.usual / 2])))
@@ -647,8 +643,7 @@ test "a block stays beside its closest copy when that copy has a closer one" {
 fn compared_in_every_order(steps: [Text]) -> List<List<Text>> {
   orders = [[0, 1, 2], [0, 2, 1], [1, 0, 2], [1, 2, 0], [2, 0, 1], [2, 1, 0]]
   orders.map(order => {
-    corpus = Corpus(numbered(order[..].map(at => sign_in("Orb", "2. {steps[at]}"))))
-    find(corpus, search.choose(corpus, Limits {}), Limits {})
+    found_in(order[..].map(at => sign_in("Orb", "2. {steps[at]}"))).entries
       .filter(near => near.difference.is_fact())
       .map(near => "{order[near.places[0] / 2]} against {order[near.usual / 2]}")
       .sorted()
@@ -700,10 +695,9 @@ test "a fact stays listed when the unrelated step that it was listed against is 
     "cannot export invoices",
     "cannot export invoices",
   ]
-  corpus = Corpus(numbered(facts[..].map(fact => "Acme {fact}.\n\nSign in to Acme.")))
-  limits = Limits { min_words: 0, max_blanks: 1 }
-  found = find(corpus, search.choose(corpus, limits), limits)
-  listed = found.flat_map(near => near.places).map(place => corpus.places[place].article)
-  expect listed.has(0) or (listed.has(3) and listed.has(4))
-  expect found.all(near => corpus.places[near.usual].line == 1)
+  articles = facts[..].map(fact => "Acme {fact}.\n\nSign in to Acme.")
+  Found { corpus, entries } = found_in(articles, Limits { min_words: 0, max_blanks: 1 })
+  flagged = entries.flat_map(near => near.places).map(place => corpus.places[place].article)
+  expect flagged.has(0) or (flagged.has(3) and flagged.has(4))
+  expect entries.all(near => corpus.places[near.usual].line == 1)
 }

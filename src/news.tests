@@ -1,27 +1,30 @@
+import ./finding_helpers { found_on_adding }
 import ./helpers { library_with, numbered, pick }
-import ./library { Library }
+import ./library { Files, Library }
 import ./reuse
 
-fn listed(stored: Library, added: [Text], limits: Limits = Limits {}) -> List<Text> {
-  var batch = Batch(stored, Map.of_pairs(numbered(added).map((path, text) => ("n{path}", text))))
+// The old snippets have gained their uses, as they have when the command looks for near copies.
+fn batch_after_reuse(stored: Library, added: Files) -> Batch {
+  var batch = Batch(stored, added)
   gained = reuse.find(batch)
   batch.uses.append(gained)
-  find(batch, batch.search_the_rest(limits), limits).map(near => {
-    [places, usuals] = [near.places, [near.usual] + near.new_usuals].map(
-      all => all.map(place => batch.corpus.location(place)).join(" ")
-    ) else panic("there are two")
-    "{near.difference.name}: {places} against {usuals}"
-  })
+  batch
+}
+
+// The new articles are n0.md, n1.md and so on.
+fn told(stored: Library, added: [Text]) -> List<Text> {
+  files = Map.of_pairs(numbered(added).map((path, text) => ("n{path}", text)))
+  found_on_adding(batch_after_reuse(stored, files)).described()
 }
 
 fn upload(size: Int) -> Text { "Each upload may be as large as {size} MB on the free plan." }
 
 test "an entry is kept only if a new article is on one side of it" {
   stored = library_with([], [upload(25), upload(25), upload(10)])
-  expect listed(stored, ["Hello"]).is_empty()
-  expect listed(stored, [upload(50)]) == ["number: n0.md:1 against a0.md:1"]
-  expect listed(stored, [upload(10)]) == ["number: a2.md:1 n0.md:1 against a0.md:1"]
-  expect listed(stored, [upload(25)]) == ["number: a2.md:1 against a0.md:1 n0.md:1"]
+  expect told(stored, ["Hello"]).is_empty()
+  expect told(stored, [upload(50)]) == ["number: n0.md:1 against a0.md:1 of 2"]
+  expect told(stored, [upload(10)]) == ["number: a2.md:1 n0.md:1 against a0.md:1 of 2"]
+  expect told(stored, [upload(25)]) == ["number: a2.md:1 against a0.md:1 n0.md:1 of 3"]
 }
 
 test "text inside an old snippet is compared, at its line in the full article" {
@@ -35,10 +38,10 @@ test "text inside an old snippet is compared, at its line in the full article" {
     [("s", "{first}\n\n{middle}\n\n{last}"), ("t", upload(25))],
     [tags, tags, "{first}\n\n{last}"],
   )
-  expect listed(stored, ["Hello"]).is_empty()
-  expect listed(stored, [upload(50)]) == ["number: n0.md:1 against a0.md:7"]
-  expect listed(stored, ["{first}\n\n{middle}\n\n{last}"])
-    == ["step: a2.md:3 against a0.md:3 n0.md:3"]
+  expect told(stored, ["Hello"]).is_empty()
+  expect told(stored, [upload(50)]) == ["number: n0.md:1 against a0.md:7 of 2"]
+  expect told(stored, ["{first}\n\n{middle}\n\n{last}"])
+    == ["removed: a2.md:3 against a0.md:3 n0.md:3 of 3"]
 }
 
 // Two articles use the snippet s, with these values for its blank x.
@@ -55,16 +58,16 @@ test "a new copy of an old snippet is listed for a changed fact, however short t
   )
 
   against = if copy_of_it.contains("Unlock") { "a1.md:1" } else { "a0.md:1" }
-  expect listed(with_snippet(body, ["Share", "Lock"]), [copy_of_it])
-    == ["{reason}: n0.md:1 against {against}"]
+  expect told(with_snippet(body, ["Share", "Lock"]), [copy_of_it])
+    == ["{reason}: n0.md:1 against {against} of 2"]
 }
 
 test "a short block isn't listed unless the whole snippet is there" {
   stored = with_snippet(`Open {{x}}.` + "\n\nWait 5 minutes.", ["Acme", "Zen"])
-  expect listed(stored, ["Open Orbit.\n\nWait 9 minutes."]) == ["number: n0.md:3 against a0.md:3"]
-  expect listed(stored, ["Wait 9 minutes.", "Go home.\n\nWait 9 minutes.", "Open Orbit."])
-    .is_empty()
-  expect listed(with_snippet(`Restart {{x}}.`, ["Acme", "Zen"]), ["Never close Acme."]).is_empty()
+  expect told(stored, ["Open Orbit.\n\nWait 9 minutes."])
+    == ["number: n0.md:3 against a0.md:3 of 2"]
+  expect told(stored, ["Wait 9 minutes.", "Go home.\n\nWait 9 minutes.", "Open Orbit."]).is_empty()
+  expect told(with_snippet(`Restart {{x}}.`, ["Acme", "Zen"]), ["Never close Acme."]).is_empty()
 }
 
 // A block of a snippet, with the facts that a copy may have in its place.
@@ -137,11 +140,9 @@ test "a new copy with another fact never uses the old snippet, and the report na
 
   body = filled(usual, [`{{b0}}`, `{{b1}}`, `{{b2}}`])
   stored = library_with([("s", body)], tags + old_copies.map(each => each.text(forms)))
-  var batch = Batch(stored, numbered(new_copies.map(each => each.text(forms))))
-  gained = reuse.find(batch)
-  batch.uses.append(gained)
+  batch = batch_after_reuse(stored, numbered(new_copies.map(each => each.text(forms))))
   options = Limits { min_words: limits.0, max_blanks: limits.1 }
-  named = find(batch, batch.search_the_rest(options), options)
+  named = found_on_adding(batch, options).entries
     .filter(near => near.difference.is_fact())
     .flat_map(near => near.places + [near.usual] + near.new_usuals)
 

@@ -1,10 +1,7 @@
 // These tests know where each picture's address is because they put it there.
 import ./batch { Batch }
-import ./corpus { Corpus }
-import ./entries { NearCopy }
+import ./finding_helpers { found_on_adding, listed }
 import ./helpers { library_with, numbered, owners, pick }
-import ./near_copies
-import ./news
 import ./search { Limits }
 
 // Each has its address at U.
@@ -57,19 +54,10 @@ fn Style.article(self, text: Str, id: Str) -> Text {
   pick(layouts, @layout).replace("P", "\0").replace("T", text).replace("\0", @picture_with(id))
 }
 
-fn describe(corpus: Corpus, found: [NearCopy]) -> List<Text> {
-  found.map(near => "{near.difference.name}: {corpus.location(near.places[0])}")
-}
-
-fn listed(articles: [Text], limits: Limits = Limits {}) -> List<Text> {
-  corpus = Corpus(numbered(articles))
-  describe(corpus, near_copies.find(corpus, search.choose(corpus, limits), limits))
-}
-
 // The library has two uses of the snippet.
 fn listed_on_adding(snippet: Str, articles: [Text], limits: Limits = Limits {}) -> List<Text> {
   batch = Batch(library_with([("s", snippet)], [`{{> s}}`, `{{> s}}`]), numbered(articles))
-  describe(batch.corpus, news.find(batch, batch.search_the_rest(limits), limits))
+  found_on_adding(batch, limits).described()
 }
 
 type MinWords = Size where it <= 12
@@ -110,14 +98,16 @@ test "a changed number is listed beside any picture, or in its description" (
     })
 
     is_negated = described[0].contains("do-not") != described[1].contains("do-not")
-    expect listed(described) == [if is_negated { "negation: 1.md:1" } else { "number: 1.md:1" }]
+    expect listed(described)
+      == ["{if is_negated { "negation" } else { "number" }}: 1.md:1 against 0.md:1"]
   }
 }
 
 test "an address in a code sample is code, and is compared" {
   form = each("`P`", "```\nP\n```", "~~~\nP\n~~~", "    P", "> ~~~\n> P\n> ~~~", "<pre>P</pre>")
   style = Style { picture: each(0, 3), address: 0, layout: 0 }
-  expect listed(ids[..2].map(id => form.replace("P", style.picture_with(id)))) == ["number: 1.md:1"]
+  expect listed(ids[..2].map(id => form.replace("P", style.picture_with(id))))
+    == ["number: 1.md:1 against 0.md:1"]
 }
 
 test "five words that two steps share make a passage for their pictures, and fewer don't" {
@@ -135,5 +125,6 @@ test "a missing step is listed once, though each copy has its own address for it
   style = Style { picture: 0, address: 0, layout: 0 }
   whole = ids[..2].map(id => "- {owners}\n- Back up.\n\n  {style.picture_with(id)}\n\n- Close it.")
   found = listed(["- {owners}\n- Close it."] + whole)
-  expect found.filter(entry => entry.starts_with("step")) == ["step: 0.md:2"]
+  expect found.filter(entry => entry.cut(':').0 is "added" | "removed")
+    == ["removed: 0.md:2 against 1.md:2 of 2"]
 }

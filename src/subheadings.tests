@@ -1,14 +1,5 @@
-import ./helpers { numbered, owners }
-import ./near_copies
-import ./search { Limits }
-
-fn listed(articles: [Text]) -> List<Text> {
-  corpus = Corpus(numbered(articles))
-  near_copies.find(corpus, search.choose(corpus, Limits {}), Limits {}).map(near => {
-    locations = near.places.map(place => corpus.location(place)).join(" ")
-    "{near.difference.name}: {locations} against {corpus.location(near.usual)}"
-  })
-}
+import ./finding_helpers { listed }
+import ./helpers { owners }
 
 // Makes an article of each text, in the form X, with the same paragraph below it.
 fn above_owners(form: Str, texts: [Text]) -> List<Text> {
@@ -41,8 +32,8 @@ test "an entry stays whole if the same text is a subheading in only some of its 
   step = "- Go.\n\n"
   expect listed([usual, usual, changed, changed]).is_empty()
   expect listed([usual, usual, changed, step + changed])
-    == ["wording: 2.md:1 3.md:3 against 0.md:1"]
-  expect listed([usual, step + usual, changed]) == ["wording: 2.md:1 against 0.md:1"]
+    == ["wording: 2.md:1 3.md:3 against 0.md:1 of 2"]
+  expect listed([usual, step + usual, changed]) == ["wording: 2.md:1 against 0.md:1 of 2"]
 }
 
 test "subheadings that differ by a number or a negation are still listed" {
@@ -73,12 +64,12 @@ test "a reworded subheading isn't listed for a number that it shares with the ot
   ]
 
   expect listed(above_owners("## X", headings[..3])).is_empty()
-  expect listed(above_owners("## X", headings)) == ["number: 3.md:1 against 0.md:1"]
+  expect listed(above_owners("## X", headings)) == ["number: 3.md:1 against 0.md:1 of 2"]
 }
 
 test "a subheading that one copy lacks is listed, even if another subheading follows it" {
   rest =
     "## Getting support\n\nIf you still need help, contact the support team from your profile page."
   expect listed(["{owners}\n\n## Troubleshooting\n\n{rest}", "{owners}\n\n{rest}"])
-    == ["step: 1.md:3 against 0.md:3"]
+    == ["removed: 1.md:3 against 0.md:3"]
 }
