@@ -2,19 +2,8 @@
 import server/scenarios {
   CommandResult, check_all_or_nothing, check_concurrent, read_file, run_command, write_file,
 }
+import ./command_helpers { expect_summary, failure, with_files }
 import ./helpers { owners }
-import ./main
-
-fn with_files(files: [(Text, Text)], scene: fn()) {
-  scenarios.run(main.main, autostart: false, () => {
-    for (path, text) in files { write_file(path, text) }
-    scene()
-  })
-}
-
-fn failure(message: Str) -> CommandResult {
-  CommandResult { exit_code: 1, stderr: "snippets: {message}\n" }
-}
 
 fn retention(app: Str, days: Int = 30) -> Text {
   "Items stay in the {app} trash for {days} days, and are then removed for good.\n"
@@ -150,12 +139,9 @@ test "two additions with one output act as if one came after the other" with sce
   })
 }
 
-// Runs add, and expects the first four lines that it prints.
 fn expect_added(added: Str, old_snippets: Str, new_snippets: Str, found: Str) {
-  expect run_command("add lib new out") == CommandResult {
-    stdout: "Added {added}.\nReplaced {old_snippets}.\nReplaced {new_snippets}.\n"
-      + "Found {found} with a different number or negation.\nThe details are in out/report.md.\n",
-  }
+  work = "Added {added}.\nReplaced {old_snippets}.\nReplaced {new_snippets}."
+  expect_summary("add lib new out", work, found)
 }
 
 const no_new_snippets = "0 copies with 0 new snippets, which saves 0 words"
@@ -366,13 +352,11 @@ test "a new copy with another currency is listed against the old snippet" with s
   ]
 
   with_files(files, () => {
-    expect run_command("add lib new out").stdout == """
-      Added 1 article to a library of 2.
-      Replaced 0 copies with 0 old snippets, which saves 0 words.
-      Replaced 0 copies with 0 new snippets, which saves 0 words.
-      Found 1 near copy, 1 with a different number or negation.
-      The details are in out/report.md.
-
-      """
+    expect_added(
+      "1 article to a library of 2",
+      "0 copies with 0 old snippets, which saves 0 words",
+      no_new_snippets,
+      "1 near copy, 1",
+    )
   })
 }

@@ -2,6 +2,7 @@
 import server/scenarios {
   CommandResult, check_all_or_nothing, check_concurrent, read_file, run_command, write_file,
 }
+import ./command_helpers { expect_in_report, failure, nothing_shared, with_extracted }
 import ./helpers { owners }
 
 fn sign_in(product: Str) -> Text {
@@ -20,10 +21,6 @@ fn with_tool(scene: fn()) {
   ]
 
   scenarios.run(main, autostart: false, files: files, scene)
-}
-
-fn failure(message: Str) -> CommandResult {
-  CommandResult { exit_code: 1, stderr: "snippets: {message}\n" }
 }
 
 test "expand writes each article out in full" with scenarios {
@@ -126,24 +123,13 @@ fn export_article(product: Str, third_step: Str) -> Text {
     """
 }
 
-// Runs extract on two articles, and checks its summary before the rest of the scene.
-fn with_extracted(acme: Str, zen: Str, replaced: Str, found: Str, scene: fn()) {
-  files: List<(Str, [u8])> = [("help/acme.md", acme), ("help/zen.md", zen)]
-  scenarios.run(main, autostart: false, files: files, () => {
-    expect run_command("extract help out") == CommandResult {
-      stdout: "Read 2 articles. Replaced {replaced}.\n"
-        + "Found {found} with a different number or negation.\n"
-        + "The details are in out/report.md.\n",
-    }
-
-    scene()
-  })
-}
-
 fn expect_third_step_flagged(acme: Str, zen: Str, fact: Str) {
   replaced = "4 copies with 2 snippets, which saves 38 words"
-  articles = (export_article("Acme Mail", acme), export_article("Zen Notes", zen))
-  with_extracted(articles.0, articles.1, replaced, "1 near copy, 1", () => {
+  articles: List<(Text, Text)> = [
+    ("acme.md", export_article("Acme Mail", acme)),
+    ("zen.md", export_article("Zen Notes", zen)),
+  ]
+  with_extracted(articles, replaced, "1 near copy, 1", () => {
     expect read_file("out/articles/acme.md")?.contains("\n3. {acme}\n") == true
     expect read_file("out/articles/zen.md")?.contains("\n3. {zen}\n") == true
     listing = "differ by a {fact}\n\n### zen.md:7\n\nCompare acme.md:7.\n"
@@ -184,7 +170,7 @@ test "a step's own number has no unit" with scenarios {
   acme = export_article("Acme Mail", "Acme Mail keeps exports for 30 days.")
   zen = export_article("Zen Notes", "Zen Notes keeps exports for 30 days.")
   replaced = "2 copies with 1 snippet, which saves 48 words"
-  with_extracted(acme, zen, replaced, "0 near copies, 0", () => {
+  with_extracted([("acme.md", acme), ("zen.md", zen)], replaced, "0 near copies, 0", () => {
     expect read_file("out/snippets/export-data-need.md")?.contains(`3. {{product}} keeps`) == true
   })
 }
@@ -211,8 +197,7 @@ test "a stale step is flagged at the end of its passage" with scenarios {
   acme = export_article("Acme Mail", "Allow Acme Mail 5 minutes.").cut_text("4. ").0
   zen = export_article("Zen Notes", "Allow Zen Notes 10 minutes.").cut_text("4. ").0
   with_extracted(
-    acme,
-    zen,
+    [("acme.md", acme), ("zen.md", zen)],
     "2 copies with 1 snippet, which saves 25 words",
     "1 near copy, 1",
     () => {
@@ -243,13 +228,7 @@ test "steps that look alike aren't flagged in passages that aren't copies" with 
     3. Close the app.
 
     """
-  with_extracted(
-    acme,
-    zen,
-    "0 copies with 0 snippets, which saves 0 words",
-    "0 near copies, 0",
-    () => {},
-  )
+  with_extracted([("acme.md", acme), ("zen.md", zen)], nothing_shared, "0 near copies, 0", () => {})
 }
 
 test "steps that differ by a hyphenated prefix stay separate, and are flagged" with scenarios {
@@ -300,36 +279,25 @@ test "each file among the articles is either written or named" with scenarios {
   })
 }
 
-// Runs extract on these articles, checks its summary, and expects these pieces in the report.
-fn expect_report(articles: [(Text, Text)], summary: Str, pieces: [Text]) {
-  scenarios.run(main, autostart: false, () => {
-    for (name, text) in articles { write_file("help/{name}", text) }
-    expect run_command("extract help out")
-      == CommandResult { stdout: "{summary}\nThe details are in out/report.md.\n" }
-    report = read_file("out/report.md") else panic("the report was written")
-    for piece in pieces { expect report.contains(piece) }
-  })
-}
-
 fn billing(title: Str, step: Str) -> Text {
   "# {title}\n\n- Open **Billing**, and choose the account that you want to change.\n- {step}\n"
 }
 
 test "a stale date is compared with the same step, and not one with the same name" with scenarios {
-  expect_report(
+  with_extracted(
     [
       ("close.md", billing("Leave", "Close Zen Notes.")),
       ("pay-acme.md", billing("Pay for Acme", "Pay Acme by March 5.")),
       ("pay-zen.md", billing("Pay for Zen Notes", "Pay Zen Notes by January 5.")),
     ],
-    "Read 3 articles. Replaced 3 copies with 1 snippet, which saves 22 words.\n"
-      + "Found 1 near copy, 1 with a different number or negation.",
-    ["### pay-zen.md:4\n\nCompare pay-acme.md:4.\n", "⟦March → January⟧"],
+    "3 copies with 1 snippet, which saves 22 words",
+    "1 near copy, 1",
+    () => expect_in_report(["### pay-zen.md:4\n\nCompare pay-acme.md:4.\n", "⟦March → January⟧"]),
   )
 }
 
 test "a changed fact is compared with its closest copy, though another is commoner" with scenarios {
-  expect_report(
+  with_extracted(
     [
       (
         "acme.md",
@@ -348,9 +316,9 @@ test "a changed fact is compared with its closest copy, though another is common
         billing("Zen Notes", "Move the files to **Shared files** in Zen Notes within 5 days."),
       ),
     ],
-    "Read 4 articles. Replaced 6 copies with 2 snippets, which saves 37 words.\n"
-      + "Found 2 near copies, 1 with a different number or negation.",
-    ["differ by a number\n\n### orbit.md:4\n\nCompare zen.md:4.\n"],
+    "6 copies with 2 snippets, which saves 37 words",
+    "2 near copies, 1",
+    () => expect_in_report(["differ by a number\n\n### orbit.md:4\n\nCompare zen.md:4.\n"]),
   )
 }
 
@@ -363,28 +331,28 @@ fn jekyll(title: Str, product: Str, last_line: Str, after: Str) -> Text {
 
 test "no blank falls inside a Jekyll code sample" with scenarios {
   after = "\nThen restart the server and open the dashboard in your browser.\n"
-  expect_report(
+  with_extracted(
     [
       ("acme.md", jekyll("Set up Acme", "Acme", "client.connect", after)),
       ("zen.md", jekyll("Set up Zen", "Zen", "client.connect", after)),
     ],
-    "Read 2 articles. Replaced 4 copies with 2 snippets, which saves 24 words.\n"
-      + "Found 1 near copy, 0 with a different number or negation.",
-    ["### zen.md:5\n\nCompare acme.md:5.\n"],
+    "4 copies with 2 snippets, which saves 24 words",
+    "1 near copy, 0",
+    () => expect_in_report(["### zen.md:5\n\nCompare acme.md:5.\n"]),
   )
 }
 
 test "no snippet ends inside a Jekyll code sample" with scenarios {
   read_mail = "client.inbox.each do |message| puts message.subject end"
   sync = "Sync::Folder.all(client).map(&:refresh).compact if ready and online"
-  expect_report(
+  with_extracted(
     [
       ("mail.md", jekyll("Read mail", "Acme", read_mail, "")),
       ("sync.md", jekyll("Sync folders", "Acme", sync, "")),
     ],
-    "Read 2 articles. Replaced 2 copies with 1 snippet, which saves 13 words.\n"
-      + "Found 0 near copies, 0 with a different number or negation.",
-    [],
+    "2 copies with 1 snippet, which saves 13 words",
+    "0 near copies, 0",
+    () => {},
   )
 }
 
@@ -410,33 +378,33 @@ const step_heading = "## Near copies with a step added or missing\n\n"
 
 test "a copy that lacks a step is listed, and not as a negation" with scenarios {
   warned = firmware_steps[..2] + ["Do not unplug the device."] + firmware_steps[2..]
-  expect_report(
+  with_extracted(
     [("acme.md", firmware("Acme", warned)), ("zen.md", firmware("Zen", firmware_steps))],
-    "Read 2 articles. Replaced 4 copies with 2 snippets, which saves 30 words.\n"
-      + "Found 1 near copy, 0 with a different number or negation.",
-    [
+    "4 copies with 2 snippets, which saves 30 words",
+    "1 near copy, 0",
+    () => expect_in_report([
       step_heading
         + "### zen.md:5\n\nCompare acme.md:5.\n\n"
         + "This was removed:\n\n```\n⟦- Do not unplug the device. → ⟧\n```\n",
-    ],
+    ]),
   )
 }
 
 test "an added step is listed besides the step that it renumbers" with scenarios {
   longer = firmware_steps[..2] + ["Back up your photos."] + firmware_steps[2..3]
-  expect_report(
+  with_extracted(
     [
       ("acme.md", firmware("Acme", firmware_steps[..3], is_numbered: true)),
       ("zen.md", firmware("Zen", longer, is_numbered: true)),
     ],
-    "Read 2 articles. Replaced 2 copies with 1 snippet, which saves 14 words.\n"
-      + "Found 2 near copies, 0 with a different number or negation.",
-    [
+    "2 copies with 1 snippet, which saves 14 words",
+    "2 near copies, 0",
+    () => expect_in_report([
       step_heading
         + "### zen.md:5\n\nCompare acme.md:5.\n\n"
         + "This was added:\n\n```\n⟦ → 3. Back up your photos.⟧\n```\n",
       "other step numbers or spacing\n\n### zen.md:6\n\nCompare acme.md:5.\n",
-    ],
+    ]),
   )
 }
 
@@ -448,29 +416,31 @@ fn closing(product: Str, middle: Str) -> Text {
 
 test "a copy that lacks a paragraph is listed against the commoner ones" with scenarios {
   middle = "Shared folders are deleted after 30 days.\n\n"
-  expect_report(
+  with_extracted(
     [
       ("acme.md", closing("Acme", "")),
       ("orbit.md", closing("Orbit", middle)),
       ("zen.md", closing("Zen", middle)),
     ],
-    "Read 3 articles. Replaced 2 copies with 1 snippet, which saves 32 words.\n"
-      + "Found 1 near copy, 0 with a different number or negation.",
-    [step_heading + "### acme.md:5\n\nCompare orbit.md:5 and 1 more like it.\n"],
+    "2 copies with 1 snippet, which saves 32 words",
+    "1 near copy, 0",
+    () => expect_in_report([
+      step_heading + "### acme.md:5\n\nCompare orbit.md:5 and 1 more like it.\n",
+    ]),
   )
 }
 
 test "a step isn't listed at the end of a passage, or in one that's too short" with scenarios {
-  expect_report(
+  with_extracted(
     [
       ("acme.md", firmware("Acme", firmware_steps + ["Put the cable back in its box."])),
       ("zen.md", firmware("Zen", firmware_steps)),
       ("photos.md", "# Photos\n\n- Click **Save**.\n- Back up your photos.\n- Close the app.\n"),
       ("themes.md", "# Themes\n\n- Click **Save**.\n- Close the app.\n"),
     ],
-    "Read 4 articles. Replaced 2 copies with 1 snippet, which saves 30 words.\n"
-      + "Found 0 near copies, 0 with a different number or negation.",
-    [],
+    "2 copies with 1 snippet, which saves 30 words",
+    "0 near copies, 0",
+    () => {},
   )
 }
 
@@ -480,60 +450,68 @@ const wording_heading = "## Near copies that are worded differently\n\n"
 test "look-alike subheadings aren't counted, and leave no section behind" with scenarios {
   zen = "# Zen Notes\n\n## Export all your contacts to a file\n\n"
   replaced = "2 copies with 1 snippet, which saves 13 words"
-  with_extracted("{acme_export}{owners}\n", "{zen}{owners}\n", replaced, "0 near copies, 0", () => {
-    expect read_file("out/articles/zen.md") == zen + `{{> export-data-need}}` + "\n"
-    expect read_file("out/report.md")?.contains("original articles.\n\n## Snippets\n") == true
-  })
+  with_extracted(
+    [("acme.md", "{acme_export}{owners}\n"), ("zen.md", "{zen}{owners}\n")],
+    replaced,
+    "0 near copies, 0",
+    () => {
+      expect read_file("out/articles/zen.md") == zen + `{{> export-data-need}}` + "\n"
+      expect read_file("out/report.md")?.contains("original articles.\n\n## Snippets\n") == true
+    },
+  )
 }
 
 test "look-alike subheadings may be at any level, or underlined" with scenarios {
-  expect_report(
+  with_extracted(
     [
       ("acme.md", "{acme_export}{owners}\n"),
       ("orbit.md", "# Orbit Drive\n\n### Export your contacts to a file\n\n{owners}\n"),
       ("zen.md", "# Zen Notes\n\nExport all your contacts to a file\n---\n\n{owners}\n"),
     ],
-    "Read 3 articles. Replaced 3 copies with 1 snippet, which saves 26 words.\n"
-      + "Found 0 near copies, 0 with a different number or negation.",
-    [],
+    "3 copies with 1 snippet, which saves 26 words",
+    "0 near copies, 0",
+    () => {},
   )
 }
 
 test "like subheadings count toward the passage around a short near copy" with scenarios {
   zen = "# Zen Notes\n\n## How to export your contacts to a file\n\n"
-  expect_report(
+  with_extracted(
     [
       ("acme.md", acme_export + "Pick a format, and wait for the download.\n"),
       ("zen.md", zen + "Pick a format, and then wait for the download.\n"),
     ],
-    "Read 2 articles. Replaced 0 copies with 0 snippets, which saves 0 words.\n"
-      + "Found 1 near copy, 0 with a different number or negation.",
-    [wording_heading + "### zen.md:5\n\nCompare acme.md:5.\n"],
+    nothing_shared,
+    "1 near copy, 0",
+    () => expect_in_report([wording_heading + "### zen.md:5\n\nCompare acme.md:5.\n"]),
   )
 }
 
 test "a line in bold is listed against a subheading" with scenarios {
-  expect_report(
+  with_extracted(
     [
       ("acme.md", "{acme_export}{owners}\n"),
       ("zen.md", "# Zen Notes\n\n**Export your contacts to a file**\n\n{owners}\n"),
     ],
-    "Read 2 articles. Replaced 2 copies with 1 snippet, which saves 13 words.\n"
-      + "Found 1 near copy, 0 with a different number or negation.",
-    [wording_heading + "### zen.md:3\n\nCompare acme.md:3.\n"],
+    "2 copies with 1 snippet, which saves 13 words",
+    "1 near copy, 0",
+    () => expect_in_report([wording_heading + "### zen.md:3\n\nCompare acme.md:3.\n"]),
   )
 }
 
 test "a copy that lacks a subheading is listed" with scenarios {
   help = "If you still need help, contact the support team from your profile page.\n"
-  expect_report(
+  with_extracted(
     [
       ("acme.md", "# Acme Mail\n\n{owners}\n\n## Getting support\n\n{help}"),
       ("zen.md", "# Zen Notes\n\n{owners}\n\n{help}"),
     ],
-    "Read 2 articles. Replaced 4 copies with 2 snippets, which saves 26 words.\n"
-      + "Found 1 near copy, 0 with a different number or negation.",
-    [step_heading + "### zen.md:5\n\nCompare acme.md:5.\n", "⟦## Getting support → ⟧"],
+    "4 copies with 2 snippets, which saves 26 words",
+    "1 near copy, 0",
+    () => expect_in_report([
+      step_heading + "### zen.md:5\n\nCompare acme.md:5.\n",
+      "⟦## Getting support → ⟧",
+    ]),
   )
 }
 
@@ -542,8 +520,7 @@ test "a subheading can be part of a snippet, and have a blank" with scenarios {
     product => "# {product}\n\n## Export your contacts from {product}\n\n{owners}\n"
   ) else panic("there are two")
   with_extracted(
-    acme,
-    zen,
+    [("acme.md", acme), ("zen.md", zen)],
     "2 copies with 1 snippet, which saves 15 words",
     "0 near copies, 0",
     () => {
@@ -558,16 +535,19 @@ fn trash(days: Int) -> Text {
 }
 
 test "front matter may have a space after its dashes, or end with dots" with scenarios {
-  expect_report(
+  with_extracted(
     [
       ("a.md", "--- \ntitle: Export from Acme\n---\n\n{owners}\n"),
       ("b.md", "--- \ntitle: Export from Zen\n---\n\n{owners}\n"),
       ("c.md", "---\ntitle: Trash\n...\n\n{trash(30)}\n---\n\nThe end.\n"),
       ("d.md", "---\ntitle: Trash\n...\n\n{trash(60)}\n---\n\nThe end.\n"),
     ],
-    "Read 4 articles. Replaced 2 copies with 1 snippet, which saves 13 words.\n"
-      + "Found 1 near copy, 1 with a different number or negation.",
-    ["differ by a number\n\n### d.md:5\n\nCompare c.md:5.\n", "- a.md:5\n- b.md:5\n"],
+    "2 copies with 1 snippet, which saves 13 words",
+    "1 near copy, 1",
+    () => expect_in_report([
+      "differ by a number\n\n### d.md:5\n\nCompare c.md:5.\n",
+      "- a.md:5\n- b.md:5\n",
+    ]),
   )
 }
 
@@ -578,38 +558,38 @@ fn signing_in(product: Str) -> Text {
 }
 
 test "the sample after a step with an open fence stays whole" with scenarios {
-  expect_report(
+  with_extracted(
     [
       ("a.md", "{unclosed_step}2. Run this:\n\n```\n{signing_in("Acme")}\nsync\n```\n"),
       ("b.md", "{unclosed_step}2. Run this:\n\n```\n{signing_in("Zen")}\npull\n```\n"),
     ],
-    "Read 2 articles. Replaced 0 copies with 0 snippets, which saves 0 words.\n"
-      + "Found 1 near copy, 0 with a different number or negation.",
-    [wording_heading + "### b.md:6\n\nCompare a.md:6.\n"],
+    nothing_shared,
+    "1 near copy, 0",
+    () => expect_in_report([wording_heading + "### b.md:6\n\nCompare a.md:6.\n"]),
   )
 }
 
 test "a changed number is listed after a step with an open fence" with scenarios {
   restart = "2. Restart your computer, and open the app from the dock.\n"
-  expect_report(
+  with_extracted(
     [("a.md", "{unclosed_step}{restart}\n{trash(30)}"), ("b.md", trash(60))],
-    "Read 2 articles. Replaced 0 copies with 0 snippets, which saves 0 words.\n"
-      + "Found 1 near copy, 1 with a different number or negation.",
-    ["differ by a number\n\n### b.md:1\n\nCompare a.md:6.\n"],
+    nothing_shared,
+    "1 near copy, 1",
+    () => expect_in_report(["differ by a number\n\n### b.md:1\n\nCompare a.md:6.\n"]),
   )
 }
 
 test "indented code straight below a bare step number has no blank" with scenarios {
-  expect_report(
+  with_extracted(
     [("a.md", "1.\n       {signing_in("Acme")}"), ("b.md", "1.\n       {signing_in("Zen")}")],
-    "Read 2 articles. Replaced 0 copies with 0 snippets, which saves 0 words.\n"
-      + "Found 1 near copy, 0 with a different number or negation.",
-    [wording_heading + "### b.md:1\n\nCompare a.md:1.\n"],
+    nothing_shared,
+    "1 near copy, 0",
+    () => expect_in_report([wording_heading + "### b.md:1\n\nCompare a.md:1.\n"]),
   )
 }
 
 test "a changed currency or comparison is listed as a number" with scenarios {
-  expect_report(
+  with_extracted(
     [
       ("a.md", "The Pro plan costs 5 € per user.\n"),
       ("b.md", "The Pro plan costs 5 £ per user.\n"),
@@ -620,35 +600,40 @@ test "a changed currency or comparison is listed as a number" with scenarios {
       ("g.md", "Attachments have to be `<8` MB in size.\n"),
       ("h.md", "Attachments have to be `>8` MB in size.\n"),
     ],
-    "Read 8 articles. Replaced 0 copies with 0 snippets, which saves 0 words.\n"
-      + "Found 4 near copies, 4 with a different number or negation.",
-    ["⟦€ → £⟧ per", "⟦€ → £⟧ 20", "⟦&euro;15 → &pound;15⟧", "⟦`<8` → `>8`⟧"],
+    nothing_shared,
+    "4 near copies, 4",
+    () => expect_in_report([
+      "⟦€ → £⟧ per",
+      "⟦€ → £⟧ 20",
+      "⟦&euro;15 → &pound;15⟧",
+      "⟦`<8` → `>8`⟧",
+    ]),
   )
 }
 
 test "a changed currency is listed in a subheading" with scenarios {
-  expect_report(
+  with_extracted(
     [
       ("a.md", "## Plans from 5 € a month\n\n{owners}\n"),
       ("b.md", "## Plans from 5 £ a month\n\n{owners}\n"),
     ],
-    "Read 2 articles. Replaced 2 copies with 1 snippet, which saves 13 words.\n"
-      + "Found 1 near copy, 1 with a different number or negation.",
-    ["differ by a number\n\n### b.md:1\n\nCompare a.md:1.\n"],
+    "2 copies with 1 snippet, which saves 13 words",
+    "1 near copy, 1",
+    () => expect_in_report(["differ by a number\n\n### b.md:1\n\nCompare a.md:1.\n"]),
   )
 }
 
 test "a missing step is listed with its sub-point and its picture" with scenarios {
   (first, last) = ("1. Sign in to Acme with your work account.", "Choose a format for the file.")
   step = "2. Back up your data.\n\n   - This can take a while.\n\n   ![Backup](backup.png)"
-  expect_report(
+  with_extracted(
     [("a.md", "{first}\n\n{step}\n\n3. {last}\n"), ("b.md", "{first}\n\n2. {last}\n")],
-    "Read 2 articles. Replaced 0 copies with 0 snippets, which saves 0 words.\n"
-      + "Found 1 near copy, 0 with a different number or negation.",
-    [
+    nothing_shared,
+    "1 near copy, 0",
+    () => expect_in_report([
       step_heading
         + "### b.md:3\n\nCompare a.md:3.\n\nThis was removed:\n\n```\n⟦{step} → ⟧\n```\n",
-    ],
+    ]),
   )
 }
 
@@ -658,7 +643,7 @@ fn screenshot(id: Int) -> Text {
 
 test "a screenshot is listed only if it has changed inside a copied passage" with scenarios {
   help = "If you still need help, contact the support team from your profile page.\n"
-  expect_report(
+  with_extracted(
     [
       (
         "a.md",
@@ -673,8 +658,8 @@ test "a screenshot is listed only if it has changed inside a copied passage" wit
       ("c.md", "{owners}\n\n{screenshot(5520981734)}\n\n{help}"),
       ("d.md", "{owners}\n\n{screenshot(6648201937)}\n\n{help}"),
     ],
-    "Read 4 articles. Replaced 4 copies with 2 snippets, which saves 26 words.\n"
-      + "Found 1 near copy, 1 with a different number or negation.",
-    ["differ by a number\n\n### d.md:3\n\nCompare c.md:3.\n"],
+    "4 copies with 2 snippets, which saves 26 words",
+    "1 near copy, 1",
+    () => expect_in_report(["differ by a number\n\n### d.md:3\n\nCompare c.md:3.\n"]),
   )
 }
