@@ -20,3 +20,26 @@ pub fn pick<T: Copy>(items: [T], choice: u8) -> T { items[Int(choice) % items.si
 
 // A paragraph that's long enough to share.
 pub const owners = "To export your data, you need to be an owner of the workspace."
+
+const placeholders: List<(Text, List<Text>)> = [
+  ("NAME", ["Acme", "Zen Notes", "Orbit Drive Pro"]),
+  ("LABEL", ["Privacy", "Shared files", "Team notebooks"]),
+  ("MENU", ["Billing", "Account settings"]),
+  ("LINK", ["[the guide](/guide)", "[our notes on it](/notes)"]),
+  ("THINGS", ["invoices", "contacts"]),
+]
+
+// Each copy takes its names and labels from its own choices.
+pub fn pasted(blocks: [Text], choices: [u8; 5]) -> Text {
+  var text = blocks.join("\n\n")
+  for at, (placeholder, values) in placeholders {
+    text = text.replace(placeholder, pick(values, choices[at]))
+  }
+
+  text
+}
+
+// A first step that's long enough to make a passage with the steps after it.
+pub fn sign_in(product: Str, steps: Str) -> Text {
+  "1. Sign in to {product} with your work account, and open the main menu.\n{steps}"
+}

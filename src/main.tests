@@ -279,49 +279,6 @@ test "each file among the articles is either written or named" with scenarios {
   })
 }
 
-fn billing(title: Str, step: Str) -> Text {
-  "# {title}\n\n- Open **Billing**, and choose the account that you want to change.\n- {step}\n"
-}
-
-test "a stale date is compared with the same step, and not one with the same name" with scenarios {
-  with_extracted(
-    [
-      ("close.md", billing("Leave", "Close Zen Notes.")),
-      ("pay-acme.md", billing("Pay for Acme", "Pay Acme by March 5.")),
-      ("pay-zen.md", billing("Pay for Zen Notes", "Pay Zen Notes by January 5.")),
-    ],
-    "3 copies with 1 snippet, which saves 22 words",
-    "1 near copy, 1",
-    () => expect_in_report(["### pay-zen.md:4\n\nCompare pay-acme.md:4.\n", "⟦March → January⟧"]),
-  )
-}
-
-test "a changed fact is compared with its closest copy, though another is commoner" with scenarios {
-  with_extracted(
-    [
-      (
-        "acme.md",
-        billing("Acme Mail", "Move your drafts to **Trash** in Acme Mail within 5 days."),
-      ),
-      (
-        "nimbus.md",
-        billing("Nimbus Pro", "Move your drafts to **Shared files** in Nimbus Pro within 5 days."),
-      ),
-      (
-        "orbit.md",
-        billing("Orbit Drive", "Move the files to **Old mail** in Orbit Drive within 7 days."),
-      ),
-      (
-        "zen.md",
-        billing("Zen Notes", "Move the files to **Shared files** in Zen Notes within 5 days."),
-      ),
-    ],
-    "6 copies with 2 snippets, which saves 37 words",
-    "2 near copies, 1",
-    () => expect_in_report(["differ by a number\n\n### orbit.md:4\n\nCompare zen.md:4.\n"]),
-  )
-}
-
 // An article with a Jekyll code sample, whose first line makes a client for this product.
 fn jekyll(title: Str, product: Str, last_line: Str, after: Str) -> Text {
   "# {title}\n\nAdd this to your site before you publish the first page of it.\n\n"

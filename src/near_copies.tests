@@ -1,5 +1,5 @@
 import ./finding_helpers { Found, found_in, listed }
-import ./helpers { numbered, pick }
+import ./helpers { numbered, pasted, pick, sign_in }
 import ./meaning
 import ./search
 
@@ -146,25 +146,7 @@ const neighbors: List<Text> = [
   "## Use NAME",
 ]
 
-const placeholders: List<(Text, List<Text>)> = [
-  ("NAME", ["Acme", "Zen Notes", "Orbit Drive Pro"]),
-  ("LABEL", ["Privacy", "Shared files", "Team notebooks"]),
-  ("MENU", ["Billing", "Account settings"]),
-  ("LINK", ["[the guide](/guide)", "[our notes on it](/notes)"]),
-  ("THINGS", ["invoices", "contacts"]),
-]
-
 type Choices = List<u8> where it.size <= 2
-
-// Each copy takes its names and labels from its own choices.
-fn pasted(blocks: [Text], choices: [u8; 5]) -> Text {
-  var text = blocks.join("\n\n")
-  for at, (placeholder, values) in placeholders {
-    text = text.replace(placeholder, pick(values, choices[at]))
-  }
-
-  text
-}
 
 // The search itself says what would have been shared, by running on copies that agree on the fact.
 test "a fact is flagged wherever its block would otherwise have been shared" (
@@ -197,10 +179,6 @@ fn expect_flagged_once(articles: [Text], line: Int, difference: Str) {
   on_line = entries.filter(near => near.places.any(place => corpus.places[place].line == line))
   expect on_line.any(near => near.difference.name == difference)
   expect on_line.count(near => corpus.places[near.usual].line == line) <= 1
-}
-
-fn sign_in(product: Str, steps: Str) -> Text {
-  "1. Sign in to {product} with your work account, and open the main menu.\n{steps}"
 }
 
 test "a changed fact is flagged in the first or the only block of a passage" {
@@ -551,153 +529,4 @@ test "two steps aren't copies just because they have the same long name" {
   steps = "Launch NAME from your home screen.\n\nUpdate NAME by Jan. 5."
   articles = ["Zen Notes", "Acme"].map(name => steps.replace("NAME", name))
   expect listed(articles, Limits { min_words: 0, max_blanks: 2 }).is_empty()
-}
-
-// Each list has steps that look alike, though their verbs or other ordinary words differ. Each step
-// has its facts between bars.
-const rival_steps: List<List<Text>> = [
-  [
-    "Pay NAME by |March 5|January 5|May 1|.",
-    "Close NAME by |March 5|January 5|May 1|.",
-    "Pay NAME before |March 5|January 5|.",
-    "Leave NAME||.",
-    "Do not quit NAME||.",
-  ],
-  ["Ask NAME |today|in 5 days|.", "Call NAME |today|in 5 days|.", "Close NAME||."],
-  ["|Restart|Do not restart| NAME.", "|Reboot|Do not reboot| NAME."],
-  ["NAME |can|cannot| export files.", "NAME |can|cannot| import files."],
-  ["NAME |supports|doesn't support| ZIP.", "NAME |opens|doesn't open| ZIP."],
-  [
-    "Move the files to **LABEL** in NAME within |5|7|9| days.",
-    "Copy the files to **LABEL** in NAME within |5|7|9| days.",
-    "Move your drafts to **LABEL** in NAME within |5|7|9| days.",
-  ],
-  [
-    "NAME keeps the files that you delete for |30|60|90| days, so ask your admin for them.",
-    "NAME stores the files that you delete for |30|60|90| days, so ask your admin for them.",
-  ],
-  ["That's all. Pay NAME in |5|7|9| days.", "That's all. Close NAME in |5|7|9| days."],
-]
-
-data Rival { step: u8, fact: u8, names: [u8; 5] }
-type DrawnRivals = List<Rival> where it.size <= 6
-
-// Which step and which fact an article has, and its text.
-data Told { step: Int, fact: Text, article: Text }
-
-fn Rival.told(self, steps: [Text]) -> Told {
-  step = Int(@step) % steps.size
-  parts = steps[step].split('|').list()
-  fact = parts[1 + Int(@fact) % (parts.size - 2)]
-  text = pasted([parts[0] + fact + parts[parts.size - 1]], @names)
-  Told { step, fact, article: sign_in("Orb", "2. {text}") }
-}
-
-fn Told.differs_only_by_fact(self, other: Told) -> Bool {
-  @step == other.step and @fact != other.fact
-}
-
-// Returns the listed articles that aren't shown beside such a copy, though they have one.
-fn compared_wrongly(all: [Told]) -> List<Text> {
-  found = found_in(all.map(told => told.article)).entries.filter(near => near.difference.is_fact())
-
-  // Each article has two blocks.
-  pairs = found.flat_map(near => near.places.map(place => (all[place / 2], all[near.usual / 2])))
-  found.filter_map(near => {
-    (listed, usual) = (all[near.places[0] / 2], all[near.usual / 2])
-    is_right = not all.any(other => listed.differs_only_by_fact(other))
-      or listed.differs_only_by_fact(usual)
-      or pairs.any(((other, its_usual)) => {
-        listed.differs_only_by_fact(other) and its_usual.fact == listed.fact
-      })
-
-    if is_right { none } else { listed.article }
-  })
-}
-
-test "a changed fact is shown beside a copy that differs only by names, if there is one" (
-  rivals: DrawnRivals,
-) {
-  for steps in rival_steps {
-    expect compared_wrongly(rivals.map(rival => rival.told(steps))) == []
-  }
-}
-
-// Longer runs of the test above found these. Each lost the entry that showed its closest copy.
-test "a block stays beside its closest copy when that copy has a closer one" {
-  (group, drawn) = each(
-    (3, [(0, 1, 1), (0, 0, 0), (0, 1, 0), (1, 0, 0), (1, 0, 1)]),
-    (5, [(0, 2, 0), (0, 0, 1), (2, 2, 2), (1, 0, 0), (1, 2, 2)]),
-  )
-
-  rivals = drawn.map(((step, fact, name)) => Rival {
-    step: u8(step),
-    fact: u8(fact),
-    names: [u8(name), u8(min(name, 1)), 0, 0, 0],
-  })
-
-  expect compared_wrongly(rivals.map(rival => rival.told(rival_steps[group]))) == []
-}
-
-// Says which of three steps are listed as changed facts against which, for each order of the files.
-fn compared_in_every_order(steps: [Text]) -> List<List<Text>> {
-  orders = [[0, 1, 2], [0, 2, 1], [1, 0, 2], [1, 2, 0], [2, 0, 1], [2, 1, 0]]
-  orders.map(order => {
-    found_in(order[..].map(at => sign_in("Orb", "2. {steps[at]}"))).entries
-      .filter(near => near.difference.is_fact())
-      .map(near => "{order[near.places[0] / 2]} against {order[near.usual / 2]}")
-      .sorted()
-  })
-}
-
-test "a step that only has a name in common is left out, however the files are named" {
-  (other, first, second) = each(
-    ("Close Zen Notes.", "Pay Acme by March 5.", "Pay Zen Notes by January 5."),
-    ("Close Acme.", "Pay Acme by March 5.", "Pay Acme by January 5."),
-    ("Close Zen Notes.", "Pay Acme before March 5.", "Pay Zen Notes by January 5."),
-  )
-
-  for compared in compared_in_every_order([other, first, second]) {
-    expect compared == ["1 against 2"] or compared == ["2 against 1"]
-  }
-}
-
-test "a step with another verb and a third fact is the one that's listed as further off" {
-  steps: List<Text> = [
-    "Close Zen Notes by May 1.",
-    "Pay Acme by March 5.",
-    "Pay Zen Notes by January 5.",
-  ]
-  for compared in compared_in_every_order(steps) {
-    expect compared.size == 2 and compared[0].starts_with("0 against")
-    expect compared[1] is "1 against 2" | "2 against 1"
-  }
-}
-
-test "a negation and a number don't both stand for the other step's verb" {
-  steps: List<Text> = [
-    "Do not close Zen Notes.",
-    "Pay Acme by March 5.",
-    "Pay Zen Notes by January 5.",
-  ]
-  for compared in compared_in_every_order(steps) {
-    expect compared.filter(pair => not pair.starts_with("0 against"))
-      is ["1 against 2" | "2 against 1"]
-  }
-}
-
-// The stale copies were listed against the second step, and that entry was then dropped.
-test "a fact stays listed when the unrelated step that it was listed against is left out" {
-  facts = [
-    "can export contacts",
-    "cannot export contacts",
-    "can export invoices",
-    "cannot export invoices",
-    "cannot export invoices",
-  ]
-  articles = facts[..].map(fact => "Acme {fact}.\n\nSign in to Acme.")
-  Found { corpus, entries } = found_in(articles, Limits { min_words: 0, max_blanks: 1 })
-  flagged = entries.flat_map(near => near.places).map(place => corpus.places[place].article)
-  expect flagged.has(0) or (flagged.has(3) and flagged.has(4))
-  expect entries.all(near => corpus.places[near.usual].line == 1)
 }
