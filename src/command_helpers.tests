@@ -34,3 +34,6 @@ pub fn expect_in_report(pieces: [Text]) {
 }
 
 pub const nothing_shared = "0 copies with 0 snippets, which saves 0 words"
+
+pub const step_heading = "## Near copies with a step added or missing\n\n"
+pub const wording_heading = "## Near copies that are worded differently\n\n"

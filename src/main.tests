@@ -2,7 +2,9 @@
 import server/scenarios {
   CommandResult, check_all_or_nothing, check_concurrent, read_file, run_command, write_file,
 }
-import ./command_helpers { expect_in_report, failure, nothing_shared, with_extracted }
+import ./command_helpers {
+  expect_in_report, failure, nothing_shared, with_extracted, wording_heading,
+}
 import ./helpers { owners }
 
 fn sign_in(product: Str) -> Text {
@@ -153,180 +155,6 @@ test "no snippet ends inside a Jekyll code sample" with scenarios {
   )
 }
 
-const firmware_steps: List<Text> = [
-  "Connect your device to a computer with the cable.",
-  "Open NAME, and choose **Update firmware**.",
-  "Wait until the light on the front turns green.",
-  "Restart the device, and sign in to your account.",
-]
-
-// The steps have bullets or numbers.
-fn firmware(product: Str, steps: [Text], is_numbered: Bool = false) -> Text {
-  var text = "# Update {product}\n\n"
-  for at, step in steps {
-    text.add(if is_numbered { "{at + 1}. " } else { "- " })
-    text.add("{step.replace("NAME", product)}\n")
-  }
-
-  text
-}
-
-const step_heading = "## Near copies with a step added or missing\n\n"
-
-test "a copy that lacks a step is listed, and not as a negation" with scenarios {
-  warned = firmware_steps[..2] + ["Do not unplug the device."] + firmware_steps[2..]
-  with_extracted(
-    [("acme.md", firmware("Acme", warned)), ("zen.md", firmware("Zen", firmware_steps))],
-    "4 copies with 2 snippets, which saves 30 words",
-    "1 near copy, 0",
-    () => expect_in_report([
-      step_heading
-        + "### zen.md:5\n\nCompare acme.md:5.\n\n"
-        + "This was removed:\n\n```\n⟦- Do not unplug the device. → ⟧\n```\n",
-    ]),
-  )
-}
-
-test "an added step is listed besides the step that it renumbers" with scenarios {
-  longer = firmware_steps[..2] + ["Back up your photos."] + firmware_steps[2..3]
-  with_extracted(
-    [
-      ("acme.md", firmware("Acme", firmware_steps[..3], is_numbered: true)),
-      ("zen.md", firmware("Zen", longer, is_numbered: true)),
-    ],
-    "2 copies with 1 snippet, which saves 14 words",
-    "2 near copies, 0",
-    () => expect_in_report([
-      step_heading
-        + "### zen.md:5\n\nCompare acme.md:5.\n\n"
-        + "This was added:\n\n```\n⟦ → 3. Back up your photos.⟧\n```\n",
-      "other step numbers or spacing\n\n### zen.md:6\n\nCompare acme.md:5.\n",
-    ]),
-  )
-}
-
-fn closing(product: Str, middle: Str) -> Text {
-  "# Close your {product} account\n\n"
-    + "You can close your account from the profile page whenever you like.\n\n{middle}"
-    + "We send you an email when the account has been closed for good.\n"
-}
-
-test "a copy that lacks a paragraph is listed against the commoner ones" with scenarios {
-  middle = "Shared folders are deleted after 30 days.\n\n"
-  with_extracted(
-    [
-      ("acme.md", closing("Acme", "")),
-      ("orbit.md", closing("Orbit", middle)),
-      ("zen.md", closing("Zen", middle)),
-    ],
-    "2 copies with 1 snippet, which saves 32 words",
-    "1 near copy, 0",
-    () => expect_in_report([
-      step_heading + "### acme.md:5\n\nCompare orbit.md:5 and 1 more like it.\n",
-    ]),
-  )
-}
-
-test "a step isn't listed at the end of a passage, or in one that's too short" with scenarios {
-  with_extracted(
-    [
-      ("acme.md", firmware("Acme", firmware_steps + ["Put the cable back in its box."])),
-      ("zen.md", firmware("Zen", firmware_steps)),
-      ("photos.md", "# Photos\n\n- Click **Save**.\n- Back up your photos.\n- Close the app.\n"),
-      ("themes.md", "# Themes\n\n- Click **Save**.\n- Close the app.\n"),
-    ],
-    "2 copies with 1 snippet, which saves 30 words",
-    "0 near copies, 0",
-    () => {},
-  )
-}
-
-const acme_export = "# Acme Mail\n\n## Export your contacts to a file\n\n"
-const wording_heading = "## Near copies that are worded differently\n\n"
-
-test "look-alike subheadings aren't counted, and leave no section behind" with scenarios {
-  zen = "# Zen Notes\n\n## Export all your contacts to a file\n\n"
-  replaced = "2 copies with 1 snippet, which saves 13 words"
-  with_extracted(
-    [("acme.md", "{acme_export}{owners}\n"), ("zen.md", "{zen}{owners}\n")],
-    replaced,
-    "0 near copies, 0",
-    () => {
-      expect read_file("out/articles/zen.md") == zen + `{{> export-data-need}}` + "\n"
-      expect read_file("out/report.md")?.contains("original articles.\n\n## Snippets\n") == true
-    },
-  )
-}
-
-test "look-alike subheadings may be at any level, or underlined" with scenarios {
-  with_extracted(
-    [
-      ("acme.md", "{acme_export}{owners}\n"),
-      ("orbit.md", "# Orbit Drive\n\n### Export your contacts to a file\n\n{owners}\n"),
-      ("zen.md", "# Zen Notes\n\nExport all your contacts to a file\n---\n\n{owners}\n"),
-    ],
-    "3 copies with 1 snippet, which saves 26 words",
-    "0 near copies, 0",
-    () => {},
-  )
-}
-
-test "like subheadings count toward the passage around a short near copy" with scenarios {
-  zen = "# Zen Notes\n\n## How to export your contacts to a file\n\n"
-  with_extracted(
-    [
-      ("acme.md", acme_export + "Pick a format, and wait for the download.\n"),
-      ("zen.md", zen + "Pick a format, and then wait for the download.\n"),
-    ],
-    nothing_shared,
-    "1 near copy, 0",
-    () => expect_in_report([wording_heading + "### zen.md:5\n\nCompare acme.md:5.\n"]),
-  )
-}
-
-test "a line in bold is listed against a subheading" with scenarios {
-  with_extracted(
-    [
-      ("acme.md", "{acme_export}{owners}\n"),
-      ("zen.md", "# Zen Notes\n\n**Export your contacts to a file**\n\n{owners}\n"),
-    ],
-    "2 copies with 1 snippet, which saves 13 words",
-    "1 near copy, 0",
-    () => expect_in_report([wording_heading + "### zen.md:3\n\nCompare acme.md:3.\n"]),
-  )
-}
-
-test "a copy that lacks a subheading is listed" with scenarios {
-  help = "If you still need help, contact the support team from your profile page.\n"
-  with_extracted(
-    [
-      ("acme.md", "# Acme Mail\n\n{owners}\n\n## Getting support\n\n{help}"),
-      ("zen.md", "# Zen Notes\n\n{owners}\n\n{help}"),
-    ],
-    "4 copies with 2 snippets, which saves 26 words",
-    "1 near copy, 0",
-    () => expect_in_report([
-      step_heading + "### zen.md:5\n\nCompare acme.md:5.\n",
-      "⟦## Getting support → ⟧",
-    ]),
-  )
-}
-
-test "a subheading can be part of a snippet, and have a blank" with scenarios {
-  [acme, zen] = ["Acme Mail", "Zen Notes"].map(
-    product => "# {product}\n\n## Export your contacts from {product}\n\n{owners}\n"
-  ) else panic("there are two")
-  with_extracted(
-    [("acme.md", acme), ("zen.md", zen)],
-    "2 copies with 1 snippet, which saves 15 words",
-    "0 near copies, 0",
-    () => {
-      expect read_file("out/snippets/export-contacts-export.md")
-        == `## Export your contacts from {{product}}` + "\n\n{owners}\n"
-    },
-  )
-}
-
 fn trash(days: Int) -> Text {
   "Items stay in the trash for {days} days, and are then removed for good.\n"
 }
@@ -417,46 +245,5 @@ test "a changed currency is listed in a subheading" with scenarios {
     "2 copies with 1 snippet, which saves 13 words",
     "1 near copy, 1",
     () => expect_in_report(["differ by a number\n\n### b.md:1\n\nCompare a.md:1.\n"]),
-  )
-}
-
-test "a missing step is listed with its sub-point and its picture" with scenarios {
-  (first, last) = ("1. Sign in to Acme with your work account.", "Choose a format for the file.")
-  step = "2. Back up your data.\n\n   - This can take a while.\n\n   ![Backup](backup.png)"
-  with_extracted(
-    [("a.md", "{first}\n\n{step}\n\n3. {last}\n"), ("b.md", "{first}\n\n2. {last}\n")],
-    nothing_shared,
-    "1 near copy, 0",
-    () => expect_in_report([
-      step_heading
-        + "### b.md:3\n\nCompare a.md:3.\n\nThis was removed:\n\n```\n⟦{step} → ⟧\n```\n",
-    ]),
-  )
-}
-
-fn screenshot(id: Int) -> Text {
-  "![](https://help.example.com/hc/article_attachments/{id}/image.png)"
-}
-
-test "a screenshot is listed only if it has changed inside a copied passage" with scenarios {
-  help = "If you still need help, contact the support team from your profile page.\n"
-  with_extracted(
-    [
-      (
-        "a.md",
-        "1. Open the app from the dock.\n\n{screenshot(8576354958)}\n\n"
-          + "2. Pick a theme. {screenshot(3094817265)}\n",
-      ),
-      (
-        "b.md",
-        "1. Pay your bill by card.\n\n{screenshot(1123409871)}\n\n"
-          + "2. Print the receipt. {screenshot(7741920356)}\n",
-      ),
-      ("c.md", "{owners}\n\n{screenshot(5520981734)}\n\n{help}"),
-      ("d.md", "{owners}\n\n{screenshot(6648201937)}\n\n{help}"),
-    ],
-    "4 copies with 2 snippets, which saves 26 words",
-    "1 near copy, 1",
-    () => expect_in_report(["differ by a number\n\n### d.md:3\n\nCompare c.md:3.\n"]),
   )
 }

@@ -1,3 +1,5 @@
+import server/scenarios
+import ./command_helpers { expect_in_report, nothing_shared, step_heading, with_extracted }
 import ./finding_helpers { Found }
 import ./helpers { numbered, pick }
 import ./report { Report }
@@ -195,4 +197,104 @@ test "a sub-point that's missing by itself is listed by itself" {
   whole = with_details("aBd")
   expect listed_steps([whole, whole.replace("\n\n  - Mind B.", "")])
     == ["removed: 1.md:7 against 0.md:7"]
+}
+
+const firmware_steps: List<Text> = [
+  "Connect your device to a computer with the cable.",
+  "Open NAME, and choose **Update firmware**.",
+  "Wait until the light on the front turns green.",
+  "Restart the device, and sign in to your account.",
+]
+
+// The steps have bullets or numbers.
+fn firmware(product: Str, steps: [Text], is_numbered: Bool = false) -> Text {
+  var text = "# Update {product}\n\n"
+  for at, step in steps {
+    text.add(if is_numbered { "{at + 1}. " } else { "- " })
+    text.add("{step.replace("NAME", product)}\n")
+  }
+
+  text
+}
+
+test "a copy that lacks a step is listed, and not as a negation" with scenarios {
+  warned = firmware_steps[..2] + ["Do not unplug the device."] + firmware_steps[2..]
+  with_extracted(
+    [("acme.md", firmware("Acme", warned)), ("zen.md", firmware("Zen", firmware_steps))],
+    "4 copies with 2 snippets, which saves 30 words",
+    "1 near copy, 0",
+    () => expect_in_report([
+      step_heading
+        + "### zen.md:5\n\nCompare acme.md:5.\n\n"
+        + "This was removed:\n\n```\n⟦- Do not unplug the device. → ⟧\n```\n",
+    ]),
+  )
+}
+
+test "an added step is listed besides the step that it renumbers" with scenarios {
+  longer = firmware_steps[..2] + ["Back up your photos."] + firmware_steps[2..3]
+  with_extracted(
+    [
+      ("acme.md", firmware("Acme", firmware_steps[..3], is_numbered: true)),
+      ("zen.md", firmware("Zen", longer, is_numbered: true)),
+    ],
+    "2 copies with 1 snippet, which saves 14 words",
+    "2 near copies, 0",
+    () => expect_in_report([
+      step_heading
+        + "### zen.md:5\n\nCompare acme.md:5.\n\n"
+        + "This was added:\n\n```\n⟦ → 3. Back up your photos.⟧\n```\n",
+      "other step numbers or spacing\n\n### zen.md:6\n\nCompare acme.md:5.\n",
+    ]),
+  )
+}
+
+fn closing(product: Str, middle: Str) -> Text {
+  "# Close your {product} account\n\n"
+    + "You can close your account from the profile page whenever you like.\n\n{middle}"
+    + "We send you an email when the account has been closed for good.\n"
+}
+
+test "a copy that lacks a paragraph is listed against the commoner ones" with scenarios {
+  middle = "Shared folders are deleted after 30 days.\n\n"
+  with_extracted(
+    [
+      ("acme.md", closing("Acme", "")),
+      ("orbit.md", closing("Orbit", middle)),
+      ("zen.md", closing("Zen", middle)),
+    ],
+    "2 copies with 1 snippet, which saves 32 words",
+    "1 near copy, 0",
+    () => expect_in_report([
+      step_heading + "### acme.md:5\n\nCompare orbit.md:5 and 1 more like it.\n",
+    ]),
+  )
+}
+
+test "a step isn't listed at the end of a passage, or in one that's too short" with scenarios {
+  with_extracted(
+    [
+      ("acme.md", firmware("Acme", firmware_steps + ["Put the cable back in its box."])),
+      ("zen.md", firmware("Zen", firmware_steps)),
+      ("photos.md", "# Photos\n\n- Click **Save**.\n- Back up your photos.\n- Close the app.\n"),
+      ("themes.md", "# Themes\n\n- Click **Save**.\n- Close the app.\n"),
+    ],
+    "2 copies with 1 snippet, which saves 30 words",
+    "0 near copies, 0",
+    () => {},
+  )
+}
+
+test "a missing step is listed with its sub-point and its picture" with scenarios {
+  (first, last) = ("1. Sign in to Acme with your work account.", "Choose a format for the file.")
+  step = "2. Back up your data.\n\n   - This can take a while.\n\n   ![Backup](backup.png)"
+  with_extracted(
+    [("a.md", "{first}\n\n{step}\n\n3. {last}\n"), ("b.md", "{first}\n\n2. {last}\n")],
+    nothing_shared,
+    "1 near copy, 0",
+    () => expect_in_report([
+      step_heading
+        + "### b.md:3\n\nCompare a.md:3.\n\nThis was removed:\n\n```\n⟦{step} → ⟧\n```\n",
+    ]),
+  )
 }

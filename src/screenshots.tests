@@ -1,5 +1,7 @@
 // These tests know where each picture's address is because they put it there.
+import server/scenarios
 import ./batch { Batch }
+import ./command_helpers { expect_in_report, with_extracted }
 import ./finding_helpers { found_on_adding, listed }
 import ./helpers { library_with, numbered, owners, pick }
 import ./search { Limits }
@@ -127,4 +129,31 @@ test "a missing step is listed once, though each copy has its own address for it
   found = listed(["- {owners}\n- Close it."] + whole)
   expect found.filter(entry => entry.cut(':').0 is "added" | "removed")
     == ["removed: 0.md:2 against 1.md:2 of 2"]
+}
+
+fn screenshot(id: Int) -> Text {
+  "![](https://help.example.com/hc/article_attachments/{id}/image.png)"
+}
+
+test "a screenshot is listed only if it has changed inside a copied passage" with scenarios {
+  help = "If you still need help, contact the support team from your profile page.\n"
+  with_extracted(
+    [
+      (
+        "a.md",
+        "1. Open the app from the dock.\n\n{screenshot(8576354958)}\n\n"
+          + "2. Pick a theme. {screenshot(3094817265)}\n",
+      ),
+      (
+        "b.md",
+        "1. Pay your bill by card.\n\n{screenshot(1123409871)}\n\n"
+          + "2. Print the receipt. {screenshot(7741920356)}\n",
+      ),
+      ("c.md", "{owners}\n\n{screenshot(5520981734)}\n\n{help}"),
+      ("d.md", "{owners}\n\n{screenshot(6648201937)}\n\n{help}"),
+    ],
+    "4 copies with 2 snippets, which saves 26 words",
+    "1 near copy, 1",
+    () => expect_in_report(["differ by a number\n\n### d.md:3\n\nCompare c.md:3.\n"]),
+  )
 }
