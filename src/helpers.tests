@@ -43,3 +43,7 @@ pub fn pasted(blocks: [Text], choices: [u8; 5]) -> Text {
 pub fn sign_in(product: Str, steps: Str) -> Text {
   "1. Sign in to {product} with your work account, and open the main menu.\n{steps}"
 }
+
+pub fn trash(days: Int) -> Text {
+  "Items stay in the trash for {days} days, and are then removed for good.\n"
+}

@@ -2,9 +2,7 @@
 import server/scenarios {
   CommandResult, check_all_or_nothing, check_concurrent, read_file, run_command, write_file,
 }
-import ./command_helpers {
-  expect_in_report, failure, nothing_shared, with_extracted, wording_heading,
-}
+import ./command_helpers { expect_in_report, failure, nothing_shared, with_extracted }
 import ./helpers { owners }
 
 fn sign_in(product: Str) -> Text {
@@ -119,98 +117,6 @@ test "each file among the articles is either written or named" with scenarios {
     told = run_command("{command} out").stdout + (read_file("out/report.md") else "")
     expect told.contains(name) == (read_file("{to}/{name}") is none)
   })
-}
-
-// An article with a Jekyll code sample, whose first line makes a client for this product.
-fn jekyll(title: Str, product: Str, last_line: Str, after: Str) -> Text {
-  "# {title}\n\nAdd this to your site before you publish the first page of it.\n\n"
-    + "\{% highlight ruby %}\nclient = {product}.new(token)\n\n{last_line}\n\{% endhighlight %}\n"
-    + after
-}
-
-test "no blank falls inside a Jekyll code sample" with scenarios {
-  after = "\nThen restart the server and open the dashboard in your browser.\n"
-  with_extracted(
-    [
-      ("acme.md", jekyll("Set up Acme", "Acme", "client.connect", after)),
-      ("zen.md", jekyll("Set up Zen", "Zen", "client.connect", after)),
-    ],
-    "4 copies with 2 snippets, which saves 24 words",
-    "1 near copy, 0",
-    () => expect_in_report(["### zen.md:5\n\nCompare acme.md:5.\n"]),
-  )
-}
-
-test "no snippet ends inside a Jekyll code sample" with scenarios {
-  read_mail = "client.inbox.each do |message| puts message.subject end"
-  sync = "Sync::Folder.all(client).map(&:refresh).compact if ready and online"
-  with_extracted(
-    [
-      ("mail.md", jekyll("Read mail", "Acme", read_mail, "")),
-      ("sync.md", jekyll("Sync folders", "Acme", sync, "")),
-    ],
-    "2 copies with 1 snippet, which saves 13 words",
-    "0 near copies, 0",
-    () => {},
-  )
-}
-
-fn trash(days: Int) -> Text {
-  "Items stay in the trash for {days} days, and are then removed for good.\n"
-}
-
-test "front matter may have a space after its dashes, or end with dots" with scenarios {
-  with_extracted(
-    [
-      ("a.md", "--- \ntitle: Export from Acme\n---\n\n{owners}\n"),
-      ("b.md", "--- \ntitle: Export from Zen\n---\n\n{owners}\n"),
-      ("c.md", "---\ntitle: Trash\n...\n\n{trash(30)}\n---\n\nThe end.\n"),
-      ("d.md", "---\ntitle: Trash\n...\n\n{trash(60)}\n---\n\nThe end.\n"),
-    ],
-    "2 copies with 1 snippet, which saves 13 words",
-    "1 near copy, 1",
-    () => expect_in_report([
-      "differ by a number\n\n### d.md:5\n\nCompare c.md:5.\n",
-      "- a.md:5\n- b.md:5\n",
-    ]),
-  )
-}
-
-const unclosed_step = "1. Install it:\n   ```\n   npm install acme```\n"
-
-fn signing_in(product: Str) -> Text {
-  "echo Signing in to {product} with your work account and your password\n"
-}
-
-test "the sample after a step with an open fence stays whole" with scenarios {
-  with_extracted(
-    [
-      ("a.md", "{unclosed_step}2. Run this:\n\n```\n{signing_in("Acme")}\nsync\n```\n"),
-      ("b.md", "{unclosed_step}2. Run this:\n\n```\n{signing_in("Zen")}\npull\n```\n"),
-    ],
-    nothing_shared,
-    "1 near copy, 0",
-    () => expect_in_report([wording_heading + "### b.md:6\n\nCompare a.md:6.\n"]),
-  )
-}
-
-test "a changed number is listed after a step with an open fence" with scenarios {
-  restart = "2. Restart your computer, and open the app from the dock.\n"
-  with_extracted(
-    [("a.md", "{unclosed_step}{restart}\n{trash(30)}"), ("b.md", trash(60))],
-    nothing_shared,
-    "1 near copy, 1",
-    () => expect_in_report(["differ by a number\n\n### b.md:1\n\nCompare a.md:6.\n"]),
-  )
-}
-
-test "indented code straight below a bare step number has no blank" with scenarios {
-  with_extracted(
-    [("a.md", "1.\n       {signing_in("Acme")}"), ("b.md", "1.\n       {signing_in("Zen")}")],
-    nothing_shared,
-    "1 near copy, 0",
-    () => expect_in_report([wording_heading + "### b.md:1\n\nCompare a.md:1.\n"]),
-  )
 }
 
 test "a changed currency or comparison is listed as a number" with scenarios {

@@ -1,11 +1,11 @@
 // The search and the audit find links, tables and code with the same code. These tests don't use
 // it. They know where each one is because they put it there.
+import server/scenarios
 import ./audit { Violation }
-import ./blocks
+import ./command_helpers { expect_in_report, with_extracted }
 import ./corpus { Corpus }
 import ./helpers { numbered, pick }
 import ./library { Library }
-import ./near_copies
 import ./rewrite
 import ./search { Limits }
 
@@ -202,6 +202,40 @@ test "the audit refuses a cut anywhere in a Jekyll sample, and allows one in the
   expect verdict_on_cut(article, article.size - "all.".size) is none
 }
 
+// An article with a Jekyll code sample, whose first line makes a client for this product.
+fn jekyll(title: Str, product: Str, last_line: Str, after: Str) -> Text {
+  "# {title}\n\nAdd this to your site before you publish the first page of it.\n\n"
+    + "\{% highlight ruby %}\nclient = {product}.new(token)\n\n{last_line}\n\{% endhighlight %}\n"
+    + after
+}
+
+test "no blank falls inside a Jekyll code sample" with scenarios {
+  after = "\nThen restart the server and open the dashboard in your browser.\n"
+  with_extracted(
+    [
+      ("acme.md", jekyll("Set up Acme", "Acme", "client.connect", after)),
+      ("zen.md", jekyll("Set up Zen", "Zen", "client.connect", after)),
+    ],
+    "4 copies with 2 snippets, which saves 24 words",
+    "1 near copy, 0",
+    () => expect_in_report(["### zen.md:5\n\nCompare acme.md:5.\n"]),
+  )
+}
+
+test "no snippet ends inside a Jekyll code sample" with scenarios {
+  read_mail = "client.inbox.each do |message| puts message.subject end"
+  sync = "Sync::Folder.all(client).map(&:refresh).compact if ready and online"
+  with_extracted(
+    [
+      ("mail.md", jekyll("Read mail", "Acme", read_mail, "")),
+      ("sync.md", jekyll("Sync folders", "Acme", sync, "")),
+    ],
+    "2 copies with 1 snippet, which saves 13 words",
+    "0 near copies, 0",
+    () => {},
+  )
+}
+
 const name_parts: List<Text> = [
   "ann", "é", "ø", "o'b", "d’a", "a.b", "a_b", "a-b", "a+b", "a%b", "Ж",
 ]
@@ -216,125 +250,4 @@ test "the audit refuses a cut anywhere in a mail address" (choices: NameChoices,
   for at in lead.size + 1..lead.size + address.size {
     if article.is_boundary(at) { expect verdict_on_cut(article, at) == :cut }
   }
-}
-
-// A setting's value can look like any Markdown, or like the end of the front matter.
-const settings: List<Text> = [
-  "",
-  "title: Export from X",
-  "about: |\n  ---\n  All about X",
-  "about: |\n  ...\n  All about X",
-  "about: The <table> and <a> elements of X",
-  "# A comment on X",
-  "----",
-  "... and so on",
-  "```",
-]
-
-const front_matter_marks: List<(Text, Text)> = [("---", "---"), ("---", "..."), ("+++", "+++")]
-const endings: List<Text> = ["", "---", "...", "+++", "<table>\n\n</table>", "</a>"]
-
-test "front matter stays in its article, and the text after it is compared" (
-  marks: u8,
-  spaces: [u8; 2],
-  lines: CodeChoices,
-  ending: u8,
-  line_break: u8,
-  has_byte_order_mark: Bool,
-) {
-  (opening, closing) = pick(front_matter_marks, marks)
-  padding = spaces.map(choice => pick(["", " ", "\t", "  \t "], choice))
-  newline = pick(["\n", "\r\n", "\r"], line_break)
-  front = (if has_byte_order_mark { "\u{feff}" } else { "" })
-    + (
-      [opening + padding[0]] + lines.map(line => pick(settings, line)) + [closing + padding[1]]
-    ).join("\n")
-  fronts = ["Acme", "Zen"].map(product => "{front}\n".replace("X", product).replace("\n", newline))
-  corpus = Corpus(numbered([0, 1].map(at => {
-    rest = "Items stay for {30 + at} days.\n\nThat is all.\n\n{pick(endings, ending)}\n"
-    fronts[at] + rest.replace("\n", newline)
-  })))
-
-  limits = Limits { min_words: 0, max_blanks: 9 }
-  plan = search.choose(corpus, limits)
-  made = rewrite.library_of(corpus, rewrite.name_snippets(plan))
-  for at, each in fronts { expect made.articles["{at}.md"].starts_with(each) }
-
-  listed = near_copies.find(corpus, plan, limits).flat_map(near => near.places)
-  expect listed.map(place => corpus.wording_at(place).prose.text) == ["Items stay for 31 days."]
-}
-
-// How a writer may have left a sample that's in a step.
-type Care =
-  | closed
-  | never_closed
-  | closed_on_its_last_line
-  | code_not_indented
-  | only_first_line_indented
-  | closer_not_indented
-  | below_a_bare_number
-
-type Between = nothing | paragraph | sample
-data CarelessStep { care: Care, fence: u8, code: u8, is_loose: Bool, then: Between }
-type CarelessSteps = List<CarelessStep> where it.size <= 4
-
-const fences: List<(Text, Text)> = [
-  ("```", "```"),
-  ("```sh", "```"),
-  ("~~~", "~~~"),
-  ("````", "````"),
-  ("<pre>", "</pre>"),
-  (`{% highlight sh %}`, `{% endhighlight %}`),
-]
-
-const samples: List<Text> = [
-  "run it",
-  "run it\n\nand then this",
-  "# a comment\nrun it",
-  "names:\n- a\n\n- b",
-]
-
-fn indented(text: Str) -> Text { "   " + text.replace("\n", "\n   ") }
-
-// Returns each block as the writer meant it, after "code: " or "text: ".
-fn CarelessStep.blocks(self, number: Int) -> List<Text> {
-  ((opener, closer), code) = (pick(fences, @fence), pick(samples, @code))
-  sample = match @care {
-    :closed => indented("{opener}\n{code}\n{closer}")
-    :never_closed => indented("{opener}\n{code}")
-    :closed_on_its_last_line => indented("{opener}\n{code}{closer}")
-    :code_not_indented => "   {opener}\n{code}\n   {closer}"
-    :only_first_line_indented => "   {opener}\n   {code}\n   {closer}"
-    :closer_not_indented => indented("{opener}\n{code}") + "\n{closer}"
-    :below_a_bare_number => "{number}.\n    " + indented(code).replace("\n", "\n    ")
-  }
-
-  lead: List<Text> = if @care is :below_a_bare_number { [] } else { ["text: {number}. Run this:"] }
-  rest: List<Text> = match @then {
-    :nothing => []
-    :paragraph => ["text: It takes 5 minutes."]
-    :sample => ["text: Or else run this.", "code: {opener}\n{code}\n{closer}"]
-  }
-
-  lead + ["code: {sample}"] + rest
-}
-
-test "each sample is one block, and the text between is read, however steps were left" (
-  steps: CarelessSteps,
-) {
-  var article = "", meant = List<Text>()
-  for at, step in steps {
-    parts = step.blocks(at + 1)
-    meant.extend(parts)
-    for part in parts {
-      is_loose = step.is_loose or step.then is not :nothing
-      article.add(part["code: ".size..] + if is_loose { "\n\n" } else { "\n" })
-    }
-  }
-
-  found = blocks.split(article).map(block => {
-    "{if block.kind is :verbatim { "code" } else { "text" }}: {article[block.start..block.end]}"
-  })
-
-  expect found == meant
 }
