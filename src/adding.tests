@@ -2,7 +2,7 @@
 import server/scenarios {
   CommandResult, check_all_or_nothing, check_concurrent, read_file, run_command, write_file,
 }
-import ./command_helpers { expect_summary, failure, with_files }
+import ./command_helpers { expect_in_report, expect_summary, failure, step_heading, with_files }
 import ./helpers { owners }
 
 fn retention(app: Str, days: Int = 30) -> Text {
@@ -144,6 +144,7 @@ fn expect_added(added: Str, old_snippets: Str, new_snippets: Str, found: Str) {
   expect_summary("add lib new out", work, found)
 }
 
+const no_old_snippets = "0 copies with 0 old snippets, which saves 0 words"
 const no_new_snippets = "0 copies with 0 new snippets, which saves 0 words"
 
 fn empty_trash(app: Str, menu: Str) -> Text {
@@ -179,12 +180,7 @@ test "one copy of an old snippet gets its tag" with scenarios {
 
 test "a copy with another number keeps its text, and is listed" with scenarios {
   with_new_article(retention("Orbit Drive", days: 60), () => {
-    expect_added(
-      "1 article to a library of 2",
-      "0 copies with 0 old snippets, which saves 0 words",
-      no_new_snippets,
-      "1 near copy, 1",
-    )
+    expect_added("1 article to a library of 2", no_old_snippets, no_new_snippets, "1 near copy, 1")
     expect read_file("out/report.md")?.contains("a number\n\n### orbit.md:3\n") == true
   })
 }
@@ -352,11 +348,23 @@ test "a new copy with another currency is listed against the old snippet" with s
   ]
 
   with_files(files, () => {
-    expect_added(
-      "1 article to a library of 2",
-      "0 copies with 0 old snippets, which saves 0 words",
-      no_new_snippets,
-      "1 near copy, 1",
-    )
+    expect_added("1 article to a library of 2", no_old_snippets, no_new_snippets, "1 near copy, 1")
+  })
+}
+
+test "a new copy that lacks a step of an old snippet is listed" with scenarios {
+  (first, last) =
+    ("1. Sign in to APP with your work account.\n\n", "Choose a format for the file.\n")
+  middle = "2. Back up your data.\n\n   - This can take a while.\n\n"
+  files: List<(Text, Text)> = [
+    ("lib/snippets/export.md", "{first}{middle}3. {last}".replace("APP", `{{app}}`)),
+    ("lib/articles/acme.md", tag("export", "Acme")),
+    ("lib/articles/zen.md", tag("export", "Zen")),
+    ("new/orbit.md", "{first}2. {last}".replace("APP", "Orbit")),
+  ]
+
+  with_files(files, () => {
+    expect_added("1 article to a library of 2", no_old_snippets, no_new_snippets, "1 near copy, 0")
+    expect_in_report([step_heading + "### orbit.md:3\n\nCompare acme.md:3 and 1 more like it.\n"])
   })
 }

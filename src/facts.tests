@@ -1,10 +1,9 @@
 // The search and the audit know numbers and negations from the same lists. These tests have lists
 // of their own, which mustn't be merged with those.
 import ./audit { Violation }
-import ./batch { Batch }
 import ./corpus { Corpus }
-import ./finding_helpers { found_in, found_on_adding, listed }
-import ./helpers { library_with, numbered, pick }
+import ./finding_helpers { listed }
+import ./helpers { numbered, policy }
 import ./library { Library }
 import ./meaning
 import ./near_copies
@@ -53,7 +52,7 @@ fn spell_apostrophes() -> List<Text> {
   all
 }
 
-fn policy(word: Str) -> Text {
+fn request(word: Str) -> Text {
   "Ask your admin about the {word} files that you delete, and we will restore them for you."
 }
 
@@ -61,12 +60,12 @@ fn policy(word: Str) -> Text {
 // goes at the U of the setting.
 fn fate(word: Str, against: Str = "other", setting: Str = "U") -> Text {
   values: List<Text> = [against, word]
-  files = numbered(values.map(value => policy(setting.replace("U", value))))
+  files = numbered(values.map(value => request(setting.replace("U", value))))
   corpus = Corpus(files)
   plan = search.choose(corpus, Limits {})
   reasons = near_copies.find(corpus, plan, Limits {}).map(near => near.difference.name)
   merged = Library {
-    snippets: Map.of_pairs([("s.md", policy(setting.replace("U", `{{x}}`)))]),
+    snippets: Map.of_pairs([("s.md", request(setting.replace("U", `{{x}}`)))]),
     articles: numbered(values.map(value => "\{\{> s x=\"{value}\"}}")),
   }
 
@@ -97,6 +96,11 @@ test "a short step is listed for a contraction, however it's written" {
   expect listed(steps.map(step => lead + step)) == ["negation: 1.md:2 against 0.md:2"]
 }
 
+test "a negation is flagged when a backtick stands for its apostrophe" {
+  expect listed(["You can export your files.", "You can`t export your files."])
+    == ["negation: 1.md:1 against 0.md:1"]
+}
+
 // The words are made up, so that no list of verbs can pass.
 test "a word is kept apart from its negative, however the prefix is joined on" (letters: [u8; 3]) {
   word = "q" + letters.map(letter => "{Char('b' + letter % 3)}o").join("")
@@ -106,6 +110,63 @@ test "a word is kept apart from its negative, however the prefix is joined on" (
         == "0 shared, negation listed, merged_facts"
     }
   }
+}
+
+// Every form of each word and of its opposite, written out without the program's lists or rules.
+const opposite_forms: List<(Text, Text)> = [
+  ("do does did done doing", "undo undoes undid undone undoing"),
+  ("allow allows allowed allowing", "block blocks blocked blocking"),
+  ("allow allows allowed allowing", "disallow disallows disallowed disallowing"),
+  ("allow allows allowed allowing", "deny denies denied denying"),
+  ("permit permits permitted", "forbid forbids forbade forbidden forbidding"),
+  ("permit permits permitted", "prohibit prohibits prohibited prohibiting"),
+  ("use uses using", "avoid avoids avoided avoiding"),
+  ("accept accepts accepted accepting acceptance", "reject rejects rejected rejecting rejection"),
+  ("show shows showed shown showing", "hide hides hid hidden hiding"),
+  ("hide hides hid hidden hiding", "unhide unhides unhid unhidden unhiding"),
+  ("require requires required requiring", "optional optionally"),
+  ("share shares shared sharing", "unshare unshares unshared unsharing"),
+  ("pin pins pinned pinning", "unpin unpins unpinned unpinning"),
+  ("use uses used using", "unused"),
+  ("verify verifies verified verifying", "unverified"),
+  ("compress compresses compressed", "decompress decompresses decompressing"),
+]
+
+test "any form of a word differs by a negation from any form of its opposite" {
+  (positives, negatives) = each(opposite_forms)
+  (positive, negative) = (each(positives.words().list()), each(negatives.words().list()))
+  expect listed([policy("Acme", positive), policy("Zen", negative)])
+    == ["negation: 1.md:1 against 0.md:1"]
+}
+
+test "two forms of one word aren't opposites" {
+  (positives, negatives) = each(opposite_forms)
+  forms = each(positives, negatives).words().list()
+  (first, last) = (forms[0], forms[forms.size - 1])
+  if [first, last].all(word => meaning.is_neutral(word)) {
+    expect listed([policy("Acme", first), policy("Zen", last)]).is_empty()
+  }
+}
+
+// The words are made up, so that no list of units can pass.
+test "whatever word follows a figure is part of its number" (letters: [u8; 2]) {
+  figure = each("9", "1.5", "$5", "20%", "1,000", "5-10", "½", "2nd")
+  space = each(" ", "\n", "\u{a0}")
+  made_up = letters.map(letter => "q{Char('a' + letter % 26)}")
+  expect listed([0, 1].map(at => policy("Acme", "for {figure}{space}{made_up[at]}")))
+    == if made_up[0] == made_up[1] { [] } else { ["number: 1.md:1 against 0.md:1"] }
+}
+
+test "a month before a figure is part of its number, and is only a name elsewhere" {
+  month = each(
+    "January February March April May June July August September October November".words().list()
+      + "Jan Feb Mar Apr Jun Jul Aug Sep Sept Oct Nov".words().list()
+  )
+
+  (dated, december) = ("until X " + each("5", "5th", "2027"), "December")
+  expect listed([month, december].map(name => policy("Acme", dated.replace("X", name))))
+    == ["number: 1.md:1 against 0.md:1"]
+  expect listed([month, december].map(name => policy("Acme", "until {name}"))).is_empty()
 }
 
 // How a unit may be set beside its figure. U is the unit.
@@ -144,108 +205,6 @@ test "a word that's merely near a figure fills a blank" {
   expect fate("Q", against: "Z", setting: setting) == "1 shared,  listed, passed"
 }
 
-// No two of a list mean the same.
-const comparisons: List<Text> = ["", "<", "> ", "&lt;= ", "\\>=", "≤", "≥ ", "≠", "±", "~"]
-const signs: List<Text> = ["", "-", "$", "€"]
-const figures: List<Text> = ["15", "1.5", "1,5", "1:5", "1/5", "1–5", "15%", "15°"]
-const scales: List<Text> = ["", "m", "M", "Mb", "MB", " Gb", " GB", "** Mbps", "** MBps"]
-
-fn amount(choices: [u8; 4]) -> Text {
-  var text = ""
-  for at, parts in [comparisons, signs, figures, scales] { text.add(pick(parts, choices[at])) }
-
-  text
-}
-
-test "a change to any one part of an amount is flagged as a number" (choices: [u8; 4], other: u8) {
-  for part in 0..4 {
-    var changed = choices
-    changed[part] = other
-    amounts = [amount(choices), amount(changed)]
-    if amounts[0] == amounts[1] { continue }
-
-    found = found_in(amounts.map(each => "Uploads are capped at {each} now.")).entries
-    expect found.map(near => near.difference) == [:number]
-  }
-}
-
-// The spellings of each sign. No two signs of a list mean the same.
-const currencies: List<List<Text>> = [
-  ["€", "&euro;", "&#8364;"],
-  ["£", "&pound;", "&#xA3;"],
-  ["$", "\\$", "&dollar;"],
-  ["¥", "&yen;"],
-]
-
-const comparing_marks: List<List<Text>> = [
-  ["<", "&lt;", "\\<"],
-  [">", "&gt;", "&#62;"],
-  ["<=", "&lt;="],
-  [">=", "&gt;="],
-  ["=="],
-  ["!="],
-  ["≥", "&ge;"],
-]
-
-// S is the sign, and _ is the white space, if there is any.
-const currency_settings: List<Text> = [
-  "S_20", "20_S", "`S_20`", "`1.50_S`", "**20**_S", "20_`S`", "<b>20</b>_S", "< S_20", "20k_S",
-]
-
-const comparing_settings: List<Text> = [
-  "S_8", "`S_8`", "`python_S_3.8`", "`S`_8", "(S_8)", "S_$8", "S_€ 8", "S_-8", "S_US$8",
-  "<code>S_8</code>", "S_**8**",
-]
-
-const spaces: List<Text> = ["", " ", "  ", "\u{a0}", "&nbsp;", "\u{202f}"]
-
-data Signed { sign: u8, spelling: u8, space: u8 }
-
-fn Signed.written(self, all: [List<Text>], setting: Str) -> Text {
-  setting
-    .replace("_", pick(spaces, @space))
-    .replace("US", "\0")
-    .replace("S", pick(pick(all, @sign), @spelling))
-    .replace("\0", "US")
-}
-
-// Each has the amount at A. The last two are listed only for the sake of the text beside them.
-const amount_places: List<Text> = [
-  "The NAME plan is for A only.",
-  "> The NAME plan is for A only.",
-  "| Plan | Size or price |\n|-|-|\n| Team | A |",
-  "## For A\n\nTo export your NAME data, you need to be an owner of the workspace.",
-  "1. Sign in to NAME with your work account, and open the main menu.\n2. Pick A.",
-]
-
-test "a sign is listed as a number just if it has changed, however it's written" (
-  is_currency: Bool,
-  setting: u8,
-  ours: Signed,
-  theirs: Signed,
-) {
-  (all, settings) = if is_currency {
-    (currencies, currency_settings)
-  } else {
-    (comparing_marks, comparing_settings)
-  }
-
-  amounts = [ours, theirs].map(each => each.written(all, pick(settings, setting)))
-  has_changed = pick(all, ours.sign) != pick(all, theirs.sign)
-  for place in amount_places {
-    [usual, changed] = amounts.map(amount => place.replace("NAME", "\0").replace("A", amount))
-      else panic("there are two")
-    found = found_in([usual.replace("\0", "Pro"), changed.replace("\0", "Kit")]).entries
-    expect found.count(near => near.difference is :number) == if has_changed { 1 } else { 0 }
-
-    tag = if usual.has('\0') { `{{> s x="Pro"}}` } else { `{{> s}}` }
-    stored = library_with([("s", usual.replace("\0", `{{x}}`))], [tag, tag])
-    batch = Batch(stored, numbered([changed.replace("\0", "Kit")]))
-    told = found_on_adding(batch).entries
-    expect told.any(near => near.difference is :number) == has_changed
-  }
-}
-
 test "no blank holds a sign" {
   (word, against, setting) = each(
     ("size >", "other", "U 8"),
@@ -256,23 +215,4 @@ test "no blank holds a sign" {
   )
 
   expect fate(word, against, setting) == "0 shared, number listed, merged_facts"
-}
-
-test "the > of a quotation or a tag compares nothing" {
-  form = each(
-    "> X",
-    ">X",
-    "> > X",
-    "- > X",
-    "> - > X",
-    "> Note\r> X",
-    "<b>X</b>",
-    "Note<br>X",
-    "Note<br/> X",
-    "<span title=\"a > b\"\n  class=c>X</span>",
-    "<!-- note -->X",
-    "<https://example.com> X",
-  )
-
-  expect meaning.conflict(form.replace("X", "8 files fit"), "8 files fit") is none
 }

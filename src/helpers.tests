@@ -47,3 +47,7 @@ pub fn sign_in(product: Str, steps: Str) -> Text {
 pub fn trash(days: Int) -> Text {
   "Items stay in the trash for {days} days, and are then removed for good.\n"
 }
+
+pub fn policy(product: Str, rule: Str) -> Text {
+  "{product} keeps the files that you delete {rule}, so ask your admin to restore them."
+}

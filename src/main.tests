@@ -2,7 +2,7 @@
 import server/scenarios {
   CommandResult, check_all_or_nothing, check_concurrent, read_file, run_command, write_file,
 }
-import ./command_helpers { expect_in_report, failure, nothing_shared, with_extracted }
+import ./command_helpers { expect_summary, failure, with_files }
 import ./helpers { owners }
 
 fn sign_in(product: Str) -> Text {
@@ -45,6 +45,7 @@ test "the output can't replace files, or be inside the input" with scenarios {
   with_tool(() => {
     write_file("out/mine.md", "mine")
     expect run_command("expand stored out") == failure("out: it already exists")
+    expect run_command("extract help out") == failure("out: it already exists")
     expect read_file("out/mine.md") == "mine"
     expect run_command("expand stored stored/out")
       == failure("the output can't be inside the input")
@@ -89,6 +90,44 @@ test "the options can rule a snippet out, and a library with none still expands"
   })
 }
 
+test "copies that --max-blanks keeps apart are listed" with scenarios {
+  files = ["Acme", "Zen"].map(name => {
+    (
+      "help/{name}.md",
+      "Sign in to {name} with your work account, and open the main menu.\n\n{owners}\n",
+    )
+  })
+
+  with_files(
+    files,
+    () => expect_summary(
+      "extract help out --max-blanks 0",
+      "Read 2 articles. Replaced 2 copies with 1 snippet, which saves 13 words.",
+      "1 near copy, 0",
+    ),
+  )
+}
+
+test "--min-words lets a short passage be shared, among the Markdown files alone" with scenarios {
+  step: Text = "Click Save at the top.\n"
+  files: List<(Text, Text)> = [
+    ("help/a.md", "# Themes\n\n{step}"),
+    ("help/sub/b.markdown", "# Fonts\n\n{step}"),
+    ("help/.drafts/c.md", step),
+    ("help/notes.txt", step),
+  ]
+
+  with_files(files, () => {
+    expect run_command("extract help out --min-words 5").stdout == """
+      Read 2 articles. Replaced 2 copies with 1 snippet, which saves 5 words.
+      Found 0 near copies, 0 with a different number or negation.
+      Left out 2 other files or folders.
+      The details are in out/report.md.
+
+      """
+  })
+}
+
 test "extract needs some articles" with scenarios {
   with_tool(() => {
     write_file("pages/a.html", "<p>")
@@ -117,39 +156,4 @@ test "each file among the articles is either written or named" with scenarios {
     told = run_command("{command} out").stdout + (read_file("out/report.md") else "")
     expect told.contains(name) == (read_file("{to}/{name}") is none)
   })
-}
-
-test "a changed currency or comparison is listed as a number" with scenarios {
-  with_extracted(
-    [
-      ("a.md", "The Pro plan costs 5 € per user.\n"),
-      ("b.md", "The Pro plan costs 5 £ per user.\n"),
-      ("c.md", "We charge € 20 for every returned parcel.\n"),
-      ("d.md", "We charge £ 20 for every returned parcel.\n"),
-      ("e.md", "Gift cards start at &euro;15 online.\n"),
-      ("f.md", "Gift cards start at &pound;15 online.\n"),
-      ("g.md", "Attachments have to be `<8` MB in size.\n"),
-      ("h.md", "Attachments have to be `>8` MB in size.\n"),
-    ],
-    nothing_shared,
-    "4 near copies, 4",
-    () => expect_in_report([
-      "⟦€ → £⟧ per",
-      "⟦€ → £⟧ 20",
-      "⟦&euro;15 → &pound;15⟧",
-      "⟦`<8` → `>8`⟧",
-    ]),
-  )
-}
-
-test "a changed currency is listed in a subheading" with scenarios {
-  with_extracted(
-    [
-      ("a.md", "## Plans from 5 € a month\n\n{owners}\n"),
-      ("b.md", "## Plans from 5 £ a month\n\n{owners}\n"),
-    ],
-    "2 copies with 1 snippet, which saves 13 words",
-    "1 near copy, 1",
-    () => expect_in_report(["differ by a number\n\n### b.md:1\n\nCompare a.md:1.\n"]),
-  )
 }

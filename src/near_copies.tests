@@ -1,10 +1,6 @@
+// What's listed as a near copy at all. The tests of the later passes are beside those passes.
 import ./finding_helpers { listed }
-import ./helpers { pasted, pick }
-import ./meaning
-
-fn policy(product: Str, rule: Str) -> Text {
-  "{product} keeps the files that you delete {rule}, so ask your admin to restore them."
-}
+import ./helpers { pasted, pick, policy }
 
 test "the rarer version is flagged, with the reason" {
   (rule, reason) = each(
@@ -44,63 +40,6 @@ test "facts are flagged in short sentences, tables and code samples" {
 test "a step's own number isn't reported as a changed fact" {
   expect listed(["1. " + policy("Acme", "here"), "2. " + policy("Zen", "here")])
     == ["layout: 1.md:1 against 0.md:1"]
-}
-
-// Every form of each word and of its opposite, written out without the program's lists or rules.
-const opposite_forms: List<(Text, Text)> = [
-  ("do does did done doing", "undo undoes undid undone undoing"),
-  ("allow allows allowed allowing", "block blocks blocked blocking"),
-  ("allow allows allowed allowing", "disallow disallows disallowed disallowing"),
-  ("allow allows allowed allowing", "deny denies denied denying"),
-  ("permit permits permitted", "forbid forbids forbade forbidden forbidding"),
-  ("permit permits permitted", "prohibit prohibits prohibited prohibiting"),
-  ("use uses using", "avoid avoids avoided avoiding"),
-  ("accept accepts accepted accepting acceptance", "reject rejects rejected rejecting rejection"),
-  ("show shows showed shown showing", "hide hides hid hidden hiding"),
-  ("hide hides hid hidden hiding", "unhide unhides unhid unhidden unhiding"),
-  ("require requires required requiring", "optional optionally"),
-  ("share shares shared sharing", "unshare unshares unshared unsharing"),
-  ("pin pins pinned pinning", "unpin unpins unpinned unpinning"),
-  ("use uses used using", "unused"),
-  ("verify verifies verified verifying", "unverified"),
-  ("compress compresses compressed", "decompress decompresses decompressing"),
-]
-
-test "any form of a word differs by a negation from any form of its opposite" {
-  (positives, negatives) = each(opposite_forms)
-  (positive, negative) = (each(positives.words().list()), each(negatives.words().list()))
-  expect listed([policy("Acme", positive), policy("Zen", negative)])
-    == ["negation: 1.md:1 against 0.md:1"]
-}
-
-test "two forms of one word aren't opposites" {
-  (positives, negatives) = each(opposite_forms)
-  forms = each(positives, negatives).words().list()
-  (first, last) = (forms[0], forms[forms.size - 1])
-  if [first, last].all(word => meaning.is_neutral(word)) {
-    expect listed([policy("Acme", first), policy("Zen", last)]).is_empty()
-  }
-}
-
-// The words are made up, so that no list of units can pass.
-test "whatever word follows a figure is part of its number" (letters: [u8; 2]) {
-  figure = each("9", "1.5", "$5", "20%", "1,000", "5-10", "½", "2nd")
-  space = each(" ", "\n", "\u{a0}")
-  units = letters.map(letter => "q{Char('a' + letter % 26)}")
-  expect listed([0, 1].map(at => policy("Acme", "for {figure}{space}{units[at]}")))
-    == if units[0] == units[1] { [] } else { ["number: 1.md:1 against 0.md:1"] }
-}
-
-test "a month before a figure is part of its number, and is only a name elsewhere" {
-  month = each(
-    "January February March April May June July August September October November".words().list()
-      + "Jan Feb Mar Apr Jun Jul Aug Sep Sept Oct Nov".words().list()
-  )
-
-  (dated, december) = ("until X " + each("5", "5th", "2027"), "December")
-  expect listed([month, december].map(name => policy("Acme", dated.replace("X", name))))
-    == ["number: 1.md:1 against 0.md:1"]
-  expect listed([month, december].map(name => policy("Acme", "until {name}"))).is_empty()
 }
 
 // The drawn steps have fewer than ten words, and no facts but those in `fact_words`.
@@ -155,14 +94,6 @@ test "a short step among unrelated text is listed only if it's a near copy by it
   }
 }
 
-// The other passes take these for the same words in another order.
-test "a negation that has only moved is flagged" {
-  expect listed(["Acme does not only sync notes.", "Acme does only not sync notes."])
-    == ["negation: 1.md:1 against 0.md:1"]
-  expect listed(["Acme does only not sync notes.", "Acme does not only sync notes."])
-    == ["negation: 1.md:1 against 0.md:1"]
-}
-
 test "a changed fact is flagged in text that only resembles a link definition, or follows one" {
   lead = each("- [Trash][bin]: ", "- [ ] Check [Trash]: ", "[^note]: ", "[bin]: /trash\n")
   articles = ["for 30 days", "for 60 days"].map(rule => lead + policy("Acme", rule))
@@ -201,15 +132,4 @@ test "a changed fact is flagged in any sentence that a reader sees" (drawn: Open
       expect listed(articles).map(near => near.cut(':').0) == ["number"]
     }
   }
-}
-
-test "a negation is flagged when a backtick stands for its apostrophe" {
-  expect listed(["You can export your files.", "You can`t export your files."])
-    == ["negation: 1.md:1 against 0.md:1"]
-}
-
-test "a number is flagged when only its sign or the case of its unit has changed" {
-  (first, second) = each(("5Mb", "5MB"), ("<5 GB", ">5 GB"), ("1:2", "1/2"), ("–5", "5"))
-  expect listed([first, second].map(limit => "Uploads are capped at {limit} each."))
-    == ["number: 1.md:1 against 0.md:1"]
 }

@@ -157,3 +157,16 @@ test "a screenshot is listed only if it has changed inside a copied passage" wit
     () => expect_in_report(["differ by a number\n\n### d.md:3\n\nCompare c.md:3.\n"]),
   )
 }
+
+test "copied text on one side of a screenshot is enough for it to be listed" with scenarios {
+  help = "If you still need help, contact the support team from your profile page.\n"
+  with_extracted(
+    [
+      ("a.md", "Open that app from its dock.\n\n{screenshot(5520981734)}\n\n{help}"),
+      ("b.md", "Pay each bill by card.\n\n{screenshot(6648201937)}\n\n{help}"),
+    ],
+    "2 copies with 1 snippet, which saves 13 words",
+    "1 near copy, 1",
+    () => expect_in_report(["differ by a number\n\n### b.md:3\n\nCompare a.md:3.\n"]),
+  )
+}

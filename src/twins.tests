@@ -1,3 +1,4 @@
+import ./finding_helpers { listed }
 import ./helpers { numbered }
 
 fn difference(first: Str, second: Str) -> Text {
@@ -23,4 +24,12 @@ test difference {
 test "each twin is paired with the first, and its own copies aren't" {
   corpus = Corpus(numbered([5, 7, 5, 9].map(days => "Refunds take up to {days} days.")))
   expect pair_off(corpus, [2, 1, 0, 3]) == Map.of_pairs([(1, 2), (3, 2)])
+}
+
+// The other passes take these for the same words in another order.
+test "a negation that has only moved is flagged" {
+  expect listed(["Acme does not only sync notes.", "Acme does only not sync notes."])
+    == ["negation: 1.md:1 against 0.md:1"]
+  expect listed(["Acme does only not sync notes.", "Acme does not only sync notes."])
+    == ["negation: 1.md:1 against 0.md:1"]
 }
